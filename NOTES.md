@@ -1,0 +1,19 @@
+# Notes
+
+## Open questions about the spec
+- How large is a "modest" coefficient? Here, a number may have up to 100 digits, as typed and as
+  brackets and fractions are multiplied out. A longer one is refused, since `9^999999999` would
+  otherwise fill the memory before any work limit applied.
+- Which solutions are the "smallest"? Here, those with the least |x| + |y|. Negative numbers and
+  zero count as whole numbers.
+
+## Rules that must always hold
+1. Every pair that I'm shown satisfies the equation that I typed, exactly. A fraction that a
+   substitution leaves is thrown away, and never rounded.
+2. Every pair that I get from a formula or a recurrence is a whole solution too.
+3. I'm told that there's no solution only when there is none, and I'm shown the obstruction or the
+   finished search.
+4. An answer that isn't marked incomplete misses nothing: every solution is in the list, or comes
+   from a formula or from the recurrence.
+5. If the work limit is reached, I'm told that the answer is incomplete.
+6. No solution is smaller than one that's listed as smallest, unless it's listed too.
