@@ -1,0 +1,105 @@
+// Polynomials in two unknowns, which the code calls x and y whatever letters the user chose.
+import big { Integer }
+import ./whole { exact_div, gcd, whole }
+
+pub data Point { x: Integer, y: Integer }
+
+pub fn Point.of(x: Int, y: Int) -> Point { Point { x: whole(x), y: whole(y) } }
+
+// The polynomial ax + by + c.
+pub data Linear { a: Integer, b: Integer, c: Integer }
+
+pub fn Linear.of(a: Int, b: Int, c: Int) -> Linear {
+  Linear { a: whole(a), b: whole(b), c: whole(c) }
+}
+
+pub fn Linear.at(self, point: Point) -> Integer { @a.mul(point.x).add(@b.mul(point.y)).add(@c) }
+
+pub fn Linear.times(self, other: Linear) -> Quadratic {
+  Quadratic {
+    a: @a.mul(other.a),
+    b: @a.mul(other.b).add(@b.mul(other.a)),
+    c: @b.mul(other.b),
+    d: @a.mul(other.c).add(@c.mul(other.a)),
+    e: @b.mul(other.c).add(@c.mul(other.b)),
+    f: @c.mul(other.c),
+  }
+}
+
+// The polynomial ax^2 + bxy + cy^2 + dx + ey + f. As an equation, it says that this is zero.
+pub data Quadratic { a: Integer, b: Integer, c: Integer, d: Integer, e: Integer, f: Integer }
+
+pub fn Quadratic.of(a: Int, b: Int, c: Int, d: Int, e: Int, f: Int) -> Quadratic {
+  Quadratic { a: whole(a), b: whole(b), c: whole(c), d: whole(d), e: whole(e), f: whole(f) }
+}
+
+pub fn Quadratic.constant(f: Integer) -> Quadratic {
+  Quadratic { ..Quadratic.of(0, 0, 0, 0, 0, 0), f }
+}
+
+pub fn Quadratic.coefficients(self) -> List<Integer> { [@a, @b, @c, @d, @e, @f] }
+
+// The greatest common divisor of the coefficients.
+pub fn Quadratic.content(self) -> Integer { gcd(@coefficients()) }
+
+// Returns none if there's a term of degree two.
+pub fn Quadratic.to_linear(self) -> Linear? {
+  if @a.is_zero() and @b.is_zero() and @c.is_zero() { Linear { a: @d, b: @e, c: @f } } else { none }
+}
+
+// Returns none if there's a term with an unknown.
+pub fn Quadratic.to_constant(self) -> Integer? {
+  linear = try @to_linear()
+  if linear.a.is_zero() and linear.b.is_zero() { linear.c } else { none }
+}
+
+pub fn Quadratic.at(self, point: Point) -> Integer {
+  with_x = Linear { a: @a, b: @b, c: @d }.at(point).mul(point.x)
+  with_y = @c.mul(point.y).add(@e).mul(point.y)
+  with_x.add(with_y).add(@f)
+}
+
+pub fn Quadratic.plus(self, other: Quadratic) -> Quadratic {
+  Quadratic {
+    a: @a.add(other.a),
+    b: @b.add(other.b),
+    c: @c.add(other.c),
+    d: @d.add(other.d),
+    e: @e.add(other.e),
+    f: @f.add(other.f),
+  }
+}
+
+pub fn Quadratic.scaled(self, factor: Integer) -> Quadratic {
+  Quadratic {
+    a: @a.mul(factor),
+    b: @b.mul(factor),
+    c: @c.mul(factor),
+    d: @d.mul(factor),
+    e: @e.mul(factor),
+    f: @f.mul(factor),
+  }
+}
+
+// `factor` has to divide every coefficient.
+pub fn Quadratic.divided(self, factor: Integer) -> Quadratic {
+  Quadratic {
+    a: exact_div(@a, factor),
+    b: exact_div(@b, factor),
+    c: exact_div(@c, factor),
+    d: exact_div(@d, factor),
+    e: exact_div(@e, factor),
+    f: exact_div(@f, factor),
+  }
+}
+
+test "a product of linear polynomials has the product of their values" (n: [i8; 8]) {
+  first = Linear.of(n[0], n[1], n[2])
+  second = Linear.of(n[3], n[4], n[5])
+  point = Point.of(n[6], n[7])
+  expect first.times(second).at(point) == first.at(point).mul(second.at(point))
+}
+
+test "each coefficient belongs to its own term" {
+  expect Quadratic.of(1, 2, 3, 4, 5, 6).at(Point.of(10, -1)) == whole(100 - 20 + 3 + 40 - 5 + 6)
+}

@@ -1,0 +1,47 @@
+// What the solver needs of whole numbers of any size, beyond what the library has.
+import big { Integer }
+
+pub fn whole(n: Int) -> Integer { Integer.from_int(n) }
+
+pub fn square(n: Integer) -> Integer { n.mul(n) }
+
+pub fn is_less(a: Integer, b: Integer) -> Bool { a.compare(b) < 0 }
+
+pub fn floor_div(n: Integer, divisor: Integer) -> Integer {
+  (n.div_rem_floor(divisor) else panic("division by zero")).quotient
+}
+
+// The remainder has the sign of the divisor.
+pub fn floor_mod(n: Integer, divisor: Integer) -> Integer {
+  (n.div_rem_floor(divisor) else panic("division by zero")).remainder
+}
+
+// Returns none if the division would leave a fraction.
+pub fn whole_quotient(n: Integer, divisor: Integer) -> Integer? {
+  division = n.div_rem_floor(divisor) else panic("division by zero")
+  if division.remainder.is_zero() { division.quotient } else { none }
+}
+
+// For a divisor that is known to be a factor.
+pub fn exact_div(n: Integer, factor: Integer) -> Integer {
+  whole_quotient(n, factor) else panic("the divisor isn't a factor")
+}
+
+// Never negative, and zero only if all the numbers are.
+pub fn gcd(numbers: [Integer]) -> Integer {
+  var common = big.Nat.zero()
+  for n in numbers { common = common.gcd(n.magnitude) }
+  common.to_integer()
+}
+
+test "division rounds down, and a fraction is no whole quotient" {
+  expect floor_div(whole(-7), whole(2)) == whole(-4)
+  expect floor_mod(whole(-7), whole(2)) == whole(1)
+  expect whole_quotient(whole(-7), whole(2)) is none
+  expect whole_quotient(whole(-8), whole(2)) == whole(-4)
+}
+
+test "the greatest common divisor ignores signs and zeros" {
+  expect gcd([whole(-12), whole(0), whole(18)]) == whole(6)
+  expect gcd([whole(0), whole(0)]) == whole(0)
+}
