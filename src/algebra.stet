@@ -44,7 +44,11 @@ pub fn Quadratic.content(self) -> Integer { gcd(@coefficients()) }
 
 // Returns none if there's a term of degree two.
 pub fn Quadratic.to_linear(self) -> Linear? {
-  if @a.is_zero() and @b.is_zero() and @c.is_zero() { Linear { a: @d, b: @e, c: @f } } else { none }
+  if @a.is_zero() and @b.is_zero() and @c.is_zero() {
+    Linear { a: copy @d, b: copy @e, c: copy @f }
+  } else {
+    none
+  }
 }
 
 // Returns none if there's a term with an unknown.

@@ -1,0 +1,198 @@
+// Reads an equation such as "n(n + 1)/2 = m^2", and multiplies it out.
+import big { Integer }
+import scan { Scanner }
+import ./algebra { Quadratic }
+import ./notation { Names }
+import ./whole { exact_div, gcd, whole }
+
+// `quadratic` is the left side minus the right, with any denominators cleared.
+pub data Equation { names: Names, quadratic: Quadratic }
+
+// The spec's "modest coefficients". Without a limit, a short power could fill the memory.
+const max_digits = 100
+const too_large: Integer = whole(10).pow(max_digits)
+const too_large_message: Text = "a number here has more than {max_digits} digits"
+const digits = ascii_set("0123456789")
+
+// The value of a part of the equation, in lowest terms and with a positive denominator.
+type Fraction { numerator: Quadratic, denominator: Integer = whole(1) }
+
+type Parser {
+  input: Scanner,
+  names: Names,
+  operand_start: Size = 0,  // Where the latest operand began, for a mistake in the arithmetic.
+}
+
+pub fn parse(text: Str) -> Equation fails scan.ParseError {
+  var parser = Parser { input: scan.new(text), names: unknowns_in(text) }
+  difference = parser.equation() catch TooDeep(_) {
+    fail parser.input.error("the brackets are nested too deeply")
+  }
+
+  Equation { names: parser.names, quadratic: difference.numerator }
+}
+
+fn is_unknown(byte: u8) -> Bool { byte is 'a'..='z' }
+
+// The first two letters, in alphabetical order. If there are fewer, x and y make up the pair.
+fn unknowns_in(text: Str) -> Names {
+  var letters = List<u8>()
+  for byte in concat([text, "xy"]) {
+    if is_unknown(byte) and letters.size < 2 { letters.push_unique(byte) }
+  }
+
+  letters.sort()
+  Names { x: "{Char(letters[0])}", y: "{Char(letters[1])}" }
+}
+
+fn Parser.equation(edit self) -> Fraction {
+  left = @sum()
+  if not @input.eat_token("=") { fail @unexpected("an operator or =") }
+  right = @sum()
+  if @input.skip_to_token() is not none { fail @unexpected("an operator or the end") }
+  @add(left, right.negated())
+}
+
+fn Parser.sum(edit self) -> Fraction {
+  max_depth 1000
+
+  var total = @product()
+  loop {
+    if @input.eat_token("+") {
+      total = @add(total, @product())
+    } else if @eat_minus() {
+      total = @add(total, @product().negated())
+    } else {
+      return total
+    }
+  }
+}
+
+// The * may be left out before a letter or a bracket, but not before a number, since "x2" is more
+// likely a mistyped power than a product.
+fn Parser.product(edit self) -> Fraction {
+  var total = @signed_power()
+  while @input.skip_to_token() is some(next) {
+    if @input.eat("/") {
+      total = @multiply(total, @reciprocal(@signed_power()))
+    } else if @input.eat("*") or next == '(' or is_unknown(next) {
+      total = @multiply(total, @signed_power())
+    } else {
+      break
+    }
+  }
+
+  total
+}
+
+fn Parser.signed_power(edit self) -> Fraction {
+  if @eat_minus() { return @power().negated() }
+  _ = @input.eat_token("+")
+  @power()
+}
+
+fn Parser.power(edit self) -> Fraction {
+  _ = @input.skip_to_token()
+  start = @input.offset()
+  base = @operand()
+  @operand_start = start
+  if @input.eat_token("²") { return @multiply(base, base) }
+  if not @input.eat_token("^") and not @input.eat_token("**") { return base }
+
+  exponent = @number("a whole exponent").magnitude
+  var total = Fraction { numerator: Quadratic.constant(whole(1)) }
+  for bit in reverse 0..exponent.bit_length() {
+    total = @multiply(total, total)
+    if exponent.has_bit(bit) { total = @multiply(total, base) }
+  }
+
+  total
+}
+
+fn Parser.operand(edit self) -> Fraction {
+  if @input.eat_token("(") {
+    inside = @sum()
+    if not @input.eat_token(")") { fail @unexpected("an operator or )") }
+    return inside
+  }
+
+  if @input.eat(@names.x) {
+    return Fraction { numerator: Quadratic.of(0, 0, 0, 1, 0, 0) }
+  }
+
+  if @input.eat(@names.y) {
+    return Fraction { numerator: Quadratic.of(0, 0, 0, 0, 1, 0) }
+  }
+
+  if @input.peek_byte() is some(next) and is_unknown(next) {
+    fail @input.error("{Char(next)} is a third unknown, after {@names.x} and {@names.y}")
+  }
+
+  Fraction { numerator: Quadratic.constant(@number("a number, a lower-case letter or (")) }
+}
+
+fn Parser.number(edit self, expected: Str) -> Integer {
+  word = @input.eat_word(digits)
+  if word.is_empty() { fail @unexpected(expected) }
+  Integer.parse_decimal(word, max_digits) else fail @input.error(too_large_message)
+}
+
+// Text that's pasted from a page often has the typographic minus sign.
+fn Parser.eat_minus(edit self) -> Bool { @input.eat_token("-") or @input.eat_token("−") }
+
+fn Parser.unexpected(self, expected: Str) -> scan.ParseError {
+  if @input.peek_byte() == '.' {
+    return @input.error("write a decimal as a fraction, such as 3/2")
+  }
+
+  @input.error("expected {expected}")
+}
+
+fn Parser.operand_error(self, message: Str) -> scan.ParseError {
+  @input.error_at(@operand_start, message)
+}
+
+fn Fraction.negated(self) -> Fraction {
+  Fraction { numerator: @numerator.scaled(whole(-1)), denominator: @denominator }
+}
+
+fn Parser.add(self, left: Fraction, right: Fraction) -> Fraction {
+  @lowest_terms(
+    left.numerator.scaled(right.denominator).plus(right.numerator.scaled(left.denominator)),
+    left.denominator.mul(right.denominator),
+  )
+}
+
+fn Parser.multiply(self, left: Fraction, right: Fraction) -> Fraction {
+  numerator = quadratic_product(left.numerator, right.numerator)
+    else fail @operand_error("a term here has a degree above two")
+  @lowest_terms(numerator, left.denominator.mul(right.denominator))
+}
+
+// Returns none if the product's degree is above two.
+fn quadratic_product(left: Quadratic, right: Quadratic) -> Quadratic? {
+  if left.to_constant() is some(factor) { return right.scaled(factor) }
+  if right.to_constant() is some(factor) { return left.scaled(factor) }
+  (try left.to_linear()).times(try right.to_linear())
+}
+
+fn Parser.reciprocal(self, fraction: Fraction) -> Fraction {
+  divisor = fraction.numerator.to_constant() else fail @operand_error("can't divide by an unknown")
+  if divisor.is_zero() { fail @operand_error("can't divide by zero") }
+  Fraction {
+    numerator: Quadratic.constant(fraction.denominator.mul_int(divisor.sign())),
+    denominator: divisor.abs(),
+  }
+}
+
+fn Parser.lowest_terms(self, numerator: Quadratic, denominator: Integer) -> Fraction {
+  common = gcd([numerator.content(), denominator])
+  reduced = Fraction {
+    numerator: numerator.divided(common),
+    denominator: exact_div(denominator, common),
+  }
+
+  numbers = reduced.numerator.coefficients() + [reduced.denominator]
+  if numbers.any(n => n.abs().compare(too_large) >= 0) { fail @operand_error(too_large_message) }
+  reduced
+}
