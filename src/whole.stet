@@ -34,6 +34,14 @@ pub fn gcd(numbers: [Integer]) -> Integer {
   common.to_integer()
 }
 
+// Rounds down.
+pub fn square_root(n: Integer) -> Integer {
+  require not n.negative
+
+  // The searches take millions of roots, and an Int's is much quicker.
+  if n.to_int() is some(small) { whole(small.isqrt()) } else { n.magnitude.sqrt().to_integer() }
+}
+
 test "division rounds down, and a fraction is no whole quotient" {
   expect floor_div(whole(-7), whole(2)) == whole(-4)
   expect floor_mod(whole(-7), whole(2)) == whole(1)
@@ -44,4 +52,10 @@ test "division rounds down, and a fraction is no whole quotient" {
 test "the greatest common divisor ignores signs and zeros" {
   expect gcd([whole(-12), whole(0), whole(18)]) == whole(6)
   expect gcd([whole(0), whole(0)]) == whole(0)
+}
+
+test "a square root rounds down, on both sides of 64 bits" (n: u64) {
+  root = whole(1).add(big.Nat.from_u64(n).to_integer())
+  expect square_root(square(root)) == root
+  expect square_root(square(root).sub_int(1)) == root.sub_int(1)
 }

@@ -1,0 +1,52 @@
+// Polynomials in one unknown, of degree two at most.
+import big { Integer }
+import ./notation { sum_text }
+import ./whole { floor_div, square, square_root, whole }
+
+// The polynomial at^2 + bt + c.
+pub data Polynomial { a: Integer, b: Integer, c: Integer }
+
+pub fn Polynomial.of(a: Int, b: Int, c: Int) -> Polynomial {
+  Polynomial { a: whole(a), b: whole(b), c: whole(c) }
+}
+
+pub fn Polynomial.at(self, t: Integer) -> Integer { @a.mul(t).add(@b).mul(t).add(@c) }
+
+pub fn Polynomial.plus(self, other: Polynomial) -> Polynomial {
+  Polynomial { a: @a.add(other.a), b: @b.add(other.b), c: @c.add(other.c) }
+}
+
+pub fn Polynomial.scaled(self, factor: Integer) -> Polynomial {
+  Polynomial { a: @a.mul(factor), b: @b.mul(factor), c: @c.mul(factor) }
+}
+
+pub fn Polynomial.derivative(self) -> Polynomial {
+  Polynomial { a: whole(0), b: @a.mul_int(2), c: @b }
+}
+
+pub fn Polynomial.discriminant(self) -> Integer { square(@b).sub(@a.mul(@c).mul_int(4)) }
+
+// Each real root, rounded down. An irrational one may be out by one, in either direction. A
+// constant has none.
+pub fn Polynomial.approximate_roots(self) -> List<Integer> {
+  if @a.is_zero() {
+    return if @b.is_zero() { [] } else { [floor_div(@c.neg(), @b)] }
+  }
+
+  discriminant = @discriminant()
+  if discriminant.negative { return [] }
+
+  root = square_root(discriminant)
+  [root.neg(), root].map(signed => floor_div(signed.sub(@b), @a.mul_int(2)))
+}
+
+pub fn Polynomial.written_in(self, unknown: Str) -> Text {
+  sum_text([(@a, "{unknown}^2"), (@b, unknown), (@c, "")])
+}
+
+test "roots are found for each degree" {
+  expect Polynomial.of(1, -1, -6).approximate_roots() == [whole(-2), whole(3)]
+  expect Polynomial.of(0, 2, 7).approximate_roots() == [whole(-4)]
+  expect Polynomial.of(1, 0, 1).approximate_roots().is_empty()
+  expect Polynomial.of(0, 0, 0).approximate_roots().is_empty()
+}
