@@ -34,6 +34,23 @@ pub fn gcd(numbers: [Integer]) -> Integer {
   common.to_integer()
 }
 
+// Returns u and v for which au + bv is the greatest common divisor of a and b.
+pub fn bezout(a: Integer, b: Integer) -> (Integer, Integer) {
+  var larger = (a, whole(1), whole(0)), smaller = (b, whole(0), whole(1))
+  while not smaller.0.is_zero() {
+    times = floor_div(larger.0, smaller.0)
+    rest = (
+      larger.0.sub(times.mul(smaller.0)),
+      larger.1.sub(times.mul(smaller.1)),
+      larger.2.sub(times.mul(smaller.2)),
+    )
+
+    larger = replace(edit smaller, rest)
+  }
+
+  if larger.0.negative { (larger.1.neg(), larger.2.neg()) } else { (larger.1, larger.2) }
+}
+
 // Rounds down.
 pub fn square_root(n: Integer) -> Integer {
   require not n.negative
@@ -58,4 +75,9 @@ test "a square root rounds down, on both sides of 64 bits" (n: u64) {
   root = whole(1).add(big.Nat.from_u64(n).to_integer())
   expect square_root(square(root)) == root
   expect square_root(square(root).sub_int(1)) == root.sub_int(1)
+}
+
+test "Bezout's numbers combine to the greatest common divisor" (a: Int, b: Int) {
+  (u, v) = bezout(whole(a), whole(b))
+  expect u.mul_int(a).add(v.mul_int(b)) == gcd([whole(a), whole(b)])
 }

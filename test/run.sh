@@ -18,8 +18,8 @@ expect_text() {
   grep -qF -- "$2" "$1" || { echo "expected '$2' in $1, but got: $(cat "$1")"; exit 1; }
 }
 
-expect_exit 0 "$PROGRAM" 'n(n+1)/2 = m^2'
-expect_text out 'Equation: -2m^2 + n^2 + n = 0'
+expect_exit 0 "$PROGRAM" '3x + 5y = 7'
+expect_text out 'x = 5t + 4, y = -3t - 1'
 
 expect_exit 2 "$PROGRAM" 'x + y = z'
 expect_text err 'third unknown'

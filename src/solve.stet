@@ -1,0 +1,62 @@
+// Classifies an equation, hands it to the method for its kind, and checks what comes back.
+import ./algebra { Point, Quadratic }
+import ./answer { Answer, Outcome, Rule }
+import ./budget { Budget, OutOfWork }
+import ./lines
+import ./parse { Equation }
+import ./smallest { Count, Shortlist, smallest_first }
+import ./whole { gcd, whole, whole_quotient }
+import ./worksheet { Worksheet }
+
+// `count` is how many solutions to list if there are infinitely many, and `limit` is in steps.
+pub fn solve(equation: Equation, count: Count, limit: Size) -> Answer {
+  answer = work_out(equation, count, limit)
+  if not answer.solves(equation.quadratic) { panic("the answer doesn't satisfy the equation") }
+  answer
+}
+
+fn work_out(equation: Equation, count: Count, limit: Size) -> Answer {
+  var sheet = Worksheet { names: equation.names, budget: Budget.new(limit) }
+  outcome = find_all(equation.quadratic, edit sheet) catch OutOfWork(_) { :incomplete(none) }
+  :infinite(rule) = outcome
+    else return Answer { steps: sheet.steps, outcome, pairs: smallest_first(sheet.found) }
+
+  pairs = list_smallest(rule, count, edit sheet.budget) catch OutOfWork(_) {
+    return Answer { steps: sheet.steps, outcome: :incomplete(rule), pairs: [] }
+  }
+
+  Answer { steps: sheet.steps, outcome, pairs }
+}
+
+fn find_all(typed: Quadratic, edit sheet: Worksheet) -> Outcome fails OutOfWork {
+  if typed.to_constant() is some(constant) {
+    sheet.note("No unknown is left.")
+    if constant.is_zero() { return :every_pair }
+    return :unsolvable(:obstruction("{constant} isn't 0"))
+  }
+
+  common = gcd([typed.a, typed.b, typed.c, typed.d, typed.e])
+  if whole_quotient(typed.f, common) is none {
+    return :unsolvable(:obstruction("{common} divides every term but the constant"))
+  }
+
+  equation = typed.divided(common)
+  if common != whole(1) {
+    sheet.note("Divide by {common}: {sheet.names.quadratic(equation)} = 0.")
+  }
+
+  line = equation.to_linear() else return :incomplete(none)  // Curves have no method yet.
+  sheet.note("This is a line.")
+  lines.solve([line], edit sheet)
+}
+
+fn list_smallest(rule: Rule, count: Count, edit budget: Budget) -> List<Point> {
+  var shortlist = Shortlist.new(count)
+  match rule {
+    :formulas(formulas) => for formula in formulas {
+      formula.offer_smallest(edit shortlist, edit budget)
+    }
+  }
+
+  shortlist.into_list()
+}

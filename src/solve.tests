@@ -1,0 +1,61 @@
+// These compare the solver with a plain search of a square around the origin.
+import ./notation { Names }
+
+type Small = Int where -9 <= it <= 9
+type Coefficients = [Int; 6]
+
+const reach = 25
+
+fn answer_to(n: Coefficients, count: Count = 12, limit: Size = 20_000_000) -> Answer {
+  quadratic = Quadratic.of(n[0], n[1], n[2], n[3], n[4], n[5])
+  solve(Equation { names: Names { x: "x", y: "y" }, quadratic }, count, limit)
+}
+
+// Every solution with |x| + |y| up to `reach`, smallest first.
+fn plain_search(n: Coefficients) -> List<Point> {
+  var found = List<(Int, Int)>()
+  for x in -reach..=reach {
+    for y in x.abs() - reach..=reach - x.abs() {
+      if n[0] * x * x + n[1] * x * y + n[2] * y * y + n[3] * x + n[4] * y + n[5] == 0 {
+        found.push((x, y))
+      }
+    }
+  }
+
+  found.sorted_by(((x, y)) => (x.abs() + y.abs(), x.abs(), -x, -y)).map(((x, y)) => Point.of(x, y))
+}
+
+fn is_in_reach(pair: Point) -> Bool { pair.x.abs().add(pair.y.abs()).compare(whole(reach)) <= 0 }
+
+fn expect_agreement(n: Coefficients) {
+  expected = plain_search(n)
+  answer = answer_to(n, count: expected.size + 2)
+  expect answer.outcome is not :incomplete(_)
+  expect (answer.outcome is :every_pair) == n.all(coefficient => coefficient == 0)
+  if answer.outcome is :every_pair { return }
+
+  expect answer.pairs.filter(is_in_reach) == expected
+  expect answer.pairs.is_empty() == (answer.outcome is :unsolvable(_))
+  if answer.outcome is :infinite(_) { expect answer.pairs.size == expected.size + 2 }
+}
+
+test "lines agree with a plain search" (d: Small, e: Small, f: i8) {
+  expect_agreement([0, 0, 0, d, e, f])
+}
+
+test "an equation with no unknown left is always or never true" {
+  expect_agreement([0, 0, 0, 0, 0, each(0, 5)])
+}
+
+// Each limit gives either the whole answer, or one that says it's incomplete.
+fn expect_honest_limits(n: Coefficients) {
+  full = answer_to(n)
+  var limit = 0
+  while answer_to(n, limit: limit).outcome is :incomplete(_) { limit += 1 + limit / 8 }
+  expect limit > 0
+  expect answer_to(n, limit: limit) == full
+}
+
+test "a line that's cut short is reported as incomplete" {
+  expect_honest_limits([0, 0, 0, 3, 5, -7])
+}
