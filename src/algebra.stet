@@ -1,6 +1,6 @@
 // Polynomials in two unknowns, which the code calls x and y whatever letters the user chose.
 import big { Integer }
-import ./whole { exact_div, gcd, whole }
+import ./whole { exact_div, gcd, square, whole }
 
 pub data Point { x: Integer, y: Integer }
 
@@ -14,6 +14,20 @@ pub fn Linear.of(a: Int, b: Int, c: Int) -> Linear {
 }
 
 pub fn Linear.at(self, point: Point) -> Integer { @a.mul(point.x).add(@b.mul(point.y)).add(@c) }
+
+// The greatest common divisor of the coefficients, with the sign of the first that isn't zero.
+pub fn Linear.content(self) -> Integer {
+  common = gcd([@a, @b, @c])
+  if @a.negative or (@a.is_zero() and @b.negative) { common.neg() } else { common }
+}
+
+// `factor` has to divide every coefficient.
+pub fn Linear.divided(self, factor: Integer) -> Linear {
+  Linear { a: exact_div(@a, factor), b: exact_div(@b, factor), c: exact_div(@c, factor) }
+}
+
+// With x and y exchanged.
+pub fn Linear.mirrored(self) -> Linear { Linear { a: @b, b: @a, c: @c } }
 
 pub fn Linear.times(self, other: Linear) -> Quadratic {
   Quadratic {
@@ -61,6 +75,14 @@ pub fn Quadratic.at(self, point: Point) -> Integer {
   with_x = Linear { a: @a, b: @b, c: @d }.at(point).mul(point.x)
   with_y = @c.mul(point.y).add(@e).mul(point.y)
   with_x.add(with_y).add(@f)
+}
+
+// Negative for an ellipse, zero for a parabola and positive for a hyperbola.
+pub fn Quadratic.discriminant(self) -> Integer { square(@b).sub(@a.mul(@c).mul_int(4)) }
+
+// With x and y exchanged.
+pub fn Quadratic.mirrored(self) -> Quadratic {
+  Quadratic { a: @c, b: @b, c: @a, d: @e, e: @d, f: @f }
 }
 
 pub fn Quadratic.plus(self, other: Quadratic) -> Quadratic {
