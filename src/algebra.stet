@@ -21,6 +21,14 @@ pub fn Linear.content(self) -> Integer {
   if @a.negative or (@a.is_zero() and @b.negative) { common.neg() } else { common }
 }
 
+pub fn Linear.plus(self, other: Linear) -> Linear {
+  Linear { a: @a.add(other.a), b: @b.add(other.b), c: @c.add(other.c) }
+}
+
+pub fn Linear.scaled(self, factor: Integer) -> Linear {
+  Linear { a: @a.mul(factor), b: @b.mul(factor), c: @c.mul(factor) }
+}
+
 // `factor` has to divide every coefficient.
 pub fn Linear.divided(self, factor: Integer) -> Linear {
   Linear { a: exact_div(@a, factor), b: exact_div(@b, factor), c: exact_div(@c, factor) }

@@ -84,3 +84,97 @@ test "a list that the limit cuts short exits with 3, and keeps its formula" with
     exit_code: 3,
   )
 }
+
+test "an ellipse is searched, and fractions are discarded" with scenarios {
+  expect_output(
+    "'3x^2 + x + 5y^2 = 9'",
+    """
+      Equation: 3x^2 + 5y^2 + x - 9 = 0
+      The discriminant is -60, which is negative: the elliptic case.
+      Complete the squares, with X = 6x + 1 and Y = y: X^2 + 60Y^2 = 109.
+      No square is negative, so |Y| <= 1. Try each Y.
+      Discard 2 candidates for which x or y is a fraction.
+
+      Exactly 2 solutions, as (x, y):
+        (1, 1)
+        (1, -1)
+      """,
+  )
+}
+
+// What's printed after the steps.
+fn expect_conclusion(arguments: Str, expected: Str, exit_code: u8 = 0) {
+  with_tool(() => {
+    run = run_command(arguments)
+    expect run.stdout.cut_text("\n\n").1 == "{expected}\n"
+    expect run.exit_code == exit_code
+  })
+}
+
+test "an ellipse may be one point, have no whole point, or have no point at all" with scenarios {
+  expect_conclusion("'(x-1)^2 + (y+2)^2 = 0'", "Exactly 1 solution, as (x, y):\n  (1, -2)")
+  expect_conclusion("'x^2 + 14y^2 = 2'", "No solutions. Completed search: every Y with |Y| <= 0.")
+  expect_conclusion(
+    "'x^2 + y^2 = -1'",
+    "No solutions. Obstruction: a sum of squares can't be negative.",
+  )
+}
+
+test "a search that the limit cuts short shows what it has found" with scenarios {
+  expect_conclusion(
+    "'x^2 + y^2 = 10^40' --limit 100",
+    """
+      Incomplete: the work limit was reached, so solutions may be missing. Raise --limit to go further.
+      Found so far, as (x, y):
+        (0, -100000000000000000000)
+      """,
+    exit_code: 3,
+  )
+}
+
+test "a difference of squares is solved by divisor pairs" with scenarios {
+  expect_output(
+    "'x^2 - y^2 = 12'",
+    """
+      Equation: x^2 - y^2 - 12 = 0
+      The discriminant is 4, which is a square: the hyperbolic case that factors.
+      Complete the squares, with X = x and Y = y: X^2 - Y^2 = 12.
+      Factor, with U = x - y and V = x + y: UV = 12.
+      Try each pair of divisors of 12.
+      Discard 8 candidates for which x or y is a fraction.
+
+      Exactly 4 solutions, as (x, y):
+        (4, 2)
+        (4, -2)
+        (-4, 2)
+        (-4, -2)
+      """,
+  )
+  expect_conclusion(
+    "'(7x + 2)(y - x) + x = 0' --count 1",
+    """
+      Exactly 1 solution, as (x, y):
+        (0, 0)
+      """,
+  )
+}
+
+test "lines that cross list their crossing once" with scenarios {
+  expect_conclusion(
+    "'xy = 0' --count 3",
+    """
+      Infinitely many solutions.
+      The smallest 3, as (x, y):
+        (0, 0)
+        (0, 1)
+        (0, -1)
+      All solutions, where t is any whole number:
+        x = 0, y = t
+        x = t, y = 0
+      """,
+  )
+  expect_conclusion(
+    "'(2x + 1)(3y + 1) = 0'",
+    "No solutions. Obstruction: no line has a whole point.",
+  )
+}

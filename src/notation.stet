@@ -6,6 +6,9 @@ import ./whole { whole }
 // The letters that stand for the two unknowns.
 pub data Names { x: Text, y: Text }
 
+// The letters for substitutions are capitals, which the user's can't be.
+pub const square_names = Names { x: "X", y: "Y" }
+
 // A coefficient, and what it multiplies, which is empty for a constant.
 pub type Term = (Integer, Text)
 

@@ -2,10 +2,14 @@
 import ./algebra { Point, Quadratic }
 import ./answer { Answer, Outcome, Rule }
 import ./budget { Budget, OutOfWork }
+import ./divisor_pairs { Product }
+import ./ellipse
 import ./lines
+import ./notation { square_names }
 import ./parse { Equation }
 import ./smallest { Count, Shortlist, smallest_first }
-import ./whole { gcd, whole, whole_quotient }
+import ./squares { Squares, complete_squares }
+import ./whole { exact_square_root, gcd, whole, whole_quotient }
 import ./worksheet { Worksheet }
 
 // `count` is how many solutions to list if there are infinitely many, and `limit` is in steps.
@@ -28,7 +32,7 @@ fn work_out(equation: Equation, count: Count, limit: Size) -> Answer {
   Answer { steps: sheet.steps, outcome, pairs }
 }
 
-fn find_all(typed: Quadratic, edit sheet: Worksheet) -> Outcome fails OutOfWork {
+fn find_all(typed: Quadratic, edit sheet: Worksheet) -> Outcome {
   if typed.to_constant() is some(constant) {
     sheet.note("No unknown is left.")
     if constant.is_zero() { return :every_pair }
@@ -45,9 +49,47 @@ fn find_all(typed: Quadratic, edit sheet: Worksheet) -> Outcome fails OutOfWork 
     sheet.note("Divide by {common}: {sheet.names.quadratic(equation)} = 0.")
   }
 
-  line = equation.to_linear() else return :incomplete(none)  // Curves have no method yet.
-  sheet.note("This is a line.")
-  lines.solve([line], edit sheet)
+  if equation.to_linear() is some(line) {
+    sheet.note("This is a line.")
+    return lines.solve([line], edit sheet)
+  }
+
+  discriminant = equation.discriminant()
+  kind = "The discriminant is {discriminant}"
+  if discriminant.negative {
+    sheet.note("{kind}, which is negative: the elliptic case.")
+    solve_elliptic(equation, edit sheet)
+  } else if not discriminant.is_zero() and exact_square_root(discriminant) is not none {
+    sheet.note("{kind}, which is a square: the hyperbolic case that factors.")
+    solve_by_factoring(equation, edit sheet)
+  } else {
+    :incomplete(none)  // These have no method yet.
+  }
+}
+
+fn noted_squares(equation: Quadratic, edit sheet: Worksheet) -> Squares {
+  squares = complete_squares(equation)
+  sheet.note_squares("Complete the squares", square_names, squares)
+  squares
+}
+
+fn solve_elliptic(equation: Quadratic, edit sheet: Worksheet) -> Outcome {
+  squares = noted_squares(equation, edit sheet)
+  if squares.n.negative {
+    return :unsolvable(:obstruction("a sum of squares can't be negative"))
+  }
+
+  ellipse.solve(squares, edit sheet)
+}
+
+fn solve_by_factoring(equation: Quadratic, edit sheet: Worksheet) -> Outcome {
+  product = if equation.a.is_zero() and equation.c.is_zero() {
+    Product.of_cross_term(equation)
+  } else {
+    Product.of_squares(noted_squares(equation, edit sheet))
+  }
+
+  divisor_pairs.solve(product, edit sheet)
 }
 
 fn list_smallest(rule: Rule, count: Count, edit budget: Budget) -> List<Point> {

@@ -47,6 +47,35 @@ test "an equation with no unknown left is always or never true" {
   expect_agreement([0, 0, 0, 0, 0, each(0, 5)])
 }
 
+// Most equations have no solution, so this chooses the constant that makes (x, y) one.
+fn through(n: [Small; 5], x: Small, y: Small) -> Coefficients {
+  value = n[0] * x * x + n[1] * x * y + n[2] * y * y + n[3] * x + n[4] * y
+  [n[0], n[1], n[2], n[3], n[4], -value]
+}
+
+fn has_method(n: Coefficients) -> Bool {
+  discriminant = n[1] * n[1] - 4 * n[0] * n[2]
+  discriminant < 0 or (discriminant > 0 and discriminant.isqrt().pow(2) == discriminant)
+}
+
+test "curves agree with a plain search" (n: [Small; 5], f: i8, x: Small, y: Small) {
+  for equation in [[n[0], n[1], n[2], n[3], n[4], f], through(n, x, y)] {
+    if has_method(equation) { expect_agreement(equation) }
+  }
+}
+
+// (ax + by + c)(dx + ey + f) = k, which random coefficients seldom give.
+fn product(n: [Small; 6], k: Int) -> Coefficients {
+  [a, b, c, d, e, f] = n
+  [a * d, a * e + b * d, b * e, a * f + c * d, b * f + c * e, c * f - k]
+}
+
+test "products agree with a plain search" (n: [Small; 6], k: i8) {
+  for equation in [product(n, k), product(n, 0)] {
+    if has_method(equation) { expect_agreement(equation) }
+  }
+}
+
 // Each limit gives either the whole answer, or one that says it's incomplete.
 fn expect_honest_limits(n: Coefficients) {
   full = answer_to(n)
@@ -56,6 +85,8 @@ fn expect_honest_limits(n: Coefficients) {
   expect answer_to(n, limit: limit) == full
 }
 
-test "a line that's cut short is reported as incomplete" {
+test "whatever is cut short is reported as incomplete" {
   expect_honest_limits([0, 0, 0, 3, 5, -7])
+  expect_honest_limits([1, 0, 1, 0, 0, -625])
+  expect_honest_limits([0, 1, 0, 3, 0, -1009 * 6])
 }

@@ -59,6 +59,13 @@ pub fn square_root(n: Integer) -> Integer {
   if n.to_int() is some(small) { whole(small.isqrt()) } else { n.magnitude.sqrt().to_integer() }
 }
 
+// Returns none unless the number is a perfect square.
+pub fn exact_square_root(n: Integer) -> Integer? {
+  if n.negative { return none }
+  root = square_root(n)
+  if square(root) == n { root } else { none }
+}
+
 test "division rounds down, and a fraction is no whole quotient" {
   expect floor_div(whole(-7), whole(2)) == whole(-4)
   expect floor_mod(whole(-7), whole(2)) == whole(1)
