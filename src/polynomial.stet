@@ -1,7 +1,7 @@
 // Polynomials in one unknown, of degree two at most.
 import big { Integer }
 import ./notation { sum_text }
-import ./whole { floor_div, square, square_root, whole }
+import ./whole { floor_div, square, square_root, whole, whole_quotient }
 
 // The polynomial at^2 + bt + c.
 pub data Polynomial { a: Integer, b: Integer, c: Integer }
@@ -18,6 +18,20 @@ pub fn Polynomial.plus(self, other: Polynomial) -> Polynomial {
 
 pub fn Polynomial.scaled(self, factor: Integer) -> Polynomial {
   Polynomial { a: @a.mul(factor), b: @b.mul(factor), c: @c.mul(factor) }
+}
+
+// Returns none unless the divisor divides every coefficient.
+pub fn Polynomial.whole_quotient(self, divisor: Integer) -> Polynomial? {
+  Polynomial {
+    a: try whole_quotient(@a, divisor),
+    b: try whole_quotient(@b, divisor),
+    c: try whole_quotient(@c, divisor),
+  }
+}
+
+// The polynomial with stride * t + start in place of t.
+pub fn Polynomial.along(self, stride: Integer, start: Integer) -> Polynomial {
+  Polynomial { a: @a.mul(square(stride)), b: @derivative().at(start).mul(stride), c: @at(start) }
 }
 
 pub fn Polynomial.derivative(self) -> Polynomial {
