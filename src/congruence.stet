@@ -16,7 +16,7 @@ pub fn roots(polynomial: Polynomial, factors: [PrimePower], edit budget: Budget)
   // If one prime has no root, it's best to know before the others' roots multiply.
   var per_prime = List<List<Residue>>()
   for factor in factors {
-    residues = prime_power_roots(polynomial, factor, edit budget)
+    residues = prime_power_roots(polynomial, factor.prime, factor.exponent, edit budget)
     if residues.is_empty() { return [] }
     per_prime.push(residues)
   }
@@ -51,19 +51,19 @@ fn intersection(first: Residue, second: Residue) -> Residue {
 // Settles one digit of t in base `prime`, and then the rest of them.
 fn prime_power_roots(
   polynomial: Polynomial,
-  power: PrimePower,
+  prime: Integer,
+  exponent: Size,
   edit budget: Budget,
 ) -> List<Residue> {
-  PrimePower { prime, exponent } = power
   if exponent == 0 { return [every_number] }
   budget.spend_on_pair(polynomial.c)
   if polynomial.whole_quotient(prime) is some(quotient) {
-    return prime_power_roots(quotient, PrimePower { prime, exponent: exponent - 1 }, edit budget)
+    return prime_power_roots(quotient, prime, exponent - 1, edit budget)
   }
 
   var residues = List<Residue>()
   for digit in prime_roots(polynomial, prime) {
-    for rest in prime_power_roots(polynomial.along(prime, digit), power, edit budget) {
+    for rest in prime_power_roots(polynomial.along(prime, digit), prime, exponent, edit budget) {
       residues.push(Residue {
         remainder: rest.remainder.mul(prime).add(digit),
         modulus: rest.modulus.mul(prime),

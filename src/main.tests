@@ -178,3 +178,32 @@ test "lines that cross list their crossing once" with scenarios {
     "No solutions. Obstruction: no line has a whole point.",
   )
 }
+
+test "a parabola has a formula for each remainder" with scenarios {
+  expect_output(
+    "'(x + 2y)^2 = 5y + 4' --count 2",
+    """
+      Equation: x^2 + 4xy + 4y^2 - 5y - 4 = 0
+      The discriminant is 0: the parabolic case.
+      Complete the square, with X = x + 2y and Y = y: X^2 - 5Y - 4 = 0.
+      Y is whole only if X^2 - 4 is a multiple of 5.
+      That's so when X is 2 mod 5 or 3 mod 5.
+
+      Infinitely many solutions.
+      The smallest 2, as (x, y):
+        (1, 1)
+        (2, 0)
+      All solutions, where t is any whole number:
+        x = -10t^2 - 3t + 2, y = 5t^2 + 4t
+        x = -10t^2 - 7t + 1, y = 5t^2 + 6t + 1
+      """,
+  )
+}
+
+test "a parabola or parallel lines may miss every whole point" with scenarios {
+  expect_conclusion(
+    "'x^2 = 7y + 3'",
+    "No solutions. Obstruction: X^2 - 3 is never a multiple of 7.",
+  )
+  expect_conclusion("'(x + y)^2 = 2'", "No solutions. Obstruction: X^2 - 2 has no whole root.")
+}

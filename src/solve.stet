@@ -6,6 +6,7 @@ import ./divisor_pairs { Product }
 import ./ellipse
 import ./lines
 import ./notation { square_names }
+import ./parabola
 import ./parse { Equation }
 import ./smallest { Count, Shortlist, smallest_first }
 import ./squares { Squares, complete_squares }
@@ -59,7 +60,10 @@ fn find_all(typed: Quadratic, edit sheet: Worksheet) -> Outcome {
   if discriminant.negative {
     sheet.note("{kind}, which is negative: the elliptic case.")
     solve_elliptic(equation, edit sheet)
-  } else if not discriminant.is_zero() and exact_square_root(discriminant) is not none {
+  } else if discriminant.is_zero() {
+    sheet.note("{kind}: the parabolic case.")
+    parabola.solve(equation, edit sheet)
+  } else if exact_square_root(discriminant) is not none {
     sheet.note("{kind}, which is a square: the hyperbolic case that factors.")
     solve_by_factoring(equation, edit sheet)
   } else {

@@ -48,18 +48,19 @@ test "an equation with no unknown left is always or never true" {
 }
 
 // Most equations have no solution, so this chooses the constant that makes (x, y) one.
-fn through(n: [Small; 5], x: Small, y: Small) -> Coefficients {
+fn through(n: Coefficients, x: Small, y: Small) -> Coefficients {
   value = n[0] * x * x + n[1] * x * y + n[2] * y * y + n[3] * x + n[4] * y
   [n[0], n[1], n[2], n[3], n[4], -value]
 }
 
 fn has_method(n: Coefficients) -> Bool {
   discriminant = n[1] * n[1] - 4 * n[0] * n[2]
-  discriminant < 0 or (discriminant > 0 and discriminant.isqrt().pow(2) == discriminant)
+  discriminant < 0 or discriminant.isqrt().pow(2) == discriminant
 }
 
 test "curves agree with a plain search" (n: [Small; 5], f: i8, x: Small, y: Small) {
-  for equation in [[n[0], n[1], n[2], n[3], n[4], f], through(n, x, y)] {
+  drawn: Coefficients = [n[0], n[1], n[2], n[3], n[4], f]
+  for equation in [drawn, through(drawn, x, y)] {
     if has_method(equation) { expect_agreement(equation) }
   }
 }
@@ -76,6 +77,15 @@ test "products agree with a plain search" (n: [Small; 6], k: i8) {
   }
 }
 
+test "parabolas and parallel lines agree with a plain search" (n: [Small; 6], x: Small, y: Small) {
+  [scale, a, b, d, e, f] = n
+  for (with_x, with_y) in [(d, e), (d * a, d * b)] {
+    drawn: Coefficients = [scale * a * a, 2 * scale * a * b, scale * b * b, with_x, with_y, f]
+    expect_agreement(drawn)
+    expect_agreement(through(drawn, x, y))
+  }
+}
+
 // Each limit gives either the whole answer, or one that says it's incomplete.
 fn expect_honest_limits(n: Coefficients) {
   full = answer_to(n)
@@ -88,5 +98,6 @@ fn expect_honest_limits(n: Coefficients) {
 test "whatever is cut short is reported as incomplete" {
   expect_honest_limits([0, 0, 0, 3, 5, -7])
   expect_honest_limits([1, 0, 1, 0, 0, -625])
+  expect_honest_limits([1, 0, 0, 0, -1001, -1])
   expect_honest_limits([0, 1, 0, 3, 0, -1009 * 6])
 }
