@@ -9,6 +9,7 @@ pub type OutOfWork {}
 
 // What it costs to keep a pair, and later to sort, check and print it, if its numbers are small.
 const steps_per_pair = 30
+const word_products_per_step = 128
 
 pub fn Budget.new(steps: Size) -> Budget { Budget { steps_left: steps } }
 
@@ -17,13 +18,15 @@ pub fn Budget.spend(edit self, steps: Size) {
   @steps_left -= steps
 }
 
-// Pays for keeping a pair whose numbers are about as long as this one.
-pub fn Budget.spend_on_pair(edit self, size: Integer) {
-  @spend(steps_per_pair * product_cost(size, size))
+// Pays for `count` multiplications of numbers about as long as these.
+pub fn Budget.spend_on_products(edit self, count: Size, a: Integer, b: Integer) {
+  (a_words, b_words) = (a.magnitude.limbs.size + 2, b.magnitude.limbs.size + 2)
+  @spend(count * (1 + a_words * b_words / word_products_per_step))
 }
 
-fn product_cost(a: Integer, b: Integer) -> Size {
-  1 + a.magnitude.limbs.size * b.magnitude.limbs.size / 64
+// Pays for keeping a pair whose numbers are about as long as this one.
+pub fn Budget.spend_on_pair(edit self, size: Integer) {
+  @spend_on_products(steps_per_pair, size, size)
 }
 
 test "the last step can be spent, and no more" {

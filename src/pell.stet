@@ -1,0 +1,149 @@
+// Pell's equation, X^2 - dY^2 = n, where d is positive and isn't a square, and n isn't zero.
+import big { Integer }
+import ./algebra { Point }
+import ./budget { Budget }
+import ./congruence
+import ./factors { PrimePower, divide_out, divisors, factorize }
+import ./polynomial { Polynomial }
+import ./whole { exact_div, floor_div, floor_mod, is_less, square, square_root, whole }
+
+const steps_per_term = 10
+
+// The number (t + u sqrt(d))/2. A solution is X + Y sqrt(d), and a unit has t^2 - du^2 = 4, so a
+// solution times a unit is another, unless it has halves in it.
+pub data Surd { t: Integer, u: Integer }
+
+pub fn Surd.of(solution: Point) -> Surd { Surd { t: solution.x.shl(1), u: solution.y.shl(1) } }
+
+// Returns none if X or Y is a half.
+pub fn Surd.to_point(self) -> Point? {
+  if @t.magnitude.is_odd() or @u.magnitude.is_odd() { return none }
+  Point { x: @t.shr(1), y: @u.shr(1) }
+}
+
+// For a unit, this is its reciprocal.
+pub fn Surd.conjugate(self) -> Surd { Surd { t: @t, u: @u.neg() } }
+
+pub fn Surd.times(self, other: Surd, d: Integer) -> Surd {
+  Surd {
+    t: exact_div(@t.mul(other.t).add(d.mul(@u).mul(other.u)), whole(2)),
+    u: exact_div(@t.mul(other.u).add(@u.mul(other.t)), whole(2)),
+  }
+}
+
+// The least unit above one. Allowing halves gives the shortest recurrence: for d = 5, it takes
+// every second Fibonacci number, and not every sixth.
+pub fn fundamental_unit(d: Integer, edit budget: Budget) -> Surd {
+  // Unless d is 0 or 1 mod 4, t and u are both even.
+  scale = if d.magnitude.has_bit(1) { 2 } else { 1 }
+  radicand = d.mul_int(scale * scale)
+  start = CompleteQuotient { p: floor_mod(radicand, whole(2)), q: whole(2) }
+  unit = solve_by_expanding(radicand, start, whole(2), edit budget)
+    else panic("Pell's equation always has a unit")
+  Surd { t: unit.x, u: unit.y.mul_int(scale) }
+}
+
+// Every solution is plus or minus one of these, times a power of the fundamental unit. This is the
+// method of Lagrange, Matthews and Mollin: a solution with gcd(X, Y) = f has X/f = zY/f mod m,
+// where m = n/f^2 and z is a square root of d mod m, and each z leads to one class of solutions at
+// most.
+pub fn representatives(d: Integer, n: Integer, edit budget: Budget) -> List<Point> {
+  factors = factorize(n, edit budget)
+  halved = factors.map(factor => PrimePower { ..factor, exponent: factor.exponent / 2 })
+  var found = List<Point>()
+  for f in divisors(halved, edit budget) {
+    m = exact_div(n, square(f))
+    for solution in coprime_representatives(d, m, factors, edit budget) {
+      found.push(Point { x: solution.x.mul(f), y: solution.y.mul(f) })
+    }
+  }
+
+  found
+}
+
+// `known` has every prime that divides m.
+fn coprime_representatives(
+  d: Integer,
+  m: Integer,
+  known: [PrimePower],
+  edit budget: Budget,
+) -> List<Point> {
+  if m == whole(1) { return [Point.of(1, 0)] }
+  modulus = m.abs()
+  budget.spend(steps_per_term * known.size)
+  var rest = copy modulus
+  factors =
+    known.map(factor => PrimePower { ..factor, exponent: divide_out(edit rest, factor.prime) })
+
+  var found = List<Point>()
+  for residue in congruence.roots(
+    Polynomial { a: whole(1), b: whole(0), c: d.neg() },
+    factors,
+    edit budget,
+  ) {
+    var start = CompleteQuotient { p: residue.remainder, q: copy modulus }
+    while is_less(start.p, modulus) {
+      if solve_by_expanding(d, start, whole(m.sign()), edit budget) is some(solution) {
+        found.push(solution)
+      }
+
+      start.p = start.p.add(residue.modulus)
+    }
+  }
+
+  found
+}
+
+// The number (p + sqrt(d))/q, where q divides d - p^2. It's what is left of a continued fraction.
+type CompleteQuotient { p: Integer, q: Integer }
+
+// Finds a convergent of `start` that gives X^2 - dY^2 = target * start.q. After k terms, that
+// difference is (-1)^k * q * start.q, so the search only needs small numbers. It returns none once
+// the expansion and that sign have come full circle.
+fn solve_by_expanding(
+  d: Integer,
+  start: CompleteQuotient,
+  target: Integer,
+  edit budget: Budget,
+) -> Point? {
+  root = square_root(d)
+  var terms = List<Integer>(), rest = copy start, sign = 1
+  var cycle_start: (CompleteQuotient, Int)? = none
+  loop {
+    budget.spend_on_products(steps_per_term, rest.p, rest.q)
+    term = rest.whole_part(root)
+    p = term.mul(rest.q).sub(rest.p)
+    rest = CompleteQuotient { q: exact_div(d.sub(square(p)), rest.q), p }
+    sign = -sign
+    terms.push(term)
+    if rest.q.mul_int(sign) == target { return convergent(start, terms, edit budget) }
+
+    if cycle_start is some((first, first_sign)) {
+      if rest == first and sign == first_sign { return none }
+    } else if rest.is_reduced(root) {
+      cycle_start = (copy rest, sign)
+    }
+  }
+}
+
+// `root` is sqrt(d), rounded down.
+fn CompleteQuotient.whole_part(self, root: Integer) -> Integer {
+  floor_div(@p.add(root).add_int(if @q.negative { 1 } else { 0 }), @q)
+}
+
+// A continued fraction repeats from its first reduced quotient on.
+fn CompleteQuotient.is_reduced(self, root: Integer) -> Bool {
+  not is_less(root, @p) and is_less(root.sub(@p), @q) and not is_less(root.add(@p), @q)
+}
+
+// If the terms make the fraction A/B, this is X = qA - pB and Y = B.
+fn convergent(start: CompleteQuotient, terms: [Integer], edit budget: Budget) -> Point {
+  var previous = Point { x: start.p.neg(), y: whole(1) }, latest = Point { x: start.q, y: whole(0) }
+  for term in terms {
+    budget.spend_on_products(4, latest.x, term)
+    next = Point { x: term.mul(latest.x).add(previous.x), y: term.mul(latest.y).add(previous.y) }
+    previous = replace(edit latest, next)
+  }
+
+  latest
+}
