@@ -33,6 +33,11 @@ fn Shortlist.cutoff(self) -> read Point? {
   if @largest_first.size < @count { none } else { @largest_first.peek() }
 }
 
+// Whether every pair of at least this size is too large for the list.
+pub fn Shortlist.rules_out(self, size: Integer) -> Bool {
+  @cutoff() is some(cutoff) and size_of(cutoff).compare(size) < 0
+}
+
 // Returns false if this pair is too large for the list, and so is any that's larger.
 pub fn Shortlist.offer(edit self, point: Point, edit budget: Budget) -> Bool {
   budget.spend_on_pair(size_of(point))

@@ -1,0 +1,94 @@
+// A recurrence moves each whole point of a hyperbola to another one on the same branch.
+import big { Integer }
+import ./algebra { Point, Quadratic }
+import ./budget { Budget }
+import ./smallest { Shortlist, is_smaller, size_of }
+import ./substitution { Substitution }
+import ./whole { floor_div }
+
+const steps_per_move = 10
+
+// `backward` undoes `forward`.
+pub data Recurrence { forward: Substitution, backward: Substitution, center: Center }
+
+// A hyperbola's center, which is the point `scaled` divided by `scale`.
+pub data Center { scaled: Point, scale: Integer }
+
+pub fn Center.of(equation: Quadratic) -> Center {
+  Quadratic { a, b, c, d, e, .. } = equation
+  Center {
+    scaled: Point { x: c.mul(d).mul_int(2).sub(b.mul(e)), y: a.mul(e).mul_int(2).sub(b.mul(d)) },
+    scale: equation.discriminant(),
+  }
+}
+
+// The sum of the distances in x and in y, times `scale`. As a recurrence is repeated, each
+// coordinate is the center's plus Ar^k + Br^-k, so this falls to one low and then only rises. A
+// pair's own size doesn't: it may dip twice.
+fn Center.distance_to(self, point: Point) -> Integer {
+  size_of(Point { x: point.x.mul(@scale).sub(@scaled.x), y: point.y.mul(@scale).sub(@scaled.y) })
+}
+
+fn Center.is_nearer(self, first: Point, second: Point) -> Bool {
+  order = @distance_to(first).compare(@distance_to(second))
+  if order == 0 { is_smaller(first, second) } else { order < 0 }
+}
+
+// No pair that's at least as far from the center as this one has a smaller size than the result.
+fn Center.least_size_beyond(self, point: Point) -> Integer {
+  floor_div(@distance_to(point).sub(size_of(@scaled)), @scale)
+}
+
+// Whether both directions take every solution to a solution.
+pub fn Recurrence.preserves(self, equation: Quadratic) -> Bool {
+  keeps_value(@forward, equation) and keeps_value(@backward, equation)
+}
+
+// Two quadratics that agree at these six points are the same.
+fn keeps_value(step: Substitution, equation: Quadratic) -> Bool {
+  [(0, 0), (1, 0), (-1, 0), (0, 1), (0, -1), (1, 1)].all(((x, y)) => {
+    equation.at(step.apply(Point.of(x, y))) == equation.at(Point.of(x, y))
+  })
+}
+
+// The pair nearest the center that the recurrence connects with this one. Two solutions have the
+// same start exactly when they're connected.
+pub fn Recurrence.start_of(self, take pair: Point, edit budget: Budget) -> Point {
+  for step in [@forward, @backward] {
+    loop {
+      next = moved(pair, step, edit budget)
+      if not @center.is_nearer(next, pair) { break }
+      pair = next
+    }
+  }
+
+  pair
+}
+
+// Walks outward from all the starts in turn, so that none runs far ahead to huge numbers. Each of
+// them has to be a result of `start_of`.
+pub fn Recurrence.offer_smallest(
+  self,
+  starts: [Point],
+  edit shortlist: Shortlist,
+  edit budget: Budget,
+) {
+  var walks = Deque<Walk>()
+  for start in starts {
+    for is_forward in [true, false] { walks.push_back(Walk { pair: start, is_forward }) }
+  }
+
+  while walks.pop_front() is some(walk) {
+    if shortlist.rules_out(@center.least_size_beyond(walk.pair)) { continue }
+    _ = shortlist.offer(walk.pair, edit budget)
+    pair = moved(walk.pair, if walk.is_forward { @forward } else { @backward }, edit budget)
+    walks.push_back(Walk { pair, is_forward: walk.is_forward })
+  }
+}
+
+type Walk { pair: Point, is_forward: Bool }
+
+fn moved(pair: Point, step: Substitution, edit budget: Budget) -> Point {
+  budget.spend_on_products(steps_per_move, size_of(pair), step.x.b)
+  step.apply(pair)
+}
