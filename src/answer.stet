@@ -1,6 +1,7 @@
 // What the solver can conclude, and the check that every conclusion passes before it's shown.
 import ./algebra { Point, Quadratic }
 import ./formula { Formula }
+import ./recurrence { Recurrence }
 
 pub data Answer {
   steps: List<Text>,
@@ -19,11 +20,13 @@ pub type Outcome =
 pub type Reason = obstruction(Text) | completed_search(Text)
 
 // What gives all of infinitely many solutions.
-pub type Rule = formulas(List<Formula>)
+pub type Rule = formulas(List<Formula>) | recurrence(Recurrence, starts: List<Point>)
 
 pub fn Rule.solves(self, equation: Quadratic) -> Bool {
   match self {
     :formulas(formulas) => formulas.all(formula => formula.solves(equation))
+    :recurrence(recurrence, starts) =>
+      recurrence.preserves(equation) and starts.all(start => equation.at(start).is_zero())
   }
 }
 

@@ -4,7 +4,7 @@ import ./algebra { Linear, Point, Quadratic }
 import ./answer { Outcome }
 import ./factors { divisors, factorize }
 import ./lines
-import ./notation { Names }
+import ./notation { second_names }
 import ./squares { Squares }
 import ./substitution { Substitution }
 import ./whole { exact_div, exact_square_root, whole }
@@ -43,7 +43,7 @@ fn simplified(u: Linear, v: Linear, n: Integer) -> Product {
 
 pub fn solve(product: Product, edit sheet: Worksheet) -> Outcome {
   Product { unknowns, n } = product
-  sheet.note_substitution("Factor", Names { x: "U", y: "V" }, unknowns, "UV = {n}")
+  sheet.note_substitution("Factor", second_names, unknowns, "UV = {n}")
   if n.is_zero() {
     sheet.note("So U = 0 or V = 0: two lines that cross.")
     return lines.solve([unknowns.x, unknowns.y], edit sheet)

@@ -207,3 +207,54 @@ test "a parabola or parallel lines may miss every whole point" with scenarios {
   )
   expect_conclusion("'(x + y)^2 = 2'", "No solutions. Obstruction: X^2 - 2 has no whole root.")
 }
+
+test "which triangular numbers are squares" with scenarios {
+  expect_output(
+    "'n(n+1)/2 = m^2' --count 4",
+    """
+      Equation: -2m^2 + n^2 + n = 0
+      The discriminant is 8, which is positive and not a square: the hyperbolic case.
+      Complete the squares, with X = 2n + 1 and Y = m: X^2 - 8Y^2 = 1.
+      Written as X + Y sqrt(8), it has 1 basic solution.
+      A continued fraction gives the least unit, 3 + sqrt(8).
+      Every solution is plus or minus a basic one, times a power of that unit.
+
+      Infinitely many solutions.
+      The smallest 4, as (m, n):
+        (0, 0)
+        (0, -1)
+        (1, 1)
+        (-1, 1)
+      All solutions come from these starts, as (m, n):
+        (0, 0)
+        (0, -1)
+      by repeating this step:
+        m' = 3m + 2n + 1, n' = 4m + 3n + 1
+      or its inverse:
+        m' = 3m - 2n - 1, n' = -4m + 3n + 1
+      """,
+  )
+}
+
+test "the recurrence is the shortest that keeps pairs whole" with scenarios {
+  with_tool(() => {
+    expect run_command("'x^2 - xy - y^2 = 1'").stdout.contains("x' = 2x + y, y' = x + y\n")
+    expect run_command("'x^2 - 61y^2 = 1'").stdout.contains("x' = 1766319049x + 13795392780y,")
+
+    pentagonal = run_command("'n(3n-1)/2 = m(m+1)/2'").stdout
+    expect pentagonal.contains("with U = 6n - 1 and V = 2m + 1: U^2 - 3V^2 = -2.\n")
+    expect pentagonal.contains("m' = 7m + 12n + 1, n' = 4m + 7n + 1\n")
+  })
+}
+
+test "Pell's equation may have no solution, only fractions, or only its center" with scenarios {
+  expect_conclusion(
+    "'x^2 - 34y^2 = -1'",
+    "No solutions. Completed search: the full period of every such continued fraction.",
+  )
+  expect_conclusion(
+    "'x^2 - 2(101y + 1)^2 = 1'",
+    "No solutions. Completed search: a full cycle of powers for every basic solution.",
+  )
+  expect_conclusion("'(x + 1)^2 = 2y^2'", "Exactly 1 solution, as (x, y):\n  (-1, 0)")
+}

@@ -8,6 +8,7 @@ pub data Names { x: Text, y: Text }
 
 // The letters for substitutions are capitals, which the user's can't be.
 pub const square_names = Names { x: "X", y: "Y" }
+pub const second_names = Names { x: "U", y: "V" }
 
 // A coefficient, and what it multiplies, which is empty for a constant.
 pub type Term = (Integer, Text)

@@ -44,7 +44,7 @@ pub fn fundamental_unit(d: Integer, edit budget: Budget) -> Surd {
 }
 
 // Every solution is plus or minus one of these, times a power of the fundamental unit. This is the
-// method of Lagrange, Matthews and Mollin: a solution with gcd(X, Y) = f has X/f = zY/f mod m,
+// method of Lagrange, Matthews and Mollin: a solution with gcd(X, Y) = f has X/f = -zY/f mod m,
 // where m = n/f^2 and z is a square root of d mod m, and each z leads to one class of solutions at
 // most.
 pub fn representatives(d: Integer, n: Integer, edit budget: Budget) -> List<Point> {

@@ -1,8 +1,10 @@
 // Writes an answer out for the user.
 import ./algebra { Point }
 import ./answer { Answer, Rule }
+import ./formula { Formula }
 import ./notation { Names, point_text }
 import ./parse { Equation }
+import ./substitution { Substitution }
 
 pub fn report(equation: Equation, answer: Answer) -> Text {
   names = equation.names
@@ -38,15 +40,28 @@ fn listing(title: Str, pairs: [Point], names: Names) -> Text {
 
 fn rule_text(rule: Rule, names: Names) -> Text {
   match rule {
-    :formulas(formulas) => {
-      t = ["t", "k", "j"].first_where(letter => letter != names.x and letter != names.y)
-        else panic("two unknowns can't use three letters")
-      var text = "All solutions, where {t} is any whole number:\n"
-      for formula in formulas {
-        text.add("  {names.x} = {formula.x.written_in(t)}, {names.y} = {formula.y.written_in(t)}\n")
-      }
-
-      text
-    }
+    :formulas(formulas) => formulas_text(formulas, names)
+    :recurrence(recurrence, starts) => listing(
+      "All solutions come from these starts",
+      starts,
+      names,
+    )
+      + "by repeating this step:\n{step_text(recurrence.forward, names)}"
+      + "or its inverse:\n{step_text(recurrence.backward, names)}"
   }
+}
+
+fn formulas_text(formulas: [Formula], names: Names) -> Text {
+  t = ["t", "k", "j"].first_where(letter => letter != names.x and letter != names.y)
+    else panic("two unknowns can't use three letters")
+  var text = "All solutions, where {t} is any whole number:\n"
+  for formula in formulas {
+    text.add("  {names.x} = {formula.x.written_in(t)}, {names.y} = {formula.y.written_in(t)}\n")
+  }
+
+  text
+}
+
+fn step_text(step: Substitution, names: Names) -> Text {
+  "  {names.x}' = {names.linear(step.x)}, {names.y}' = {names.linear(step.y)}\n"
 }

@@ -16,8 +16,10 @@ pub fn is_smaller(first: Point, second: Point) -> Bool {
 
 fn is_larger(first: Point, second: Point) -> Bool { is_smaller(second, first) }
 
+// Leaves out repeats.
 pub fn smallest_first(take points: List<Point>) -> List<Point> {
   points.sort_with(is_smaller)
+  points.dedup()
   points
 }
 

@@ -4,6 +4,7 @@ import ./answer { Answer, Outcome, Rule }
 import ./budget { Budget, OutOfWork }
 import ./divisor_pairs { Product }
 import ./ellipse
+import ./hyperbola
 import ./lines
 import ./notation { square_names }
 import ./parabola
@@ -67,7 +68,8 @@ fn find_all(typed: Quadratic, edit sheet: Worksheet) -> Outcome {
     sheet.note("{kind}, which is a square: the hyperbolic case that factors.")
     solve_by_factoring(equation, edit sheet)
   } else {
-    :incomplete(none)  // These have no method yet.
+    sheet.note("{kind}, which is positive and not a square: the hyperbolic case.")
+    hyperbola.solve(equation, noted_squares(equation, edit sheet), edit sheet)
   }
 }
 
@@ -102,6 +104,8 @@ fn list_smallest(rule: Rule, count: Count, edit budget: Budget) -> List<Point> {
     :formulas(formulas) => for formula in formulas {
       formula.offer_smallest(edit shortlist, edit budget)
     }
+    :recurrence(recurrence, starts) =>
+      recurrence.offer_smallest(starts, edit shortlist, edit budget)
   }
 
   shortlist.into_list()

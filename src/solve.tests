@@ -53,16 +53,9 @@ fn through(n: Coefficients, x: Small, y: Small) -> Coefficients {
   [n[0], n[1], n[2], n[3], n[4], -value]
 }
 
-fn has_method(n: Coefficients) -> Bool {
-  discriminant = n[1] * n[1] - 4 * n[0] * n[2]
-  discriminant < 0 or discriminant.isqrt().pow(2) == discriminant
-}
-
 test "curves agree with a plain search" (n: [Small; 5], f: i8, x: Small, y: Small) {
   drawn: Coefficients = [n[0], n[1], n[2], n[3], n[4], f]
-  for equation in [drawn, through(drawn, x, y)] {
-    if has_method(equation) { expect_agreement(equation) }
-  }
+  for equation in [drawn, through(drawn, x, y)] { expect_agreement(equation) }
 }
 
 // (ax + by + c)(dx + ey + f) = k, which random coefficients seldom give.
@@ -72,9 +65,7 @@ fn product(n: [Small; 6], k: Int) -> Coefficients {
 }
 
 test "products agree with a plain search" (n: [Small; 6], k: i8) {
-  for equation in [product(n, k), product(n, 0)] {
-    if has_method(equation) { expect_agreement(equation) }
-  }
+  for equation in [product(n, k), product(n, 0)] { expect_agreement(equation) }
 }
 
 test "parabolas and parallel lines agree with a plain search" (n: [Small; 6], x: Small, y: Small) {
@@ -84,6 +75,12 @@ test "parabolas and parallel lines agree with a plain search" (n: [Small; 6], x:
     expect_agreement(drawn)
     expect_agreement(through(drawn, x, y))
   }
+}
+
+// A shared factor in the terms of degree two makes only some powers of the unit keep pairs whole.
+test "curves with a long cycle agree with a plain search" (n: [Small; 6], x: Small, y: Small) {
+  [scale, a, b, c, d, e] = n
+  expect_agreement(through([scale * a, scale * b, scale * c, d, e, 0], x, y))
 }
 
 // Each limit gives either the whole answer, or one that says it's incomplete.
@@ -98,6 +95,7 @@ fn expect_honest_limits(n: Coefficients) {
 test "whatever is cut short is reported as incomplete" {
   expect_honest_limits([0, 0, 0, 3, 5, -7])
   expect_honest_limits([1, 0, 1, 0, 0, -625])
+  expect_honest_limits([3, 0, -5, 1, 0, -9])
   expect_honest_limits([1, 0, 0, 0, -1001, -1])
   expect_honest_limits([0, 1, 0, 3, 0, -1009 * 6])
 }

@@ -1,0 +1,159 @@
+// A hyperbola whose discriminant isn't a square is Pell's equation in other unknowns.
+import big { Integer }
+import ./algebra { Linear, Point, Quadratic }
+import ./answer { Outcome }
+import ./budget { Budget }
+import ./notation { second_names, square_names }
+import ./pell { Surd }
+import ./recurrence { Center, Recurrence }
+import ./smallest { smallest_first }
+import ./squares { Squares }
+import ./substitution { Substitution }
+import ./whole { exact_square_root, is_less, whole }
+import ./worksheet { Worksheet }
+
+// The equation X^2 - dY^2 = n, where `unknowns` says what X and Y stand for.
+type PellForm { unknowns: Substitution, d: Integer, n: Integer }
+
+const steps_per_power = 100
+
+pub fn solve(equation: Quadratic, squares: Squares, edit sheet: Worksheet) -> Outcome {
+  form = pell_form(squares)
+  PellForm { unknowns, d, n } = form
+  is_rescaled = unknowns != squares.unknowns
+  new = if is_rescaled { second_names } else { square_names }
+  if is_rescaled {
+    sheet.note_squares("Put it in Pell's form", new, Squares {
+      unknowns,
+      p: whole(1),
+      q: d.neg(),
+      n,
+    })
+  }
+
+  if n.is_zero() {
+    sheet.note("sqrt({d}) is irrational, so {new.x} and {new.y} are both 0.")
+    sheet.keep_if_whole(unknowns, Point.of(0, 0))
+    return sheet.finish_search("the only candidate, {new.x} = {new.y} = 0")
+  }
+
+  if n != whole(1) {
+    sheet.note(
+      "Expand (Z + sqrt({d}))/M as a continued fraction, wherever M = {n.abs()}/F^2 is whole and Z^2 = {d} mod M."
+    )
+  }
+
+  representatives = pell.representatives(d, n, edit sheet.budget)
+  if representatives.is_empty() {
+    return sheet.finish_search("the full period of every such continued fraction")
+  }
+
+  basic = representatives.size.with_noun("basic solution", "basic solutions")
+  sheet.note("Written as {new.x} + {new.y} sqrt({d}), it has {basic}.")
+  unit = pell.fundamental_unit(d, edit sheet.budget)
+  sheet.note("A continued fraction gives the least unit, {unit_text(unit, d)}.")
+  sheet.note("Every solution is plus or minus a basic one, times a power of that unit.")
+
+  (recurrence, period) = form.least_recurrence(unit, Center.of(equation), edit sheet.budget)
+  if period > 1 {
+    sheet.note(
+      "Whether {sheet.names.x} and {sheet.names.y} are whole repeats every {period} powers."
+    )
+  }
+
+  for representative in representatives {
+    form.keep_whole_multiples(representative, unit, period, edit sheet)
+  }
+
+  outcome = sheet.finish_search("a full cycle of powers for every basic solution")
+  if outcome is :unsolvable(_) { return outcome }
+  starts = sheet.found.map(pair => recurrence.start_of(pair, edit sheet.budget))
+  :infinite(:recurrence(recurrence, smallest_first(starts)))
+}
+
+// Makes the first coefficient one, after exchanging X and Y if that leaves smaller numbers.
+fn pell_form(squares: Squares) -> PellForm {
+  Squares { unknowns, p, q, n } = squares
+  if is_less(multiplier(q.neg()), multiplier(p)) {
+    exchanged = Substitution { x: unknowns.y, y: unknowns.x }
+    return pell_form(Squares { unknowns: exchanged, p: q.neg(), q: p.neg(), n: n.neg() })
+  }
+
+  root = exact_square_root(p) else p
+  PellForm {
+    unknowns: Substitution { x: unknowns.x.scaled(root), y: unknowns.y },
+    d: q.neg().mul(multiplier(p)),
+    n: n.mul(multiplier(p)),
+  }
+}
+
+// What turns this coefficient into a square.
+fn multiplier(coefficient: Integer) -> Integer {
+  if exact_square_root(coefficient) is none { coefficient } else { whole(1) }
+}
+
+// The least power of the unit that takes every whole pair to a whole pair, and its exponent.
+fn PellForm.least_recurrence(
+  self,
+  unit: Surd,
+  center: Center,
+  edit budget: Budget,
+) -> (Recurrence, Int) {
+  var power = copy unit, period = 1
+  loop {
+    budget.spend_on_products(steps_per_power, power.t, unit.t)
+    if @step_for(power) is some(forward) {
+      backward = @step_for(power.conjugate()) else panic("a step of determinant 1 has an inverse")
+      return (Recurrence { forward, backward, center }, period)
+    }
+
+    power = power.times(unit, @d)
+    period += 1
+  }
+}
+
+// What multiplying by this unit does to the old unknowns, or none if that takes fractions. It's
+// linear, so three pairs settle it.
+fn PellForm.step_for(self, unit: Surd) -> Substitution? {
+  origin = try @multiplied(Point.of(0, 0), unit)
+  right = try @multiplied(Point.of(1, 0), unit)
+  above = try @multiplied(Point.of(0, 1), unit)
+  Substitution {
+    x: Linear { a: right.x.sub(origin.x), b: above.x.sub(origin.x), c: origin.x },
+    y: Linear { a: right.y.sub(origin.y), b: above.y.sub(origin.y), c: origin.y },
+  }
+}
+
+fn PellForm.multiplied(self, pair: Point, unit: Surd) -> Point? {
+  @unknowns.undo(try Surd.of(@unknowns.apply(pair)).times(unit, @d).to_point())
+}
+
+// Tries one full cycle of a class, with both signs. The recurrence reaches the rest of it.
+fn PellForm.keep_whole_multiples(
+  self,
+  representative: Point,
+  unit: Surd,
+  period: Int,
+  edit sheet: Worksheet,
+) {
+  var multiple = Surd.of(representative)
+  for power in 0..period {
+    if power > 0 {
+      sheet.budget.spend_on_products(steps_per_power, multiple.t, unit.t)
+      multiple = multiple.times(unit, @d)
+    }
+
+    candidate = multiple.to_point() else continue
+    sheet.keep_if_whole(@unknowns, candidate)
+    sheet.keep_if_whole(@unknowns, Point { x: candidate.x.neg(), y: candidate.y.neg() })
+  }
+}
+
+fn unit_text(unit: Surd, d: Integer) -> Text {
+  if unit.to_point() is some(halved) { return surd_text(halved.x, halved.y, d) }
+  "({surd_text(unit.t, unit.u, d)})/2"
+}
+
+fn surd_text(rational: Integer, roots: Integer, d: Integer) -> Text {
+  if roots == whole(1) { "{rational} + sqrt({d})" } else { "{rational} + {roots} sqrt({d})" }
+}
