@@ -258,3 +258,12 @@ test "Pell's equation may have no solution, only fractions, or only its center" 
   )
   expect_conclusion("'(x + 1)^2 = 2y^2'", "Exactly 1 solution, as (x, y):\n  (-1, 0)")
 }
+
+test "remainders settle an equation that's too large to search" with scenarios {
+  for equation in ["x^2 + y^2 = 10^90 + 3", "x^2 - y^2 = 10^90 + 2", "x^2 - 8y^2 = 10^90 + 3"] {
+    expect_conclusion(
+      "'{equation}' --limit 0",
+      "No solutions. Obstruction: no remainders mod 4 satisfy the equation.",
+    )
+  }
+}

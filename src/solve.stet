@@ -7,6 +7,7 @@ import ./ellipse
 import ./hyperbola
 import ./lines
 import ./notation { square_names }
+import ./obstruction { obstructing_modulus }
 import ./parabola
 import ./parse { Equation }
 import ./smallest { Count, Shortlist, smallest_first }
@@ -69,7 +70,8 @@ fn find_all(typed: Quadratic, edit sheet: Worksheet) -> Outcome {
     solve_by_factoring(equation, edit sheet)
   } else {
     sheet.note("{kind}, which is positive and not a square: the hyperbolic case.")
-    hyperbola.solve(equation, noted_squares(equation, edit sheet), edit sheet)
+    squares = noted_squares(equation, edit sheet)
+    by_remainders(equation) else hyperbola.solve(equation, squares, edit sheet)
   }
 }
 
@@ -85,7 +87,7 @@ fn solve_elliptic(equation: Quadratic, edit sheet: Worksheet) -> Outcome {
     return :unsolvable(:obstruction("a sum of squares can't be negative"))
   }
 
-  ellipse.solve(squares, edit sheet)
+  by_remainders(equation) else ellipse.solve(squares, edit sheet)
 }
 
 fn solve_by_factoring(equation: Quadratic, edit sheet: Worksheet) -> Outcome {
@@ -95,7 +97,13 @@ fn solve_by_factoring(equation: Quadratic, edit sheet: Worksheet) -> Outcome {
     Product.of_squares(noted_squares(equation, edit sheet))
   }
 
-  divisor_pairs.solve(product, edit sheet)
+  by_remainders(equation) else divisor_pairs.solve(product, edit sheet)
+}
+
+// This comes before each search, since one that reaches the limit has to be called incomplete.
+fn by_remainders(equation: Quadratic) -> Outcome? {
+  modulus = try obstructing_modulus(equation)
+  :unsolvable(:obstruction("no remainders mod {modulus} satisfy the equation"))
 }
 
 fn list_smallest(rule: Rule, count: Count, edit budget: Budget) -> List<Point> {
