@@ -19,7 +19,7 @@ pub fn solve(squares: Squares, edit sheet: Worksheet) -> Outcome {
   stride = gcd([unknowns.y.a, unknowns.y.b])
   var y = floor_mod(unknowns.y.c.add(bound), stride).sub(bound)
   while not is_less(bound, y) {
-    sheet.budget.spend(steps_per_row)
+    sheet.budget.spend_on_products(steps_per_row, n, n)
     if whole_quotient(n.sub(q.mul(square(y))), p) is some(rest)
         and exact_square_root(rest) is some(x) {
       sheet.keep_if_whole(unknowns, Point { x: copy x, y: copy y })

@@ -15,7 +15,8 @@ import ./worksheet { Worksheet }
 // The equation X^2 - dY^2 = n, where `unknowns` says what X and Y stand for.
 type PellForm { unknowns: Substitution, d: Integer, n: Integer }
 
-const steps_per_power = 100
+const steps_per_power = 50
+const steps_per_multiple = 10
 
 pub fn solve(equation: Quadratic, squares: Squares, edit sheet: Worksheet) -> Outcome {
   form = pell_form(squares)
@@ -139,7 +140,7 @@ fn PellForm.keep_whole_multiples(
   var multiple = Surd.of(representative)
   for power in 0..period {
     if power > 0 {
-      sheet.budget.spend_on_products(steps_per_power, multiple.t, unit.t)
+      sheet.budget.spend_on_products(steps_per_multiple, multiple.t, unit.t)
       multiple = multiple.times(unit, @d)
     }
 

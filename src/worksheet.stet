@@ -8,6 +8,8 @@ import ./smallest { size_of }
 import ./squares { Squares }
 import ./substitution { Substitution }
 
+const steps_per_candidate = 15
+
 pub data Worksheet {
   names: Names,
   budget: Budget,
@@ -37,8 +39,13 @@ pub fn Worksheet.note_squares(edit self, action: Str, new: Names, squares: Squar
 
 // Takes a solution in the new unknowns back to the old ones, and keeps it if it's whole.
 pub fn Worksheet.keep_if_whole(edit self, unknowns: Substitution, candidate: Point) {
-  @budget.spend_on_pair(size_of(candidate))
-  if unknowns.undo(candidate) is some(pair) { @found.push(pair) } else { @discarded += 1 }
+  @budget.spend_on_products(steps_per_candidate, size_of(candidate), unknowns.determinant())
+  if unknowns.undo(candidate) is some(pair) {
+    @budget.spend_on_pair(size_of(pair))
+    @found.push(pair)
+  } else {
+    @discarded += 1
+  }
 }
 
 // Concludes a search that has tried all of its candidates, which `extent` describes.

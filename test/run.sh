@@ -15,11 +15,34 @@ expect_exit() {
 }
 
 expect_text() {
-  grep -qF -- "$2" "$1" || { echo "expected '$2' in $1, but got: $(cat "$1")"; exit 1; }
+  grep -qF -- "$2" "$1" || { echo "expected '$2' in $1, but got: $(head -c 1000 "$1")"; exit 1; }
 }
 
 expect_exit 0 "$PROGRAM" '3x + 5y = 7'
 expect_text out 'x = 5t + 4, y = -3t - 1'
+
+# The Pell equation of Archimedes' cattle problem.
+expect_exit 0 "$PROGRAM" 'x^2 - 4729494y^2 = 1'
+expect_text out '(109931986732829734979866232821433543901088049, 50549485234315033074477819735540408986340)'
+
+# Large equations that the default limit allows.
+expect_exit 0 "$PROGRAM" 'x^2 + y^2 = 10^12'
+expect_text out 'Exactly 52 solutions'
+expect_exit 0 "$PROGRAM" 'xy = 10^99'
+expect_text out 'Exactly 20,000 solutions'
+expect_exit 0 "$PROGRAM" 'x^2 - 2(10007y + 1)^2 = -1'
+expect_text out 'Infinitely many solutions'
+
+# Each loop that could run for years stops at the default limit, and says so.
+for equation in 'x^2 + y^2 = 10^99' 'xy = 10^99 + 289' 'x^2 - (10^99 + 7)y^2 = 1' \
+  'x^2 - 2(1000003y + 1)^2 = -1' 'x^2 - 2*10^40y^2 = 10^80' 'xy = 9699690^14' \
+  'x^2 - 1 = 614889782588491410*53*59*61*67*71*73*79*83*89*97y'; do
+  expect_exit 3 "$PROGRAM" "$equation"
+  expect_text out 'Incomplete: the work limit was reached'
+done
+
+expect_exit 3 "$PROGRAM" 'x = y' --count 1000000000
+expect_text out 'x = t, y = t'
 
 expect_exit 2 "$PROGRAM" 'x + y = z'
 expect_text err 'third unknown'
