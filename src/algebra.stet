@@ -6,14 +6,33 @@ pub data Point { x: Integer, y: Integer }
 
 pub fn Point.of(x: Int, y: Int) -> Point { Point { x: whole(x), y: whole(y) } }
 
+// For claims, which speak of all the whole numbers and not just those that fit in a machine.
+pub spec data Pair { x: Int, y: Int }
+
+pub spec fn Point.value(self) -> Pair { Pair { x: @x.value(), y: @y.value() } }
+
 // The polynomial ax + by + c.
 pub data Linear { a: Integer, b: Integer, c: Integer }
+
+pub spec fn Linear.value(self, pair: Pair) -> Int {
+  @a.value() * pair.x + @b.value() * pair.y + @c.value()
+}
 
 pub fn Linear.of(a: Int, b: Int, c: Int) -> Linear {
   Linear { a: whole(a), b: whole(b), c: whole(c) }
 }
 
-pub fn Linear.at(self, point: Point) -> Integer { @a.mul(point.x).add(@b.mul(point.y)).add(@c) }
+pub fn Linear.constant(c: Integer) -> Linear {
+  claim every pair: Pair { result.value(pair) == c.value() }
+
+  Linear { a: whole(0), b: whole(0), c }
+}
+
+pub fn Linear.at(self, point: Point) -> Integer {
+  claim result.value() == @value(point.value())
+
+  @a.mul(point.x).add(@b.mul(point.y)).add(@c)
+}
 
 // The greatest common divisor of the coefficients, with the sign of the first that isn't zero.
 pub fn Linear.content(self) -> Integer {
@@ -22,10 +41,14 @@ pub fn Linear.content(self) -> Integer {
 }
 
 pub fn Linear.plus(self, other: Linear) -> Linear {
+  claim every pair: Pair { result.value(pair) == @value(pair) + other.value(pair) }
+
   Linear { a: @a.add(other.a), b: @b.add(other.b), c: @c.add(other.c) }
 }
 
 pub fn Linear.scaled(self, factor: Integer) -> Linear {
+  claim every pair: Pair { result.value(pair) == @value(pair) * factor.value() }
+
   Linear { a: @a.mul(factor), b: @b.mul(factor), c: @c.mul(factor) }
 }
 
@@ -38,6 +61,8 @@ pub fn Linear.divided(self, factor: Integer) -> Linear {
 pub fn Linear.mirrored(self) -> Linear { Linear { a: @b, b: @a, c: @c } }
 
 pub fn Linear.times(self, other: Linear) -> Quadratic {
+  claim every pair: Pair { result.value(pair) == @value(pair) * other.value(pair) }
+
   Quadratic {
     a: @a.mul(other.a),
     b: @a.mul(other.b).add(@b.mul(other.a)),
@@ -51,11 +76,26 @@ pub fn Linear.times(self, other: Linear) -> Quadratic {
 // The polynomial ax^2 + bxy + cy^2 + dx + ey + f. As an equation, it says that this is zero.
 pub data Quadratic { a: Integer, b: Integer, c: Integer, d: Integer, e: Integer, f: Integer }
 
+pub spec fn Quadratic.value(self, pair: Pair) -> Int {
+  (x, y) = (pair.x, pair.y)
+  @a.value() * x * x
+    + @b.value() * x * y
+    + @c.value() * y * y
+    + @d.value() * x
+    + @e.value() * y
+    + @f.value()
+}
+
+// What every claim means by a solution.
+pub spec fn Quadratic.holds_at(self, pair: Pair) -> Bool { @value(pair) == 0 }
+
 pub fn Quadratic.of(a: Int, b: Int, c: Int, d: Int, e: Int, f: Int) -> Quadratic {
   Quadratic { a: whole(a), b: whole(b), c: whole(c), d: whole(d), e: whole(e), f: whole(f) }
 }
 
 pub fn Quadratic.constant(f: Integer) -> Quadratic {
+  claim every pair: Pair { result.value(pair) == f.value() }
+
   Quadratic { ..Quadratic.of(0, 0, 0, 0, 0, 0), f }
 }
 
@@ -80,6 +120,8 @@ pub fn Quadratic.to_constant(self) -> Integer? {
 }
 
 pub fn Quadratic.at(self, point: Point) -> Integer {
+  claim result.value() == @value(point.value())
+
   with_x = Linear { a: @a, b: @b, c: @d }.at(point).mul(point.x)
   with_y = @c.mul(point.y).add(@e).mul(point.y)
   with_x.add(with_y).add(@f)
@@ -94,6 +136,8 @@ pub fn Quadratic.mirrored(self) -> Quadratic {
 }
 
 pub fn Quadratic.plus(self, other: Quadratic) -> Quadratic {
+  claim every pair: Pair { result.value(pair) == @value(pair) + other.value(pair) }
+
   Quadratic {
     a: @a.add(other.a),
     b: @b.add(other.b),
@@ -105,6 +149,8 @@ pub fn Quadratic.plus(self, other: Quadratic) -> Quadratic {
 }
 
 pub fn Quadratic.scaled(self, factor: Integer) -> Quadratic {
+  claim every pair: Pair { result.value(pair) == @value(pair) * factor.value() }
+
   Quadratic {
     a: @a.mul(factor),
     b: @b.mul(factor),

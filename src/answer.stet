@@ -1,5 +1,5 @@
 // What the solver can conclude, and the check that every conclusion passes before it's shown.
-import ./algebra { Point, Quadratic }
+import ./algebra { Pair, Point, Quadratic }
 import ./formula { Formula }
 import ./recurrence { Recurrence }
 
@@ -22,7 +22,26 @@ pub type Reason = obstruction(Text) | completed_search(Text)
 // What gives all of infinitely many solutions.
 pub type Rule = formulas(List<Formula>) | recurrence(Recurrence, starts: List<Point>)
 
-pub fn Rule.solves(self, equation: Quadratic) -> Bool {
+spec fn Rule.only_gives_solutions(self, equation: Quadratic) -> Bool {
+  match self {
+    :formulas(formulas) => every formula in formulas { formula.always_satisfies(equation) }
+    :recurrence(recurrence, starts) => recurrence.forward.turns(equation, equation)
+      and recurrence.backward.turns(equation, equation)
+      and every start in starts { equation.holds_at(start.value()) }
+  }
+}
+
+pub spec fn Outcome.only_gives_solutions(self, equation: Quadratic) -> Bool {
+  match self {
+    :infinite(rule) | :incomplete(some(rule)) => rule.only_gives_solutions(equation)
+    :every_pair => every pair: Pair { equation.holds_at(pair) }
+    :unsolvable(_) | :finite | :incomplete(none) => true
+  }
+}
+
+fn Rule.solves(self, equation: Quadratic) -> Bool {
+  claim if result { @only_gives_solutions(equation) }
+
   match self {
     :formulas(formulas) => formulas.all(formula => formula.solves(equation))
     :recurrence(recurrence, starts) =>
@@ -32,6 +51,12 @@ pub fn Rule.solves(self, equation: Quadratic) -> Bool {
 
 // Whether everything that the answer offers as a solution is one.
 pub fn Answer.solves(self, equation: Quadratic) -> Bool {
+  claim if result {
+    every pair in @pairs { equation.holds_at(pair.value()) }
+  }
+
+  claim if result { @outcome.only_gives_solutions(equation) }
+
   @pairs.all(pair => equation.at(pair).is_zero()) and match @outcome {
     :infinite(rule) | :incomplete(some(rule)) => rule.solves(equation)
     :every_pair => equation.coefficients().all(n => n.is_zero())

@@ -1,19 +1,42 @@
 // A formula gives a different pair for each whole number t.
 import big { Integer }
-import ./algebra { Point, Quadratic }
+import ./algebra { Linear, Pair, Point, Quadratic }
 import ./budget { Budget }
 import ./polynomial { Polynomial }
 import ./smallest { Shortlist, is_smaller }
+import ./substitution { Substitution }
 import ./whole { whole }
 
 pub data Formula { x: Polynomial, y: Polynomial }
 
 pub fn Formula.at(self, t: Integer) -> Point { Point { x: @x.at(t), y: @y.at(t) } }
 
-// Whether every pair of the formula is a solution. Putting it into the equation gives a polynomial
-// of degree four at most, which is zero everywhere if it's zero at five places.
+// Lets a claim range over every whole t, however large.
+spec data Parameter { t: Int }
+
+pub spec fn Formula.always_satisfies(self, equation: Quadratic) -> Bool {
+  every any_t: Parameter {
+    equation.holds_at(Pair { x: @x.value(any_t.t), y: @y.value(any_t.t) })
+  }
+}
+
+// Whether every pair of the formula is a solution. A formula is linear in t^2 and t, so it can be
+// put into the equation as a substitution, after which each power of t has to cancel.
 pub fn Formula.solves(self, equation: Quadratic) -> Bool {
-  [-2, -1, 0, 1, 2].all(t => equation.at(@at(whole(t))).is_zero())
+  claim if result { @always_satisfies(equation) }
+
+  powers = Substitution {
+    x: Linear { a: @x.a, b: @x.b, c: @x.c },
+    y: Linear { a: @y.a, b: @y.b, c: @y.c },
+  }
+
+  left = powers.put_into(equation)
+  prove every any_t: Parameter {
+    equation.value(Pair { x: @x.value(any_t.t), y: @y.value(any_t.t) })
+      == left.value(Pair { x: any_t.t * any_t.t, y: any_t.t })
+  }
+
+  [left.a, left.b, left.c.add(left.d), left.e, left.f].all(coefficient => coefficient.is_zero())
 }
 
 // The smallest pairs may lie around any t, and in several places, so this climbs out of each dip.

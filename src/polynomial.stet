@@ -6,6 +6,10 @@ import ./whole { floor_div, square, square_root, whole, whole_quotient }
 // The polynomial at^2 + bt + c.
 pub data Polynomial { a: Integer, b: Integer, c: Integer }
 
+pub spec fn Polynomial.value(self, t: Int) -> Int {
+  @a.value() * t * t + @b.value() * t + @c.value()
+}
+
 pub fn Polynomial.of(a: Int, b: Int, c: Int) -> Polynomial {
   Polynomial { a: whole(a), b: whole(b), c: whole(c) }
 }

@@ -41,14 +41,11 @@ fn Center.least_size_beyond(self, point: Point) -> Integer {
 
 // Whether both directions take every solution to a solution.
 pub fn Recurrence.preserves(self, equation: Quadratic) -> Bool {
-  keeps_value(@forward, equation) and keeps_value(@backward, equation)
-}
+  claim if result {
+    @forward.turns(equation, equation) and @backward.turns(equation, equation)
+  }
 
-// Two quadratics that agree at these six points are the same.
-fn keeps_value(step: Substitution, equation: Quadratic) -> Bool {
-  [(0, 0), (1, 0), (-1, 0), (0, 1), (0, -1), (1, 1)].all(((x, y)) => {
-    equation.at(step.apply(Point.of(x, y))) == equation.at(Point.of(x, y))
-  })
+  @forward.put_into(equation) == equation and @backward.put_into(equation) == equation
 }
 
 // The pair nearest the center that the recurrence connects with this one. Two solutions have the

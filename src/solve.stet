@@ -17,6 +17,10 @@ import ./worksheet { Worksheet }
 
 // `count` is how many solutions to list if there are infinitely many, and `limit` is in steps.
 pub fn solve(equation: Equation, count: Count, limit: Size) -> Answer {
+  // Every pair that's listed, or that a formula or a recurrence gives, is a solution.
+  claim every pair in result.pairs { equation.quadratic.holds_at(pair.value()) }
+  claim result.outcome.only_gives_solutions(equation.quadratic)
+
   answer = work_out(equation, count, limit)
   if not answer.solves(equation.quadratic) { panic("the answer doesn't satisfy the equation") }
   answer
