@@ -54,6 +54,9 @@ pub fn Linear.scaled(self, factor: Integer) -> Linear {
 
 // `factor` has to divide every coefficient.
 pub fn Linear.divided(self, factor: Integer) -> Linear {
+  claim factor.value() != 0
+  claim every pair: Pair { result.value(pair) * factor.value() == @value(pair) }
+
   Linear { a: exact_div(@a, factor), b: exact_div(@b, factor), c: exact_div(@c, factor) }
 }
 
@@ -163,6 +166,9 @@ pub fn Quadratic.scaled(self, factor: Integer) -> Quadratic {
 
 // `factor` has to divide every coefficient.
 pub fn Quadratic.divided(self, factor: Integer) -> Quadratic {
+  claim factor.value() != 0
+  claim every pair: Pair { result.value(pair) * factor.value() == @value(pair) }
+
   Quadratic {
     a: exact_div(@a, factor),
     b: exact_div(@b, factor),

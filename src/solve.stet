@@ -7,12 +7,12 @@ import ./ellipse
 import ./hyperbola
 import ./lines
 import ./notation { square_names }
-import ./obstruction { obstructing_modulus }
+import ./obstruction { common_factor, obstructing_modulus, without_factor }
 import ./parabola
 import ./parse { Equation }
 import ./smallest { Count, Shortlist, smallest_first }
 import ./squares { Squares, complete_squares }
-import ./whole { exact_square_root, gcd, whole, whole_quotient }
+import ./whole { exact_square_root, whole }
 import ./worksheet { Worksheet }
 
 // `count` is how many solutions to list if there are infinitely many, and `limit` is in steps.
@@ -46,12 +46,9 @@ fn find_all(typed: Quadratic, edit sheet: Worksheet) -> Outcome {
     return :unsolvable(:obstruction("{constant} isn't 0"))
   }
 
-  common = gcd([typed.a, typed.b, typed.c, typed.d, typed.e])
-  if whole_quotient(typed.f, common) is none {
-    return :unsolvable(:obstruction("{common} divides every term but the constant"))
-  }
-
-  equation = typed.divided(common)
+  common = common_factor(typed)
+  equation = without_factor(typed, common)
+    else return :unsolvable(:obstruction("{common} divides every term but the constant"))
   if common != whole(1) {
     sheet.note("Divide by {common}: {sheet.names.quadratic(equation)} = 0.")
   }

@@ -18,12 +18,18 @@ pub fn floor_mod(n: Integer, divisor: Integer) -> Integer {
 
 // Returns none if the division would leave a fraction.
 pub fn whole_quotient(n: Integer, divisor: Integer) -> Integer? {
+  claim divisor.value() != 0
+  claim if result is some(quotient) { quotient.value() * divisor.value() == n.value() }
+  claim (result is none) == (n.value() % divisor.value() != 0)
+
   division = n.div_rem_floor(divisor) else panic("division by zero")
   if division.remainder.is_zero() { division.quotient } else { none }
 }
 
 // For a divisor that is known to be a factor.
 pub fn exact_div(n: Integer, factor: Integer) -> Integer {
+  claim factor.value() != 0 and result.value() * factor.value() == n.value()
+
   whole_quotient(n, factor) else panic("the divisor isn't a factor")
 }
 
