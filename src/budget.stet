@@ -5,6 +5,8 @@ import big { Integer }
 // A step is about one operation on small numbers.
 pub type Budget { steps_left: Size }
 
+// Only the top of the solver may catch this. The functions in between claim that they don't, which
+// is how it's proved that an answer that was cut short says so.
 pub type OutOfWork {}
 
 // What it costs to keep a pair, and later to sort, check and print it, if its numbers are small.
@@ -14,6 +16,9 @@ const word_products_per_step = 128
 pub fn Budget.new(steps: Size) -> Budget { Budget { steps_left: steps } }
 
 pub fn Budget.spend(edit self, steps: Size) {
+  claim fails == (steps > old @steps_left)
+  claim if succeeds { @steps_left == old @steps_left - steps }
+
   if steps > @steps_left { fail OutOfWork {} }
   @steps_left -= steps
 }

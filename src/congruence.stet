@@ -13,6 +13,8 @@ const every_number = Residue { remainder: whole(0), modulus: whole(1) }
 // The residues don't overlap. Each is as wide as it can be while the number still divides every
 // coefficient of `polynomial.along(residue.modulus, residue.remainder)`.
 pub fn roots(polynomial: Polynomial, factors: [PrimePower], edit budget: Budget) -> List<Residue> {
+  claim if succeeds { Budget.spend never failed }
+
   // If one prime has no root, it's best to know before the others' roots multiply.
   var per_prime = List<List<Residue>>()
   for factor in factors {
@@ -55,6 +57,8 @@ fn prime_power_roots(
   exponent: Size,
   edit budget: Budget,
 ) -> List<Residue> {
+  claim if succeeds { Budget.spend never failed }
+
   if exponent == 0 { return [every_number] }
   budget.spend_on_pair(polynomial.c)
   if polynomial.whole_quotient(prime) is some(quotient) {

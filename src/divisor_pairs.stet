@@ -2,6 +2,7 @@
 import big { Integer }
 import ./algebra { Linear, Point, Quadratic }
 import ./answer { Outcome }
+import ./budget { Budget }
 import ./factors { divisors, factorize }
 import ./lines
 import ./notation { second_names }
@@ -42,6 +43,8 @@ fn simplified(u: Linear, v: Linear, n: Integer) -> Product {
 }
 
 pub fn solve(product: Product, edit sheet: Worksheet) -> Outcome {
+  claim if succeeds { Budget.spend never failed }
+
   Product { unknowns, n } = product
   sheet.note_substitution("Factor", second_names, unknowns, "UV = {n}")
   if n.is_zero() {

@@ -1,6 +1,7 @@
 // An ellipse is bounded, so its whole points can be found by trying each row in turn.
 import ./algebra { Point }
 import ./answer { Outcome }
+import ./budget { Budget }
 import ./squares { Squares }
 import ./whole {
   exact_square_root, floor_div, floor_mod, gcd, is_less, square, square_root, whole_quotient,
@@ -11,6 +12,8 @@ const steps_per_row = 2
 
 // p and q have to be positive, and n mustn't be negative.
 pub fn solve(squares: Squares, edit sheet: Worksheet) -> Outcome {
+  claim if succeeds { Budget.spend never failed }
+
   Squares { unknowns, p, q, n } = squares
   bound = square_root(floor_div(n, q))
   sheet.note("No square is negative, so |Y| <= {bound}. Try each Y.")

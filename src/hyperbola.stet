@@ -19,6 +19,8 @@ const steps_per_power = 50
 const steps_per_multiple = 10
 
 pub fn solve(equation: Quadratic, squares: Squares, edit sheet: Worksheet) -> Outcome {
+  claim if succeeds { Budget.spend never failed }
+
   form = pell_form(squares)
   PellForm { unknowns, d, n } = form
   is_rescaled = unknowns != squares.unknowns
@@ -68,7 +70,9 @@ pub fn solve(equation: Quadratic, squares: Squares, edit sheet: Worksheet) -> Ou
 
   outcome = sheet.finish_search("a full cycle of powers for every basic solution")
   if outcome is :unsolvable(_) { return outcome }
-  starts = sheet.found.map(pair => recurrence.start_of(pair, edit sheet.budget))
+
+  var starts = List<Point>()
+  for pair in sheet.found { starts.push(recurrence.start_of(pair, edit sheet.budget)) }
   :infinite(:recurrence(recurrence, smallest_first(starts)))
 }
 
@@ -100,6 +104,8 @@ fn PellForm.least_recurrence(
   center: Center,
   edit budget: Budget,
 ) -> (Recurrence, Int) {
+  claim if succeeds { Budget.spend never failed }
+
   var power = copy unit, period = 1
   loop {
     budget.spend_on_products(steps_per_power, power.t, unit.t)
@@ -137,6 +143,8 @@ fn PellForm.keep_whole_multiples(
   period: Int,
   edit sheet: Worksheet,
 ) {
+  claim if succeeds { Budget.spend never failed }
+
   var multiple = Surd.of(representative)
   for power in 0..period {
     if power > 0 {

@@ -3,6 +3,7 @@
 import big { Integer }
 import ./algebra { Linear, Point, Quadratic }
 import ./answer { Outcome }
+import ./budget { Budget }
 import ./congruence { Residue }
 import ./factors { factorize }
 import ./formula { Formula }
@@ -24,6 +25,8 @@ type Parabola {
 }
 
 pub fn solve(equation: Quadratic, edit sheet: Worksheet) -> Outcome {
+  claim if succeeds { Budget.spend never failed }
+
   parabola = complete_square(equation)
   Parabola { unknowns, in_x, slope, .. } = parabola
   completed = Quadratic { ..Quadratic.constant(in_x.c), a: in_x.a, d: in_x.b, e: slope }

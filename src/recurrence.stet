@@ -51,6 +51,8 @@ pub fn Recurrence.preserves(self, equation: Quadratic) -> Bool {
 // The pair nearest the center that the recurrence connects with this one. Two solutions have the
 // same start exactly when they're connected.
 pub fn Recurrence.start_of(self, take pair: Point, edit budget: Budget) -> Point {
+  claim if succeeds { Budget.spend never failed }
+
   for step in [@forward, @backward] {
     loop {
       next = moved(pair, step, edit budget)
@@ -70,6 +72,8 @@ pub fn Recurrence.offer_smallest(
   edit shortlist: Shortlist,
   edit budget: Budget,
 ) {
+  claim if succeeds { Budget.spend never failed }
+
   var walks = Deque<Walk>()
   for start in starts {
     for is_forward in [true, false] { walks.push_back(Walk { pair: start, is_forward }) }

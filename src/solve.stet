@@ -21,6 +21,9 @@ pub fn solve(equation: Equation, count: Count, limit: Size) -> Answer {
   claim every pair in result.pairs { equation.quadratic.holds_at(pair.value()) }
   claim result.outcome.only_gives_solutions(equation.quadratic)
 
+  // If any work was refused, the answer is called incomplete.
+  claim if Budget.spend failed { result.outcome is :incomplete(_) }
+
   answer = work_out(equation, count, limit)
   if not answer.solves(equation.quadratic) { panic("the answer doesn't satisfy the equation") }
   answer
@@ -40,6 +43,8 @@ fn work_out(equation: Equation, count: Count, limit: Size) -> Answer {
 }
 
 fn find_all(typed: Quadratic, edit sheet: Worksheet) -> Outcome {
+  claim if succeeds { (Budget.spend never failed OutOfWork {}) }
+
   if typed.to_constant() is some(constant) {
     sheet.note("No unknown is left.")
     if constant.is_zero() { return :every_pair }
@@ -108,6 +113,8 @@ fn by_remainders(equation: Quadratic) -> Outcome? {
 }
 
 fn list_smallest(rule: Rule, count: Count, edit budget: Budget) -> List<Point> {
+  claim if succeeds { (Budget.spend never failed OutOfWork {}) }
+
   var shortlist = Shortlist.new(count)
   match rule {
     :formulas(formulas) => for formula in formulas {
