@@ -9,6 +9,8 @@ pub fn Point.of(x: Int, y: Int) -> Point { Point { x: whole(x), y: whole(y) } }
 // For claims, which speak of all the whole numbers and not just those that fit in a machine.
 pub spec data Pair { x: Int, y: Int }
 
+pub spec fn Pair.mirrored(self) -> Pair { Pair { x: @y, y: @x } }
+
 pub spec fn Point.value(self) -> Pair { Pair { x: @x.value(), y: @y.value() } }
 
 // The polynomial ax + by + c.
@@ -61,7 +63,11 @@ pub fn Linear.divided(self, factor: Integer) -> Linear {
 }
 
 // With x and y exchanged.
-pub fn Linear.mirrored(self) -> Linear { Linear { a: @b, b: @a, c: @c } }
+pub fn Linear.mirrored(self) -> Linear {
+  claim every pair: Pair { result.value(pair) == @value(pair.mirrored()) }
+
+  Linear { a: @b, b: @a, c: @c }
+}
 
 pub fn Linear.times(self, other: Linear) -> Quadratic {
   claim every pair: Pair { result.value(pair) == @value(pair) * other.value(pair) }
@@ -131,10 +137,16 @@ pub fn Quadratic.at(self, point: Point) -> Integer {
 }
 
 // Negative for an ellipse, zero for a parabola and positive for a hyperbola.
-pub fn Quadratic.discriminant(self) -> Integer { square(@b).sub(@a.mul(@c).mul_int(4)) }
+pub fn Quadratic.discriminant(self) -> Integer {
+  claim result.value() == @b.value() * @b.value() - 4 * @a.value() * @c.value()
+
+  square(@b).sub(@a.mul(@c).mul_int(4))
+}
 
 // With x and y exchanged.
 pub fn Quadratic.mirrored(self) -> Quadratic {
+  claim every pair: Pair { result.value(pair.mirrored()) == @value(pair) }
+
   Quadratic { a: @c, b: @b, c: @a, d: @e, e: @d, f: @f }
 }
 

@@ -2,7 +2,7 @@
 // fractions.
 import big { Integer }
 import ./algebra { Linear, Pair, Point, Quadratic }
-import ./whole { whole_quotient }
+import ./whole { multiple_divides, whole_quotient, zero_product }
 
 // The new unknowns, in terms of the old.
 pub data Substitution { x: Linear, y: Linear }
@@ -33,13 +33,56 @@ pub fn Substitution.determinant(self) -> Integer { @x.a.mul(@y.b).sub(@x.b.mul(@
 
 // Returns the old pair that gives this new one, or none if it isn't whole. The determinant mustn't
 // be zero.
-pub fn Substitution.undo(self, image: Point) -> Point? {
-  (u, v) = (image.x.sub(@x.c), image.y.sub(@y.c))
-  determinant = @determinant()
-  Point {
-    x: try whole_quotient(@y.b.mul(u).sub(@x.b.mul(v)), determinant),
-    y: try whole_quotient(@x.a.mul(v).sub(@y.a.mul(u)), determinant),
+pub fn Substitution.undo(self, new: Point) -> Point? {
+  claim if result is some(point) { @image(point.value()) == new.value() }
+  claim every pair: Pair {
+    if @image(pair) == new.value() { result is some(point) and point.value() == pair }
   }
+
+  (u, v) = (new.x.sub(@x.c), new.y.sub(@y.c))
+  determinant = @determinant()
+  (scaled_x, scaled_y) = (@y.b.mul(u).sub(@x.b.mul(v)), @x.a.mul(v).sub(@y.a.mul(u)))
+
+  // Cramer's rule.
+  spec scale = determinant.value()
+  prove every pair: Pair {
+    scaled_x.value() - pair.x * scale
+      == @y.b.value() * (new.x.value() - @x.value(pair))
+        - @x.b.value() * (new.y.value() - @y.value(pair))
+  }
+
+  prove every pair: Pair {
+    scaled_y.value() - pair.y * scale
+      == @x.a.value() * (new.y.value() - @y.value(pair))
+        - @y.a.value() * (new.x.value() - @x.value(pair))
+  }
+
+  prove every pair: Pair {
+    if @image(pair) == new.value() {
+      scaled_x.value() == pair.x * scale and scaled_y.value() == pair.y * scale
+    }
+  }
+
+  x = whole_quotient(scaled_x, determinant)
+  y = whole_quotient(scaled_y, determinant)
+  prove every pair: Pair {
+    if @image(pair) == new.value() {
+      x is some(found_x)
+        and found_x.value() == pair.x
+        and y is some(found_y)
+        and found_y.value() == pair.y
+    }
+  } by {
+    multiple_divides(pair.x, scale)
+    multiple_divides(pair.y, scale)
+  }
+
+  point = Point { x: try x, y: try y }
+  prove scale * (@x.value(point.value()) - new.x.value()) == 0
+  prove scale * (@y.value(point.value()) - new.y.value()) == 0
+  proof zero_product(scale, @x.value(point.value()) - new.x.value())
+  proof zero_product(scale, @y.value(point.value()) - new.y.value())
+  point
 }
 
 test "undoing gives back a whole pair, and discards a fraction" {

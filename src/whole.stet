@@ -72,6 +72,16 @@ pub fn exact_square_root(n: Integer) -> Integer? {
   if square(root) == n { root } else { none }
 }
 
+pub proof fn zero_product(factor: Int, n: Int) {
+  require factor != 0
+  claim (factor * n == 0) == (n == 0)
+}
+
+pub proof fn multiple_divides(times: Int, factor: Int) {
+  require factor != 0
+  claim times * factor % factor == 0
+}
+
 test "division rounds down, and a fraction is no whole quotient" {
   expect floor_div(whole(-7), whole(2)) == whole(-4)
   expect floor_mod(whole(-7), whole(2)) == whole(1)
