@@ -32,8 +32,6 @@ pub fn without_factor(equation: Quadratic, factor: Integer) -> Quadratic? {
 
   prove every pair: Pair {
     if equation.holds_at(pair) { equation.f.value() % factor.value() == 0 }
-  } by {
-    cancels_only_a_multiple(unknown_terms.value(pair), factor.value(), equation.f.value())
   }
 
   _ = try whole_quotient(equation.f, factor)
@@ -105,11 +103,6 @@ spec fn reduced_value(equation: Quadratic, x: Int, y: Int, m: Modulus) -> Int {
 proof fn only_remainders_matter(equation: Quadratic, pair: Pair, m: Modulus) {
   claim equation.value(pair).floor_mod(m)
     == reduced_value(equation, pair.x.floor_mod(m), pair.y.floor_mod(m), m)
-}
-
-proof fn cancels_only_a_multiple(times: Int, factor: Int, constant: Int) {
-  require factor != 0
-  claim if times * factor + constant == 0 { constant % factor == 0 }
 }
 
 test "the least obstruction is found, and none where there's a solution" {

@@ -47,11 +47,7 @@ fn completed_from_x(equation: Quadratic) -> Squares {
   }
 
   spec multiple = 4 * a.value() * squares.p.value()
-  prove multiple != 0
   prove every pair: Pair { squares.value(pair) == multiple * equation.value(pair) }
-  prove every pair: Pair { (squares.value(pair) == 0) == equation.holds_at(pair) } by {
-    zero_product(multiple, equation.value(pair))
-  }
 
   squares
 }
@@ -70,7 +66,6 @@ fn Squares.simplified(self) -> Squares {
     n: exact_div(n, common),
   }
 
-  prove every pair: Pair { @value(pair) == common.value() * divided.value(pair) }
   prove every pair: Pair { (divided.value(pair) == 0) == (@value(pair) == 0) } by {
     zero_product(common.value(), divided.value(pair))
   }

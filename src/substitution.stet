@@ -43,8 +43,9 @@ pub fn Substitution.undo(self, new: Point) -> Point? {
   determinant = @determinant()
   (scaled_x, scaled_y) = (@y.b.mul(u).sub(@x.b.mul(v)), @x.a.mul(v).sub(@y.a.mul(u)))
 
-  // Cramer's rule.
   spec scale = determinant.value()
+
+  // Cramer's rule, for x and then for y.
   prove every pair: Pair {
     scaled_x.value() - pair.x * scale
       == @y.b.value() * (new.x.value() - @x.value(pair))
@@ -78,8 +79,6 @@ pub fn Substitution.undo(self, new: Point) -> Point? {
   }
 
   point = Point { x: try x, y: try y }
-  prove scale * (@x.value(point.value()) - new.x.value()) == 0
-  prove scale * (@y.value(point.value()) - new.y.value()) == 0
   proof zero_product(scale, @x.value(point.value()) - new.x.value())
   proof zero_product(scale, @y.value(point.value()) - new.y.value())
   point
