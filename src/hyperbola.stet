@@ -26,12 +26,8 @@ pub fn solve(equation: Quadratic, squares: Squares, edit sheet: Worksheet) -> Ou
   is_rescaled = unknowns != squares.unknowns
   new = if is_rescaled { second_names } else { square_names }
   if is_rescaled {
-    sheet.note_squares("Put it in Pell's form", new, Squares {
-      unknowns,
-      p: whole(1),
-      q: d.neg(),
-      n,
-    })
+    rescaled = Squares { unknowns, p: whole(1), q: d.neg(), n }
+    sheet.note_squares("Put it in Pell's form", new, rescaled)
   }
 
   if n.is_zero() {
@@ -41,9 +37,8 @@ pub fn solve(equation: Quadratic, squares: Squares, edit sheet: Worksheet) -> Ou
   }
 
   if n != whole(1) {
-    sheet.note(
-      "Expand (Z + sqrt({d}))/M as a continued fraction, wherever M = {n.abs()}/F^2 is whole and Z^2 = {d} mod M."
-    )
+    wherever = "M = {n.abs()}/F^2 is whole and Z^2 = {d} mod M"
+    sheet.note("Expand (Z + sqrt({d}))/M as a continued fraction, wherever {wherever}.")
   }
 
   representatives = pell.representatives(d, n, edit sheet.budget)
@@ -53,19 +48,29 @@ pub fn solve(equation: Quadratic, squares: Squares, edit sheet: Worksheet) -> Ou
 
   basic = representatives.size.with_noun("basic solution", "basic solutions")
   sheet.note("Written as {new.x} + {new.y} sqrt({d}), it has {basic}.")
-  unit = pell.fundamental_unit(d, edit sheet.budget)
-  sheet.note("A continued fraction gives the least unit, {unit_text(unit, d)}.")
+  form.take_back(representatives, Center.of(equation), edit sheet)
+}
+
+// Turns the solutions of Pell's equation into a recurrence for the old unknowns, and its starts.
+fn PellForm.take_back(
+  self,
+  representatives: [Point],
+  center: Center,
+  edit sheet: Worksheet,
+) -> Outcome {
+  claim if succeeds { Budget.spend never failed }
+
+  unit = pell.fundamental_unit(@d, edit sheet.budget)
+  sheet.note("A continued fraction gives the least unit, {unit_text(unit, @d)}.")
   sheet.note("Every solution is plus or minus a basic one, times a power of that unit.")
 
-  (recurrence, period) = form.least_recurrence(unit, Center.of(equation), edit sheet.budget)
+  (recurrence, period) = @least_recurrence(unit, center, edit sheet.budget)
   if period > 1 {
-    sheet.note(
-      "Whether {sheet.names.x} and {sheet.names.y} are whole repeats every {period} powers."
-    )
+    sheet.note("Whether {sheet.names.pair()} is whole repeats every {period} powers.")
   }
 
   for representative in representatives {
-    form.keep_whole_multiples(representative, unit, period, edit sheet)
+    @keep_whole_multiples(representative, unit, period, edit sheet)
   }
 
   outcome = sheet.finish_search("a full cycle of powers for every basic solution")
