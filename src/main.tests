@@ -267,3 +267,11 @@ test "remainders settle an equation that's too large to search" with scenarios {
     )
   }
 }
+
+test "a search that the limit cuts short before any find isn't called unsolvable" with scenarios {
+  expect_conclusion(
+    "'x^2 - 34y^2 = -1' --limit 20",
+    "Incomplete: the work limit was reached, so solutions may be missing. Raise --limit to go further.",
+    exit_code: 3,
+  )
+}

@@ -1,15 +1,18 @@
-import arrays
 import ./algebra { Linear }
 import ./smallest { smallest_first }
 
-// (x - h)^2 - 2(y - k)^2 = 1, whose recurrence multiplies by 3 + 2 sqrt(2).
-fn shifted_pell(h: Int, k: Int) -> (Quadratic, Recurrence) {
-  equation = Quadratic.of(1, 0, -2, -2 * h, 4 * k, h * h - 2 * k * k - 1)
-  [forward, backward] = arrays.map([1, -1], sign => Substitution {
+// Multiplies (x - h) + (y - k) sqrt(2) by 3 + 2 sqrt(2), or with a sign of -1, divides it.
+fn shifted_step(h: Int, k: Int, sign: Int) -> Substitution {
+  Substitution {
     x: Linear.of(3, 4 * sign, -2 * h - 4 * sign * k),
     y: Linear.of(2 * sign, 3, -2 * sign * h - 2 * k),
-  })
+  }
+}
 
+// (x - h)^2 - 2(y - k)^2 = 1, and its recurrence.
+fn shifted_pell(h: Int, k: Int) -> (Quadratic, Recurrence) {
+  equation = Quadratic.of(1, 0, -2, -2 * h, 4 * k, h * h - 2 * k * k - 1)
+  (forward, backward) = (shifted_step(h, k, 1), shifted_step(h, k, -1))
   (equation, Recurrence { forward, backward, center: Center.of(equation) })
 }
 

@@ -43,7 +43,7 @@ fn work_out(equation: Equation, count: Count, limit: Size) -> Answer {
 }
 
 fn find_all(typed: Quadratic, edit sheet: Worksheet) -> Outcome {
-  claim if succeeds { (Budget.spend never failed OutOfWork {}) }
+  claim if succeeds { Budget.spend never failed }
 
   if typed.to_constant() is some(constant) {
     sheet.note("No unknown is left.")
@@ -113,7 +113,7 @@ fn by_remainders(equation: Quadratic) -> Outcome? {
 }
 
 fn list_smallest(rule: Rule, count: Count, edit budget: Budget) -> List<Point> {
-  claim if succeeds { (Budget.spend never failed OutOfWork {}) }
+  claim if succeeds { Budget.spend never failed }
 
   var shortlist = Shortlist.new(count)
   match rule {
