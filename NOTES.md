@@ -17,3 +17,16 @@
    from a formula or from the recurrence.
 5. If the work limit is reached, I'm told that the answer is incomplete.
 6. No solution is smaller than one that's listed as smallest, unless it's listed too.
+
+## Other rules
+- Pairs are given in the alphabetical order of the two letters. If an equation has fewer than two,
+  x and then y make up the pair, so `x^2 = 4` has a solution for every y.
+- Pairs of equal size are ordered by |x|, and then positive before negative.
+- `*`, `/` and a product without a sign go from left to right, so `1/2x` is half of x. The `*` can't
+  be left out before a number: `x2` is refused.
+- `**`, `²` and the typographic minus sign are accepted. Decimals aren't, nor is a term of degree
+  three that would cancel later, nor are brackets nested 1,000 deep.
+- Remainders are tried for each modulus up to 100 before a search. That doesn't count as work.
+- An incomplete answer lists the pairs found so far, which needn't be the smallest. If only the
+  listing was cut short, it gives the formulas or the recurrence, and no list.
+- A recurrence's starts are the solutions nearest the hyperbola's center, one for each chain.
