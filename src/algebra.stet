@@ -11,6 +11,8 @@ pub spec data Pair { x: Int, y: Int }
 
 pub spec fn Pair.mirrored(self) -> Pair { Pair { x: @y, y: @x } }
 
+pub spec fn Pair.size(self) -> Int { @x.abs() + @y.abs() }
+
 pub spec fn Point.value(self) -> Pair { Pair { x: @x.value(), y: @y.value() } }
 
 // The polynomial ax + by + c.

@@ -39,6 +39,43 @@ pub spec fn Outcome.only_gives_solutions(self, equation: Quadratic) -> Bool {
   }
 }
 
+// Whether it backs "Infinitely many": it has a formula or a start, and each goes on for ever.
+pub spec fn Rule.is_endless(self) -> Bool {
+  match self {
+    :formulas(formulas) => formulas.size > 0 and every formula in formulas { formula.is_endless() }
+    :recurrence(recurrence, starts) => starts.size > 0
+      and every start in starts { recurrence.forward.is_endless_from(start.value()) }
+  }
+}
+
+// Whether what's printed as the inverse of a step really is.
+pub spec fn Rule.has_true_inverse(self) -> Bool {
+  match self {
+    :formulas(_) => true
+    :recurrence(recurrence, _) => recurrence.backward.undoes(recurrence.forward)
+      and recurrence.forward.undoes(recurrence.backward)
+  }
+}
+
+pub fn Outcome.rule(self) -> read Rule? {
+  match self {
+    :infinite(rule) | :incomplete(some(rule)) => rule
+    :unsolvable(_) | :finite | :every_pair | :incomplete(none) => none
+  }
+}
+
+// Whether the rule gives infinitely many different pairs, and any step can be taken back.
+pub fn Rule.goes_on_for_ever(self) -> Bool {
+  claim if result { @is_endless() and @has_true_inverse() }
+
+  match self {
+    :formulas(formulas) => not formulas.is_empty() and formulas.all(formula => formula.varies())
+    :recurrence(recurrence, starts) => recurrence.is_reversible()
+      and not starts.is_empty()
+      and starts.all(start => recurrence.carries_off(start))
+  }
+}
+
 fn Rule.solves(self, equation: Quadratic) -> Bool {
   claim if result { @only_gives_solutions(equation) }
 

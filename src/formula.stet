@@ -5,19 +5,37 @@ import ./budget { Budget }
 import ./polynomial { Polynomial }
 import ./smallest { Shortlist, is_smaller }
 import ./substitution { Substitution }
-import ./whole { whole }
+import ./whole { AnyInt, whole }
 
 pub data Formula { x: Polynomial, y: Polynomial }
 
 pub fn Formula.at(self, t: Integer) -> Point { Point { x: @x.at(t), y: @y.at(t) } }
 
-// Lets a claim range over every whole t, however large.
-spec data Parameter { t: Int }
+pub spec fn Formula.value(self, t: Int) -> Pair { Pair { x: @x.value(t), y: @y.value(t) } }
 
 pub spec fn Formula.always_satisfies(self, equation: Quadratic) -> Bool {
-  every any_t: Parameter {
-    equation.holds_at(Pair { x: @x.value(any_t.t), y: @y.value(any_t.t) })
+  every t: AnyInt { equation.holds_at(@value(t.n)) }
+}
+
+// Whether it gives pairs beyond every size, and so infinitely many.
+pub spec fn Formula.is_endless(self) -> Bool {
+  every bound: AnyInt {
+    any t: AnyInt { @value(t.n).size() > bound.n }
   }
+}
+
+pub fn Formula.varies(self) -> Bool {
+  claim if result { @is_endless() }
+
+  if @x.is_constant() and @y.is_constant() { return false }
+  prove every bound: AnyInt {
+    any t: AnyInt { @value(t.n).size() > bound.n }
+  } by {
+    far = AnyInt { n: if @x.is_constant() { @y.escape(bound.n) } else { @x.escape(bound.n) } }
+    prove @value(far.n).size() > bound.n
+  }
+
+  true
 }
 
 // Whether every pair of the formula is a solution. A formula is linear in t^2 and t, so it can be
@@ -31,9 +49,8 @@ pub fn Formula.solves(self, equation: Quadratic) -> Bool {
   }
 
   left = powers.put_into(equation)
-  prove every any_t: Parameter {
-    equation.value(Pair { x: @x.value(any_t.t), y: @y.value(any_t.t) })
-      == left.value(Pair { x: any_t.t * any_t.t, y: any_t.t })
+  prove every t: AnyInt {
+    equation.value(@value(t.n)) == left.value(Pair { x: t.n * t.n, y: t.n })
   }
 
   [left.a, left.b, left.c.add(left.d), left.e, left.f].all(coefficient => coefficient.is_zero())

@@ -14,6 +14,18 @@ pub fn Polynomial.of(a: Int, b: Int, c: Int) -> Polynomial {
   Polynomial { a: whole(a), b: whole(b), c: whole(c) }
 }
 
+pub fn Polynomial.is_constant(self) -> Bool { @a.is_zero() and @b.is_zero() }
+
+// A t at which the value is further from zero than `bound`, unless the polynomial is constant.
+pub spec fn Polynomial.escape(self, bound: Int) -> Int {
+  claim if not @is_constant() { @value(result).abs() > bound }
+
+  t = @b.value().abs() + @c.value().abs() + bound.abs() + 1
+  prove if not @is_constant() { (@a.value() * t + @b.value()).abs() >= 1 }
+  prove if not @is_constant() { ((@a.value() * t + @b.value()) * t).abs() >= t }
+  t
+}
+
 pub fn Polynomial.at(self, t: Integer) -> Integer { @a.mul(t).add(@b).mul(t).add(@c) }
 
 pub fn Polynomial.plus(self, other: Polynomial) -> Polynomial {

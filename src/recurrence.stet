@@ -1,10 +1,12 @@
 // A recurrence moves each whole point of a hyperbola to another one on the same branch.
+part proofs/recurrence
+
 import big { Integer }
-import ./algebra { Point, Quadratic }
+import ./algebra { Pair, Point, Quadratic }
 import ./budget { Budget }
 import ./smallest { Shortlist, is_smaller, size_of }
 import ./substitution { Substitution }
-import ./whole { floor_div }
+import ./whole { AnyInt, floor_div, is_less, whole }
 
 const steps_per_move = 10
 
@@ -46,6 +48,27 @@ pub fn Recurrence.preserves(self, equation: Quadratic) -> Bool {
   }
 
   @forward.put_into(equation) == equation and @backward.put_into(equation) == equation
+}
+
+// Whether each direction undoes the other.
+pub fn Recurrence.is_reversible(self) -> Bool {
+  claim if result { @backward.undoes(@forward) and @forward.undoes(@backward) }
+
+  @backward.is_inverse_of(@forward) and @forward.is_inverse_of(@backward)
+}
+
+// A step that stretches the plane along one asymptote, and shrinks it along the other, carries off
+// every pair that it moves at all. One that turns or reflects would only go round in a circle.
+pub fn Recurrence.carries_off(self, start: Point) -> Bool {
+  claim if result { @forward.is_endless_from(start.value()) }
+
+  trace = @forward.x.a.add(@forward.y.b)
+  if @forward.determinant() != whole(1) or is_less(trace, whole(3)) { return false }
+  next = @forward.apply(start)
+  if next.x.compare(start.x) == 0 and next.y.compare(start.y) == 0 { return false }
+
+  proof stretching_is_endless(@forward, start.value())
+  true
 }
 
 // The pair nearest the center that the recurrence connects with this one. Two solutions have the

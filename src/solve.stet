@@ -21,11 +21,18 @@ pub fn solve(equation: Equation, count: Count, limit: Size) -> Answer {
   claim every pair in result.pairs { equation.quadratic.holds_at(pair.value()) }
   claim result.outcome.only_gives_solutions(equation.quadratic)
 
+  // Formulas or a recurrence give infinitely many pairs, and a step's inverse undoes it.
+  claim if result.outcome.rule() is some(rule) { rule.is_endless() and rule.has_true_inverse() }
+
   // If any work was refused, the answer is called incomplete.
   claim if Budget.spend failed { result.outcome is :incomplete(_) }
 
   answer = work_out(equation, count, limit)
   if not answer.solves(equation.quadratic) { panic("the answer doesn't satisfy the equation") }
+  if answer.outcome.rule() is some(rule) and not rule.goes_on_for_ever() {
+    panic("the rule doesn't give infinitely many pairs")
+  }
+
   answer
 }
 

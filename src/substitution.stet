@@ -2,7 +2,7 @@
 // fractions.
 import big { Integer }
 import ./algebra { Linear, Pair, Point, Quadratic }
-import ./whole { multiple_divides, whole_quotient, zero_product }
+import ./whole { AnyInt, multiple_divides, whole_quotient, zero_product }
 
 // The new unknowns, in terms of the old.
 pub data Substitution { x: Linear, y: Linear }
@@ -16,6 +16,21 @@ pub spec fn Substitution.turns(self, from: Quadratic, to: Quadratic) -> Bool {
   every pair: Pair { from.holds_at(pair) == to.holds_at(@image(pair)) }
 }
 
+pub spec fn Substitution.undoes(self, other: Substitution) -> Bool {
+  every pair: Pair { @image(other.image(pair)) == pair }
+}
+
+pub spec fn Substitution.repeated(self, start: Pair, times: Int) -> Pair {
+  if times <= 0 { start } else { @image(@repeated(start, times - 1)) }
+}
+
+// Whether repeating it gives pairs beyond every size, and so infinitely many.
+pub spec fn Substitution.is_endless_from(self, start: Pair) -> Bool {
+  every bound: AnyInt {
+    any times: AnyInt { @repeated(start, times.n).size() > bound.n }
+  }
+}
+
 pub fn Substitution.apply(self, point: Point) -> Point {
   Point { x: @x.at(point), y: @y.at(point) }
 }
@@ -27,6 +42,19 @@ pub fn Substitution.put_into(self, quadratic: Quadratic) -> Quadratic {
   with_x = @x.scaled(quadratic.a).plus(@y.scaled(quadratic.b)).plus(Linear.constant(quadratic.d))
   with_y = @y.scaled(quadratic.c).plus(Linear.constant(quadratic.e))
   with_x.times(@x).plus(with_y.times(@y)).plus(Quadratic.constant(quadratic.f))
+}
+
+pub fn Substitution.is_inverse_of(self, other: Substitution) -> Bool {
+  claim if result { @undoes(other) }
+
+  other.put_into_linear(@x) == Linear.of(1, 0, 0)
+    and other.put_into_linear(@y) == Linear.of(0, 1, 0)
+}
+
+fn Substitution.put_into_linear(self, linear: Linear) -> Linear {
+  claim every pair: Pair { result.value(pair) == linear.value(@image(pair)) }
+
+  @x.scaled(linear.a).plus(@y.scaled(linear.b)).plus(Linear.constant(linear.c))
 }
 
 pub fn Substitution.determinant(self) -> Integer { @x.a.mul(@y.b).sub(@x.b.mul(@y.a)) }

@@ -1,6 +1,9 @@
 // What the solver needs of whole numbers of any size, beyond what the library has.
 import big { Integer }
 
+// Lets a claim range over every whole number, since `every n: Int` stops at 64 bits.
+pub spec data AnyInt { n: Int }
+
 pub fn whole(n: Int) -> Integer { Integer.from_int(n) }
 
 pub fn square(n: Integer) -> Integer { n.mul(n) }
