@@ -5,8 +5,9 @@ import big { Integer }
 // A step is about one operation on small numbers.
 pub type Budget { steps_left: Size }
 
-// Only the top of the solver may catch this. The functions in between claim that they don't, which
-// is how it's proved that an answer that was cut short says so.
+// Only the top of the solver may catch this. The functions in between claim that they neither
+// catch it nor make it up, which is how it's proved that just the answers that were cut short say
+// so.
 pub type OutOfWork {}
 
 // What it costs to keep a pair, and later to sort, check and print it, if its numbers are small.

@@ -13,7 +13,7 @@ const every_number = Residue { remainder: whole(0), modulus: whole(1) }
 // The residues don't overlap. Each is as wide as it can be while the number still divides every
 // coefficient of `polynomial.along(residue.modulus, residue.remainder)`.
 pub fn roots(polynomial: Polynomial, factors: [PrimePower], edit budget: Budget) -> List<Residue> {
-  claim if succeeds { Budget.spend never failed }
+  claim fails == (Budget.spend failed)
 
   // If one prime has no root, it's best to know before the others' roots multiply.
   var per_prime = List<List<Residue>>()
@@ -57,7 +57,7 @@ fn prime_power_roots(
   exponent: Size,
   edit budget: Budget,
 ) -> List<Residue> {
-  claim if succeeds { Budget.spend never failed }
+  claim fails == (Budget.spend failed)
 
   if exponent == 0 { return [every_number] }
   budget.spend_on_pair(polynomial.c)

@@ -43,7 +43,7 @@ fn simplified(u: Linear, v: Linear, n: Integer) -> Product {
 }
 
 pub fn solve(product: Product, edit sheet: Worksheet) -> Outcome {
-  claim if succeeds { Budget.spend never failed }
+  claim fails == (Budget.spend failed)
 
   Product { unknowns, n } = product
   sheet.note_substitution("Factor", second_names, unknowns, "UV = {n}")

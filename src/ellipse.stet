@@ -12,7 +12,7 @@ const steps_per_row = 2
 
 // p and q have to be positive, and n mustn't be negative.
 pub fn solve(squares: Squares, edit sheet: Worksheet) -> Outcome {
-  claim if succeeds { Budget.spend never failed }
+  claim fails == (Budget.spend failed)
 
   Squares { unknowns, p, q, n } = squares
   bound = square_root(floor_div(n, q))

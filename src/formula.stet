@@ -58,7 +58,7 @@ pub fn Formula.solves(self, equation: Quadratic) -> Bool {
 
 // The smallest pairs may lie around any t, and in several places, so this climbs out of each dip.
 pub fn Formula.offer_smallest(self, edit shortlist: Shortlist, edit budget: Budget) {
-  claim if succeeds { Budget.spend never failed }
+  claim fails == (Budget.spend failed)
 
   for dip in @dips() {
     for direction in [-1, 1] {

@@ -19,7 +19,7 @@ const steps_per_power = 50
 const steps_per_multiple = 10
 
 pub fn solve(equation: Quadratic, squares: Squares, edit sheet: Worksheet) -> Outcome {
-  claim if succeeds { Budget.spend never failed }
+  claim fails == (Budget.spend failed)
 
   form = pell_form(squares)
   PellForm { unknowns, d, n } = form
@@ -58,7 +58,7 @@ fn PellForm.take_back(
   center: Center,
   edit sheet: Worksheet,
 ) -> Outcome {
-  claim if succeeds { Budget.spend never failed }
+  claim fails == (Budget.spend failed)
 
   unit = pell.fundamental_unit(@d, edit sheet.budget)
   sheet.note("A continued fraction gives the least unit, {unit_text(unit, @d)}.")
@@ -109,7 +109,7 @@ fn PellForm.least_recurrence(
   center: Center,
   edit budget: Budget,
 ) -> (Recurrence, Int) {
-  claim if succeeds { Budget.spend never failed }
+  claim fails == (Budget.spend failed)
 
   var power = copy unit, period = 1
   loop {
@@ -148,7 +148,7 @@ fn PellForm.keep_whole_multiples(
   period: Int,
   edit sheet: Worksheet,
 ) {
-  claim if succeeds { Budget.spend never failed }
+  claim fails == (Budget.spend failed)
 
   var multiple = Surd.of(representative)
   for power in 0..period {

@@ -4,8 +4,9 @@
 import cli
 import io
 import system
+import ./budget { Budget }
 import ./parse { parse }
-import ./report { report }
+import ./report { report, says_incomplete }
 import ./smallest { Count }
 import ./solve { solve }
 
@@ -24,12 +25,27 @@ Options is cli.Cli {
 }
 
 fn main() -> u8 {
+  // The exit code is 3 exactly when the limit has refused some work, and then the text says so.
+  claim (result == 3) == (Budget.spend failed)
+  claim if result == 3 {
+    any Console.print(text) returned _ { says_incomplete(text) }
+  }
+
+  // Nothing is shown but the report of the solver's answer to the equation that was read.
+  claim before Console.print(text) {
+    any parse(_) returned equation {
+      any solve(asked, _, _) returned answer {
+        asked == equation and text == report(equation, answer)
+      }
+    }
+  }
+
   options = cli.read<Options>("conic") catch e { return cli.report(e) }
   equation = parse(options.equation.text()) catch e {
     return io.report(exit_invalid, "conic: column {e.column}: {system.unquoted_line(e.message)}")
   }
 
   answer = solve(equation, options.count, options.limit)
-  for line in report(equation, answer).lines() { Console.print(line) }
+  Console.print(report(equation, answer))
   if answer.outcome is :incomplete(_) { exit_incomplete } else { 0 }
 }

@@ -25,7 +25,7 @@ type Parabola {
 }
 
 pub fn solve(equation: Quadratic, edit sheet: Worksheet) -> Outcome {
-  claim if succeeds { Budget.spend never failed }
+  claim fails == (Budget.spend failed)
 
   parabola = complete_square(equation)
   Parabola { unknowns, in_x, slope, .. } = parabola

@@ -34,7 +34,7 @@ pub fn Surd.times(self, other: Surd, d: Integer) -> Surd {
 // The least unit above one. Allowing halves gives the shortest recurrence: for d = 5, it takes
 // every second Fibonacci number, and not every sixth.
 pub fn fundamental_unit(d: Integer, edit budget: Budget) -> Surd {
-  claim if succeeds { Budget.spend never failed }
+  claim fails == (Budget.spend failed)
 
   // Unless d is 0 or 1 mod 4, t and u are both even.
   scale = if d.magnitude.has_bit(1) { 2 } else { 1 }
@@ -50,7 +50,7 @@ pub fn fundamental_unit(d: Integer, edit budget: Budget) -> Surd {
 // where m = n/f^2 and z is a square root of d mod m, and each z leads to one class of solutions at
 // most.
 pub fn representatives(d: Integer, n: Integer, edit budget: Budget) -> List<Point> {
-  claim if succeeds { Budget.spend never failed }
+  claim fails == (Budget.spend failed)
 
   factors = factorize(n, edit budget)
   halved = factors.map(factor => PrimePower { ..factor, exponent: factor.exponent / 2 })
@@ -72,7 +72,7 @@ fn coprime_representatives(
   known: [PrimePower],
   edit budget: Budget,
 ) -> List<Point> {
-  claim if succeeds { Budget.spend never failed }
+  claim fails == (Budget.spend failed)
 
   if m == whole(1) { return [Point.of(1, 0)] }
   modulus = m.abs()

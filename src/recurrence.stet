@@ -74,7 +74,7 @@ pub fn Recurrence.carries_off(self, start: Point) -> Bool {
 // The pair nearest the center that the recurrence connects with this one. Two solutions have the
 // same start exactly when they're connected.
 pub fn Recurrence.start_of(self, take pair: Point, edit budget: Budget) -> Point {
-  claim if succeeds { Budget.spend never failed }
+  claim fails == (Budget.spend failed)
 
   for step in [@forward, @backward] {
     loop {
@@ -95,7 +95,7 @@ pub fn Recurrence.offer_smallest(
   edit shortlist: Shortlist,
   edit budget: Budget,
 ) {
-  claim if succeeds { Budget.spend never failed }
+  claim fails == (Budget.spend failed)
 
   var walks = Deque<Walk>()
   for start in starts {

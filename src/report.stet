@@ -6,35 +6,59 @@ import ./notation { Names, point_text }
 import ./parse { Equation }
 import ./substitution { Substitution }
 
+pub spec fn says_incomplete(text: [u8]) -> Bool {
+  any at in 0..text.size {
+    appears_at(text, "\nIncomplete: the work limit was reached", at)
+  }
+}
+
+// The last line has no newline.
 pub fn report(equation: Equation, answer: Answer) -> Text {
+  claim if answer.outcome is :incomplete(_) { says_incomplete(result) }
+
   names = equation.names
   var text = "Equation: {names.quadratic(equation.quadratic)} = 0\n"
   for step in answer.steps { text.add("{step}\n") }
-  "{text}\n{conclusion(answer, names)}"
+  page = "{text}\n{conclusion(answer, names)}"
+  prove if answer.outcome is :incomplete(_) {
+    appears_at(page, "\nIncomplete: the work limit was reached", text.size)
+  }
+
+  page
 }
 
 fn conclusion(answer: Answer, names: Names) -> Text {
+  claim match answer.outcome {
+    :unsolvable(:obstruction(_)) => result.starts_with("No solutions. Obstruction: ")
+    :unsolvable(:completed_search(_)) => result.starts_with("No solutions. Completed search: ")
+    :finite => result.starts_with("Exactly ")
+    :infinite(_) => result.starts_with("Infinitely many solutions.")
+    :every_pair => result.starts_with("Every pair ")
+    :incomplete(_) => result.starts_with("Incomplete: the work limit was reached")
+  }
+
   pairs = answer.pairs
   match answer.outcome {
-    :unsolvable(:obstruction(why)) => "No solutions. Obstruction: {why}.\n"
-    :unsolvable(:completed_search(what)) => "No solutions. Completed search: {what}.\n"
-    :every_pair => "Every pair of whole numbers is a solution.\n"
+    :unsolvable(:obstruction(why)) => "No solutions. Obstruction: {why}."
+    :unsolvable(:completed_search(what)) => "No solutions. Completed search: {what}."
+    :every_pair => "Every pair of whole numbers is a solution."
     :finite => listing("Exactly {pairs.size.with_noun("solution", "solutions")}", pairs, names)
     :infinite(rule) => "Infinitely many solutions.\n"
       + listing("The smallest {pairs.size}", pairs, names)
+      + "\n"
       + rule_text(rule, names)
     :incomplete(some(rule)) => "Incomplete: the work limit was reached while listing the smallest "
       + "solutions. Raise --limit or lower --count.\n"
       + rule_text(rule, names)
     :incomplete(none) => "Incomplete: the work limit was reached, so solutions may be missing. "
-      + "Raise --limit to go further.\n"
-      + if pairs.is_empty() { "" } else { listing("Found so far", pairs, names) }
+      + "Raise --limit to go further."
+      + if pairs.is_empty() { "" } else { "\n" + listing("Found so far", pairs, names) }
   }
 }
 
 fn listing(title: Str, pairs: [Point], names: Names) -> Text {
-  var text = "{title}, as {names.pair()}:\n"
-  for pair in pairs { text.add("  {point_text(pair)}\n") }
+  var text = "{title}, as {names.pair()}:"
+  for pair in pairs { text.add("\n  {point_text(pair)}") }
   text
 }
 
@@ -46,22 +70,22 @@ fn rule_text(rule: Rule, names: Names) -> Text {
       starts,
       names,
     )
-      + "by repeating this step:\n{step_text(recurrence.forward, names)}"
-      + "or its inverse:\n{step_text(recurrence.backward, names)}"
+      + "\nby repeating this step:\n{step_text(recurrence.forward, names)}"
+      + "\nor its inverse:\n{step_text(recurrence.backward, names)}"
   }
 }
 
 fn formulas_text(formulas: [Formula], names: Names) -> Text {
   t = ["t", "k", "j"].first_where(letter => letter != names.x and letter != names.y)
     else panic("two unknowns can't use three letters")
-  var text = "All solutions, where {t} is any whole number:\n"
+  var text = "All solutions, where {t} is any whole number:"
   for formula in formulas {
-    text.add("  {names.x} = {formula.x.written_in(t)}, {names.y} = {formula.y.written_in(t)}\n")
+    text.add("\n  {names.x} = {formula.x.written_in(t)}, {names.y} = {formula.y.written_in(t)}")
   }
 
   text
 }
 
 fn step_text(step: Substitution, names: Names) -> Text {
-  "  {names.x}' = {names.linear(step.x)}, {names.y}' = {names.linear(step.y)}\n"
+  "  {names.x}' = {names.linear(step.x)}, {names.y}' = {names.linear(step.y)}"
 }

@@ -24,8 +24,8 @@ pub fn solve(equation: Equation, count: Count, limit: Size) -> Answer {
   // Formulas or a recurrence give infinitely many pairs, and a step's inverse undoes it.
   claim if result.outcome.rule() is some(rule) { rule.is_endless() and rule.has_true_inverse() }
 
-  // If any work was refused, the answer is called incomplete.
-  claim if Budget.spend failed { result.outcome is :incomplete(_) }
+  // The answer is called incomplete exactly when some work was refused.
+  claim (result.outcome is :incomplete(_)) == (Budget.spend failed)
 
   answer = work_out(equation, count, limit)
   if not answer.solves(equation.quadratic) { panic("the answer doesn't satisfy the equation") }
@@ -37,6 +37,8 @@ pub fn solve(equation: Equation, count: Count, limit: Size) -> Answer {
 }
 
 fn work_out(equation: Equation, count: Count, limit: Size) -> Answer {
+  claim (result.outcome is :incomplete(_)) == (Budget.spend failed)
+
   var sheet = Worksheet { names: equation.names, budget: Budget.new(limit) }
   outcome = find_all(equation.quadratic, edit sheet) catch OutOfWork(_) { :incomplete(none) }
   :infinite(rule) = outcome
@@ -50,7 +52,8 @@ fn work_out(equation: Equation, count: Count, limit: Size) -> Answer {
 }
 
 fn find_all(typed: Quadratic, edit sheet: Worksheet) -> Outcome {
-  claim if succeeds { Budget.spend never failed }
+  claim fails == (Budget.spend failed)
+  claim if succeeds { result is not :incomplete(_) }
 
   if typed.to_constant() is some(constant) {
     sheet.note("No unknown is left.")
@@ -120,7 +123,7 @@ fn by_remainders(equation: Quadratic) -> Outcome? {
 }
 
 fn list_smallest(rule: Rule, count: Count, edit budget: Budget) -> List<Point> {
-  claim if succeeds { Budget.spend never failed }
+  claim fails == (Budget.spend failed)
 
   var shortlist = Shortlist.new(count)
   match rule {

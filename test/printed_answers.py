@@ -3,6 +3,7 @@
 
 Usage: printed_answers.py [SEED [ROUNDS]], with the program's path in PROGRAM.
 """
+import collections
 import math
 import os
 import random
@@ -13,6 +14,15 @@ import sys
 getattr(sys, "set_int_max_str_digits", lambda _: None)(0)
 REACH = 1500  # The plain search tries every x up to this size.
 COUNT = 8
+DEFAULT_LIMIT = 20_000_000
+seen = collections.Counter()  # Each kind of incomplete answer has to turn up.
+
+
+def run(equation, *options):
+    command = [os.environ["PROGRAM"], equation, "--count", str(COUNT), *options]
+    result = subprocess.run(command, capture_output=True, text=True)
+    assert result.stderr == ""
+    return result.returncode, result.stdout
 
 
 def function(printed, letters="x, y"):
@@ -61,12 +71,46 @@ def formula_gives(formula, pair):
     return False
 
 
-def check(coefficients, planted):
+def check_incomplete(value, output, full):
+    """It says so, concludes nothing, and shows only what the full answer bears out."""
+    (steps, conclusion), (all_steps, full_conclusion) = output.split("\n\n"), full.split("\n\n")
+    assert f"{all_steps}\n".startswith(f"{steps}\n")
+    headline, rest = conclusion.split("\n", 1)
+    if headline.startswith("Incomplete: the work limit was reached while listing the smallest"):
+        assert rest == full_conclusion[full_conclusion.index("All solutions") :]
+        seen["recurrence" if "inverse" in rest else "formulas"] += 1
+        return
+
+    assert headline.startswith("Incomplete: the work limit was reached, so solutions may be missing")
+    assert re.fullmatch(r"(Found so far, as .*:\n(  \(-?\d+, -?\d+\)\n)+)?", rest)
+    found = pairs_after("Found so far", rest)
+    assert len(set(found)) == len(found) and all(value(*pair) == 0 for pair in found)
+    seen["some pairs" if found else "nothing"] += 1
+
+
+def check_limits(equation, value, full):
+    """Closes in on the least limit that's enough, which stops the work in each of its stages."""
+    too_low, enough = -1, DEFAULT_LIMIT
+    while enough - too_low > 1:
+        limit = max(too_low + 1, math.isqrt(max(too_low, 0) * enough))
+        code, output = run(equation, "--limit", str(limit))
+        if code == 3:
+            check_incomplete(value, output, full)
+            too_low = limit
+        else:
+            assert (code, output) == (0, full)
+            enough = limit
+
+
+def check(coefficients, planted, with_limits):
     a, b, c, d, e, f = coefficients
     typed = f"{a}x^2 + {b}xy + {c}y^2 + {d}x + {e}y + {f}"
     value = function(typed)
-    command = [os.environ["PROGRAM"], f"{typed} = 0", "--count", str(COUNT)]
-    output = subprocess.run(command, capture_output=True, text=True, check=True).stdout
+    code, output = run(f"{typed} = 0")
+    assert code == 0 and "Incomplete" not in output
+    if with_limits:
+        check_limits(f"{typed} = 0", value, output)
+
     if not any(coefficients):
         assert "Every pair" in output
         return
@@ -119,7 +163,7 @@ def shapes(draw):
 
 def main(seed=1, rounds=40):
     rng = random.Random(seed)
-    for _ in range(rounds):
+    for round_number in range(rounds):
         size = rng.choice([2, 5, 12, 30])
         for a, b, c, d, e in shapes(lambda: rng.randint(-size, size)):
             spread = rng.choice([3, 100, 5000])
@@ -127,10 +171,12 @@ def main(seed=1, rounds=40):
             through = -(a * x * x + b * x * y + c * y * y + d * x + e * y)
             for f, planted in (through, [(x, y)]), (rng.randint(-size * size, size * size), []):
                 try:
-                    check((a, b, c, d, e, f), planted)
+                    check((a, b, c, d, e, f), planted, with_limits=round_number % 4 == 0)
                 except AssertionError:
                     print(f"wrong answer for the coefficients {a, b, c, d, e, f}")
                     raise
+
+    assert set(seen) == {"nothing", "some pairs", "formulas", "recurrence"}, seen
 
 
 main(*map(int, sys.argv[1:]))
