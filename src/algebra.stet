@@ -117,6 +117,10 @@ pub fn Quadratic.content(self) -> Integer { gcd(@coefficients()) }
 
 // Returns none if there's a term of degree two.
 pub fn Quadratic.to_linear(self) -> Linear? {
+  claim if result is some(linear) {
+    every pair: Pair { linear.value(pair) == @value(pair) }
+  }
+
   if @a.is_zero() and @b.is_zero() and @c.is_zero() {
     Linear { a: copy @d, b: copy @e, c: copy @f }
   } else {
@@ -126,6 +130,10 @@ pub fn Quadratic.to_linear(self) -> Linear? {
 
 // Returns none if there's a term with an unknown.
 pub fn Quadratic.to_constant(self) -> Integer? {
+  claim if result is some(constant) {
+    every pair: Pair { constant.value() == @value(pair) }
+  }
+
   linear = try @to_linear()
   if linear.a.is_zero() and linear.b.is_zero() { linear.c } else { none }
 }

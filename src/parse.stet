@@ -1,9 +1,9 @@
 // Reads an equation such as "n(n + 1)/2 = m^2", and multiplies it out.
-import big { Integer }
+import big { Integer, power }
 import scan { Scanner }
-import ./algebra { Quadratic }
+import ./algebra { Pair, Quadratic }
 import ./notation { Names }
-import ./whole { exact_div, gcd, whole }
+import ./whole { exact_div, gcd, whole, zero_product }
 
 // `quadratic` is the left side minus the right, with any denominators cleared.
 pub data Equation { names: Names, quadratic: Quadratic }
@@ -16,6 +16,28 @@ const digits = ascii_set("0123456789")
 
 // The value of a part of the equation, in lowest terms and with a positive denominator.
 type Fraction { numerator: Quadratic, denominator: Integer = whole(1) }
+  claim @denominator.value() != 0
+
+// Whether its value at this pair is top/bottom.
+spec fn Fraction.equals(self, pair: Pair, top: Int, bottom: Int) -> Bool {
+  bottom != 0 and @top(pair) * bottom == top * @bottom()
+}
+
+spec fn Fraction.is_product_of(self, left: Fraction, right: Fraction) -> Bool {
+  every pair: Pair {
+    @equals(pair, left.top(pair) * right.top(pair), left.bottom() * right.bottom())
+  }
+}
+
+spec fn Fraction.is_power_of(self, base: Fraction, n: Int) -> Bool {
+  every pair: Pair {
+    @equals(pair, base.top(pair).power(n), base.bottom().power(n))
+  }
+}
+
+spec fn Fraction.top(self, pair: Pair) -> Int { @numerator.value(pair) }
+
+spec fn Fraction.bottom(self) -> Int { @denominator.value() }
 
 type Parser {
   input: Scanner,
@@ -25,11 +47,11 @@ type Parser {
 
 pub fn parse(text: Str) -> Equation fails scan.ParseError {
   var parser = Parser { input: scan.new(text), names: unknowns_in(text) }
-  difference = parser.equation() catch TooDeep(_) {
+  quadratic = parser.equation() catch TooDeep(_) {
     fail parser.input.error("the brackets are nested too deeply")
   }
 
-  Equation { names: parser.names, quadratic: difference.numerator }
+  Equation { names: parser.names, quadratic }
 }
 
 fn is_unknown(byte: u8) -> Bool { byte is 'a'..='z' }
@@ -45,12 +67,12 @@ fn unknowns_in(text: Str) -> Names {
   Names { x: "{Char(letters[0])}", y: "{Char(letters[1])}" }
 }
 
-fn Parser.equation(edit self) -> Fraction {
+fn Parser.equation(edit self) -> Quadratic {
   left = @sum()
   if not @input.eat_token("=") { fail @unexpected("an operator or =") }
   right = @sum()
   if @input.skip_to_token() is not none { fail @unexpected("an operator or the end") }
-  @add(left, right.negated())
+  @equate(left, right)
 }
 
 fn Parser.sum(edit self) -> Fraction {
@@ -99,14 +121,8 @@ fn Parser.power(edit self) -> Fraction {
   if @input.eat_token("²") { return @multiply(base, base) }
   if not @input.eat_token("^") and not @input.eat_token("**") { return base }
 
-  exponent = @number("a whole exponent").magnitude
-  var total = Fraction { numerator: Quadratic.constant(whole(1)) }
-  for bit in reverse 0..exponent.bit_length() {
-    total = @multiply(total, total)
-    if exponent.has_bit(bit) { total = @multiply(total, base) }
-  }
-
-  total
+  exponent = @number("a whole exponent")
+  @raise(base, exponent.magnitude)
 }
 
 fn Parser.operand(edit self) -> Fraction {
@@ -152,11 +168,45 @@ fn Parser.operand_error(self, message: Str) -> scan.ParseError {
   @input.error_at(@operand_start, message)
 }
 
+fn Parser.equate(self, left: Fraction, right: Fraction) -> Quadratic {
+  // Clearing the denominators neither adds nor loses a solution.
+  claim if succeeds {
+    every pair: Pair {
+      result.holds_at(pair) == left.equals(pair, right.top(pair), right.bottom())
+    }
+  }
+
+  difference = @add(left, right.negated())
+  prove every pair: Pair {
+    difference.numerator.holds_at(pair) == left.equals(pair, right.top(pair), right.bottom())
+  } by {
+    zero_product(left.bottom() * right.bottom(), difference.top(pair))
+    zero_product(
+      difference.bottom(),
+      left.top(pair) * right.bottom() - right.top(pair) * left.bottom(),
+    )
+  }
+
+  difference.numerator
+}
+
 fn Fraction.negated(self) -> Fraction {
+  claim every pair: Pair { result.equals(pair, -@top(pair), @bottom()) }
+
   Fraction { numerator: @numerator.scaled(whole(-1)), denominator: @denominator }
 }
 
 fn Parser.add(self, left: Fraction, right: Fraction) -> Fraction {
+  claim if succeeds {
+    every pair: Pair {
+      result.equals(
+        pair,
+        left.top(pair) * right.bottom() + right.top(pair) * left.bottom(),
+        left.bottom() * right.bottom(),
+      )
+    }
+  }
+
   @lowest_terms(
     left.numerator.scaled(right.denominator).plus(right.numerator.scaled(left.denominator)),
     left.denominator.mul(right.denominator),
@@ -164,19 +214,85 @@ fn Parser.add(self, left: Fraction, right: Fraction) -> Fraction {
 }
 
 fn Parser.multiply(self, left: Fraction, right: Fraction) -> Fraction {
+  claim if succeeds { result.is_product_of(left, right) }
+
   numerator = quadratic_product(left.numerator, right.numerator)
     else fail @operand_error("a term here has a degree above two")
   @lowest_terms(numerator, left.denominator.mul(right.denominator))
 }
 
+fn Parser.raise(self, base: Fraction, exponent: big.Nat) -> Fraction {
+  claim if succeeds { result.is_power_of(base, exponent.value()) }
+
+  var total = Fraction { numerator: Quadratic.constant(whole(1)) }
+  for bit in reverse 0..exponent.bit_length() {
+    invariant total.is_power_of(base, exponent.value() / power(2, bit))
+
+    spec done = exponent.value() / power(2, bit + 1)
+    spec before = total
+    total = @multiply(total, total)
+    proof exponents_add(base, before, done, before, done, total)
+    if exponent.has_bit(bit) {
+      spec squared = total
+      total = @multiply(total, base)
+      proof exponents_add(base, squared, 2 * done, base, 1, total)
+    }
+
+    prove exponent.value() / power(2, bit) / 2 == done by {
+      big.division_by_product(exponent.value(), power(2, bit), 2)
+    }
+  }
+
+  total
+}
+
+proof fn exponents_add(
+  base: Fraction,
+  left: Fraction,
+  m: Int,
+  right: Fraction,
+  n: Int,
+  product: Fraction,
+) {
+  require m >= 0,
+    n >= 0,
+    left.is_power_of(base, m),
+    right.is_power_of(base, n),
+    product.is_product_of(left, right)
+  claim product.is_power_of(base, m + n)
+
+  prove every pair: Pair {
+    product.equals(pair, base.top(pair).power(m + n), base.bottom().power(m + n))
+  } by {
+    (top, bottom) = (base.top(pair), base.bottom())
+    power_of_sum(top, m, n)
+    power_of_sum(bottom, m, n)
+    prove left.equals(pair, top.power(m), bottom.power(m))
+      and right.equals(pair, top.power(n), bottom.power(n))
+    prove product.equals(pair, left.top(pair) * right.top(pair), left.bottom() * right.bottom())
+    zero_product(
+      left.bottom() * right.bottom(),
+      product.top(pair) * bottom.power(m + n) - top.power(m + n) * product.bottom(),
+    )
+  }
+}
+
 // Returns none if the product's degree is above two.
 fn quadratic_product(left: Quadratic, right: Quadratic) -> Quadratic? {
+  claim if result is some(product) {
+    every pair: Pair { product.value(pair) == left.value(pair) * right.value(pair) }
+  }
+
   if left.to_constant() is some(factor) { return right.scaled(factor) }
   if right.to_constant() is some(factor) { return left.scaled(factor) }
   (try left.to_linear()).times(try right.to_linear())
 }
 
 fn Parser.reciprocal(self, fraction: Fraction) -> Fraction {
+  claim if succeeds {
+    every pair: Pair { result.equals(pair, fraction.bottom(), fraction.top(pair)) }
+  }
+
   divisor = fraction.numerator.to_constant() else fail @operand_error("can't divide by an unknown")
   if divisor.is_zero() { fail @operand_error("can't divide by zero") }
   Fraction {
@@ -186,6 +302,13 @@ fn Parser.reciprocal(self, fraction: Fraction) -> Fraction {
 }
 
 fn Parser.lowest_terms(self, numerator: Quadratic, denominator: Integer) -> Fraction {
+  proved require denominator.value() != 0
+  claim if succeeds {
+    every pair: Pair {
+      result.equals(pair, numerator.value(pair), denominator.value())
+    }
+  }
+
   common = gcd([numerator.content(), denominator])
   reduced = Fraction {
     numerator: numerator.divided(common),

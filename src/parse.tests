@@ -1,3 +1,5 @@
+import ./algebra { Point }
+
 // The equation as it's multiplied out, or else the column and the message of its mistake.
 fn reading(text: Str) -> Text {
   equation = parse(text) catch e { return "{e.column}: {e.message}" }
@@ -50,9 +52,190 @@ test "what's written reads back the same" (n: [i8; 6]) {
 
 test "brackets and fractions keep their values" (n: [i8; 6], divisor: u8) {
   denominator = Int(divisor) + 1
-  point = algebra.Point.of(n[4], n[5])
+  point = Point.of(n[4], n[5])
   typed = "{denominator}(({n[0]}x + {n[1]})(y - {n[2]})/{denominator}) = (x + {n[3]}y)^2"
   left = (Int(n[0]) * n[4] + n[1]) * (Int(n[5]) - n[2])
   right = (Int(n[3]) * n[5] + n[4]).pow(2)
   expect parse(typed).quadratic.at(point) == whole(left - right)
+}
+
+// An expression of any shape. It's written out with as few brackets as school algebra allows, and
+// valued by plain fractions that share nothing with the parser.
+type Expression =
+  | small(u8)
+  | large(u64)
+  | unknown(is_first: Bool)
+  | signed(Minus?, Expression)
+  | sum(Expression, Minus?, Expression)
+  | product(Expression, Times, Expression, Share)
+  | quotient(Expression, Expression)
+  | raised(Expression, Raising)
+
+table Minus   | sign: Str {
+  hyphen      | "-"
+  spaced      | " - "
+  typographic | "−"
+}
+
+table Times | sign: Str {
+  star      | "*"
+  spaced    | " * "
+  adjacent  | ""
+  gap       | " "
+}
+
+table Raising | sign: Str | exponent: Int {
+  none_at_all | "^0"      | 0
+  once        | " ^ 1"    | 1
+  caret       | "^2"      | 2
+  stars       | "**2"     | 2
+  superscript | "²"       | 2
+  fifth       | " ** 5"   | 5
+  sixth       | "^6"      | 6
+}
+
+type Share = Int where 0 <= it <= 2  // How much of a product's degree its left side may have.
+type Letter = u8 where 'a' <= it <= 'z'
+type Binding = sum | product | signed | raised | operand  // From loosest to tightest.
+
+data Place { letters: (Letter, Letter), x: Int, y: Int }
+
+// Its value is top/bottom. No number that's met in multiplying it out has more than `digits`.
+data Written { text: Text, binding: Binding, top: Integer, bottom: Integer = whole(1), digits: Int }
+
+type DividesByZero {}
+
+fn Written.within(self, binding: Binding) -> Text {
+  if Int(@binding) < Int(binding) { "({@text})" } else { @text }
+}
+
+fn written_number(n: u64) -> Written {
+  Written {
+    text: "{n}",
+    binding: :operand,
+    top: big.Nat.from_u64(n).to_integer(),
+    digits: "{n}".size,
+  }
+}
+
+// An unknown that would go above `degree` is written as a number.
+fn written(expression: Expression, degree: Int, place: Place) -> Written {
+  match expression {
+    :small(n) => written_number(n)
+    :large(n) => written_number(n)
+    :unknown(_) if degree == 0 => written_number(7)
+    :unknown(is_first) => {
+      (letter, value) = if is_first {
+        (place.letters.0, place.x)
+      } else {
+        (place.letters.1, place.y)
+      }
+
+      Written { text: "{Char(letter)}", binding: :operand, top: whole(value), digits: 1 }
+    }
+    :signed(minus, inner) => {
+      part = written(inner, degree, place)
+      text = "{minus?.sign else "+"}{part.within(:raised)}"
+      Written { ..part, text, binding: :signed, top: with_sign(minus, part.top) }
+    }
+    :sum(left, minus, right) =>
+      written_sum(written(left, degree, place), minus, written(right, degree, place))
+    :product(left, times, right, share) => written_product(
+      written(left, min(share, degree), place),
+      times,
+      written(right, max(degree - share, 0), place),
+    )
+    :quotient(left, right) =>
+      written_quotient(written(left, degree, place), written(right, 0, place))
+    :raised(inner, raising) =>
+      written_power(written(inner, degree / max(raising.exponent, 1), place), raising)
+  }
+}
+
+fn with_sign(minus: Minus?, n: Integer) -> Integer {
+  if minus is none { n } else { n.neg() }
+}
+
+fn written_sum(left: Written, minus: Minus?, right: Written) -> Written {
+  Written {
+    text: "{left.text}{minus?.sign else " + "}{right.within(:product)}",
+    binding: :sum,
+    top: left.top.mul(right.bottom).add(with_sign(minus, right.top).mul(left.bottom)),
+    bottom: left.bottom.mul(right.bottom),
+    digits: left.digits + right.digits + 1,
+  }
+}
+
+fn written_product(left: Written, times: Times, right: Written) -> Written {
+  var factor = right.within(:signed)
+  needs_star = factor[0] is not '(' | 'a'..='z'
+  if needs_star and times is :adjacent | :gap { factor = "({factor})" }
+  Written {
+    text: "{left.within(:product)}{times.sign}{factor}",
+    binding: :product,
+    top: left.top.mul(right.top),
+    bottom: left.bottom.mul(right.bottom),
+    digits: left.digits + right.digits + 1,
+  }
+}
+
+fn written_quotient(left: Written, right: Written) -> Written {
+  if right.top.is_zero() { fail DividesByZero {} }
+  Written {
+    text: "{left.within(:product)}/{right.within(:signed)}",
+    binding: :product,
+    top: left.top.mul(right.bottom),
+    bottom: left.bottom.mul(right.top),
+    digits: left.digits + right.digits,
+  }
+}
+
+fn written_power(base: Written, raising: Raising) -> Written {
+  Written {
+    text: "{base.within(:operand)}{raising.sign}",
+    binding: :raised,
+    top: base.top.pow(raising.exponent),
+    bottom: base.bottom.pow(raising.exponent),
+    digits: (base.digits + 1) * max(raising.exponent, 1),
+  }
+}
+
+test "an equation of any shape, in any letters, keeps its meaning" (
+  left: Expression,
+  right: Expression,
+  letters: (Letter, Letter),
+) {
+  if letters.0 == letters.1 { return }
+
+  // Nine values settle a quadratic. What's read has to be one fixed multiple of what was meant.
+  var values = List<(Integer, Integer)>()
+  for x in -1..=1 {
+    for y in -1..=1 {
+      place = Place { letters, x, y }
+      (first, second) = (written(left, 2, place), written(right, 2, place)) catch DividesByZero(_) {
+        return
+      }
+
+      meant = written_sum(first, :hyphen, second)
+      equation = parse("{first.text} = {second.text}") catch e {
+        expect meant.digits > 100 and e.message == "a number here has more than 100 digits"
+        return
+      }
+
+      point = Point.of(place.value_of(equation.names.x), place.value_of(equation.names.y))
+      values.push((meant.top, equation.quadratic.at(point).mul(meant.bottom)))
+    }
+  }
+
+  for (meant, found) in values {
+    expect meant.is_zero() == found.is_zero()
+    expect values.all(
+      ((other_meant, other_found)) => meant.mul(other_found) == found.mul(other_meant)
+    )
+  }
+}
+
+// A letter that wasn't typed mustn't matter.
+fn Place.value_of(self, name: Str) -> Int {
+  if name[0] == @letters.0 { @x } else if name[0] == @letters.1 { @y } else { 1000 }
 }
