@@ -8,12 +8,15 @@ import math
 import os
 import random
 import re
+import string
 import subprocess
 import sys
+from fractions import Fraction
 
 getattr(sys, "set_int_max_str_digits", lambda _: None)(0)
 REACH = 1500  # The plain search tries every x up to this size.
 COUNT = 8
+ALPHABETS = ["xy", "jktxy", string.ascii_lowercase]  # A formula's own letter is t, k or j.
 DEFAULT_LIMIT = 20_000_000
 seen = collections.Counter()  # Each kind of incomplete answer has to turn up.
 
@@ -28,6 +31,51 @@ def run(equation, *options):
 def function(printed, letters="x, y"):
     code = re.sub(r"(?<=[0-9A-Za-z])(?=[A-Za-z])", "*", printed).replace("^", "**")
     return eval(f"lambda {letters}: ({code})")
+
+
+def typed_function(equation, letters):
+    """The left side minus the right, as Python's own grammar reads them, in exact fractions."""
+    code = equation.replace("²", "^2").replace("−", "-").replace("^", "**")
+    code = re.sub(r"(?<=[0-9a-z)]) ?(?=[a-z(])", "*", code)
+    left, right = re.sub(r"\d+", r"F(\g<0>)", code).split("=")
+    return eval(f"lambda {', '.join(letters)}: ({left}) - ({right})", {"F": Fraction})
+
+
+def disguised(coefficients, letters, rng):
+    """The same equation as a person might type it, with brackets, fractions and two sides."""
+    (a, b, c, d, e, f), (x, y) = coefficients, letters
+    h, k, m = rng.randint(-9, 9), rng.randint(-9, 9), rng.choice([2, 12, 10**30 + 7])
+    left = rng.choice([
+        f"{a}{x}^2 + {b}{x}{y} + {c}{y}^2 + {d}{x} + {e}{y} + {f}",
+        f"{y}({c}{y} + {b}{x} + {e}) − {-f} + {x}*({d} - {-a}{x})",
+        f"{a}({x} - {h})² + ({b}{x} + {c}{y}) {y} + {d + 2 * a * h}{x} + {e}{y} - {a * h * h - f}",
+        f"{f} + {y}**2*{c * m}/{m} + {a}{x}{x} + ({y}/2 + {d}/2)*2{x}"
+        + f" + {b - 1}{y}{x} + {y}*{e}",
+    ])
+    extra = rng.choice([f"({x} + {h})({y} - {k})", f"-({h}{y} - {x}/3)^2", f"{m}^2{x}/{k or 1}"])
+    return rng.choice([
+        f"{left} = 0",
+        f"0={left}",
+        f"({left})/{m} + {extra} = {extra}",
+        f"{extra} = {extra} - -{m}/6({left})",
+    ])
+
+
+def in_x_and_y(output, letters):
+    """Renames the unknowns and the formulas' parameter, wherever they stand as letters."""
+    parameter = re.search(r"where (\w) is any", output)
+    names = dict(zip(letters, "xy"))
+    if parameter:
+        assert parameter[1] not in names
+        names[parameter[1]] = "t"
+
+    def renamed(match):
+        return match[0].translate(str.maketrans(names))
+
+    # Only the equations, the formulas and the substitutions are read back.
+    places = [r"(?<=^Equation: ).*", r"^  .*", r"(?<=as )\(.*"]
+    places += [r"(?<=[XU] = ).*?(?= and )", r"(?<=[YV] = )[^:\n]*(?=:)"]
+    return re.sub("|".join(places), renamed, output, flags=re.M)
 
 
 def rank(pair):
@@ -54,7 +102,8 @@ def check_substitutions(value, output):
     """Each new equation has to be the old one times a number that isn't zero."""
     points = [(x, y) for x in (-1, 0, 2) for y in (-3, 0, 1)]
     pattern = r"with (\w) = (.*) and (\w) = (.*): (.*) = (.*)\."
-    for first, x_form, second, y_form, left, right in re.findall(pattern, output):
+    first_line = ("x", "x", "y", "y", re.match("Equation: (.*) = 0", output)[1], "0")
+    for first, x_form, second, y_form, left, right in [first_line, *re.findall(pattern, output)]:
         new = function(f"{left} - ({right})", f"{first}, {second}")
         unknowns = function(f"{x_form}, {y_form}")
         values = [(value(*p), new(*unknowns(*p))) for p in points]
@@ -81,7 +130,7 @@ def check_incomplete(value, output, full):
         seen["recurrence" if "inverse" in rest else "formulas"] += 1
         return
 
-    assert headline.startswith("Incomplete: the work limit was reached, so solutions may be missing")
+    assert headline.startswith("Incomplete: the work limit was reached, so solutions may be")
     assert re.fullmatch(r"(Found so far, as .*:\n(  \(-?\d+, -?\d+\)\n)+)?", rest)
     found = pairs_after("Found so far", rest)
     assert len(set(found)) == len(found) and all(value(*pair) == 0 for pair in found)
@@ -102,15 +151,17 @@ def check_limits(equation, value, full):
             enough = limit
 
 
-def check(coefficients, planted, with_limits):
+def check(equation, letters, coefficients, planted, with_limits):
+    """The coefficients only guide the plain search. What counts is the equation as it's typed."""
     a, b, c, d, e, f = coefficients
-    typed = f"{a}x^2 + {b}xy + {c}y^2 + {d}x + {e}y + {f}"
-    value = function(typed)
-    code, output = run(f"{typed} = 0")
+    value = typed_function(equation, letters)
+    code, output = run(equation)
     assert code == 0 and "Incomplete" not in output
     if with_limits:
-        check_limits(f"{typed} = 0", value, output)
+        check_limits(equation, value, output)
 
+    output = in_x_and_y(output, letters)
+    assert all(names == "(x, y)" for names in re.findall(r", as (.*):", output))
     if not any(coefficients):
         assert "Every pair" in output
         return
@@ -136,11 +187,13 @@ def check(coefficients, planted, with_limits):
     assert all(value(*formula(t)) == 0 for formula in formulas for t in range(-3, 4))
 
     reached = set()
-    for step in (function(", ".join(m)) for m in re.findall(r"x' = (.*), y' = (.*)", output)):
+    steps = [function(", ".join(m)) for m in re.findall(r"x' = (.*), y' = (.*)", output)]
+    for step, inverse in zip(steps, reversed(steps)):
         for pair in pairs_after("All solutions come from", output):
             far = 10**12 * max(rank(p)[0] for p in known | {pair})
             while rank(pair)[0] <= far:
                 assert value(*pair) == 0
+                assert step(*pair) != pair and inverse(*step(*pair)) == pair
                 reached.add(pair)
                 pair = step(*pair)
 
@@ -162,7 +215,7 @@ def shapes(draw):
 
 
 def main(seed=1, rounds=40):
-    rng = random.Random(seed)
+    rng, typing = random.Random(seed), random.Random(f"typing {seed}")
     for round_number in range(rounds):
         size = rng.choice([2, 5, 12, 30])
         for a, b, c, d, e in shapes(lambda: rng.randint(-size, size)):
@@ -170,10 +223,12 @@ def main(seed=1, rounds=40):
             x, y = rng.randint(-spread, spread), rng.randint(-spread, spread)
             through = -(a * x * x + b * x * y + c * y * y + d * x + e * y)
             for f, planted in (through, [(x, y)]), (rng.randint(-size * size, size * size), []):
+                letters = sorted(typing.sample(typing.choice(ALPHABETS), 2))
+                equation = disguised((a, b, c, d, e, f), letters, typing)
                 try:
-                    check((a, b, c, d, e, f), planted, with_limits=round_number % 4 == 0)
+                    check(equation, letters, (a, b, c, d, e, f), planted, round_number % 4 == 0)
                 except AssertionError:
-                    print(f"wrong answer for the coefficients {a, b, c, d, e, f}")
+                    print(f"wrong answer for {equation}")
                     raise
 
     assert set(seen) == {"nothing", "some pairs", "formulas", "recurrence"}, seen
