@@ -15,6 +15,10 @@ pub spec fn Pair.size(self) -> Int { @x.abs() + @y.abs() }
 
 pub spec fn Point.value(self) -> Pair { Pair { x: @x.value(), y: @y.value() } }
 
+pub spec fn lists(points: [Point], pair: Pair) -> Bool {
+  any point in points { point.value() == pair }
+}
+
 // The polynomial ax + by + c.
 pub data Linear { a: Integer, b: Integer, c: Integer }
 

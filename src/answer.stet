@@ -1,5 +1,5 @@
 // What the solver can conclude, and the check that every conclusion passes before it's shown.
-import ./algebra { Pair, Point, Quadratic }
+import ./algebra { Pair, Point, Quadratic, lists }
 import ./formula { Formula }
 import ./recurrence { Recurrence }
 
@@ -36,6 +36,26 @@ pub spec fn Outcome.only_gives_solutions(self, equation: Quadratic) -> Bool {
     :infinite(rule) | :incomplete(some(rule)) => rule.only_gives_solutions(equation)
     :every_pair => every pair: Pair { equation.holds_at(pair) }
     :unsolvable(_) | :finite | :incomplete(none) => true
+  }
+}
+
+spec fn Rule.gives(self, pair: Pair) -> Bool {
+  match self {
+    :formulas(formulas) => any formula in formulas { formula.gives(pair) }
+    :recurrence(recurrence, starts) => any start in starts {
+      recurrence.reaches(start.value(), pair)
+    }
+  }
+}
+
+// Whether someone who reads this outcome, and the pairs listed with it, is told of this solution or
+// else warned that solutions may be missing.
+pub spec fn Outcome.accounts_for(self, listed: [Point], pair: Pair) -> Bool {
+  match self {
+    :unsolvable(_) => false
+    :finite => lists(listed, pair)
+    :infinite(rule) | :incomplete(some(rule)) => rule.gives(pair)
+    :every_pair | :incomplete(none) => true
   }
 }
 

@@ -132,5 +132,5 @@ fn power_modulo(base: Integer, exponent: Integer, modulus: Integer) -> Integer {
 
 // The divisor and the modulus have no common factor.
 fn divide_modulo(n: Integer, divisor: Integer, modulus: Integer) -> Integer {
-  floor_mod(n.mul(bezout(divisor, modulus).0), modulus)
+  floor_mod(n.mul(bezout(divisor, modulus).u), modulus)
 }

@@ -17,6 +17,10 @@ pub spec fn Formula.always_satisfies(self, equation: Quadratic) -> Bool {
   every t: AnyInt { equation.holds_at(@value(t.n)) }
 }
 
+pub spec fn Formula.gives(self, pair: Pair) -> Bool {
+  any t: AnyInt { @value(t.n) == pair }
+}
+
 // Whether it gives pairs beyond every size, and so infinitely many.
 pub spec fn Formula.is_endless(self) -> Bool {
   every bound: AnyInt {

@@ -11,7 +11,7 @@ import ./lines
 import ./notation { square_names }
 import ./polynomial { Polynomial }
 import ./substitution { Substitution }
-import ./whole { bezout, whole }
+import ./whole { Combination, bezout, whole }
 import ./worksheet { Worksheet }
 
 // The equation in_x(X) + slope * Y = 0. The determinant of `unknowns` is 1 or -1, so every whole
@@ -43,7 +43,7 @@ fn complete_square(equation: Quadratic) -> Parabola {
   Quadratic { a, b, c, d, e, f } = equation
   axis = if a.is_zero() { Linear.of(0, 1, 0) } else { Linear { a: a.mul_int(2), b, c: whole(0) } }
   x = axis.divided(axis.content())
-  (u, v) = bezout(x.a, x.b)
+  Combination { u, v, .. } = bezout(x.a, x.b)
   across = Linear { a: v.neg(), b: u, c: whole(0) }
   unknowns = Substitution { x, y: across.divided(across.content()) }
 

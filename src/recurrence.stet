@@ -41,6 +41,12 @@ fn Center.least_size_beyond(self, point: Point) -> Integer {
   floor_div(@distance_to(point).sub(size_of(@scaled)), @scale)
 }
 
+pub spec fn Recurrence.reaches(self, start: Pair, pair: Pair) -> Bool {
+  any times: AnyInt {
+    @forward.repeated(start, times.n) == pair or @backward.repeated(start, times.n) == pair
+  }
+}
+
 // Whether both directions take every solution to a solution.
 pub fn Recurrence.preserves(self, equation: Quadratic) -> Bool {
   claim if result {

@@ -1,5 +1,6 @@
 // What the solver needs of whole numbers of any size, beyond what the library has.
 import big { Integer }
+import ./divisibility { divides, divides_combination, is_multiple }
 
 // Lets a claim range over every whole number, since `every n: Int` stops at 64 bits.
 pub spec data AnyInt { n: Int }
@@ -24,6 +25,7 @@ pub fn whole_quotient(n: Integer, divisor: Integer) -> Integer? {
   claim divisor.value() != 0
   claim if result is some(quotient) { quotient.value() * divisor.value() == n.value() }
   claim (result is none) == (n.value() % divisor.value() != 0)
+  claim (result is not none) == divides(divisor.value(), n.value())
 
   division = n.div_rem_floor(divisor) else panic("division by zero")
   if division.remainder.is_zero() { division.quotient } else { none }
@@ -43,21 +45,52 @@ pub fn gcd(numbers: [Integer]) -> Integer {
   common.to_integer()
 }
 
-// Returns u and v for which au + bv is the greatest common divisor of a and b.
-pub fn bezout(a: Integer, b: Integer) -> (Integer, Integer) {
-  var larger = (a, whole(1), whole(0)), smaller = (b, whole(0), whole(1))
-  while not smaller.0.is_zero() {
-    times = floor_div(larger.0, smaller.0)
-    rest = (
-      larger.0.sub(times.mul(smaller.0)),
-      larger.1.sub(times.mul(smaller.1)),
-      larger.2.sub(times.mul(smaller.2)),
-    )
+// For two numbers a and b, `sum` is au + bv.
+pub data Combination { sum: Integer, u: Integer, v: Integer }
+
+pub spec fn Combination.is_of(self, a: Integer, b: Integer) -> Bool {
+  @sum.value() == a.value() * @u.value() + b.value() * @v.value()
+}
+
+// The combination whose sum is the greatest common divisor of a and b.
+pub fn bezout(a: Integer, b: Integer) -> Combination {
+  claim result.is_of(a, b) and result.sum.value() >= 0
+  claim divides(result.sum.value(), a.value()) and divides(result.sum.value(), b.value())
+
+  var larger = Combination { sum: a, u: whole(1), v: whole(0) }
+  var smaller = Combination { sum: b, u: whole(0), v: whole(1) }
+  while not smaller.sum.is_zero() {
+    invariant larger.is_of(a, b) and smaller.is_of(a, b)
+    invariant every factor: AnyInt {
+      if divides(factor.n, larger.sum.value()) and divides(factor.n, smaller.sum.value()) {
+        divides(factor.n, a.value()) and divides(factor.n, b.value())
+      }
+    }
+
+    times = floor_div(larger.sum, smaller.sum)
+    rest = Combination {
+      sum: larger.sum.sub(times.mul(smaller.sum)),
+      u: larger.u.sub(times.mul(smaller.u)),
+      v: larger.v.sub(times.mul(smaller.v)),
+    }
+
+    prove every factor: AnyInt {
+      if divides(factor.n, smaller.sum.value()) and divides(factor.n, rest.sum.value()) {
+        divides(factor.n, larger.sum.value())
+      }
+    } by {
+      divides_combination(factor.n, smaller.sum.value(), rest.sum.value(), times.value(), 1)
+    }
 
     larger = replace(edit smaller, rest)
   }
 
-  if larger.0.negative { (larger.1.neg(), larger.2.neg()) } else { (larger.1, larger.2) }
+  spec common = AnyInt { n: larger.sum.value().abs() }
+  proof is_multiple(larger.sum.value(), if larger.sum.negative { -1 } else { 1 }, common.n)
+  proof is_multiple(0, 0, common.n)
+  prove divides(common.n, a.value()) and divides(common.n, b.value())
+  if not larger.sum.negative { return larger }
+  Combination { sum: larger.sum.neg(), u: larger.u.neg(), v: larger.v.neg() }
 }
 
 // Rounds down.
@@ -104,6 +137,7 @@ test "a square root rounds down, on both sides of 64 bits" (n: u64) {
 }
 
 test "Bezout's numbers combine to the greatest common divisor" (a: Int, b: Int) {
-  (u, v) = bezout(whole(a), whole(b))
+  Combination { sum, u, v } = bezout(whole(a), whole(b))
+  expect sum == gcd([whole(a), whole(b)])
   expect u.mul_int(a).add(v.mul_int(b)) == gcd([whole(a), whole(b)])
 }
