@@ -22,3 +22,22 @@ pub proof fn divides_combination(factor: Int, a: Int, b: Int, u: Int, v: Int) {
 
   is_multiple(a * u + b * v, cofactor(a, factor) * u + cofactor(b, factor) * v, factor)
 }
+
+pub proof fn no_smaller_multiple(factor: Int, n: Int) {
+  require divides(factor, n), -factor < n < factor
+  claim n == 0
+}
+
+pub proof fn squares_keep_order(a: Int, b: Int) {
+  require b >= 0, a * a < b * b
+  claim -b < a < b
+
+  product_grows(b, b, a.abs(), a.abs())
+}
+
+pub proof fn same_square(a: Int, b: Int) {
+  require a * a == b * b
+  claim a == b or a == -b
+
+  prove (a - b) * (a + b) == 0
+}

@@ -1,5 +1,5 @@
 // Classifies an equation, hands it to the method for its kind, and checks what comes back.
-import ./algebra { Point, Quadratic }
+import ./algebra { Pair, Point, Quadratic }
 import ./answer { Answer, Outcome, Rule }
 import ./budget { Budget, OutOfWork }
 import ./divisor_pairs { Product }
@@ -98,8 +98,21 @@ fn noted_squares(equation: Quadratic, edit sheet: Worksheet) -> Squares {
 }
 
 fn solve_elliptic(equation: Quadratic, edit sheet: Worksheet) -> Outcome {
+  proved require equation.discriminant().negative
+  claim if succeeds {
+    every pair: Pair {
+      if equation.holds_at(pair) { result.accounts_for(sheet.found, pair) }
+    }
+  }
+
   squares = noted_squares(equation, edit sheet)
   if squares.n.negative {
+    prove every pair: Pair { squares.value(pair) > 0 } by {
+      (x, y) = (squares.unknowns.x.value(pair), squares.unknowns.y.value(pair))
+      mul_nonnegative(squares.p.value(), x * x)
+      mul_nonnegative(squares.q.value(), y * y)
+    }
+
     return :unsolvable(:obstruction("a sum of squares can't be negative"))
   }
 

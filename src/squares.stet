@@ -2,7 +2,7 @@
 import big { Integer }
 import ./algebra { Linear, Pair, Point, Quadratic }
 import ./substitution { Substitution }
-import ./whole { exact_div, gcd, is_less, square, whole, zero_product }
+import ./whole { exact_div, gcd, is_less, sign_of_product, square, whole, zero_product }
 
 // The equation pX^2 + qY^2 = n, where `unknowns` says what X and Y stand for.
 pub data Squares { unknowns: Substitution, p: Integer, q: Integer, n: Integer }
@@ -16,6 +16,7 @@ pub spec fn Squares.value(self, pair: Pair) -> Int {
 // In the result, p is positive, and Y depends on only one of the old unknowns.
 pub fn complete_squares(equation: Quadratic) -> Squares {
   require not equation.discriminant().is_zero(), not (equation.a.is_zero() and equation.c.is_zero())
+  claim result.p.value() > 0 and (result.q.value() > 0) == (equation.discriminant().value() < 0)
   claim every pair: Pair { (result.value(pair) == 0) == equation.holds_at(pair) }
 
   // Starting from the smaller coefficient leaves the shorter search.
@@ -30,6 +31,7 @@ pub fn complete_squares(equation: Quadratic) -> Squares {
 // Times D again, it's DX^2 = Y^2 - E^2 + DF, where Y = Dy + E.
 fn completed_from_x(equation: Quadratic) -> Squares {
   require not equation.discriminant().is_zero(), not equation.a.is_zero()
+  claim result.p.value() == equation.discriminant().value() and result.q.value() == -1
   claim every pair: Pair { (result.value(pair) == 0) == equation.holds_at(pair) }
 
   Quadratic { a, b, d, e, f, .. } = equation
@@ -48,12 +50,16 @@ fn completed_from_x(equation: Quadratic) -> Squares {
 
   spec multiple = 4 * a.value() * squares.p.value()
   prove every pair: Pair { squares.value(pair) == multiple * equation.value(pair) }
+  prove every pair: Pair { (squares.value(pair) == 0) == equation.holds_at(pair) } by {
+    zero_product(multiple, equation.value(pair))
+  }
 
   squares
 }
 
 // Takes the common factors out of X, out of Y, and out of the whole equation.
 fn Squares.simplified(self) -> Squares {
+  claim result.p.value() > 0 and result.q.value().sign() == @p.value().sign() * @q.value().sign()
   claim every pair: Pair { (result.value(pair) == 0) == (@value(pair) == 0) }
 
   squares = @with_simplest_unknowns()
@@ -66,6 +72,9 @@ fn Squares.simplified(self) -> Squares {
     n: exact_div(n, common),
   }
 
+  proof sign_of_product(divided.p.value(), common.value())
+  proof sign_of_product(divided.q.value(), common.value())
+  prove common.value().sign() == p.value().sign()
   prove every pair: Pair { (divided.value(pair) == 0) == (@value(pair) == 0) } by {
     zero_product(common.value(), divided.value(pair))
   }
@@ -74,6 +83,8 @@ fn Squares.simplified(self) -> Squares {
 }
 
 fn Squares.with_simplest_unknowns(self) -> Squares {
+  claim result.p.value().sign() == @p.value().sign()
+    and result.q.value().sign() == @q.value().sign()
   claim every pair: Pair { result.value(pair) == @value(pair) }
 
   (x_factor, y_factor) = (@unknowns.x.content(), @unknowns.y.content())

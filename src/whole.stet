@@ -1,9 +1,13 @@
 // What the solver needs of whole numbers of any size, beyond what the library has.
 import big { Integer }
-import ./divisibility { divides, divides_combination, is_multiple }
+import ./divisibility { divides, divides_combination, is_multiple, squares_keep_order }
 
 // Lets a claim range over every whole number, since `every n: Int` stops at 64 bits.
 pub spec data AnyInt { n: Int }
+
+pub spec fn is_square(n: Int) -> Bool {
+  any root: AnyInt { root.n * root.n == n }
+}
 
 pub fn whole(n: Int) -> Integer { Integer.from_int(n) }
 
@@ -96,17 +100,53 @@ pub fn bezout(a: Integer, b: Integer) -> Combination {
 // Rounds down.
 pub fn square_root(n: Integer) -> Integer {
   require not n.negative
+  claim result.value() >= 0
+  claim result.value() * result.value() <= n.value() < (result.value() + 1) * (result.value() + 1)
 
   // The searches take millions of roots, and an Int's is much quicker.
-  if n.to_int() is some(small) { whole(small.isqrt()) } else { n.magnitude.sqrt().to_integer() }
+  if n.to_int() is some(small) { return whole(small.isqrt()) }
+
+  // The library doesn't prove its root, and a wrong one would cut a search short.
+  root = n.magnitude.sqrt().to_integer()
+  excess = n.sub(square(root))
+  if excess.negative or is_less(root.mul_int(2), excess) { panic("the square root is wrong") }
+  root
 }
 
 // Returns none unless the number is a perfect square.
 pub fn exact_square_root(n: Integer) -> Integer? {
+  claim if result is some(root) {
+    root.value() >= 0 and root.value() * root.value() == n.value()
+  }
+
+  claim if result is none { not is_square(n.value()) }
+
+  prove every other: AnyInt { other.n * other.n >= 0 } by {
+    mul_nonnegative(other.n.abs(), other.n.abs())
+  }
+
+  proof n.equals_by_value(whole(0))
   if n.negative { return none }
   root = square_root(n)
+  proof square(root).equals_by_value(n)
+  prove every other: AnyInt {
+    if other.n * other.n == n.value() { root.value() == other.n.abs() }
+  } by {
+    squares_keep_order(other.n, root.value() + 1)
+    product_grows(other.n.abs() + 1, other.n.abs() + 1, root.value(), root.value())
+  }
+
   if square(root) == n { root } else { none }
 }
+
+pub proof fn squared_is_square(n: Int) {
+  claim is_square(n * n)
+
+  root = AnyInt { n }
+  prove root.n * root.n == n * n
+}
+
+pub proof fn sign_of_product(a: Int, b: Int) { claim (a * b).sign() == a.sign() * b.sign() }
 
 pub proof fn zero_product(factor: Int, n: Int) {
   require factor != 0

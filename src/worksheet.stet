@@ -1,6 +1,6 @@
 // What a method has done so far. It outlives the method, so that it can be shown even if the work
 // limit stops the method partway.
-import ./algebra { Point }
+import ./algebra { Pair, Point, lists }
 import ./answer { Outcome }
 import ./budget { Budget }
 import ./notation { Names, sum_text }
@@ -39,6 +39,16 @@ pub fn Worksheet.note_squares(edit self, action: Str, new: Names, squares: Squar
 
 // Takes a solution in the new unknowns back to the old ones, and keeps it if it's whole.
 pub fn Worksheet.keep_if_whole(edit self, unknowns: Substitution, candidate: Point) {
+  claim every pair: Pair {
+    if lists(old @found, pair) { lists(@found, pair) }
+  }
+
+  claim if succeeds {
+    every pair: Pair {
+      if unknowns.image(pair) == candidate.value() { lists(@found, pair) }
+    }
+  }
+
   @budget.spend_on_products(steps_per_candidate, size_of(candidate), unknowns.determinant())
   if unknowns.undo(candidate) is some(pair) {
     @budget.spend_on_pair(size_of(pair))
@@ -50,6 +60,13 @@ pub fn Worksheet.keep_if_whole(edit self, unknowns: Substitution, candidate: Poi
 
 // Concludes a search that has tried all of its candidates, which `extent` describes.
 pub fn Worksheet.finish_search(edit self, extent: Str) -> Outcome {
+  claim @found == old @found
+  claim if @found.is_empty() {
+    result is :unsolvable(:completed_search(_))
+  } else {
+    result is :finite
+  }
+
   if @discarded > 0 {
     candidates = @discarded.with_noun("candidate", "candidates")
     @note("Discard {candidates} for which {@names.x} or {@names.y} is a fraction.")
