@@ -1,4 +1,5 @@
 // Terms and lemmas about whole numbers, for claims. Nothing here is built into the program.
+import ./whole { AnyInt }
 
 // What `n` is `factor` times, if it's a multiple of it at all.
 pub spec fn cofactor(n: Int, factor: Int) -> Int {
@@ -40,4 +41,49 @@ pub proof fn same_square(a: Int, b: Int) {
   claim a == b or a == -b
 
   prove (a - b) * (a + b) == 0
+}
+
+pub proof fn divides_through(small: Int, middle: Int, large: Int) {
+  require divides(small, middle), divides(middle, large)
+  claim divides(small, large)
+
+  is_multiple(large, cofactor(large, middle) * cofactor(middle, small), small)
+}
+
+pub spec fn has_no_factor_below(n: Int, bound: Int) -> Bool {
+  every factor: AnyInt {
+    if 2 <= factor.n < bound { not divides(factor.n, n) }
+  }
+}
+
+pub spec fn is_prime(n: Int) -> Bool { n >= 2 and has_no_factor_below(n, n) }
+
+// Euclid's lemma. If the prime doesn't divide a, then a can be swapped for ever smaller remainders.
+pub proof fn prime_divides_a_factor(prime: Int, a: Int, b: Int) {
+  require is_prime(prime), divides(prime, a * b)
+  claim divides(prime, a) or divides(prime, b)
+
+  (times, rest) = (a.floor_div(prime), a.floor_mod(prime))
+  if rest == 0 {
+    is_multiple(a, times, prime)
+  } else {
+    is_multiple(rest * b, cofactor(a * b, prime) - times * b, prime)
+    prime_divides_the_other(prime, rest, b)
+  }
+}
+
+proof fn prime_divides_the_other(prime: Int, a: Int, b: Int) {
+  decreases a
+  require is_prime(prime), 0 < a < prime, divides(prime, a * b)
+  claim divides(prime, b)
+
+  (times, rest) = (prime / a, prime % a)
+  if rest == 0 {
+    factor = AnyInt { n: a }
+    is_multiple(prime, times, factor.n)
+    prove a == 1
+  } else {
+    is_multiple(rest * b, b - times * cofactor(a * b, prime), prime)
+    prime_divides_the_other(prime, rest, b)
+  }
 }
