@@ -120,6 +120,13 @@ fn solve_elliptic(equation: Quadratic, edit sheet: Worksheet) -> Outcome {
 }
 
 fn solve_by_factoring(equation: Quadratic, edit sheet: Worksheet) -> Outcome {
+  proved require not equation.discriminant().is_zero()
+  claim if succeeds {
+    every pair: Pair {
+      if equation.holds_at(pair) { result.accounts_for(sheet.found, pair) }
+    }
+  }
+
   product = if equation.a.is_zero() and equation.c.is_zero() {
     Product.of_cross_term(equation)
   } else {
