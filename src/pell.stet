@@ -3,7 +3,7 @@ import big { Integer }
 import ./algebra { Point }
 import ./budget { Budget }
 import ./congruence
-import ./factors { PrimePower, divide_out, divisors, factorize }
+import ./factors { PrimePower, are_prime, divide_out, divisors, factorize }
 import ./polynomial { Polynomial }
 import ./whole { exact_div, floor_div, floor_mod, is_less, square, square_root, whole }
 
@@ -72,6 +72,7 @@ fn coprime_representatives(
   known: [PrimePower],
   edit budget: Budget,
 ) -> List<Point> {
+  proved require are_prime(known)
   claim fails == (Budget.spend failed)
 
   if m == whole(1) { return [Point.of(1, 0)] }

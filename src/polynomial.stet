@@ -1,7 +1,8 @@
 // Polynomials in one unknown, of degree two at most.
 import big { Integer }
+import ./divisibility { divides }
 import ./notation { sum_text }
-import ./whole { floor_div, square, square_root, whole, whole_quotient }
+import ./whole { AnyInt, floor_div, square, square_root, whole, whole_quotient }
 
 // The polynomial at^2 + bt + c.
 pub data Polynomial { a: Integer, b: Integer, c: Integer }
@@ -36,8 +37,17 @@ pub fn Polynomial.scaled(self, factor: Integer) -> Polynomial {
   Polynomial { a: @a.mul(factor), b: @b.mul(factor), c: @c.mul(factor) }
 }
 
+pub spec fn Polynomial.is_multiple_of(self, factor: Int) -> Bool {
+  divides(factor, @a.value()) and divides(factor, @b.value()) and divides(factor, @c.value())
+}
+
 // Returns none unless the divisor divides every coefficient.
 pub fn Polynomial.whole_quotient(self, divisor: Integer) -> Polynomial? {
+  claim (result is not none) == @is_multiple_of(divisor.value())
+  claim if result is some(quotient) {
+    every t: AnyInt { quotient.value(t.n) * divisor.value() == @value(t.n) }
+  }
+
   Polynomial {
     a: try whole_quotient(@a, divisor),
     b: try whole_quotient(@b, divisor),
@@ -47,6 +57,10 @@ pub fn Polynomial.whole_quotient(self, divisor: Integer) -> Polynomial? {
 
 // The polynomial with stride * t + start in place of t.
 pub fn Polynomial.along(self, stride: Integer, start: Integer) -> Polynomial {
+  claim every t: AnyInt {
+    result.value(t.n) == @value(t.n * stride.value() + start.value())
+  }
+
   Polynomial { a: @a.mul(square(stride)), b: @derivative().at(start).mul(stride), c: @at(start) }
 }
 
@@ -54,7 +68,11 @@ pub fn Polynomial.derivative(self) -> Polynomial {
   Polynomial { a: whole(0), b: @a.mul_int(2), c: @b }
 }
 
-pub fn Polynomial.discriminant(self) -> Integer { square(@b).sub(@a.mul(@c).mul_int(4)) }
+pub fn Polynomial.discriminant(self) -> Integer {
+  claim result.value() == @b.value() * @b.value() - 4 * @a.value() * @c.value()
+
+  square(@b).sub(@a.mul(@c).mul_int(4))
+}
 
 // Each real root, rounded down. An irrational one may be out by one, in either direction. A
 // constant has none.

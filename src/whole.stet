@@ -21,6 +21,8 @@ pub fn floor_div(n: Integer, divisor: Integer) -> Integer {
 
 // The remainder has the sign of the divisor.
 pub fn floor_mod(n: Integer, divisor: Integer) -> Integer {
+  claim divisor.value() != 0 and result.value() == n.value().floor_mod(divisor.value())
+
   (n.div_rem_floor(divisor) else panic("division by zero")).remainder
 }
 
