@@ -63,6 +63,7 @@ pub fn Linear.scaled(self, factor: Integer) -> Linear {
 // `factor` has to divide every coefficient.
 pub fn Linear.divided(self, factor: Integer) -> Linear {
   claim factor.value() != 0
+  claim if @c.value() == 0 { result.c.value() == 0 }
   claim every pair: Pair { result.value(pair) * factor.value() == @value(pair) }
 
   Linear { a: exact_div(@a, factor), b: exact_div(@b, factor), c: exact_div(@c, factor) }
@@ -150,9 +151,13 @@ pub fn Quadratic.at(self, point: Point) -> Integer {
   with_x.add(with_y).add(@f)
 }
 
+pub spec fn Quadratic.discriminant_value(self) -> Int {
+  @b.value() * @b.value() - 4 * @a.value() * @c.value()
+}
+
 // Negative for an ellipse, zero for a parabola and positive for a hyperbola.
 pub fn Quadratic.discriminant(self) -> Integer {
-  claim result.value() == @b.value() * @b.value() - 4 * @a.value() * @c.value()
+  claim result.value() == @discriminant_value()
 
   square(@b).sub(@a.mul(@c).mul_int(4))
 }

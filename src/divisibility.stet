@@ -36,6 +36,14 @@ pub proof fn squares_keep_order(a: Int, b: Int) {
   product_grows(b, b, a.abs(), a.abs())
 }
 
+pub proof fn root_of_a_square(n: Int, root: Int) {
+  require root >= 0, root * root <= n * n < (root + 1) * (root + 1)
+  claim root == n.abs()
+
+  squares_keep_order(n, root + 1)
+  product_grows(n.abs() + 1, n.abs() + 1, root, root)
+}
+
 pub proof fn same_square(a: Int, b: Int) {
   require a * a == b * b
   claim a == b or a == -b

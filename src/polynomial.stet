@@ -1,6 +1,6 @@
 // Polynomials in one unknown, of degree two at most.
 import big { Integer }
-import ./divisibility { divides }
+import ./divisibility { divides, root_of_a_square }
 import ./notation { sum_text }
 import ./whole { AnyInt, floor_div, square, square_root, whole, whole_quotient }
 
@@ -27,7 +27,11 @@ pub spec fn Polynomial.escape(self, bound: Int) -> Int {
   t
 }
 
-pub fn Polynomial.at(self, t: Integer) -> Integer { @a.mul(t).add(@b).mul(t).add(@c) }
+pub fn Polynomial.at(self, t: Integer) -> Integer {
+  claim result.value() == @value(t.value())
+
+  @a.mul(t).add(@b).mul(t).add(@c)
+}
 
 pub fn Polynomial.plus(self, other: Polynomial) -> Polynomial {
   Polynomial { a: @a.add(other.a), b: @b.add(other.b), c: @c.add(other.c) }
@@ -43,6 +47,7 @@ pub spec fn Polynomial.is_multiple_of(self, factor: Int) -> Bool {
 
 // Returns none unless the divisor divides every coefficient.
 pub fn Polynomial.whole_quotient(self, divisor: Integer) -> Polynomial? {
+  claim divisor.value() != 0
   claim (result is not none) == @is_multiple_of(divisor.value())
   claim if result is some(quotient) {
     every t: AnyInt { quotient.value(t.n) * divisor.value() == @value(t.n) }
@@ -77,16 +82,58 @@ pub fn Polynomial.discriminant(self) -> Integer {
 // Each real root, rounded down. An irrational one may be out by one, in either direction. A
 // constant has none.
 pub fn Polynomial.approximate_roots(self) -> List<Integer> {
+  // A whole root of a quadratic is exact.
+  claim every t: AnyInt {
+    if not @a.is_zero() and @value(t.n) == 0 {
+      any root in result { root.value() == t.n }
+    }
+  }
+
   if @a.is_zero() {
     return if @b.is_zero() { [] } else { [floor_div(@c.neg(), @b)] }
   }
 
   discriminant = @discriminant()
+  prove every t: AnyInt {
+    if @value(t.n) == 0 {
+      discriminant.value() == @slope_at(t.n) * @slope_at(t.n) and not discriminant.negative
+    }
+  } by {
+    discriminant.equals_by_value(whole(0))
+  }
+
   if discriminant.negative { return [] }
 
   root = square_root(discriminant)
-  [root.neg(), root].map(signed => floor_div(signed.sub(@b), @a.mul_int(2)))
+  spec size = root.value()
+  roots = [root.neg(), root].map(signed => floor_div(signed.sub(@b), @a.mul_int(2)))
+  prove every t: AnyInt {
+    if @value(t.n) == 0 { roots[0].value() == t.n or roots[1].value() == t.n }
+  } by {
+    root_of_a_square(@slope_at(t.n), size)
+    prove (2 * @a.value() * t.n).floor_div(2 * @a.value()) == t.n
+  }
+
+  roots
 }
+
+// Each one once.
+pub fn Polynomial.whole_roots(self) -> List<Integer> {
+  claim every t: AnyInt {
+    if not @a.is_zero() and @value(t.n) == 0 {
+      any root in result { root.value() == t.n }
+    }
+  }
+
+  var roots = List<Integer>()
+  for root in @approximate_roots() {
+    if @at(root).is_zero() { roots.push_unique(root) }
+  }
+
+  roots
+}
+
+spec fn Polynomial.slope_at(self, t: Int) -> Int { 2 * @a.value() * t + @b.value() }
 
 pub fn Polynomial.written_in(self, unknown: Str) -> Text {
   sum_text([(@a, "{unknown}^2"), (@b, unknown), (@c, "")])

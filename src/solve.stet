@@ -98,7 +98,7 @@ fn noted_squares(equation: Quadratic, edit sheet: Worksheet) -> Squares {
 }
 
 fn solve_elliptic(equation: Quadratic, edit sheet: Worksheet) -> Outcome {
-  proved require equation.discriminant().negative
+  proved require equation.discriminant_value() < 0
   claim if succeeds {
     every pair: Pair {
       if equation.holds_at(pair) { result.accounts_for(sheet.found, pair) }
@@ -120,7 +120,7 @@ fn solve_elliptic(equation: Quadratic, edit sheet: Worksheet) -> Outcome {
 }
 
 fn solve_by_factoring(equation: Quadratic, edit sheet: Worksheet) -> Outcome {
-  proved require not equation.discriminant().is_zero()
+  proved require equation.discriminant_value() != 0
   claim if succeeds {
     every pair: Pair {
       if equation.holds_at(pair) { result.accounts_for(sheet.found, pair) }

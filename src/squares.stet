@@ -16,7 +16,7 @@ pub spec fn Squares.value(self, pair: Pair) -> Int {
 // In the result, p is positive, and Y depends on only one of the old unknowns.
 pub fn complete_squares(equation: Quadratic) -> Squares {
   require not equation.discriminant().is_zero(), not (equation.a.is_zero() and equation.c.is_zero())
-  claim result.p.value() > 0 and (result.q.value() > 0) == (equation.discriminant().value() < 0)
+  claim result.p.value() > 0 and (result.q.value() > 0) == (equation.discriminant_value() < 0)
   claim every pair: Pair { (result.value(pair) == 0) == equation.holds_at(pair) }
 
   // Starting from the smaller coefficient leaves the shorter search.
@@ -31,7 +31,7 @@ pub fn complete_squares(equation: Quadratic) -> Squares {
 // Times D again, it's DX^2 = Y^2 - E^2 + DF, where Y = Dy + E.
 fn completed_from_x(equation: Quadratic) -> Squares {
   require not equation.discriminant().is_zero(), not equation.a.is_zero()
-  claim result.p.value() == equation.discriminant().value() and result.q.value() == -1
+  claim result.p.value() == equation.discriminant_value() and result.q.value() == -1
   claim every pair: Pair { (result.value(pair) == 0) == equation.holds_at(pair) }
 
   Quadratic { a, b, d, e, f, .. } = equation

@@ -1,6 +1,6 @@
 // What the solver needs of whole numbers of any size, beyond what the library has.
 import big { Integer }
-import ./divisibility { divides, divides_combination, is_multiple, squares_keep_order }
+import ./divisibility { divides, divides_combination, is_multiple, root_of_a_square }
 
 // Lets a claim range over every whole number, since `every n: Int` stops at 64 bits.
 pub spec data AnyInt { n: Int }
@@ -16,6 +16,8 @@ pub fn square(n: Integer) -> Integer { n.mul(n) }
 pub fn is_less(a: Integer, b: Integer) -> Bool { a.compare(b) < 0 }
 
 pub fn floor_div(n: Integer, divisor: Integer) -> Integer {
+  claim divisor.value() != 0 and result.value() == n.value().floor_div(divisor.value())
+
   (n.div_rem_floor(divisor) else panic("division by zero")).quotient
 }
 
@@ -134,8 +136,7 @@ pub fn exact_square_root(n: Integer) -> Integer? {
   prove every other: AnyInt {
     if other.n * other.n == n.value() { root.value() == other.n.abs() }
   } by {
-    squares_keep_order(other.n, root.value() + 1)
-    product_grows(other.n.abs() + 1, other.n.abs() + 1, root.value(), root.value())
+    root_of_a_square(other.n, root.value())
   }
 
   if square(root) == n { root } else { none }
