@@ -59,6 +59,15 @@ pub spec fn Outcome.accounts_for(self, listed: [Point], pair: Pair) -> Bool {
   }
 }
 
+// The two conclusions that rest on the theory of continued fractions, which isn't proved: that a
+// recurrence gives every solution, and that Pell's equation has none.
+pub spec fn Outcome.relies_on_pell(self, equation: Quadratic) -> Bool {
+  equation.is_pell_type()
+    and self is :unsolvable(:completed_search(_))
+      | :infinite(:recurrence(_, _))
+      | :incomplete(some(:recurrence(_, _)))
+}
+
 // Whether it backs "Infinitely many": it has a formula or a start, and each goes on for ever.
 pub spec fn Rule.is_endless(self) -> Bool {
   match self {

@@ -1,6 +1,6 @@
 // A hyperbola whose discriminant isn't a square is Pell's equation in other unknowns.
 import big { Integer }
-import ./algebra { Linear, Point, Quadratic }
+import ./algebra { Linear, Pair, Point, Quadratic, lists }
 import ./answer { Outcome }
 import ./budget { Budget }
 import ./notation { second_names, square_names }
@@ -9,17 +9,29 @@ import ./recurrence { Center, Recurrence }
 import ./smallest { smallest_first }
 import ./squares { Squares }
 import ./substitution { Substitution }
-import ./whole { exact_square_root, is_less, whole }
+import ./whole { exact_square_root, is_less, no_fractional_root, whole, zero_product }
 import ./worksheet { Worksheet }
 
 // The equation X^2 - dY^2 = n, where `unknowns` says what X and Y stand for.
 type PellForm { unknowns: Substitution, d: Integer, n: Integer }
 
+spec fn PellForm.holds_at(self, pair: Pair) -> Bool {
+  (x, y) = (@unknowns.x.value(pair), @unknowns.y.value(pair))
+  x * x - @d.value() * y * y == @n.value()
+}
+
 const steps_per_power = 50
 const steps_per_multiple = 10
 
 pub fn solve(equation: Quadratic, squares: Squares, edit sheet: Worksheet) -> Outcome {
+  proved require equation.is_pell_type(), sheet.found.is_empty()
   claim fails == (Budget.spend failed)
+  claim if succeeds { result is not :incomplete(_) }
+  claim if succeeds and not result.relies_on_pell(equation) {
+    every pair: Pair {
+      if squares.value(pair) == 0 { result.accounts_for(sheet.found, pair) }
+    }
+  }
 
   form = pell_form(squares)
   PellForm { unknowns, d, n } = form
@@ -31,8 +43,24 @@ pub fn solve(equation: Quadratic, squares: Squares, edit sheet: Worksheet) -> Ou
   }
 
   if n.is_zero() {
+    if exact_square_root(d) is not none { panic("the discriminant is a square") }
+    prove every pair: Pair {
+      if form.holds_at(pair) { unknowns.image(pair) == Pair { x: 0, y: 0 } }
+    } by {
+      (x, y) = (unknowns.x.value(pair), unknowns.y.value(pair))
+      if y != 0 { no_fractional_root(x, y, d.value()) }
+    }
+
     sheet.note("sqrt({d}) is irrational, so {new.x} and {new.y} are both 0.")
     sheet.keep_if_whole(unknowns, Point.of(0, 0))
+    prove every pair: Pair {
+      if squares.value(pair) == 0 { form.holds_at(pair) }
+    }
+
+    prove every pair: Pair {
+      if form.holds_at(pair) { lists(sheet.found, pair) }
+    }
+
     return sheet.finish_search("the only candidate, {new.x} = {new.y} = 0")
   }
 
@@ -59,6 +87,9 @@ fn PellForm.take_back(
   edit sheet: Worksheet,
 ) -> Outcome {
   claim fails == (Budget.spend failed)
+  claim if succeeds {
+    result is :unsolvable(:completed_search(_)) | :infinite(:recurrence(_, _))
+  }
 
   unit = pell.fundamental_unit(@d, edit sheet.budget)
   sheet.note("A continued fraction gives the least unit, {unit_text(unit, @d)}.")
@@ -83,6 +114,10 @@ fn PellForm.take_back(
 
 // Makes the first coefficient one, after exchanging X and Y if that leaves smaller numbers.
 fn pell_form(squares: Squares) -> PellForm {
+  claim every pair: Pair {
+    if squares.value(pair) == 0 { result.holds_at(pair) }
+  }
+
   Squares { unknowns, p, q, n } = squares
   if is_less(multiplier(q.neg()), multiplier(p)) {
     exchanged = Substitution { x: unknowns.y, y: unknowns.x }
@@ -90,6 +125,7 @@ fn pell_form(squares: Squares) -> PellForm {
   }
 
   root = exact_square_root(p) else p
+  prove root.value() * root.value() == p.value() * multiplier(p).value()
   PellForm {
     unknowns: Substitution { x: unknowns.x.scaled(root), y: unknowns.y },
     d: q.neg().mul(multiplier(p)),

@@ -1,14 +1,34 @@
 // Which pairs count as the smallest, and a way to keep only those.
 import big { Integer }
-import ./algebra { Point }
+import ./algebra { Pair, Point, lists }
 import ./budget { Budget }
+import ./whole { whole }
 
 pub type Count = Int where it >= 1
 
 pub fn size_of(point: Point) -> Integer { point.x.abs().add(point.y.abs()) }
 
+spec fn comes_before(first: Pair, second: Pair) -> Bool {
+  if first.size() != second.size() { return first.size() < second.size() }
+  if first.x.abs() != second.x.abs() { return first.x.abs() < second.x.abs() }
+  if first.x != second.x { first.x > second.x } else { first.y > second.y }
+}
+
+// Whether they're in order of size, with none twice.
+pub spec fn are_ascending(points: [Point]) -> Bool {
+  every j in 0..points.size {
+    every i in 0..j { comes_before(points[i].value(), points[j].value()) }
+  }
+}
+
 // Orders pairs by |x| + |y|, then by |x|, and then puts positive numbers before negative ones.
 pub fn is_smaller(first: Point, second: Point) -> Bool {
+  claim result == comes_before(first.value(), second.value())
+
+  proof first.x.equals_by_value(whole(0))
+  proof first.y.equals_by_value(whole(0))
+  proof second.x.equals_by_value(whole(0))
+  proof second.y.equals_by_value(whole(0))
   rank = (size_of(first).compare(size_of(second)), first.x.magnitude.compare(second.x.magnitude))
   if rank != (0, 0) { return rank < (0, 0) }
   (first.x.negative, first.y.negative) < (second.x.negative, second.y.negative)
@@ -18,8 +38,25 @@ fn is_larger(first: Point, second: Point) -> Bool { is_smaller(second, first) }
 
 // Leaves out repeats.
 pub fn smallest_first(take points: List<Point>) -> List<Point> {
+  claim every pair: Pair {
+    if lists(old points, pair) { lists(result, pair) }
+  }
+
+  claim are_ascending(result)
+
   points.sort_with(is_smaller)
+  spec sorted = points
   points.dedup()
+  prove every point in sorted { points.has(point) }
+  prove every point in old points { sorted.has(point) }
+
+  // A proof can't follow the sort, since comparing two huge numbers might run out of memory.
+  for at in 1..points.size {
+    invariant are_ascending(points[..min(at, points.size)])
+
+    if not is_smaller(points[at - 1], points[at]) { panic("the pairs are out of order") }
+  }
+
   points
 }
 

@@ -1,5 +1,5 @@
 // Classifies an equation, hands it to the method for its kind, and checks what comes back.
-import ./algebra { Pair, Point, Quadratic }
+import ./algebra { Pair, Point, Quadratic, lists }
 import ./answer { Answer, Outcome, Rule }
 import ./budget { Budget, OutOfWork }
 import ./divisor_pairs { Product }
@@ -10,7 +10,7 @@ import ./notation { square_names }
 import ./obstruction { common_factor, obstructing_modulus, without_factor }
 import ./parabola
 import ./parse { Equation }
-import ./smallest { Count, Shortlist, smallest_first }
+import ./smallest { Count, Shortlist, are_ascending, smallest_first }
 import ./squares { Squares, complete_squares }
 import ./whole { exact_square_root, whole }
 import ./worksheet { Worksheet }
@@ -20,6 +20,28 @@ pub fn solve(equation: Equation, count: Count, limit: Size) -> Answer {
   // Every pair that's listed, or that a formula or a recurrence gives, is a solution.
   claim every pair in result.pairs { equation.quadratic.holds_at(pair.value()) }
   claim result.outcome.only_gives_solutions(equation.quadratic)
+
+  // An obstruction is only given for an equation with no whole solution.
+  claim if result.outcome is :unsolvable(:obstruction(_)) {
+    every pair: Pair { not equation.quadratic.holds_at(pair) }
+  }
+
+  // The list under "Exactly N solutions" has every solution. No list has a pair twice.
+  claim if result.outcome is :finite {
+    every pair: Pair {
+      equation.quadratic.holds_at(pair) == lists(result.pairs, pair)
+    }
+  }
+
+  claim are_ascending(result.pairs)
+
+  // Nor does any other answer miss a solution without saying so, unless it comes from continued
+  // fractions. That covers the formulas, and the searches of ellipses and of divisor pairs.
+  claim if not result.outcome.relies_on_pell(equation.quadratic) {
+    every pair: Pair {
+      if equation.quadratic.holds_at(pair) { result.outcome.accounts_for(result.pairs, pair) }
+    }
+  }
 
   // Formulas or a recurrence give infinitely many pairs, and a step's inverse undoes it.
   claim if result.outcome.rule() is some(rule) { rule.is_endless() and rule.has_true_inverse() }
@@ -38,6 +60,12 @@ pub fn solve(equation: Equation, count: Count, limit: Size) -> Answer {
 
 fn work_out(equation: Equation, count: Count, limit: Size) -> Answer {
   claim (result.outcome is :incomplete(_)) == (Budget.spend failed)
+  claim are_ascending(result.pairs)
+  claim if not result.outcome.relies_on_pell(equation.quadratic) {
+    every pair: Pair {
+      if equation.quadratic.holds_at(pair) { result.outcome.accounts_for(result.pairs, pair) }
+    }
+  }
 
   var sheet = Worksheet { names: equation.names, budget: Budget.new(limit) }
   outcome = find_all(equation.quadratic, edit sheet) catch OutOfWork(_) { :incomplete(none) }
@@ -52,8 +80,14 @@ fn work_out(equation: Equation, count: Count, limit: Size) -> Answer {
 }
 
 fn find_all(typed: Quadratic, edit sheet: Worksheet) -> Outcome {
+  proved require sheet.found.is_empty()
   claim fails == (Budget.spend failed)
   claim if succeeds { result is not :incomplete(_) }
+  claim if succeeds and not result.relies_on_pell(typed) {
+    every pair: Pair {
+      if typed.holds_at(pair) { result.accounts_for(sheet.found, pair) }
+    }
+  }
 
   if typed.to_constant() is some(constant) {
     sheet.note("No unknown is left.")
@@ -144,6 +178,7 @@ fn by_remainders(equation: Quadratic) -> Outcome? {
 
 fn list_smallest(rule: Rule, count: Count, edit budget: Budget) -> List<Point> {
   claim fails == (Budget.spend failed)
+  claim if succeeds { are_ascending(result) }
 
   var shortlist = Shortlist.new(count)
   match rule {

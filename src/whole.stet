@@ -149,6 +149,26 @@ pub proof fn squared_is_square(n: Int) {
   prove root.n * root.n == n * n
 }
 
+// The square root of a whole number is whole or irrational, since a fraction for it would always
+// give another with a smaller denominator.
+pub proof fn no_fractional_root(top: Int, bottom: Int, n: Int) {
+  decreases bottom.abs()
+  require bottom != 0, top * top == n * bottom * bottom
+  claim is_square(n)
+
+  (times, rest) = (top / bottom, top % bottom)
+  if rest == 0 {
+    prove top == times * bottom
+    zero_product(bottom * bottom, times * times - n)
+    squared_is_square(times)
+  } else {
+    next = n * bottom - times * top
+    prove rest == top - times * bottom
+    prove next * next - n * rest * rest == (times * times - n) * (top * top - n * bottom * bottom)
+    no_fractional_root(next, rest, n)
+  }
+}
+
 pub proof fn sign_of_product(a: Int, b: Int) { claim (a * b).sign() == a.sign() * b.sign() }
 
 pub proof fn zero_product(factor: Int, n: Int) {
