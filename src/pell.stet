@@ -1,13 +1,23 @@
 // Pell's equation, X^2 - dY^2 = n, where d is positive and isn't a square, and n isn't zero.
+part proofs/expansion
+
 import big { Integer }
-import ./algebra { Point }
+import ./algebra { Pair, Point }
 import ./budget { Budget }
 import ./congruence
+import ./divisibility { cofactor, divides, divides_combination, is_multiple }
 import ./factors { PrimePower, are_prime, divide_out, divisors, factorize }
 import ./polynomial { Polynomial }
-import ./whole { exact_div, floor_div, floor_mod, is_less, square, square_root, whole }
+import ./whole {
+  exact_div, floor_div, floor_mod, is_less, is_square, square, square_root, squared_is_square,
+  whole, zero_product,
+}
 
 const steps_per_term = 10
+
+pub spec fn is_radicand(d: Int) -> Bool { d > 0 and not is_square(d) }
+
+pub spec fn norm(pair: Pair, d: Int) -> Int { pair.x * pair.x - d * pair.y * pair.y }
 
 // The number (t + u sqrt(d))/2. A solution is X + Y sqrt(d), and a unit has t^2 - du^2 = 4, so a
 // solution times a unit is another, unless it has halves in it.
@@ -113,21 +123,69 @@ fn solve_by_expanding(
   target: Integer,
   edit budget: Budget,
 ) -> Point? {
+  spec search = Search {
+    d: d.value(),
+    p: start.p.value(),
+    q: start.q.value(),
+    target: target.value(),
+  }
+
+  claim if succeeds and search.is_valid() {
+    match result {
+      some(found) => search.is_solved_by(found.value())
+        and (search.target != 2 or search.is_least(found.value()))
+      none => every pair: Pair { not search.is_solved_by(pair) }
+    }
+  }
+
   root = square_root(d)
+  spec expansion = Expansion { search, root: root.value() }
+  spec var first_stage = 0
+  proof squared_is_square(root.value())
+  spec is_valid = expansion.is_valid()
+  prove is_valid == search.is_valid()
   var terms = List<Integer>(), rest = copy start, sign = 1
   var cycle_start: (CompleteQuotient, Int)? = none
   loop {
+    invariant if is_valid {
+      rest.is_at(expansion.stage(terms.size)) and sign == expansion.stage(terms.size).sign
+    }
+
+    invariant if is_valid {
+      expansion.begins_with(terms) and expansion.misses_up_to(terms.size)
+    }
+
+    invariant if is_valid and cycle_start is some((first, first_sign)) {
+      1 <= first_stage <= terms.size
+        and first.is_at(expansion.stage(first_stage))
+        and first_sign == expansion.stage(first_stage).sign
+        and expansion.stage(first_stage).is_settled(root.value())
+    }
+
     budget.spend_on_products(steps_per_term, rest.p, rest.q)
     term = rest.whole_part(root)
     p = term.mul(rest.q).sub(rest.p)
     rest = CompleteQuotient { q: exact_div(d.sub(square(p)), rest.q), p }
+    proof if is_valid {
+      follows_expansion(expansion, terms.size, term.value(), rest.p.value(), rest.q.value())
+    }
+
     sign = -sign
     terms.push(term)
-    if rest.q.mul_int(sign) == target { return convergent(start, terms, edit budget) }
+    proof rest.q.mul_int(sign).equals_by_value(target)
+    if rest.q.mul_int(sign) == target {
+      proof if is_valid { first_hit_solves(expansion, terms.size) }
+      return convergent(start, terms, edit budget)
+    }
 
+    prove if is_valid { expansion.misses_up_to(terms.size) }
     if cycle_start is some((first, first_sign)) {
-      if rest == first and sign == first_sign { return none }
+      if rest == first and sign == first_sign {
+        proof if is_valid { full_circle_rules_out(expansion, first_stage, terms.size) }
+        return none
+      }
     } else if rest.is_reduced(root) {
+      spec first_stage = terms.size
       cycle_start = (copy rest, sign)
     }
   }
@@ -135,6 +193,11 @@ fn solve_by_expanding(
 
 // `root` is sqrt(d), rounded down.
 fn CompleteQuotient.whole_part(self, root: Integer) -> Integer {
+  claim @q.value() != 0
+  claim result.value()
+    == (@p.value() + root.value() + if @q.value() < 0 { 1 } else { 0 }).floor_div(@q.value())
+
+  proof @q.equals_by_value(whole(0))
   floor_div(@p.add(root).add_int(if @q.negative { 1 } else { 0 }), @q)
 }
 
@@ -145,8 +208,23 @@ fn CompleteQuotient.is_reduced(self, root: Integer) -> Bool {
 
 // If the terms make the fraction A/B, this is X = qA - pB and Y = B.
 fn convergent(start: CompleteQuotient, terms: [Integer], edit budget: Budget) -> Point {
+  claim if succeeds {
+    every expansion: Expansion {
+      if start.is_at(expansion.stage(0)) and expansion.begins_with(terms) {
+        result.value() == expansion.stage(terms.size).latest
+      }
+    }
+  }
+
   var previous = Point { x: start.p.neg(), y: whole(1) }, latest = Point { x: start.q, y: whole(0) }
-  for term in terms {
+  for k, term in terms {
+    invariant every expansion: Expansion {
+      if start.is_at(expansion.stage(0)) and expansion.begins_with(terms) {
+        latest.value() == expansion.stage(k).latest
+          and previous.value() == expansion.stage(k).previous
+      }
+    }
+
     budget.spend_on_products(4, latest.x, term)
     next = Point { x: term.mul(latest.x).add(previous.x), y: term.mul(latest.y).add(previous.y) }
     previous = replace(edit latest, next)
