@@ -1,5 +1,5 @@
 // Pell's equation, X^2 - dY^2 = n, where d is positive and isn't a square, and n isn't zero.
-part proofs/expansion
+part proofs/expansion, proofs/fundamental_unit
 
 import big { Integer }
 import ./algebra { Pair, Point }
@@ -8,9 +8,10 @@ import ./congruence
 import ./divisibility { cofactor, divides, divides_combination, is_multiple }
 import ./factors { PrimePower, are_prime, divide_out, divisors, factorize }
 import ./polynomial { Polynomial }
+import ./units { SurdValue, least_unit_is_fundamental }
 import ./whole {
   exact_div, floor_div, floor_mod, is_less, is_square, square, square_root, squared_is_square,
-  whole, zero_product,
+  no_fractional_root, AnyInt, whole, zero_product,
 }
 
 const steps_per_term = 10
@@ -22,6 +23,8 @@ pub spec fn norm(pair: Pair, d: Int) -> Int { pair.x * pair.x - d * pair.y * pai
 // The number (t + u sqrt(d))/2. A solution is X + Y sqrt(d), and a unit has t^2 - du^2 = 4, so a
 // solution times a unit is another, unless it has halves in it.
 pub data Surd { t: Integer, u: Integer }
+
+pub spec fn Surd.value(self, d: Int) -> SurdValue { SurdValue { t: @t.value(), u: @u.value(), d } }
 
 pub fn Surd.of(solution: Point) -> Surd { Surd { t: solution.x.shl(1), u: solution.y.shl(1) } }
 
@@ -35,6 +38,8 @@ pub fn Surd.to_point(self) -> Point? {
 pub fn Surd.conjugate(self) -> Surd { Surd { t: @t, u: @u.neg() } }
 
 pub fn Surd.times(self, other: Surd, d: Integer) -> Surd {
+  claim result.value(d.value()).is_product_of(@value(d.value()), other.value(d.value()))
+
   Surd {
     t: exact_div(@t.mul(other.t).add(d.mul(@u).mul(other.u)), whole(2)),
     u: exact_div(@t.mul(other.u).add(@u.mul(other.t)), whole(2)),
@@ -45,13 +50,19 @@ pub fn Surd.times(self, other: Surd, d: Integer) -> Surd {
 // every second Fibonacci number, and not every sixth.
 pub fn fundamental_unit(d: Integer, edit budget: Budget) -> Surd {
   claim fails == (Budget.spend failed)
+  claim if succeeds and is_radicand(d.value()) { result.value(d.value()).is_fundamental() }
 
   // Unless d is 0 or 1 mod 4, t and u are both even.
   scale = if d.magnitude.has_bit(1) { 2 } else { 1 }
   radicand = d.mul_int(scale * scale)
+  proof if is_radicand(d.value()) { unit_search_is_valid(d.value(), scale) }
   start = CompleteQuotient { p: floor_mod(radicand, whole(2)), q: whole(2) }
   unit = solve_by_expanding(radicand, start, whole(2), edit budget)
     else panic("Pell's equation always has a unit")
+  proof if is_radicand(d.value()) {
+    least_solution_is_fundamental(d.value(), scale, unit.value())
+  }
+
   Surd { t: unit.x, u: unit.y.mul_int(scale) }
 }
 
