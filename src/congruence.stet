@@ -15,7 +15,8 @@ import ./whole {
 }
 
 // The numbers that leave this remainder, which is from zero up to just below the modulus.
-pub data Residue { remainder: Integer, modulus: Integer }
+pub type Residue { pub readonly remainder: Integer, pub readonly modulus: Integer }
+  claim 0 <= @remainder.value() < @modulus.value()
 
 pub spec fn Residue.has(self, t: Int) -> Bool { divides(@modulus.value(), t - @remainder.value()) }
 
@@ -107,6 +108,7 @@ fn intersection(first: Residue, second: Residue) -> Residue {
 
   gap = second.remainder.sub(first.remainder)
   strides = divide_modulo(gap, first.modulus, second.modulus)
+  proof mul_monotonic(strides.value() + 1, second.modulus.value(), first.modulus.value())
   both = Residue {
     remainder: first.remainder.add(strides.mul(first.modulus)),
     modulus: first.modulus.mul(second.modulus),
@@ -192,10 +194,12 @@ fn prime_power_roots(
 }
 
 fn Residue.with_last_digit(self, digit: Integer, base: Integer) -> Residue {
+  proved require 0 <= digit.value() < base.value()
   claim every t: AnyInt {
     if @has(t.n) { result.has(t.n * base.value() + digit.value()) }
   }
 
+  proof mul_monotonic(@remainder.value() + 1, @modulus.value(), base.value())
   longer = Residue { remainder: @remainder.mul(base).add(digit), modulus: @modulus.mul(base) }
   prove every t: AnyInt {
     if @has(t.n) { longer.has(t.n * base.value() + digit.value()) }
@@ -365,6 +369,7 @@ fn power_modulo(base: Integer, exponent: Integer, modulus: Integer) -> Integer {
 
 // The divisor and the modulus have no common factor.
 fn divide_modulo(n: Integer, divisor: Integer, modulus: Integer) -> Integer {
+  claim if modulus.value() > 0 { 0 <= result.value() < modulus.value() }
   claim every t: AnyInt {
     if divides(modulus.value(), divisor.value() * t.n - n.value()) {
       divides(modulus.value(), t.n - result.value())

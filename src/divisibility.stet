@@ -95,3 +95,31 @@ proof fn prime_divides_the_other(prime: Int, a: Int, b: Int) {
     prime_divides_the_other(prime, rest, b)
   }
 }
+
+// Numbers u and v for which au + bv divides both a and b.
+pub spec fn bezout_numbers(a: Int, b: Int) -> (Int, Int) {
+  decreases b.abs()
+
+  if b == 0 { return (a.sign(), 0) }
+  (u, v) = bezout_numbers(b, a % b)
+  (v, u - a / b * v)
+}
+
+pub spec fn greatest_factor(a: Int, b: Int) -> Int {
+  a * bezout_numbers(a, b).0 + b * bezout_numbers(a, b).1
+}
+
+pub proof fn greatest_factor_divides(a: Int, b: Int) {
+  decreases b.abs()
+  claim greatest_factor(a, b) >= 0
+  claim divides(greatest_factor(a, b), a) and divides(greatest_factor(a, b), b)
+
+  if b == 0 {
+    is_multiple(a, a.sign(), a.abs())
+    is_multiple(0, 0, a.abs())
+  } else {
+    greatest_factor_divides(b, a % b)
+    prove greatest_factor(a, b) == greatest_factor(b, a % b)
+    divides_combination(greatest_factor(b, a % b), b, a % b, a / b, 1)
+  }
+}

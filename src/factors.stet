@@ -5,7 +5,7 @@ import big { Integer }
 import ./budget { Budget, OutOfWork }
 import ./divisibility {
   cofactor, divides, divides_through, has_no_factor_below, is_multiple, is_prime,
-  prime_divides_a_factor,
+  no_smaller_multiple, prime_divides_a_factor,
 }
 import ./whole { AnyInt, is_less, square_root, whole, whole_quotient, zero_product }
 
@@ -22,6 +22,19 @@ pub spec fn are_prime(factors: [PrimePower]) -> Bool {
   every factor in factors { is_prime(factor.prime.value()) }
 }
 
+pub spec fn are_increasing(factors: [PrimePower]) -> Bool {
+  every j in 0..factors.size {
+    every i in 0..j { factors[i].prime.value() < factors[j].prime.value() }
+  }
+}
+
+// Whether every number whose square divides n is itself a divisor of `root`.
+pub spec fn holds_square_factors(root: Int, n: Int) -> Bool {
+  every factor: AnyInt {
+    if divides(factor.n * factor.n, n) { divides(factor.n, root) }
+  }
+}
+
 // Whether every positive divisor of n is among the first `size` numbers.
 pub spec fn has_divisors_of(numbers: [Integer], size: Int, n: Int) -> Bool {
   every divisor: AnyInt {
@@ -35,11 +48,13 @@ pub spec fn has_divisors_of(numbers: [Integer], size: Int, n: Int) -> Bool {
 pub fn factorize(n: Integer, edit budget: Budget) -> List<PrimePower> {
   require not n.is_zero()
   claim if succeeds { are_prime(result) and product_of(result) == n.value().abs() }
+  claim if succeeds { are_increasing(result) }
 
   var factors = List<PrimePower>(), rest = n.abs(), trial = 2
   var bound = square_root(rest)
   while not is_less(bound, whole(trial)) {
     invariant are_prime(factors) and product_of(factors) * rest.value() == n.value().abs()
+    invariant are_increasing(factors) and every factor in factors { factor.prime.value() < trial }
     invariant trial == 2 or (trial > 2 and trial % 2 == 1)
     invariant rest.value() >= 1 and has_no_factor_below(rest.value(), trial)
     invariant bound.value() >= 0 and rest.value() < (bound.value() + 1) * (bound.value() + 1)
@@ -83,6 +98,35 @@ pub fn divide_out(edit n: Integer, prime: Integer) -> Size {
   }
 
   times
+}
+
+// The factors of the greatest number whose square divides theirs.
+pub fn halved(factors: [PrimePower]) -> List<PrimePower> {
+  proved require are_prime(factors), are_increasing(factors)
+  claim are_prime(result) and holds_square_factors(product_of(result), product_of(factors))
+
+  halves = factors.map(factor => PrimePower { ..factor, exponent: factor.exponent / 2 })
+  proof halves_hold_square_factors(halves, factors)
+  halves
+}
+
+// The factors of n that are powers of primes that are already known.
+pub fn factors_among(known: [PrimePower], n: Integer) -> List<PrimePower> {
+  proved require are_prime(known)
+  claim are_prime(result) and divides(product_of(result), n.value())
+
+  var factors = List<PrimePower>(), rest = copy n
+  for factor in known {
+    invariant are_prime(factors) and product_of(factors) * rest.value() == n.value()
+
+    spec earlier = factors
+    exponent = divide_out(edit rest, factor.prime)
+    factors.push(PrimePower { ..factor, exponent })
+    prove product_of(factors) == product_of(earlier) * factor.prime.value().power(exponent)
+  }
+
+  proof is_multiple(n.value(), rest.value(), product_of(factors))
+  factors
 }
 
 // The positive divisors, in no particular order.

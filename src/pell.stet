@@ -1,12 +1,15 @@
 // Pell's equation, X^2 - dY^2 = n, where d is positive and isn't a square, and n isn't zero.
-part proofs/expansion, proofs/fundamental_unit
+part proofs/classes, proofs/expansion, proofs/fundamental_unit
 
 import big { Integer }
 import ./algebra { Pair, Point }
 import ./budget { Budget }
-import ./congruence
-import ./divisibility { cofactor, divides, divides_combination, is_multiple }
-import ./factors { PrimePower, are_prime, divide_out, divisors, factorize }
+import ./congruence { Residue, is_in_any }
+import ./divisibility {
+  bezout_numbers, cofactor, divides, divides_combination, divides_through, greatest_factor,
+  greatest_factor_divides, is_multiple,
+}
+import ./factors { PrimePower, are_prime, divisors, factorize, factors_among, halved, product_of }
 import ./polynomial { Polynomial }
 import ./units { SurdValue, least_unit_is_fundamental }
 import ./whole {
@@ -19,6 +22,20 @@ const steps_per_term = 10
 pub spec fn is_radicand(d: Int) -> Bool { d > 0 and not is_square(d) }
 
 pub spec fn norm(pair: Pair, d: Int) -> Int { pair.x * pair.x - d * pair.y * pair.y }
+
+// The product of two numbers X + Y sqrt(d).
+pub spec fn product(a: Pair, b: Pair, d: Int) -> Pair {
+  Pair { x: a.x * b.x + d * a.y * b.y, y: a.x * b.y + a.y * b.x }
+}
+
+// Whether one is the other times a unit without halves.
+pub spec fn are_associates(pair: Pair, other: Pair, d: Int) -> Bool {
+  any unit: Pair { norm(unit, d) == 1 and pair == product(other, unit, d) }
+}
+
+pub spec fn has_associate(points: [Point], pair: Pair, d: Int) -> Bool {
+  any point in points { are_associates(pair, point.value(), d) }
+}
 
 // The number (t + u sqrt(d))/2. A solution is X + Y sqrt(d), and a unit has t^2 - du^2 = 4, so a
 // solution times a unit is another, unless it has halves in it.
@@ -72,15 +89,52 @@ pub fn fundamental_unit(d: Integer, edit budget: Budget) -> Surd {
 // most.
 pub fn representatives(d: Integer, n: Integer, edit budget: Budget) -> List<Point> {
   claim fails == (Budget.spend failed)
+  claim if succeeds and is_radicand(d.value()) {
+    every pair: Pair {
+      if norm(pair, d.value()) == n.value() { has_associate(result, pair, d.value()) }
+    }
+  }
 
   factors = factorize(n, edit budget)
-  halved = factors.map(factor => PrimePower { ..factor, exponent: factor.exponent / 2 })
+  common_factors = divisors(halved(factors), edit budget)
   var found = List<Point>()
-  for f in divisors(halved, edit budget) {
-    m = exact_div(n, square(f))
-    for solution in coprime_representatives(d, m, factors, edit budget) {
-      found.push(Point { x: solution.x.mul(f), y: solution.y.mul(f) })
+  for at, f in common_factors {
+    invariant every pair: Pair {
+      every i in 0..at {
+        if is_radicand(d.value())
+            and norm(pair, d.value()) == n.value()
+            and greatest_factor(pair.x, pair.y) == common_factors[i].value() {
+          has_associate(found, pair, d.value())
+        }
+      }
     }
+
+    m = exact_div(n, square(f))
+    coprime = coprime_representatives(d, m, factors, edit budget)
+    scaled = coprime.map(solution => Point { x: solution.x.mul(f), y: solution.y.mul(f) })
+    prove every pair: Pair {
+      if is_radicand(d.value())
+          and norm(pair, d.value()) == n.value()
+          and greatest_factor(pair.x, pair.y) == f.value() {
+        has_associate(scaled, pair, d.value())
+      }
+    } by {
+      scaling_keeps_associates(coprime, scaled, pair, d.value(), m.value())
+    }
+
+    found.append(scaled)
+  }
+
+  prove every pair: Pair {
+    if norm(pair, d.value()) == n.value() {
+      any i in 0..common_factors.size {
+        common_factors[i].value() == greatest_factor(pair.x, pair.y)
+      }
+    }
+  } by {
+    common = AnyInt { n: greatest_factor(pair.x, pair.y) }
+    square_of_common_factor_divides(pair, d.value())
+    prove common.n > 0 and divides(common.n * common.n, product_of(factors))
   }
 
   found
@@ -93,30 +147,81 @@ fn coprime_representatives(
   known: [PrimePower],
   edit budget: Budget,
 ) -> List<Point> {
-  proved require are_prime(known)
+  proved require are_prime(known), m.value() != 0
   claim fails == (Budget.spend failed)
+  claim if succeeds { covers_coprime_solutions(result, d.value(), m.value()) }
 
-  if m == whole(1) { return [Point.of(1, 0)] }
-  modulus = m.abs()
+  if m == whole(1) {
+    proof one_covers_the_units([Point.of(1, 0)], d.value())
+    return [Point.of(1, 0)]
+  }
+
   budget.spend(steps_per_term * known.size)
-  var rest = copy modulus
-  factors =
-    known.map(factor => PrimePower { ..factor, exponent: divide_out(edit rest, factor.prime) })
+  factors = factors_among(known, m)
+  polynomial = Polynomial { a: whole(1), b: whole(0), c: d.neg() }
+  residues = congruence.roots(polynomial, factors, edit budget)
 
   var found = List<Point>()
-  for residue in congruence.roots(
-    Polynomial { a: whole(1), b: whole(0), c: d.neg() },
-    factors,
-    edit budget,
-  ) {
-    var start = CompleteQuotient { p: residue.remainder, q: copy modulus }
-    while is_less(start.p, modulus) {
-      if solve_by_expanding(d, start, whole(m.sign()), edit budget) is some(solution) {
-        found.push(solution)
+  for at, residue in residues {
+    invariant every z: AnyInt {
+      if 0 <= z.n < m.value().abs() and is_in_any(z.n, residues[..at]) {
+        covers_class(found, d.value(), m.value(), z.n)
       }
-
-      start.p = start.p.add(residue.modulus)
     }
+
+    found.append(representatives_in(residue, d, m, edit budget))
+  }
+
+  prove every z: AnyInt {
+    if divides(m.value(), z.n * z.n - d.value()) { is_in_any(z.n, residues) }
+  } by {
+    divides_through(product_of(factors), m.value(), polynomial.value(z.n))
+  }
+
+  proof classes_cover_coprime_solutions(found, d.value(), m.value())
+  found
+}
+
+// Expands (z + sqrt(d))/|m| for each z of the residue that's below |m|.
+fn representatives_in(
+  residue: Residue,
+  d: Integer,
+  m: Integer,
+  edit budget: Budget,
+) -> List<Point> {
+  proved require m.value() != 0
+  claim fails == (Budget.spend failed)
+  claim if succeeds {
+    every z: AnyInt {
+      if 0 <= z.n < m.value().abs() and residue.has(z.n) {
+        covers_class(result, d.value(), m.value(), z.n)
+      }
+    }
+  }
+
+  var found = List<Point>(), start = CompleteQuotient { p: residue.remainder, q: m.abs() }
+  spec var strides = 0
+  proof no_member_between(residue, -1)
+  while is_less(start.p, start.q) {
+    invariant start.q.value() == m.value().abs()
+    invariant start.p.value() == residue.remainder.value() + strides * residue.modulus.value()
+    invariant every z: AnyInt {
+      if 0 <= z.n < start.p.value() and residue.has(z.n) {
+        covers_class(found, d.value(), m.value(), z.n)
+      }
+    }
+
+    spec search = class_search(d.value(), m.value(), start.p.value())
+    proof m.equals_by_value(whole(0))
+    if solve_by_expanding(d, start, whole(m.sign()), edit budget) is some(solution) {
+      proof if search.is_valid() { one_solution_covers_its_class(search, solution.value()) }
+      found.push(solution)
+    }
+
+    prove covers_class(found, d.value(), m.value(), start.p.value())
+    proof no_member_between(residue, strides)
+    spec strides += 1
+    start.p = start.p.add(residue.modulus)
   }
 
   found

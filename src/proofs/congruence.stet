@@ -2,7 +2,7 @@
 part of congruence
 
 spec fn has_every_digit(digits: [Integer], polynomial: Polynomial, prime: Int) -> Bool {
-  every t: AnyInt {
+  (every digit in digits { 0 <= digit.value() < prime }) and every t: AnyInt {
     if divides(prime, polynomial.value(t.n)) { has_remainder(digits, t.n, prime) }
   }
 }

@@ -39,8 +39,10 @@ proof fn rest_is_prime(rest: Int, trial: Int, root: Int) {
     has_no_factor_below(rest, trial),
     0 <= root < trial,
     rest < (root + 1) * (root + 1)
-  claim is_prime(rest)
+  claim is_prime(rest) and rest >= trial
 
+  itself = AnyInt { n: rest }
+  is_multiple(rest, 1, itself.n)
   prove every factor: AnyInt {
     if 2 <= factor.n < rest { not divides(factor.n, rest) }
   } by {
@@ -103,6 +105,115 @@ proof fn one_more_block(numbers: [Integer], block: Size, size: Int, n: Int, prim
       prove smaller.n > 0
       prove any i in 0..size { numbers[i].value() == smaller.n }
       prove every i in 0..size { numbers[i + block].value() == numbers[i].value() * prime }
+    }
+  }
+}
+
+proof fn misses_a_power(prime: Int, n: Int, other: Int, exponent: Int) {
+  require is_prime(prime), not divides(prime, n), 0 < other < prime, exponent >= 0
+  claim not divides(prime, n * other.power(exponent))
+
+  if exponent > 0 {
+    misses_a_power(prime, n, other, exponent - 1)
+    prove n * other.power(exponent) == n * other.power(exponent - 1) * other
+    if divides(prime, other) { no_smaller_multiple(prime, other) }
+    if divides(prime, n * other.power(exponent)) {
+      prime_divides_a_factor(prime, n * other.power(exponent - 1), other)
+    }
+  }
+}
+
+proof fn misses_smaller_primes(prime: Int, factors: [PrimePower]) {
+  require is_prime(prime), every factor in factors { 0 < factor.prime.value() < prime }
+  claim not divides(prime, product_of(factors))
+
+  if factors.last() is some(last) {
+    earlier = factors[..factors.size - 1]
+    misses_smaller_primes(prime, earlier)
+    misses_a_power(prime, product_of(earlier), last.prime.value(), last.exponent)
+  } else if divides(prime, 1) {
+    no_smaller_multiple(prime, 1)
+  }
+}
+
+// Takes the prime out of the square twice, or out of what the square is multiplied by once.
+proof fn square_factor_with_prime(
+  factor: Int,
+  times: Int,
+  root: Int,
+  n: Int,
+  prime: Int,
+  exponent: Int,
+) {
+  decreases exponent
+  require is_prime(prime), not divides(prime, n), holds_square_factors(root, n), exponent >= 0
+  require n * prime.power(exponent) == times * (factor * factor)
+  claim divides(factor, root * prime.power(exponent / 2))
+
+  if exponent == 0 {
+    same = AnyInt { n: factor }
+    is_multiple(n, times, same.n * same.n)
+  } else if divides(prime, factor) {
+    smaller = cofactor(factor, prime)
+    zero_product(prime, n * prime.power(exponent - 1) - times * smaller * smaller * prime)
+    is_multiple(n * prime.power(exponent - 1), times * smaller * smaller, prime)
+    prove exponent >= 2
+    zero_product(prime, n * prime.power(exponent - 2) - times * smaller * smaller)
+    square_factor_with_prime(smaller, times, root, n, prime, exponent - 2)
+    prove prime.power(exponent / 2) == prime * prime.power((exponent - 2) / 2)
+    is_multiple(
+      root * prime.power(exponent / 2),
+      cofactor(root * prime.power((exponent - 2) / 2), smaller),
+      factor,
+    )
+  } else {
+    is_multiple(times * (factor * factor), n * prime.power(exponent - 1), prime)
+    prime_divides_a_factor(prime, times, factor * factor)
+    if divides(prime, factor * factor) { prime_divides_a_factor(prime, factor, factor) }
+    fewer = cofactor(times, prime)
+    zero_product(prime, n * prime.power(exponent - 1) - fewer * (factor * factor))
+    square_factor_with_prime(factor, fewer, root, n, prime, exponent - 1)
+    if exponent % 2 == 0 {
+      lower = root * prime.power((exponent - 1) / 2)
+      prove prime.power(exponent / 2) == prime * prime.power((exponent - 1) / 2)
+      is_multiple(root * prime.power(exponent / 2), cofactor(lower, factor) * prime, factor)
+    }
+  }
+}
+
+proof fn halves_hold_square_factors(halves: [PrimePower], factors: [PrimePower]) {
+  decreases factors.size
+  require are_prime(factors), are_increasing(factors), halves.size == factors.size
+  require every i in 0..factors.size {
+    halves[i].prime == factors[i].prime and halves[i].exponent == factors[i].exponent / 2
+  }
+
+  claim holds_square_factors(product_of(halves), product_of(factors))
+
+  if factors.last() is some(last) {
+    (earlier, earlier_halves) = (factors[..factors.size - 1], halves[..factors.size - 1])
+    prime = last.prime.value()
+    halves_hold_square_factors(earlier_halves, earlier)
+    misses_smaller_primes(prime, earlier)
+    prove product_of(halves) == product_of(earlier_halves) * prime.power(last.exponent / 2)
+    prove every factor: AnyInt {
+      if divides(factor.n * factor.n, product_of(factors)) { divides(factor.n, product_of(halves)) }
+    } by {
+      times = cofactor(product_of(factors), factor.n * factor.n)
+      square_factor_with_prime(
+        factor.n,
+        times,
+        product_of(earlier_halves),
+        product_of(earlier),
+        prime,
+        last.exponent,
+      )
+    }
+  } else {
+    prove every factor: AnyInt {
+      if divides(factor.n * factor.n, 1) { divides(factor.n, 1) }
+    } by {
+      is_multiple(1, cofactor(1, factor.n * factor.n) * factor.n, factor.n)
     }
   }
 }
