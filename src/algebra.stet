@@ -1,6 +1,6 @@
 // Polynomials in two unknowns, which the code calls x and y whatever letters the user chose.
 import big { Integer }
-import ./whole { exact_div, gcd, is_square, square, whole }
+import ./whole { exact_div, gcd, square, whole }
 
 pub data Point { x: Integer, y: Integer }
 
@@ -153,11 +153,6 @@ pub fn Quadratic.at(self, point: Point) -> Integer {
 
 pub spec fn Quadratic.discriminant_value(self) -> Int {
   @b.value() * @b.value() - 4 * @a.value() * @c.value()
-}
-
-// Whether it's a hyperbola that doesn't factor.
-pub spec fn Quadratic.is_pell_type(self) -> Bool {
-  @discriminant_value() > 0 and not is_square(@discriminant_value())
 }
 
 // Negative for an ellipse, zero for a parabola and positive for a hyperbola.

@@ -42,9 +42,7 @@ pub spec fn Outcome.only_gives_solutions(self, equation: Quadratic) -> Bool {
 spec fn Rule.gives(self, pair: Pair) -> Bool {
   match self {
     :formulas(formulas) => any formula in formulas { formula.gives(pair) }
-    :recurrence(recurrence, starts) => any start in starts {
-      recurrence.reaches(start.value(), pair)
-    }
+    :recurrence(recurrence, starts) => recurrence.reaches_from(starts, pair)
   }
 }
 
@@ -57,15 +55,6 @@ pub spec fn Outcome.accounts_for(self, listed: [Point], pair: Pair) -> Bool {
     :infinite(rule) | :incomplete(some(rule)) => rule.gives(pair)
     :every_pair | :incomplete(none) => true
   }
-}
-
-// The two conclusions that rest on the theory of continued fractions, which isn't proved: that a
-// recurrence gives every solution, and that Pell's equation has none.
-pub spec fn Outcome.relies_on_pell(self, equation: Quadratic) -> Bool {
-  equation.is_pell_type()
-    and self is :unsolvable(:completed_search(_))
-      | :infinite(:recurrence(_, _))
-      | :incomplete(some(:recurrence(_, _)))
 }
 
 // Whether it backs "Infinitely many": it has a formula or a start, and each goes on for ever.
@@ -81,8 +70,7 @@ pub spec fn Rule.is_endless(self) -> Bool {
 pub spec fn Rule.has_true_inverse(self) -> Bool {
   match self {
     :formulas(_) => true
-    :recurrence(recurrence, _) => recurrence.backward.undoes(recurrence.forward)
-      and recurrence.forward.undoes(recurrence.backward)
+    :recurrence(recurrence, _) => recurrence.has_true_inverse()
   }
 }
 

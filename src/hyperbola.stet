@@ -1,15 +1,19 @@
 // A hyperbola whose discriminant isn't a square is Pell's equation in other unknowns.
+part proofs/hyperbola
+
 import big { Integer }
 import ./algebra { Linear, Pair, Point, Quadratic, lists }
 import ./answer { Outcome }
 import ./budget { Budget }
 import ./notation { second_names, square_names }
-import ./pell { Surd }
-import ./recurrence { Center, Recurrence }
-import ./smallest { smallest_first }
+import ./pell { Surd, are_associates, has_associate, is_radicand, norm, product }
+import ./recurrence { Center, Recurrence, reaches_itself, reaches_one_more }
 import ./squares { Squares }
-import ./substitution { Substitution }
-import ./whole { exact_square_root, is_less, no_fractional_root, whole, zero_product }
+import ./substitution { Substitution, same_image_same_pair }
+import ./units {
+  SurdValue, conjugate_is_the_opposite_power, one, product_is_unique, shifts_add, times_keeps_sign,
+}
+import ./whole { AnyInt, exact_square_root, is_less, no_fractional_root, whole }
 import ./worksheet { Worksheet }
 
 // The equation X^2 - dY^2 = n, where `unknowns` says what X and Y stand for.
@@ -24,10 +28,10 @@ const steps_per_power = 50
 const steps_per_multiple = 10
 
 pub fn solve(equation: Quadratic, squares: Squares, edit sheet: Worksheet) -> Outcome {
-  proved require equation.is_pell_type(), sheet.found.is_empty()
+  proved require sheet.found.is_empty()
   claim fails == (Budget.spend failed)
   claim if succeeds { result is not :incomplete(_) }
-  claim if succeeds and not result.relies_on_pell(equation) {
+  claim if succeeds {
     every pair: Pair {
       if squares.value(pair) == 0 { result.accounts_for(sheet.found, pair) }
     }
@@ -35,6 +39,8 @@ pub fn solve(equation: Quadratic, squares: Squares, edit sheet: Worksheet) -> Ou
 
   form = pell_form(squares)
   PellForm { unknowns, d, n } = form
+  if d.sign() <= 0 or exact_square_root(d) is not none { panic("it isn't Pell's equation") }
+  proof d.equals_by_value(whole(0))
   is_rescaled = unknowns != squares.unknowns
   new = if is_rescaled { second_names } else { square_names }
   if is_rescaled {
@@ -43,7 +49,6 @@ pub fn solve(equation: Quadratic, squares: Squares, edit sheet: Worksheet) -> Ou
   }
 
   if n.is_zero() {
-    if exact_square_root(d) is not none { panic("the discriminant is a square") }
     prove every pair: Pair {
       if form.holds_at(pair) { unknowns.image(pair) == Pair { x: 0, y: 0 } }
     } by {
@@ -70,6 +75,7 @@ pub fn solve(equation: Quadratic, squares: Squares, edit sheet: Worksheet) -> Ou
   }
 
   representatives = pell.representatives(d, n, edit sheet.budget)
+  prove form.is_covered_by(representatives)
   if representatives.is_empty() {
     return sheet.finish_search("the full period of every such continued fraction")
   }
@@ -86,9 +92,13 @@ fn PellForm.take_back(
   center: Center,
   edit sheet: Worksheet,
 ) -> Outcome {
+  proved require is_radicand(@d.value()), @is_covered_by(representatives)
   claim fails == (Budget.spend failed)
+  claim if succeeds { result is not :incomplete(_) }
   claim if succeeds {
-    result is :unsolvable(:completed_search(_)) | :infinite(:recurrence(_, _))
+    every pair: Pair {
+      if @holds_at(pair) { result.accounts_for(sheet.found, pair) }
+    }
   }
 
   unit = pell.fundamental_unit(@d, edit sheet.budget)
@@ -100,16 +110,27 @@ fn PellForm.take_back(
     sheet.note("Whether {sheet.names.pair()} is whole repeats every {period} powers.")
   }
 
-  for representative in representatives {
+  spec cycle = Cycle { form: self, unit: unit.value(@d.value()), period }
+  for at, representative in representatives {
+    invariant every i in 0..at {
+      cycle.is_listed(representatives[i].value(), period, sheet.found)
+    }
+
     @keep_whole_multiples(representative, unit, period, edit sheet)
+  }
+
+  proof recurrence_is_reversible(cycle, recurrence)
+  prove every pair: Pair {
+    if @holds_at(pair) { recurrence.reaches_from(sheet.found, pair) }
+  } by {
+    solution_is_reached(cycle, recurrence, representatives, sheet.found, pair)
   }
 
   outcome = sheet.finish_search("a full cycle of powers for every basic solution")
   if outcome is :unsolvable(_) { return outcome }
 
-  var starts = List<Point>()
-  for pair in sheet.found { starts.push(recurrence.start_of(pair, edit sheet.budget)) }
-  :infinite(:recurrence(recurrence, smallest_first(starts)))
+  starts = recurrence.starts_of(sheet.found, edit sheet.budget)
+  :infinite(:recurrence(recurrence, starts))
 }
 
 // Makes the first coefficient one, after exchanging X and Y if that leaves smaller numbers.
@@ -145,17 +166,27 @@ fn PellForm.least_recurrence(
   center: Center,
   edit budget: Budget,
 ) -> (Recurrence, Int) {
+  proved require unit.value(@d.value()).is_unit()
   claim fails == (Budget.spend failed)
+  claim if succeeds {
+    Cycle { form: self, unit: unit.value(@d.value()), period: result.1 }.is_made_by(result.0)
+  }
 
+  spec base = unit.value(@d.value())
   var power = copy unit, period = 1
+  proof first_power(base)
   loop {
+    invariant period >= 1 and power.value(base.d) == one(base.d).shifted(base, period)
+
     budget.spend_on_products(steps_per_power, power.t, unit.t)
     if @step_for(power) is some(forward) {
       backward = @step_for(power.conjugate()) else panic("a step of determinant 1 has an inverse")
+      proof conjugate_is_the_opposite_power(base, period)
       return (Recurrence { forward, backward, center }, period)
     }
 
     power = power.times(unit, @d)
+    proof next_shift(one(base.d), base, period, power.value(base.d))
     period += 1
   }
 }
@@ -163,16 +194,27 @@ fn PellForm.least_recurrence(
 // What multiplying by this unit does to the old unknowns, or none if that takes fractions. It's
 // linear, so three pairs settle it.
 fn PellForm.step_for(self, unit: Surd) -> Substitution? {
+  claim @unknowns.is_one_to_one() or result is none
+  claim if result is some(step) { @multiplies_by(step, unit.value(@d.value())) }
+
   origin = try @multiplied(Point.of(0, 0), unit)
   right = try @multiplied(Point.of(1, 0), unit)
   above = try @multiplied(Point.of(0, 1), unit)
-  Substitution {
+  step = Substitution {
     x: Linear { a: right.x.sub(origin.x), b: above.x.sub(origin.x), c: origin.x },
     y: Linear { a: right.y.sub(origin.y), b: above.y.sub(origin.y), c: origin.y },
   }
+
+  proof three_pairs_settle_it(self, step, unit.value(@d.value()))
+  step
 }
 
 fn PellForm.multiplied(self, pair: Point, unit: Surd) -> Point? {
+  claim if result is some(moved) {
+    @unknowns.is_one_to_one()
+      and @surd_at(moved.value()).is_product_of(@surd_at(pair.value()), unit.value(@d.value()))
+  }
+
   @unknowns.undo(try Surd.of(@unknowns.apply(pair)).times(unit, @d).to_point())
 }
 
@@ -184,19 +226,49 @@ fn PellForm.keep_whole_multiples(
   period: Int,
   edit sheet: Worksheet,
 ) {
+  spec cycle = Cycle { form: self, unit: unit.value(@d.value()), period }
+  proved require period >= 1
   claim fails == (Budget.spend failed)
+  claim every pair: Pair {
+    if lists(old sheet.found, pair) { lists(sheet.found, pair) }
+  }
 
+  claim if succeeds { cycle.is_listed(representative.value(), period, sheet.found) }
+
+  spec basic = SurdValue.of(representative.value(), @d.value())
   var multiple = Surd.of(representative)
   for power in 0..period {
+    invariant multiple.value(basic.d) == basic.shifted(cycle.unit, max(power - 1, 0))
+    invariant every pair: Pair {
+      if lists(old sheet.found, pair) { lists(sheet.found, pair) }
+    }
+
+    invariant cycle.is_listed(representative.value(), power, sheet.found)
+
     if power > 0 {
       sheet.budget.spend_on_products(steps_per_multiple, multiple.t, unit.t)
       multiple = multiple.times(unit, @d)
+      proof next_shift(basic, cycle.unit, power - 1, multiple.value(basic.d))
     }
 
-    candidate = multiple.to_point() else continue
-    sheet.keep_if_whole(@unknowns, candidate)
-    sheet.keep_if_whole(@unknowns, Point { x: candidate.x.neg(), y: candidate.y.neg() })
+    @keep_both_signs(multiple, edit sheet)
   }
+}
+
+fn PellForm.keep_both_signs(self, multiple: Surd, edit sheet: Worksheet) {
+  claim every pair: Pair {
+    if lists(old sheet.found, pair) { lists(sheet.found, pair) }
+  }
+
+  claim if succeeds {
+    every pair: Pair {
+      if @surd_at(pair).is_plus_or_minus(multiple.value(@d.value())) { lists(sheet.found, pair) }
+    }
+  }
+
+  candidate = multiple.to_point() else return
+  sheet.keep_if_whole(@unknowns, candidate)
+  sheet.keep_if_whole(@unknowns, Point { x: candidate.x.neg(), y: candidate.y.neg() })
 }
 
 fn unit_text(unit: Surd, d: Integer) -> Text {

@@ -2,9 +2,7 @@
 // check, and they may settle an equation that's too large to search.
 import big { Integer }
 import ./algebra { Pair, Quadratic }
-import ./whole {
-  AnyInt, floor_mod, gcd, is_square, no_fractional_root, whole, whole_quotient, zero_product,
-}
+import ./whole { floor_mod, gcd, whole, whole_quotient }
 
 // This takes a few milliseconds at most, so it isn't counted as work.
 const largest_modulus = 100
@@ -23,10 +21,6 @@ pub fn without_factor(equation: Quadratic, factor: Integer) -> Quadratic? {
     every pair: Pair { divided.holds_at(pair) == equation.holds_at(pair) }
   }
 
-  claim if result is some(divided) {
-    if divided.is_pell_type() { equation.is_pell_type() }
-  }
-
   claim if result is none {
     every pair: Pair { not equation.holds_at(pair) }
   }
@@ -41,24 +35,7 @@ pub fn without_factor(equation: Quadratic, factor: Integer) -> Quadratic? {
   }
 
   _ = try whole_quotient(equation.f, factor)
-  divided = equation.divided(factor)
-  prove every pair: Pair { divided.holds_at(pair) == equation.holds_at(pair) } by {
-    zero_product(factor.value(), divided.value(pair))
-  }
-
-  proof scaling_keeps_pell_type(divided, equation, factor.value())
-  divided
-}
-
-proof fn scaling_keeps_pell_type(small: Quadratic, large: Quadratic, factor: Int) {
-  require factor != 0, large.discriminant_value() == small.discriminant_value() * factor * factor
-  claim if small.is_pell_type() { large.is_pell_type() }
-
-  prove every root: AnyInt {
-    if root.n * root.n == large.discriminant_value() { is_square(small.discriminant_value()) }
-  } by {
-    no_fractional_root(root.n, factor, small.discriminant_value())
-  }
+  equation.divided(factor)
 }
 
 // The least number that the equation's value is never a multiple of, up to `largest_modulus`.

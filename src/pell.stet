@@ -43,10 +43,19 @@ pub data Surd { t: Integer, u: Integer }
 
 pub spec fn Surd.value(self, d: Int) -> SurdValue { SurdValue { t: @t.value(), u: @u.value(), d } }
 
-pub fn Surd.of(solution: Point) -> Surd { Surd { t: solution.x.shl(1), u: solution.y.shl(1) } }
+pub fn Surd.of(solution: Point) -> Surd {
+  claim result.t.value() == 2 * solution.x.value() and result.u.value() == 2 * solution.y.value()
+
+  Surd { t: solution.x.shl(1), u: solution.y.shl(1) }
+}
 
 // Returns none if X or Y is a half.
 pub fn Surd.to_point(self) -> Point? {
+  claim match result {
+    some(point) => @t.value() == 2 * point.x.value() and @u.value() == 2 * point.y.value()
+    none => @t.value() % 2 != 0 or @u.value() % 2 != 0
+  }
+
   if @t.magnitude.is_odd() or @u.magnitude.is_odd() { return none }
   Point { x: @t.shr(1), y: @u.shr(1) }
 }

@@ -1,10 +1,10 @@
 // A recurrence moves each whole point of a hyperbola to another one on the same branch.
-part proofs/recurrence
+part proofs/chains, proofs/recurrence
 
 import big { Integer }
-import ./algebra { Pair, Point, Quadratic }
+import ./algebra { Pair, Point, Quadratic, lists }
 import ./budget { Budget }
-import ./smallest { Shortlist, is_smaller, size_of }
+import ./smallest { Shortlist, is_smaller, size_of, smallest_first }
 import ./substitution { Substitution }
 import ./whole { AnyInt, floor_div, is_less, whole }
 
@@ -47,6 +47,14 @@ pub spec fn Recurrence.reaches(self, start: Pair, pair: Pair) -> Bool {
   }
 }
 
+pub spec fn Recurrence.reaches_from(self, starts: [Point], pair: Pair) -> Bool {
+  any start in starts { @reaches(start.value(), pair) }
+}
+
+pub spec fn Recurrence.has_true_inverse(self) -> Bool {
+  @backward.undoes(@forward) and @forward.undoes(@backward)
+}
+
 // Whether both directions take every solution to a solution.
 pub fn Recurrence.preserves(self, equation: Quadratic) -> Bool {
   claim if result {
@@ -58,7 +66,7 @@ pub fn Recurrence.preserves(self, equation: Quadratic) -> Bool {
 
 // Whether each direction undoes the other.
 pub fn Recurrence.is_reversible(self) -> Bool {
-  claim if result { @backward.undoes(@forward) and @forward.undoes(@backward) }
+  claim if result { @has_true_inverse() }
 
   @backward.is_inverse_of(@forward) and @forward.is_inverse_of(@backward)
 }
@@ -77,15 +85,57 @@ pub fn Recurrence.carries_off(self, start: Point) -> Bool {
   true
 }
 
+// The start of each chain that these pairs are on, smallest first.
+pub fn Recurrence.starts_of(self, pairs: [Point], edit budget: Budget) -> List<Point> {
+  proved require @has_true_inverse()
+  claim fails == (Budget.spend failed)
+  claim if succeeds {
+    every pair: Pair {
+      if @reaches_from(pairs, pair) { @reaches_from(result, pair) }
+    }
+  }
+
+  var starts = List<Point>()
+  for at, found in pairs {
+    invariant every pair: Pair {
+      if @reaches_from(pairs[..at], pair) { @reaches_from(starts, pair) }
+    }
+
+    start = @start_of(found, edit budget)
+    prove every pair: Pair {
+      if @reaches(found.value(), pair) { @reaches(start.value(), pair) }
+    } by {
+      reaches_through(self, start.value(), found.value(), pair)
+    }
+
+    starts.push(start)
+  }
+
+  spec unsorted = starts
+  sorted = smallest_first(starts)
+  prove every start in unsorted { lists(sorted, start.value()) }
+  sorted
+}
+
 // The pair nearest the center that the recurrence connects with this one. Two solutions have the
 // same start exactly when they're connected.
 pub fn Recurrence.start_of(self, take pair: Point, edit budget: Budget) -> Point {
   claim fails == (Budget.spend failed)
+  claim if succeeds and @has_true_inverse() { @reaches(result.value(), (old pair).value()) }
 
+  proof reaches_itself(self, pair.value())
   for step in [@forward, @backward] {
+    invariant if @has_true_inverse() { @reaches(pair.value(), (old pair).value()) }
+
     loop {
+      invariant if @has_true_inverse() { @reaches(pair.value(), (old pair).value()) }
+
       next = moved(pair, step, edit budget)
       if not @center.is_nearer(next, pair) { break }
+      proof if @has_true_inverse() {
+        start_can_move(self, pair.value(), next.value(), (old pair).value())
+      }
+
       pair = next
     }
   }
@@ -119,6 +169,8 @@ pub fn Recurrence.offer_smallest(
 type Walk { pair: Point, is_forward: Bool }
 
 fn moved(pair: Point, step: Substitution, edit budget: Budget) -> Point {
+  claim if succeeds { result.value() == step.image(pair.value()) }
+
   budget.spend_on_products(steps_per_move, size_of(pair), step.x.b)
   step.apply(pair)
 }

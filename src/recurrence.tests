@@ -1,5 +1,4 @@
 import ./algebra { Linear }
-import ./smallest { smallest_first }
 
 // Multiplies (x - h) + (y - k) sqrt(2) by 3 + 2 sqrt(2), or with a sign of -1, divides it.
 fn shifted_step(h: Int, k: Int, sign: Int) -> Substitution {

@@ -21,8 +21,8 @@ pub fn solve(equation: Equation, count: Count, limit: Size) -> Answer {
   claim every pair in result.pairs { equation.quadratic.holds_at(pair.value()) }
   claim result.outcome.only_gives_solutions(equation.quadratic)
 
-  // An obstruction is only given for an equation with no whole solution.
-  claim if result.outcome is :unsolvable(:obstruction(_)) {
+  // "No solutions" is only said of an equation that has none.
+  claim if result.outcome is :unsolvable(_) {
     every pair: Pair { not equation.quadratic.holds_at(pair) }
   }
 
@@ -35,12 +35,9 @@ pub fn solve(equation: Equation, count: Count, limit: Size) -> Answer {
 
   claim are_ascending(result.pairs)
 
-  // Nor does any other answer miss a solution without saying so, unless it comes from continued
-  // fractions. That covers the formulas, and the searches of ellipses and of divisor pairs.
-  claim if not result.outcome.relies_on_pell(equation.quadratic) {
-    every pair: Pair {
-      if equation.quadratic.holds_at(pair) { result.outcome.accounts_for(result.pairs, pair) }
-    }
+  // No answer misses a solution without saying so: the formulas or the recurrence give them all.
+  claim every pair: Pair {
+    if equation.quadratic.holds_at(pair) { result.outcome.accounts_for(result.pairs, pair) }
   }
 
   // Formulas or a recurrence give infinitely many pairs, and a step's inverse undoes it.
@@ -61,10 +58,8 @@ pub fn solve(equation: Equation, count: Count, limit: Size) -> Answer {
 fn work_out(equation: Equation, count: Count, limit: Size) -> Answer {
   claim (result.outcome is :incomplete(_)) == (Budget.spend failed)
   claim are_ascending(result.pairs)
-  claim if not result.outcome.relies_on_pell(equation.quadratic) {
-    every pair: Pair {
-      if equation.quadratic.holds_at(pair) { result.outcome.accounts_for(result.pairs, pair) }
-    }
+  claim every pair: Pair {
+    if equation.quadratic.holds_at(pair) { result.outcome.accounts_for(result.pairs, pair) }
   }
 
   var sheet = Worksheet { names: equation.names, budget: Budget.new(limit) }
@@ -83,7 +78,7 @@ fn find_all(typed: Quadratic, edit sheet: Worksheet) -> Outcome {
   proved require sheet.found.is_empty()
   claim fails == (Budget.spend failed)
   claim if succeeds { result is not :incomplete(_) }
-  claim if succeeds and not result.relies_on_pell(typed) {
+  claim if succeeds {
     every pair: Pair {
       if typed.holds_at(pair) { result.accounts_for(sheet.found, pair) }
     }

@@ -16,6 +16,10 @@ pub spec fn Substitution.turns(self, from: Quadratic, to: Quadratic) -> Bool {
   every pair: Pair { from.holds_at(pair) == to.holds_at(@image(pair)) }
 }
 
+pub spec fn Substitution.is_one_to_one(self) -> Bool {
+  @x.a.value() * @y.b.value() != @x.b.value() * @y.a.value()
+}
+
 pub spec fn Substitution.undoes(self, other: Substitution) -> Bool {
   every pair: Pair { @image(other.image(pair)) == pair }
 }
@@ -62,6 +66,7 @@ pub fn Substitution.determinant(self) -> Integer { @x.a.mul(@y.b).sub(@x.b.mul(@
 // Returns the old pair that gives this new one, or none if it isn't whole. The determinant mustn't
 // be zero.
 pub fn Substitution.undo(self, new: Point) -> Point? {
+  claim @is_one_to_one()
   claim if result is some(point) { @image(point.value()) == new.value() }
   claim every pair: Pair {
     if @image(pair) == new.value() { result is some(point) and point.value() == pair }
@@ -110,6 +115,19 @@ pub fn Substitution.undo(self, new: Point) -> Point? {
   proof zero_product(scale, @x.value(point.value()) - new.x.value())
   proof zero_product(scale, @y.value(point.value()) - new.y.value())
   point
+}
+
+pub proof fn same_image_same_pair(substitution: Substitution, first: Pair, second: Pair) {
+  require substitution.is_one_to_one(), substitution.image(first) == substitution.image(second)
+  claim first == second
+
+  (x, y) = (substitution.x, substitution.y)
+  scale = x.a.value() * y.b.value() - x.b.value() * y.a.value()
+  (dx, dy) = (x.value(first) - x.value(second), y.value(first) - y.value(second))
+  prove scale * (first.x - second.x) == y.b.value() * dx - x.b.value() * dy
+  prove scale * (first.y - second.y) == x.a.value() * dy - y.a.value() * dx
+  zero_product(scale, first.x - second.x)
+  zero_product(scale, first.y - second.y)
 }
 
 test "undoing gives back a whole pair, and discards a fraction" {

@@ -209,6 +209,19 @@ pub proof fn shifts_add(a: SurdValue, unit: SurdValue, j: Int, k: Int) {
   }
 }
 
+pub proof fn conjugate_is_the_opposite_power(unit: SurdValue, k: Int) {
+  require k >= 0
+  claim one(unit.d).shifted(unit, k).conjugate() == one(unit.d).shifted(unit, -k)
+
+  if k > 0 {
+    conjugate_is_the_opposite_power(unit, k - 1)
+    earlier = one(unit.d).shifted(unit, k - 1)
+    unfold earlier.times(unit)
+    unfold earlier.conjugate().times(unit.conjugate())
+    prove earlier.conjugate().times(unit.conjugate()) == earlier.times(unit).conjugate()
+  }
+}
+
 // Dividing a unit above one by a unit that's no larger makes it smaller.
 proof fn quotient_is_smaller(t: Int, u: Int, unit: SurdValue) {
   require unit.is_unit(),
