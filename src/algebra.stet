@@ -1,6 +1,6 @@
 // Polynomials in two unknowns, which the code calls x and y whatever letters the user chose.
 import big { Integer }
-import ./whole { exact_div, gcd, square, whole }
+import ./whole { AnyInt, exact_div, gcd, square, whole }
 
 pub data Point { x: Integer, y: Integer }
 
@@ -104,6 +104,12 @@ pub spec fn Quadratic.value(self, pair: Pair) -> Int {
 
 // What every claim means by a solution.
 pub spec fn Quadratic.holds_at(self, pair: Pair) -> Bool { @value(pair) == 0 }
+
+pub spec fn Quadratic.has_infinitely_many_solutions(self) -> Bool {
+  every bound: AnyInt {
+    any pair: Pair { @holds_at(pair) and pair.size() > bound.n }
+  }
+}
 
 pub fn Quadratic.of(a: Int, b: Int, c: Int, d: Int, e: Int, f: Int) -> Quadratic {
   Quadratic { a: whole(a), b: whole(b), c: whole(c), d: whole(d), e: whole(e), f: whole(f) }

@@ -2,6 +2,8 @@
 import ./algebra { Pair, Point, Quadratic, lists }
 import ./formula { Formula }
 import ./recurrence { Recurrence }
+import ./substitution { repeats_keep_solutions }
+import ./whole { AnyInt }
 
 pub data Answer {
   steps: List<Text>,
@@ -115,5 +117,25 @@ pub fn Answer.solves(self, equation: Quadratic) -> Bool {
     :infinite(rule) | :incomplete(some(rule)) => rule.solves(equation)
     :every_pair => equation.coefficients().all(n => n.is_zero())
     :unsolvable(_) | :finite | :incomplete(none) => true
+  }
+}
+
+pub proof fn endless_rule_has_infinitely_many(rule: Rule, equation: Quadratic) {
+  require rule.is_endless(), rule.only_gives_solutions(equation)
+  claim equation.has_infinitely_many_solutions()
+
+  match rule {
+    :formulas(formulas) => {
+      prove formulas[0].is_endless() and formulas[0].always_satisfies(equation)
+    }
+    :recurrence(recurrence, starts) => {
+      start = starts[0].value()
+      prove recurrence.forward.is_endless_from(start)
+      prove every times: AnyInt {
+        equation.holds_at(recurrence.forward.repeated(start, times.n))
+      } by {
+        repeats_keep_solutions(recurrence.forward, equation, start, times.n)
+      }
+    }
   }
 }

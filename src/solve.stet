@@ -1,6 +1,6 @@
 // Classifies an equation, hands it to the method for its kind, and checks what comes back.
 import ./algebra { Pair, Point, Quadratic, lists }
-import ./answer { Answer, Outcome, Rule }
+import ./answer { Answer, Outcome, Rule, endless_rule_has_infinitely_many }
 import ./budget { Budget, OutOfWork }
 import ./divisor_pairs { Product }
 import ./ellipse
@@ -40,6 +40,9 @@ pub fn solve(equation: Equation, count: Count, limit: Size) -> Answer {
     if equation.quadratic.holds_at(pair) { result.outcome.accounts_for(result.pairs, pair) }
   }
 
+  // "Infinitely many solutions" is only said of an equation that has them.
+  claim if result.outcome is :infinite(_) { equation.quadratic.has_infinitely_many_solutions() }
+
   // Formulas or a recurrence give infinitely many pairs, and a step's inverse undoes it.
   claim if result.outcome.rule() is some(rule) { rule.is_endless() and rule.has_true_inverse() }
 
@@ -50,6 +53,10 @@ pub fn solve(equation: Equation, count: Count, limit: Size) -> Answer {
   if not answer.solves(equation.quadratic) { panic("the answer doesn't satisfy the equation") }
   if answer.outcome.rule() is some(rule) and not rule.goes_on_for_ever() {
     panic("the rule doesn't give infinitely many pairs")
+  }
+
+  proof if answer.outcome is :infinite(rule) {
+    endless_rule_has_infinitely_many(rule, equation.quadratic)
   }
 
   answer

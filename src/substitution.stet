@@ -117,6 +117,18 @@ pub fn Substitution.undo(self, new: Point) -> Point? {
   point
 }
 
+pub proof fn repeats_keep_solutions(
+  step: Substitution,
+  equation: Quadratic,
+  start: Pair,
+  times: Int,
+) {
+  require step.turns(equation, equation), equation.holds_at(start)
+  claim equation.holds_at(step.repeated(start, times))
+
+  if times > 0 { repeats_keep_solutions(step, equation, start, times - 1) }
+}
+
 pub proof fn same_image_same_pair(substitution: Substitution, first: Pair, second: Pair) {
   require substitution.is_one_to_one(), substitution.image(first) == substitution.image(second)
   claim first == second
