@@ -124,18 +124,12 @@ pub proof fn endless_rule_has_infinitely_many(rule: Rule, equation: Quadratic) {
   require rule.is_endless(), rule.only_gives_solutions(equation)
   claim equation.has_infinitely_many_solutions()
 
-  match rule {
-    :formulas(formulas) => {
-      prove formulas[0].is_endless() and formulas[0].always_satisfies(equation)
-    }
-    :recurrence(recurrence, starts) => {
-      start = starts[0].value()
-      prove recurrence.forward.is_endless_from(start)
-      prove every times: AnyInt {
-        equation.holds_at(recurrence.forward.repeated(start, times.n))
-      } by {
-        repeats_keep_solutions(recurrence.forward, equation, start, times.n)
-      }
+  if rule is :recurrence(recurrence, starts) {
+    start = starts[0].value()
+    prove every times: AnyInt {
+      equation.holds_at(recurrence.forward.repeated(start, times.n))
+    } by {
+      repeats_keep_solutions(recurrence.forward, equation, start, times.n)
     }
   }
 }

@@ -5,13 +5,13 @@ import big { Integer }
 import ./budget { Budget }
 import ./divisibility {
   cofactor, divides, divides_combination, divides_through, is_multiple, is_prime,
-  no_smaller_multiple, prime_divides_a_factor,
+  prime_divides_a_factor,
 }
 import ./factors { PrimePower, are_prime, divide_out, product_of }
 import ./polynomial { Polynomial }
 import ./whole {
-  AnyInt, Combination, bezout, floor_div, zero_product, exact_div, floor_mod, square, whole,
-  whole_quotient,
+  AnyInt, Combination, bezout, exact_div, floor_div, floor_mod, square, whole, whole_quotient,
+  zero_product,
 }
 
 // The numbers that leave this remainder, which is from zero up to just below the modulus.
@@ -58,12 +58,7 @@ pub fn roots(polynomial: Polynomial, factors: [PrimePower], edit budget: Budget)
   }
 
   var combined: List<Residue> = [every_number]
-  proof every_number_has_every_root(combined, polynomial, modulus)
-  for residues in per_prime {
-    invariant has_every_root(combined, polynomial, modulus)
-
-    combined = intersections(combined, residues, edit budget)
-  }
+  for residues in per_prime { combined = intersections(combined, residues, edit budget) }
 
   combined.sort_with((first, second) => first.remainder.compare(second.remainder) < 0)
   combined
@@ -79,17 +74,9 @@ fn intersections(firsts: [Residue], seconds: [Residue], edit budget: Budget) -> 
 
   var both = List<Residue>()
   for i, first in firsts {
-    invariant every t: AnyInt {
-      if is_in_any(t.n, firsts[..i]) and is_in_any(t.n, seconds) { is_in_any(t.n, both) }
-    }
-
-    for j, second in seconds {
+    for second in seconds {
       invariant every t: AnyInt {
         if is_in_any(t.n, firsts[..i]) and is_in_any(t.n, seconds) { is_in_any(t.n, both) }
-      }
-
-      invariant every t: AnyInt {
-        if first.has(t.n) and is_in_any(t.n, seconds[..j]) { is_in_any(t.n, both) }
       }
 
       budget.spend_on_pair(first.modulus)
@@ -108,7 +95,6 @@ fn intersection(first: Residue, second: Residue) -> Residue {
 
   gap = second.remainder.sub(first.remainder)
   strides = divide_modulo(gap, first.modulus, second.modulus)
-  proof mul_monotonic(strides.value() + 1, second.modulus.value(), first.modulus.value())
   both = Residue {
     remainder: first.remainder.add(strides.mul(first.modulus)),
     modulus: first.modulus.mul(second.modulus),
@@ -118,7 +104,6 @@ fn intersection(first: Residue, second: Residue) -> Residue {
     if first.has(t.n) and second.has(t.n) { both.has(t.n) }
   } by {
     k = AnyInt { n: cofactor(t.n - first.remainder.value(), first.modulus.value()) }
-    prove divides(second.modulus.value(), first.modulus.value() * k.n - gap.value())
     is_multiple(
       t.n - both.remainder.value(),
       cofactor(k.n - strides.value(), second.modulus.value()),
@@ -199,7 +184,6 @@ fn Residue.with_last_digit(self, digit: Integer, base: Integer) -> Residue {
     if @has(t.n) { result.has(t.n * base.value() + digit.value()) }
   }
 
-  proof mul_monotonic(@remainder.value() + 1, @modulus.value(), base.value())
   longer = Residue { remainder: @remainder.mul(base).add(digit), modulus: @modulus.mul(base) }
   prove every t: AnyInt {
     if @has(t.n) { longer.has(t.n * base.value() + digit.value()) }
@@ -273,11 +257,6 @@ fn completed_square_roots(polynomial: Polynomial, prime: Integer) -> List<Intege
     s = AnyInt { n: 2 * a.value() * t.n + b.value() }
     root_gives_a_square(polynomial, t.n, n.value(), prime.value())
     prove has_remainder(signed, s.n, prime.value())
-    prove every i in 0..signed.size {
-      if divides(prime.value(), s.n - signed[i].value()) {
-        divides(prime.value(), t.n - digits[i].value())
-      }
-    }
   }
 
   digits

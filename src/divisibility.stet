@@ -13,8 +13,6 @@ pub proof fn is_multiple(n: Int, times: Int, factor: Int) {
   require n == times * factor
   claim divides(factor, n)
   claim if factor != 0 { cofactor(n, factor) == times }
-
-  unfold cofactor(n, factor)
 }
 
 pub proof fn divides_combination(factor: Int, a: Int, b: Int, u: Int, v: Int) {
@@ -24,31 +22,14 @@ pub proof fn divides_combination(factor: Int, a: Int, b: Int, u: Int, v: Int) {
   is_multiple(a * u + b * v, cofactor(a, factor) * u + cofactor(b, factor) * v, factor)
 }
 
-pub proof fn no_smaller_multiple(factor: Int, n: Int) {
-  require divides(factor, n), -factor < n < factor
-  claim n == 0
-}
-
-pub proof fn squares_keep_order(a: Int, b: Int) {
-  require b >= 0, a * a < b * b
-  claim -b < a < b
-
-  product_grows(b, b, a.abs(), a.abs())
-}
-
 pub proof fn root_of_a_square(n: Int, root: Int) {
   require root >= 0, root * root <= n * n < (root + 1) * (root + 1)
   claim root == n.abs()
-
-  squares_keep_order(n, root + 1)
-  product_grows(n.abs() + 1, n.abs() + 1, root, root)
 }
 
 pub proof fn same_square(a: Int, b: Int) {
   require a * a == b * b
   claim a == b or a == -b
-
-  prove (a - b) * (a + b) == 0
 }
 
 pub proof fn divides_through(small: Int, middle: Int, large: Int) {
@@ -71,13 +52,8 @@ pub proof fn prime_divides_a_factor(prime: Int, a: Int, b: Int) {
   require is_prime(prime), divides(prime, a * b)
   claim divides(prime, a) or divides(prime, b)
 
-  (times, rest) = (a.floor_div(prime), a.floor_mod(prime))
-  if rest == 0 {
-    is_multiple(a, times, prime)
-  } else {
-    is_multiple(rest * b, cofactor(a * b, prime) - times * b, prime)
-    prime_divides_the_other(prime, rest, b)
-  }
+  rest = a.floor_mod(prime)
+  if rest != 0 { prime_divides_the_other(prime, rest, b) }
 }
 
 proof fn prime_divides_the_other(prime: Int, a: Int, b: Int) {
@@ -114,12 +90,8 @@ pub proof fn greatest_factor_divides(a: Int, b: Int) {
   claim greatest_factor(a, b) >= 0
   claim divides(greatest_factor(a, b), a) and divides(greatest_factor(a, b), b)
 
-  if b == 0 {
-    is_multiple(a, a.sign(), a.abs())
-    is_multiple(0, 0, a.abs())
-  } else {
+  if b != 0 {
     greatest_factor_divides(b, a % b)
-    prove greatest_factor(a, b) == greatest_factor(b, a % b)
     divides_combination(greatest_factor(b, a % b), b, a % b, a / b, 1)
   }
 }

@@ -27,8 +27,6 @@ pub fn Product.of_cross_term(equation: Quadratic) -> Product {
   Quadratic { b, d, e, f, .. } = equation
   prove every pair: Pair {
     (b.value() * equation.value(pair) == 0) == equation.holds_at(pair)
-  } by {
-    zero_product(b.value(), equation.value(pair))
   }
 
   simplified(
@@ -54,7 +52,6 @@ pub fn Product.of_squares(squares: Squares) -> Product {
   } by {
     prove u.value(pair) * v.value(pair) - squares.p.value() * squares.n.value()
       == squares.p.value() * squares.value(pair)
-    zero_product(squares.p.value(), squares.value(pair))
   }
 
   simplified(u, v, squares.p.mul(squares.n))

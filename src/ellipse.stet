@@ -3,11 +3,11 @@ import big { Integer }
 import ./algebra { Linear, Pair, Point, lists }
 import ./answer { Outcome }
 import ./budget { Budget }
-import ./divisibility { cofactor, divides, is_multiple, same_square, squares_keep_order }
+import ./divisibility { cofactor, divides, is_multiple, same_square }
 import ./squares { Squares }
 import ./whole {
-  bezout, is_square, squared_is_square, exact_square_root, floor_div, floor_mod, is_less, square,
-  square_root, whole_quotient,
+  bezout, exact_square_root, floor_div, floor_mod, is_less, is_square, square, square_root,
+  squared_is_square, whole_quotient,
 }
 import ./worksheet { Worksheet }
 
@@ -108,10 +108,8 @@ proof fn within_bound(squares: Squares, pair: Pair, quotient: Int, bound: Int) {
   require bound >= 0, quotient < (bound + 1) * (bound + 1)
   claim -bound <= squares.unknowns.y.value(pair) <= bound
 
-  (x, y) = (squares.unknowns.x.value(pair), squares.unknowns.y.value(pair))
-  mul_nonnegative(squares.p.value(), x * x)
+  y = squares.unknowns.y.value(pair)
   prove y * y <= quotient
-  squares_keep_order(y, bound + 1)
 }
 
 proof fn no_row_between(y: Linear, stride: Int, row: Int) {

@@ -5,7 +5,7 @@ import big { Integer }
 import ./budget { Budget, OutOfWork }
 import ./divisibility {
   cofactor, divides, divides_through, has_no_factor_below, is_multiple, is_prime,
-  no_smaller_multiple, prime_divides_a_factor,
+  prime_divides_a_factor,
 }
 import ./whole { AnyInt, is_less, square_root, whole, whole_quotient, zero_product }
 
@@ -91,8 +91,6 @@ pub fn divide_out(edit n: Integer, prime: Integer) -> Size {
 
   var times = 0
   while whole_quotient(n, prime) is some(quotient) {
-    invariant times >= 0 and (old n).value() == n.value() * prime.value().power(times)
-
     n = quotient
     times += 1
   }
@@ -117,12 +115,8 @@ pub fn factors_among(known: [PrimePower], n: Integer) -> List<PrimePower> {
 
   var factors = List<PrimePower>(), rest = copy n
   for factor in known {
-    invariant are_prime(factors) and product_of(factors) * rest.value() == n.value()
-
-    spec earlier = factors
     exponent = divide_out(edit rest, factor.prime)
     factors.push(PrimePower { ..factor, exponent })
-    prove product_of(factors) == product_of(earlier) * factor.prime.value().power(exponent)
   }
 
   proof is_multiple(n.value(), rest.value(), product_of(factors))

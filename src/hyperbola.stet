@@ -40,7 +40,6 @@ pub fn solve(equation: Quadratic, squares: Squares, edit sheet: Worksheet) -> Ou
   form = pell_form(squares)
   PellForm { unknowns, d, n } = form
   if d.sign() <= 0 or exact_square_root(d) is not none { panic("it isn't Pell's equation") }
-  proof d.equals_by_value(whole(0))
   is_rescaled = unknowns != squares.unknowns
   new = if is_rescaled { second_names } else { square_names }
   if is_rescaled {
@@ -58,14 +57,6 @@ pub fn solve(equation: Quadratic, squares: Squares, edit sheet: Worksheet) -> Ou
 
     sheet.note("sqrt({d}) is irrational, so {new.x} and {new.y} are both 0.")
     sheet.keep_if_whole(unknowns, Point.of(0, 0))
-    prove every pair: Pair {
-      if squares.value(pair) == 0 { form.holds_at(pair) }
-    }
-
-    prove every pair: Pair {
-      if form.holds_at(pair) { lists(sheet.found, pair) }
-    }
-
     return sheet.finish_search("the only candidate, {new.x} = {new.y} = 0")
   }
 
@@ -111,11 +102,7 @@ fn PellForm.take_back(
   }
 
   spec cycle = Cycle { form: self, unit: unit.value(@d.value()), period }
-  for at, representative in representatives {
-    invariant every i in 0..at {
-      cycle.is_listed(representatives[i].value(), period, sheet.found)
-    }
-
+  for representative in representatives {
     @keep_whole_multiples(representative, unit, period, edit sheet)
   }
 
@@ -239,9 +226,6 @@ fn PellForm.keep_whole_multiples(
   var multiple = Surd.of(representative)
   for power in 0..period {
     invariant multiple.value(basic.d) == basic.shifted(cycle.unit, max(power - 1, 0))
-    invariant every pair: Pair {
-      if lists(old sheet.found, pair) { lists(sheet.found, pair) }
-    }
 
     invariant cycle.is_listed(representative.value(), power, sheet.found)
 

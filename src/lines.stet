@@ -4,9 +4,7 @@ import ./answer { Outcome }
 import ./divisibility { divides, divides_combination }
 import ./formula { Formula }
 import ./polynomial { Polynomial }
-import ./whole {
-  AnyInt, Combination, bezout, exact_div, floor_div, gcd, whole, whole_quotient, zero_product,
-}
+import ./whole { AnyInt, Combination, bezout, exact_div, floor_div, gcd, whole, whole_quotient }
 import ./worksheet { Worksheet }
 
 // Finds the pairs at which any of these polynomials is zero. Each has to have an unknown in it.
@@ -71,10 +69,6 @@ fn formula_for(line: Linear) -> Formula? {
   }
 
   spec sign = if is_forward { 1 } else { -1 }
-  proof zero_product(
-    divisor.value(),
-    line.a.value() * formula.x.b.value() + line.b.value() * formula.y.b.value(),
-  )
   prove line.value(formula.value(0)) == 0
   prove every pair: Pair {
     if line.value(pair) == 0 { formula.gives(pair) }
@@ -97,9 +91,9 @@ proof fn skips_nothing(line: Linear, formula: Formula, divisor: Int, u: Int, v: 
   (a, b) = (line.a.value(), line.b.value())
   (dx, dy) = (pair.x - formula.x.c.value(), pair.y - formula.y.c.value())
   t = AnyInt { n: v * dx - u * dy }
+
+  // Two points of the line differ by a move along it.
   prove a * dx + b * dy == 0
-  prove b * t.n == dx * (a * u + b * v) - u * (a * dx + b * dy)
-  prove -a * t.n == dy * (a * u + b * v) - v * (a * dx + b * dy)
   cancel_divisor(formula.x.b.value(), divisor, b, t.n, dx)
   cancel_divisor(formula.y.b.value(), divisor, -a, t.n, dy)
   prove formula.value(t.n) == pair
@@ -108,8 +102,6 @@ proof fn skips_nothing(line: Linear, formula: Formula, divisor: Int, u: Int, v: 
 proof fn cancel_divisor(step: Int, divisor: Int, coefficient: Int, t: Int, gap: Int) {
   require divisor != 0, step * divisor == coefficient, coefficient * t == gap * divisor
   claim step * t == gap
-
-  zero_product(divisor, step * t - gap)
 }
 
 test "a line's formula starts near zero and runs forward" {

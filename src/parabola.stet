@@ -7,7 +7,7 @@ import ./algebra { Linear, Pair, Point, Quadratic }
 import ./answer { Outcome }
 import ./budget { Budget }
 import ./congruence { Residue }
-import ./divisibility { cofactor, divides, is_multiple }
+import ./divisibility { cofactor, is_multiple }
 import ./factors { factorize }
 import ./formula { Formula }
 import ./lines
@@ -77,7 +77,6 @@ fn complete_square(equation: Quadratic) -> Parabola {
   in_x = Polynomial { a: degree_two.at(per_x), b: degree_one.at(per_x), c: f }
   slope = degree_one.at(per_y)
   proof inverse_works_both_ways(unknowns, per_x, per_y)
-  prove is_flat_along(equation, per_y.value())
   prove in_x.a.value()
     == a.value() * per_x.x.value() * per_x.x.value()
       + b.value() * per_x.x.value() * per_x.y.value()
@@ -106,7 +105,6 @@ fn new_unknowns(equation: Quadratic) -> Substitution {
   prove every pair: Pair {
     if x.value(pair) == 0 { is_flat_along(equation, pair) }
   } by {
-    prove axis.value(pair) == 0
     axis_is_flat(equation, pair)
   }
 
@@ -125,25 +123,12 @@ fn solve_parallel_lines(parabola: Parabola, edit sheet: Worksheet) -> Outcome {
   in_x = parabola.in_x
   sheet.note("Y has dropped out, so each root in X gives a line.")
   roots = in_x.whole_roots()
-  prove every pair: Pair {
-    if parabola.value(pair) == 0 {
-      any root in roots { root.value() == parabola.unknowns.x.value(pair) }
-    }
-  } by {
-    x = AnyInt { n: parabola.unknowns.x.value(pair) }
-    prove in_x.value(x.n) == 0
-  }
 
   if roots.is_empty() {
     return :unsolvable(:obstruction("{in_x.written_in("X")} has no whole root"))
   }
 
   parallel = roots.map(root => parabola.unknowns.x.plus(Linear.constant(root.neg())))
-  prove every pair: Pair {
-    every i in 0..roots.size {
-      parallel[i].value(pair) == parabola.unknowns.x.value(pair) - roots[i].value()
-    }
-  }
 
   lines.solve(parallel, edit sheet)
 }
@@ -222,12 +207,10 @@ fn Parabola.formula_for(self, residue: Residue) -> Formula {
   } by {
     new = @unknowns.image(pair)
     t = AnyInt { n: cofactor(new.x - residue.remainder.value(), residue.modulus.value()) }
-    prove x.value(t.n) == new.x
     prove y.value(t.n) * -@slope.value() == @in_x.value(new.x)
     zero_product(@slope.value(), y.value(t.n) - new.y)
     prove formula.value(t.n)
       == recombined(Pair { x: x.value(t.n), y: y.value(t.n) }, @per_x, @per_y)
-    prove formula.value(t.n) == pair
   }
 
   formula

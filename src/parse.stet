@@ -238,9 +238,7 @@ fn Parser.raise(self, base: Fraction, exponent: big.Nat) -> Fraction {
       proof exponents_add(base, squared, 2 * done, base, 1, total)
     }
 
-    prove exponent.value() / power(2, bit) / 2 == done by {
-      big.division_by_product(exponent.value(), power(2, bit), 2)
-    }
+    prove exponent.value() / power(2, bit) / 2 == done
   }
 
   total
@@ -267,8 +265,6 @@ proof fn exponents_add(
     (top, bottom) = (base.top(pair), base.bottom())
     power_of_sum(top, m, n)
     power_of_sum(bottom, m, n)
-    prove left.equals(pair, top.power(m), bottom.power(m))
-      and right.equals(pair, top.power(n), bottom.power(n))
     prove product.equals(pair, left.top(pair) * right.top(pair), left.bottom() * right.bottom())
     zero_product(
       left.bottom() * right.bottom(),

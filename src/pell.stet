@@ -13,8 +13,8 @@ import ./factors { PrimePower, are_prime, divisors, factorize, factors_among, ha
 import ./polynomial { Polynomial }
 import ./units { SurdValue, least_unit_is_fundamental }
 import ./whole {
-  exact_div, floor_div, floor_mod, is_less, is_square, square, square_root, squared_is_square,
-  no_fractional_root, AnyInt, whole, zero_product,
+  AnyInt, exact_div, floor_div, floor_mod, is_less, is_square, no_fractional_root, square,
+  square_root, squared_is_square, whole, zero_product,
 }
 
 const steps_per_term = 10
@@ -160,10 +160,7 @@ fn coprime_representatives(
   claim fails == (Budget.spend failed)
   claim if succeeds { covers_coprime_solutions(result, d.value(), m.value()) }
 
-  if m == whole(1) {
-    proof one_covers_the_units([Point.of(1, 0)], d.value())
-    return [Point.of(1, 0)]
-  }
+  if m == whole(1) { return [Point.of(1, 0)] }
 
   budget.spend(steps_per_term * known.size)
   factors = factors_among(known, m)
@@ -322,7 +319,6 @@ fn CompleteQuotient.whole_part(self, root: Integer) -> Integer {
   claim result.value()
     == (@p.value() + root.value() + if @q.value() < 0 { 1 } else { 0 }).floor_div(@q.value())
 
-  proof @q.equals_by_value(whole(0))
   floor_div(@p.add(root).add_int(if @q.negative { 1 } else { 0 }), @q)
 }
 

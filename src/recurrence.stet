@@ -125,11 +125,7 @@ pub fn Recurrence.start_of(self, take pair: Point, edit budget: Budget) -> Point
 
   proof reaches_itself(self, pair.value())
   for step in [@forward, @backward] {
-    invariant if @has_true_inverse() { @reaches(pair.value(), (old pair).value()) }
-
     loop {
-      invariant if @has_true_inverse() { @reaches(pair.value(), (old pair).value()) }
-
       next = moved(pair, step, edit budget)
       if not @center.is_nearer(next, pair) { break }
       proof if @has_true_inverse() {

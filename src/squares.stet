@@ -50,9 +50,6 @@ fn completed_from_x(equation: Quadratic) -> Squares {
 
   spec multiple = 4 * a.value() * squares.p.value()
   prove every pair: Pair { squares.value(pair) == multiple * equation.value(pair) }
-  prove every pair: Pair { (squares.value(pair) == 0) == equation.holds_at(pair) } by {
-    zero_product(multiple, equation.value(pair))
-  }
 
   squares
 }

@@ -135,9 +135,6 @@ pub proof fn same_image_same_pair(substitution: Substitution, first: Pair, secon
 
   (x, y) = (substitution.x, substitution.y)
   scale = x.a.value() * y.b.value() - x.b.value() * y.a.value()
-  (dx, dy) = (x.value(first) - x.value(second), y.value(first) - y.value(second))
-  prove scale * (first.x - second.x) == y.b.value() * dx - x.b.value() * dy
-  prove scale * (first.y - second.y) == x.a.value() * dy - y.a.value() * dx
   zero_product(scale, first.x - second.x)
   zero_product(scale, first.y - second.y)
 }

@@ -68,27 +68,18 @@ pub spec fn SurdValue.is_fundamental(self) -> Bool {
   }
 }
 
-proof fn neighbors_have_an_even_product(n: Int) {
-  claim n * (n + 1) % 2 == 0
-
-  half = n.floor_div(2)
-  prove n * (n + 1) == 2 * (if n == 2 * half { half * (n + 1) } else { n * (half + 1) })
-}
+proof fn neighbors_have_an_even_product(n: Int) { claim n * (n + 1) % 2 == 0 }
 
 proof fn parts_agree_in_parity(a: SurdValue) {
   require a.is_integral()
   claim (a.t - a.d * a.u) % 2 == 0
 
-  neighbors_have_an_even_product(a.t - 1)
-  neighbors_have_an_even_product(a.u - 1)
   prove a.t - a.d * a.u == 2 * (a.norm() / 2 - (a.t - 1) * a.t / 2 + a.d * ((a.u - 1) * a.u / 2))
 }
 
 pub proof fn product_is_unique(product: SurdValue, a: SurdValue, b: SurdValue) {
   require product.is_product_of(a, b)
   claim product == a.times(b)
-
-  unfold a.times(b)
 }
 
 pub proof fn times_is_exact(a: SurdValue, b: SurdValue) {
@@ -100,17 +91,13 @@ pub proof fn times_is_exact(a: SurdValue, b: SurdValue) {
   parts_agree_in_parity(b)
   neighbors_have_an_even_product(a.d)
   (d, g, h) = (a.d, (a.t - a.d * a.u) / 2, (b.t - b.d * b.u) / 2)
-  prove a.t == d * a.u + 2 * g and b.t == d * b.u + 2 * h
   product = SurdValue {
     t: d * (d + 1) / 2 * a.u * b.u + d * (g * b.u + h * a.u) + 2 * g * h,
     u: d * a.u * b.u + g * b.u + h * a.u,
     d,
   }
 
-  prove product.is_product_of(a, b)
-  product_is_unique(product, a, b)
   norms_multiply(product, a, b)
-  prove product.norm() == 4 * (a.norm() / 4 * (b.norm() / 4))
 }
 
 proof fn norms_multiply(product: SurdValue, a: SurdValue, b: SurdValue) {
@@ -126,7 +113,6 @@ pub proof fn times_is_associative(a: SurdValue, b: SurdValue, c: SurdValue) {
   times_is_exact(b, c)
   times_is_exact(a.times(b), c)
   products_regroup(a, b, c, a.times(b), b.times(c), a.times(b).times(c))
-  product_is_unique(a.times(b).times(c), a, b.times(c))
 }
 
 proof fn products_regroup(
@@ -141,19 +127,9 @@ proof fn products_regroup(
   claim abc.is_product_of(a, bc)
 }
 
-pub proof fn times_one(a: SurdValue) {
-  claim a.times(one(a.d)) == a
-
-  product_is_unique(a, a, one(a.d))
-}
-
 pub proof fn times_keeps_sign(a: SurdValue, b: SurdValue) {
   claim a.negated().times(b) == a.times(b).negated()
     and a.times(b.negated()) == a.times(b).negated()
-
-  unfold a.times(b)
-  unfold a.negated().times(b)
-  unfold a.times(b.negated())
 }
 
 pub proof fn unit_cancels(a: SurdValue, unit: SurdValue) {
@@ -162,7 +138,6 @@ pub proof fn unit_cancels(a: SurdValue, unit: SurdValue) {
 
   times_is_associative(a, unit, unit.conjugate())
   product_is_unique(one(a.d), unit, unit.conjugate())
-  times_one(a)
 }
 
 pub proof fn shift_keeps_norm(a: SurdValue, unit: SurdValue, k: Int) {
@@ -182,12 +157,8 @@ pub proof fn shift_by_one(a: SurdValue, unit: SurdValue, k: Int) {
   claim a.shifted(unit, k).times(unit.conjugate()) == a.shifted(unit, k - 1)
 
   shift_keeps_norm(a, unit, k - 1)
-  shift_keeps_norm(a, unit, k + 1)
   unit_cancels(a.shifted(unit, k - 1), unit)
   unit_cancels(a.shifted(unit, k + 1), unit.conjugate())
-  unfold a.shifted(unit, k)
-  unfold a.shifted(unit, k + 1)
-  unfold a.shifted(unit, k - 1)
 }
 
 // Multiplying by the kth power of the unit adds k to the shift.
@@ -196,16 +167,12 @@ pub proof fn shifts_add(a: SurdValue, unit: SurdValue, j: Int, k: Int) {
   require a.is_integral(), unit.is_unit(), a.d == unit.d
   claim a.shifted(unit, j).times(one(a.d).shifted(unit, k)) == a.shifted(unit, j + k)
 
-  if k == 0 {
-    times_one(a.shifted(unit, j))
-  } else {
+  if k != 0 {
     (nearer, factor) = (k - k.sign(), if k > 0 { unit } else { unit.conjugate() })
     shifts_add(a, unit, j, nearer)
-    shift_keeps_norm(a, unit, j)
     shift_keeps_norm(one(a.d), unit, nearer)
     times_is_associative(a.shifted(unit, j), one(a.d).shifted(unit, nearer), factor)
     shift_by_one(a, unit, j + nearer)
-    prove one(a.d).shifted(unit, k) == one(a.d).shifted(unit, nearer).times(factor)
   }
 }
 
@@ -213,13 +180,7 @@ pub proof fn conjugate_is_the_opposite_power(unit: SurdValue, k: Int) {
   require k >= 0
   claim one(unit.d).shifted(unit, k).conjugate() == one(unit.d).shifted(unit, -k)
 
-  if k > 0 {
-    conjugate_is_the_opposite_power(unit, k - 1)
-    earlier = one(unit.d).shifted(unit, k - 1)
-    unfold earlier.times(unit)
-    unfold earlier.conjugate().times(unit.conjugate())
-    prove earlier.conjugate().times(unit.conjugate()) == earlier.times(unit).conjugate()
-  }
+  if k > 0 { conjugate_is_the_opposite_power(unit, k - 1) }
 }
 
 // Dividing a unit above one by a unit that's no larger makes it smaller.
@@ -237,7 +198,6 @@ proof fn quotient_is_smaller(t: Int, u: Int, unit: SurdValue) {
   product_grows(unit.u, unit.u, u, u)
   product_grows(1, 1, unit.u, unit.u)
   mul_nonnegative(unit.d, unit.u * unit.u)
-  prove unit.t >= 2
   mul_monotonic(2, unit.t, u)
   mul_nonnegative(t, unit.u)
   prove 0 <= difference * sum < 4 * u * u
@@ -290,10 +250,8 @@ proof fn next_power(known: SurdValue, next: SurdValue, unit: SurdValue, directio
   prove every k: AnyInt {
     if known.is_plus_or_minus(one(unit.d).shifted(unit, k.n)) { one(unit.d).leads_to(next, unit) }
   } by {
-    further = AnyInt { n: k.n + direction }
     shift_by_one(one(unit.d), unit, k.n)
     times_keeps_sign(one(unit.d).shifted(unit, k.n), factor)
-    prove next.is_plus_or_minus(one(unit.d).shifted(unit, further.n))
   }
 }
 

@@ -1,6 +1,6 @@
 // What the solver needs of whole numbers of any size, beyond what the library has.
 import big { Integer }
-import ./divisibility { divides, divides_combination, is_multiple, root_of_a_square }
+import ./divisibility { divides, divides_combination, is_multiple }
 
 // Lets a claim range over every whole number, since `every n: Int` stops at 64 bits.
 pub spec data AnyInt { n: Int }
@@ -96,7 +96,6 @@ pub fn bezout(a: Integer, b: Integer) -> Combination {
   spec common = AnyInt { n: larger.sum.value().abs() }
   proof is_multiple(larger.sum.value(), if larger.sum.negative { -1 } else { 1 }, common.n)
   proof is_multiple(0, 0, common.n)
-  prove divides(common.n, a.value()) and divides(common.n, b.value())
   if not larger.sum.negative { return larger }
   Combination { sum: larger.sum.neg(), u: larger.u.neg(), v: larger.v.neg() }
 }
@@ -125,20 +124,11 @@ pub fn exact_square_root(n: Integer) -> Integer? {
 
   claim if result is none { not is_square(n.value()) }
 
-  prove every other: AnyInt { other.n * other.n >= 0 } by {
-    mul_nonnegative(other.n.abs(), other.n.abs())
-  }
-
+  prove every other: AnyInt { other.n * other.n >= 0 }
   proof n.equals_by_value(whole(0))
   if n.negative { return none }
   root = square_root(n)
   proof square(root).equals_by_value(n)
-  prove every other: AnyInt {
-    if other.n * other.n == n.value() { root.value() == other.n.abs() }
-  } by {
-    root_of_a_square(other.n, root.value())
-  }
-
   if square(root) == n { root } else { none }
 }
 
@@ -158,13 +148,9 @@ pub proof fn no_fractional_root(top: Int, bottom: Int, n: Int) {
 
   (times, rest) = (top / bottom, top % bottom)
   if rest == 0 {
-    prove top == times * bottom
-    zero_product(bottom * bottom, times * times - n)
     squared_is_square(times)
   } else {
     next = n * bottom - times * top
-    prove rest == top - times * bottom
-    prove next * next - n * rest * rest == (times * times - n) * (top * top - n * bottom * bottom)
     no_fractional_root(next, rest, n)
   }
 }

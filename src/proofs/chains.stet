@@ -3,9 +3,6 @@ part of recurrence
 
 pub proof fn reaches_itself(recurrence: Recurrence, pair: Pair) {
   claim recurrence.reaches(pair, pair)
-
-  times = AnyInt { n: 0 }
-  prove recurrence.forward.repeated(pair, times.n) == pair
 }
 
 pub spec fn Recurrence.moves(self, pair: Pair, next: Pair) -> Bool {

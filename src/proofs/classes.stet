@@ -23,25 +23,10 @@ spec fn covers_coprime_solutions(found: [Point], d: Int, m: Int) -> Bool {
   }
 }
 
-proof fn one_covers_the_units(found: [Point], d: Int) {
-  require found.size == 1, found[0].value() == Pair { x: 1, y: 0 }
-  claim covers_coprime_solutions(found, d, 1)
-
-  prove every pair: Pair {
-    if norm(pair, d) == 1 { are_associates(pair, found[0].value(), d) }
-  } by {
-    prove pair == product(found[0].value(), pair, d)
-  }
-}
-
 proof fn no_member_between(residue: Residue, strides: Int) {
   spec member = residue.remainder.value() + strides * residue.modulus.value()
   claim every z: AnyInt {
     if member < z.n < member + residue.modulus.value() { not residue.has(z.n) }
-  } by {
-    times = cofactor(z.n - residue.remainder.value(), residue.modulus.value())
-    mul_monotonic(min(times, strides), strides, residue.modulus.value())
-    mul_monotonic(strides + 1, max(times, strides + 1), residue.modulus.value())
   }
 }
 
@@ -53,14 +38,9 @@ proof fn quotient_is_a_unit(pair: Pair, other: Pair, unit: Pair, d: Int, m: Int)
   claim are_associates(pair, other, d)
 
   back = product(other, unit, d)
-  prove back.x * m == pair.x * norm(other, d)
-  prove back.y * m == pair.y * norm(other, d)
   zero_product(m, back.x - pair.x)
   zero_product(m, back.y - pair.y)
-  prove pair == back
-  prove norm(back, d) == norm(other, d) * norm(unit, d)
   zero_product(m, norm(unit, d) - 1)
-  prove norm(unit, d) == 1
 }
 
 proof fn one_solution_covers_its_class(search: Search, found: Pair) {
@@ -76,11 +56,6 @@ proof fn one_solution_covers_its_class(search: Search, found: Pair) {
     )
     x = q * a * b - p * (a * found.y + b * pair.y) - r * pair.y * found.y
     y = pair.y * b - a * found.y
-    prove pair.x == a * q - p * pair.y
-      and found.x == b * q - p * found.y
-      and search.d == r * q + p * p
-    prove x * q == pair.x * found.x - search.d * pair.y * found.y
-    prove y * q == pair.y * found.x - pair.x * found.y
     if sign == 1 {
       quotient_is_a_unit(pair, found, Pair { x, y }, search.d, q)
     } else {
@@ -113,9 +88,7 @@ proof fn is_in_its_class(pair: Pair, weights: Pair, d: Int, m: Int) {
   other_norm = weights.y * weights.y - d * weights.x * weights.x
   prove w * w - d * one * one == norm(pair, d) * other_norm
   prove pair.x * one - w * pair.y == weights.x * norm(pair, d)
-  prove w * w - d == m * other_norm and pair.x - w * pair.y == weights.x * m
   times = other_norm + 2 * w * k + k * k * m
-  prove z * z - d == times * m
   is_multiple(z * z - d, times, m)
   is_multiple(d - z * z, -times * m.sign(), m.abs())
   prove pair.x + z * pair.y == (weights.x - k * pair.y) * m
@@ -140,7 +113,6 @@ proof fn classes_cover_coprime_solutions(found: [Point], d: Int, m: Int) {
     z = AnyInt { n: class_of(pair, weights, d, m) }
     is_in_its_class(pair, weights, d, m)
     prove covers_class(found, d, m, z.n)
-    prove class_search(d, m, z.n).is_valid() and class_search(d, m, z.n).is_solved_by(pair)
   }
 }
 
@@ -159,7 +131,6 @@ proof fn square_of_common_factor_divides(pair: Pair, d: Int) {
   claim divides(common * common, norm(pair, d).abs())
 
   greatest_factor_divides(pair.x, pair.y)
-  prove norm(pair, d) == norm(reduced, d) * (common * common)
   is_multiple(
     norm(pair, d).abs(),
     if norm(pair, d) < 0 { -norm(reduced, d) } else { norm(reduced, d) },
@@ -174,10 +145,6 @@ proof fn scaled_associate(pair: Pair, other: Pair, large: Pair, large_other: Pai
     large_other.x == other.x * f,
     large_other.y == other.y * f
   claim are_associates(large, large_other, d)
-
-  prove every unit: Pair {
-    if pair == product(other, unit, d) { large == product(large_other, unit, d) }
-  }
 }
 
 proof fn scaling_keeps_associates(coprime: [Point], scaled: [Point], pair: Pair, d: Int, m: Int) {
@@ -200,8 +167,6 @@ proof fn scaling_keeps_associates(coprime: [Point], scaled: [Point], pair: Pair,
   square_of_common_factor_divides(pair, d)
   zero_product(f * f, norm(reduced, d) - m)
   zero_product(f, reduced.x * weights.x + reduced.y * weights.y - 1)
-  prove are_coprime(reduced)
-  prove has_associate(coprime, reduced, d)
   prove every i in 0..coprime.size {
     if are_associates(reduced, coprime[i].value(), d) { are_associates(pair, scaled[i].value(), d) }
   } by {

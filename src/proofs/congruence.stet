@@ -10,8 +10,6 @@ spec fn has_every_digit(digits: [Integer], polynomial: Polynomial, prime: Int) -
 proof fn every_number_has_every_root(residues: [Residue], polynomial: Polynomial, modulus: Int) {
   require residues.size == 1, residues[0] == every_number
   claim has_every_root(residues, polynomial, modulus)
-
-  prove every t: AnyInt { residues[0].has(t.n) } by { is_multiple(t.n, t.n, 1) }
 }
 
 proof fn factor_divides_product(factors: [PrimePower], at: Int) {
@@ -19,11 +17,8 @@ proof fn factor_divides_product(factors: [PrimePower], at: Int) {
   claim divides(factors[at].value(), product_of(factors))
 
   earlier = factors[..factors.size - 1]
-  if at == earlier.size {
-    is_multiple(product_of(factors), product_of(earlier), factors[at].value())
-  } else {
+  if at < earlier.size {
     factor_divides_product(earlier, at)
-    is_multiple(product_of(factors), factors[earlier.size].value(), product_of(earlier))
     divides_through(factors[at].value(), product_of(earlier), product_of(factors))
   }
 }
@@ -57,7 +52,6 @@ proof fn prime_cancels(polynomial: Polynomial, quotient: Polynomial, prime: Int,
   } by {
     times = cofactor(polynomial.value(t.n), prime.power(exponent))
     zero_product(prime, quotient.value(t.n) - times * prime.power(exponent - 1))
-    is_multiple(quotient.value(t.n), times, prime.power(exponent - 1))
   }
 }
 
@@ -67,8 +61,6 @@ proof fn only_parity_matters(polynomial: Polynomial, t: Int) {
 
   (half, digit) = (t.floor_div(2), t.floor_mod(2))
   is_multiple(t - digit, half, 2)
-  prove polynomial.value(t) - polynomial.value(digit)
-    == 2 * half * (polynomial.a.value() * (t + digit) + polynomial.b.value())
 }
 
 proof fn two_roots_at_most(s: Int, root: Int, other: Int, n: Int, prime: Int) {

@@ -138,7 +138,6 @@ proof fn each_stage_belongs(expansion: Expansion, k: Int) {
   search = expansion.search
   if k == 0 {
     is_multiple(search.q, 1, search.q)
-    is_multiple(0, 0, search.q)
   } else {
     each_stage_belongs(expansion, k - 1)
     next_stage_belongs(search, expansion.stage(k - 1), expansion.term(k - 1))
@@ -153,17 +152,10 @@ proof fn next_stage_is_settled(stage: Stage, root: Int, d: Int) {
   require root * root < d < (root + 1) * (root + 1)
   claim stage.r > 0 and stage.term(root) >= 1 and stage.after(stage.term(root)).is_settled(root)
 
-  unfold stage.term(root)
   term = stage.term(root)
   next = stage.after(term)
   prove root - stage.q < next.p <= root
-  prove term >= 1
-  mul_monotonic(1, term, stage.q)
   prove stage.q * next.q == d - next.p * next.p
-  product_grows(stage.p.abs(), stage.p.abs(), root, root)
-  product_grows(next.p.abs(), next.p.abs(), root, root)
-  prove stage.r > 0 and next.q > 0
-  product_grows(root + 1 - next.p, root + 1 + next.p, stage.q, next.q)
 }
 
 proof fn stays_settled(expansion: Expansion, from: Int, k: Int) {
@@ -188,13 +180,7 @@ proof fn nothing_small_between(stage: Stage, term: Int, a: Int, b: Int) {
   depth = -(stage.q * a * a - 2 * stage.p * a * b - stage.r * b * b)
   ends = stage.after(term).q * (a * b) + stage.r * (gap * b)
   prove term * (depth - stage.q * (a * gap)) == ends
-  product_grows(1, 1, a, b)
-  product_grows(1, 1, gap, b)
-  product_grows(1, 1, a, gap)
-  product_grows(1, 1, stage.after(term).q, a * b)
   mul_nonnegative(stage.r, gap * b)
-  mul_monotonic(1, a * gap, stage.q)
-  prove term > 0
   prove depth - stage.q * (a * gap) > 0
 }
 
@@ -226,7 +212,6 @@ proof fn on_the_axis_is_a_hit(expansion: Expansion, k: Int, at: Pair) {
     expansion.stage(k).value(at) == expansion.search.target
   claim expansion.hits(k)
 
-  each_stage_belongs(expansion, k)
   signed = expansion.stage(k).sign * expansion.stage(k).q
   prove signed * (at.x * at.x) == expansion.search.target
   if at.x.abs() >= 2 { product_grows(1, 4, signed.abs(), at.x * at.x) }
@@ -257,24 +242,17 @@ proof fn circle_has_no_solution(expansion: Expansion, first: Int, last: Int, k: 
     } else if (at.x > 0 and at.y > 0) or (at.x < 0 and at.y < 0) {
       now = if k == last { first } else { k }
       term = expansion.term(now)
-      prove expansion.stage(now).value(at) == expansion.search.target
       stays_settled(expansion, first, now)
       cannot_jump(expansion, now, at)
       value_is_carried(expansion.stage(now), term, at)
-      mul_monotonic(1, term, at.y.abs())
-      prove expansion.stage(now + 1) == expansion.stage(now).after(term)
       circle_has_no_solution(expansion, first, last, now + 1, carried(at, term))
     } else {
       before = (if k == first { last } else { k }) - 1
       term = expansion.term(before)
       earlier = Pair { x: term * at.x + at.y, y: at.x }
-      prove carried(earlier, term) == at
       prove expansion.stage(before + 1) == expansion.stage(before).after(term)
-      prove expansion.stage(before + 1).value(at) == expansion.search.target
       value_is_carried(expansion.stage(before), term, earlier)
-      stays_settled(expansion, first, before)
       cannot_jump(expansion, before, earlier)
-      mul_monotonic(1, term, at.x.abs())
       if at.x == 0 {
         on_the_axis_is_a_hit(expansion, before, earlier)
         misses_each(expansion, before, last)
@@ -303,17 +281,10 @@ proof fn solution_is_carried(expansion: Expansion, pair: Pair, k: Int) {
   (search, at) = (expansion.search, expansion.coordinates(pair, k))
   if k == 0 {
     prove pair.x == at.x * search.q - search.p * pair.y
-    prove search.q * expansion.stage(0).value(at) == norm(pair, search.d)
-    zero_product(search.q, expansion.stage(0).value(at) - search.target)
   } else {
     solution_is_carried(expansion, pair, k - 1)
     prove expansion.stage(k) == expansion.stage(k - 1).after(expansion.term(k - 1))
     prove at == carried(expansion.coordinates(pair, k - 1), expansion.term(k - 1))
-    value_is_carried(
-      expansion.stage(k - 1),
-      expansion.term(k - 1),
-      expansion.coordinates(pair, k - 1),
-    )
   }
 }
 
@@ -328,7 +299,6 @@ proof fn full_circle_rules_out(expansion: Expansion, first: Int, last: Int) {
   each_stage_belongs(expansion, first)
   each_stage_belongs(expansion, last)
   zero_product(expansion.stage(first).q, expansion.stage(first).r - expansion.stage(last).r)
-  prove expansion.circles(first, last)
   prove every pair: Pair { not expansion.search.is_solved_by(pair) } by {
     if expansion.search.is_solved_by(pair) {
       solution_is_carried(expansion, pair, first)
@@ -348,17 +318,11 @@ proof fn convergents_are_positive(expansion: Expansion, k: Int) {
   claim stage.previous.y >= 0
     and if k == 0 { stage.latest.y == 0 and stage.previous.y == 1 } else { stage.latest.y > 0 }
 
-  if k == 0 {
-    prove expansion.search.d >= 4
-    prove expansion.root >= 2
-  } else {
+  if k > 0 {
     before = expansion.stage(k - 1)
     convergents_are_positive(expansion, k - 1)
     each_stage_belongs(expansion, k - 1)
     next_stage_is_settled(before, expansion.root, expansion.search.d)
-    prove stage == before.after(expansion.term(k - 1))
-    mul_monotonic(1, expansion.term(k - 1), before.latest.x)
-    mul_monotonic(1, expansion.term(k - 1), before.latest.y)
   }
 }
 
@@ -370,17 +334,13 @@ proof fn solution_stays_ahead(expansion: Expansion, pair: Pair, k: Int) {
 
   claim at.x > 0 and at.y >= 0
 
-  if k == 0 {
-    mul_nonnegative(expansion.search.p, pair.y)
-  } else {
+  if k > 0 {
     before = expansion.coordinates(pair, k - 1)
     solution_stays_ahead(expansion, pair, k - 1)
     solution_is_carried(expansion, pair, k - 1)
     convergents_are_positive(expansion, k - 1)
     cannot_jump(expansion, k - 1, before)
     if k > 1 and before.y == 0 { on_the_axis_is_a_hit(expansion, k - 1, before) }
-    prove before.y > 0
-    prove at == carried(before, expansion.term(k - 1))
   }
 }
 
@@ -402,8 +362,6 @@ proof fn first_hit_solves(expansion: Expansion, k: Int) {
     } by {
       solution_stays_ahead(expansion, pair, k)
       solution_is_carried(expansion, pair, k)
-      mul_monotonic(1, expansion.coordinates(pair, k).x, stage.latest.y)
-      mul_nonnegative(expansion.coordinates(pair, k).y, stage.previous.y)
     }
   }
 }
@@ -429,8 +387,6 @@ proof fn follows_expansion(expansion: Expansion, k: Int, term: Int, p: Int, q: I
     and q == expansion.stage(k + 1).q
     and -stage.sign == expansion.stage(k + 1).sign
 
-  unfold stage.term(expansion.root)
   each_stage_belongs(expansion, k)
-  prove expansion.stage(k + 1) == stage.after(term)
   zero_product(stage.q, q - stage.after(term).q)
 }

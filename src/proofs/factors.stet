@@ -9,18 +9,13 @@ proof fn trial_is_done(before: Int, trial: Int, exponent: Int, rest: Int) {
   claim rest >= 1 and has_no_factor_below(rest, if trial == 2 { 3 } else { trial + 2 })
   claim if exponent > 0 { is_prime(trial) } else { rest == before }
 
-  is_multiple(before, trial.power(exponent), rest)
   factors_are_inherited(rest, before, trial)
   if trial > 2 and divides(trial + 1, rest) {
     two = AnyInt { n: 2 }
     is_multiple(trial + 1, (trial + 1) / 2, two.n)
-    divides_through(two.n, trial + 1, rest)
   }
 
-  if exponent > 0 {
-    is_multiple(before, rest * trial.power(exponent - 1), trial)
-    factors_are_inherited(trial, before, trial)
-  }
+  if exponent > 0 { is_multiple(before, rest * trial.power(exponent - 1), trial) }
 }
 
 proof fn factors_are_inherited(piece: Int, n: Int, bound: Int) {
@@ -58,10 +53,6 @@ proof fn rest_is_prime(rest: Int, trial: Int, root: Int) {
 proof fn one_has_one_divisor(numbers: [Integer]) {
   require numbers.size == 1, numbers[0].value() == 1
   claim has_divisors_of(numbers, 1, 1)
-
-  prove every divisor: AnyInt {
-    if divisor.n > 1 { not divides(divisor.n, 1) }
-  }
 }
 
 // Whether each block after the first is the one before it times `prime`.
@@ -76,7 +67,6 @@ proof fn blocks_have_divisors(numbers: [Integer], block: Size, n: Int, prime: In
 
   if exponent > 0 {
     blocks_have_divisors(numbers, block, n, prime, exponent - 1)
-    prove n * prime.power(exponent) == n * prime.power(exponent - 1) * prime
     one_more_block(numbers, block, block * exponent, n * prime.power(exponent - 1), prime)
   }
 }
@@ -96,15 +86,10 @@ proof fn one_more_block(numbers: [Integer], block: Size, size: Int, n: Int, prim
     is_multiple(divisor.n * other, n, prime)
     prime_divides_a_factor(prime, divisor.n, other)
     if divides(prime, other) {
-      zero_product(prime, n - cofactor(other, prime) * divisor.n)
       is_multiple(n, cofactor(other, prime), divisor.n)
     } else {
       smaller = AnyInt { n: cofactor(divisor.n, prime) }
-      zero_product(prime, n - other * smaller.n)
       is_multiple(n, other, smaller.n)
-      prove smaller.n > 0
-      prove any i in 0..size { numbers[i].value() == smaller.n }
-      prove every i in 0..size { numbers[i + block].value() == numbers[i].value() * prime }
     }
   }
 }
@@ -115,8 +100,6 @@ proof fn misses_a_power(prime: Int, n: Int, other: Int, exponent: Int) {
 
   if exponent > 0 {
     misses_a_power(prime, n, other, exponent - 1)
-    prove n * other.power(exponent) == n * other.power(exponent - 1) * other
-    if divides(prime, other) { no_smaller_multiple(prime, other) }
     if divides(prime, n * other.power(exponent)) {
       prime_divides_a_factor(prime, n * other.power(exponent - 1), other)
     }
@@ -131,8 +114,6 @@ proof fn misses_smaller_primes(prime: Int, factors: [PrimePower]) {
     earlier = factors[..factors.size - 1]
     misses_smaller_primes(prime, earlier)
     misses_a_power(prime, product_of(earlier), last.prime.value(), last.exponent)
-  } else if divides(prime, 1) {
-    no_smaller_multiple(prime, 1)
   }
 }
 
@@ -150,17 +131,11 @@ proof fn square_factor_with_prime(
   require n * prime.power(exponent) == times * (factor * factor)
   claim divides(factor, root * prime.power(exponent / 2))
 
-  if exponent == 0 {
-    same = AnyInt { n: factor }
-    is_multiple(n, times, same.n * same.n)
-  } else if divides(prime, factor) {
+  if exponent == 0 { return }
+  if divides(prime, factor) {
     smaller = cofactor(factor, prime)
-    zero_product(prime, n * prime.power(exponent - 1) - times * smaller * smaller * prime)
     is_multiple(n * prime.power(exponent - 1), times * smaller * smaller, prime)
-    prove exponent >= 2
-    zero_product(prime, n * prime.power(exponent - 2) - times * smaller * smaller)
     square_factor_with_prime(smaller, times, root, n, prime, exponent - 2)
-    prove prime.power(exponent / 2) == prime * prime.power((exponent - 2) / 2)
     is_multiple(
       root * prime.power(exponent / 2),
       cofactor(root * prime.power((exponent - 2) / 2), smaller),
@@ -195,7 +170,6 @@ proof fn halves_hold_square_factors(halves: [PrimePower], factors: [PrimePower])
     prime = last.prime.value()
     halves_hold_square_factors(earlier_halves, earlier)
     misses_smaller_primes(prime, earlier)
-    prove product_of(halves) == product_of(earlier_halves) * prime.power(last.exponent / 2)
     prove every factor: AnyInt {
       if divides(factor.n * factor.n, product_of(factors)) { divides(factor.n, product_of(halves)) }
     } by {
@@ -208,12 +182,6 @@ proof fn halves_hold_square_factors(halves: [PrimePower], factors: [PrimePower])
         prime,
         last.exponent,
       )
-    }
-  } else {
-    prove every factor: AnyInt {
-      if divides(factor.n * factor.n, 1) { divides(factor.n, 1) }
-    } by {
-      is_multiple(1, cofactor(1, factor.n * factor.n) * factor.n, factor.n)
     }
   }
 }

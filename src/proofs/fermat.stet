@@ -42,8 +42,6 @@ proof fn along_a_row(n: Int, k: Int) {
   if n > 0 {
     along_a_row(n - 1, k)
     along_a_row(n - 1, k - 1)
-    prove choose(n, k) == choose(n - 1, k - 1) + choose(n - 1, k)
-    prove choose(n, k - 1) == choose(n - 1, k - 2) + choose(n - 1, k - 1)
   }
 }
 
@@ -63,7 +61,6 @@ proof fn binomial_theorem(a: Int, n: Int) {
     binomial_theorem(a, n - 1)
     next_row(a, n, n)
     ends_of_a_row(n - 1, n)
-    prove expansion(a, n - 1, n + 1) == expansion(a, n - 1, n)
   }
 }
 
@@ -72,10 +69,8 @@ proof fn prime_divides_its_row(prime: Int, k: Int) {
   claim divides(prime, choose(prime, k))
 
   along_a_row(prime - 1, k)
-  prove choose(prime, k) == choose(prime - 1, k - 1) + choose(prime - 1, k)
   is_multiple(k * choose(prime, k), choose(prime - 1, k - 1), prime)
   prime_divides_a_factor(prime, k, choose(prime, k))
-  if divides(prime, k) { no_smaller_multiple(prime, k) }
 }
 
 proof fn inner_terms_vanish(a: Int, prime: Int, count: Int) {
@@ -84,7 +79,6 @@ proof fn inner_terms_vanish(a: Int, prime: Int, count: Int) {
 
   if count == 1 {
     ends_of_a_row(prime, prime + 1)
-    is_multiple(expansion(a, prime, count) - 1, 0, prime)
   } else {
     inner_terms_vanish(a, prime, count - 1)
     prime_divides_its_row(prime, count - 1)
@@ -102,14 +96,11 @@ proof fn fermat(a: Int, prime: Int) {
   require is_prime(prime), a >= 0
   claim divides(prime, a.power(prime) - a)
 
-  if a == 0 {
-    is_multiple(a.power(prime) - a, 0, prime)
-  } else {
+  if a > 0 {
     fermat(a - 1, prime)
     binomial_theorem(a - 1, prime)
     inner_terms_vanish(a - 1, prime, prime)
     ends_of_a_row(prime, prime + 1)
-    prove a.power(prime) == expansion(a - 1, prime, prime) + (a - 1).power(prime)
     divides_combination(
       prime,
       (a - 1).power(prime) - (a - 1),
@@ -125,14 +116,9 @@ proof fn powers_of_a_square(root: Int, n: Int, exponent: Int, modulus: Int) {
   require divides(modulus, root * root - n), exponent >= 0
   claim divides(modulus, root.power(2 * exponent) - big.power(n, exponent))
 
-  if exponent == 0 {
-    is_multiple(0, 0, modulus)
-  } else {
+  if exponent > 0 {
     powers_of_a_square(root, n, exponent - 1, modulus)
     earlier = big.power(n, exponent - 1)
-    prove root.power(2 * exponent) == root * root * root.power(2 * (exponent - 1)) by {
-      unfold root.power(2 * exponent) 2
-    }
 
     divides_combination(
       modulus,
@@ -150,17 +136,11 @@ proof fn eulers_criterion(root: Int, n: Int, prime: Int) {
 
   two = AnyInt { n: 2 }
   if prime % 2 == 0 { is_multiple(prime, prime / 2, two.n) }
-  prove 2 * (prime / 2) == prime - 1
-  if divides(prime, root) {
-    divides_combination(prime, root, root * root - n, root, -1)
-    no_smaller_multiple(prime, n)
-  }
+  if divides(prime, root) { divides_combination(prime, root, root * root - n, root, -1) }
 
   fermat(root, prime)
-  prove root.power(prime) - root == root * (root.power(prime - 1) - 1)
   prime_divides_a_factor(prime, root, root.power(prime - 1) - 1)
   powers_of_a_square(root, n, prime / 2, prime)
   half_power = big.power(n, prime / 2)
   divides_combination(prime, root.power(prime - 1) - 1, root.power(prime - 1) - half_power, 1, -1)
-  division_is_unique(half_power, prime, cofactor(half_power - 1, prime), 1)
 }

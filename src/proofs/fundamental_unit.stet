@@ -15,17 +15,10 @@ proof fn unit_search_is_valid(d: Int, scale: Int) {
   } by {
     no_fractional_root(root.n, scale, d)
   }
-
-  is_multiple(search.d - search.p * search.p, search.d / 2, 2)
 }
 
 // An odd square is 1 mod 4.
-proof fn square_mod_four(n: Int) {
-  claim n * n % 4 == n.floor_mod(2)
-
-  half = n.floor_div(2)
-  prove n * n == 4 * (half * half + half * n.floor_mod(2)) + n.floor_mod(2)
-}
+proof fn square_mod_four(n: Int) { claim n * n % 4 == n.floor_mod(2) }
 
 proof fn unit_solves_the_search(unit: SurdValue, scale: Int) {
   require unit.is_unit(), unit.d > 0, unit.u > 0, scale == if unit.d % 4 >= 2 { 2 } else { 1 }
@@ -33,17 +26,9 @@ proof fn unit_solves_the_search(unit: SurdValue, scale: Int) {
   claim unit_search(unit.d, scale).is_solved_by(Pair { x: unit.t, y: unit.u / scale })
 
   square_mod_four(unit.t)
-  square_mod_four(unit.u)
-  if unit.u % 2 == 1 {
-    prove unit.d * unit.u * unit.u == 4 * (unit.d * (unit.u * unit.u / 4)) + unit.d
-  } else {
+  if unit.u % 2 == 0 {
     prove unit.d * unit.u * unit.u == 4 * (unit.d * (unit.u / 2) * (unit.u / 2))
   }
-
-  prove unit.u % scale == 0
-  sum = unit.t + unit_search(unit.d, scale).p * (unit.u / scale)
-  prove sum % 2 == 0
-  is_multiple(sum, sum / 2, 2)
 }
 
 proof fn least_solution_is_fundamental(d: Int, scale: Int, least: Pair) {
@@ -58,8 +43,6 @@ proof fn least_solution_is_fundamental(d: Int, scale: Int, least: Pair) {
     if other.d == d and other.is_unit() and other.t > 0 and other.u > 0 { other.u >= unit.u }
   } by {
     unit_solves_the_search(other, scale)
-    pair = Pair { x: other.t, y: other.u / scale }
-    prove pair.y >= least.y
   }
 
   least_unit_is_fundamental(unit)

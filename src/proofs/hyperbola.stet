@@ -45,17 +45,11 @@ spec fn Cycle.is_listed(self, basic: Pair, powers: Int, found: [Point]) -> Bool 
   }
 }
 
-proof fn first_power(unit: SurdValue) {
-  claim one(unit.d).shifted(unit, 1) == unit
-
-  product_is_unique(unit, one(unit.d), unit)
-}
+proof fn first_power(unit: SurdValue) { claim one(unit.d).shifted(unit, 1) == unit }
 
 proof fn next_shift(a: SurdValue, unit: SurdValue, k: Int, next: SurdValue) {
   require k >= 0, next.is_product_of(a.shifted(unit, k), unit)
   claim next == a.shifted(unit, k + 1)
-
-  product_is_unique(next, a.shifted(unit, k), unit)
 }
 
 // Whether the step turns `unknown` into (jX + kY)/2 at this pair.
@@ -110,12 +104,6 @@ proof fn step_moves_the_place(
   claim cycle.places(step.image(pair), basic, k + by_powers)
 
   start = SurdValue.of(basic, cycle.unit.d)
-  prove start.norm() == 4 * norm(basic, cycle.unit.d)
-  product_is_unique(
-    cycle.form.surd_at(step.image(pair)),
-    cycle.form.surd_at(pair),
-    cycle.power(by_powers),
-  )
   shifts_add(start, cycle.unit, k, by_powers)
   times_keeps_sign(start.shifted(cycle.unit, k), cycle.power(by_powers))
 }
@@ -136,12 +124,10 @@ proof fn opposite_steps_cancel(
 
   (form, moved) = (cycle.form, first.image(pair))
   start = form.surd_at(pair)
-  prove start.norm() == 4 * norm(form.unknowns.image(pair), start.d)
   product_is_unique(form.surd_at(moved), start, cycle.power(k))
   product_is_unique(form.surd_at(second.image(moved)), form.surd_at(moved), cycle.power(-k))
   shifts_add(start, cycle.unit, 0, k)
   shifts_add(start, cycle.unit, k, -k)
-  prove form.surd_at(second.image(moved)) == start
   same_image_same_pair(form.unknowns, second.image(moved), pair)
 }
 
@@ -153,12 +139,6 @@ proof fn recurrence_is_reversible(cycle: Cycle, recurrence: Recurrence) {
     recurrence.backward.image(recurrence.forward.image(pair)) == pair
   } by {
     opposite_steps_cancel(cycle, recurrence.forward, recurrence.backward, cycle.period, pair)
-  }
-
-  prove every pair: Pair {
-    recurrence.forward.image(recurrence.backward.image(pair)) == pair
-  } by {
-    opposite_steps_cancel(cycle, recurrence.backward, recurrence.forward, -cycle.period, pair)
   }
 }
 
@@ -178,8 +158,6 @@ proof fn placed_pair_is_reached(
   claim recurrence.reaches_from(found, pair)
 
   if 0 <= k < cycle.period {
-    power = AnyInt { n: k }
-    prove cycle.places(pair, basic, power.n) and lists(found, pair)
     reaches_itself(recurrence, pair)
   } else {
     (step, by_powers) = if k < 0 {
@@ -192,7 +170,6 @@ proof fn placed_pair_is_reached(
     step_moves_the_place(cycle, step, by_powers, pair, basic, k)
     placed_pair_is_reached(cycle, recurrence, found, nearer, basic, k + by_powers)
     recurrence_is_reversible(cycle, recurrence)
-    prove recurrence.moves(nearer, pair)
     prove every start in found {
       if recurrence.reaches(start.value(), nearer) { recurrence.reaches(start.value(), pair) }
     } by {
@@ -210,9 +187,6 @@ proof fn associate_has_a_place(cycle: Cycle, pair: Pair, basic: Pair, unit: Pair
   claim any k: AnyInt { cycle.places(pair, basic, k.n) }
 
   (start, factor) = (SurdValue.of(basic, d), SurdValue.of(unit, d))
-  prove start.norm() == 4 * norm(basic, d)
-  prove factor.is_unit() and one(d).leads_to(factor, cycle.unit)
-  product_is_unique(cycle.form.surd_at(pair), start, factor)
   prove every k: AnyInt {
     if factor.is_plus_or_minus(cycle.power(k.n)) { cycle.places(pair, basic, k.n) }
   } by {
@@ -268,7 +242,6 @@ proof fn solution_is_reached(
   claim recurrence.reaches_from(found, pair)
 
   image = cycle.form.unknowns.image(pair)
-  prove has_associate(representatives, image, cycle.unit.d)
   prove every i in 0..representatives.size {
     if are_associates(image, representatives[i].value(), cycle.unit.d) {
       recurrence.reaches_from(found, pair)

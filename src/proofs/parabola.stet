@@ -44,8 +44,6 @@ proof fn axis_is_flat(equation: Quadratic, direction: Pair) {
   require if a == 0 { direction.y == 0 } else { 2 * a * direction.x + b * direction.y == 0 }
 
   claim is_flat_along(equation, direction)
-
-  if a != 0 { zero_product(2 * a, b * direction.x + 2 * c * direction.y) }
 }
 
 proof fn value_in_new_unknowns(
@@ -68,9 +66,4 @@ proof fn value_in_new_unknowns(
   require slope == equation.d.value() * y.x + equation.e.value() * y.y
 
   claim equation.value(recombined(new, per_x, per_y)) == in_x.value(new.x) + slope * new.y
-
-  (first, second) = (2 * a * y.x + b * y.y, b * y.x + 2 * c * y.y)
-  prove 2 * (equation.value(recombined(new, per_x, per_y)) - in_x.value(new.x) - slope * new.y)
-    == first * new.y * (2 * new.x * x.x + new.y * y.x)
-      + second * new.y * (2 * new.x * x.y + new.y * y.y)
 }

@@ -20,8 +20,6 @@ spec fn stride(step: Substitution, pair: Pair) -> Int {
 proof fn at_least_triples(factor: Int, n: Int) {
   require factor >= 3
   claim (factor * n).abs() >= 3 * n.abs()
-
-  if n >= 0 { mul_monotonic(3, factor, n) } else { mul_monotonic(3, factor, -n) }
 }
 
 proof fn strides_curve_upward(step: Substitution, pair: Pair) {
@@ -35,9 +33,10 @@ proof fn strides_curve_upward(step: Substitution, pair: Pair) {
   third = step.image(second)
   fourth = step.image(third)
   (dx, dy) = (third.x - second.x, third.y - second.y)
-  prove fourth.x - third.x == a * dx + b * dy and fourth.y - third.y == c * dx + d * dy
-  prove d * dx - b * dy == (a * d - b * c) * (second.x - pair.x)
+
+  // The determinant is one, so the move before can be worked out from this one.
   prove a * dy - c * dx == (a * d - b * c) * (second.y - pair.y)
+  prove d * dx - b * dy == (a * d - b * c) * (second.x - pair.x)
   prove second.x - pair.x == d * dx - b * dy and second.y - pair.y == a * dy - c * dx
   at_least_triples(a + d, dx)
   at_least_triples(a + d, dy)
@@ -54,8 +53,6 @@ proof fn strides_grow(step: Substitution, start: Pair, times: Int) {
   if times > 0 {
     strides_grow(step, start, times - 1)
     strides_curve_upward(step, step.repeated(start, times - 1))
-    prove step.repeated(start, times) == step.image(step.repeated(start, times - 1))
-    prove step.repeated(start, times + 1) == step.image(step.repeated(start, times))
   }
 }
 
@@ -63,7 +60,6 @@ proof fn stretching_is_endless(step: Substitution, start: Pair) {
   require stretches(step), step.image(start) != start
   claim step.is_endless_from(start)
 
-  prove stride(step, start) >= 1
   prove every bound: AnyInt {
     any times: AnyInt { step.repeated(start, times.n).size() > bound.n }
   } by {
@@ -71,7 +67,5 @@ proof fn stretching_is_endless(step: Substitution, start: Pair) {
     further = AnyInt { n: far.n + 1 }
     strides_grow(step, start, far.n - 1)
     prove step.repeated(start, further.n) == step.image(step.repeated(start, far.n))
-    prove step.repeated(start, far.n).size() > bound.n
-      or step.repeated(start, further.n).size() > bound.n
   }
 }
