@@ -106,14 +106,26 @@ pub fn square_root(n: Integer) -> Integer {
   claim result.value() >= 0
   claim result.value() * result.value() <= n.value() < (result.value() + 1) * (result.value() + 1)
 
+  root_and_exactness(n).0
+}
+
+fn root_and_exactness(n: Integer) -> (Integer, Bool) {
+  spec root_value = result.0.value()
+  claim root_value >= 0
+    and root_value * root_value <= n.value() < (root_value + 1) * (root_value + 1)
+  claim result.1 == (root_value * root_value == n.value())
+
   // The searches take millions of roots, and an Int's is much quicker.
-  if n.to_int() is some(small) { return whole(small.isqrt()) }
+  if n.to_int() is some(small) {
+    root = small.isqrt()
+    return (whole(root), root * root == small)
+  }
 
   // The library doesn't prove its root, and a wrong one would cut a search short.
   root = n.magnitude.sqrt().to_integer()
   excess = n.sub(square(root))
   if excess.negative or is_less(root.mul_int(2), excess) { panic("the square root is wrong") }
-  root
+  (root, excess.is_zero())
 }
 
 // Returns none unless the number is a perfect square.
@@ -127,9 +139,8 @@ pub fn exact_square_root(n: Integer) -> Integer? {
   prove every other: AnyInt { other.n * other.n >= 0 }
   proof n.equals_by_value(whole(0))
   if n.negative { return none }
-  root = square_root(n)
-  proof square(root).equals_by_value(n)
-  if square(root) == n { root } else { none }
+  (root, is_exact) = root_and_exactness(n)
+  if is_exact { root } else { none }
 }
 
 pub proof fn squared_is_square(n: Int) {
@@ -183,6 +194,8 @@ test "a square root rounds down, on both sides of 64 bits" (n: u64) {
   root = whole(1).add(big.Nat.from_u64(n).to_integer())
   expect square_root(square(root)) == root
   expect square_root(square(root).sub_int(1)) == root.sub_int(1)
+  expect exact_square_root(square(root)) == root
+  expect exact_square_root(square(root).add_int(1)) is none
 }
 
 test "Bezout's numbers combine to the greatest common divisor" (a: Int, b: Int) {
