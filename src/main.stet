@@ -31,7 +31,7 @@ fn main() -> u8 {
     any Console.print(text) returned _ { says_incomplete(text) }
   }
 
-  // Nothing is shown but the report of the solver's answer to the equation that was read.
+  // The only answer that's printed is the report of what the solver made of the parsed equation.
   claim before Console.print(text) {
     any parse(_) returned equation {
       any solve(asked, _, _) returned answer {

@@ -275,3 +275,13 @@ test "a search that the limit cuts short before any find isn't called unsolvable
     exit_code: 3,
   )
 }
+
+test "ten solutions are listed unless --count says otherwise" with scenarios {
+  with_tool(() => {
+    for (option, count) in [("", 10), ("--count 1", 1), ("--count 25", 25)] {
+      printed = run_command("'x = y' {option}").stdout
+      expect printed.contains("The smallest {count}, as")
+      expect printed.count("\n  (") == count
+    }
+  })
+}

@@ -17,6 +17,14 @@ pub data Recurrence { forward: Substitution, backward: Substitution, center: Cen
 pub data Center { scaled: Point, scale: Integer }
 
 pub fn Center.of(equation: Quadratic) -> Center {
+  // It's the one point about which the curve is symmetric, where both slopes are zero.
+  spec x = result.scaled.x.value()
+  spec y = result.scaled.y.value()
+  spec scale = result.scale.value()
+  claim scale == equation.discriminant_value()
+  claim 2 * equation.a.value() * x + equation.b.value() * y + equation.d.value() * scale == 0
+  claim equation.b.value() * x + 2 * equation.c.value() * y + equation.e.value() * scale == 0
+
   Quadratic { a, b, c, d, e, .. } = equation
   Center {
     scaled: Point { x: c.mul(d).mul_int(2).sub(b.mul(e)), y: a.mul(e).mul_int(2).sub(b.mul(d)) },

@@ -1,5 +1,7 @@
 // These compare the solver with a plain search of a square around the origin.
+import big { Integer }
 import ./notation { Names }
+import ./whole { is_less }
 
 type Small = Int where -9 <= it <= 9
 type Coefficients = [Int; 6]
@@ -98,4 +100,55 @@ test "whatever is cut short is reported as incomplete" {
   expect_honest_limits([3, 0, -5, 1, 0, -9])
   expect_honest_limits([1, 0, 0, 0, -1001, -1])
   expect_honest_limits([0, 1, 0, 3, 0, -1009 * 6])
+}
+
+fn distance(a: Point, b: Point) -> Integer { a.x.sub(b.x).abs().add(a.y.sub(b.y).abs()) }
+
+// It's proved that the chains hold every solution, so walking them shows which are the smallest.
+fn expect_smallest_of_chains(n: Coefficients, center: Point) {
+  answer = answer_to(n, count: 5)
+  :infinite(:recurrence(recurrence, starts)) = answer.outcome else return
+
+  var walked = copy starts
+  for start in starts {
+    for step in [recurrence.forward, recurrence.backward] {
+      var pair = copy start
+      for _ in 0..20 {
+        pair = step.apply(pair)
+        expect not starts.has(pair)
+        expect not is_less(distance(pair, center), distance(start, center))
+        walked.push(pair)
+      }
+    }
+  }
+
+  for count in [1, 2, 5] {
+    expect answer_to(n, count).pairs == smallest_first(walked).first_items(count)
+  }
+}
+
+type Tiny = Int where -3 <= it <= 3
+
+// A hyperbola with its center at (h, k), through (x, y). If the center is far away, the smallest
+// pairs are many steps from the starts.
+fn around(n: [Tiny; 3], h: Int, k: Int, x: Small, y: Small) -> Coefficients {
+  [a, b, c] = n
+  through([a, b, c, -2 * a * h - b * k, -b * h - 2 * c * k, 0], x, y)
+}
+
+test "the smallest pairs of a tilted hyperbola are found far from its center" (
+  n: [Tiny; 3],
+  h: i16,
+  k: i16,
+  x: Small,
+  y: Small,
+) {
+  expect_smallest_of_chains(around(n, h, k, x, y), Point.of(h, k))
+}
+
+test "each chain has one start, even if two of its pairs are as near the center" {
+  (b, c) = (each(0, 1, 3), each(-1, -2, -3))
+  for f in -20..=20 {
+    expect_smallest_of_chains([1, b, c, 0, 0, f], Point.of(0, 0))
+  }
 }

@@ -111,6 +111,32 @@ def check_substitutions(value, output):
         assert new_scale and all(was * new_scale == now * old_scale for was, now in values)
 
 
+def check_obstruction(coefficients, output):
+    """The reason that's printed has to be true as it stands, and not just the verdict."""
+    why = re.search(r"Obstruction: (.*)\.", output)[1]
+    value = function(re.match("Equation: (.*) = 0", output)[1])
+    divisor = re.search(r"Divide by (\d+):", output)
+    square = re.search(r"Complete the squares?, with .*: (.*) = (.*)\.", output)
+    if found := re.fullmatch(r"(\d+) divides every term but the constant", why):
+        remainders = {value(x, y) % int(found[1]) for x in range(3) for y in range(3)}
+        assert len(remainders) == 1 and 0 not in remainders
+    elif found := re.fullmatch(r"no remainders mod (\d+) satisfy the equation", why):
+        m, common = int(found[1]), int(divisor[1]) if divisor else 1
+        assert all(value(x, y) // common % m for x in range(m) for y in range(m))
+    elif found := re.fullmatch(r"(.*) is never a multiple of (\d+)", why):
+        in_x, m, left = function(found[1], "X"), int(found[2]), function(square[1], "X, Y")
+        assert all(in_x(x) == left(x, 0) and abs(left(x, 1) - in_x(x)) == m for x in range(3))
+        assert all(in_x(x) % m for x in range(m))
+    elif found := re.fullmatch(r"(.*) has no whole root", why):
+        low, middle, high = (function(found[1], "X")(x) for x in (-1, 0, 1))
+        assert found[1] == square[1]
+        assert not whole_roots((high + low) // 2 - middle, (high - low) // 2, middle)
+    elif why == "a sum of squares can't be negative":
+        assert "-" not in square[1] and int(square[2]) < 0
+    elif why != "no line has a whole point":
+        assert why == f"{value(0, 0)} isn't 0" and not any(coefficients[:5])
+
+
 def formula_gives(formula, pair):
     for axis in (0, 1):
         low, middle, high = (formula(t)[axis] for t in (-1, 0, 1))
@@ -175,6 +201,12 @@ def check(equation, letters, coefficients, planted, with_limits):
     assert listed == sorted(set(listed), key=rank)
     assert all(value(*pair) == 0 for pair in listed)
     assert bool(listed) != ("No solutions" in output)
+    if "Obstruction" in output:
+        check_obstruction(coefficients, output)
+    elif listed:
+        size = re.search(r"^(?:Exactly|The smallest) ([\d,]+)", output, re.M)[1]
+        assert int(size.replace(",", "")) == len(listed)
+
     if "Infinitely many" not in output:
         assert known <= set(listed)
         return
