@@ -40,6 +40,8 @@ fn main() -> u8 {
     }
   }
 
+  claim after solve(_, _, _) returned _ { Console.print called }
+
   options = cli.read<Options>("conic") catch e { return cli.report(e) }
   equation = parse(options.equation.text()) catch e {
     return io.report(exit_invalid, "conic: column {e.column}: {system.unquoted_line(e.message)}")
