@@ -17,6 +17,8 @@
    from a formula or from the recurrence.
 5. If the work limit is reached, I'm told that the answer is incomplete.
 6. No solution is smaller than one that's listed as smallest, unless it's listed too.
+7. I'm told that there are infinitely many solutions only when the formulas or the recurrence give
+   that many, and the inverse that I'm shown undoes the step.
 
 ## Other rules
 - Pairs are given in the alphabetical order of the two letters. If an equation has fewer than two,

@@ -52,21 +52,41 @@ and 3 if the work limit left the answer incomplete.
 
 ## How sure is an answer?
 
-**Checked on every run.** Before anything is printed, each pair, formula and recurrence is put into
-the multiplied-out equation, and a wrong one would stop the program. It's proved that no answer skips
-this check, and that what passes is a solution: for every value of a formula's parameter, and for
-every step of a recurrence in either direction.
+**Proved,** for every equation once it's multiplied out, and for whole numbers of any size:
+- "No solutions" is only concluded if there's none, whether by an obstruction or a completed search.
+- "Exactly N solutions" leaves none out.
+- Formulas, or a recurrence and its starts, give every solution. That's so even if the work limit
+  then cuts the listing short.
+- An answer is incomplete, and the exit code is 3, exactly when the work limit has refused some
+  work. The printed text then says "Incomplete".
 
-**Proved.**
-- If the work limit refuses any work, the solver's answer is marked incomplete.
-- The obstructions "N divides every term but the constant" and "no remainders mod N satisfy the
-  equation" are only found for an equation with no whole solution.
-- Completing the squares of an ellipse or a hyperbola neither adds nor loses a solution.
-- Undoing a substitution gives the exact whole pair if there is one, and otherwise nothing.
+In multiplying an equation out, it's proved that each sum, product, quotient and power keeps its
+value, and that clearing the denominators neither adds nor loses a solution.
 
-**Only tested.** That no solution is missed, which includes the other obstructions and the completed
-searches; that the listed solutions are the smallest; the other substitutions; and reading the
-equation and printing the answer. The tests compare random equations of every kind with a plain
-search, and test/printed_answers.py rechecks the printed text with its own arithmetic.
+**Checked on every run,** before anything is printed. It's proved that no answer skips these checks,
+and that what passes has the property, but a slip would stop the program rather than fail a proof.
+- Every listed pair satisfies the multiplied-out equation, and so does every pair that a formula or
+  a recurrence gives, for any value of the parameter and any number of steps in either direction.
+- "Infinitely many" is true. There's at least one formula or start, each gives ever larger pairs,
+  and the step's inverse undoes it.
+- The listed solutions are in order of size, with none twice.
 
-To read the code, start at src/solve.stet, which hands each kind of equation to its own module.
+The proofs also lean on a few checks along the way, which would stop the program too: that a large
+or modular square root is right, that a division is exact, that a modular inverse exists, and that
+an equation has the form that its method needs. They take the big-number library's claims as given.
+
+**Only tested.**
+- Reading the text: which operation applies to what, and which letter is which. Drawn expressions of
+  any shape, in any letters, are compared with plain fractions.
+- That the solutions listed out of infinitely many are the smallest, and as many as were asked for,
+  and that each chain of a recurrence has just one start.
+- The printed text, including the substitutions and the wording of an obstruction.
+  test/printed_answers.py types random equations of every kind in many shapes, and rechecks what's
+  printed with its own arithmetic and a plain search. It runs a quarter of them again under limits
+  that close in on the least that's enough.
+- That a run ends, that it doesn't stop at one of the checks above, and that the work limit bounds
+  its time. The proofs are about the runs that reach an answer.
+
+To read the code, start at src/solve.stet, which states the main claims and hands each kind of
+equation to its own module. `stet doc FILE --code` prints a module without its proofs. The lemmas in
+src/proofs/, src/divisibility.stet and src/units.stet aren't part of the built program.
