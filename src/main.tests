@@ -268,6 +268,14 @@ test "remainders settle an equation that's too large to search" with scenarios {
   }
 }
 
+// As it's typed, the equation does hold mod 4, at (1, 0).
+test "an obstruction names the equation that's left after dividing" with scenarios {
+  expect_conclusion(
+    "'2m^2 + 2n^2 = 6'",
+    "No solutions. Obstruction: no remainders mod 4 satisfy m^2 + n^2 - 3 = 0.",
+  )
+}
+
 test "a search that the limit cuts short before any find isn't called unsolvable" with scenarios {
   expect_conclusion(
     "'x^2 - 34y^2 = -1' --limit 20",
