@@ -73,7 +73,7 @@ def in_x_and_y(output, letters):
         return match[0].translate(str.maketrans(names))
 
     # Only the equations, the formulas and the substitutions are read back.
-    places = [r"(?<=^Equation: ).*", r"^  .*", r"(?<=as )\(.*"]
+    places = [r"(?<=^Equation: ).*", r"^  .*", r"(?<=as )\(.*", r"(?<=satisfy ).*= 0"]
     places += [r"(?<=[XU] = ).*?(?= and )", r"(?<=[YV] = )[^:\n]*(?=:)"]
     return re.sub("|".join(places), renamed, output, flags=re.M)
 
@@ -98,31 +98,35 @@ def pairs_after(title, output):
     return [eval(line) for line in block[1].splitlines()] if block else []
 
 
+def is_multiple(old, new):
+    """Whether one quadratic is the other times a number that isn't zero."""
+    values = [(old(x, y), new(x, y)) for x in (-1, 0, 2) for y in (-3, 0, 1)]
+    old_scale, new_scale = max(values, key=lambda both: abs(both[0]))
+    return new_scale and all(was * new_scale == now * old_scale for was, now in values)
+
+
 def check_substitutions(value, output):
     """Each new equation has to be the old one times a number that isn't zero."""
-    points = [(x, y) for x in (-1, 0, 2) for y in (-3, 0, 1)]
     pattern = r"with (\w) = (.*) and (\w) = (.*): (.*) = (.*)\."
     first_line = ("x", "x", "y", "y", re.match("Equation: (.*) = 0", output)[1], "0")
     for first, x_form, second, y_form, left, right in [first_line, *re.findall(pattern, output)]:
         new = function(f"{left} - ({right})", f"{first}, {second}")
         unknowns = function(f"{x_form}, {y_form}")
-        values = [(value(*p), new(*unknowns(*p))) for p in points]
-        old_scale, new_scale = max(values, key=lambda both: abs(both[0]))
-        assert new_scale and all(was * new_scale == now * old_scale for was, now in values)
+        assert is_multiple(value, lambda x, y: new(*unknowns(x, y)))
 
 
 def check_obstruction(coefficients, output):
     """The reason that's printed has to be true as it stands, and not just the verdict."""
     why = re.search(r"Obstruction: (.*)\.", output)[1]
     value = function(re.match("Equation: (.*) = 0", output)[1])
-    divisor = re.search(r"Divide by (\d+):", output)
     square = re.search(r"Complete the squares?, with .*: (.*) = (.*)\.", output)
     if found := re.fullmatch(r"(\d+) divides every term but the constant", why):
         remainders = {value(x, y) % int(found[1]) for x in range(3) for y in range(3)}
         assert len(remainders) == 1 and 0 not in remainders
-    elif found := re.fullmatch(r"no remainders mod (\d+) satisfy the equation", why):
-        m, common = int(found[1]), int(divisor[1]) if divisor else 1
-        assert all(value(x, y) // common % m for x in range(m) for y in range(m))
+    elif found := re.fullmatch(r"no remainders mod (\d+) satisfy (?:the equation|(.*) = 0)", why):
+        m, named = int(found[1]), function(found[2]) if found[2] else value
+        assert is_multiple(value, named)
+        assert all(named(x, y) % m for x in range(m) for y in range(m))
     elif found := re.fullmatch(r"(.*) is never a multiple of (\d+)", why):
         in_x, m, left = function(found[1], "X"), int(found[2]), function(square[1], "X, Y")
         assert all(in_x(x) == left(x, 0) and abs(left(x, 1) - in_x(x)) == m for x in range(3))
@@ -256,9 +260,11 @@ def main(seed=1, rounds=40):
             through = -(a * x * x + b * x * y + c * y * y + d * x + e * y)
             for f, planted in (through, [(x, y)]), (rng.randint(-size * size, size * size), []):
                 letters = sorted(typing.sample(typing.choice(ALPHABETS), 2))
-                equation = disguised((a, b, c, d, e, f), letters, typing)
+                common = typing.choice([1, 1, 6, 60])  # Chance seldom gives all six a factor.
+                coefficients = [common * n for n in (a, b, c, d, e, f)]
+                equation = disguised(coefficients, letters, typing)
                 try:
-                    check(equation, letters, (a, b, c, d, e, f), planted, round_number % 4 == 0)
+                    check(equation, letters, coefficients, planted, round_number % 4 == 0)
                 except AssertionError:
                     print(f"wrong answer for {equation}")
                     raise
