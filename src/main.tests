@@ -260,10 +260,11 @@ test "Pell's equation may have no solution, only fractions, or only its center" 
 }
 
 test "remainders settle an equation that's too large to search" with scenarios {
-  for equation in ["x^2 + y^2 = 10^90 + 3", "x^2 - y^2 = 10^90 + 2", "x^2 - 8y^2 = 10^90 + 3"] {
+  for (left, last_digit) in [("x^2 + y^2", 3), ("x^2 - y^2", 2), ("x^2 - 8y^2", 3)] {
+    constant = "1{last_digit.zero_pad(90)}"
     expect_conclusion(
-      "'{equation}' --limit 0",
-      "No solutions. Obstruction: no remainders mod 4 satisfy the equation.",
+      "'{left} = 10^90 + {last_digit}' --limit 0",
+      "No solutions. Obstruction: no remainders mod 4 satisfy {left} - {constant} = 0.",
     )
   }
 }

@@ -6,7 +6,7 @@ import ./divisor_pairs { Product }
 import ./ellipse
 import ./hyperbola
 import ./lines
-import ./notation { square_names }
+import ./notation { Names, square_names }
 import ./obstruction { common_factor, obstructing_modulus, without_factor }
 import ./parabola
 import ./parse { Equation }
@@ -123,7 +123,7 @@ fn find_all(typed: Quadratic, edit sheet: Worksheet) -> Outcome {
   } else {
     sheet.note("{kind}, which is positive and not a square: the hyperbolic case.")
     squares = noted_squares(equation, edit sheet)
-    by_remainders(equation) else hyperbola.solve(equation, squares, edit sheet)
+    by_remainders(equation, sheet.names) else hyperbola.solve(equation, squares, edit sheet)
   }
 }
 
@@ -152,7 +152,7 @@ fn solve_elliptic(equation: Quadratic, edit sheet: Worksheet) -> Outcome {
     return :unsolvable(:obstruction("a sum of squares can't be negative"))
   }
 
-  by_remainders(equation) else ellipse.solve(squares, edit sheet)
+  by_remainders(equation, sheet.names) else ellipse.solve(squares, edit sheet)
 }
 
 fn solve_by_factoring(equation: Quadratic, edit sheet: Worksheet) -> Outcome {
@@ -169,13 +169,16 @@ fn solve_by_factoring(equation: Quadratic, edit sheet: Worksheet) -> Outcome {
     Product.of_squares(noted_squares(equation, edit sheet))
   }
 
-  by_remainders(equation) else divisor_pairs.solve(product, edit sheet)
+  by_remainders(equation, sheet.names) else divisor_pairs.solve(product, edit sheet)
 }
 
 // This comes before each search, since one that reaches the limit has to be called incomplete.
-fn by_remainders(equation: Quadratic) -> Outcome? {
+fn by_remainders(equation: Quadratic, names: Names) -> Outcome? {
   modulus = try obstructing_modulus(equation)
-  :unsolvable(:obstruction("no remainders mod {modulus} satisfy the equation"))
+
+  // It's written out, since the obstruction may be false of the equation before it was divided.
+  written = "{names.quadratic(equation)} = 0"
+  :unsolvable(:obstruction("no remainders mod {modulus} satisfy {written}"))
 }
 
 fn list_smallest(rule: Rule, count: Count, edit budget: Budget) -> List<Point> {

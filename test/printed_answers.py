@@ -123,8 +123,8 @@ def check_obstruction(coefficients, output):
     if found := re.fullmatch(r"(\d+) divides every term but the constant", why):
         remainders = {value(x, y) % int(found[1]) for x in range(3) for y in range(3)}
         assert len(remainders) == 1 and 0 not in remainders
-    elif found := re.fullmatch(r"no remainders mod (\d+) satisfy (?:the equation|(.*) = 0)", why):
-        m, named = int(found[1]), function(found[2]) if found[2] else value
+    elif found := re.fullmatch(r"no remainders mod (\d+) satisfy (.*) = 0", why):
+        m, named = int(found[1]), function(found[2])
         assert is_multiple(value, named)
         assert all(named(x, y) % m for x in range(m) for y in range(m))
     elif found := re.fullmatch(r"(.*) is never a multiple of (\d+)", why):
