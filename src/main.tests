@@ -247,6 +247,14 @@ test "the recurrence is the shortest that keeps pairs whole" with scenarios {
   })
 }
 
+// 1 + sqrt(2) is a smaller unit, but its norm is -1.
+test "a unit is only called the least of those with its norm" with scenarios {
+  with_tool(() => {
+    printed = run_command("'x^2 - 2y^2 = -1'").stdout
+    expect printed.contains("gives the least unit of norm 1, 3 + 2 sqrt(2).\n")
+  })
+}
+
 test "Pell's equation may have no solution, only fractions, or only its center" with scenarios {
   expect_conclusion(
     "'x^2 - 34y^2 = -1'",
