@@ -73,7 +73,8 @@ def in_x_and_y(output, letters):
         return match[0].translate(str.maketrans(names))
 
     # Only the equations, the formulas and the substitutions are read back.
-    places = [r"(?<=^Equation: ).*", r"^  .*", r"(?<=as )\(.*", r"(?<=satisfy ).*= 0"]
+    places = [r"(?<=^Equation: ).*", r"^  .*", r"(?<=as )\(.*"]
+    places += [r"(?<=^Divide by ).*", r"(?<=satisfy ).*= 0"]
     places += [r"(?<=[XU] = ).*?(?= and )", r"(?<=[YV] = )[^:\n]*(?=:)"]
     return re.sub("|".join(places), renamed, output, flags=re.M)
 
@@ -113,6 +114,40 @@ def check_substitutions(value, output):
         new = function(f"{left} - ({right})", f"{first}, {second}")
         unknowns = function(f"{x_form}, {y_form}")
         assert is_multiple(value, lambda x, y: new(*unknowns(x, y)))
+
+
+def check_unit(printed, norms):
+    """As (t + u sqrt(d))/2, it has to be a unit, with no smaller one that a plain scan finds."""
+    t, u, d = re.match(r"\(?(\d+) \+ (?:(\d+) )?sqrt\((\d+)\)", printed).groups("1")
+    scale = 1 if printed.endswith("/2") else 2
+    t, u, d = scale * int(t), scale * int(u), int(d)
+    assert u > 0 and t * t - d * u * u == 4
+    for norm in norms:
+        for lower in range(1, min(u, REACH)):
+            assert not whole_roots(1, 0, -d * lower * lower - 4 * norm)
+
+
+def check_working(value, output):
+    """What the working says of the numbers that it meets on the way has to be true too."""
+    equation = function(re.match("Equation: (.*) = 0", output)[1])
+    if found := re.search(r"Divide by (\d+): (.*) = 0", output):
+        typed, equation = equation, function(found[2])
+        assert is_multiple(value, equation)
+        assert all(typed(x, 1) == int(found[1]) * equation(x, 1) for x in range(3))
+    if found := re.search(r"The discriminant is (-?\d+)", output):
+        a = (equation(1, 0) + equation(-1, 0)) // 2 - equation(0, 0)
+        b = equation(1, 1) - equation(1, 0) - equation(0, 1) + equation(0, 0)
+        c = (equation(0, 1) + equation(0, -1)) // 2 - equation(0, 0)
+        assert int(found[1]) == b * b - 4 * a * c
+    if found := re.search(r": (.*) = (\d+)\.\nNo square is negative, so \|Y\| <= (\d+)", output):
+        left, n, bound = function(found[1], "X, Y"), int(found[2]), int(found[3])
+        assert left(0, bound) <= n < left(0, bound + 1)
+    if found := re.search(r"only if (.*) is a multiple of (\d+)\.\nThat's so when (.*)", output):
+        in_x, m = function(found[1], "X"), int(found[2])
+        cases = [(int(r), int(k)) for r, k in re.findall(r"(\d+) mod (\d+)", found[3])]
+        assert all((in_x(x) % m == 0) == any(x % k == r for r, k in cases) for x in range(m))
+    if found := re.search(r"the least unit( of norm 1)?, (.*)\.", output):
+        check_unit(found[2], [1] if found[1] else [1, -1])
 
 
 def check_obstruction(coefficients, output):
@@ -197,6 +232,7 @@ def check(equation, letters, coefficients, planted, with_limits):
         return
 
     check_substitutions(value, output)
+    check_working(value, output)
     known = set(planted)
     for x in range(-REACH, REACH + 1):
         known.update((x, y) for y in whole_roots(c, b * x + e, a * x * x + d * x + f))
