@@ -93,7 +93,7 @@ fn PellForm.take_back(
   }
 
   unit = pell.fundamental_unit(@d, edit sheet.budget)
-  sheet.note("A continued fraction gives the least unit, {unit_text(unit, @d)}.")
+  sheet.note("A continued fraction gives the least unit of norm 1, {unit_text(unit, @d)}.")
   sheet.note("Every solution is plus or minus a basic one, times a power of that unit.")
 
   (recurrence, period) = @least_recurrence(unit, center, edit sheet.budget)

@@ -216,7 +216,7 @@ test "which triangular numbers are squares" with scenarios {
       The discriminant is 8, which is positive and not a square: the hyperbolic case.
       Complete the squares, with X = 2n + 1 and Y = m: X^2 - 8Y^2 = 1.
       Written as X + Y sqrt(8), it has 1 basic solution.
-      A continued fraction gives the least unit, 3 + sqrt(8).
+      A continued fraction gives the least unit of norm 1, 3 + sqrt(8).
       Every solution is plus or minus a basic one, times a power of that unit.
 
       Infinitely many solutions.

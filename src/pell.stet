@@ -72,8 +72,8 @@ pub fn Surd.times(self, other: Surd, d: Integer) -> Surd {
   }
 }
 
-// The least unit above one. Allowing halves gives the shortest recurrence: for d = 5, it takes
-// every second Fibonacci number, and not every sixth.
+// The least unit of norm 1 above one. Allowing halves gives the shortest recurrence: for d = 5, it
+// takes every second Fibonacci number, and not every sixth.
 pub fn fundamental_unit(d: Integer, edit budget: Budget) -> Surd {
   claim fails == (Budget.spend failed)
   claim if succeeds and is_radicand(d.value()) { result.value(d.value()).is_fundamental() }

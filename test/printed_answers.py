@@ -116,15 +116,13 @@ def check_substitutions(value, output):
         assert is_multiple(value, lambda x, y: new(*unknowns(x, y)))
 
 
-def check_unit(printed, norms):
-    """As (t + u sqrt(d))/2, it has to be a unit, with no smaller one that a plain scan finds."""
+def check_unit(printed):
+    """As (t + u sqrt(d))/2, it has norm 1, and a plain scan finds no smaller one that has."""
     t, u, d = re.match(r"\(?(\d+) \+ (?:(\d+) )?sqrt\((\d+)\)", printed).groups("1")
     scale = 1 if printed.endswith("/2") else 2
     t, u, d = scale * int(t), scale * int(u), int(d)
     assert u > 0 and t * t - d * u * u == 4
-    for norm in norms:
-        for lower in range(1, min(u, REACH)):
-            assert not whole_roots(1, 0, -d * lower * lower - 4 * norm)
+    assert not any(whole_roots(1, 0, -d * lower * lower - 4) for lower in range(1, min(u, REACH)))
 
 
 def check_working(value, output):
@@ -146,8 +144,8 @@ def check_working(value, output):
         in_x, m = function(found[1], "X"), int(found[2])
         cases = [(int(r), int(k)) for r, k in re.findall(r"(\d+) mod (\d+)", found[3])]
         assert all((in_x(x) % m == 0) == any(x % k == r for r, k in cases) for x in range(m))
-    if found := re.search(r"the least unit( of norm 1)?, (.*)\.", output):
-        check_unit(found[2], [1] if found[1] else [1, -1])
+    if "unit" in output:
+        check_unit(re.search(r"the least unit of norm 1, (.*)\.", output)[1])
 
 
 def check_obstruction(coefficients, output):
