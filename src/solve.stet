@@ -44,7 +44,9 @@ pub fn solve(equation: Equation, count: Count, limit: Size) -> Answer {
   claim if result.outcome is :infinite(_) { equation.quadratic.has_infinitely_many_solutions() }
 
   // Formulas or a recurrence give infinitely many pairs, and a step's inverse undoes it.
-  claim if result.outcome.rule() is some(rule) { rule.is_endless() and rule.has_true_inverse() }
+  claim if result.outcome is :infinite(rule) | :incomplete(some(rule)) {
+    rule.is_endless() and rule.has_true_inverse()
+  }
 
   // The answer is called incomplete exactly when some work was refused.
   claim (result.outcome is :incomplete(_)) == (Budget.spend failed)
