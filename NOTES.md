@@ -4,6 +4,9 @@
 - How large is a "modest" coefficient? Here, a number may have up to 100 digits, as typed and as
   brackets and fractions are multiplied out. A longer one is refused, since `9^999999999` would
   otherwise fill the memory before any work limit applied.
+- Should every modest equation finish at the default limit? Here, `x^2 + y^2 = 10^14` and
+  `xy = 10^16 + 61` are incomplete until `--limit` is raised, since an ellipse is searched row by
+  row and numbers are factored by trial division.
 - Which solutions are the "smallest"? Here, those with the least |x| + |y|. Negative numbers and
   zero count as whole numbers.
 
@@ -28,6 +31,9 @@
   be left out before a number: `x2` is refused.
 - `**`, `²` and the typographic minus sign are accepted. Decimals aren't, nor is a term of degree
   three that would cancel later, nor are brackets nested 1,000 deep.
+- An exponent is written in plain digits, so `x^(2)`, `2^-1` and `2^3^2` are refused. There's no
+  scientific notation: `1e+6` is the unknown e, plus 6.
+- An equation that every pair satisfies is given no list, whatever `--count` is.
 - Remainders are tried for each modulus up to 100 before a search. That doesn't count as work.
 - An incomplete answer lists the pairs found so far, which needn't be the smallest. If only the
   listing was cut short, it gives the formulas or the recurrence, and no list.

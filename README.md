@@ -86,6 +86,8 @@ an equation has the form that its method needs. They take the big-number library
   that close in on the least that's enough.
 - That a run ends, that it doesn't stop at one of the checks above, and that the work limit bounds
   its time. The proofs are about the runs that reach an answer.
+- That the work limit is the one you gave, and that the default is enough for ordinary equations.
+  The proofs would allow a program that always ran out of work, as long as it said so.
 
 To read the code, start at src/solve.stet, which states the main claims and hands each kind of
 equation to its own module. `stet doc FILE --code` prints a module without its proofs. The lemmas in
