@@ -1,29 +1,34 @@
 # Notes
 
 ## Open questions about the spec
-- How large is a "modest" coefficient? Here, a number may have up to 100 digits, as typed and as
-  brackets and fractions are multiplied out. A longer one is refused, since `9^999999999` would
-  otherwise fill the memory before any work limit applied.
-- Should every modest equation finish at the default limit? Here, `x^2 + y^2 = 10^14` and
-  `xy = 10^16 + 61` are incomplete until `--limit` is raised, since an ellipse is searched row by
-  row and numbers are factored by trial division.
-- Which solutions are the "smallest"? Here, those with the least |x| + |y|. Negative numbers and
-  zero count as whole numbers.
+- When `--where` is repeated, where does a mistake's column count from? Here, from the start of the
+  `--where` that has it, and not along the joined `Where:` line.
+- Is `(x + 1)^2 - x^2 > 0` of degree one? Here it's refused, as an equation is for a term of degree
+  three that would cancel later.
 
 ## Rules that must always hold
-1. Every pair that I'm shown satisfies the equation that I typed, exactly. A fraction that a
-   substitution leaves is thrown away, and never rounded.
-2. Every pair that I get from a formula or a recurrence is a whole solution too.
+With `--where`, a solution is a pair that satisfies the equation and meets every condition.
+
+1. Every pair that I'm shown as a solution is one, exactly. A fraction that a substitution leaves is
+   thrown away, and never rounded.
+2. Every pair that I get from a formula, within its ranges, is a whole solution too. Every pair that
+   I get from a recurrence satisfies the equation, and I'm told to keep only those that meet the
+   conditions.
 3. I'm told that there's no solution only when there is none, and I'm shown the obstruction or the
    finished search.
-4. An answer that isn't marked incomplete misses nothing: every solution is in the list, or comes
-   from a formula or from the recurrence.
+4. An answer that isn't marked incomplete misses nothing, however far out: every solution is in the
+   list, or comes from a formula within its ranges, or from the recurrence.
 5. If the work limit is reached, I'm told that the answer is incomplete.
 6. No solution is smaller than one that's listed as smallest, unless it's listed too.
 7. I'm told that there are infinitely many solutions only when the formulas or the recurrence give
    that many, and the inverse that I'm shown undoes the step.
+8. I'm told that there are exactly N solutions only when there are. A pair that two formulas give
+   counts once.
 
 ## Other rules
+- A number may have up to 100 digits, as typed and as brackets and fractions are multiplied out.
+- The smallest solutions are those with the least |x| + |y|. Negative numbers and zero count as
+  whole numbers.
 - Pairs are given in the alphabetical order of the two letters. If an equation has fewer than two,
   x and then y make up the pair, so `x^2 = 4` has a solution for every y.
 - Pairs of equal size are ordered by |x|, and then positive before negative.
@@ -33,8 +38,21 @@
   three that would cancel later, nor are brackets nested 1,000 deep.
 - An exponent is written in plain digits, so `x^(2)`, `2^-1` and `2^3^2` are refused. There's no
   scientific notation: `1e+6` is the unknown e, plus 6.
-- An equation that every pair satisfies is given no list, whatever `--count` is.
+- An equation that every pair satisfies is given no list, whatever `--count` is. With `--where` it's
+  refused.
 - Remainders are tried for each modulus up to 100 before a search. That doesn't count as work.
 - An incomplete answer lists the pairs found so far, which needn't be the smallest. If only the
   listing was cut short, it gives the formulas or the recurrence, and no list.
 - A recurrence's starts are the solutions nearest the hyperbola's center, one for each chain.
+- A condition may have no unknown, as in `1 < 2`, and a chain may change direction, as in
+  `x < 5 > y`. A line break in a condition is printed as a space, to keep `Where:` on one line.
+- An equation with no solution keeps its own reason under any conditions, and one whose search is
+  cut short is incomplete, even if no pair could meet them.
+- A formula's ranges are exactly the values of t that qualify, in ascending order, and each as long
+  as possible. A formula with none is left out, and so is a start whose chain has no such pair. A
+  start needn't meet the conditions itself.
+- A count that comes without the full list has no commas in it, as in `Exactly 1001 solutions.`
+- Far bounds are cheap: `x > 10^50` finishes at the default limit on a line, a parabola or Pell's
+  equation, and so does counting the positive solutions of `x + y = 10^30`.
+- Finding ranges and following chains count as work. Trying the conditions on the pairs that a
+  search has found doesn't.
