@@ -1,7 +1,9 @@
-// Reads an equation such as "n(n + 1)/2 = m^2", and multiplies it out.
+// Reads an equation such as "n(n + 1)/2 = m^2", or conditions such as "0 < m <= n/2", and
+// multiplies them out.
 import big { Integer, power }
 import scan { Scanner }
-import ./algebra { Pair, Quadratic }
+import ./algebra { Linear, Pair, Quadratic }
+import ./conditions { Conditions }
 import ./notation { Names }
 import ./whole { exact_div, gcd, whole, zero_product }
 
@@ -12,11 +14,12 @@ pub data Equation { names: Names, quadratic: Quadratic }
 const max_digits = 100
 const too_large: Integer = whole(10).pow(max_digits)
 const too_large_message: Text = "a number here has more than {max_digits} digits"
+const too_deep_message = "the brackets are nested too deeply"
 const digits = ascii_set("0123456789")
 
 // The value of a part of the equation, in lowest terms and with a positive denominator.
 type Fraction { numerator: Quadratic, denominator: Integer = whole(1) }
-  claim @denominator.value() != 0
+  claim @denominator.value() > 0
 
 // Whether its value at this pair is top/bottom.
 spec fn Fraction.equals(self, pair: Pair, top: Int, bottom: Int) -> Bool {
@@ -39,19 +42,47 @@ spec fn Fraction.top(self, pair: Pair) -> Int { @numerator.value(pair) }
 
 spec fn Fraction.bottom(self) -> Int { @denominator.value() }
 
+// A sign comes before any other that it begins with.
+table Comparison | sign: Str | is_strict: Bool | is_left_larger: Bool {
+  at_most        | "<="      | false           | false
+  below          | "<"       | true            | false
+  at_least       | ">="      | false           | true
+  above          | ">"       | true            | true
+}
+
+spec fn Comparison.holds(self, left: Int, right: Int) -> Bool {
+  match self {
+    :at_most => left <= right
+    :below => left < right
+    :at_least => left >= right
+    :above => left > right
+  }
+}
+
+type Degree = one | two
+
 type Parser {
   input: Scanner,
   names: Names,
+  max_degree: Degree,
   operand_start: Size = 0,  // Where the latest operand began, for a mistake in the arithmetic.
 }
 
 pub fn parse(text: Str) -> Equation fails scan.ParseError {
-  var parser = Parser { input: scan.new(text), names: unknowns_in(text) }
-  quadratic = parser.equation() catch TooDeep(_) {
-    fail parser.input.error("the brackets are nested too deeply")
+  var parser = Parser { input: scan.new(text), names: unknowns_in(text), max_degree: :two }
+  quadratic = parser.equation() catch TooDeep(_) { fail parser.input.error(too_deep_message) }
+  Equation { names: parser.names, quadratic }
+}
+
+// Each text is one use of --where, and a mistake's column counts from the start of its own text.
+pub fn parse_conditions(typed: [Text], names: Names) -> Conditions fails scan.ParseError {
+  var margins = List<Linear>()
+  for text in typed {
+    var parser = Parser { input: scan.new(text), names, max_degree: :one }
+    margins += parser.conditions() catch TooDeep(_) { fail parser.input.error(too_deep_message) }
   }
 
-  Equation { names: parser.names, quadratic }
+  Conditions { typed, margins }
 }
 
 fn is_unknown(byte: u8) -> Bool { byte is 'a'..='z' }
@@ -73,6 +104,34 @@ fn Parser.equation(edit self) -> Quadratic {
   right = @sum()
   if @input.skip_to_token() is not none { fail @unexpected("an operator or the end") }
   @equate(left, right)
+}
+
+fn Parser.conditions(edit self) -> List<Linear> {
+  var margins = @chain()
+  while @input.eat_token(",") { margins += @chain() }
+  if @input.skip_to_token() is not none { fail @unexpected("an operator, a comma or the end") }
+  margins
+}
+
+// Each expression is compared with the next, as in "-5 < x <= y".
+fn Parser.chain(edit self) -> List<Linear> {
+  var left = @sum(), margins = List<Linear>()
+  while @eat_comparison() is some(comparison) {
+    right = @sum()
+    margins.push(@margin(left, comparison, right))
+    left = right
+  }
+
+  if margins.is_empty() { fail @unexpected("an operator, <, <=, > or >=") }
+  margins
+}
+
+fn Parser.eat_comparison(edit self) -> Comparison? {
+  for comparison in Comparison.all {
+    if @input.eat_token(comparison.sign) { return comparison }
+  }
+
+  none
 }
 
 fn Parser.sum(edit self) -> Fraction {
@@ -168,6 +227,10 @@ fn Parser.operand_error(self, message: Str) -> scan.ParseError {
   @input.error_at(@operand_start, message)
 }
 
+fn Parser.degree_error(self) -> scan.ParseError {
+  @operand_error("a term here has a degree above {@max_degree.name}")
+}
+
 fn Parser.equate(self, left: Fraction, right: Fraction) -> Quadratic {
   // Clearing the denominators neither adds nor loses a solution.
   claim if succeeds {
@@ -188,6 +251,23 @@ fn Parser.equate(self, left: Fraction, right: Fraction) -> Quadratic {
   }
 
   difference.numerator
+}
+
+fn Parser.margin(self, left: Fraction, comparison: Comparison, right: Fraction) -> Linear {
+  // It's negative at just the pairs where the comparison of the two fractions is false.
+  claim if succeeds {
+    every pair: Pair {
+      (result.value(pair) >= 0)
+        == comparison.holds(left.top(pair) * right.bottom(), right.top(pair) * left.bottom())
+    }
+  }
+
+  difference = @add(left, right.negated())
+  gap = difference.numerator.to_linear() else panic("no term has a degree above one")
+
+  // The numerator is whole, so if it's above zero then it's at least one.
+  gap.scaled(whole(if comparison.is_left_larger { 1 } else { -1 }))
+    .plus(Linear.of(0, 0, if comparison.is_strict { -1 } else { 0 }))
 }
 
 fn Fraction.negated(self) -> Fraction {
@@ -216,8 +296,8 @@ fn Parser.add(self, left: Fraction, right: Fraction) -> Fraction {
 fn Parser.multiply(self, left: Fraction, right: Fraction) -> Fraction {
   claim if succeeds { result.is_product_of(left, right) }
 
-  numerator = quadratic_product(left.numerator, right.numerator)
-    else fail @operand_error("a term here has a degree above two")
+  numerator = quadratic_product(left.numerator, right.numerator) else fail @degree_error()
+  if @max_degree == :one and numerator.to_linear() is none { fail @degree_error() }
   @lowest_terms(numerator, left.denominator.mul(right.denominator))
 }
 
@@ -298,7 +378,7 @@ fn Parser.reciprocal(self, fraction: Fraction) -> Fraction {
 }
 
 fn Parser.lowest_terms(self, numerator: Quadratic, denominator: Integer) -> Fraction {
-  proved require denominator.value() != 0
+  proved require denominator.value() > 0
   claim if succeeds {
     every pair: Pair {
       result.equals(pair, numerator.value(pair), denominator.value())

@@ -59,6 +59,60 @@ test "brackets and fractions keep their values" (n: [i8; 6], divisor: u8) {
   expect parse(typed).quadratic.at(point) == whole(left - right)
 }
 
+const x_and_y = Names { x: "x", y: "y" }
+
+// What mustn't be negative, or else the column and the message of the mistake.
+fn margins_of(text: Str) -> Text {
+  conditions = parse_conditions([text], x_and_y) catch e { return "{e.column}: {e.message}" }
+  conditions.margins.map(margin => x_and_y.linear(margin)).join(", ")
+}
+
+test margins_of {
+  "x > 0"              => "x - 1"
+  "x>=0,y<=2"          => "x, -y + 2"
+  "-5 < x <= y"        => "x + 4, -x + y"
+  "x < 5 > y"          => "-x + 4, -y + 4"
+  "x < 7y/5"           => "-5x + 7y - 1"
+  "x/-2 >= 1/3"        => "-3x - 2"
+  "2^3(x − y^1) > x^0" => "8x - 8y - 2"
+  "1 < 2, 2 < 2"       => "0, -1"
+}
+
+test "each mistake in a condition is named, with its column" {
+  for (text, column) in [("", 1), (" ", 2), (",x > 0", 1), ("x > 0,", 7), ("x > 0,,y > 0", 7)] {
+    expect margins_of(text) == "{column}: expected a number, a lower-case letter or ("
+  }
+
+  expect margins_of("x") == "2: expected an operator, <, <=, > or >="
+  expect margins_of("x = 1") == "3: expected an operator, <, <=, > or >="
+  expect margins_of("x < 1,000") == "10: expected an operator, <, <=, > or >="
+  expect margins_of("x <> 1") == "4: expected a number, a lower-case letter or ("
+  expect margins_of("0 < x = y") == "7: expected an operator, a comma or the end"
+  expect margins_of("(x > 0)") == "4: expected an operator or )"
+  expect margins_of("x > 0, z > 0") == "8: z is a third unknown, after x and y"
+  expect margins_of("xy > 0") == "2: a term here has a degree above one"
+  expect margins_of("0 < x^3") == "5: a term here has a degree above one"
+  expect margins_of("x² - x² > 0") == "1: a term here has a degree above one"
+  expect margins_of("x > 0.5") == "6: write a decimal as a fraction, such as 3/2"
+  expect margins_of("x > 10^100") == "5: a number here has more than 100 digits"
+  expect margins_of("(".repeat(2000)).ends_with("the brackets are nested too deeply")
+}
+
+type Small = Int where -4 <= it <= 4
+
+test "fractions are compared exactly" (n: [Small; 6]) {
+  [a, b, c, d, x, y] = n
+  if b == 0 or d == 0 { return }
+
+  // Both sides, times the square of both denominators, which is positive.
+  (left, right) = ((x + a) * b * d * d, c * y * b * b * d)
+  signs = [("<", left < right), ("<=", left <= right), (">", left > right), (">=", left >= right)]
+  for (sign, is_true) in signs {
+    conditions = parse_conditions(["(x + {a})/{b} {sign} {c}y/{d}"], x_and_y)
+    expect conditions.admit(Point.of(x, y)) == is_true
+  }
+}
+
 // An expression of any shape. It's written out with as few brackets as school algebra allows, and
 // valued by plain fractions that share nothing with the parser.
 type Expression =

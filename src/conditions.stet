@@ -1,0 +1,17 @@
+// What --where asks of a solution, beyond satisfying the equation.
+import ./algebra { Linear, Pair, Point }
+
+// Each comparison is kept as a polynomial that mustn't be negative. Without --where, both lists are
+// empty.
+pub data Conditions { typed: List<Text> = [], margins: List<Linear> = [] }
+
+// What every claim means by meeting the conditions.
+pub spec fn Conditions.hold_at(self, pair: Pair) -> Bool {
+  every margin in @margins { margin.value(pair) >= 0 }
+}
+
+pub fn Conditions.admit(self, point: Point) -> Bool {
+  claim result == @hold_at(point.value())
+
+  @margins.all(margin => not margin.at(point).negative)
+}
