@@ -1,13 +1,17 @@
-// A formula gives a different pair for each whole number t.
+// A formula gives a different pair for each whole number t in its ranges.
 import big { Integer }
-import ./algebra { Linear, Pair, Point, Quadratic }
+import ./algebra { Linear, Pair, Point, Quadratic, lists }
 import ./budget { Budget }
+import ./conditions { Conditions }
 import ./polynomial { Polynomial }
-import ./smallest { Shortlist, is_smaller }
+import ./ranges { Range, are_separate, intersection, is_within, where_not_negative }
+import ./smallest { Shortlist, is_smaller, size_of }
 import ./substitution { Substitution }
-import ./whole { AnyInt, whole }
+import ./whole { AnyInt, is_less, whole }
 
-pub data Formula { x: Polynomial, y: Polynomial }
+const steps_per_condition = 20
+
+pub data Formula { x: Polynomial, y: Polynomial, ranges: List<Range> = [Range {}] }
 
 pub fn Formula.at(self, t: Integer) -> Point { Point { x: @x.at(t), y: @y.at(t) } }
 
@@ -18,10 +22,10 @@ pub spec fn Formula.always_satisfies(self, equation: Quadratic) -> Bool {
 }
 
 pub spec fn Formula.gives(self, pair: Pair) -> Bool {
-  any t: AnyInt { @value(t.n) == pair }
+  any t: AnyInt { is_within(t.n, @ranges) and @value(t.n) == pair }
 }
 
-// Whether it gives pairs beyond every size, and so infinitely many.
+// Whether, with any t allowed, it gives pairs beyond every size, and so infinitely many.
 pub spec fn Formula.is_endless(self) -> Bool {
   every bound: AnyInt {
     any t: AnyInt { @value(t.n).size() > bound.n }
@@ -60,17 +64,116 @@ pub fn Formula.solves(self, equation: Quadratic) -> Bool {
   [left.a, left.b, left.c.add(left.d), left.e, left.f].all(coefficient => coefficient.is_zero())
 }
 
-// The smallest pairs may lie around any t, and in several places, so this climbs out of each dip.
+// The same formula, for just the values of t whose pairs meet the conditions.
+pub fn Formula.narrowed(self, conditions: Conditions, edit budget: Budget) -> Formula {
+  claim fails == (Budget.spend failed)
+  claim if succeeds { result.x == @x and result.y == @y }
+  claim if succeeds {
+    every t: AnyInt {
+      is_within(t.n, result.ranges) == (is_within(t.n, @ranges) and conditions.hold_at(@value(t.n)))
+    }
+  }
+
+  claim if succeeds and are_separate(@ranges) { are_separate(result.ranges) }
+
+  var ranges = copy @ranges
+  for margin in conditions.margins {
+    if ranges.is_empty() { break }
+
+    in_t = @put_into(margin)
+    size = in_t.a.abs().add(in_t.b.abs()).add(in_t.c.abs())
+    budget.spend_on_products(steps_per_condition + ranges.size, size, size)
+    ranges = intersection(ranges, where_not_negative(in_t))
+  }
+
+  Formula { x: @x, y: @y, ranges }
+}
+
+fn Formula.put_into(self, linear: Linear) -> Polynomial {
+  claim every t: AnyInt { result.value(t.n) == linear.value(@value(t.n)) }
+
+  sum = @x.scaled(linear.a).plus(@y.scaled(linear.b))
+  Polynomial { ..sum, c: sum.c.add(linear.c) }
+}
+
+// How many different pairs one equation's formulas give, or none if there's no end to them. Only
+// two lines that cross can have a pair in common.
+pub fn count_pairs(formulas: [Formula]) -> Integer? {
+  var total = whole(0)
+  for formula in formulas {
+    for range in formula.ranges { total = total.add(try range.size()) }
+  }
+
+  if formulas is [first, second] and first.crosses(second) { total.sub_int(1) } else { total }
+}
+
+// Whether they're two lines that give the same pair, each within its ranges.
+fn Formula.crosses(self, other: Formula) -> Bool {
+  if not [@x, @y, other.x, other.y].all(polynomial => polynomial.a.is_zero()) { return false }
+
+  // How far apart their pairs are, in terms of the two values of t.
+  gap = Substitution {
+    x: Linear { a: @x.b, b: other.x.b.neg(), c: @x.c.sub(other.x.c) },
+    y: Linear { a: @y.b, b: other.y.b.neg(), c: @y.c.sub(other.y.c) },
+  }
+
+  if gap.determinant().is_zero() { return false }
+  meeting = gap.undo(Point.of(0, 0)) else return false
+  @ranges.any(range => range.contains(meeting.x))
+    and other.ranges.any(range => range.contains(meeting.y))
+}
+
+// Each range has to have both its ends.
+pub fn Formula.all_pairs(self, edit budget: Budget) -> List<Point> {
+  claim fails == (Budget.spend failed)
+  claim if succeeds {
+    every pair: Pair {
+      if @gives(pair) { lists(result, pair) }
+    }
+  }
+
+  var pairs = List<Point>()
+  for range in @ranges {
+    (some(low), some(high)) = (range.low, range.high) else panic("the range has no end")
+    var t = copy low
+    while not is_less(high, t) {
+      point = @at(t)
+      budget.spend_on_pair(size_of(point))
+      pairs.push(point)
+      t = t.add_int(1)
+    }
+  }
+
+  pairs
+}
+
+// The smallest pairs may lie around any t, and in several places, so this climbs out of each dip,
+// and inward from each end of a range.
 pub fn Formula.offer_smallest(self, edit shortlist: Shortlist, edit budget: Budget) {
   claim fails == (Budget.spend failed)
 
-  for dip in @dips() {
-    for direction in [-1, 1] {
-      var t = copy dip
-      while shortlist.offer(@at(t), edit budget) and @grows(t, direction) {
-        t = t.add_int(direction)
-      }
+  dips = @dips()
+  for range in @ranges {
+    if range.low is some(low) { @climb(low, 1, range, edit shortlist, edit budget) }
+    if range.high is some(high) { @climb(high, -1, range, edit shortlist, edit budget) }
+    for dip in dips {
+      for direction in [-1, 1] { @climb(dip, direction, range, edit shortlist, edit budget) }
     }
+  }
+}
+
+fn Formula.climb(
+  self,
+  take t: Integer,
+  direction: Int,
+  range: Range,
+  edit shortlist: Shortlist,
+  edit budget: Budget,
+) {
+  claim fails == (Budget.spend failed)
+
+  while range.contains(t) and shortlist.offer(@at(t), edit budget) and @grows(t, direction) {
+    t = t.add_int(direction)
   }
 }
 

@@ -9,10 +9,13 @@ fn smallest_of(formula: Formula, count: smallest.Count) -> List<Point> {
   shortlist.into_list()
 }
 
+// Without this, two values of t would give the same pair, which no formula does.
+fn is_one_to_one(n: [Small; 4]) -> Bool {
+  n[0] * n[3] != n[1] * n[2] or (n[0] == 0 and n[2] == 0 and n[1] != 0)
+}
+
 test "the smallest pairs are those of a wide scan" (n: [Small; 4], x: Offset, y: Offset) {
-  // Without this, two values of t would give the same pair, which no formula does.
-  is_one_to_one = n[0] * n[3] != n[1] * n[2] or (n[0] == 0 and n[2] == 0 and n[1] != 0)
-  if not is_one_to_one { return }
+  if not is_one_to_one(n) { return }
 
   formula = Formula { x: Polynomial.of(n[0], n[1], x), y: Polynomial.of(n[2], n[3], y) }
   scanned = List.filled_by(301, i => formula.at(whole(i - 150)))
@@ -31,4 +34,53 @@ test "a formula that only meets the curve four times doesn't solve it" {
   formula = Formula { x: Polynomial.of(0, 1, 0), y: Polynomial.of(1, 0, 0) }
   expect formula.solves(Quadratic.of(1, 0, 0, 0, -1, 0))
   expect not formula.solves(Quadratic.of(0, 2, 1, -2, -1, 0))
+}
+
+fn narrowed_by(formula: Formula, margins: [Linear]) -> Formula {
+  var budget = Budget.new(100_000)
+  formula.narrowed(Conditions { margins }, edit budget)
+}
+
+test "a narrowed formula lists and counts what a wide scan finds" (
+  n: [Small; 4],
+  x: Offset,
+  y: Offset,
+  drawn: [(Small, Small, Offset); 2],
+) {
+  if not is_one_to_one(n) { return }
+
+  margins = drawn.map(((a, b, c)) => Linear.of(a, b, c))
+  formula = Formula { x: Polynomial.of(n[0], n[1], x), y: Polynomial.of(n[2], n[3], y) }
+  scanned = List
+    .filled_by(1801, i => formula.at(whole(i - 900)))
+    .filter(point => Conditions { margins }.admit(point))
+  narrowed = narrowed_by(formula, margins)
+  expect smallest_of(narrowed, 7) == smallest_first(scanned).first_items(7)
+
+  goes_on = [-900, 900].any(t => scanned.has(formula.at(whole(t))))
+  if goes_on {
+    expect count_pairs([narrowed]) is none
+  } else {
+    var budget = Budget.new(100_000)
+    expect count_pairs([narrowed]) == whole(scanned.size)
+    expect narrowed.all_pairs(edit budget) == scanned
+  }
+}
+
+// How many pairs two lines give with x from `left` to 5, and y from -5 to 5.
+fn count_in_box(first: Formula, second: Formula, left: Int) -> Integer? {
+  box = [Linear.of(1, 0, -left), Linear.of(-1, 0, 5), Linear.of(0, 1, 5), Linear.of(0, -1, 5)]
+  count_pairs([narrowed_by(first, box), narrowed_by(second, box)])
+}
+
+test "a crossing counts once, and only if it's whole and within the ranges" {
+  rising = Formula { x: Polynomial.of(0, 1, 0), y: Polynomial.of(0, 1, 0) }
+  falling = Formula { x: Polynomial.of(0, 1, 3), y: Polynomial.of(0, -1, -3) }
+  expect count_in_box(rising, falling, left: 0) == whole(6 + 6 - 1)
+  expect count_in_box(rising, falling, left: 1) == whole(5 + 5)
+
+  for slope in [1, -1] {
+    above = Formula { x: Polynomial.of(0, 1, 0), y: Polynomial.of(0, slope, 1) }
+    expect count_in_box(rising, above, left: 0) == whole(if slope == 1 { 6 + 5 } else { 6 + 6 })
+  }
 }
