@@ -1,7 +1,7 @@
 // What the solver can conclude, and the check that every conclusion passes before it's shown.
 import ./algebra { Pair, Point, Quadratic, lists }
 import ./formula { Formula }
-import ./recurrence { Recurrence }
+import ./recurrence { Recurrence, carries_off }
 import ./substitution { repeats_keep_solutions }
 import ./whole { AnyInt }
 
@@ -91,7 +91,7 @@ pub fn Rule.goes_on_for_ever(self) -> Bool {
     :formulas(formulas) => not formulas.is_empty() and formulas.all(formula => formula.varies())
     :recurrence(recurrence, starts) => recurrence.is_reversible()
       and not starts.is_empty()
-      and starts.all(start => recurrence.carries_off(start))
+      and starts.all(start => carries_off(recurrence.forward, start))
   }
 }
 

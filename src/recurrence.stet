@@ -4,6 +4,8 @@ part proofs/chains, proofs/recurrence
 import big { Integer }
 import ./algebra { Pair, Point, Quadratic, lists }
 import ./budget { Budget }
+import ./conditions { Conditions }
+import ./course { Course }
 import ./smallest { Shortlist, is_smaller, size_of, smallest_first }
 import ./substitution { Substitution }
 import ./whole { AnyInt, floor_div, is_less, whole }
@@ -81,15 +83,15 @@ pub fn Recurrence.is_reversible(self) -> Bool {
 
 // A step that stretches the plane along one asymptote, and shrinks it along the other, carries off
 // every pair that it moves at all. One that turns or reflects would only go round in a circle.
-pub fn Recurrence.carries_off(self, start: Point) -> Bool {
-  claim if result { @forward.is_endless_from(start.value()) }
+pub fn carries_off(step: Substitution, start: Point) -> Bool {
+  claim if result { stretches(step) and step.is_endless_from(start.value()) }
 
-  trace = @forward.x.a.add(@forward.y.b)
-  if @forward.determinant() != whole(1) or is_less(trace, whole(3)) { return false }
-  next = @forward.apply(start)
+  trace = step.x.a.add(step.y.b)
+  if step.determinant() != whole(1) or is_less(trace, whole(3)) { return false }
+  next = step.apply(start)
   if next.x.compare(start.x) == 0 and next.y.compare(start.y) == 0 { return false }
 
-  proof stretching_is_endless(@forward, start.value())
+  proof stretching_is_endless(step, start.value())
   true
 }
 
@@ -147,16 +149,51 @@ pub fn Recurrence.start_of(self, take pair: Point, edit budget: Budget) -> Point
   pair
 }
 
+// What the conditions leave of some chains.
+pub data Sifted {
+  starts: List<Point>,  // Those whose chain has a pair that meets the conditions.
+  pairs: List<Point>?,  // Every such pair, smallest first, or none if there's no end to them.
+}
+
+pub fn Recurrence.sift(
+  self,
+  starts: [Point],
+  conditions: Conditions,
+  edit budget: Budget,
+) -> Sifted {
+  claim fails == (Budget.spend failed)
+
+  ahead = Course.new(@forward, conditions, edit budget)
+  behind = Course.new(@backward, conditions, edit budget)
+  var kept = List<Point>(), pairs = List<Point>(), is_endless = false
+  for start in starts {
+    if ahead.pairs_from(start, edit budget) is some(later)
+        and behind.pairs_from(start, edit budget) is some(earlier) {
+      if later.is_empty() and earlier.is_empty() { continue }
+      pairs += later + earlier
+    } else {
+      is_endless = true
+    }
+
+    kept.push(start)
+  }
+
+  Sifted { starts: kept, pairs: if is_endless { none } else { smallest_first(pairs) } }
+}
+
 // Walks outward from all the starts in turn, so that none runs far ahead to huge numbers. Each of
 // them has to be a result of `start_of`.
 pub fn Recurrence.offer_smallest(
   self,
   starts: [Point],
+  conditions: Conditions,
   edit shortlist: Shortlist,
   edit budget: Budget,
 ) {
   claim fails == (Budget.spend failed)
 
+  ahead = Course.new(@forward, conditions, edit budget)
+  behind = Course.new(@backward, conditions, edit budget)
   var walks = Deque<Walk>()
   for start in starts {
     for is_forward in [true, false] { walks.push_back(Walk { pair: start, is_forward }) }
@@ -164,15 +201,22 @@ pub fn Recurrence.offer_smallest(
 
   while walks.pop_front() is some(walk) {
     if shortlist.rules_out(@center.least_size_beyond(walk.pair)) { continue }
-    _ = shortlist.offer(walk.pair, edit budget)
-    pair = moved(walk.pair, if walk.is_forward { @forward } else { @backward }, edit budget)
+
+    course = if walk.is_forward { ahead } else { behind }
+    match course.standing(walk.pair, edit budget) {
+      :meets | :meets_for_ever => _ = shortlist.offer(walk.pair, edit budget)
+      :misses => {}
+      :misses_for_ever => continue
+    }
+
+    pair = moved(walk.pair, course.step, edit budget)
     walks.push_back(Walk { pair, is_forward: walk.is_forward })
   }
 }
 
 type Walk { pair: Point, is_forward: Bool }
 
-fn moved(pair: Point, step: Substitution, edit budget: Budget) -> Point {
+pub fn moved(pair: Point, step: Substitution, edit budget: Budget) -> Point {
   claim if succeeds { result.value() == step.image(pair.value()) }
 
   budget.spend_on_products(steps_per_move, size_of(pair), step.x.b)

@@ -32,7 +32,7 @@ test "the smallest pairs and the start are found wherever the center is" (h: i16
   }
 
   var shortlist = Shortlist.new(3)
-  recurrence.offer_smallest([vertex], edit shortlist, edit budget)
+  recurrence.offer_smallest([vertex], Conditions {}, edit shortlist, edit budget)
   expect shortlist.into_list() == smallest_first(scanned).first_items(3)
 }
 
@@ -41,4 +41,44 @@ test "another hyperbola's step is rejected in either direction" {
   (_, wrong) = shifted_pell(1, 0)
   expect not Recurrence { ..right, forward: wrong.forward }.preserves(equation)
   expect not Recurrence { ..right, backward: wrong.backward }.preserves(equation)
+}
+
+type Small = Int where -9 <= it <= 9
+
+// Thirty steps each way, which is far past where the drawn conditions can last change.
+fn chain_of(recurrence: Recurrence, start: Point) -> List<Point> {
+  var chain: List<Point> = [start]
+  for _ in 0..30 {
+    chain.insert(0, recurrence.backward.apply(chain[0]))
+    chain.push(recurrence.forward.apply(chain[chain.size - 1]))
+  }
+
+  chain
+}
+
+test "sifting keeps what a long walk finds" (h: i8, k: i8, drawn: [(Small, Small, i16); 3]) {
+  (_, recurrence) = shifted_pell(h, k)
+  starts = [Point.of(Int(h) + 1, k), Point.of(Int(h) - 1, k)]
+  chains = starts.map(start => chain_of(recurrence, start))
+  for size in 1..=3 {
+    conditions = Conditions { margins: drawn[..size].map(((a, b, c)) => Linear.of(a, b, c)) }
+    kept = chains.filter(chain => chain.any(pair => conditions.admit(pair))).map(chain => chain[30])
+    goes_on = chains.any(chain => conditions.admit(chain[0]) or conditions.admit(chain[60]))
+    walked = smallest_first((chains[0] + chains[1]).filter(pair => conditions.admit(pair)))
+
+    var budget = Budget.new(100_000), shortlist = Shortlist.new(4)
+    expect recurrence.sift(starts, conditions, edit budget)
+      == Sifted { starts: kept, pairs: if goes_on { none } else { walked } }
+    recurrence.offer_smallest(starts, conditions, edit shortlist, edit budget)
+    expect shortlist.into_list() == walked.first_items(4)
+  }
+}
+
+// 665857/470832 is a solution's ratio, and it's within a trillionth or two of the asymptote's.
+test "a condition that hugs an asymptote may hold for a while, and then never again" {
+  (_, recurrence) = shifted_pell(0, 0)
+  conditions = Conditions { margins: [Linear.of(470_832, -665_857, 0), Linear.of(0, 1, 0)] }
+  var budget = Budget.new(100_000)
+  pairs = recurrence.sift([Point.of(1, 0)], conditions, edit budget).pairs else panic("no end")
+  expect pairs.size == 9 and pairs.last() == Point.of(665_857, 470_832)
 }

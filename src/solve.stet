@@ -2,6 +2,7 @@
 import ./algebra { Pair, Point, Quadratic, lists }
 import ./answer { Answer, Outcome, Rule, endless_rule_has_infinitely_many }
 import ./budget { Budget, OutOfWork }
+import ./conditions { Conditions }
 import ./divisor_pairs { Product }
 import ./ellipse
 import ./hyperbola
@@ -193,7 +194,7 @@ fn list_smallest(rule: Rule, count: Count, edit budget: Budget) -> List<Point> {
       formula.offer_smallest(edit shortlist, edit budget)
     }
     :recurrence(recurrence, starts) =>
-      recurrence.offer_smallest(starts, edit shortlist, edit budget)
+      recurrence.offer_smallest(starts, Conditions {}, edit shortlist, edit budget)
   }
 
   shortlist.into_list()

@@ -55,7 +55,7 @@ pub fn Substitution.is_inverse_of(self, other: Substitution) -> Bool {
     and other.put_into_linear(@y) == Linear.of(0, 1, 0)
 }
 
-fn Substitution.put_into_linear(self, linear: Linear) -> Linear {
+pub fn Substitution.put_into_linear(self, linear: Linear) -> Linear {
   claim every pair: Pair { result.value(pair) == linear.value(@image(pair)) }
 
   @x.scaled(linear.a).plus(@y.scaled(linear.b)).plus(Linear.constant(linear.c))

@@ -2,7 +2,7 @@
 // least three times that one, so their lengths curve upward without end.
 part of recurrence
 
-spec fn stretches(step: Substitution) -> Bool {
+pub spec fn stretches(step: Substitution) -> Bool {
   (a, b, c, d) = (step.x.a.value(), step.x.b.value(), step.y.a.value(), step.y.b.value())
   a * d - b * c == 1 and a + d >= 3
 }
