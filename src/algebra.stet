@@ -1,6 +1,6 @@
 // Polynomials in two unknowns, which the code calls x and y whatever letters the user chose.
 import big { Integer }
-import ./whole { AnyInt, exact_div, gcd, square, whole }
+import ./whole { exact_div, gcd, square, whole }
 
 pub data Point { x: Integer, y: Integer }
 
@@ -102,14 +102,8 @@ pub spec fn Quadratic.value(self, pair: Pair) -> Int {
     + @f.value()
 }
 
-// What every claim means by a solution.
+// What every claim means by satisfying the equation.
 pub spec fn Quadratic.holds_at(self, pair: Pair) -> Bool { @value(pair) == 0 }
-
-pub spec fn Quadratic.has_infinitely_many_solutions(self) -> Bool {
-  every bound: AnyInt {
-    any pair: Pair { @holds_at(pair) and pair.size() > bound.n }
-  }
-}
 
 pub fn Quadratic.of(a: Int, b: Int, c: Int, d: Int, e: Int, f: Int) -> Quadratic {
   Quadratic { a: whole(a), b: whole(b), c: whole(c), d: whole(d), e: whole(e), f: whole(f) }
@@ -122,6 +116,9 @@ pub fn Quadratic.constant(f: Integer) -> Quadratic {
 }
 
 pub fn Quadratic.coefficients(self) -> List<Integer> { [@a, @b, @c, @d, @e, @f] }
+
+// Whether every pair satisfies it.
+pub fn Quadratic.is_identity(self) -> Bool { @coefficients().all(n => n.is_zero()) }
 
 // The greatest common divisor of the coefficients.
 pub fn Quadratic.content(self) -> Integer { gcd(@coefficients()) }

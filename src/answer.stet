@@ -1,5 +1,7 @@
 // What the solver can conclude, and the check that every conclusion passes before it's shown.
+import big { Integer }
 import ./algebra { Pair, Point, Quadratic, lists }
+import ./conditions { Conditions }
 import ./formula { Formula }
 import ./recurrence { Recurrence, carries_off }
 import ./substitution { repeats_keep_solutions }
@@ -14,6 +16,7 @@ pub data Answer {
 pub type Outcome =
   | unsolvable(Reason)
   | finite
+  | counted(Rule, total: Integer)  // The conditions leave finitely many, but too many to list.
   | infinite(Rule)
   | every_pair
   | incomplete(Rule?)  // There's a rule if the limit was reached while listing its pairs.
@@ -21,8 +24,22 @@ pub type Outcome =
 // The only grounds for saying that there's no solution.
 pub type Reason = obstruction(Text) | completed_search(Text)
 
-// What gives all of infinitely many solutions.
+// What gives all the solutions, where a list would be too long. A recurrence also gives pairs that
+// don't meet the conditions.
 pub type Rule = formulas(List<Formula>) | recurrence(Recurrence, starts: List<Point>)
+
+// What every claim means by a solution.
+pub spec fn is_solution(equation: Quadratic, conditions: Conditions, pair: Pair) -> Bool {
+  equation.holds_at(pair) and conditions.hold_at(pair)
+}
+
+pub spec fn has_infinitely_many_solutions(equation: Quadratic, conditions: Conditions) -> Bool {
+  every bound: AnyInt {
+    any pair: Pair {
+      is_solution(equation, conditions, pair) and pair.size() > bound.n
+    }
+  }
+}
 
 spec fn Rule.only_gives_solutions(self, equation: Quadratic) -> Bool {
   match self {
@@ -35,7 +52,8 @@ spec fn Rule.only_gives_solutions(self, equation: Quadratic) -> Bool {
 
 pub spec fn Outcome.only_gives_solutions(self, equation: Quadratic) -> Bool {
   match self {
-    :infinite(rule) | :incomplete(some(rule)) => rule.only_gives_solutions(equation)
+    :counted(rule, _) | :infinite(rule) | :incomplete(some(rule)) =>
+      rule.only_gives_solutions(equation)
     :every_pair => every pair: Pair { equation.holds_at(pair) }
     :unsolvable(_) | :finite | :incomplete(none) => true
   }
@@ -54,7 +72,7 @@ pub spec fn Outcome.accounts_for(self, listed: [Point], pair: Pair) -> Bool {
   match self {
     :unsolvable(_) => false
     :finite => lists(listed, pair)
-    :infinite(rule) | :incomplete(some(rule)) => rule.gives(pair)
+    :counted(rule, _) | :infinite(rule) | :incomplete(some(rule)) => rule.gives(pair)
     :every_pair | :incomplete(none) => true
   }
 }
@@ -78,7 +96,7 @@ pub spec fn Rule.has_true_inverse(self) -> Bool {
 
 pub fn Outcome.rule(self) -> read Rule? {
   match self {
-    :infinite(rule) | :incomplete(some(rule)) => rule
+    :counted(rule, _) | :infinite(rule) | :incomplete(some(rule)) => rule
     :unsolvable(_) | :finite | :every_pair | :incomplete(none) => none
   }
 }
@@ -106,23 +124,23 @@ fn Rule.solves(self, equation: Quadratic) -> Bool {
 }
 
 // Whether everything that the answer offers as a solution is one.
-pub fn Answer.solves(self, equation: Quadratic) -> Bool {
+pub fn Answer.solves(self, equation: Quadratic, conditions: Conditions) -> Bool {
   claim if result {
-    every pair in @pairs { equation.holds_at(pair.value()) }
+    every pair in @pairs { is_solution(equation, conditions, pair.value()) }
   }
 
   claim if result { @outcome.only_gives_solutions(equation) }
 
-  @pairs.all(pair => equation.at(pair).is_zero()) and match @outcome {
-    :infinite(rule) | :incomplete(some(rule)) => rule.solves(equation)
-    :every_pair => equation.coefficients().all(n => n.is_zero())
+  @pairs.all(pair => equation.at(pair).is_zero() and conditions.admit(pair)) and match @outcome {
+    :counted(rule, _) | :infinite(rule) | :incomplete(some(rule)) => rule.solves(equation)
+    :every_pair => equation.is_identity() and not conditions.are_given()
     :unsolvable(_) | :finite | :incomplete(none) => true
   }
 }
 
 pub proof fn endless_rule_has_infinitely_many(rule: Rule, equation: Quadratic) {
   require rule.is_endless(), rule.only_gives_solutions(equation)
-  claim equation.has_infinitely_many_solutions()
+  claim has_infinitely_many_solutions(equation, Conditions {})
 
   if rule is :recurrence(recurrence, starts) {
     start = starts[0].value()

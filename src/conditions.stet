@@ -5,6 +5,8 @@ import ./algebra { Linear, Pair, Point }
 // empty.
 pub data Conditions { typed: List<Text> = [], margins: List<Linear> = [] }
 
+pub fn Conditions.are_given(self) -> Bool { not @margins.is_empty() }
+
 // What every claim means by meeting the conditions.
 pub spec fn Conditions.hold_at(self, pair: Pair) -> Bool {
   every margin in @margins { margin.value(pair) >= 0 }

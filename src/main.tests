@@ -302,3 +302,192 @@ test "ten solutions are listed unless --count says otherwise" with scenarios {
     }
   })
 }
+
+test "a recurrence loses the starts whose chains never qualify" with scenarios {
+  expect_output(
+    "'n(n+1)/2 = m^2' --where 'm > 0, n > 0' --count 4",
+    """
+      Equation: -2m^2 + n^2 + n = 0
+      Where: m > 0, n > 0
+      The discriminant is 8, which is positive and not a square: the hyperbolic case.
+      Complete the squares, with X = 2n + 1 and Y = m: X^2 - 8Y^2 = 1.
+      Written as X + Y sqrt(8), it has 1 basic solution.
+      A continued fraction gives the least unit of norm 1, 3 + sqrt(8).
+      Every solution is plus or minus a basic one, times a power of that unit.
+
+      Infinitely many solutions.
+      The smallest 4, as (m, n):
+        (1, 1)
+        (6, 8)
+        (35, 49)
+        (204, 288)
+      All solutions come from these starts, as (m, n):
+        (0, 0)
+      by repeating this step:
+        m' = 3m + 2n + 1, n' = 4m + 3n + 1
+      or its inverse:
+        m' = 3m - 2n - 1, n' = -4m + 3n + 1
+      Keep only the pairs that meet the conditions.
+      """,
+  )
+}
+
+test "the first solution past a far bound is found" with scenarios {
+  expect_output(
+    "'2b(b-1) = n(n-1)' --where 'n > 10^12, b > 0' --count 1",
+    """
+      Equation: 2b^2 - n^2 - 2b + n = 0
+      Where: n > 10^12, b > 0
+      The discriminant is 8, which is positive and not a square: the hyperbolic case.
+      Complete the squares, with X = 2n - 1 and Y = 2b - 1: X^2 - 2Y^2 = -1.
+      Expand (Z + sqrt(2))/M as a continued fraction, wherever M = 1/F^2 is whole and Z^2 = 2 mod M.
+      Written as X + Y sqrt(2), it has 1 basic solution.
+      A continued fraction gives the least unit of norm 1, 3 + 2 sqrt(2).
+      Every solution is plus or minus a basic one, times a power of that unit.
+
+      Infinitely many solutions.
+      The smallest 1, as (b, n):
+        (756872327473, 1070379110497)
+      All solutions come from these starts, as (b, n):
+        (1, 0)
+      by repeating this step:
+        b' = 3b + 2n - 2, n' = 4b + 3n - 3
+      or its inverse:
+        b' = 3b - 2n, n' = -4b + 3n + 1
+      Keep only the pairs that meet the conditions.
+      """,
+  )
+}
+
+test "every --where applies, and a line may be cut to a full list" with scenarios {
+  expect_output(
+    "'7x + 11y = 1000' --where 'x > 0' --where 'y > 0'",
+    """
+      Equation: 7x + 11y - 1000 = 0
+      Where: x > 0, y > 0
+      This is a line.
+      Solve 7x + 11y - 1000 = 0 by Euclid's algorithm.
+
+      Exactly 13 solutions, as (x, y):
+        (3, 89)
+        (14, 82)
+        (25, 75)
+        (36, 68)
+        (47, 61)
+        (58, 54)
+        (69, 47)
+        (80, 40)
+        (91, 33)
+        (102, 26)
+        (113, 19)
+        (124, 12)
+        (135, 5)
+      """,
+  )
+}
+
+test "a finite list is sifted by a chain of comparisons" with scenarios {
+  expect_output(
+    "'xy = 6x + 6y' --where '0 < x <= y/2'",
+    """
+      Equation: xy - 6x - 6y = 0
+      Where: 0 < x <= y/2
+      The discriminant is 1, which is a square: the hyperbolic case that factors.
+      Factor, with U = x - 6 and V = y - 6: UV = 36.
+      Try each pair of divisors of 36.
+
+      Exactly 3 solutions, as (x, y):
+        (9, 18)
+        (8, 24)
+        (7, 42)
+      """,
+  )
+}
+
+test "infinitely many solutions may all miss the conditions" with scenarios {
+  expect_output(
+    "'x^2 - 2y^2 = 1' --where 'y > 0, 0 < x < 7y/5'",
+    """
+      Equation: x^2 - 2y^2 - 1 = 0
+      Where: y > 0, 0 < x < 7y/5
+      The discriminant is 8, which is positive and not a square: the hyperbolic case.
+      Complete the squares, with X = x and Y = y: X^2 - 2Y^2 = 1.
+      Written as X + Y sqrt(2), it has 1 basic solution.
+      A continued fraction gives the least unit of norm 1, 3 + 2 sqrt(2).
+      Every solution is plus or minus a basic one, times a power of that unit.
+
+      No solutions. Completed search: no solution of the equation meets the conditions.
+      """,
+  )
+}
+
+test "a parabola's formula may have two ranges" with scenarios {
+  expect_output(
+    "'y = x^2 - 10x' --where 'y > 0' --count 3",
+    """
+      Equation: -x^2 + 10x + y = 0
+      Where: y > 0
+      The discriminant is 0: the parabolic case.
+      Complete the square, with X = x and Y = y: -X^2 + 10X + Y = 0.
+      Every X gives a whole Y.
+
+      Infinitely many solutions.
+      The smallest 3, as (x, y):
+        (-1, 11)
+        (11, 11)
+        (-2, 24)
+      All solutions, where t is a whole number:
+        x = t, y = t^2 - 10t, for t <= -1 or t >= 11
+      """,
+  )
+}
+
+test "too many to list are counted, with a crossing once" with scenarios {
+  expect_output(
+    "'xy = 0' --where '-10^12 <= x <= 10^12, 0 <= y < 5' --count 4",
+    """
+      Equation: xy = 0
+      Where: -10^12 <= x <= 10^12, 0 <= y < 5
+      The discriminant is 1, which is a square: the hyperbolic case that factors.
+      Factor, with U = x and V = y: UV = 0.
+      So U = 0 or V = 0: two lines that cross.
+      Solve x = 0 by Euclid's algorithm.
+      Solve y = 0 by Euclid's algorithm.
+
+      Exactly 2000000000005 solutions.
+      The smallest 4, as (x, y):
+        (0, 0)
+        (0, 1)
+        (1, 0)
+        (-1, 0)
+      All solutions, where t is a whole number:
+        x = 0, y = t, for 0 <= t <= 4
+        x = t, y = 0, for -1000000000000 <= t <= 1000000000000
+      """,
+  )
+}
+
+fn expect_refusal(arguments: Str, message: Str) {
+  with_tool(() => {
+    expect run_command(arguments) == CommandResult { exit_code: 2, stderr: "conic: {message}\n" }
+  })
+}
+
+test "a mistake in the conditions exits with 2, and so does an identity" with scenarios {
+  expect_refusal(
+    "'x^2 - 2y^2 = 1' --where 'x > 0, z > 0'",
+    "--where: column 8: z is a third unknown, after x and y",
+  )
+  expect_refusal(
+    "'n^2 = 4' --where 'x > 0' --where 'y > 0'",
+    "--where: column 1: y is a third unknown, after n and x",
+  )
+  expect_refusal(
+    "'x = y' --where ''",
+    "--where: column 1: expected a number, a lower-case letter or (",
+  )
+  expect_refusal(
+    "'x = x' --where '1 < 2'",
+    "--where: can't narrow an equation that every pair satisfies",
+  )
+}

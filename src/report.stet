@@ -1,6 +1,7 @@
 // Writes an answer out for the user.
 import ./algebra { Point }
 import ./answer { Answer, Rule }
+import ./conditions { Conditions }
 import ./formula { Formula }
 import ./notation { Names, point_text }
 import ./parse { Equation }
@@ -13,13 +14,17 @@ pub spec fn says_incomplete(text: [u8]) -> Bool {
 }
 
 // The last line has no newline.
-pub fn report(equation: Equation, answer: Answer) -> Text {
+pub fn report(equation: Equation, conditions: Conditions, answer: Answer) -> Text {
   claim if answer.outcome is :incomplete(_) { says_incomplete(result) }
 
   names = equation.names
   var text = "Equation: {names.quadratic(equation.quadratic)} = 0\n"
+  if conditions.are_given() {
+    text.add("Where: {on_one_line(conditions.typed.join(", "))}\n")
+  }
+
   for step in answer.steps { text.add("{step}\n") }
-  page = "{text}\n{conclusion(answer, names)}"
+  page = "{text}\n{conclusion(answer, names, conditions)}"
   prove if answer.outcome is :incomplete(_) {
     appears_at(page, "\nIncomplete: the work limit was reached", text.size)
   }
@@ -27,11 +32,13 @@ pub fn report(equation: Equation, answer: Answer) -> Text {
   page
 }
 
-fn conclusion(answer: Answer, names: Names) -> Text {
+fn on_one_line(text: Str) -> Text { text.replace("\r", " ").replace("\n", " ") }
+
+fn conclusion(answer: Answer, names: Names, conditions: Conditions) -> Text {
   claim match answer.outcome {
     :unsolvable(:obstruction(_)) => result.starts_with("No solutions. Obstruction: ")
     :unsolvable(:completed_search(_)) => result.starts_with("No solutions. Completed search: ")
-    :finite => result.starts_with("Exactly ")
+    :finite | :counted(_, _) => result.starts_with("Exactly ")
     :infinite(_) => result.starts_with("Infinitely many solutions.")
     :every_pair => result.starts_with("Every pair ")
     :incomplete(_) => result.starts_with("Incomplete: the work limit was reached")
@@ -43,13 +50,13 @@ fn conclusion(answer: Answer, names: Names) -> Text {
     :unsolvable(:completed_search(what)) => "No solutions. Completed search: {what}."
     :every_pair => "Every pair of whole numbers is a solution."
     :finite => listing("Exactly {pairs.size.with_noun("solution", "solutions")}", pairs, names)
-    :infinite(rule) => "Infinitely many solutions.\n"
-      + listing("The smallest {pairs.size}", pairs, names)
-      + "\n"
-      + rule_text(rule, names)
+    :counted(rule, total) =>
+      "Exactly {total} solutions.\n" + smallest_and_rule(pairs, rule, names, conditions)
+    :infinite(rule) =>
+      "Infinitely many solutions.\n" + smallest_and_rule(pairs, rule, names, conditions)
     :incomplete(some(rule)) => "Incomplete: the work limit was reached while listing the smallest "
       + "solutions. Raise --limit or lower --count.\n"
-      + rule_text(rule, names)
+      + rule_text(rule, names, conditions)
     :incomplete(none) => "Incomplete: the work limit was reached, so solutions may be missing. "
       + "Raise --limit to go further."
       + if pairs.is_empty() { "" } else { "\n" + listing("Found so far", pairs, names) }
@@ -62,9 +69,13 @@ fn listing(title: Str, pairs: [Point], names: Names) -> Text {
   text
 }
 
-fn rule_text(rule: Rule, names: Names) -> Text {
+fn smallest_and_rule(pairs: [Point], rule: Rule, names: Names, conditions: Conditions) -> Text {
+  listing("The smallest {pairs.size}", pairs, names) + "\n" + rule_text(rule, names, conditions)
+}
+
+fn rule_text(rule: Rule, names: Names, conditions: Conditions) -> Text {
   match rule {
-    :formulas(formulas) => formulas_text(formulas, names)
+    :formulas(formulas) => formulas_text(formulas, names, with_ranges: conditions.are_given())
     :recurrence(recurrence, starts) => listing(
       "All solutions come from these starts",
       starts,
@@ -72,15 +83,19 @@ fn rule_text(rule: Rule, names: Names) -> Text {
     )
       + "\nby repeating this step:\n{step_text(recurrence.forward, names)}"
       + "\nor its inverse:\n{step_text(recurrence.backward, names)}"
+      + if conditions.are_given() { "\nKeep only the pairs that meet the conditions." } else { "" }
   }
 }
 
-fn formulas_text(formulas: [Formula], names: Names) -> Text {
+fn formulas_text(formulas: [Formula], names: Names, with_ranges: Bool) -> Text {
   t = ["t", "k", "j"].first_where(letter => letter != names.x and letter != names.y)
     else panic("two unknowns can't use three letters")
-  var text = "All solutions, where {t} is any whole number:"
+  var text = "All solutions, where {t} is {if with_ranges { "a" } else { "any" }} whole number:"
   for formula in formulas {
     text.add("\n  {names.x} = {formula.x.written_in(t)}, {names.y} = {formula.y.written_in(t)}")
+    if with_ranges {
+      text.add(", for {formula.ranges.map(range => range.written_in(t)).join(" or ")}")
+    }
   }
 
   text

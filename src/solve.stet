@@ -1,36 +1,49 @@
-// Classifies an equation, hands it to the method for its kind, and checks what comes back.
+// Classifies an equation, hands it to the method for its kind, applies the conditions to what comes
+// back, and checks the answer.
+import big { Integer }
 import ./algebra { Pair, Point, Quadratic, lists }
-import ./answer { Answer, Outcome, Rule, endless_rule_has_infinitely_many }
+import ./answer {
+  Answer, Outcome, Rule, endless_rule_has_infinitely_many, has_infinitely_many_solutions,
+  is_solution,
+}
 import ./budget { Budget, OutOfWork }
 import ./conditions { Conditions }
 import ./divisor_pairs { Product }
 import ./ellipse
 import ./hyperbola
 import ./lines
+import ./narrowing { Narrowed, list_all, list_smallest, narrow }
 import ./notation { Names, square_names }
 import ./obstruction { common_factor, obstructing_modulus, without_factor }
 import ./parabola
 import ./parse { Equation }
-import ./smallest { Count, Shortlist, are_ascending, smallest_first }
+import ./smallest { Count, are_ascending, smallest_first }
 import ./squares { Squares, complete_squares }
-import ./whole { exact_square_root, whole }
+import ./whole { exact_square_root, is_less, whole }
 import ./worksheet { Worksheet }
 
-// `count` is how many solutions to list if there are infinitely many, and `limit` is in steps.
-pub fn solve(equation: Equation, count: Count, limit: Size) -> Answer {
-  // Every pair that's listed, or that a formula or a recurrence gives, is a solution.
-  claim every pair in result.pairs { equation.quadratic.holds_at(pair.value()) }
-  claim result.outcome.only_gives_solutions(equation.quadratic)
+// If the conditions cut more than this many from infinitely many, they needn't all be listed.
+const longest_cut_list = 1000
 
-  // "No solutions" is only said of an equation that has none.
+// `count` is how many solutions to list if there are too many, and `limit` is in steps.
+pub fn solve(equation: Equation, conditions: Conditions, count: Count, limit: Size) -> Answer {
+  require not (conditions.are_given() and equation.quadratic.is_identity())
+  spec quadratic = equation.quadratic
+
+  // Every pair that's listed is a solution, and all that a formula or a recurrence gives satisfy
+  // the equation.
+  claim every pair in result.pairs { is_solution(quadratic, conditions, pair.value()) }
+  claim result.outcome.only_gives_solutions(quadratic)
+
+  // "No solutions" is only said if there's none.
   claim if result.outcome is :unsolvable(_) {
-    every pair: Pair { not equation.quadratic.holds_at(pair) }
+    every pair: Pair { not is_solution(quadratic, conditions, pair) }
   }
 
   // The list under "Exactly N solutions" has every solution. No list has a pair twice.
   claim if result.outcome is :finite {
     every pair: Pair {
-      equation.quadratic.holds_at(pair) == lists(result.pairs, pair)
+      is_solution(quadratic, conditions, pair) == lists(result.pairs, pair)
     }
   }
 
@@ -38,22 +51,26 @@ pub fn solve(equation: Equation, count: Count, limit: Size) -> Answer {
 
   // No answer misses a solution without saying so: the formulas or the recurrence give them all.
   claim every pair: Pair {
-    if equation.quadratic.holds_at(pair) { result.outcome.accounts_for(result.pairs, pair) }
+    if is_solution(quadratic, conditions, pair) { result.outcome.accounts_for(result.pairs, pair) }
   }
 
-  // "Infinitely many solutions" is only said of an equation that has them.
-  claim if result.outcome is :infinite(_) { equation.quadratic.has_infinitely_many_solutions() }
+  // "Infinitely many solutions" is only said if there are.
+  claim if result.outcome is :infinite(_) { has_infinitely_many_solutions(quadratic, conditions) }
 
-  // Formulas or a recurrence give infinitely many pairs, and a step's inverse undoes it.
-  claim if result.outcome is :infinite(rule) | :incomplete(some(rule)) {
+  // But for the conditions, each formula or start gives infinitely many pairs. A step's inverse
+  // undoes it.
+  claim if result.outcome is :counted(rule, _) | :infinite(rule) | :incomplete(some(rule)) {
     rule.is_endless() and rule.has_true_inverse()
   }
 
   // The answer is called incomplete exactly when some work was refused.
   claim (result.outcome is :incomplete(_)) == (Budget.spend failed)
 
-  answer = work_out(equation, count, limit)
-  if not answer.solves(equation.quadratic) { panic("the answer doesn't satisfy the equation") }
+  answer = work_out(equation, conditions, count, limit)
+  if not answer.solves(equation.quadratic, conditions) {
+    panic("the answer doesn't satisfy the equation and the conditions")
+  }
+
   if answer.outcome.rule() is some(rule) and not rule.goes_on_for_ever() {
     panic("the rule doesn't give infinitely many pairs")
   }
@@ -65,23 +82,66 @@ pub fn solve(equation: Equation, count: Count, limit: Size) -> Answer {
   answer
 }
 
-fn work_out(equation: Equation, count: Count, limit: Size) -> Answer {
+fn work_out(equation: Equation, conditions: Conditions, count: Count, limit: Size) -> Answer {
   claim (result.outcome is :incomplete(_)) == (Budget.spend failed)
   claim are_ascending(result.pairs)
   claim every pair: Pair {
-    if equation.quadratic.holds_at(pair) { result.outcome.accounts_for(result.pairs, pair) }
+    if is_solution(equation.quadratic, conditions, pair) {
+      result.outcome.accounts_for(result.pairs, pair)
+    }
   }
 
   var sheet = Worksheet { names: equation.names, budget: Budget.new(limit) }
   outcome = find_all(equation.quadratic, edit sheet) catch OutOfWork(_) { :incomplete(none) }
-  :infinite(rule) = outcome
-    else return Answer { steps: sheet.steps, outcome, pairs: smallest_first(sheet.found) }
+  :infinite(whole_rule) = outcome else return answer_from_search(sheet, outcome, conditions)
 
-  pairs = list_smallest(rule, count, edit sheet.budget) catch OutOfWork(_) {
+  Narrowed { rule, total } = narrow(whole_rule, conditions, edit sheet.budget) catch OutOfWork(_) {
+    return answer_from_search(sheet, :incomplete(none), conditions)
+  }
+
+  (listed, pairs) = list(rule, total, conditions, count, edit sheet.budget) catch OutOfWork(_) {
     return Answer { steps: sheet.steps, outcome: :incomplete(rule), pairs: [] }
   }
 
-  Answer { steps: sheet.steps, outcome, pairs }
+  Answer { steps: sheet.steps, outcome: listed, pairs }
+}
+
+fn answer_from_search(
+  take sheet: Worksheet,
+  take outcome: Outcome,
+  conditions: Conditions,
+) -> Answer {
+  sheet.found.retain(pair => conditions.admit(pair))
+  pairs = smallest_first(sheet.found)
+  Answer {
+    steps: sheet.steps,
+    outcome: if outcome is :finite { all_of(pairs) } else { outcome },
+    pairs,
+  }
+}
+
+fn list(
+  rule: Rule,
+  total: Integer?,
+  conditions: Conditions,
+  count: Count,
+  edit budget: Budget,
+) -> (Outcome, List<Point>) {
+  claim fails == (Budget.spend failed)
+
+  if total is some(n) and not is_less(whole(max(longest_cut_list, count)), n) {
+    pairs = list_all(rule, conditions, edit budget)
+    return (all_of(pairs), pairs)
+  }
+
+  smallest = list_smallest(rule, conditions, count, edit budget)
+  (if total is some(n) { :counted(rule, n) } else { :infinite(rule) }, smallest)
+}
+
+// The verdict on an equation that has solutions, of which just these meet the conditions.
+fn all_of(pairs: [Point]) -> Outcome {
+  if not pairs.is_empty() { return :finite }
+  :unsolvable(:completed_search("no solution of the equation meets the conditions"))
 }
 
 fn find_all(typed: Quadratic, edit sheet: Worksheet) -> Outcome {
@@ -182,20 +242,4 @@ fn by_remainders(equation: Quadratic, names: Names) -> Outcome? {
   // It's written out, since the obstruction may be false of the equation before it was divided.
   written = "{names.quadratic(equation)} = 0"
   :unsolvable(:obstruction("no remainders mod {modulus} satisfy {written}"))
-}
-
-fn list_smallest(rule: Rule, count: Count, edit budget: Budget) -> List<Point> {
-  claim fails == (Budget.spend failed)
-  claim if succeeds { are_ascending(result) }
-
-  var shortlist = Shortlist.new(count)
-  match rule {
-    :formulas(formulas) => for formula in formulas {
-      formula.offer_smallest(edit shortlist, edit budget)
-    }
-    :recurrence(recurrence, starts) =>
-      recurrence.offer_smallest(starts, Conditions {}, edit shortlist, edit budget)
-  }
-
-  shortlist.into_list()
 }

@@ -1,7 +1,5 @@
 // These compare the solver with a plain search of a square around the origin.
-import big { Integer }
 import ./notation { Names }
-import ./whole { is_less }
 
 type Small = Int where -9 <= it <= 9
 type Coefficients = [Int; 6]
@@ -10,7 +8,7 @@ const reach = 25
 
 fn answer_to(n: Coefficients, count: Count = 12, limit: Size = 20_000_000) -> Answer {
   quadratic = Quadratic.of(n[0], n[1], n[2], n[3], n[4], n[5])
-  solve(Equation { names: Names { x: "x", y: "y" }, quadratic }, count, limit)
+  solve(Equation { names: Names { x: "x", y: "y" }, quadratic }, Conditions {}, count, limit)
 }
 
 // Every solution with |x| + |y| up to `reach`, smallest first.

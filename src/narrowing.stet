@@ -1,0 +1,85 @@
+// Narrows a rule for all of an equation's solutions to those that meet the conditions, and lists
+// what's left.
+import big { Integer }
+import ./algebra { Pair, Point, lists }
+import ./answer { Rule }
+import ./budget { Budget }
+import ./conditions { Conditions }
+import ./formula { Formula, count_pairs }
+import ./smallest { Count, Shortlist, are_ascending, smallest_first }
+import ./whole { whole }
+
+// `total` is how many of the rule's pairs meet the conditions, or none if infinitely many do.
+pub data Narrowed { rule: Rule, total: Integer? }
+
+// With no conditions, this changes nothing and costs no work.
+pub fn narrow(rule: Rule, conditions: Conditions, edit budget: Budget) -> Narrowed {
+  claim fails == (Budget.spend failed)
+
+  match rule {
+    :formulas(formulas) => {
+      kept = narrow_formulas(formulas, conditions, edit budget)
+      total = count_pairs(kept)
+      Narrowed { rule: :formulas(kept), total }
+    }
+    :recurrence(recurrence, starts) => {
+      sifted = recurrence.sift(starts, conditions, edit budget)
+      total = sifted.pairs.map(pairs => whole(pairs.size))
+      Narrowed { rule: :recurrence(recurrence, sifted.starts), total }
+    }
+  }
+}
+
+fn narrow_formulas(
+  formulas: [Formula],
+  conditions: Conditions,
+  edit budget: Budget,
+) -> List<Formula> {
+  claim fails == (Budget.spend failed)
+
+  var kept = List<Formula>()
+  for formula in formulas {
+    narrowed = formula.narrowed(conditions, edit budget)
+    if not narrowed.ranges.is_empty() { kept.push(narrowed) }
+  }
+
+  kept
+}
+
+// For a narrowed rule that has a total.
+pub fn list_all(rule: Rule, conditions: Conditions, edit budget: Budget) -> List<Point> {
+  claim fails == (Budget.spend failed)
+  claim if succeeds { are_ascending(result) }
+
+  match rule {
+    :formulas(formulas) => {
+      var pairs = List<Point>()
+      for formula in formulas { pairs += formula.all_pairs(edit budget) }
+      smallest_first(pairs)
+    }
+    :recurrence(recurrence, starts) =>
+      recurrence.sift(starts, conditions, edit budget).pairs else panic("a chain has no end")
+  }
+}
+
+// For a narrowed rule.
+pub fn list_smallest(
+  rule: Rule,
+  conditions: Conditions,
+  count: Count,
+  edit budget: Budget,
+) -> List<Point> {
+  claim fails == (Budget.spend failed)
+  claim if succeeds { are_ascending(result) }
+
+  var shortlist = Shortlist.new(count)
+  match rule {
+    :formulas(formulas) => for formula in formulas {
+      formula.offer_smallest(edit shortlist, edit budget)
+    }
+    :recurrence(recurrence, starts) =>
+      recurrence.offer_smallest(starts, conditions, edit shortlist, edit budget)
+  }
+
+  shortlist.into_list()
+}
