@@ -491,3 +491,90 @@ test "a mistake in the conditions exits with 2, and so does an identity" with sc
     "--where: can't narrow an equation that every pair satisfies",
   )
 }
+
+test "a list that's cut from infinitely many is in full up to 1,000, or up to --count"
+    with scenarios {
+  with_tool(() => {
+    for (arguments, verdict, listed) in [
+      ("'x = y' --where '0 < x <= 1000'", "Exactly 1,000 solutions, as", 1000),
+      ("'x = y' --where '0 < x <= 1001'", "Exactly 1001 solutions.\n", 10),
+      ("'x = y' --where '0 < x <= 1001' --count 1001", "Exactly 1,001 solutions, as", 1001),
+      ("'x = y' --where '0 < x <= 1002' --count 1001", "Exactly 1002 solutions.\n", 1001),
+      ("'xy = 0' --where '0 <= x <= 500, 0 <= y < 500'", "Exactly 1,000 solutions, as", 1000),
+      ("'xy = 10^40' --where 'x > 0'", "Exactly 1,681 solutions, as", 1681),
+    ] {
+      printed = run_command(arguments).stdout
+      expect printed.contains(verdict) and printed.count("\n  (") == listed
+      expect printed.contains("All solutions") == verdict.ends_with(".\n")
+    }
+  })
+}
+
+test "a formula is left out if no value qualifies, but not if just the crossing does"
+    with scenarios {
+  expect_conclusion(
+    "'x^2 = 4' --where '-x > 0' --count 1",
+    """
+      Infinitely many solutions.
+      The smallest 1, as (x, y):
+        (-2, 0)
+      All solutions, where t is a whole number:
+        x = -2, y = t, for any t
+      """,
+  )
+  expect_conclusion(
+    "'st = 0' --where '0 <= s <= 0' --count 1",
+    """
+      Infinitely many solutions.
+      The smallest 1, as (s, t):
+        (0, 0)
+      All solutions, where k is a whole number:
+        s = 0, t = k, for any k
+        s = k, t = 0, for k = 0
+      """,
+  )
+}
+
+test "an unsolvable equation keeps its reason, and any other gets that of the conditions"
+    with scenarios {
+  expect_conclusion(
+    "'6x + 10y = 7' --where '2 < 1'",
+    "No solutions. Obstruction: 2 divides every term but the constant.",
+  )
+  expect_conclusion(
+    "'x^2 + 14y^2 = 2' --where 'x > 0'",
+    "No solutions. Completed search: every Y with |Y| <= 0.",
+  )
+  for equation in ["3x + 5y = 7", "x^2 + y^2 = 1", "y = -x^2", "xy = -6"] {
+    expect_conclusion(
+      "'{equation}' --where 'x > 0, y > 0'",
+      "No solutions. Completed search: no solution of the equation meets the conditions.",
+    )
+  }
+}
+
+test "an answer that the limit cuts short shows only what qualifies" with scenarios {
+  cut_short = "Incomplete: the work limit was reached, so solutions may be missing. Raise --limit to go further."
+  expect_conclusion("'x^2 + y^2 = 10^40' --limit 100 --where 'y > 0'", cut_short, exit_code: 3)
+  expect_conclusion(
+    "'x^2 + y^2 = 10^40' --limit 100 --where 'y < 0'",
+    "{cut_short}\nFound so far, as (x, y):\n  (0, -100000000000000000000)",
+    exit_code: 3,
+  )
+  expect_conclusion(
+    "'x = y' --limit 50 --where 'x > 3'",
+    """
+      Incomplete: the work limit was reached while listing the smallest solutions. Raise --limit or lower --count.
+      All solutions, where t is a whole number:
+        x = t, y = t, for t >= 4
+      """,
+    exit_code: 3,
+  )
+}
+
+test "conditions are shown as typed, on one line" with scenarios {
+  with_tool(() => {
+    printed = run_command("'x = y' --where '-5<x ,y  <= 2²' --where='x >\n0'").stdout
+    expect printed.lines()[1] == "Where: -5<x ,y  <= 2², x > 0"
+  })
+}

@@ -1,4 +1,5 @@
 // These compare the solver with a plain search of a square around the origin.
+import ./algebra { Linear }
 import ./notation { Names }
 
 type Small = Int where -9 <= it <= 9
@@ -6,9 +7,19 @@ type Coefficients = [Int; 6]
 
 const reach = 25
 
-fn answer_to(n: Coefficients, count: Count = 12, limit: Size = 20_000_000) -> Answer {
+fn answer_to(
+  n: Coefficients,
+  count: Count = 12,
+  limit: Size = 20_000_000,
+  margins: [Linear] = [],
+) -> Answer {
   quadratic = Quadratic.of(n[0], n[1], n[2], n[3], n[4], n[5])
-  solve(Equation { names: Names { x: "x", y: "y" }, quadratic }, Conditions {}, count, limit)
+  solve(
+    Equation { names: Names { x: "x", y: "y" }, quadratic },
+    Conditions { margins },
+    count,
+    limit,
+  )
 }
 
 // Every solution with |x| + |y| up to `reach`, smallest first.
@@ -84,12 +95,15 @@ test "curves with a long cycle agree with a plain search" (n: [Small; 6], x: Sma
 }
 
 // Each limit gives either the whole answer, or one that says it's incomplete.
-fn expect_honest_limits(n: Coefficients) {
-  full = answer_to(n)
+fn expect_honest_limits(n: Coefficients, margins: [Linear] = []) {
+  full = answer_to(n, margins: margins)
   var limit = 0
-  while answer_to(n, limit: limit).outcome is :incomplete(_) { limit += 1 + limit / 8 }
+  while answer_to(n, limit: limit, margins: margins).outcome is :incomplete(_) {
+    limit += 1 + limit / 8
+  }
+
   expect limit > 0
-  expect answer_to(n, limit: limit) == full
+  expect answer_to(n, limit: limit, margins: margins) == full
 }
 
 test "whatever is cut short is reported as incomplete" {
@@ -98,6 +112,51 @@ test "whatever is cut short is reported as incomplete" {
   expect_honest_limits([3, 0, -5, 1, 0, -9])
   expect_honest_limits([1, 0, 0, 0, -1001, -1])
   expect_honest_limits([0, 1, 0, 3, 0, -1009 * 6])
+}
+
+test "whatever is cut short under conditions is reported as incomplete" {
+  positive = [Linear.of(1, 0, -1), Linear.of(0, 1, -1)]
+  for margins in [copy positive[..], positive[..] + [Linear.of(-1, -1, 100_000)]] {
+    expect_honest_limits([0, 0, 0, 3, -5, -7], margins)
+    expect_honest_limits([1, 0, 1, 0, 0, -625], margins)
+    expect_honest_limits([1, 0, -2, 0, 0, -7], margins)
+    expect_honest_limits([1, 0, 0, 0, -1001, -1], margins)
+  }
+}
+
+type Drawn = [(Small, Small, i8); 2]  // Each is the condition ax + by + c >= 0.
+
+fn expect_agreement_where(n: Coefficients, drawn: Drawn) {
+  if n.all(coefficient => coefficient == 0) { return }  // An identity is refused with --where.
+
+  expected = plain_search(n).filter(pair => drawn.all(((a, b, c)) => {
+    not pair.x.mul_int(a).add(pair.y.mul_int(b)).add_int(c).negative
+  }))
+
+  margins = drawn.map(((a, b, c)) => Linear.of(a, b, c))
+  answer = answer_to(n, count: expected.size + 2, margins: margins)
+  expect answer.outcome is not :incomplete(_)
+  expect answer.pairs.filter(is_in_reach) == expected
+  expect answer.pairs.is_empty() == (answer.outcome is :unsolvable(_))
+  if answer.outcome.rule() is not none { expect answer.pairs.size == expected.size + 2 }
+
+  // Within reach, the plain search has the whole answer.
+  diamond = [(1, 1), (1, -1), (-1, 1), (-1, -1)].map(((a, b)) => Linear.of(a, b, reach))
+  within = answer_to(n, count: 1, margins: margins + diamond)
+  expect within.pairs == expected and within.outcome is :finite | :unsolvable(_)
+}
+
+test "every kind agrees with a plain search under conditions" (
+  n: [Small; 6],
+  x: Small,
+  y: Small,
+  drawn: Drawn,
+) {
+  [a, b, c, d, e, _] = n
+  expect_agreement_where(through([a, b, c, d, e, 0], x, y), drawn)
+  expect_agreement_where(through([0, 0, 0, d, e, 0], x, y), drawn)
+  expect_agreement_where(through([c * a * a, 2 * c * a * b, c * b * b, d, e, 0], x, y), drawn)
+  expect_agreement_where(product(n, 0), drawn)
 }
 
 fn distance(a: Point, b: Point) -> Integer { a.x.sub(b.x).abs().add(a.y.sub(b.y).abs()) }
