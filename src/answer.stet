@@ -101,15 +101,21 @@ pub fn Outcome.rule(self) -> read Rule? {
   }
 }
 
+pub fn Rule.is_empty(self) -> Bool {
+  match self {
+    :formulas(formulas) => formulas.is_empty()
+    :recurrence(_, starts) => starts.is_empty()
+  }
+}
+
 // Whether the rule gives infinitely many different pairs, and any step can be taken back.
 pub fn Rule.goes_on_for_ever(self) -> Bool {
   claim if result { @is_endless() and @has_true_inverse() }
 
-  match self {
-    :formulas(formulas) => not formulas.is_empty() and formulas.all(formula => formula.varies())
-    :recurrence(recurrence, starts) => recurrence.is_reversible()
-      and not starts.is_empty()
-      and starts.all(start => carries_off(recurrence.forward, start))
+  not @is_empty() and match self {
+    :formulas(formulas) => formulas.all(formula => formula.varies())
+    :recurrence(recurrence, starts) =>
+      recurrence.is_reversible() and starts.all(start => carries_off(recurrence.forward, start))
   }
 }
 

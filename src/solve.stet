@@ -129,6 +129,9 @@ fn list(
 ) -> (Outcome, List<Point>) {
   claim fails == (Budget.spend failed)
 
+  // There's nothing to list, so the limit can't leave an answer with an empty rule.
+  if rule.is_empty() { return (all_of([]), []) }
+
   if total is some(n) and not is_less(whole(max(longest_cut_list, count)), n) {
     pairs = list_all(rule, conditions, edit budget)
     return (all_of(pairs), pairs)

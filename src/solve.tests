@@ -124,6 +124,16 @@ test "whatever is cut short under conditions is reported as incomplete" {
   }
 }
 
+test "no limit leaves a recurrence without a start" {
+  margins = [Linear.of(1, 0, -4), Linear.of(-1, 0, 16)]
+  var limit = 0
+  while answer_to([1, 0, -2, 0, 0, -1], limit: limit, margins: margins).outcome
+      is :incomplete(rule) {
+    expect rule is none
+    limit += 10
+  }
+}
+
 type Drawn = [(Small, Small, i8); 2]  // Each is the condition ax + by + c >= 0.
 
 fn expect_agreement_where(n: Coefficients, drawn: Drawn) {
