@@ -306,4 +306,5 @@ def main(seed=1, rounds=40):
     assert set(seen) == {"nothing", "some pairs", "formulas", "recurrence"}, seen
 
 
-main(*map(int, sys.argv[1:]))
+if __name__ == "__main__":
+    main(*map(int, sys.argv[1:]))

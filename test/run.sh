@@ -44,6 +44,20 @@ done
 expect_exit 3 "$PROGRAM" 'x = y' --count 1000000000
 expect_text out 'x = t, y = t'
 
+# Far bounds are cheap, even with hundreds of formulas or starts.
+for equation in '3x + 5y = 7' 'y = x^2 - 10x' 'x^2 - 1 = 6469693230y' 'x^2 - 61y^2 = 1' \
+  'x^2 - 4729494y^2 = 1' 'x^2 - 2y^2 = 7*17*23*31*41*47*71*73*79'; do
+  expect_exit 0 "$PROGRAM" "$equation" --where 'x > 10^50'
+  expect_text out 'Infinitely many solutions'
+done
+
+expect_exit 0 "$PROGRAM" 'x + y = 10^30' --where 'x > 0, y > 0'
+expect_text out 'Exactly 999999999999999999999999999999 solutions.'
+
+# Listing them all isn't, and stops at the default limit.
+expect_exit 3 "$PROGRAM" 'x = y' --where '0 < x <= 10^9' --count 1000000000
+expect_text out 'x = t, y = t, for 1 <= t <= 1000000000'
+
 expect_exit 2 "$PROGRAM" 'x + y = z'
 expect_text err 'third unknown'
 
