@@ -2,7 +2,7 @@
 import big { Integer }
 import ./algebra { Pair, Point, Quadratic, lists }
 import ./conditions { Conditions }
-import ./formula { Formula }
+import ./formula { Formula, open_range_is_endless }
 import ./recurrence { Recurrence, carries_off }
 import ./substitution { repeats_keep_solutions }
 import ./whole { AnyInt }
@@ -59,7 +59,23 @@ pub spec fn Outcome.only_gives_solutions(self, equation: Quadratic) -> Bool {
   }
 }
 
-spec fn Rule.gives(self, pair: Pair) -> Bool {
+// Whether its formulas, within their ranges, give only pairs that meet the conditions.
+pub spec fn Rule.keeps_to(self, conditions: Conditions) -> Bool {
+  match self {
+    :formulas(formulas) => every formula in formulas { formula.keeps_to(conditions) }
+    :recurrence(_, _) => true
+  }
+}
+
+// Whether the conditions leave it a range with no end, or a chain that meets them for ever.
+pub spec fn Rule.lasts(self, conditions: Conditions) -> Bool {
+  match self {
+    :formulas(formulas) => any formula in formulas { formula.has_open_range() }
+    :recurrence(recurrence, starts) => recurrence.lasts(starts, conditions)
+  }
+}
+
+pub spec fn Rule.gives(self, pair: Pair) -> Bool {
   match self {
     :formulas(formulas) => any formula in formulas { formula.gives(pair) }
     :recurrence(recurrence, starts) => recurrence.reaches_from(starts, pair)
@@ -77,7 +93,7 @@ pub spec fn Outcome.accounts_for(self, listed: [Point], pair: Pair) -> Bool {
   }
 }
 
-// Whether it backs "Infinitely many": it has a formula or a start, and each goes on for ever.
+// Whether it has a formula or a start, and each would go on for ever but for the conditions.
 pub spec fn Rule.is_endless(self) -> Bool {
   match self {
     :formulas(formulas) => formulas.size > 0 and every formula in formulas { formula.is_endless() }
@@ -136,6 +152,9 @@ pub fn Answer.solves(self, equation: Quadratic, conditions: Conditions) -> Bool 
   }
 
   claim if result { @outcome.only_gives_solutions(equation) }
+  claim if result and @outcome is :every_pair {
+    every pair: Pair { conditions.hold_at(pair) }
+  }
 
   @pairs.all(pair => equation.at(pair).is_zero() and conditions.admit(pair)) and match @outcome {
     :counted(rule, _) | :infinite(rule) | :incomplete(some(rule)) => rule.solves(equation)
@@ -144,16 +163,35 @@ pub fn Answer.solves(self, equation: Quadratic, conditions: Conditions) -> Bool 
   }
 }
 
-pub proof fn endless_rule_has_infinitely_many(rule: Rule, equation: Quadratic) {
+pub proof fn endless_rule_has_infinitely_many(
+  rule: Rule,
+  equation: Quadratic,
+  conditions: Conditions,
+) {
   require rule.is_endless(), rule.only_gives_solutions(equation)
-  claim has_infinitely_many_solutions(equation, Conditions {})
+  require rule.lasts(conditions), rule.keeps_to(conditions)
+  claim has_infinitely_many_solutions(equation, conditions)
 
-  if rule is :recurrence(recurrence, starts) {
-    start = starts[0].value()
-    prove every times: AnyInt {
-      equation.holds_at(recurrence.forward.repeated(start, times.n))
+  match rule {
+    :formulas(formulas) => prove every bound: AnyInt {
+      every formula in formulas {
+        if formula.has_open_range() {
+          any pair: Pair {
+            is_solution(equation, conditions, pair) and pair.size() > bound.n
+          }
+        }
+      }
     } by {
-      repeats_keep_solutions(recurrence.forward, equation, start, times.n)
+      open_range_is_endless(formula, bound.n)
+    }
+    :recurrence(recurrence, starts) => prove every times: AnyInt {
+      every start in starts {
+        equation.holds_at(recurrence.forward.repeated(start.value(), times.n))
+          and equation.holds_at(recurrence.backward.repeated(start.value(), times.n))
+      }
+    } by {
+      repeats_keep_solutions(recurrence.forward, equation, start.value(), times.n)
+      repeats_keep_solutions(recurrence.backward, equation, start.value(), times.n)
     }
   }
 }

@@ -1,5 +1,6 @@
 // What --where asks of a solution, beyond satisfying the equation.
 import ./algebra { Linear, Pair, Point }
+import ./whole { is_negative }
 
 // Each comparison is kept as a polynomial that mustn't be negative. Without --where, both lists are
 // empty.
@@ -15,5 +16,5 @@ pub spec fn Conditions.hold_at(self, pair: Pair) -> Bool {
 pub fn Conditions.admit(self, point: Point) -> Bool {
   claim result == @hold_at(point.value())
 
-  @margins.all(margin => not margin.at(point).negative)
+  @margins.all(margin => not is_negative(margin.at(point)))
 }

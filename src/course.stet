@@ -2,13 +2,15 @@
 //
 // Along a chain, a condition's margin is C + Ar^k + Br^-k. So unless it's constant, it soon moves
 // away from zero faster and faster, and from then on it can never turn back.
+part proofs/course
+
 import ./algebra { Linear, Pair, Point, lists }
 import ./budget { Budget }
 import ./conditions { Conditions }
 import ./recurrence { carries_off, moved, stretches }
 import ./smallest { size_of }
 import ./substitution { Substitution }
-import ./whole { AnyInt, whole }
+import ./whole { AnyInt, is_negative, sign_of_product, whole }
 
 const steps_per_trend = 5
 
@@ -16,18 +18,37 @@ const steps_per_trend = 5
 data Trend { margin: Linear, rise: Linear, gain: Linear }
 
 pub type Course { pub readonly step: Substitution, trends: List<Trend> }
+  claim every trend in @trends { trend.follows(@step) }
+
+pub spec fn Course.holds_at(self, pair: Pair) -> Bool {
+  every trend in @trends { trend.margin.value(pair) >= 0 }
+}
+
+// Whether it leads to pairs beyond every size that meet the conditions.
+pub spec fn Course.lasts_from(self, start: Pair) -> Bool {
+  every bound: AnyInt {
+    any times: AnyInt {
+      @holds_at(@step.repeated(start, times.n)) and @step.repeated(start, times.n).size() > bound.n
+    }
+  }
+}
 
 // Whether a pair meets the conditions, and whether the same is certain of every later one.
 pub type Standing = meets | meets_for_ever | misses | misses_for_ever
 
 pub fn Course.new(step: Substitution, conditions: Conditions, edit budget: Budget) -> Course {
   claim fails == (Budget.spend failed)
+  claim if succeeds {
+    result.step == step and every pair: Pair { result.holds_at(pair) == conditions.hold_at(pair) }
+  }
 
   budget.spend_on_products(4 * steps_per_trend * conditions.margins.size, step.x.b, step.x.b)
   Course { step, trends: conditions.margins.map(margin => Trend.of(margin, step)) }
 }
 
 fn Trend.of(margin: Linear, step: Substitution) -> Trend {
+  claim result.margin == margin and result.follows(step)
+
   rise = change_in(margin, step)
   Trend { margin, rise, gain: change_in(rise, step) }
 }
@@ -42,16 +63,42 @@ fn change_in(linear: Linear, step: Substitution) -> Linear {
 
 // Whether the margin never again moves in this direction, which is 1 for up and -1 for down.
 fn Trend.never_goes(self, direction: Int, point: Point) -> Bool {
+  claim result == @heads_away_from(direction, point.value())
+
   @rise.at(point).sign() != direction and @gain.at(point).sign() != direction
 }
 
 pub fn Course.standing(self, point: Point, edit budget: Budget) -> Standing {
   claim fails == (Budget.spend failed)
+  claim if succeeds {
+    (result is :meets | :meets_for_ever) == @holds_at(point.value())
+  }
+
+  claim if succeeds and stretches(@step) and result is :meets_for_ever | :misses_for_ever {
+    every times: AnyInt {
+      @holds_at(@step.repeated(point.value(), times.n)) == (result is :meets_for_ever)
+    }
+  }
+
+  prove every times: AnyInt {
+    every trend in @trends {
+      every direction in [1, -1] {
+        if stretches(@step) and trend.heads_away_from(direction, point.value()) {
+          (
+            trend.margin.value(@step.repeated(point.value(), times.n))
+              - trend.margin.value(point.value())
+          ).sign() != direction
+        }
+      }
+    }
+  } by {
+    never_turns(trend, @step, direction, point.value(), times.n)
+  }
 
   budget.spend_on_products(steps_per_trend * @trends.size, size_of(point), @step.x.b)
   var does_meet = true
   for trend in @trends {
-    if not trend.margin.at(point).negative { continue }
+    if not is_negative(trend.margin.at(point)) { continue }
     if trend.never_goes(1, point) { return :misses_for_ever }
     does_meet = false
   }
@@ -63,12 +110,41 @@ pub fn Course.standing(self, point: Point, edit budget: Budget) -> Standing {
 // The pairs from this one on that meet the conditions, or none if there's no end to them.
 pub fn Course.pairs_from(self, start: Point, edit budget: Budget) -> List<Point>? {
   claim fails == (Budget.spend failed)
+  claim if succeeds and result is none { @lasts_from(start.value()) }
+  claim if succeeds and result is some(found) {
+    every times: AnyInt {
+      if @holds_at(@step.repeated(start.value(), times.n)) {
+        lists(found, @step.repeated(start.value(), times.n))
+      }
+    }
+  }
 
   var point = copy start, found = List<Point>()
+  spec var done = 0
   loop {
+    invariant done >= 0 and point.value() == @step.repeated(start.value(), done)
+    invariant every times: AnyInt {
+      if max(times.n, 0) < done and @holds_at(@step.repeated(start.value(), times.n)) {
+        lists(found, @step.repeated(start.value(), times.n))
+      }
+    }
+
     standing = @standing(point, edit budget)
     if standing is :meets_for_ever | :misses_for_ever {
       if not carries_off(@step, point) { panic("the step doesn't stretch") }
+      proof if standing is :meets_for_ever {
+        lasts_from_earlier(self, start.value(), done, point.value())
+      }
+
+      prove every times: AnyInt {
+        if standing is :misses_for_ever and max(times.n, 0) >= done {
+          not @holds_at(@step.repeated(start.value(), times.n))
+        }
+      } by {
+        more = AnyInt { n: max(times.n, 0) - done }
+        repeats_add(@step, start.value(), done, more.n)
+      }
+
       return if standing is :misses_for_ever { found } else { none }
     }
 
@@ -78,5 +154,6 @@ pub fn Course.pairs_from(self, start: Point, edit budget: Budget) -> List<Point>
     }
 
     point = moved(point, @step, edit budget)
+    spec done += 1
   }
 }

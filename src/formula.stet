@@ -21,14 +21,66 @@ pub spec fn Formula.always_satisfies(self, equation: Quadratic) -> Bool {
   every t: AnyInt { equation.holds_at(@value(t.n)) }
 }
 
+pub spec fn Formula.allows_any_t(self) -> Bool {
+  every t: AnyInt { is_within(t.n, @ranges) }
+}
+
 pub spec fn Formula.gives(self, pair: Pair) -> Bool {
   any t: AnyInt { is_within(t.n, @ranges) and @value(t.n) == pair }
 }
 
-// Whether, with any t allowed, it gives pairs beyond every size, and so infinitely many.
+// Whether every pair that it gives within its ranges meets the conditions.
+pub spec fn Formula.keeps_to(self, conditions: Conditions) -> Bool {
+  every t: AnyInt {
+    if is_within(t.n, @ranges) { conditions.hold_at(@value(t.n)) }
+  }
+}
+
+pub spec fn Formula.has_open_range(self) -> Bool {
+  any range in @ranges { range.is_open() }
+}
+
+// Whether it gives pairs beyond every size as t goes either way, and so infinitely many in any
+// range that has no end.
 pub spec fn Formula.is_endless(self) -> Bool {
   every bound: AnyInt {
-    any t: AnyInt { @value(t.n).size() > bound.n }
+    any t: AnyInt { @is_beyond(bound.n, t.n) }
+  }
+}
+
+spec fn Formula.is_beyond(self, bound: Int, t: Int) -> Bool {
+  t > bound and @value(t).size() > bound and @value(-t).size() > bound
+}
+
+pub proof fn open_range_is_endless(formula: Formula, bound: Int) {
+  require formula.is_endless(), formula.has_open_range()
+  claim any t: AnyInt {
+    is_within(t.n, formula.ranges) and formula.value(t.n).size() > bound
+  }
+
+  prove every range in formula.ranges {
+    if range.is_open() {
+      any t: AnyInt { range.has(t.n) and formula.value(t.n).size() > bound }
+    }
+  } by {
+    end = if range.low is some(low) {
+      low.value()
+    } else if range.high is some(high) {
+      high.value()
+    } else {
+      0
+    }
+
+    far = AnyInt { n: max(bound, end.abs()) }
+    prove any t: AnyInt { formula.is_beyond(far.n, t.n) }
+    prove every t: AnyInt {
+      if formula.is_beyond(far.n, t.n) {
+        any u: AnyInt { range.has(u.n) and formula.value(u.n).size() > bound }
+      }
+    } by {
+      inside = AnyInt { n: if range.high is none { t.n } else { -t.n } }
+      prove range.has(inside.n) and formula.value(inside.n).size() > bound
+    }
   }
 }
 
@@ -37,10 +89,10 @@ pub fn Formula.varies(self) -> Bool {
 
   if @x.is_constant() and @y.is_constant() { return false }
   prove every bound: AnyInt {
-    any t: AnyInt { @value(t.n).size() > bound.n }
+    any t: AnyInt { @is_beyond(bound.n, t.n) }
   } by {
     far = AnyInt { n: if @x.is_constant() { @y.escape(bound.n) } else { @x.escape(bound.n) } }
-    prove @value(far.n).size() > bound.n
+    prove @is_beyond(bound.n, far.n)
   }
 
   true
@@ -77,7 +129,14 @@ pub fn Formula.narrowed(self, conditions: Conditions, edit budget: Budget) -> Fo
   claim if succeeds and are_separate(@ranges) { are_separate(result.ranges) }
 
   var ranges = copy @ranges
-  for margin in conditions.margins {
+  for at, margin in conditions.margins {
+    invariant if are_separate(@ranges) { are_separate(ranges) }
+    invariant every t: AnyInt {
+      is_within(t.n, ranges)
+        == (is_within(t.n, @ranges)
+          and every i in 0..at { conditions.margins[i].value(@value(t.n)) >= 0 })
+    }
+
     if ranges.is_empty() { break }
 
     in_t = @put_into(margin)
@@ -99,6 +158,8 @@ fn Formula.put_into(self, linear: Linear) -> Polynomial {
 // How many different pairs one equation's formulas give, or none if there's no end to them. Only
 // two lines that cross can have a pair in common.
 pub fn count_pairs(formulas: [Formula]) -> Integer? {
+  claim (result is none) == any formula in formulas { formula.has_open_range() }
+
   var total = whole(0)
   for formula in formulas {
     for range in formula.ranges { total = total.add(try range.size()) }
@@ -133,10 +194,20 @@ pub fn Formula.all_pairs(self, edit budget: Budget) -> List<Point> {
   }
 
   var pairs = List<Point>()
-  for range in @ranges {
+  for at, range in @ranges {
+    invariant every u: AnyInt {
+      if is_within(u.n, @ranges[..at]) { lists(pairs, @value(u.n)) }
+    }
+
     (some(low), some(high)) = (range.low, range.high) else panic("the range has no end")
     var t = copy low
     while not is_less(high, t) {
+      invariant every u: AnyInt {
+        if is_within(u.n, @ranges[..at]) or low.value() <= u.n < t.value() {
+          lists(pairs, @value(u.n))
+        }
+      }
+
       point = @at(t)
       budget.spend_on_pair(size_of(point))
       pairs.push(point)

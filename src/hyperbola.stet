@@ -30,7 +30,7 @@ const steps_per_multiple = 10
 pub fn solve(equation: Quadratic, squares: Squares, edit sheet: Worksheet) -> Outcome {
   proved require sheet.found.is_empty()
   claim fails == (Budget.spend failed)
-  claim if succeeds { result is not :incomplete(_) }
+  claim if succeeds { result is not :counted(_, _) | :incomplete(_) }
   claim if succeeds {
     every pair: Pair {
       if squares.value(pair) == 0 { result.accounts_for(sheet.found, pair) }
@@ -85,7 +85,7 @@ fn PellForm.take_back(
 ) -> Outcome {
   proved require is_radicand(@d.value()), @is_covered_by(representatives)
   claim fails == (Budget.spend failed)
-  claim if succeeds { result is not :incomplete(_) }
+  claim if succeeds { result is not :counted(_, _) | :incomplete(_) }
   claim if succeeds {
     every pair: Pair {
       if @holds_at(pair) { result.accounts_for(sheet.found, pair) }

@@ -86,6 +86,7 @@ proof fn skips_nothing(line: Linear, formula: Formula, divisor: Int, u: Int, v: 
   require divisor != 0, divisor == line.a.value() * u + line.b.value() * v
   require formula.x.a.value() == 0, formula.x.b.value() * divisor == line.b.value()
   require formula.y.a.value() == 0, formula.y.b.value() * divisor == -line.a.value()
+  require formula.allows_any_t()
   claim formula.gives(pair)
 
   (a, b) = (line.a.value(), line.b.value())

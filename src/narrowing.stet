@@ -15,6 +15,13 @@ pub data Narrowed { rule: Rule, total: Integer? }
 // With no conditions, this changes nothing and costs no work.
 pub fn narrow(rule: Rule, conditions: Conditions, edit budget: Budget) -> Narrowed {
   claim fails == (Budget.spend failed)
+  claim if succeeds { result.rule.keeps_to(conditions) }
+  claim if succeeds and result.total is none { result.rule.lasts(conditions) }
+  claim if succeeds {
+    every pair: Pair {
+      if rule.gives(pair) and conditions.hold_at(pair) { result.rule.gives(pair) }
+    }
+  }
 
   match rule {
     :formulas(formulas) => {
@@ -36,9 +43,29 @@ fn narrow_formulas(
   edit budget: Budget,
 ) -> List<Formula> {
   claim fails == (Budget.spend failed)
+  claim if succeeds {
+    every formula in result { formula.keeps_to(conditions) }
+  }
+
+  claim if succeeds {
+    every pair: Pair {
+      if conditions.hold_at(pair) and (any formula in formulas { formula.gives(pair) }) {
+        any formula in result { formula.gives(pair) }
+      }
+    }
+  }
 
   var kept = List<Formula>()
-  for formula in formulas {
+  for at, formula in formulas {
+    invariant every one in kept { one.keeps_to(conditions) }
+    invariant every pair: Pair {
+      every i in 0..at {
+        if conditions.hold_at(pair) and formulas[i].gives(pair) {
+          any one in kept { one.gives(pair) }
+        }
+      }
+    }
+
     narrowed = formula.narrowed(conditions, edit budget)
     if not narrowed.ranges.is_empty() { kept.push(narrowed) }
   }
@@ -50,11 +77,25 @@ fn narrow_formulas(
 pub fn list_all(rule: Rule, conditions: Conditions, edit budget: Budget) -> List<Point> {
   claim fails == (Budget.spend failed)
   claim if succeeds { are_ascending(result) }
+  claim if succeeds {
+    every pair: Pair {
+      if rule.gives(pair) and conditions.hold_at(pair) { lists(result, pair) }
+    }
+  }
 
   match rule {
     :formulas(formulas) => {
       var pairs = List<Point>()
-      for formula in formulas { pairs += formula.all_pairs(edit budget) }
+      for at, formula in formulas {
+        invariant every pair: Pair {
+          every i in 0..at {
+            if formulas[i].gives(pair) { lists(pairs, pair) }
+          }
+        }
+
+        pairs += formula.all_pairs(edit budget)
+      }
+
       smallest_first(pairs)
     }
     :recurrence(recurrence, starts) =>

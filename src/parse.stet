@@ -5,7 +5,7 @@ import scan { Scanner }
 import ./algebra { Linear, Pair, Quadratic }
 import ./conditions { Conditions }
 import ./notation { Names }
-import ./whole { exact_div, gcd, whole, zero_product }
+import ./whole { exact_div, gcd, sign_of_product, whole, zero_product }
 
 // `quadratic` is the left side minus the right, with any denominators cleared.
 pub data Equation { names: Names, quadratic: Quadratic }
@@ -264,6 +264,16 @@ fn Parser.margin(self, left: Fraction, comparison: Comparison, right: Fraction) 
 
   difference = @add(left, right.negated())
   gap = difference.numerator.to_linear() else panic("no term has a degree above one")
+  prove every pair: Pair {
+    gap.value(pair).sign()
+      == (left.top(pair) * right.bottom() - right.top(pair) * left.bottom()).sign()
+  } by {
+    crossed = left.top(pair) * right.bottom() - right.top(pair) * left.bottom()
+    prove gap.value(pair) * (left.bottom() * right.bottom()) == crossed * difference.bottom()
+    sign_of_product(left.bottom(), right.bottom())
+    sign_of_product(gap.value(pair), left.bottom() * right.bottom())
+    sign_of_product(crossed, difference.bottom())
+  }
 
   // The numerator is whole, so if it's above zero then it's at least one.
   gap.scaled(whole(if comparison.is_left_larger { 1 } else { -1 }))

@@ -17,13 +17,19 @@ pub fn Polynomial.of(a: Int, b: Int, c: Int) -> Polynomial {
 
 pub fn Polynomial.is_constant(self) -> Bool { @a.is_zero() and @b.is_zero() }
 
-// A t at which the value is further from zero than `bound`, unless the polynomial is constant.
+// A t beyond `bound` at which, as at -t, the value is further from zero than `bound` too, unless
+// the polynomial is constant.
 pub spec fn Polynomial.escape(self, bound: Int) -> Int {
-  claim if not @is_constant() { @value(result).abs() > bound }
+  claim result > bound.abs()
+  claim if not @is_constant() {
+    @value(result).abs() > bound and @value(-result).abs() > bound
+  }
 
   t = @b.value().abs() + @c.value().abs() + bound.abs() + 1
   prove if not @is_constant() { (@a.value() * t + @b.value()).abs() >= 1 }
   prove if not @is_constant() { ((@a.value() * t + @b.value()) * t).abs() >= t }
+  prove if not @is_constant() { (@a.value() * t - @b.value()).abs() >= 1 }
+  prove if not @is_constant() { ((@a.value() * t - @b.value()) * t).abs() >= t }
   t
 }
 
@@ -133,7 +139,7 @@ pub fn Polynomial.whole_roots(self) -> List<Integer> {
   roots
 }
 
-spec fn Polynomial.slope_at(self, t: Int) -> Int { 2 * @a.value() * t + @b.value() }
+pub spec fn Polynomial.slope_at(self, t: Int) -> Int { 2 * @a.value() * t + @b.value() }
 
 pub fn Polynomial.written_in(self, unknown: Str) -> Text {
   sum_text([(@a, "{unknown}^2"), (@b, unknown), (@c, "")])

@@ -1,7 +1,7 @@
 // Ranges of whole numbers, and those in which a polynomial isn't negative.
 import big { Integer }
 import ./polynomial { Polynomial }
-import ./whole { AnyInt, floor_div, is_less, square_root, whole }
+import ./whole { AnyInt, floor_div, is_less, is_negative, sign_of_product, square_root, whole }
 
 // It includes both its ends. Where there's no end, it goes on for ever.
 pub data Range { low: Integer? = none, high: Integer? = none }
@@ -9,6 +9,8 @@ pub data Range { low: Integer? = none, high: Integer? = none }
 pub spec fn Range.has(self, t: Int) -> Bool {
   (if @low is some(low) { low.value() <= t }) and (if @high is some(high) { t <= high.value() })
 }
+
+pub spec fn Range.is_open(self) -> Bool { @low is none or @high is none }
 
 pub spec fn is_within(t: Int, ranges: [Range]) -> Bool {
   any range in ranges { range.has(t) }
@@ -68,8 +70,30 @@ pub fn intersection(firsts: [Range], seconds: [Range]) -> List<Range> {
   claim if are_separate(firsts) and are_separate(seconds) { are_separate(result) }
 
   var both = List<Range>()
-  for first in firsts {
-    for second in seconds {
+  spec is_tidy = are_separate(firsts) and are_separate(seconds)
+  for i, first in firsts {
+    invariant if is_tidy { are_separate(both) }
+    invariant if is_tidy {
+      every range in both {
+        every k in i..firsts.size { range.is_well_before(firsts[k]) }
+      }
+    }
+
+    for j, second in seconds {
+      invariant if is_tidy { are_separate(both) }
+      invariant if is_tidy {
+        every range in both {
+          every k in i + 1..firsts.size { range.is_well_before(firsts[k]) }
+        }
+      }
+
+      invariant if is_tidy {
+        every range in both {
+          range.is_well_before(first)
+            or every k in j..seconds.size { range.is_well_before(seconds[k]) }
+        }
+      }
+
       overlap = first.overlap(second)
       if not overlap.is_empty() { both.push(overlap) }
     }
@@ -84,15 +108,15 @@ pub fn where_not_negative(polynomial: Polynomial) -> List<Range> {
 
   Polynomial { a, b, c } = polynomial
   if polynomial.is_constant() {
-    return if c.negative { [] } else { [Range {}] }
+    return if is_negative(c) { [] } else { [Range {}] }
   }
 
   if a.is_zero() {
     end = floor_div(c, b.abs())
-    return [if b.negative { Range { high: end } } else { Range { low: end.neg() } }]
+    return [if is_negative(b) { Range { high: end } } else { Range { low: end.neg() } }]
   }
 
-  if a.negative {
+  if is_negative(a) {
     (low, high) = between_roots(polynomial.scaled(whole(-1))) else return []
     return [Range { low, high }]
   }
@@ -113,10 +137,37 @@ fn between_roots(polynomial: Polynomial) -> (Integer, Integer)? {
   }
 
   discriminant = polynomial.discriminant()
-  if discriminant.negative { return none }
+  prove every t: AnyInt {
+    (polynomial.value(t.n) <= 0)
+      == (polynomial.slope_at(t.n) * polynomial.slope_at(t.n) <= discriminant.value())
+  } by {
+    prove polynomial.slope_at(t.n) * polynomial.slope_at(t.n) - discriminant.value()
+      == 4 * polynomial.a.value() * polynomial.value(t.n)
+    sign_of_product(4 * polynomial.a.value(), polynomial.value(t.n))
+  }
+
+  if is_negative(discriminant) { return none }
 
   (root, divisor) = (square_root(discriminant), polynomial.a.mul_int(2))
   low = floor_div(root.add(polynomial.b), divisor).neg()
   high = floor_div(root.sub(polynomial.b), divisor)
+  prove every t: AnyInt {
+    (polynomial.value(t.n) <= 0) == (low.value() <= t.n <= high.value())
+  } by {
+    within_root(polynomial.slope_at(t.n), discriminant.value(), root.value())
+    at_most_quotient(t.n, root.value() - polynomial.b.value(), divisor.value())
+    at_most_quotient(-t.n, root.value() + polynomial.b.value(), divisor.value())
+  }
+
   if is_less(high, low) { none } else { (low, high) }
+}
+
+proof fn within_root(n: Int, square: Int, root: Int) {
+  require root >= 0, root * root <= square < (root + 1) * (root + 1)
+  claim (n * n <= square) == (-root <= n <= root)
+}
+
+proof fn at_most_quotient(t: Int, n: Int, divisor: Int) {
+  require divisor > 0
+  claim (t <= n.floor_div(divisor)) == (t * divisor <= n)
 }

@@ -61,6 +61,15 @@ pub spec fn Recurrence.reaches_from(self, starts: [Point], pair: Pair) -> Bool {
   any start in starts { @reaches(start.value(), pair) }
 }
 
+// Whether a chain from one of the starts has pairs beyond every size that meet the conditions.
+pub spec fn Recurrence.lasts(self, starts: [Point], conditions: Conditions) -> Bool {
+  every bound: AnyInt {
+    any pair: Pair {
+      @reaches_from(starts, pair) and conditions.hold_at(pair) and pair.size() > bound.n
+    }
+  }
+}
+
 pub spec fn Recurrence.has_true_inverse(self) -> Bool {
   @backward.undoes(@forward) and @forward.undoes(@backward)
 }
@@ -162,11 +171,31 @@ pub fn Recurrence.sift(
   edit budget: Budget,
 ) -> Sifted {
   claim fails == (Budget.spend failed)
+  claim if succeeds and result.pairs is none { @lasts(result.starts, conditions) }
+  claim if succeeds {
+    every pair: Pair {
+      if @reaches_from(starts, pair) and conditions.hold_at(pair) {
+        @reaches_from(result.starts, pair) and if result.pairs is some(all) { lists(all, pair) }
+      }
+    }
+  }
 
   ahead = Course.new(@forward, conditions, edit budget)
   behind = Course.new(@backward, conditions, edit budget)
   var kept = List<Point>(), pairs = List<Point>(), is_endless = false
-  for start in starts {
+  for at, start in starts {
+    invariant if is_endless {
+      any one in kept {
+        ahead.lasts_from(one.value()) or behind.lasts_from(one.value())
+      }
+    }
+
+    invariant every pair: Pair {
+      if @reaches_from(starts[..at], pair) and conditions.hold_at(pair) {
+        @reaches_from(kept, pair) and (is_endless or lists(pairs, pair))
+      }
+    }
+
     if ahead.pairs_from(start, edit budget) is some(later)
         and behind.pairs_from(start, edit budget) is some(earlier) {
       if later.is_empty() and earlier.is_empty() { continue }

@@ -35,6 +35,11 @@ pub fn solve(equation: Equation, conditions: Conditions, count: Count, limit: Si
   claim every pair in result.pairs { is_solution(quadratic, conditions, pair.value()) }
   claim result.outcome.only_gives_solutions(quadratic)
 
+  // Within its ranges, a formula's pairs meet the conditions too.
+  claim if result.outcome is :counted(rule, _) | :infinite(rule) | :incomplete(some(rule)) {
+    rule.keeps_to(conditions)
+  }
+
   // "No solutions" is only said if there's none.
   claim if result.outcome is :unsolvable(_) {
     every pair: Pair { not is_solution(quadratic, conditions, pair) }
@@ -76,7 +81,7 @@ pub fn solve(equation: Equation, conditions: Conditions, count: Count, limit: Si
   }
 
   proof if answer.outcome is :infinite(rule) {
-    endless_rule_has_infinitely_many(rule, equation.quadratic)
+    endless_rule_has_infinitely_many(rule, equation.quadratic, conditions)
   }
 
   answer
@@ -89,6 +94,11 @@ fn work_out(equation: Equation, conditions: Conditions, count: Count, limit: Siz
     if is_solution(equation.quadratic, conditions, pair) {
       result.outcome.accounts_for(result.pairs, pair)
     }
+  }
+
+  claim if result.outcome is :infinite(rule) { rule.lasts(conditions) }
+  claim if result.outcome is :counted(rule, _) | :infinite(rule) | :incomplete(some(rule)) {
+    rule.keeps_to(conditions)
   }
 
   var sheet = Worksheet { names: equation.names, budget: Budget.new(limit) }
@@ -128,6 +138,21 @@ fn list(
   edit budget: Budget,
 ) -> (Outcome, List<Point>) {
   claim fails == (Budget.spend failed)
+  claim if succeeds { are_ascending(result.1) }
+  claim if succeeds {
+    match result.0 {
+      :unsolvable(_) | :finite => true
+      :counted(shown, _) => shown == rule
+      :infinite(shown) => shown == rule and total is none
+      :every_pair | :incomplete(_) => false
+    }
+  }
+
+  claim if succeeds {
+    every pair: Pair {
+      if rule.gives(pair) and conditions.hold_at(pair) { result.0.accounts_for(result.1, pair) }
+    }
+  }
 
   // There's nothing to list, so the limit can't leave an answer with an empty rule.
   if rule.is_empty() { return (all_of([]), []) }
@@ -150,7 +175,7 @@ fn all_of(pairs: [Point]) -> Outcome {
 fn find_all(typed: Quadratic, edit sheet: Worksheet) -> Outcome {
   proved require sheet.found.is_empty()
   claim fails == (Budget.spend failed)
-  claim if succeeds { result is not :incomplete(_) }
+  claim if succeeds { result is not :counted(_, _) | :incomplete(_) }
   claim if succeeds {
     every pair: Pair {
       if typed.holds_at(pair) { result.accounts_for(sheet.found, pair) }

@@ -13,6 +13,13 @@ pub fn whole(n: Int) -> Integer { Integer.from_int(n) }
 
 pub fn square(n: Integer) -> Integer { n.mul(n) }
 
+pub fn is_negative(n: Integer) -> Bool {
+  claim result == (n.value() < 0)
+
+  proof n.equals_by_value(whole(0))
+  n.negative
+}
+
 pub fn is_less(a: Integer, b: Integer) -> Bool { a.compare(b) < 0 }
 
 pub fn floor_div(n: Integer, divisor: Integer) -> Integer {
