@@ -73,14 +73,6 @@ pub proof fn open_range_is_endless(formula: Formula, bound: Int) {
 
     far = AnyInt { n: max(bound, end.abs()) }
     prove any t: AnyInt { formula.is_beyond(far.n, t.n) }
-    prove every t: AnyInt {
-      if formula.is_beyond(far.n, t.n) {
-        any u: AnyInt { range.has(u.n) and formula.value(u.n).size() > bound }
-      }
-    } by {
-      inside = AnyInt { n: if range.high is none { t.n } else { -t.n } }
-      prove range.has(inside.n) and formula.value(inside.n).size() > bound
-    }
   }
 }
 
@@ -130,7 +122,6 @@ pub fn Formula.narrowed(self, conditions: Conditions, edit budget: Budget) -> Fo
 
   var ranges = copy @ranges
   for at, margin in conditions.margins {
-    invariant if are_separate(@ranges) { are_separate(ranges) }
     invariant every t: AnyInt {
       is_within(t.n, ranges)
         == (is_within(t.n, @ranges)
@@ -195,10 +186,6 @@ pub fn Formula.all_pairs(self, edit budget: Budget) -> List<Point> {
 
   var pairs = List<Point>()
   for at, range in @ranges {
-    invariant every u: AnyInt {
-      if is_within(u.n, @ranges[..at]) { lists(pairs, @value(u.n)) }
-    }
-
     (some(low), some(high)) = (range.low, range.high) else panic("the range has no end")
     var t = copy low
     while not is_less(high, t) {

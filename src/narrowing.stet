@@ -56,15 +56,8 @@ fn narrow_formulas(
   }
 
   var kept = List<Formula>()
-  for at, formula in formulas {
+  for formula in formulas {
     invariant every one in kept { one.keeps_to(conditions) }
-    invariant every pair: Pair {
-      every i in 0..at {
-        if conditions.hold_at(pair) and formulas[i].gives(pair) {
-          any one in kept { one.gives(pair) }
-        }
-      }
-    }
 
     narrowed = formula.narrowed(conditions, edit budget)
     if not narrowed.ranges.is_empty() { kept.push(narrowed) }

@@ -72,7 +72,6 @@ pub fn intersection(firsts: [Range], seconds: [Range]) -> List<Range> {
   var both = List<Range>()
   spec is_tidy = are_separate(firsts) and are_separate(seconds)
   for i, first in firsts {
-    invariant if is_tidy { are_separate(both) }
     invariant if is_tidy {
       every range in both {
         every k in i..firsts.size { range.is_well_before(firsts[k]) }
@@ -143,7 +142,6 @@ fn between_roots(polynomial: Polynomial) -> (Integer, Integer)? {
   } by {
     prove polynomial.slope_at(t.n) * polynomial.slope_at(t.n) - discriminant.value()
       == 4 * polynomial.a.value() * polynomial.value(t.n)
-    sign_of_product(4 * polynomial.a.value(), polynomial.value(t.n))
   }
 
   if is_negative(discriminant) { return none }

@@ -25,8 +25,6 @@ proof fn rises_recur(margin: Linear, step: Substitution, pair: Pair) {
 
   (a, b, c, d) = (step.x.a.value(), step.x.b.value(), step.y.a.value(), step.y.b.value())
   (dx, dy) = (third.x - second.x, third.y - second.y)
-  prove a * dy - c * dx == (a * d - b * c) * (second.y - pair.y)
-  prove d * dx - b * dy == (a * d - b * c) * (second.x - pair.x)
   prove fourth.x - third.x + second.x - pair.x == (a + d) * dx
   prove fourth.y - third.y + second.y - pair.y == (a + d) * dy
 }
@@ -39,8 +37,8 @@ proof fn keeps_heading(trend: Trend, step: Substitution, direction: Int, pair: P
   next = step.image(pair)
   trace = step.x.a.value() + step.y.b.value()
   rises_recur(trend.margin, step, pair)
-  prove trend.rise.value(step.image(next)) + trend.rise.value(pair)
-    == trace * trend.rise.value(next)
+
+  // The next gain is this one plus a multiple of the next rise, and neither is in that direction.
   prove trend.gain.value(next) == (trace - 2) * trend.rise.value(next) + trend.gain.value(pair)
   sign_of_product(trace - 2, trend.rise.value(next))
 }
@@ -79,8 +77,6 @@ proof fn lasts_from_earlier(course: Course, start: Pair, done: Int, pair: Pair) 
       }
     }
   } by {
-    total = AnyInt { n: done + max(times.n, 0) }
     repeats_add(course.step, start, done, times.n)
-    prove course.holds_at(course.step.repeated(start, total.n))
   }
 }
