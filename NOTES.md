@@ -5,6 +5,9 @@
   `--where` that has it, and not along the joined `Where:` line.
 - Is `(x + 1)^2 - x^2 > 0` of degree one? Here it's refused, as an equation is for a term of degree
   three that would cancel later.
+- Must `x > 10^50` finish at the default limit however many starts a recurrence has? Here, each
+  chain is walked out to the bound, so `x^2 - 2y^2 = N` finishes with 8,192 starts, and needs a
+  higher `--limit` with 16,384, which takes an N with 13 prime factors.
 
 ## Rules that must always hold
 With `--where`, a solution is a pair that satisfies the equation and meets every condition.

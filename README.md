@@ -43,41 +43,82 @@ Build it with `stet release -o out/conic`. Which triangular numbers are also squ
 An equation may use any two lower-case letters, whole numbers, brackets, `+ - * ^`, and `/` by a
 number.
 
+- `--where CONDITIONS` keeps just the solutions that meet them, as below.
 - `--count N` sets how many solutions are listed if there are infinitely many (10 by default). A
-  finite list is always printed in full.
+  finite list is printed in full, unless conditions cut it from infinitely many and it's longer than
+  both 1,000 and N. Then it's counted, and shown as if it were infinite.
 - `--limit STEPS` sets the work limit. The default, 20000000, takes a few seconds at most.
 
 The exit code is 0 for a complete answer, even "No solutions", 2 for a mistake in the command line,
 and 3 if the work limit left the answer incomplete.
 
+## Conditions
+
+A farmer spends exactly 200 on hens at 7 each and geese at 11 each, and buys more hens than geese,
+with at least one goose. How many of each?
+
+    $ out/conic '11g + 7h = 200' --where '0 < g < h'
+    Equation: 11g + 7h - 200 = 0
+    Where: 0 < g < h
+    This is a line.
+    Solve 11g + 7h - 200 = 0 by Euclid's algorithm.
+
+    Exactly 2 solutions, as (g, h):
+      (8, 16)
+      (1, 27)
+
+A condition compares expressions by `<`, `<=`, `>` or `>=`, and may be a chain. They're written as
+in an equation, in its two letters, with no term of degree two. Separate conditions by commas, or
+repeat `--where`. An equation that every pair satisfies can't be given any.
+
+The verdict, the count and "the smallest" are then about the solutions that meet every condition.
+Each formula ends with the values of t that qualify, as in `for t <= -1 or t >= 11`. A recurrence
+keeps the starts whose chains have a pair that qualifies, but gives other pairs too. A bound may be
+as far out as `x > 10^50`.
+
 ## How sure is an answer?
 
-**Proved,** for every equation once it's multiplied out, and for whole numbers of any size:
+With `--where`, a solution here is a pair that satisfies the equation and meets every condition.
+
+**Proved,** for every equation and all conditions once they're multiplied out, and for whole numbers
+of any size:
 - "No solutions" is only concluded if there's none, whether by an obstruction or a completed search.
-- "Exactly N solutions" leaves none out.
-- Formulas, or a recurrence and its starts, give every solution. That's so even if the work limit
-  then cuts the listing short.
+- A full list under "Exactly N solutions" leaves none out.
+- Formulas within their ranges, or a recurrence and its starts, give every solution, however far
+  out. That's so even if the work limit then cuts the listing short.
+- Every pair that a formula gives within its ranges meets the conditions.
+- "Infinitely many" is only said if the conditions leave a range with no end, or a chain on which
+  ever larger pairs meet them.
 - An answer is incomplete, and the exit code is 3, exactly when the work limit has refused some
   work. The printed text then says "Incomplete".
 
 In multiplying an equation out, it's proved that each sum, product, quotient and power keeps its
-value, and that clearing the denominators neither adds nor loses a solution.
+value, and that clearing the denominators neither adds nor loses a solution. The same goes for each
+comparison in a condition, strict or not.
 
 **Checked on every run,** before anything is printed. It's proved that no answer skips these checks,
 and that what passes has the property, but a slip would stop the program rather than fail a proof.
-- Every listed pair satisfies the multiplied-out equation, and so does every pair that a formula or
-  a recurrence gives, for any value of the parameter and any number of steps in either direction.
-- "Infinitely many" is true. There's at least one formula or start, each gives ever larger pairs,
-  and the step's inverse undoes it.
+- Every listed pair satisfies the multiplied-out equation and conditions, even if the answer is
+  incomplete.
+- Every pair that a formula or a recurrence gives satisfies the equation, for any value of the
+  parameter and any number of steps in either direction.
+- There's at least one formula or start, each gives ever larger pairs, and the step's inverse undoes
+  it. With what's proved above, that makes "Infinitely many" true.
 - The listed solutions are in order of size, with none twice.
 
 The proofs also lean on a few checks along the way, which would stop the program too: that a large
-or modular square root is right, that a division is exact, that a modular inverse exists, and that
-an equation has the form that its method needs. They take the big-number library's claims as given.
+or modular square root is right, that a division is exact, that a modular inverse exists, that an
+equation has the form that its method needs, and that what's listed in full has an end. They take
+the big-number library's claims as given.
 
 **Only tested.**
 - Reading the text: which operation applies to what, and which letter is which. Drawn expressions of
-  any shape, in any letters, are compared with plain fractions.
+  any shape, in any letters, are compared with plain fractions. That goes for splitting conditions
+  at their commas and signs too.
+- The N of an "Exactly N solutions." that comes without the full list, and when that form is used.
+- That the printed ranges ascend and are as long as possible, and that a formula or a start is left
+  out if it gives no solution. test/printed_conditions.py works out the whole answer under random
+  conditions, near and far, from the answer without them, and compares the text.
 - That the solutions listed out of infinitely many are the smallest, and as many as were asked for,
   and that each chain of a recurrence has just one start.
 - The printed text, including the substitutions and the wording of an obstruction.
@@ -86,9 +127,10 @@ an equation has the form that its method needs. They take the big-number library
   that close in on the least that's enough.
 - That a run ends, that it doesn't stop at one of the checks above, and that the work limit bounds
   its time. The proofs are about the runs that reach an answer.
-- That the work limit is the one you gave, and that the default is enough for ordinary equations.
-  The proofs would allow a program that always ran out of work, as long as it said so.
+- That the work limit is the one you gave, and that the default is enough for ordinary equations and
+  far bounds. The proofs would allow a program that always ran out of work, as long as it said so.
 
 To read the code, start at src/solve.stet, which states the main claims and hands each kind of
-equation to its own module. `stet doc FILE --code` prints a module without its proofs. The lemmas in
-src/proofs/, src/divisibility.stet and src/units.stet aren't part of the built program.
+equation to its own module. src/narrowing.stet then applies the conditions to a formula or a
+recurrence. `stet doc FILE --code` prints a module without its proofs. The lemmas in src/proofs/,
+src/divisibility.stet and src/units.stet aren't part of the built program.
