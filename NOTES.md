@@ -1,22 +1,22 @@
 # Notes
 
 ## Open questions about the spec
-- When `--where` is repeated, where does a mistake's column count from? Here, from the start of the
-  `--where` that has it, and not along the joined `Where:` line.
-- Is `(x + 1)^2 - x^2 > 0` of degree one? Here it's refused, as an equation is for a term of degree
-  three that would cancel later.
-- Must `x > 10^50` finish at the default limit however many starts a recurrence has? Here, each
-  chain is walked out to the bound, so `x^2 - 2y^2 = N` finishes with 8,192 starts, and needs a
-  higher `--limit` with 16,384, which takes an N with 13 prime factors.
+- Multiplying through can add pairs at which a divisor is zero, such as (0, 0) for
+  `1/x + 1/y = 1/6`. The ticket doesn't mention them, and rules 1 to 8 outrank it, so they're left
+  out. Is this the wording that you want, where today's forms can't say so?
+  - A recurrence that may give one ends with `Keep only the pairs with y != 0.`
+  - `x/x = 1` gets `Every pair of whole numbers with x != 0 is a solution.`
+  - `x/x = 0` gets `No solutions. Completed search: a divisor is zero at every pair that's left.`
 
 ## Rules that must always hold
-With `--where`, a solution is a pair that satisfies the equation and meets every condition.
+A solution is a pair that satisfies the equation as I typed it, so it makes no divisor zero. With
+`--where`, it also meets every condition.
 
 1. Every pair that I'm shown as a solution is one, exactly. A fraction that a substitution leaves is
    thrown away, and never rounded.
 2. Every pair that I get from a formula, within its ranges, is a whole solution too. Every pair that
-   I get from a recurrence satisfies the equation, and I'm told to keep only those that meet the
-   conditions.
+   I get from a recurrence satisfies the `Equation:` line, and I'm told to keep only those that meet
+   the conditions and, if it could matter, make no divisor zero.
 3. I'm told that there's no solution only when there is none, and I'm shown the obstruction or the
    finished search.
 4. An answer that isn't marked incomplete misses nothing, however far out: every solution is in the
@@ -27,6 +27,8 @@ With `--where`, a solution is a pair that satisfies the equation and meets every
    that many, and the inverse that I'm shown undoes the step.
 8. I'm told that there are exactly N solutions only when there are. A pair that two formulas give
    counts once.
+9. Multiplying through is exact, and loses no solution of the equation that I typed.
+10. An equation with no unknown in a divisor gets the answer that it got before those were allowed.
 
 ## Other rules
 - A number may have up to 100 digits, as typed and as brackets and fractions are multiplied out.
@@ -35,27 +37,39 @@ With `--where`, a solution is a pair that satisfies the equation and meets every
 - Pairs are given in the alphabetical order of the two letters. If an equation has fewer than two,
   x and then y make up the pair, so `x^2 = 4` has a solution for every y.
 - Pairs of equal size are ordered by |x|, and then positive before negative.
-- `*`, `/` and a product without a sign go from left to right, so `1/2x` is half of x. The `*` can't
-  be left out before a number: `x2` is refused.
+- `*`, `/` and a product without a sign go from left to right, so `1/2x` is half of x, and `6/xy` is
+  6y/x. The `*` can't be left out before a number: `x2` is refused.
+- A bracket is multiplied out before its degree is judged, so `1/(x^2 - x^2 + y)` is accepted. A
+  term that would only cancel against another isn't excused: `x^2 - x^2 + 1/y = 1` is refused, and
+  so is `(x + 1)^2 - x^2 > 0` as a condition.
+- A divisor that's repeated within a term is repeated in the common denominator, so `1/x/x` and
+  `(1/x)^2` are multiplied by x^2. `(1/x)^0` isn't multiplied by anything, but x still can't be 0.
+- The working never mentions a pair at which a divisor is zero. A formula skips it by its ranges,
+  even without `--where`, so `x/y = 2` has `for t <= -1 or t >= 1`. A recurrence's start may be one.
+- A divisor is only named in an answer if it's zero at a whole pair that satisfies the `Equation:`
+  line and meets the conditions. If none is, the answer and its work are those of that line.
 - `**`, `²` and the typographic minus sign are accepted. Decimals aren't, nor is a term of degree
   three that would cancel later, nor are brackets nested 1,000 deep.
 - An exponent is written in plain digits, so `x^(2)`, `2^-1` and `2^3^2` are refused. There's no
   scientific notation: `1e+6` is the unknown e, plus 6.
 - An equation that every pair satisfies is given no list, whatever `--count` is. With `--where` it's
-  refused.
+  refused, and so is one that multiplies through to `0 = 0`.
 - Remainders are tried for each modulus up to 100 before a search. That doesn't count as work.
 - An incomplete answer lists the pairs found so far, which needn't be the smallest. If only the
   listing was cut short, it gives the formulas or the recurrence, and no list.
 - A recurrence's starts are the solutions nearest the hyperbola's center, one for each chain.
 - A condition may have no unknown, as in `1 < 2`, and a chain may change direction, as in
   `x < 5 > y`. A line break in a condition is printed as a space, to keep `Where:` on one line.
+- A mistake's column counts from the start of its own `--where`.
 - An equation with no solution keeps its own reason under any conditions, and one whose search is
-  cut short is incomplete, even if no pair could meet them.
+  cut short is incomplete, even if no pair could meet them. But if it only fails by making a divisor
+  zero, then with `--where` it's told that no solution meets the conditions.
 - A formula's ranges are exactly the values of t that qualify, in ascending order, and each as long
   as possible. A formula with none is left out, and so is a start whose chain has no such pair. A
   start needn't meet the conditions itself.
 - A count that comes without the full list has no commas in it, as in `Exactly 1001 solutions.`
 - Far bounds are cheap: `x > 10^50` finishes at the default limit on a line, a parabola or Pell's
-  equation, and so does counting the positive solutions of `x + y = 10^30`.
+  equation, and so does counting the positive solutions of `x + y = 10^30`. A recurrence with many
+  thousands of starts may need a higher `--limit`.
 - Finding ranges and following chains count as work. Trying the conditions on the pairs that a
   search has found doesn't.
