@@ -4,7 +4,7 @@ import ./algebra { Linear, Pair, Point, Quadratic, lists }
 import ./budget { Budget }
 import ./conditions { Conditions }
 import ./polynomial { Polynomial }
-import ./ranges { Range, are_separate, intersection, is_within, where_not_negative }
+import ./ranges { Range, are_separate, intersection, is_within, where_not_negative, where_not_zero }
 import ./smallest { Shortlist, is_smaller, size_of }
 import ./substitution { Substitution }
 import ./whole { AnyInt, is_less, whole }
@@ -131,12 +131,22 @@ pub fn Formula.narrowed(self, conditions: Conditions, edit budget: Budget) -> Fo
     if ranges.is_empty() { break }
 
     in_t = @put_into(margin)
-    size = in_t.a.abs().add(in_t.b.abs()).add(in_t.c.abs())
-    budget.spend_on_products(steps_per_condition + ranges.size, size, size)
+    pay_to_narrow(ranges, in_t, edit budget)
     ranges = intersection(ranges, where_not_negative(in_t))
   }
 
+  for divisor in conditions.divisors {
+    in_t = @put_into(divisor)
+    pay_to_narrow(ranges, in_t, edit budget)
+    ranges = intersection(ranges, where_not_zero(in_t))
+  }
+
   Formula { x: @x, y: @y, ranges }
+}
+
+fn pay_to_narrow(ranges: [Range], in_t: Polynomial, edit budget: Budget) {
+  size = in_t.a.abs().add(in_t.b.abs()).add(in_t.c.abs())
+  budget.spend_on_products(steps_per_condition + ranges.size, size, size)
 }
 
 fn Formula.put_into(self, linear: Linear) -> Polynomial {

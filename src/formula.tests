@@ -84,3 +84,23 @@ test "a crossing counts once, and only if it's whole and within the ranges" {
     expect count_in_box(rising, above, left: 0) == whole(if slope == 1 { 6 + 5 } else { 6 + 6 })
   }
 }
+
+test "a formula skips just the pairs at which a divisor is zero" (
+  n: [Small; 4],
+  drawn: [(Small, Small, Small); 2],
+) {
+  if not is_one_to_one(n) { return }
+
+  formula = Formula { x: Polynomial.of(n[0], n[1], 0), y: Polynomial.of(n[2], n[3], 0) }
+  divisors = drawn.map(((a, b, t)) => {
+    pair = formula.at(whole(t))  // Chance seldom gives a divisor that's zero on the curve.
+    Linear { ..Linear.of(a, b, 0), c: Linear.of(-a, -b, 0).at(pair) }
+  })
+
+  var budget = Budget.new(100_000)
+  ranges = formula.narrowed(Conditions { divisors }, edit budget).ranges
+  for t in -80..=80 {
+    is_defined = divisors.all(divisor => divisor.at(formula.at(whole(t))) != whole(0))
+    expect ranges.count(range => range.contains(whole(t))) == if is_defined { 1 } else { 0 }
+  }
+}

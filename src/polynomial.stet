@@ -88,9 +88,9 @@ pub fn Polynomial.discriminant(self) -> Integer {
 // Each real root, rounded down. An irrational one may be out by one, in either direction. A
 // constant has none.
 pub fn Polynomial.approximate_roots(self) -> List<Integer> {
-  // A whole root of a quadratic is exact.
+  // A whole root is exact.
   claim every t: AnyInt {
-    if not @a.is_zero() and @value(t.n) == 0 {
+    if not @is_constant() and @value(t.n) == 0 {
       any root in result { root.value() == t.n }
     }
   }
@@ -126,10 +126,12 @@ pub fn Polynomial.approximate_roots(self) -> List<Integer> {
 // Each one once.
 pub fn Polynomial.whole_roots(self) -> List<Integer> {
   claim every t: AnyInt {
-    if not @a.is_zero() and @value(t.n) == 0 {
+    if not @is_constant() and @value(t.n) == 0 {
       any root in result { root.value() == t.n }
     }
   }
+
+  claim every root in result { @value(root.value()) == 0 }
 
   var roots = List<Integer>()
   for root in @approximate_roots() {

@@ -1,4 +1,4 @@
-// Ranges of whole numbers, and those in which a polynomial isn't negative.
+// Ranges of whole numbers, and those in which a polynomial isn't negative, or isn't zero.
 import big { Integer }
 import ./polynomial { Polynomial }
 import ./whole { AnyInt, floor_div, is_less, is_negative, sign_of_product, square_root, whole }
@@ -123,6 +123,21 @@ pub fn where_not_negative(polynomial: Polynomial) -> List<Range> {
   // A whole number is negative if adding one doesn't make it positive.
   (first, last) = between_roots(Polynomial { a, b, c: c.add_int(1) }) else return [Range {}]
   [Range { high: first.sub_int(1) }, Range { low: last.add_int(1) }]
+}
+
+pub fn where_not_zero(polynomial: Polynomial) -> List<Range> {
+  claim every t: AnyInt { is_within(t.n, result) == (polynomial.value(t.n) != 0) }
+  claim are_separate(result)
+
+  if polynomial.is_constant() and polynomial.c.is_zero() { return [] }
+
+  var ranges: List<Range> = [Range {}]
+  for root in polynomial.whole_roots() {
+    either_side = [Range { high: root.sub_int(1) }, Range { low: root.add_int(1) }]
+    ranges = intersection(ranges, either_side)
+  }
+
+  ranges
 }
 
 // The first and last t at which a polynomial that opens upward isn't positive, if there are any.

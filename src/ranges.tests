@@ -47,3 +47,19 @@ test "ranges are the runs that a scan finds" (drawn: [(Small, Small, Small); 3])
     expect written(first) == scanned(first).map(range => range.written_in("t")).join(" or ")
   }
 }
+
+fn written_without_roots(a: Int, b: Int, c: Int) -> Text {
+  where_not_zero(Polynomial.of(a, b, c)).map(range => range.written_in("t")).join(" or ")
+}
+
+test written_without_roots {
+  0, 0, 0  => ""
+  0, 0, -3 => "any t"
+  0, 2, 1  => "any t"
+  0, -2, 6 => "t <= 2 or t >= 4"
+  1, 0, 0  => "t <= -1 or t >= 1"
+  1, -1, 0 => "t <= -1 or t >= 2"
+  1, 0, -1 => "t <= -2 or t = 0 or t >= 2"
+  2, -7, 3 => "t <= 2 or t >= 4"
+  1, 0, -2 => "any t"
+}
