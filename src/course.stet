@@ -1,7 +1,7 @@
 // Follows a chain in one direction until it's certain what the conditions say of all the rest.
 //
 // Along a chain, a condition's margin is C + Ar^k + Br^-k. So unless it's constant, it soon moves
-// away from zero faster and faster, and from then on it can never turn back.
+// away from zero faster and faster, and from then on it can never turn back. So does a divisor.
 part proofs/course
 
 import ./algebra { Linear, Pair, Point, lists }
@@ -14,14 +14,17 @@ import ./whole { AnyInt, is_negative, sign_of_product, whole }
 
 const steps_per_trend = 5
 
-// A condition's margin, what the next step adds to it, and how much more the step after that adds.
+// A condition's margin or a divisor, what the next step adds to it, and how much more the step
+// after that adds.
 data Trend { margin: Linear, rise: Linear, gain: Linear }
 
-pub type Course { pub readonly step: Substitution, trends: List<Trend> }
+pub type Course { pub readonly step: Substitution, trends: List<Trend>, divisors: List<Trend> }
   claim every trend in @trends { trend.follows(@step) }
+  claim every divisor in @divisors { divisor.follows(@step) }
 
 pub spec fn Course.holds_at(self, pair: Pair) -> Bool {
-  every trend in @trends { trend.margin.value(pair) >= 0 }
+  (every trend in @trends { trend.margin.value(pair) >= 0 })
+    and every divisor in @divisors { divisor.margin.value(pair) != 0 }
 }
 
 // Whether it leads to pairs beyond every size that meet the conditions.
@@ -42,8 +45,13 @@ pub fn Course.new(step: Substitution, conditions: Conditions, edit budget: Budge
     result.step == step and every pair: Pair { result.holds_at(pair) == conditions.hold_at(pair) }
   }
 
-  budget.spend_on_products(4 * steps_per_trend * conditions.margins.size, step.x.b, step.x.b)
-  Course { step, trends: conditions.margins.map(margin => Trend.of(margin, step)) }
+  count = conditions.margins.size + conditions.divisors.size
+  budget.spend_on_products(4 * steps_per_trend * count, step.x.b, step.x.b)
+  Course {
+    step,
+    trends: conditions.margins.map(margin => Trend.of(margin, step)),
+    divisors: conditions.divisors.map(divisor => Trend.of(divisor, step)),
+  }
 }
 
 fn Trend.of(margin: Linear, step: Substitution) -> Trend {
@@ -95,7 +103,8 @@ pub fn Course.standing(self, point: Point, edit budget: Budget) -> Standing {
     never_turns(trend, @step, direction, point.value(), times.n)
   }
 
-  budget.spend_on_products(steps_per_trend * @trends.size, size_of(point), @step.x.b)
+  count = @trends.size + @divisors.size
+  budget.spend_on_products(steps_per_trend * count, size_of(point), @step.x.b)
   var does_meet = true
   for trend in @trends {
     if not is_negative(trend.margin.at(point)) { continue }
@@ -103,8 +112,13 @@ pub fn Course.standing(self, point: Point, edit budget: Budget) -> Standing {
     does_meet = false
   }
 
-  if not does_meet { return :misses }
-  if @trends.all(trend => trend.never_goes(-1, point)) { :meets_for_ever } else { :meets }
+  if not does_meet or @divisors.any(divisor => divisor.margin.at(point).is_zero()) {
+    return :misses
+  }
+
+  is_settled = @trends.all(trend => trend.never_goes(-1, point))
+    and @divisors.all(divisor => divisor.never_goes(-divisor.margin.at(point).sign(), point))
+  if is_settled { :meets_for_ever } else { :meets }
 }
 
 // The pairs from this one on that meet the conditions, or none if there's no end to them.

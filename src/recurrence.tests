@@ -56,22 +56,54 @@ fn chain_of(recurrence: Recurrence, start: Point) -> List<Point> {
   chain
 }
 
-test "sifting keeps what a long walk finds" (h: i8, k: i8, drawn: [(Small, Small, i16); 3]) {
+fn expect_sifted_as_walked(h: Int, k: Int, conditions: Conditions) {
   (_, recurrence) = shifted_pell(h, k)
-  starts = [Point.of(Int(h) + 1, k), Point.of(Int(h) - 1, k)]
+  starts = [Point.of(h + 1, k), Point.of(h - 1, k)]
   chains = starts.map(start => chain_of(recurrence, start))
-  for size in 1..=3 {
-    conditions = Conditions { margins: drawn[..size].map(((a, b, c)) => Linear.of(a, b, c)) }
-    kept = chains.filter(chain => chain.any(pair => conditions.admit(pair))).map(chain => chain[30])
-    goes_on = chains.any(chain => conditions.admit(chain[0]) or conditions.admit(chain[60]))
-    walked = smallest_first((chains[0] + chains[1]).filter(pair => conditions.admit(pair)))
+  kept = chains.filter(chain => chain.any(pair => conditions.admit(pair))).map(chain => chain[30])
+  goes_on = chains.any(chain => conditions.admit(chain[0]) or conditions.admit(chain[60]))
+  walked = smallest_first((chains[0] + chains[1]).filter(pair => conditions.admit(pair)))
 
-    var budget = Budget.new(100_000), shortlist = Shortlist.new(4)
-    expect recurrence.sift(starts, conditions, edit budget)
-      == Sifted { starts: kept, pairs: if goes_on { none } else { walked } }
-    recurrence.offer_smallest(starts, conditions, edit shortlist, edit budget)
-    expect shortlist.into_list() == walked.first_items(4)
+  var budget = Budget.new(100_000), shortlist = Shortlist.new(4)
+  expect recurrence.sift(starts, conditions, edit budget)
+    == Sifted { starts: kept, pairs: if goes_on { none } else { walked } }
+  recurrence.offer_smallest(starts, conditions, edit shortlist, edit budget)
+  expect shortlist.into_list() == walked.first_items(4)
+}
+
+test "sifting keeps what a long walk finds" (h: i8, k: i8, drawn: [(Small, Small, i16); 3]) {
+  margins = drawn.map(((a, b, c)) => Linear.of(a, b, c))
+  for size in 1..=3 {
+    expect_sifted_as_walked(h, k, Conditions { margins: margins[..size] })
   }
+}
+
+test "sifting leaves out a pair at which a divisor is zero" (
+  h: i8,
+  k: i8,
+  drawn: [(Small, Small, i16); 2],
+  divisor: (Small, Small),
+  moves: Small,
+) {
+  (a, b) = divisor
+  if a == 0 and b == 0 { return }  // A divisor has an unknown.
+
+  pole = chain_of(shifted_pell(h, k).1, Point.of(Int(h) + 1, k))[30 + moves]
+  divisors = [Linear { ..Linear.of(a, b, 0), c: Linear.of(-a, -b, 0).at(pole) }]
+  margins = drawn.map(((p, q, r)) => Linear.of(p, q, r))
+  for size in 0..=2 {
+    expect_sifted_as_walked(h, k, Conditions { margins: margins[..size], divisors })
+  }
+}
+
+test "a chain doesn't meet the conditions for ever until it's past the last zero of a divisor" {
+  (_, recurrence) = shifted_pell(0, 0)
+  var budget = Budget.new(100_000)
+  conditions = Conditions { divisors: [Linear.of(0, 1, -12)] }
+  course = Course.new(recurrence.forward, conditions, edit budget)
+  expect course.standing(Point.of(3, 2), edit budget) == :meets
+  expect course.standing(Point.of(17, 12), edit budget) == :misses
+  expect course.standing(Point.of(99, 70), edit budget) == :meets_for_ever
 }
 
 // 665857/470832 is a solution's ratio, and it's within a trillionth or two of the asymptote's.
