@@ -1,7 +1,7 @@
 // What the solver can conclude, and the check that every conclusion passes before it's shown.
 import big { Integer }
-import ./algebra { Pair, Point, Quadratic, lists }
-import ./conditions { Conditions }
+import ./algebra { Linear, Pair, Point, Quadratic, lists }
+import ./conditions { Conditions, are_nonzero }
 import ./formula { Formula, open_range_is_endless }
 import ./recurrence { Recurrence, carries_off }
 import ./substitution { repeats_keep_solutions }
@@ -11,6 +11,7 @@ pub data Answer {
   steps: List<Text>,
   outcome: Outcome,
   pairs: List<Point>,  // All the solutions, the smallest or those found so far, as `outcome` says.
+  divisors: List<Linear> = [],  // Those that may be zero at a pair that `outcome` gives.
 }
 
 pub type Outcome =
@@ -18,14 +19,14 @@ pub type Outcome =
   | finite
   | counted(Rule, total: Integer)  // The conditions leave finitely many, but too many to list.
   | infinite(Rule)
-  | every_pair
+  | every_pair         // Except where one of the answer's divisors is zero.
   | incomplete(Rule?)  // There's a rule if the limit was reached while listing its pairs.
 
 // The only grounds for saying that there's no solution.
 pub type Reason = obstruction(Text) | completed_search(Text)
 
 // What gives all the solutions, where a list would be too long. A recurrence also gives pairs that
-// don't meet the conditions.
+// don't meet the conditions, or that make a divisor zero.
 pub type Rule = formulas(List<Formula>) | recurrence(Recurrence, starts: List<Point>)
 
 // What every claim means by a solution.
@@ -153,7 +154,9 @@ pub fn Answer.solves(self, equation: Quadratic, conditions: Conditions) -> Bool 
 
   claim if result { @outcome.only_gives_solutions(equation) }
   claim if result and @outcome is :every_pair {
-    every pair: Pair { conditions.hold_at(pair) }
+    every pair: Pair {
+      conditions.hold_at(pair) == are_nonzero(conditions.divisors, pair)
+    }
   }
 
   @pairs.all(pair => equation.at(pair).is_zero() and conditions.admit(pair)) and match @outcome {

@@ -1,4 +1,3 @@
-import ./algebra { Linear }
 import ./polynomial { Polynomial }
 import ./recurrence { Center }
 import ./substitution { Substitution }

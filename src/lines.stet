@@ -43,7 +43,8 @@ pub fn solve(lines: [Linear], edit sheet: Worksheet) -> Outcome {
 }
 
 // Returns none if the line has no whole point.
-fn formula_for(line: Linear) -> Formula? {
+pub fn formula_for(line: Linear) -> Formula? {
+  claim if result is some(formula) { formula.x.a.value() == 0 and formula.y.a.value() == 0 }
   claim every pair: Pair {
     if line.value(pair) == 0 { result is some(formula) and formula.gives(pair) }
   }

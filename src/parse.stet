@@ -7,8 +7,11 @@ import ./conditions { Conditions }
 import ./notation { Names }
 import ./whole { exact_div, gcd, sign_of_product, whole, zero_product }
 
-// `quadratic` is the left side minus the right, with any denominators cleared.
-pub data Equation { names: Names, quadratic: Quadratic }
+pub data Equation {
+  names: Names,
+  quadratic: Quadratic,         // The left side minus the right, with any denominators cleared.
+  divisors: List<Linear> = [],  // Those with an unknown. A solution makes none of them zero.
+}
 
 // The spec's "modest coefficients". Without a limit, a short power could fill the memory.
 const max_digits = 100

@@ -17,6 +17,8 @@ pub fn Polynomial.of(a: Int, b: Int, c: Int) -> Polynomial {
 
 pub fn Polynomial.is_constant(self) -> Bool { @a.is_zero() and @b.is_zero() }
 
+pub fn Polynomial.is_zero(self) -> Bool { @is_constant() and @c.is_zero() }
+
 // A t beyond `bound` at which, as at -t, the value is further from zero than `bound` too, unless
 // the polynomial is constant.
 pub spec fn Polynomial.escape(self, bound: Int) -> Int {

@@ -129,7 +129,7 @@ pub fn where_not_zero(polynomial: Polynomial) -> List<Range> {
   claim every t: AnyInt { is_within(t.n, result) == (polynomial.value(t.n) != 0) }
   claim are_separate(result)
 
-  if polynomial.is_constant() and polynomial.c.is_zero() { return [] }
+  if polynomial.is_zero() { return [] }
 
   var ranges: List<Range> = [Range {}]
   for root in polynomial.whole_roots() {

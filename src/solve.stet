@@ -7,7 +7,7 @@ import ./answer {
   is_solution,
 }
 import ./budget { Budget, OutOfWork }
-import ./conditions { Conditions }
+import ./conditions { Conditions, are_nonzero }
 import ./divisor_pairs { Product }
 import ./ellipse
 import ./hyperbola
@@ -17,6 +17,7 @@ import ./notation { Names, square_names }
 import ./obstruction { common_factor, obstructing_modulus, without_factor }
 import ./parabola
 import ./parse { Equation }
+import ./poles { with_poles }
 import ./smallest { Count, are_ascending, smallest_first }
 import ./squares { Squares, complete_squares }
 import ./whole { exact_square_root, is_less, whole }
@@ -25,10 +26,13 @@ import ./worksheet { Worksheet }
 // If the conditions cut more than this many from infinitely many, they needn't all be listed.
 const longest_cut_list = 1000
 
-// `count` is how many solutions to list if there are too many, and `limit` is in steps.
-pub fn solve(equation: Equation, conditions: Conditions, count: Count, limit: Size) -> Answer {
-  require not (conditions.are_given() and equation.quadratic.is_identity())
+// `given` is what --where asks, `count` is how many solutions to list if there are too many, and
+// `limit` is in steps.
+pub fn solve(equation: Equation, given: Conditions, count: Count, limit: Size) -> Answer {
+  require given.divisors.is_empty()
+  require not (given.are_given() and equation.quadratic.is_identity())
   spec quadratic = equation.quadratic
+  spec conditions = Conditions { ..given, divisors: equation.divisors }
 
   // Every pair that's listed is a solution, and all that a formula or a recurrence gives satisfy
   // the equation.
@@ -38,6 +42,15 @@ pub fn solve(equation: Equation, conditions: Conditions, count: Count, limit: Si
   // Within its ranges, a formula's pairs meet the conditions too.
   claim if result.outcome is :counted(rule, _) | :infinite(rule) | :incomplete(some(rule)) {
     rule.keeps_to(conditions)
+  }
+
+  // No pair that's listed divides by zero. Nor does one that's kept from a recurrence, or from
+  // "Every pair", by someone who heeds just the divisors that the answer names.
+  claim every pair in result.pairs { are_nonzero(equation.divisors, pair.value()) }
+  claim every pair: Pair {
+    if quadratic.holds_at(pair) and given.hold_at(pair) {
+      are_nonzero(result.divisors, pair) == are_nonzero(equation.divisors, pair)
+    }
   }
 
   // "No solutions" is only said if there's none.
@@ -71,8 +84,10 @@ pub fn solve(equation: Equation, conditions: Conditions, count: Count, limit: Si
   // The answer is called incomplete exactly when some work was refused.
   claim (result.outcome is :incomplete(_)) == (Budget.spend failed)
 
-  answer = work_out(equation, conditions, count, limit)
-  if not answer.solves(equation.quadratic, conditions) {
+  divisors = with_poles(equation.divisors, equation.quadratic, given)
+  heeded = Conditions { ..given, divisors }
+  answer = Answer { ..work_out(equation, heeded, count, limit), divisors }
+  if not answer.solves(equation.quadratic, heeded) {
     panic("the answer doesn't satisfy the equation and the conditions")
   }
 
@@ -81,7 +96,7 @@ pub fn solve(equation: Equation, conditions: Conditions, count: Count, limit: Si
   }
 
   proof if answer.outcome is :infinite(rule) {
-    endless_rule_has_infinitely_many(rule, equation.quadratic, conditions)
+    endless_rule_has_infinitely_many(rule, equation.quadratic, heeded)
   }
 
   answer
@@ -125,7 +140,7 @@ fn answer_from_search(
   pairs = smallest_first(sheet.found)
   Answer {
     steps: sheet.steps,
-    outcome: if outcome is :finite { all_of(pairs) } else { outcome },
+    outcome: if outcome is :finite { all_of(pairs, conditions) } else { outcome },
     pairs,
   }
 }
@@ -155,11 +170,11 @@ fn list(
   }
 
   // There's nothing to list, so the limit can't leave an answer with an empty rule.
-  if rule.is_empty() { return (all_of([]), []) }
+  if rule.is_empty() { return (all_of([], conditions), []) }
 
   if total is some(n) and not is_less(whole(max(longest_cut_list, count)), n) {
     pairs = list_all(rule, conditions, edit budget)
-    return (all_of(pairs), pairs)
+    return (all_of(pairs, conditions), pairs)
   }
 
   smallest = list_smallest(rule, conditions, count, edit budget)
@@ -167,8 +182,12 @@ fn list(
 }
 
 // The verdict on an equation that has solutions, of which just these meet the conditions.
-fn all_of(pairs: [Point]) -> Outcome {
+fn all_of(pairs: [Point], conditions: Conditions) -> Outcome {
   if not pairs.is_empty() { return :finite }
+  if not conditions.are_given() {
+    return :unsolvable(:completed_search("a divisor is zero at every pair that's left"))
+  }
+
   :unsolvable(:completed_search("no solution of the equation meets the conditions"))
 }
 

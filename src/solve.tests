@@ -12,10 +12,11 @@ fn answer_to(
   count: Count = 12,
   limit: Size = 20_000_000,
   margins: [Linear] = [],
+  divisors: [Linear] = [],
 ) -> Answer {
   quadratic = Quadratic.of(n[0], n[1], n[2], n[3], n[4], n[5])
   solve(
-    Equation { names: Names { x: "x", y: "y" }, quadratic },
+    Equation { names: Names { x: "x", y: "y" }, quadratic, divisors },
     Conditions { margins },
     count,
     limit,
@@ -95,15 +96,15 @@ test "curves with a long cycle agree with a plain search" (n: [Small; 6], x: Sma
 }
 
 // Each limit gives either the whole answer, or one that says it's incomplete.
-fn expect_honest_limits(n: Coefficients, margins: [Linear] = []) {
-  full = answer_to(n, margins: margins)
+fn expect_honest_limits(n: Coefficients, margins: [Linear] = [], divisors: [Linear] = []) {
+  full = answer_to(n, margins: margins, divisors: divisors)
   var limit = 0
-  while answer_to(n, limit: limit, margins: margins).outcome is :incomplete(_) {
+  while answer_to(n, limit: limit, margins: margins, divisors: divisors).outcome is :incomplete(_) {
     limit += 1 + limit / 8
   }
 
   expect limit > 0
-  expect answer_to(n, limit: limit, margins: margins) == full
+  expect answer_to(n, limit: limit, margins: margins, divisors: divisors) == full
 }
 
 test "whatever is cut short is reported as incomplete" {
@@ -124,6 +125,12 @@ test "whatever is cut short under conditions is reported as incomplete" {
   }
 }
 
+test "whatever is cut short in leaving out a pole is reported as incomplete" {
+  for n in [[0, 0, 0, 1, -2, 0], [1, 0, 1, 0, 0, -625], [1, 0, -2, 0, 0, -1], [1, 0, 0, 0, -7, 0]] {
+    expect_honest_limits(n, divisors: [Linear.of(0, 1, 0)])
+  }
+}
+
 test "no limit leaves a recurrence without a start" {
   margins = [Linear.of(1, 0, -4), Linear.of(-1, 0, 16)]
   var limit = 0
@@ -136,15 +143,16 @@ test "no limit leaves a recurrence without a start" {
 
 type Drawn = [(Small, Small, i8); 2]  // Each is the condition ax + by + c >= 0.
 
-fn expect_agreement_where(n: Coefficients, drawn: Drawn) {
+fn expect_agreement_where(n: Coefficients, drawn: Drawn, divisors: [Linear] = []) {
   if n.all(coefficient => coefficient == 0) { return }  // An identity is refused with --where.
 
-  expected = plain_search(n).filter(pair => drawn.all(((a, b, c)) => {
+  defined = plain_search(n).filter(pair => divisors.all(divisor => divisor.at(pair) != whole(0)))
+  expected = defined.filter(pair => drawn.all(((a, b, c)) => {
     not pair.x.mul_int(a).add(pair.y.mul_int(b)).add_int(c).negative
   }))
 
   margins = drawn.map(((a, b, c)) => Linear.of(a, b, c))
-  answer = answer_to(n, count: expected.size + 2, margins: margins)
+  answer = answer_to(n, count: expected.size + 2, margins: margins, divisors: divisors)
   expect answer.outcome is not :incomplete(_)
   expect answer.pairs.filter(is_in_reach) == expected
   expect answer.pairs.is_empty() == (answer.outcome is :unsolvable(_))
@@ -152,7 +160,7 @@ fn expect_agreement_where(n: Coefficients, drawn: Drawn) {
 
   // Within reach, the plain search has the whole answer.
   diamond = [(1, 1), (1, -1), (-1, 1), (-1, -1)].map(((a, b)) => Linear.of(a, b, reach))
-  within = answer_to(n, count: 1, margins: margins + diamond)
+  within = answer_to(n, count: 1, margins: margins + diamond, divisors: divisors)
   expect within.pairs == expected and within.outcome is :finite | :unsolvable(_)
 }
 
@@ -167,6 +175,25 @@ test "every kind agrees with a plain search under conditions" (
   expect_agreement_where(through([0, 0, 0, d, e, 0], x, y), drawn)
   expect_agreement_where(through([c * a * a, 2 * c * a * b, c * b * b, d, e, 0], x, y), drawn)
   expect_agreement_where(product(n, 0), drawn)
+}
+
+test "every kind agrees with a plain search that leaves out the poles" (
+  n: [Small; 6],
+  x: Small,
+  y: Small,
+  drawn: Drawn,
+) {
+  [a, b, c, d, e, f] = n
+  if a == 0 and b == 0 { return }  // A divisor has an unknown.
+
+  // The first is zero at (x, y), and the second along one line of the product.
+  divisors = [Linear.of(f, 1, -f * x - y), Linear.of(a, b, c)]
+  for margins in [drawn, [(0, 0, 0), (0, 0, 0)]] {
+    expect_agreement_where(through([a, b, c, d, e, 0], x, y), margins, divisors)
+    expect_agreement_where(through([0, 0, 0, d, e, 0], x, y), margins, divisors)
+    expect_agreement_where(through([a * a, 2 * a * b, b * b, d, e, 0], x, y), margins, divisors)
+    expect_agreement_where(product(n, 0), margins, divisors)
+  }
 }
 
 fn distance(a: Point, b: Point) -> Integer { a.x.sub(b.x).abs().add(a.y.sub(b.y).abs()) }

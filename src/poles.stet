@@ -1,0 +1,56 @@
+// A pole is a whole pair that satisfies the multiplied-out equation, but makes a divisor zero. It's
+// no solution of the equation that was typed.
+import ./algebra { Linear, Pair, Quadratic }
+import ./conditions { Conditions, are_nonzero }
+import ./lines { formula_for }
+import ./polynomial { Polynomial }
+import ./substitution { Substitution }
+import ./whole { AnyInt, whole }
+
+// The divisors that an answer has to heed. The others rule out nothing that the equation and the
+// conditions allow.
+pub fn with_poles(divisors: [Linear], equation: Quadratic, conditions: Conditions) -> List<Linear> {
+  claim every pair: Pair {
+    if equation.holds_at(pair) and conditions.hold_at(pair) {
+      are_nonzero(result, pair) == are_nonzero(divisors, pair)
+    }
+  }
+
+  divisors.filter(divisor => has_pole(divisor, equation, conditions))
+}
+
+// A divisor is zero along a line, which meets the curve at most twice unless it's part of it. In
+// that case the conditions aren't looked at.
+fn has_pole(divisor: Linear, equation: Quadratic, conditions: Conditions) -> Bool {
+  claim every pair: Pair {
+    if divisor.value(pair) == 0 and equation.holds_at(pair) and conditions.hold_at(pair) { result }
+  }
+
+  line = formula_for(divisor) else return false
+  along = Substitution {
+    x: Linear { a: line.x.b, b: whole(0), c: line.x.c },
+    y: Linear { a: line.y.b, b: whole(0), c: line.y.c },
+  }
+
+  Quadratic { a, d, f, .. } = along.put_into(equation)
+  in_t = Polynomial { a, b: d, c: f }
+  in_t.is_zero() or in_t.whole_roots().any(t => conditions.admit(line.at(t)))
+}
+
+test "a divisor has a pole only where its line meets the curve at a whole pair" {
+  circle = Quadratic.of(1, 0, 1, 0, 0, -25)
+  expect has_pole(Linear.of(1, 0, -3), circle, Conditions {})
+  expect has_pole(Linear.of(3, 4, -25), circle, Conditions {})  // A tangent.
+  for divisor in [Linear.of(1, 0, -2), Linear.of(1, 0, -6), Linear.of(2, 2, 1)] {
+    expect not has_pole(divisor, circle, Conditions {})
+  }
+
+  axes = Quadratic.of(0, 1, 0, 0, 0, 0)
+  expect has_pole(Linear.of(1, 0, 0), axes, Conditions {})
+}
+
+test "a pole that the conditions rule out doesn't count" {
+  (circle, divisor) = (Quadratic.of(1, 0, 1, 0, 0, -25), Linear.of(1, 0, -3))
+  expect has_pole(divisor, circle, Conditions { margins: [Linear.of(0, 1, -4)] })
+  expect not has_pole(divisor, circle, Conditions { margins: [Linear.of(0, 1, -5)] })
+}
