@@ -1,10 +1,11 @@
 // Writes an answer out for the user.
-import ./algebra { Point }
+import ./algebra { Linear, Point }
 import ./answer { Answer, Rule }
 import ./conditions { Conditions }
 import ./formula { Formula }
 import ./notation { Names, point_text }
 import ./parse { Equation }
+import ./ranges { Range }
 import ./substitution { Substitution }
 
 pub spec fn says_incomplete(text: [u8]) -> Bool {
@@ -45,18 +46,21 @@ fn conclusion(answer: Answer, names: Names, conditions: Conditions) -> Text {
   }
 
   pairs = answer.pairs
+  heeded = Conditions { ..conditions, divisors: answer.divisors }
   match answer.outcome {
     :unsolvable(:obstruction(why)) => "No solutions. Obstruction: {why}."
     :unsolvable(:completed_search(what)) => "No solutions. Completed search: {what}."
-    :every_pair => "Every pair of whole numbers is a solution."
+    :every_pair if answer.divisors.is_empty() => "Every pair of whole numbers is a solution."
+    :every_pair =>
+      "Every pair of whole numbers with {nonzero_text(answer.divisors, names)} is a solution."
     :finite => listing("Exactly {pairs.size.with_noun("solution", "solutions")}", pairs, names)
     :counted(rule, total) =>
-      "Exactly {total} solutions.\n" + smallest_and_rule(pairs, rule, names, conditions)
+      "Exactly {total} solutions.\n" + smallest_and_rule(pairs, rule, names, heeded)
     :infinite(rule) =>
-      "Infinitely many solutions.\n" + smallest_and_rule(pairs, rule, names, conditions)
+      "Infinitely many solutions.\n" + smallest_and_rule(pairs, rule, names, heeded)
     :incomplete(some(rule)) => "Incomplete: the work limit was reached while listing the smallest "
       + "solutions. Raise --limit or lower --count.\n"
-      + rule_text(rule, names, conditions)
+      + rule_text(rule, names, heeded)
     :incomplete(none) => "Incomplete: the work limit was reached, so solutions may be missing. "
       + "Raise --limit to go further."
       + if pairs.is_empty() { "" } else { "\n" + listing("Found so far", pairs, names) }
@@ -75,7 +79,11 @@ fn smallest_and_rule(pairs: [Point], rule: Rule, names: Names, conditions: Condi
 
 fn rule_text(rule: Rule, names: Names, conditions: Conditions) -> Text {
   match rule {
-    :formulas(formulas) => formulas_text(formulas, names, with_ranges: conditions.are_given())
+    :formulas(formulas) => formulas_text(
+      formulas,
+      names,
+      with_ranges: conditions.are_given() or formulas.any(formula => formula.ranges != [Range {}]),
+    )
     :recurrence(recurrence, starts) => listing(
       "All solutions come from these starts",
       starts,
@@ -83,8 +91,22 @@ fn rule_text(rule: Rule, names: Names, conditions: Conditions) -> Text {
     )
       + "\nby repeating this step:\n{step_text(recurrence.forward, names)}"
       + "\nor its inverse:\n{step_text(recurrence.backward, names)}"
-      + if conditions.are_given() { "\nKeep only the pairs that meet the conditions." } else { "" }
+      + what_to_keep(conditions, names)
   }
+}
+
+fn what_to_keep(conditions: Conditions, names: Names) -> Text {
+  var text = ""
+  if conditions.are_given() { text.add("\nKeep only the pairs that meet the conditions.") }
+  if not conditions.divisors.is_empty() {
+    text.add("\nKeep only the pairs with {nonzero_text(conditions.divisors, names)}.")
+  }
+
+  text
+}
+
+fn nonzero_text(divisors: [Linear], names: Names) -> Text {
+  divisors.map(divisor => "{names.linear(divisor)} != 0").join(" and ")
 }
 
 fn formulas_text(formulas: [Formula], names: Names, with_ranges: Bool) -> Text {
