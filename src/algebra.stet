@@ -146,6 +146,10 @@ pub fn Quadratic.to_constant(self) -> Integer? {
   if linear.a.is_zero() and linear.b.is_zero() { linear.c } else { none }
 }
 
+pub fn Quadratic.degree(self) -> Int {
+  if @to_linear() is none { 2 } else if @to_constant() is none { 1 } else { 0 }
+}
+
 pub fn Quadratic.at(self, point: Point) -> Integer {
   claim result.value() == @value(point.value())
 

@@ -4,6 +4,7 @@ import big { Integer, power }
 import scan { Scanner }
 import ./algebra { Linear, Pair, Quadratic }
 import ./conditions { Conditions }
+import ./denominators { Split, product_at, split }
 import ./notation { Names }
 import ./whole { exact_div, gcd, sign_of_product, whole, zero_product }
 
@@ -20,30 +21,41 @@ const too_large_message: Text = "a number here has more than {max_digits} digits
 const too_deep_message = "the brackets are nested too deeply"
 const digits = ascii_set("0123456789")
 
-// The value of a part of the equation, in lowest terms and with a positive denominator.
-type Fraction { numerator: Quadratic, denominator: Integer = whole(1) }
+// The value of a part of the equation. Its numbers are in lowest terms, but a factor with an
+// unknown is never canceled.
+type Fraction {
+  numerator: Quadratic,
+  denominator: Integer = whole(1),
+  factors: List<Linear> = [],  // The rest of the denominator.
+  highest: Term = Term {},     // In a sum, the term of the highest degree, even if it has canceled.
+}
   claim @denominator.value() > 0
 
-// Whether its value at this pair is top/bottom.
+// Where a term begins, and its numerator's degree minus its denominator's.
+type Term { start: Size = 0, degree: Int = 0 }
+
+// Whether its value at this pair is top/bottom, or else neither has a value.
 spec fn Fraction.equals(self, pair: Pair, top: Int, bottom: Int) -> Bool {
-  bottom != 0 and @top(pair) * bottom == top * @bottom()
+  (@bottom(pair) == 0) == (bottom == 0) and @top(pair) * bottom == top * @bottom(pair)
 }
 
 spec fn Fraction.is_product_of(self, left: Fraction, right: Fraction) -> Bool {
   every pair: Pair {
-    @equals(pair, left.top(pair) * right.top(pair), left.bottom() * right.bottom())
+    @equals(pair, left.top(pair) * right.top(pair), left.bottom(pair) * right.bottom(pair))
   }
 }
 
 spec fn Fraction.is_power_of(self, base: Fraction, n: Int) -> Bool {
   every pair: Pair {
-    @equals(pair, base.top(pair).power(n), base.bottom().power(n))
+    @equals(pair, base.top(pair).power(n), base.bottom(pair).power(n))
   }
 }
 
 spec fn Fraction.top(self, pair: Pair) -> Int { @numerator.value(pair) }
 
-spec fn Fraction.bottom(self) -> Int { @denominator.value() }
+spec fn Fraction.bottom(self, pair: Pair) -> Int {
+  @denominator.value() * product_at(@factors, pair)
+}
 
 // A sign comes before any other that it begins with.
 table Comparison | sign: Str | is_strict: Bool | is_left_larger: Bool {
@@ -68,13 +80,15 @@ type Parser {
   input: Scanner,
   names: Names,
   max_degree: Degree,
-  operand_start: Size = 0,  // Where the latest operand began, for a mistake in the arithmetic.
+  operand_start: Size = 0,      // Where the latest operand began, for a mistake in the arithmetic.
+  divisor_start: Size = 0,      // Where the latest divisor with an unknown began.
+  divisors: List<Linear> = [],  // Each of those once, even if a power of zero has since dropped it.
 }
 
 pub fn parse(text: Str) -> Equation fails scan.ParseError {
   var parser = Parser { input: scan.new(text), names: unknowns_in(text), max_degree: :two }
   quadratic = parser.equation() catch TooDeep(_) { fail parser.input.error(too_deep_message) }
-  Equation { names: parser.names, quadratic }
+  Equation { names: parser.names, quadratic, divisors: parser.divisors }
 }
 
 // Each text is one use of --where, and a mistake's column counts from the start of its own text.
@@ -140,16 +154,23 @@ fn Parser.eat_comparison(edit self) -> Comparison? {
 fn Parser.sum(edit self) -> Fraction {
   max_depth 1000
 
-  var total = @product()
+  var total = @term()
   loop {
     if @input.eat_token("+") {
-      total = @add(total, @product())
+      total = @add(total, @term())
     } else if @eat_minus() {
-      total = @add(total, @product().negated())
+      total = @add(total, @term().negated())
     } else {
       return total
     }
   }
+}
+
+fn Parser.term(edit self) -> Fraction {
+  _ = @input.skip_to_token()
+  start = @input.offset()
+  term = @product()
+  Fraction { ..term, highest: Term { start, degree: term.numerator.degree() - term.factors.size } }
 }
 
 // The * may be left out before a letter or a bracket, but not before a number, since "x2" is more
@@ -158,7 +179,13 @@ fn Parser.product(edit self) -> Fraction {
   var total = @signed_power()
   while @input.skip_to_token() is some(next) {
     if @input.eat("/") {
-      total = @multiply(total, @reciprocal(@signed_power()))
+      inverse = @reciprocal(@signed_power())
+      if inverse.factors is [divisor] {
+        @divisor_start = @operand_start
+        @divisors.push_unique(divisor)
+      }
+
+      total = @multiply(total, inverse)
     } else if @input.eat("*") or next == '(' or is_unknown(next) {
       total = @multiply(total, @signed_power())
     } else {
@@ -235,21 +262,25 @@ fn Parser.degree_error(self) -> scan.ParseError {
 }
 
 fn Parser.equate(self, left: Fraction, right: Fraction) -> Quadratic {
-  // Clearing the denominators neither adds nor loses a solution.
+  // Wherever both sides have a value, clearing the denominators neither adds nor loses a solution.
   claim if succeeds {
     every pair: Pair {
-      result.holds_at(pair) == left.equals(pair, right.top(pair), right.bottom())
+      if left.bottom(pair) != 0 and right.bottom(pair) != 0 {
+        result.holds_at(pair) == left.equals(pair, right.top(pair), right.bottom(pair))
+      }
     }
   }
 
   difference = @add(left, right.negated())
   prove every pair: Pair {
-    difference.numerator.holds_at(pair) == left.equals(pair, right.top(pair), right.bottom())
+    if left.bottom(pair) != 0 and right.bottom(pair) != 0 {
+      difference.numerator.holds_at(pair) == left.equals(pair, right.top(pair), right.bottom(pair))
+    }
   } by {
-    zero_product(left.bottom() * right.bottom(), difference.top(pair))
+    zero_product(left.bottom(pair) * right.bottom(pair), difference.top(pair))
     zero_product(
-      difference.bottom(),
-      left.top(pair) * right.bottom() - right.top(pair) * left.bottom(),
+      difference.bottom(pair),
+      left.top(pair) * right.bottom(pair) - right.top(pair) * left.bottom(pair),
     )
   }
 
@@ -257,11 +288,15 @@ fn Parser.equate(self, left: Fraction, right: Fraction) -> Quadratic {
 }
 
 fn Parser.margin(self, left: Fraction, comparison: Comparison, right: Fraction) -> Linear {
+  require left.factors.is_empty() and right.factors.is_empty()
+
   // It's negative at just the pairs where the comparison of the two fractions is false.
   claim if succeeds {
     every pair: Pair {
-      (result.value(pair) >= 0)
-        == comparison.holds(left.top(pair) * right.bottom(), right.top(pair) * left.bottom())
+      (result.value(pair) >= 0) == comparison.holds(
+        left.top(pair) * right.bottom(pair),
+        right.top(pair) * left.bottom(pair),
+      )
     }
   }
 
@@ -269,13 +304,14 @@ fn Parser.margin(self, left: Fraction, comparison: Comparison, right: Fraction) 
   gap = difference.numerator.to_linear() else panic("no term has a degree above one")
   prove every pair: Pair {
     gap.value(pair).sign()
-      == (left.top(pair) * right.bottom() - right.top(pair) * left.bottom()).sign()
+      == (left.top(pair) * right.bottom(pair) - right.top(pair) * left.bottom(pair)).sign()
   } by {
-    crossed = left.top(pair) * right.bottom() - right.top(pair) * left.bottom()
-    prove gap.value(pair) * (left.bottom() * right.bottom()) == crossed * difference.bottom()
-    sign_of_product(left.bottom(), right.bottom())
-    sign_of_product(gap.value(pair), left.bottom() * right.bottom())
-    sign_of_product(crossed, difference.bottom())
+    crossed = left.top(pair) * right.bottom(pair) - right.top(pair) * left.bottom(pair)
+    prove gap.value(pair) * (left.bottom(pair) * right.bottom(pair))
+      == crossed * difference.bottom(pair)
+    sign_of_product(left.bottom(pair), right.bottom(pair))
+    sign_of_product(gap.value(pair), left.bottom(pair) * right.bottom(pair))
+    sign_of_product(crossed, difference.bottom(pair))
   }
 
   // The numerator is whole, so if it's above zero then it's at least one.
@@ -284,9 +320,9 @@ fn Parser.margin(self, left: Fraction, comparison: Comparison, right: Fraction) 
 }
 
 fn Fraction.negated(self) -> Fraction {
-  claim every pair: Pair { result.equals(pair, -@top(pair), @bottom()) }
+  claim every pair: Pair { result.equals(pair, -@top(pair), @bottom(pair)) }
 
-  Fraction { numerator: @numerator.scaled(whole(-1)), denominator: @denominator }
+  Fraction { ..self, numerator: @numerator.scaled(whole(-1)) }
 }
 
 fn Parser.add(self, left: Fraction, right: Fraction) -> Fraction {
@@ -294,16 +330,55 @@ fn Parser.add(self, left: Fraction, right: Fraction) -> Fraction {
     every pair: Pair {
       result.equals(
         pair,
-        left.top(pair) * right.bottom() + right.top(pair) * left.bottom(),
-        left.bottom() * right.bottom(),
+        left.top(pair) * right.bottom(pair) + right.top(pair) * left.bottom(pair),
+        left.bottom(pair) * right.bottom(pair),
       )
     }
   }
 
-  @lowest_terms(
-    left.numerator.scaled(right.denominator).plus(right.numerator.scaled(left.denominator)),
-    left.denominator.mul(right.denominator),
-  )
+  Split { only_left, only_right, .. } = split(left.factors, right.factors)
+  factors = @joined(left.factors, only_right)
+  highest = if right.highest.degree > left.highest.degree { right.highest } else { left.highest }
+  if highest.degree + factors.size > 2 {
+    fail @input.error_at(
+      highest.start,
+      "this term has a degree above two once it's multiplied through",
+    )
+  }
+
+  first = times_all(left.numerator, only_right).scaled(right.denominator)
+  second = times_all(right.numerator, only_left).scaled(left.denominator)
+  total = @lowest_terms(first.plus(second), left.denominator.mul(right.denominator), factors)
+  Fraction { ..total, highest }
+}
+
+// The factors of a product of two denominators.
+fn Parser.joined(self, left: [Linear], right: [Linear]) -> List<Linear> {
+  claim if succeeds {
+    every pair: Pair {
+      product_at(result, pair) == product_at(left, pair) * product_at(right, pair)
+    }
+  }
+
+  if left.size + right.size > 2 {
+    fail @input.error_at(@divisor_start, "the common denominator has a degree above two")
+  }
+
+  left + right
+}
+
+// The product's degree mustn't be above two.
+fn times_all(quadratic: Quadratic, factors: [Linear]) -> Quadratic {
+  claim every pair: Pair {
+    result.value(pair) == quadratic.value(pair) * product_at(factors, pair)
+  }
+
+  var total = copy quadratic
+  for factor in factors {
+    total = factor.times(total.to_linear() else panic("a term's degree is above two"))
+  }
+
+  total
 }
 
 fn Parser.multiply(self, left: Fraction, right: Fraction) -> Fraction {
@@ -311,7 +386,8 @@ fn Parser.multiply(self, left: Fraction, right: Fraction) -> Fraction {
 
   numerator = quadratic_product(left.numerator, right.numerator) else fail @degree_error()
   if @max_degree == :one and numerator.to_linear() is none { fail @degree_error() }
-  @lowest_terms(numerator, left.denominator.mul(right.denominator))
+  factors = @joined(left.factors, right.factors)
+  @lowest_terms(numerator, left.denominator.mul(right.denominator), factors)
 }
 
 fn Parser.raise(self, base: Fraction, exponent: big.Nat) -> Fraction {
@@ -353,15 +429,19 @@ proof fn exponents_add(
   claim product.is_power_of(base, m + n)
 
   prove every pair: Pair {
-    product.equals(pair, base.top(pair).power(m + n), base.bottom().power(m + n))
+    product.equals(pair, base.top(pair).power(m + n), base.bottom(pair).power(m + n))
   } by {
-    (top, bottom) = (base.top(pair), base.bottom())
+    (top, bottom) = (base.top(pair), base.bottom(pair))
     power_of_sum(top, m, n)
     power_of_sum(bottom, m, n)
-    prove product.equals(pair, left.top(pair) * right.top(pair), left.bottom() * right.bottom())
+    prove product.equals(
+      pair,
+      left.top(pair) * right.top(pair),
+      left.bottom(pair) * right.bottom(pair),
+    )
     zero_product(
-      left.bottom() * right.bottom(),
-      product.top(pair) * bottom.power(m + n) - top.power(m + n) * product.bottom(),
+      left.bottom(pair) * right.bottom(pair),
+      product.top(pair) * bottom.power(m + n) - top.power(m + n) * product.bottom(pair),
     )
   }
 }
@@ -379,22 +459,50 @@ fn quadratic_product(left: Quadratic, right: Quadratic) -> Quadratic? {
 
 fn Parser.reciprocal(self, fraction: Fraction) -> Fraction {
   claim if succeeds {
-    every pair: Pair { result.equals(pair, fraction.bottom(), fraction.top(pair)) }
+    every pair: Pair {
+      result.equals(pair, fraction.bottom(pair), fraction.top(pair))
+    }
   }
 
-  divisor = fraction.numerator.to_constant() else fail @operand_error("can't divide by an unknown")
-  if divisor.is_zero() { fail @operand_error("can't divide by zero") }
+  (number, factors) = @divisor_parts(fraction)
+  if number.is_zero() { fail @operand_error("can't divide by zero") }
   Fraction {
-    numerator: Quadratic.constant(fraction.denominator.mul_int(divisor.sign())),
-    denominator: divisor.abs(),
+    numerator: Quadratic.constant(fraction.denominator.mul_int(number.sign())),
+    denominator: number.abs(),
+    factors,
   }
 }
 
-fn Parser.lowest_terms(self, numerator: Quadratic, denominator: Integer) -> Fraction {
+// A divisor's numerator, as a number times at most one factor of degree one.
+fn Parser.divisor_parts(self, divisor: Fraction) -> (Integer, List<Linear>) {
+  claim if succeeds { divisor.factors.is_empty() }
+  claim if succeeds {
+    every pair: Pair {
+      divisor.top(pair) == result.0.value() * product_at(result.1, pair)
+    }
+  }
+
+  if divisor.factors.is_empty() and divisor.numerator.to_linear() is some(linear) {
+    if divisor.numerator.to_constant() is some(number) { return (number, []) }
+    if @max_degree == :two {
+      return (linear.content(), [linear.divided(linear.content())])
+    }
+  }
+
+  exception = if @max_degree == :two { ", except in an expression of degree one" } else { "" }
+  fail @operand_error("can't divide by an unknown{exception}")
+}
+
+fn Parser.lowest_terms(
+  self,
+  numerator: Quadratic,
+  denominator: Integer,
+  factors: [Linear],
+) -> Fraction {
   proved require denominator.value() > 0
   claim if succeeds {
     every pair: Pair {
-      result.equals(pair, numerator.value(pair), denominator.value())
+      result.equals(pair, numerator.value(pair), denominator.value() * product_at(factors, pair))
     }
   }
 
@@ -402,6 +510,7 @@ fn Parser.lowest_terms(self, numerator: Quadratic, denominator: Integer) -> Frac
   reduced = Fraction {
     numerator: numerator.divided(common),
     denominator: exact_div(denominator, common),
+    factors,
   }
 
   numbers = reduced.numerator.coefficients() + [reduced.denominator]

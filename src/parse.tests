@@ -30,16 +30,85 @@ test "each mistake is named, with its column" {
   expect reading("x^y = 1") == "3: expected a whole exponent"
   expect reading("x^2y = 1") == "4: a term here has a degree above two"
   expect reading("x + y = z") == "9: z is a third unknown, after x and y"
-  expect reading("1/x = y") == "3: can't divide by an unknown"
   expect reading("x/(1-1) = y") == "3: can't divide by zero"
   expect reading("1.5x = y") == "2: write a decimal as a fraction, such as 3/2"
   expect reading("(".repeat(2000)).ends_with("the brackets are nested too deeply")
 }
 
+// The multiplied-out equation, and then its divisors.
+fn multiplied_through(text: Str) -> Text {
+  Equation { names, quadratic, divisors } = parse(text)
+  "{names.quadratic(quadratic)}; {divisors.map(divisor => names.linear(divisor)).join(", ")}"
+}
+
+test multiplied_through {
+  "1/x = y"                   => "-xy + 1; x"
+  "1/x/y = 1"                 => "-xy + 1; x, y"
+  "6/xy = 1"                  => "-x + 6y; x"
+  "1/(2 - 2x) = y/(x - 1)"    => "-2y - 1; x - 1"
+  "1/(2y - x + 1) = 1"        => "-x + 2y; x - 2y - 1"
+  "1/(3 - 6y) = 1/-x"         => "-x + 6y - 3; 2y - 1, x"
+  "1/(x/2 + 1/3) = y"         => "-3xy - 2y + 6; 3x + 2"
+  "2/x = 4/y"                 => "-4x + 2y; x, y"
+  "x/x = y"                   => "-xy + x; x"
+  "(x^2 - 1)/(x - 1) = y"     => "x^2 - xy + y - 1; x - 1"
+  "0/x + y = 1"               => "xy - x; x"
+  "1/x - 1/x + y = 1"         => "xy - x; x"
+  "1/x/x + 1/x = (y/x)^2"     => "-y^2 + x + 1; x"
+  "(1 + 1/x)(1 + 1/y) = 2"    => "-xy + x + y + 1; x, y"
+  "(1/x)^0 = y"               => "-y + 1; x"
+  "1/(x^2 - x^2 + y) = 1"     => "-y + 1; y"
+  "(x^2 - x^2) + 1/y = 1"     => "-y + 1; y"
+  "1/(x - x + 2) + 1/x^0 = y" => "-2y + 3; "
+}
+
+test "any other divisor with an unknown is refused" {
+  for divisor in ["(xy)", "x^2", "(x^2 + 1)", "(1/x)", "(x/x)", "(1 + 0/x)"] {
+    expect reading("6/{divisor} = 1")
+      == "3: can't divide by an unknown, except in an expression of degree one"
+  }
+
+  expect reading("1/(x - x) = y") == "3: can't divide by zero"
+}
+
+test "a common denominator of degree three is refused, at the latest divisor" {
+  for (text, column) in [
+    ("1/x/y/x = 1", 7),
+    ("(1/x)^99999999999999999999 = 1", 4),
+    ("1/x + 1/y + 1/(x + 1)/2 = 0", 15),
+    ("1/x/x = 1/y + 5", 11),
+  ] {
+    expect reading(text) == "{column}: the common denominator has a degree above two"
+  }
+}
+
+test "a term whose degree goes above two is refused, even if it would cancel" {
+  for (text, column) in [
+    ("1/x + 1/y = x", 13),
+    ("1 + xy = 1/x", 5),
+    ("x^2/y - 1/x = 0", 1),
+    ("x^2 - x^2 + 1/y = 1", 1),
+    ("x + 1/x + 1/y = x", 1),
+    ("2(1/x - y^2) = 1", 9),
+  ] {
+    expect reading(text)
+      == "{column}: this term has a degree above two once it's multiplied through"
+  }
+
+  expect reading("x^3/x = y") == "1: a term here has a degree above two"
+}
+
 test "a number may have 100 digits, and no more" {
   nines = "9".repeat(100)
   expect reading("x = {nines}") == "(x, y) x - {nines}"
-  for number in ["{nines}9", "{nines} + 1", "10^100", "9^999999999", "1/{nines}/2"] {
+  for number in [
+    "{nines}9",
+    "{nines} + 1",
+    "10^100",
+    "9^999999999",
+    "1/{nines}/2",
+    "1/(x - {nines}) + 2",
+  ] {
     expect reading("x = {number}").ends_with("a number here has more than 100 digits")
   }
 }
@@ -93,6 +162,8 @@ test "each mistake in a condition is named, with its column" {
   expect margins_of("xy > 0") == "2: a term here has a degree above one"
   expect margins_of("0 < x^3") == "5: a term here has a degree above one"
   expect margins_of("x² - x² > 0") == "1: a term here has a degree above one"
+  expect margins_of("1/x > 0") == "3: can't divide by an unknown"
+  expect margins_of("0 < x/(y + 1)") == "7: can't divide by an unknown"
   expect margins_of("x > 0.5") == "6: write a decimal as a fraction, such as 3/2"
   expect margins_of("x > 10^100") == "5: a number here has more than 100 digits"
   expect margins_of("(".repeat(2000)).ends_with("the brackets are nested too deeply")
