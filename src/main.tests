@@ -578,3 +578,203 @@ test "conditions are shown as typed, on one line" with scenarios {
     expect printed.lines()[1] == "Where: -5<x ,y  <= 2², x > 0"
   })
 }
+
+test "fractions are multiplied through, and then the conditions apply" with scenarios {
+  expect_output(
+    "'1/x + 1/y = 1/6' --where '0 < x <= y'",
+    """
+      Equation: -xy + 6x + 6y = 0
+      Where: 0 < x <= y
+      The discriminant is 1, which is a square: the hyperbolic case that factors.
+      Factor, with U = x - 6 and V = y - 6: UV = 36.
+      Try each pair of divisors of 36.
+
+      Exactly 5 solutions, as (x, y):
+        (12, 12)
+        (10, 15)
+        (9, 18)
+        (8, 24)
+        (7, 42)
+      """,
+  )
+}
+
+test "a numerator may have degree two" with scenarios {
+  expect_output(
+    "'y = (x^2 + 1)/(x + 2)'",
+    """
+      Equation: -x^2 + xy + 2y - 1 = 0
+      The discriminant is 1, which is a square: the hyperbolic case that factors.
+      Complete the squares, with X = 2x - y and Y = y + 4: X^2 - Y^2 = -20.
+      Factor, with U = x - y - 2 and V = x + 2: UV = -5.
+      Try each pair of divisors of -5.
+
+      Exactly 4 solutions, as (x, y):
+        (-1, 2)
+        (3, 2)
+        (-3, -10)
+        (-7, -10)
+      """,
+  )
+}
+
+test "divisors that are multiples of each other count as one" with scenarios {
+  expect_output(
+    "'3/(2 - 2x) + 1/(x - 1) = y/4'",
+    """
+      Equation: -xy + y - 2 = 0
+      The discriminant is 1, which is a square: the hyperbolic case that factors.
+      Factor, with U = x - 1 and V = y: UV = -2.
+      Try each pair of divisors of -2.
+
+      Exactly 4 solutions, as (x, y):
+        (0, 2)
+        (-1, 1)
+        (2, -2)
+        (3, -1)
+      """,
+  )
+}
+
+test "a recurrence that makes no divisor zero is given as usual" with scenarios {
+  expect_output(
+    "'x/y + y/x + 1/x/y = 3' --count 4",
+    """
+      Equation: x^2 - 3xy + y^2 + 1 = 0
+      The discriminant is 5, which is positive and not a square: the hyperbolic case.
+      Complete the squares, with X = 2x - 3y and Y = y: X^2 - 5Y^2 = -4.
+      Expand (Z + sqrt(5))/M as a continued fraction, wherever M = 4/F^2 is whole and Z^2 = 5 mod M.
+      Written as X + Y sqrt(5), it has 3 basic solutions.
+      A continued fraction gives the least unit of norm 1, (3 + sqrt(5))/2.
+      Every solution is plus or minus a basic one, times a power of that unit.
+
+      Infinitely many solutions.
+      The smallest 4, as (x, y):
+        (1, 1)
+        (-1, -1)
+        (1, 2)
+        (-1, -2)
+      All solutions come from these starts, as (x, y):
+        (1, 1)
+        (-1, -1)
+      by repeating this step:
+        x' = 3x - y, y' = x
+      or its inverse:
+        x' = y, y' = -x + 3y
+      """,
+  )
+}
+
+test "a formula that makes no divisor zero is given as usual" with scenarios {
+  expect_output(
+    "'(x + 1)/(2y + 1) = 3' --count 3",
+    """
+      Equation: x - 6y - 2 = 0
+      This is a line.
+      Solve x - 6y - 2 = 0 by Euclid's algorithm.
+
+      Infinitely many solutions.
+      The smallest 3, as (x, y):
+        (2, 0)
+        (-4, -1)
+        (8, 1)
+      All solutions, where t is any whole number:
+        x = 6t + 2, y = t
+      """,
+  )
+}
+
+test "a degree above two is refused, and so is an unknown divisor in a condition" with scenarios {
+  expect_refusal(
+    "'1/x + 1/y = x'",
+    "column 13: this term has a degree above two once it's multiplied through",
+  )
+  expect_refusal(
+    "'6/(xy) = 1'",
+    "column 3: can't divide by an unknown, except in an expression of degree one",
+  )
+  expect_refusal("'x + y = 5' --where '1/x > 0'", "--where: column 3: can't divide by an unknown")
+  expect_refusal(
+    "'x/x = 1' --where 'x > 0'",
+    "--where: can't narrow an equation that every pair satisfies",
+  )
+}
+
+test "a list leaves out a pair that divides by zero, and doesn't count it" with scenarios {
+  expect_conclusion("'1/x + 1/y = 1'", "Exactly 1 solution, as (x, y):\n  (2, 2)")
+  expect_conclusion(
+    "'x^2/(y - 10^20) = (10^40 - y^2)/(y - 10^20)' --limit 100",
+    """
+      Incomplete: the work limit was reached, so solutions may be missing. Raise --limit to go further.
+      Found so far, as (x, y):
+        (0, -100000000000000000000)
+      """,
+    exit_code: 3,
+  )
+  expect_conclusion(
+    "'x/y = 1' --where '-1000 <= x <= 1000' --count 1",
+    """
+      Exactly 2000 solutions.
+      The smallest 1, as (x, y):
+        (1, 1)
+      All solutions, where t is a whole number:
+        x = t, y = t, for -1000 <= t <= -1 or 1 <= t <= 1000
+      """,
+  )
+}
+
+test "a line on which a divisor is zero is left out, and so is its crossing" with scenarios {
+  expect_conclusion(
+    "'y = (x^2 - 1)/(x - 1)' --count 4",
+    """
+      Infinitely many solutions.
+      The smallest 4, as (x, y):
+        (0, 1)
+        (-1, 0)
+        (-2, -1)
+        (2, 3)
+      All solutions, where t is a whole number:
+        x = t, y = t + 1, for t <= 0 or t >= 2
+      """,
+  )
+}
+
+test "an equation may have no solution because each pair divides by zero" with scenarios {
+  for equation in ["x/x = 0", "x/y + y/x = 0", "x^2/(x - 1) = (2x - 1)/(x - 1)"] {
+    expect_conclusion(
+      "'{equation}'",
+      "No solutions. Completed search: a divisor is zero at every pair that's left.",
+    )
+  }
+
+  expect_conclusion(
+    "'x/y = 2' --where '0 <= y < 1'",
+    "No solutions. Completed search: no solution of the equation meets the conditions.",
+  )
+}
+
+test "a recurrence warns of a pair that divides by zero, unless the conditions rule it out"
+    with scenarios {
+  expect_conclusion(
+    "'m^2/n = 2n + 1/n' --count 1",
+    """
+      Infinitely many solutions.
+      The smallest 1, as (m, n):
+        (3, 2)
+      All solutions come from these starts, as (m, n):
+        (1, 0)
+        (-1, 0)
+      by repeating this step:
+        m' = 3m + 4n, n' = 2m + 3n
+      or its inverse:
+        m' = 3m - 4n, n' = -2m + 3n
+      Keep only the pairs with n != 0.
+      """,
+  )
+  with_tool(() => {
+    conditions = "Keep only the pairs that meet the conditions.\n"
+    expect run_command("'m^2/n = 2n + 1/n' --where 'n > 0'").stdout.ends_with(conditions)
+    expect run_command("'m^2/n = 2n + 1/n' --where 'm > 0'").stdout
+      .ends_with("{conditions}Keep only the pairs with n != 0.\n")
+  })
+}
