@@ -223,7 +223,7 @@ type Share = Int where 0 <= it <= 2  // How much of a product's degree its left 
 type Letter = u8 where 'a' <= it <= 'z'
 type Binding = sum | product | signed | raised | operand  // From loosest to tightest.
 
-data Place { letters: (Letter, Letter), x: Int, y: Int }
+data Place { letters: (Letter, Letter), x: Int, y: Int, divisor_degree: Int = 0 }
 
 // Its value is top/bottom. No number that's met in multiplying it out has more than `digits`.
 data Written { text: Text, binding: Binding, top: Integer, bottom: Integer = whole(1), digits: Int }
@@ -271,7 +271,7 @@ fn written(expression: Expression, degree: Int, place: Place) -> Written {
       written(right, max(degree - share, 0), place),
     )
     :quotient(left, right) =>
-      written_quotient(written(left, degree, place), written(right, 0, place))
+      written_quotient(written(left, degree, place), written(right, place.divisor_degree, place))
     :raised(inner, raising) =>
       written_power(written(inner, degree / max(raising.exponent, 1), place), raising)
   }
@@ -352,12 +352,61 @@ test "an equation of any shape, in any letters, keeps its meaning" (
     }
   }
 
-  for (meant, found) in values {
-    expect meant.is_zero() == found.is_zero()
-    expect values.all(
-      ((other_meant, other_found)) => meant.mul(other_found) == found.mul(other_meant)
-    )
+  expect are_proportional(values)
+}
+
+// Whether each second number is the first, times one fixed number that isn't zero.
+fn are_proportional(values: [(Integer, Integer)]) -> Bool {
+  values.all(((meant, found)) => {
+    meant.is_zero() == found.is_zero()
+      and values.all(
+        ((other_meant, other_found)) => meant.mul(other_found) == found.mul(other_meant)
+      )
+  })
+}
+
+// The left side minus the right, or none if it divides by zero here.
+fn meant_at(sides: [Expression; 2], x: Int, y: Int) -> Written? {
+  place = Place { letters: ('x', 'y'), x, y, divisor_degree: 1 }
+  (left, right) = (
+    written(sides[0], 2, place),
+    written(sides[1], 1, place),
+  ) catch DividesByZero(_) {
+    return none
   }
+
+  Written { ..written_sum(left, :hyphen, right), text: "{left.text} = {right.text}" }
+}
+
+test "an equation of any shape is multiplied by its divisors, and has a value unless one is zero" (
+  parts: [Expression; 3],
+  is_first: Bool,
+  shift: u8,
+) {
+  // Chance seldom gives a divisor with an unknown, so there's always one.
+  divisor = Expression.sum(:unknown(is_first), :hyphen, :small(shift % 3))
+  sides: [Expression; 2] = [:sum(:quotient(parts[0], divisor), none, parts[1]), parts[2]]
+  typed = meant_at(sides, 1009, -10_007) else return
+  Equation { quadratic, divisors, .. } = parse(typed.text) catch e {
+    expect e.message.contains("degree") or (typed.digits > 100 and e.message.contains("100 digits"))
+    return
+  }
+
+  var values = List<(Point, Written)>()
+  for x in -2..=2 {
+    for y in -2..=2 {
+      (point, meant) = (Point.of(x, y), meant_at(sides, x, y))
+      expect (meant is none) == divisors.any(one => one.at(point).is_zero())
+      if meant is some(value) { values.push((point, value)) }
+    }
+  }
+
+  factors = divisors + [Linear.of(0, 0, 1)]
+  expect factors.any(
+    first => factors.any(second => are_proportional(values.map(((point, meant)) => {
+      (meant.top.mul(first.times(second).at(point)), quadratic.at(point).mul(meant.bottom))
+    })))
+  )
 }
 
 // A letter that wasn't typed mustn't matter.
