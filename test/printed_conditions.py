@@ -226,4 +226,5 @@ def main(seed=1, rounds=40):
     assert all(seen[kind, "counted"] and seen[kind, "endless"] for kind in kinds[1:]), seen
 
 
-main(*map(int, sys.argv[1:]))
+if __name__ == "__main__":
+    main(*map(int, sys.argv[1:]))
