@@ -58,6 +58,19 @@ expect_text out 'Exactly 999999999999999999999999999999 solutions.'
 expect_exit 3 "$PROGRAM" 'x = y' --where '0 < x <= 10^9' --count 1000000000
 expect_text out 'x = t, y = t, for 1 <= t <= 1000000000'
 
+# A pair that divides by zero is left out, however long the list or however far out it is.
+expect_exit 0 "$PROGRAM" '1/x + 1/y = 1/10^99'
+expect_text out 'Exactly 79,201 solutions'
+expect_exit 0 "$PROGRAM" '(x - y)/(x - 10^99) = 0'
+expect_text out "for t <= $(printf '9%.0s' $(seq 99)) or t >= 1$(printf '0%.0s' $(seq 98))1"
+far=50549485234315033074477819735540408986340
+expect_exit 0 "$PROGRAM" "(x^2 - 4729494y^2 - 1)/(y - $far) = 0"
+expect_text out "Keep only the pairs with y - $far != 0."
+
+# About as many divisors as one argument can hold.
+expect_exit 0 "$PROGRAM" "$(printf '(1/(x-%s))^0' $(seq 8000))x = y"
+expect_text out 'x = t, y = t, for t <= 0 or t >= 8001'
+
 expect_exit 2 "$PROGRAM" 'x + y = z'
 expect_text err 'third unknown'
 
