@@ -103,6 +103,17 @@ pub fn Course.standing(self, point: Point, edit budget: Budget) -> Standing {
     never_turns(trend, @step, direction, point.value(), times.n)
   }
 
+  prove every times: AnyInt {
+    every divisor in @divisors {
+      value = divisor.margin.value(point.value())
+      if stretches(@step) and value != 0 and divisor.heads_away_from(-value.sign(), point.value()) {
+        divisor.margin.value(@step.repeated(point.value(), times.n)) != 0
+      }
+    }
+  } by {
+    never_turns(divisor, @step, -divisor.margin.value(point.value()).sign(), point.value(), times.n)
+  }
+
   count = @trends.size + @divisors.size
   budget.spend_on_products(steps_per_trend * count, size_of(point), @step.x.b)
   var does_meet = true

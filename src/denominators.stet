@@ -20,8 +20,23 @@ pub fn split(left: [Linear], right: [Linear]) -> Split {
   }
 
   var shared = List<Linear>(), only_left = List<Linear>(), only_right = copy right
-  for factor in left {
+  for at, factor in left {
+    invariant every pair: Pair {
+      product_at(left[..at], pair) == product_at(shared, pair) * product_at(only_left, pair)
+    }
+
+    invariant every pair: Pair {
+      product_at(right, pair) == product_at(shared, pair) * product_at(only_right, pair)
+    }
+
     if only_right.find_where(other => other == factor) is some(place) {
+      prove every pair: Pair {
+        product_at(only_right, pair)
+          == product_at(only_right[..place] + only_right[place + 1..], pair) * factor.value(pair)
+      } by {
+        factor_comes_out(only_right, place, pair)
+      }
+
       shared.push(only_right.remove(place))
     } else {
       only_left.push(factor)
@@ -29,6 +44,14 @@ pub fn split(left: [Linear], right: [Linear]) -> Split {
   }
 
   Split { shared, only_left, only_right }
+}
+
+proof fn factor_comes_out(factors: [Linear], place: Int, pair: Pair) {
+  require 0 <= place < factors.size
+  claim product_at(factors, pair)
+    == product_at(factors[..place] + factors[place + 1..], pair) * factors[place].value(pair)
+
+  if place < factors.size - 1 { factor_comes_out(factors[..factors.size - 1], place, pair) }
 }
 
 test "a factor is shared as often as both sides have it" {

@@ -336,7 +336,7 @@ fn Parser.add(self, left: Fraction, right: Fraction) -> Fraction {
     }
   }
 
-  Split { only_left, only_right, .. } = split(left.factors, right.factors)
+  Split { shared, only_left, only_right } = split(left.factors, right.factors)
   factors = @joined(left.factors, only_right)
   highest = if right.highest.degree > left.highest.degree { right.highest } else { left.highest }
   if highest.degree + factors.size > 2 {
@@ -349,7 +349,30 @@ fn Parser.add(self, left: Fraction, right: Fraction) -> Fraction {
   first = times_all(left.numerator, only_right).scaled(right.denominator)
   second = times_all(right.numerator, only_left).scaled(left.denominator)
   total = @lowest_terms(first.plus(second), left.denominator.mul(right.denominator), factors)
+  prove every pair: Pair {
+    total.equals(
+      pair,
+      left.top(pair) * right.bottom(pair) + right.top(pair) * left.bottom(pair),
+      left.bottom(pair) * right.bottom(pair),
+    )
+  } by {
+    common = product_at(shared, pair)
+    top = first.value(pair) + second.value(pair)
+    bottom = left.denominator.value() * right.denominator.value() * product_at(factors, pair)
+    prove total.equals(pair, top, bottom)
+    prove top * common == left.top(pair) * right.bottom(pair) + right.top(pair) * left.bottom(pair)
+    prove bottom * common == left.bottom(pair) * right.bottom(pair)
+    prove if common == 0 { bottom == 0 }
+    equals_scaled(total, pair, top, bottom, common)
+  }
+
   Fraction { ..total, highest }
+}
+
+// Multiplying the top and the bottom by a factor that the bottom already has changes nothing.
+proof fn equals_scaled(fraction: Fraction, pair: Pair, top: Int, bottom: Int, factor: Int) {
+  require fraction.equals(pair, top, bottom), factor != 0 or bottom == 0
+  claim fraction.equals(pair, top * factor, bottom * factor)
 }
 
 // The factors of a product of two denominators.

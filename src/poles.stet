@@ -34,6 +34,10 @@ fn has_pole(divisor: Linear, equation: Quadratic, conditions: Conditions) -> Boo
 
   Quadratic { a, d, f, .. } = along.put_into(equation)
   in_t = Polynomial { a, b: d, c: f }
+  prove every t: AnyInt { in_t.value(t.n) == equation.value(line.value(t.n)) } by {
+    prove along.image(Pair { x: t.n, y: 0 }) == line.value(t.n)
+  }
+
   in_t.is_zero() or in_t.whole_roots().any(t => conditions.admit(line.at(t)))
 }
 

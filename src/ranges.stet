@@ -132,7 +132,12 @@ pub fn where_not_zero(polynomial: Polynomial) -> List<Range> {
   if polynomial.is_zero() { return [] }
 
   var ranges: List<Range> = [Range {}]
-  for root in polynomial.whole_roots() {
+  roots = polynomial.whole_roots()
+  for at, root in roots {
+    invariant every t: AnyInt {
+      is_within(t.n, ranges) == every i in 0..at { roots[i].value() != t.n }
+    }
+
     either_side = [Range { high: root.sub_int(1) }, Range { low: root.add_int(1) }]
     ranges = intersection(ranges, either_side)
   }
