@@ -19,6 +19,8 @@ pub fn split(left: [Linear], right: [Linear]) -> Split {
     product_at(right, pair) == product_at(result.shared, pair) * product_at(result.only_right, pair)
   }
 
+  claim result.only_right.size <= right.size
+
   var shared = List<Linear>(), only_left = List<Linear>(), only_right = copy right
   for at, factor in left {
     invariant every pair: Pair {

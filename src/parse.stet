@@ -302,6 +302,7 @@ fn Parser.margin(self, left: Fraction, comparison: Comparison, right: Fraction) 
 
   difference = @add(left, right.negated())
   gap = difference.numerator.to_linear() else panic("no term has a degree above one")
+  prove difference.factors.is_empty()
   prove every pair: Pair {
     gap.value(pair).sign()
       == (left.top(pair) * right.bottom(pair) - right.top(pair) * left.bottom(pair)).sign()
@@ -334,6 +335,10 @@ fn Parser.add(self, left: Fraction, right: Fraction) -> Fraction {
         left.bottom(pair) * right.bottom(pair),
       )
     }
+  }
+
+  claim if succeeds {
+    result.factors.size <= left.factors.size + right.factors.size
   }
 
   Split { shared, only_left, only_right } = split(left.factors, right.factors)
