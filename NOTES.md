@@ -47,7 +47,7 @@ A solution is a pair that satisfies the equation as I typed it, so it makes no d
 - The working never mentions a pair at which a divisor is zero. A formula skips it by its ranges,
   even without `--where`, so `x/y = 2` has `for t <= -1 or t >= 1`. A recurrence's start may be one.
 - A divisor is only named in an answer if it's zero at a whole pair that satisfies the `Equation:`
-  line and meets the conditions. If none is, the answer and its work are those of that line.
+  line and meets the conditions. If none is, the answer is that of the `Equation:` line.
 - `**`, `²` and the typographic minus sign are accepted. Decimals aren't, nor is a term of degree
   three that would cancel later, nor are brackets nested 1,000 deep.
 - An exponent is written in plain digits, so `x^(2)`, `2^-1` and `2^3^2` are refused. There's no

@@ -41,7 +41,7 @@ Build it with `stet release -o out/conic`. Which triangular numbers are also squ
 | `x^2 + y^2 = 10^90 + 3` | unsolvable | remainders mod 4 |
 
 An equation may use any two lower-case letters, whole numbers, brackets, `+ - * ^`, and `/` by a
-number.
+number or by an expression of degree one.
 
 - `--where CONDITIONS` keeps just the solutions that meet them, as below.
 - `--count N` sets how many solutions are listed if there are infinitely many (10 by default). A
@@ -76,32 +76,68 @@ Each formula ends with the values of t that qualify, as in `for t <= -1 or t >= 
 keeps the starts whose chains have a pair that qualifies, but gives other pairs too. A bound may be
 as far out as `x > 10^50`.
 
+## Fractions
+
+Two taps fill a bath together in 6 minutes. Alone, each takes a whole number of minutes. How long
+might they take?
+
+    $ out/conic '1/x + 1/y = 1/6' --where '0 < x <= y'
+    Equation: -xy + 6x + 6y = 0
+    Where: 0 < x <= y
+    The discriminant is 1, which is a square: the hyperbolic case that factors.
+    Factor, with U = x - 6 and V = y - 6: UV = 36.
+    Try each pair of divisors of 36.
+
+    Exactly 5 solutions, as (x, y):
+      (12, 12)
+      (10, 15)
+      (9, 18)
+      (8, 24)
+      (7, 42)
+
+In an equation, a divisor may be a number or an expression of degree one, such as `x` or
+`(2y - x + 1)`. Any other with an unknown is refused, such as `(xy)`, `x^2` or `(1/x)`, so write
+`1/x/y` for one over xy. A condition can only divide by a number.
+
+The left side minus the right is multiplied by the lowest common denominator, and nothing is
+canceled against a numerator. Each divisor is taken with whole coefficients that share no factor,
+the first of them positive, so `2 - 2x` counts as `x - 1`. Numeric fractions are cleared after that.
+The equation is refused if the common denominator, or a term once it's multiplied through, has a
+degree above two, as in `1/x + 1/y = x`.
+
+The `Equation:` line shows the result. A pair that satisfies it but makes a divisor zero, as (0, 0)
+does above, is no solution. Lists and counts leave it out, and a formula skips it by its ranges. If
+a recurrence gives one, it ends with a line such as `Keep only the pairs with y != 0.`
+
 ## How sure is an answer?
 
-With `--where`, a solution here is a pair that satisfies the equation and meets every condition.
+A solution here is a pair that satisfies the equation, makes no divisor zero, and meets every
+condition of `--where`.
 
-**Proved,** for every equation and all conditions once they're multiplied out, and for whole numbers
-of any size:
+**Proved,** for every equation and all conditions once they're multiplied out and the divisors are
+collected, and for whole numbers of any size:
 - "No solutions" is only concluded if there's none, whether by an obstruction or a completed search.
 - A full list under "Exactly N solutions" leaves none out.
 - Formulas within their ranges, or a recurrence and its starts, give every solution, however far
   out. That's so even if the work limit then cuts the listing short.
-- Every pair that a formula gives within its ranges meets the conditions.
-- "Infinitely many" is only said if the conditions leave a range with no end, or a chain on which
-  ever larger pairs meet them.
+- Every pair that a formula gives within its ranges meets the conditions, and makes no divisor zero.
+- "Infinitely many" is only said if the conditions and divisors leave a range with no end, or a
+  chain with ever larger pairs that qualify.
+- To keep just the solutions out of what a recurrence or "Every pair" gives, it's enough to heed the
+  conditions and the divisors that the answer names.
 - An answer is incomplete, and the exit code is 3, exactly when the work limit has refused some
   work. The printed text then says "Incomplete".
 
 In multiplying an equation out, it's proved that each sum, product, quotient and power keeps its
-value, and that clearing the denominators neither adds nor loses a solution. The same goes for each
-comparison in a condition, strict or not.
+value, and that wherever both sides have a value, multiplying through neither adds nor loses a
+solution. The same goes for each comparison in a condition, strict or not.
 
 **Checked on every run,** before anything is printed. It's proved that no answer skips these checks,
 and that what passes has the property, but a slip would stop the program rather than fail a proof.
-- Every listed pair satisfies the multiplied-out equation and conditions, even if the answer is
-  incomplete.
-- Every pair that a formula or a recurrence gives satisfies the equation, for any value of the
-  parameter and any number of steps in either direction.
+- Every listed pair satisfies the multiplied-out equation and conditions, and makes no divisor zero,
+  even if the answer is incomplete.
+- Every pair that a formula or a recurrence gives satisfies the multiplied-out equation, for any
+  value of the parameter and any number of steps in either direction.
 - There's at least one formula or start, each gives ever larger pairs, and the step's inverse undoes
   it. With what's proved above, that makes "Infinitely many" true.
 - The listed solutions are in order of size, with none twice.
@@ -115,6 +151,10 @@ the big-number library's claims as given.
 - Reading the text: which operation applies to what, and which letter is which. Drawn expressions of
   any shape, in any letters, are compared with plain fractions. That goes for splitting conditions
   at their commas and signs too.
+- That the divisors which are collected are just those that were typed, that the common denominator
+  is the lowest, which fractions are refused, and that no divisor is named needlessly.
+  test/printed_fractions.py multiplies random fractions through by itself, works out the whole
+  answer from that of the result, and compares the text.
 - The N of an "Exactly N solutions." that comes without the full list, and when that form is used.
 - That the printed ranges ascend and are as long as possible, and that a formula or a start is left
   out if it gives no solution. test/printed_conditions.py works out the whole answer under random
@@ -131,6 +171,7 @@ the big-number library's claims as given.
   far bounds. The proofs would allow a program that always ran out of work, as long as it said so.
 
 To read the code, start at src/solve.stet, which states the main claims and hands each kind of
-equation to its own module. src/narrowing.stet then applies the conditions to a formula or a
-recurrence. `stet doc FILE --code` prints a module without its proofs. The lemmas in src/proofs/,
-src/divisibility.stet and src/units.stet aren't part of the built program.
+equation to its own module. src/poles.stet finds the divisors that matter, and src/narrowing.stet
+applies them and the conditions to a formula or a recurrence. `stet doc FILE --code` prints a module
+without its proofs. The lemmas in src/proofs/, src/divisibility.stet and src/units.stet aren't part
+of the built program.
