@@ -97,7 +97,8 @@ might they take?
 
 In an equation, a divisor may be a number or an expression of degree one, such as `x` or
 `(2y - x + 1)`. Any other with an unknown is refused, such as `(xy)`, `x^2` or `(1/x)`, so write
-`1/x/y` for one over xy. A condition can only divide by a number.
+`1/x/y` for one over xy. Take care: `1/xy` is read from left to right, as y/x, and `1/2x` is half of
+x. A condition can only divide by a number.
 
 The left side minus the right is multiplied by the lowest common denominator, and nothing is
 canceled against a numerator. Each divisor is taken with whole coefficients that share no factor,
@@ -112,34 +113,34 @@ a recurrence gives one, it ends with a line such as `Keep only the pairs with y 
 ## How sure is an answer?
 
 A solution here is a pair that satisfies the equation, makes no divisor zero, and meets every
-condition of `--where`.
+condition of `--where`. A recurrence's starts needn't be solutions: they satisfy the `Equation:`
+line, but may fail a condition or make a divisor zero.
 
-**Proved,** for every equation and all conditions once they're multiplied out and the divisors are
-collected, and for whole numbers of any size:
+The proofs and checks cover working out the answer. Reading what you typed, which includes finding
+its divisors, is only tested, and so is printing the answer.
+
+**Proved,** for every equation and all conditions, and for whole numbers of any size:
 - "No solutions" is only concluded if there's none, whether by an obstruction or a completed search.
 - A full list under "Exactly N solutions" leaves none out.
 - Formulas within their ranges, or a recurrence and its starts, give every solution, however far
   out. That's so even if the work limit then cuts the listing short.
 - Every pair that a formula gives within its ranges meets the conditions, and makes no divisor zero.
-- "Infinitely many" is only said if the conditions and divisors leave a range with no end, or a
-  chain with ever larger pairs that qualify.
-- To keep just the solutions out of what a recurrence or "Every pair" gives, it's enough to heed the
-  conditions and the divisors that the answer names.
+- If a recurrence or "Every pair" gives a pair that meets the conditions but makes a divisor zero,
+  the answer names a divisor that rules it out.
 - An answer is incomplete, and the exit code is 3, exactly when the work limit has refused some
   work. The printed text then says "Incomplete".
+- Each sum, product, quotient and power keeps its value when it's multiplied out.
+- Clearing the denominators of an equation or a condition doesn't change which pairs satisfy it,
+  apart from those that make a divisor zero.
 
-In multiplying an equation out, it's proved that each sum, product, quotient and power keeps its
-value, and that wherever both sides have a value, multiplying through neither adds nor loses a
-solution. The same goes for each comparison in a condition, strict or not.
-
-**Checked on every run,** before anything is printed. It's proved that no answer skips these checks,
-and that what passes has the property, but a slip would stop the program rather than fail a proof.
-- Every listed pair satisfies the multiplied-out equation and conditions, and makes no divisor zero,
-  even if the answer is incomplete.
-- Every pair that a formula or a recurrence gives satisfies the multiplied-out equation, for any
-  value of the parameter and any number of steps in either direction.
-- There's at least one formula or start, each gives ever larger pairs, and the step's inverse undoes
-  it. With what's proved above, that makes "Infinitely many" true.
+**Checked on every run,** before anything is printed. It's proved that no answer that breaks one of
+these rules gets past the checks. A slip here would stop the program, with no answer.
+- Every pair that's listed as a solution is one, even if the answer is incomplete.
+- Every pair that a formula or a recurrence gives satisfies the `Equation:` line, for any value of
+  the parameter and any number of steps in either direction.
+- "Infinitely many solutions" is only said if there are, and "Every pair" only if every pair
+  satisfies the `Equation:` line.
+- A recurrence's inverse undoes its step.
 - The listed solutions are in order of size, with none twice.
 
 The proofs also lean on a few checks along the way, which would stop the program too: that a large
@@ -151,8 +152,9 @@ the big-number library's claims as given.
 - Reading the text: which operation applies to what, and which letter is which. Drawn expressions of
   any shape, in any letters, are compared with plain fractions. That goes for splitting conditions
   at their commas and signs too.
-- That the divisors which are collected are just those that were typed, that the common denominator
-  is the lowest, which fractions are refused, and that no divisor is named needlessly.
+- Which equations and conditions are refused. The proofs are about those that are accepted.
+- That the divisors which are found are just those that you typed, that the common denominator is
+  the lowest, and that no divisor is named needlessly.
   test/printed_fractions.py multiplies random fractions through by itself, works out the whole
   answer from that of the result, and compares the text.
 - The N of an "Exactly N solutions." that comes without the full list, and when that form is used.
