@@ -778,3 +778,11 @@ test "a recurrence warns of a pair that divides by zero, unless the conditions r
       .ends_with("{conditions}Keep only the pairs with n != 0.\n")
   })
 }
+
+test "a column doesn't start again after a line break" with scenarios {
+  expect_refusal(
+    "'x^2 - 2y^2 = 1' --where 'x > 0,\nz > 0'",
+    "--where: column 8: z is a third unknown, after x and y",
+  )
+  expect_refusal("'x + y\n= z'", "column 9: z is a third unknown, after x and y")
+}
