@@ -413,3 +413,49 @@ test "an equation of any shape is multiplied by its divisors, and has a value un
 fn Place.value_of(self, name: Str) -> Int {
   if name[0] == @letters.0 { @x } else if name[0] == @letters.1 { @y } else { 1000 }
 }
+
+table Space      | text: Str {
+  blank          | " "
+  wide           | "   "
+  tab            | "\t"
+  line_break     | "\n"
+  windows_break  | "\r\n"
+  indented_break | " \n\n  "
+}
+
+// Each _ becomes the next of the spaces. Also returns the place of the @, which is left out.
+fn laid_out(pattern: Str, spaces: [Space; 5]) -> (Text, Int) {
+  var text = "", column = 0
+  for at, char in pattern.char_list() {
+    match char {
+      '_' => text.add(spaces[at % 5].text)
+      '@' => column = text.char_count() + 1
+      else => text.push_char(char)
+    }
+  }
+
+  (text, column)
+}
+
+test "a mistake's column is its place in the whole text, however that's laid out" (
+  spaces: [Space; 5],
+) {
+  for pattern in [
+    "_x²_−_y_=_@z_",
+    "_x_+_y_@",
+    "_(_x_@=_1",
+    "_x_=_1@.5",
+    "_x_=_1_/_@(_y_-_y_)_+_1",
+    "_1_+_@x_y_=_1_/_x_",
+    "_1_/_x_/_y_/_@x_=_1",
+    "_x_=_@10_^_100_",
+  ] {
+    (text, column) = laid_out(pattern, spaces)
+    expect reading(text).starts_with("{column}: ")
+  }
+
+  for pattern in ["_x_>_−2²_,_@z_>_0", "_x_>_0_,_@", "_0_<_x_*_@y_", "_0_<_1_/_@x_,_y_>_0"] {
+    (text, column) = laid_out(pattern, spaces)
+    expect margins_of(text).starts_with("{column}: ")
+  }
+}
