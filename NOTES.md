@@ -29,6 +29,7 @@ A solution is a pair that satisfies the equation as I typed it, so it makes no d
    counts once.
 9. Multiplying through is exact, and loses no solution of the equation that I typed.
 10. An equation with no unknown in a divisor gets the answer that it got before those were allowed.
+11. A mistake's column is its place in the whole argument: the equation, or its own `--where`.
 
 ## Other rules
 - A number may have up to 100 digits, as typed and as brackets and fractions are multiplied out.
@@ -60,7 +61,7 @@ A solution is a pair that satisfies the equation as I typed it, so it makes no d
 - A recurrence's starts are the solutions nearest the hyperbola's center, one for each chain.
 - A condition may have no unknown, as in `1 < 2`, and a chain may change direction, as in
   `x < 5 > y`. A line break in a condition is printed as a space, to keep `Where:` on one line.
-- A mistake's column counts from the start of its own `--where`.
+- A column counts characters, so a line break is one, like a space, and a Windows CR LF is two.
 - An equation with no solution keeps its own reason under any conditions, and one whose search is
   cut short is incomplete, even if no pair could meet them. But if it only fails by making a divisor
   zero, then with `--where` it's told that no solution meets the conditions.

@@ -50,6 +50,9 @@ pub fn Names.quadratic(self, quadratic: Quadratic) -> Text {
 
 pub fn point_text(point: Point) -> Text { "({point.x}, {point.y})" }
 
+// Every character keeps its place.
+pub fn on_one_line(text: Str) -> Text { text.replace("\r", " ").replace("\n", " ") }
+
 test "polynomials are written without needless ones, zeros or signs" {
   names = Names { x: "m", y: "n" }
   expect names.quadratic(Quadratic.of(-1, 2, 1, 0, -1, 1)) == "-m^2 + 2mn + n^2 - n + 1"

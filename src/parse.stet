@@ -5,7 +5,7 @@ import scan { Scanner }
 import ./algebra { Linear, Pair, Quadratic }
 import ./conditions { Conditions }
 import ./denominators { Split, product_at, split }
-import ./notation { Names }
+import ./notation { Names, on_one_line }
 import ./whole { exact_div, gcd, sign_of_product, whole, zero_product }
 
 pub data Equation {
@@ -77,7 +77,7 @@ spec fn Comparison.holds(self, left: Int, right: Int) -> Bool {
 type Degree = one | two
 
 type Parser {
-  input: Scanner,
+  input: Scanner,  // It's given one line, since its columns would start again after a line break.
   names: Names,
   max_degree: Degree,
   operand_start: Size = 0,      // Where the latest operand began, for a mistake in the arithmetic.
@@ -86,7 +86,8 @@ type Parser {
 }
 
 pub fn parse(text: Str) -> Equation fails scan.ParseError {
-  var parser = Parser { input: scan.new(text), names: unknowns_in(text), max_degree: :two }
+  line = on_one_line(text)
+  var parser = Parser { input: scan.new(line), names: unknowns_in(line), max_degree: :two }
   quadratic = parser.equation() catch TooDeep(_) { fail parser.input.error(too_deep_message) }
   Equation { names: parser.names, quadratic, divisors: parser.divisors }
 }
@@ -95,7 +96,8 @@ pub fn parse(text: Str) -> Equation fails scan.ParseError {
 pub fn parse_conditions(typed: [Text], names: Names) -> Conditions fails scan.ParseError {
   var margins = List<Linear>()
   for text in typed {
-    var parser = Parser { input: scan.new(text), names, max_degree: :one }
+    line = on_one_line(text)
+    var parser = Parser { input: scan.new(line), names, max_degree: :one }
     margins += parser.conditions() catch TooDeep(_) { fail parser.input.error(too_deep_message) }
   }
 

@@ -3,7 +3,7 @@ import ./algebra { Linear, Point }
 import ./answer { Answer, Rule }
 import ./conditions { Conditions }
 import ./formula { Formula }
-import ./notation { Names, point_text }
+import ./notation { Names, on_one_line, point_text }
 import ./parse { Equation }
 import ./ranges { Range }
 import ./substitution { Substitution }
@@ -32,8 +32,6 @@ pub fn report(equation: Equation, conditions: Conditions, answer: Answer) -> Tex
 
   page
 }
-
-fn on_one_line(text: Str) -> Text { text.replace("\r", " ").replace("\n", " ") }
 
 fn conclusion(answer: Answer, names: Names, conditions: Conditions) -> Text {
   claim match answer.outcome {
