@@ -786,3 +786,11 @@ test "a column doesn't start again after a line break" with scenarios {
   )
   expect_refusal("'x + y\n= z'", "column 9: z is a third unknown, after x and y")
 }
+
+test "one over xy is refused, and not read as y/x" with scenarios {
+  expect_refusal("'1/x + 1/y + 1/xy = 1'", "column 16: write / or * here, as in 1/x/y or 1/x*y")
+  expect_conclusion(
+    "'1/x + 1/y + 1/x/y = 1'",
+    "Exactly 2 solutions, as (x, y):\n  (2, 3)\n  (3, 2)",
+  )
+}
