@@ -459,3 +459,58 @@ test "a mistake's column is its place in the whole text, however that's laid out
     expect margins_of(text).starts_with("{column}: ")
   }
 }
+
+// Each value is at (5, 7).
+table Factor       | text: Str       | value: Int | is_of_degree_one: Bool {
+  x                | "x"             | 5          | true
+  y                | "y"             | 7          | true
+  bracket          | "(2y - x + 2)"  | 11         | true
+  raised           | "x^1"           | 5          | true
+  negative         | "-y"            | -7         | true
+  canceled_square  | "(x² - x² + y)" | 7          | true
+  number           | "2"             | 2          | false
+  bracketed_number | "(3)"           | 3          | false
+  canceled_unknown | "(x - x + 13)"  | 13         | false
+  zeroth_power     | "y^0"           | 1          | false
+}
+
+// Each link is a slash, or else a way to write a product, and then a factor.
+test "a term means what a person would read, or is refused where that isn't left to right" (
+  links: [(Times?, Factor); 4],
+  size: Share,
+) {
+  // A person reads a product without a sign as part of the divisor before it, unless that's a
+  // number.
+  var text = "6", top = 6, bottom = 1, is_in_divisor = false, doubts = List<Int>()
+  for (times, factor) in links[..2 + size] {
+    has_no_sign = times is some(:adjacent | :gap)
+    text.add(times?.sign else "/")
+    is_in_divisor = if times is none {
+      factor.is_of_degree_one
+    } else {
+      has_no_sign and is_in_divisor
+    }
+
+    if has_no_sign and is_in_divisor { doubts.push(text.char_count() + 1) }
+    if times is none or is_in_divisor { bottom *= factor.value } else { top *= factor.value }
+    text.add(
+      if has_no_sign and factor is :negative | :number { "({factor.text})" } else { factor.text }
+    )
+  }
+
+  for (before, after) in [("", " = {top}/{bottom}"), ("{top}/{bottom} + 1 = (1 + ", ")")] {
+    equation = parse("{before}{text}{after}") catch e {
+      if doubts.first() is some(doubt) and before.size + doubt <= e.column {
+        expect e.column == before.size + doubt
+        expect e.message == "write / or * here, as in 1/x/y or 1/x*y"
+      } else {
+        expect e.message.contains("a degree above two")
+      }
+
+      continue
+    }
+
+    expect equation.quadratic.at(Point.of(5, 7)).is_zero()
+    expect doubts.is_empty()
+  }
+}
