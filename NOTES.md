@@ -38,8 +38,8 @@ A solution is a pair that satisfies the equation as I typed it, so it makes no d
 - Pairs are given in the alphabetical order of the two letters. If an equation has fewer than two,
   x and then y make up the pair, so `x^2 = 4` has a solution for every y.
 - Pairs of equal size are ordered by |x|, and then positive before negative.
-- `*`, `/` and a product without a sign go from left to right, so `1/2x` is half of x, and `6/xy` is
-  6y/x. The `*` can't be left out before a number: `x2` is refused.
+- `*`, `/` and a product without a sign go from left to right, so `6/x/2y` is 3y/x. The `*` can't be
+  left out before a number: `x2` is refused.
 - A bracket is multiplied out before its degree is judged, so `1/(x^2 - x^2 + y)` is accepted. A
   term that would only cancel against another isn't excused: `x^2 - x^2 + 1/y = 1` is refused, and
   so is `(x + 1)^2 - x^2 > 0` as a condition.

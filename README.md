@@ -97,8 +97,7 @@ might they take?
 
 In an equation, a divisor may be a number or an expression of degree one, such as `x` or
 `(2y - x + 1)`. Any other with an unknown is refused, such as `(xy)`, `x^2` or `(1/x)`, so write
-`1/x/y` for one over xy. Take care: `1/xy` is read from left to right, as y/x, and `1/2x` is half of
-x. A condition can only divide by a number.
+`1/x/y` for one over xy. A condition can only divide by a number.
 
 The left side minus the right is multiplied by the lowest common denominator, and nothing is
 canceled against a numerator. Each divisor is taken with whole coefficients that share no factor,
@@ -109,6 +108,14 @@ degree above two, as in `1/x + 1/y = x`.
 The `Equation:` line shows the result. A pair that satisfies it but makes a divisor zero, as (0, 0)
 does above, is no solution. Lists and counts leave it out, and a formula skips it by its ranges. If
 a recurrence gives one, it ends with a line such as `Keep only the pairs with y != 0.`
+
+## What could be read two ways
+
+Some text can't settle what you meant, so it's refused, with exit code 2 and the column to look at.
+
+- **A product without a sign, straight after a divisor of degree one,** as in `1/xy`, `1/x y` or
+  `6/(x + 1)(y + 1)`. Write `1/x/y` for one over xy, and `1/x*y` or `(1/x)y` for y/x. A divisor
+  that's a number isn't covered: `1/2x` is half of x, and not one over 2x, which is `1/(2x)`.
 
 ## How sure is an answer?
 

@@ -176,11 +176,12 @@ fn Parser.term(edit self) -> Fraction {
 }
 
 // The * may be left out before a letter or a bracket, but not before a number, since "x2" is more
-// likely a mistyped power than a product.
+// likely a mistyped power than a product. Nor after a divisor with an unknown, since "1/xy" may
+// mean either y/x or one over xy.
 fn Parser.product(edit self) -> Fraction {
   var total = @signed_power()
-  while @input.skip_to_token() is some(next) {
-    if @input.eat("/") {
+  loop {
+    if @input.eat_token("/") {
       inverse = @reciprocal(@signed_power())
       if inverse.factors is [divisor] {
         @divisor_start = @operand_start
@@ -188,14 +189,20 @@ fn Parser.product(edit self) -> Fraction {
       }
 
       total = @multiply(total, inverse)
-    } else if @input.eat("*") or next == '(' or is_unknown(next) {
+      if not inverse.factors.is_empty() and @is_at_factor() {
+        fail @input.error("write / or * here, as in 1/x/y or 1/x*y")
+      }
+    } else if @input.eat_token("*") or @is_at_factor() {
       total = @multiply(total, @signed_power())
     } else {
-      break
+      return total
     }
   }
+}
 
-  total
+// Skips white space, and says whether what's next would make a product without a sign.
+fn Parser.is_at_factor(edit self) -> Bool {
+  @input.skip_to_token() is some(next) and (next == '(' or is_unknown(next))
 }
 
 fn Parser.signed_power(edit self) -> Fraction {

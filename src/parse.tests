@@ -44,7 +44,9 @@ fn multiplied_through(text: Str) -> Text {
 test multiplied_through {
   "1/x = y"                   => "-xy + 1; x"
   "1/x/y = 1"                 => "-xy + 1; x, y"
-  "6/xy = 1"                  => "-x + 6y; x"
+  "6/x*y = 1"                 => "-x + 6y; x"
+  "(6/x)y = 1"                => "-x + 6y; x"
+  "6/x/2y = 1"                => "-x + 3y; x"
   "1/(2 - 2x) = y/(x - 1)"    => "-2y - 1; x - 1"
   "1/(2y - x + 1) = 1"        => "-x + 2y; x - 2y - 1"
   "1/(3 - 6y) = 1/-x"         => "-x + 6y - 3; 2y - 1, x"
@@ -69,6 +71,12 @@ test "any other divisor with an unknown is refused" {
   }
 
   expect reading("1/(x - x) = y") == "3: can't divide by zero"
+}
+
+test "a product without a sign is refused straight after a divisor of degree one" {
+  for (text, column) in [("6/xy = 1", 4), ("6/(x + 1)(y + 1) = 1", 10), ("1/x y = 1", 5)] {
+    expect reading(text) == "{column}: write / or * here, as in 1/x/y or 1/x*y"
+  }
 }
 
 test "a common denominator of degree three is refused, at the latest divisor" {
@@ -226,7 +234,14 @@ type Binding = sum | product | signed | raised | operand  // From loosest to tig
 data Place { letters: (Letter, Letter), x: Int, y: Int, divisor_degree: Int = 0 }
 
 // Its value is top/bottom. No number that's met in multiplying it out has more than `digits`.
-data Written { text: Text, binding: Binding, top: Integer, bottom: Integer = whole(1), digits: Int }
+data Written {
+  text: Text,
+  binding: Binding,
+  top: Integer,
+  bottom: Integer = whole(1),
+  digits: Int,
+  ends_in_unknown_divisor: Bool = false,
+}
 
 type DividesByZero {}
 
@@ -295,8 +310,9 @@ fn written_product(left: Written, times: Times, right: Written) -> Written {
   var factor = right.within(:signed)
   needs_star = factor[0] is not '(' | 'a'..='z'
   if needs_star and times is :adjacent | :gap { factor = "({factor})" }
+  needs_bracket = left.ends_in_unknown_divisor and times is :adjacent | :gap
   Written {
-    text: "{left.within(:product)}{times.sign}{factor}",
+    text: "{left.within(if needs_bracket { :operand } else { :product })}{times.sign}{factor}",
     binding: :product,
     top: left.top.mul(right.top),
     bottom: left.bottom.mul(right.bottom),
@@ -312,6 +328,7 @@ fn written_quotient(left: Written, right: Written) -> Written {
     top: left.top.mul(right.bottom),
     bottom: left.bottom.mul(right.top),
     digits: left.digits + right.digits,
+    ends_in_unknown_divisor: right.text.bytes.any(byte => byte is 'a'..='z'),
   }
 }
 
