@@ -794,3 +794,12 @@ test "one over xy is refused, and not read as y/x" with scenarios {
     "Exactly 2 solutions, as (x, y):\n  (2, 3)\n  (3, 2)",
   )
 }
+
+test "a missing comma is refused, and doesn't join two conditions" with scenarios {
+  for space in [" ", "\n"] {
+    expect_refusal(
+      "'7x + 11y = 1000' --where 'x > 0{space}y > 0'",
+      "--where: column 7: put a comma or * here",
+    )
+  }
+}
