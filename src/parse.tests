@@ -531,3 +531,58 @@ test "a term means what a person would read, or is refused where that isn't left
     expect doubts.is_empty()
   }
 }
+
+table Sample | text: Str {
+  x          | "x"
+  y          | "y"
+  zero       | "0"
+  power      | "10 ^ 2"
+  square     | "2²"
+  multiple   | "2x"
+  fraction   | "y/2"
+  sum        | "x + 2 * y"
+  bracket    | "(2 x - 1)"
+  product    | "3(y + 1)"
+}
+
+data DrawnChain { sides: [Sample; 3], signs: [Comparison; 2], is_long: Bool }
+
+fn DrawnChain.text(self) -> Text {
+  short = "{@sides[0].text} {@signs[0].sign} {@sides[1].text}"
+  if @is_long { "{short}{@signs[1].sign}{@sides[2].text}" } else { short }
+}
+
+test "two conditions with white space for their comma are refused, where the second begins" (
+  first: DrawnChain,
+  space: Space,
+  second: DrawnChain,
+) {
+  before = "{first.text()}{space.text}"
+  message = if second.text()[0].is_digit() {
+    "expected an operator, a comma or the end"
+  } else {
+    "put a comma or * here"
+  }
+
+  expect margins_of(before + second.text()) == "{before.char_count() + 1}: {message}"
+}
+
+fn accepted_margins(text: Str) -> List<Linear> { parse_conditions([text], x_and_y).margins }
+
+test "white space is a product wherever a comma in its place wouldn't make two conditions" (
+  other: DrawnChain,
+  space: Space,
+) {
+  for (left, right) in [("2", "x"), ("x + 1/2", "y - 1"), ("(2)", "(x + 1)"), ("-2²", "(3)y")] {
+    (spaced, starred) = ("{left}{space.text}{right}", "{left}*{right}")
+    for pattern in ["_ < 9 < y", "y < 9 < _", "y < (_) < 9", "y < 2(1 + (_)) < 9", "_ < 2x < _"] {
+      text = "{pattern}, {other.text()}, {pattern}"
+      expect accepted_margins(text.replace("_", spaced))
+        == accepted_margins(text.replace("_", starred))
+    }
+
+    before = "{other.text()}, 1 < 2 <= (1 (x)) + "
+    expect margins_of("{before}{spaced}{space.text}< 9")
+      == "{"{before}{left}{space.text}".char_count() + 1}: put a comma or * here"
+  }
+}
