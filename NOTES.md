@@ -28,7 +28,8 @@ A solution is a pair that satisfies the equation as I typed it, so it makes no d
 8. I'm told that there are exactly N solutions only when there are. A pair that two formulas give
    counts once.
 9. Multiplying through is exact, and loses no solution of the equation that I typed.
-10. An equation with no unknown in a divisor gets the answer that it got before those were allowed.
+10. An equation with no unknown in a divisor gets the answer that it got before those were allowed,
+    unless README.md says that it could be read two ways, or its column was after a line break.
 11. A mistake's column is its place in the whole argument: the equation, or its own `--where`.
 
 ## Other rules
@@ -61,6 +62,8 @@ A solution is a pair that satisfies the equation as I typed it, so it makes no d
 - A recurrence's starts are the solutions nearest the hyperbola's center, one for each chain.
 - A condition may have no unknown, as in `1 < 2`, and a chain may change direction, as in
   `x < 5 > y`. A line break in a condition is printed as a space, to keep `Where:` on one line.
+- If a missing comma could be at several places in an expression, the first is pointed at. It's
+  named before the degree that it causes, so `0 < x y < 8` is told to put a comma or `*`.
 - A column counts characters, so a line break is one, like a space, and a Windows CR LF is two.
 - An equation with no solution keeps its own reason under any conditions, and one whose search is
   cut short is incomplete, even if no pair could meet them. But if it only fails by making a divisor

@@ -116,6 +116,10 @@ Some text can't settle what you meant, so it's refused, with exit code 2 and the
 - **A product without a sign, straight after a divisor of degree one,** as in `1/xy`, `1/x y` or
   `6/(x + 1)(y + 1)`. Write `1/x/y` for one over xy, and `1/x*y` or `(1/x)y` for y/x. A divisor
   that's a number isn't covered: `1/2x` is half of x, and not one over 2x, which is `1/(2x)`.
+- **A product without a sign that crosses white space, between two comparisons** and outside
+  brackets, as in `x > 0 y > 0`, or one condition on each line. Put a comma or `*` there.
+  `0 < 2x < 9` and `x < 2 y` are fine. A missing comma isn't noticed without the space or before a
+  sign: `x>0y>0` is still one chain, and so is `x > 0 -y > 0`.
 
 ## How sure is an answer?
 

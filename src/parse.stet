@@ -20,6 +20,7 @@ const too_large: Integer = whole(10).pow(max_digits)
 const too_large_message: Text = "a number here has more than {max_digits} digits"
 const too_deep_message = "the brackets are nested too deeply"
 const digits = ascii_set("0123456789")
+const comparison_starts = ascii_set("<>")
 
 // The value of a part of the equation. Its numbers are in lowest terms, but a factor with an
 // unknown is never canceled.
@@ -83,6 +84,8 @@ type Parser {
   operand_start: Size = 0,      // Where the latest operand began, for a mistake in the arithmetic.
   divisor_start: Size = 0,      // Where the latest divisor with an unknown began.
   divisors: List<Linear> = [],  // Each of those once, even if a power of zero has since dropped it.
+  open_brackets: Int = 0,
+  spaced_factor: Size? = none,  // The first that only white space joins on, outside brackets.
 }
 
 pub fn parse(text: Str) -> Equation fails scan.ParseError {
@@ -136,13 +139,37 @@ fn Parser.conditions(edit self) -> List<Linear> {
 fn Parser.chain(edit self) -> List<Linear> {
   var left = @sum(), margins = List<Linear>()
   while @eat_comparison() is some(comparison) {
-    right = @sum()
+    right = @right_side()
     margins.push(@margin(left, comparison, right))
     left = right
   }
 
   if margins.is_empty() { fail @unexpected("an operator, <, <=, > or >=") }
   margins
+}
+
+// What follows a comparison. If another comes after it, then a product across white space is more
+// likely a missing comma, as in "x > 0 y > 0".
+fn Parser.right_side(edit self) -> Fraction {
+  @spaced_factor = none
+  side = @sum() catch scan.ParseError(e) {
+    // The missing comma may be what stopped it, as in "0 < x y < 8", where xy has degree two.
+    if @open_brackets == 0 and @input.rest.cut(',').0.find_in(comparison_starts) is not none {
+      @refuse_spaced_factor()
+    }
+
+    fail e
+  }
+
+  if @input.skip_to_token() is some(next) and comparison_starts.has(next) {
+    @refuse_spaced_factor()
+  }
+
+  side
+}
+
+fn Parser.refuse_spaced_factor(self) {
+  if @spaced_factor is some(start) { fail @input.error_at(start, "put a comma or * here") }
 }
 
 fn Parser.eat_comparison(edit self) -> Comparison? {
@@ -192,7 +219,14 @@ fn Parser.product(edit self) -> Fraction {
       if not inverse.factors.is_empty() and @is_at_factor() {
         fail @input.error("write / or * here, as in 1/x/y or 1/x*y")
       }
-    } else if @input.eat_token("*") or @is_at_factor() {
+    } else if @input.eat_token("*") {
+      total = @multiply(total, @signed_power())
+    } else if @is_at_factor() {
+      start = @input.offset()
+      if @open_brackets == 0 and @input.text[start - 1].is_space() {
+        @spaced_factor = @spaced_factor else start
+      }
+
       total = @multiply(total, @signed_power())
     } else {
       return total
@@ -225,8 +259,10 @@ fn Parser.power(edit self) -> Fraction {
 
 fn Parser.operand(edit self) -> Fraction {
   if @input.eat_token("(") {
+    @open_brackets += 1
     inside = @sum()
     if not @input.eat_token(")") { fail @unexpected("an operator or )") }
+    @open_brackets -= 1
     return inside
   }
 

@@ -177,6 +177,16 @@ test "each mistake in a condition is named, with its column" {
   expect margins_of("(".repeat(2000)).ends_with("the brackets are nested too deeply")
 }
 
+test "a missing comma is only named between two comparisons, and at the first place it could go" {
+  expect margins_of("0 < 2x < 9, x < 2 y") == "2x - 1, -2x + 8, -x + 2y - 1"
+  expect margins_of("x>0y>0") == "x - 1, -1"
+  expect margins_of("x > 0 -y > 0") == "x + y - 1, -y - 1"
+  expect margins_of("0 < 2 x y < 8") == "7: put a comma or * here"
+  expect margins_of("0 < x y, y < 8") == "7: a term here has a degree above one"
+  expect margins_of("x > 2 y; y > 0") == "8: expected an operator, a comma or the end"
+  expect margins_of("x > 0 (y > 0)") == "10: expected an operator or )"
+}
+
 type Small = Int where -4 <= it <= 4
 
 test "fractions are compared exactly" (n: [Small; 6]) {
