@@ -803,3 +803,37 @@ test "a missing comma is refused, and doesn't join two conditions" with scenario
     )
   }
 }
+
+test "bounds for both letters are refused, and not read as one each" with scenarios {
+  expect_refusal(
+    "'x + y = 10' --where '0 < x, y < 8'",
+    "--where: column 6: give each letter its own bounds, as in 0 < x < 8, 0 < y < 8",
+  )
+  expect_conclusion(
+    "'x + y = 10' --where '0 < x < 8, 0 < y < 8'",
+    "Exactly 5 solutions, as (x, y):\n  (3, 7)\n  (4, 6)\n  (5, 5)\n  (6, 4)\n  (7, 3)",
+  )
+}
+
+test "what only looks like a refused form is still answered" with scenarios {
+  expect_output(
+    "'1/x*y + 1/2x = 4' --where '0 < 2x < 9, x < y, x < 2 y'",
+    """
+      Equation: x^2 - 8x + 2y = 0
+      Where: 0 < 2x < 9, x < y, x < 2 y
+      The discriminant is 0: the parabolic case.
+      Complete the square, with X = x and Y = y: X^2 - 8X + 2Y = 0.
+      Y is whole only if X^2 - 8X is a multiple of 2.
+      That's so when X is 0 mod 2.
+
+      Exactly 2 solutions, as (x, y):
+        (2, 6)
+        (4, 8)
+      """,
+  )
+  with_tool(() => {
+    for conditions in ["'y < 8, 0 < x'", "'x < y, x < 8'", "'0 < x' --where 'y < 8'"] {
+      expect run_command("'x + y = 10' --where {conditions}").stdout.contains("Infinitely many")
+    }
+  })
+}
