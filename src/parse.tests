@@ -596,3 +596,62 @@ test "white space is a product wherever a comma in its place wouldn't make two c
       == "{"{before}{left}{space.text}".char_count() + 1}: put a comma or * here"
   }
 }
+
+// Every text of these parts that a person could take as a range for both letters.
+fn ranges_for_both(numbers: [Text]) -> Set<Text> {
+  var ranges = Set<Text>()
+  for signs in [["<", "<="], [">", ">="]] {
+    for letters in ["m, n", "n, m"] {
+      for start in numbers.flat_map(number => signs.map(sign => "{number} {sign}")) {
+        for end in numbers.flat_map(number => signs.map(sign => "{sign} {number}")) {
+          ranges.add("{start} {letters} {end}")
+        }
+      }
+    }
+  }
+
+  ranges
+}
+
+test "a comma joins two conditions as a second --where would, unless they read as one range" {
+  names = Names { x: "m", y: "n" }
+  numbers: List<Text> = ["0", "-(2²)/3"]
+  sides = numbers + ["m", "n", "(m)", "n + 1", "0n"]
+  ranges = ranges_for_both(numbers)
+  comparisons = sides.flat_map(left => sides.flat_map(right => {
+    Comparison.all.map(comparison => "{left} {comparison.sign} {right}")
+  }))
+
+  for first in comparisons {
+    for second in comparisons {
+      text = "{first}, {second}"
+      joined = parse_conditions([text], names) catch e {
+        expect ranges.has(text) and e.column == first.char_count() + 1
+        continue
+      }
+
+      expect not ranges.has(text)
+      expect joined.margins == parse_conditions([first, second], names).margins
+    }
+  }
+}
+
+test "a range for both letters is refused wherever it is, and however it's spaced" (
+  spaces: [Space; 5],
+) {
+  for pattern in [
+    "_1_<=_x_@,_y_<_8_",
+    "8>y@,x>0",
+    "x_<_99_,_y_>_0_<_x_@,_y_<_8_>_x_,_x_>_1",
+    "0_<_x_,_0_<_y_@,_x_<_10_^_2",
+  ] {
+    (text, column) = laid_out(pattern, spaces)
+    expect margins_of(text)
+      == "{column}: give each letter its own bounds, as in 0 < x < 8, 0 < y < 8"
+  }
+
+  // Only the comparisons next to the comma count.
+  for pattern in ["0_<_y_<_x_,_y_<_8", "0_<_x_,_y_<_x_<_8", "0_<_x_<_9_,_y_<_8", "0<x,1<2,y<8"] {
+    expect parse_conditions([laid_out(pattern, spaces).0], x_and_y) succeeds
+  }
+}
