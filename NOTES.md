@@ -52,8 +52,7 @@ A solution is a pair that satisfies the equation as I typed it, so it makes no d
   line and meets the conditions. If none is, the answer is that of the `Equation:` line.
 - `**`, `²` and the typographic minus sign are accepted. Decimals aren't, nor is a term of degree
   three that would cancel later, nor are brackets nested 1,000 deep.
-- An exponent is written in plain digits, so `x^(2)`, `2^-1` and `2^3^2` are refused. There's no
-  scientific notation: `1e+6` is the unknown e, plus 6.
+- An exponent is written in plain digits, so `x^(2)`, `2^-1` and `2^3^2` are refused.
 - An equation that every pair satisfies is given no list, whatever `--count` is. With `--where` it's
   refused, and so is one that multiplies through to `0 = 0`.
 - Remainders are tried for each modulus up to 100 before a search. That doesn't count as work.
@@ -64,6 +63,8 @@ A solution is a pair that satisfies the equation as I typed it, so it makes no d
   `x < 5 > y`. A line break in a condition is printed as a space, to keep `Where:` on one line.
 - If a missing comma could be at several places in an expression, the first is pointed at. It's
   named before the degree that it causes, so `0 < x y < 8` is told to put a comma or `*`.
+- Bounds for both letters are recognized as they're typed, so `0 < (x), y < 8` and `0y < x, y < 8`
+  are accepted. In a longer chain, only the two comparisons next to the comma count.
 - A column counts characters, so a line break is one, like a space, and a Windows CR LF is two.
 - An equation with no solution keeps its own reason under any conditions, and one whose search is
   cut short is incomplete, even if no pair could meet them. But if it only fails by making a divisor

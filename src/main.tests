@@ -574,8 +574,8 @@ test "an answer that the limit cuts short shows only what qualifies" with scenar
 
 test "conditions are shown as typed, on one line" with scenarios {
   with_tool(() => {
-    printed = run_command("'x = y' --where '-5<x ,y  <= 2²' --where='x >\n0'").stdout
-    expect printed.lines()[1] == "Where: -5<x ,y  <= 2², x > 0"
+    printed = run_command("'x = y' --where '-5<x ,y  >= 2²' --where='x >\n0'").stdout
+    expect printed.lines()[1] == "Where: -5<x ,y  >= 2², x > 0"
   })
 }
 

@@ -75,6 +75,25 @@ spec fn Comparison.holds(self, left: Int, right: Int) -> Bool {
   }
 }
 
+// One comparison of a chain.
+type Link { left: Shape, comparison: Comparison, right: Shape, margin: Linear }
+
+// How an expression looks as it's typed, whatever its value.
+type Shape = no_unknown | letter(u8) | other
+
+fn Shape.of(typed: Str) -> Shape {
+  if not typed.bytes.any(is_unknown) { return :no_unknown }
+  if typed.trim().bytes is [letter] { :letter(letter) } else { :other }
+}
+
+// Whether a comma between these could be read as "and" between two letters, as in "0 < x, y < 8".
+fn reads_as_one_range(before: Link, after: Link) -> Bool {
+  (before.left, before.right, after.left, after.right)
+      is (:no_unknown, :letter(first), :letter(second), :no_unknown)
+    and first != second
+    and before.comparison.is_left_larger == after.comparison.is_left_larger
+}
+
 type Degree = one | two
 
 type Parser {
@@ -129,23 +148,37 @@ fn Parser.equation(edit self) -> Quadratic {
 }
 
 fn Parser.conditions(edit self) -> List<Linear> {
-  var margins = @chain()
-  while @input.eat_token(",") { margins += @chain() }
+  var links = @chain()
+  while @input.eat_token(",") {
+    comma = @input.offset() - 1
+    next = @chain()
+    if reads_as_one_range(links[links.size - 1], next[0]) {
+      fail @input.error_at(comma, "give each letter its own bounds, as in 0 < x < 8, 0 < y < 8")
+    }
+
+    links += next
+  }
+
   if @input.skip_to_token() is not none { fail @unexpected("an operator, a comma or the end") }
-  margins
+  links.map(link => link.margin)
 }
 
 // Each expression is compared with the next, as in "-5 < x <= y".
-fn Parser.chain(edit self) -> List<Linear> {
-  var left = @sum(), margins = List<Linear>()
+fn Parser.chain(edit self) -> List<Link> {
+  var start = @input.offset()
+  var left = @sum(), left_shape = Shape.of(@input.text_since(start)), links = List<Link>()
   while @eat_comparison() is some(comparison) {
+    start = @input.offset()
     right = @right_side()
-    margins.push(@margin(left, comparison, right))
+    right_shape = Shape.of(@input.text_since(start))
+    margin = @margin(left, comparison, right)
+    links.push(Link { left: left_shape, comparison, right: right_shape, margin })
     left = right
+    left_shape = right_shape
   }
 
-  if margins.is_empty() { fail @unexpected("an operator, <, <=, > or >=") }
-  margins
+  if links.is_empty() { fail @unexpected("an operator, <, <=, > or >=") }
+  links
 }
 
 // What follows a comparison. If another comes after it, then a product across white space is more

@@ -585,7 +585,7 @@ test "white space is a product wherever a comma in its place wouldn't make two c
 ) {
   for (left, right) in [("2", "x"), ("x + 1/2", "y - 1"), ("(2)", "(x + 1)"), ("-2²", "(3)y")] {
     (spaced, starred) = ("{left}{space.text}{right}", "{left}*{right}")
-    for pattern in ["_ < 9 < y", "y < 9 < _", "y < (_) < 9", "y < 2(1 + (_)) < 9", "_ < 2x < _"] {
+    for pattern in ["_ < 9 < 2y", "2y < 9 < _", "2y < (_) < 9", "0 < 2(1 + (_)) < 9", "_ < x < _"] {
       text = "{pattern}, {other.text()}, {pattern}"
       expect accepted_margins(text.replace("_", spaced))
         == accepted_margins(text.replace("_", starred))
