@@ -837,3 +837,65 @@ test "what only looks like a refused form is still answered" with scenarios {
     }
   })
 }
+
+test "a start that divides by zero gives way to the next pair that doesn't" with scenarios {
+  working = """
+    Equation: x^2 - 2y^2 + x = 0
+    The discriminant is 8, which is positive and not a square: the hyperbolic case.
+    Complete the squares, with X = 2x + 1 and Y = y: X^2 - 8Y^2 = 1.
+    Written as X + Y sqrt(8), it has 1 basic solution.
+    A continued fraction gives the least unit of norm 1, 3 + sqrt(8).
+    Every solution is plus or minus a basic one, times a power of that unit.
+    """
+  expect_output(
+    "'x(x + 1)/y = 2y' --count 4",
+    """
+      {working}
+
+      Infinitely many solutions.
+      The smallest 4, as (x, y):
+        (1, 1)
+        (1, -1)
+        (-2, 1)
+        (-2, -1)
+      All solutions come from these starts, as (x, y):
+        (1, 1)
+        (-2, -1)
+      by repeating this step:
+        x' = 3x + 4y + 1, y' = 2x + 3y + 1
+      or its inverse:
+        x' = 3x - 4y + 1, y' = -2x + 3y - 1
+      Keep only the pairs with y != 0.
+      """,
+  )
+  expect_output(
+    "'x(x + 1)/y/(y - 1) = 2y/(y - 1)' --count 3",
+    """
+      {working}
+
+      Infinitely many solutions.
+      The smallest 3, as (x, y):
+        (1, -1)
+        (-2, -1)
+        (8, 6)
+      All solutions come from these starts, as (x, y):
+        (8, 6)
+        (-2, -1)
+      by repeating this step:
+        x' = 3x + 4y + 1, y' = 2x + 3y + 1
+      or its inverse:
+        x' = 3x - 4y + 1, y' = -2x + 3y - 1
+      Keep only the pairs with y != 0 and y - 1 != 0.
+      """,
+  )
+}
+
+test "a start is moved even if the conditions rule it out, or the limit cuts the list short"
+    with scenarios {
+  with_tool(() => {
+    starts = "starts, as (x, y):\n  (1, 1)\n  (-2, -1)\nby"
+    for options in ["--where 'y > 5'", "--count 1000 --limit 5000"] {
+      expect run_command("'x(x + 1)/y = 2y' {options}").stdout.contains(starts)
+    }
+  })
+}
