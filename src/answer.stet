@@ -68,6 +68,14 @@ pub spec fn Rule.keeps_to(self, conditions: Conditions) -> Bool {
   }
 }
 
+// Whether none of its starts makes one of these divisors zero.
+pub spec fn Rule.starts_avoid(self, divisors: [Linear]) -> Bool {
+  match self {
+    :formulas(_) => true
+    :recurrence(_, starts) => every start in starts { are_nonzero(divisors, start.value()) }
+  }
+}
+
 // Whether the conditions leave it a range with no end, or a chain that meets them for ever.
 pub spec fn Rule.lasts(self, conditions: Conditions) -> Bool {
   match self {

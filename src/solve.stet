@@ -53,6 +53,11 @@ pub fn solve(equation: Equation, given: Conditions, count: Count, limit: Size) -
     }
   }
 
+  // Nor does a start, even by a divisor that the answer doesn't name.
+  claim if result.outcome is :counted(rule, _) | :infinite(rule) | :incomplete(some(rule)) {
+    rule.starts_avoid(equation.divisors)
+  }
+
   // "No solutions" is only said if there's none.
   claim if result.outcome is :unsolvable(_) {
     every pair: Pair { not is_solution(quadratic, conditions, pair) }

@@ -17,6 +17,7 @@ from fractions import Fraction
 sys.dont_write_bytecode = True
 from printed_answers import function, pairs_after, run, shapes, typed_function
 from printed_conditions import NONE, Conditions, check_limits, drawn_chain, expected_conclusion
+from printed_conditions import listing
 
 # A polynomial maps the powers of x and y to their coefficient, which isn't zero.
 POWERS = [(2, 0), (1, 1), (0, 2), (1, 0), (0, 1), (0, 0)]
@@ -103,6 +104,21 @@ def zero_on_chains(plain, divisors, is_allowed):
     return [d for d in divisors if any(function(d)(*p) == 0 and is_allowed(*p) for p in pairs)]
 
 
+def with_defined_starts(text, value):
+    """Each start goes forward by the printed step until the typed equation has a value there."""
+    if not text or "inverse" not in text:
+        return text
+    step = function(", ".join(re.search(r"x' = (.*), y' = (.*)", text).groups()))
+    starts = pairs_after("All solutions come from", text)
+    moved = starts
+    while not all(has_value(value, pair) for pair in moved):
+        moved = [pair if has_value(value, pair) else step(*pair) for pair in moved]
+    assert all(value(*map(Fraction, pair)) == 0 for pair in moved)
+    seen["moved start", "!= 0" in text] += moved != starts
+    title = "All solutions come from these starts"
+    return text.replace(listing(title, starts), listing(title, moved))
+
+
 def reworded(text, where, named):
     """What's printed under --where, as it reads with divisors."""
     if text and named:
@@ -138,7 +154,7 @@ def check(terms, where, rng, with_limits):
     working, plain = plain.split("\n\n")
     named = [f"{d} != 0" for d in zero_on_chains(plain, divisors, given.hold)]
     both = expected_conclusion(coefficients, plain, conditions)
-    conclusion, rule = (reworded(text, where, named) for text in both)
+    conclusion, rule = (with_defined_starts(reworded(text, where, named), value) for text in both)
     expected = f"{working}\n\n{conclusion}"
     if where:
         expected = expected.replace("\n", f"\nWhere: {where}\n", 1)
@@ -207,6 +223,7 @@ def main(seed=1, rounds=25):
 
     kinds = ["search", "formulas", "recurrence"]
     assert seen["refused"] and all(seen[k, "poles"] and seen[k, "as usual"] for k in kinds), seen
+    assert all(seen["moved start", is_named] for is_named in (True, False)), seen
 
 
 main(*map(int, sys.argv[1:]))
