@@ -1,19 +1,15 @@
 # Notes
 
 ## Open questions about the spec
-- Multiplying through can add pairs at which a divisor is zero, such as (0, 0) for
-  `1/x + 1/y = 1/6`. The ticket doesn't mention them, and rules 1 to 8 outrank it, so they're left
-  out. Is this the wording that you want, where today's forms can't say so?
-  - A recurrence that may give one ends with `Keep only the pairs with y != 0.`
-  - `x/x = 1` gets `Every pair of whole numbers with x != 0 is a solution.`
-  - `x/x = 0` gets `No solutions. Completed search: a divisor is zero at every pair that's left.`
+None.
 
 ## Rules that must always hold
 A solution is a pair that satisfies the equation as I typed it, so it makes no divisor zero. With
 `--where`, it also meets every condition.
 
-1. Every pair that I'm shown as a solution is one, exactly. A fraction that a substitution leaves is
-   thrown away, and never rounded.
+1. Every pair that I'm shown as a solution is one, exactly, and every start of a recurrence satisfies
+   the equation as I typed it. A fraction that a substitution leaves is thrown away, and never
+   rounded.
 2. Every pair that I get from a formula, within its ranges, is a whole solution too. Every pair that
    I get from a recurrence satisfies the `Equation:` line, and I'm told to keep only those that meet
    the conditions and, if it could matter, make no divisor zero.
@@ -47,7 +43,9 @@ A solution is a pair that satisfies the equation as I typed it, so it makes no d
 - A divisor that's repeated within a term is repeated in the common denominator, so `1/x/x` and
   `(1/x)^2` are multiplied by x^2. `(1/x)^0` isn't multiplied by anything, but x still can't be 0.
 - The working never mentions a pair at which a divisor is zero. A formula skips it by its ranges,
-  even without `--where`, so `x/y = 2` has `for t <= -1 or t >= 1`. A recurrence's start may be one.
+  even without `--where`, so `x/y = 2` has `for t <= -1 or t >= 1`.
+- `x/x = 1` gets `Every pair of whole numbers with x != 0 is a solution.`, and `x/x = 0` gets
+  `No solutions. Completed search: a divisor is zero at every pair that's left.`
 - A divisor is only named in an answer if it's zero at a whole pair that satisfies the `Equation:`
   line and meets the conditions. If none is, the answer is that of the `Equation:` line.
 - `**`, `²` and the typographic minus sign are accepted. Decimals aren't, nor is a term of degree
@@ -58,7 +56,9 @@ A solution is a pair that satisfies the equation as I typed it, so it makes no d
 - Remainders are tried for each modulus up to 100 before a search. That doesn't count as work.
 - An incomplete answer lists the pairs found so far, which needn't be the smallest. If only the
   listing was cut short, it gives the formulas or the recurrence, and no list.
-- A recurrence's starts are the solutions nearest the hyperbola's center, one for each chain.
+- A recurrence has one start for each chain: its pair nearest the hyperbola's center, smallest first.
+  If that makes a divisor zero, even one that the answer doesn't name, its place goes to the first
+  pair that doesn't, going forward by the printed step.
 - A condition may have no unknown, as in `1 < 2`, and a chain may change direction, as in
   `x < 5 > y`. A line break in a condition is printed as a space, to keep `Where:` on one line.
 - If a missing comma could be at several places in an expression, the first is pointed at. It's
@@ -77,4 +77,4 @@ A solution is a pair that satisfies the equation as I typed it, so it makes no d
   equation, and so does counting the positive solutions of `x + y = 10^30`. A recurrence with many
   thousands of starts may need a higher `--limit`.
 - Finding ranges and following chains count as work. Trying the conditions on the pairs that a
-  search has found doesn't.
+  search has found doesn't, and nor does moving a start past a divisor's zero.

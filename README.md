@@ -106,8 +106,9 @@ The equation is refused if the common denominator, or a term once it's multiplie
 degree above two, as in `1/x + 1/y = x`.
 
 The `Equation:` line shows the result. A pair that satisfies it but makes a divisor zero, as (0, 0)
-does above, is no solution. Lists and counts leave it out, and a formula skips it by its ranges. If
-a recurrence gives one, it ends with a line such as `Keep only the pairs with y != 0.`
+does above, is no solution. Lists and counts leave it out, and a formula skips it by its ranges. A
+recurrence never starts at one, and if its steps give one, it ends with a line such as
+`Keep only the pairs with y != 0.`
 
 ## What could be read two ways
 
@@ -132,8 +133,8 @@ plus 6. Write `1000` and `10^6`.
 ## How sure is an answer?
 
 A solution here is a pair that satisfies the equation, makes no divisor zero, and meets every
-condition of `--where`. A recurrence's starts needn't be solutions: they satisfy the `Equation:`
-line, but may fail a condition or make a divisor zero.
+condition of `--where`. A recurrence's starts satisfy the equation and make no divisor zero, but may
+fail a condition.
 
 The proofs and checks cover working out the answer. Reading what you typed, which includes finding
 its divisors, is only tested, and so is printing the answer.
@@ -144,6 +145,7 @@ its divisors, is only tested, and so is printing the answer.
 - Formulas within their ranges, or a recurrence and its starts, give every solution, however far
   out. That's so even if the work limit then cuts the listing short.
 - Every pair that a formula gives within its ranges meets the conditions, and makes no divisor zero.
+- No start of a recurrence makes a divisor zero, whatever the conditions and the work limit.
 - If a recurrence or "Every pair" gives a pair that meets the conditions but makes a divisor zero,
   the answer names a divisor that rules it out.
 - An answer is incomplete, and the exit code is 3, exactly when the work limit has refused some
@@ -171,7 +173,8 @@ the big-number library's claims as given.
 - Reading the text: which operation applies to what, and which letter is which. Drawn expressions of
   any shape, in any letters, are compared with plain fractions. That goes for splitting conditions
   at their commas and signs too.
-- Which equations and conditions are refused. The proofs are about those that are accepted.
+- Which equations and conditions are refused, including those that could be read two ways, and the
+  column that's given. The proofs are about those that are accepted.
 - That the divisors which are found are just those that you typed, that the common denominator is
   the lowest, and that no divisor is named needlessly.
   test/printed_fractions.py multiplies random fractions through by itself, works out the whole
@@ -181,7 +184,7 @@ the big-number library's claims as given.
   out if it gives no solution. test/printed_conditions.py works out the whole answer under random
   conditions, near and far, from the answer without them, and compares the text.
 - That the solutions listed out of infinitely many are the smallest, and as many as were asked for,
-  and that each chain of a recurrence has just one start.
+  that each chain of a recurrence has just one start, and which of its pairs that is.
 - The printed text, including the substitutions and the wording of an obstruction.
   test/printed_answers.py types random equations of every kind in many shapes, and rechecks what's
   printed with its own arithmetic and a plain search. It runs a quarter of them again under limits

@@ -126,6 +126,29 @@ pub fn Outcome.rule(self) -> read Rule? {
   }
 }
 
+// The same outcome, but with no start that makes one of these divisors zero.
+pub fn Outcome.past_poles(self, divisors: [Linear]) -> Outcome {
+  match self {
+    :counted(rule, total) => :counted(rule.past_poles(divisors), total)
+    :infinite(rule) => :infinite(rule.past_poles(divisors))
+    :incomplete(some(rule)) => :incomplete(rule.past_poles(divisors))
+    :unsolvable(_) | :finite | :every_pair | :incomplete(none) => self
+  }
+}
+
+fn Rule.past_poles(self, divisors: [Linear]) -> Rule {
+  claim result.starts_avoid(divisors)
+  claim every pair: Pair {
+    if result.has_true_inverse() and @gives(pair) { result.gives(pair) }
+  }
+
+  match self {
+    :formulas(_) => self
+    :recurrence(recurrence, starts) =>
+      :recurrence(recurrence, starts.map(start => recurrence.past_poles(start, divisors)))
+  }
+}
+
 pub fn Rule.is_empty(self) -> Bool {
   match self {
     :formulas(formulas) => formulas.is_empty()

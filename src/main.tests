@@ -762,8 +762,8 @@ test "a recurrence warns of a pair that divides by zero, unless the conditions r
       The smallest 1, as (m, n):
         (3, 2)
       All solutions come from these starts, as (m, n):
-        (1, 0)
-        (-1, 0)
+        (3, 2)
+        (-3, -2)
       by repeating this step:
         m' = 3m + 4n, n' = 2m + 3n
       or its inverse:

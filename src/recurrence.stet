@@ -2,9 +2,9 @@
 part proofs/chains, proofs/recurrence
 
 import big { Integer }
-import ./algebra { Pair, Point, Quadratic, lists }
+import ./algebra { Linear, Pair, Point, Quadratic, lists }
 import ./budget { Budget }
-import ./conditions { Conditions }
+import ./conditions { Conditions, are_nonzero }
 import ./course { Course }
 import ./smallest { Shortlist, is_smaller, size_of, smallest_first }
 import ./substitution { Substitution }
@@ -156,6 +156,37 @@ pub fn Recurrence.start_of(self, take pair: Point, edit budget: Budget) -> Point
   }
 
   pair
+}
+
+// The first pair from this one on that makes no divisor zero. A divisor's line meets the hyperbola
+// at most twice, so that's never far, and it doesn't count as work.
+pub fn Recurrence.past_poles(self, start: Point, divisors: [Linear]) -> Point {
+  claim are_nonzero(divisors, result.value())
+  claim if @has_true_inverse() {
+    every pair: Pair {
+      if @reaches(start.value(), pair) { @reaches(result.value(), pair) }
+    }
+  }
+
+  var point = copy start
+  while divisors.any(divisor => divisor.at(point).is_zero()) {
+    invariant if @has_true_inverse() {
+      every pair: Pair {
+        if @reaches(start.value(), pair) { @reaches(point.value(), pair) }
+      }
+    }
+
+    next = @forward.apply(point)
+    prove every pair: Pair {
+      if @has_true_inverse() and @reaches(point.value(), pair) { @reaches(next.value(), pair) }
+    } by {
+      start_can_move(self, point.value(), next.value(), pair)
+    }
+
+    point = next
+  }
+
+  point
 }
 
 // What the conditions leave of some chains.

@@ -91,7 +91,12 @@ pub fn solve(equation: Equation, given: Conditions, count: Count, limit: Size) -
 
   divisors = with_poles(equation.divisors, equation.quadratic, given)
   heeded = Conditions { ..given, divisors }
-  answer = Answer { ..work_out(equation, heeded, count, limit), divisors }
+  found = work_out(equation, heeded, count, limit)
+
+  // The starts move last, since listing needs those that are nearest the center. They needn't meet
+  // the conditions, so they have to avoid even the poles that those rule out.
+  avoided = with_poles(equation.divisors, equation.quadratic, Conditions {})
+  answer = Answer { ..found, outcome: found.outcome.past_poles(avoided), divisors }
   if not answer.solves(equation.quadratic, heeded) {
     panic("the answer doesn't satisfy the equation and the conditions")
   }

@@ -71,6 +71,15 @@ expect_text out "Keep only the pairs with y - $far != 0."
 expect_exit 0 "$PROGRAM" "$(printf '(1/(x-%s))^0' $(seq 8000))x = y"
 expect_text out 'x = t, y = t, for t <= 0 or t >= 8001'
 
+# Each of thousands of starts is tried against thousands of divisors, and two of them move.
+expect_exit 0 "$PROGRAM" --where 'y > 8000' \
+  "$(printf '(1/(y-%s))^0' $(seq 0 8000))x^2 - 2y^2 = (7*17*23*31*41*47*71)^2"
+expect_text out "($((3 * 7*17*23*31*41*47*71)), $((2 * 7*17*23*31*41*47*71)))"
+
+# A missing comma is found at the end of about as many conditions as one argument can hold.
+expect_exit 2 "$PROGRAM" 'x = y' --where "$(printf 'x < 2 y,\n%.0s' $(seq 14000)) x > 0 y > 0"
+expect_text err 'column 126007: put a comma or * here'
+
 expect_exit 2 "$PROGRAM" 'x + y = z'
 expect_text err 'third unknown'
 
