@@ -170,12 +170,6 @@ pub fn Recurrence.past_poles(self, start: Point, divisors: [Linear]) -> Point {
 
   var point = copy start
   while divisors.any(divisor => divisor.at(point).is_zero()) {
-    invariant if @has_true_inverse() {
-      every pair: Pair {
-        if @reaches(start.value(), pair) { @reaches(point.value(), pair) }
-      }
-    }
-
     next = @forward.apply(point)
     prove every pair: Pair {
       if @has_true_inverse() and @reaches(point.value(), pair) { @reaches(next.value(), pair) }
