@@ -7,9 +7,9 @@ None.
 A solution is a pair that satisfies the equation as I typed it, so it makes no divisor zero. With
 `--where`, it also meets every condition.
 
-1. Every pair that I'm shown as a solution is one, exactly, and every start of a recurrence satisfies
-   the equation as I typed it. A fraction that a substitution leaves is thrown away, and never
-   rounded.
+1. Every pair that I'm shown as a solution is one, exactly, and every start of a recurrence
+   satisfies the equation as I typed it. A fraction that a substitution leaves is thrown away, and
+   never rounded.
 2. Every pair that I get from a formula, within its ranges, is a whole solution too. Every pair that
    I get from a recurrence satisfies the `Equation:` line, and I'm told to keep only those that meet
    the conditions and, if it could matter, make no divisor zero.
@@ -25,7 +25,7 @@ A solution is a pair that satisfies the equation as I typed it, so it makes no d
    counts once.
 9. Multiplying through is exact, and loses no solution of the equation that I typed.
 10. An equation with no unknown in a divisor gets the answer that it got before those were allowed,
-    unless README.md says that it could be read two ways, or its column was after a line break.
+    unless README.md says that it could be read two ways. A mistake's column follows rule 11.
 11. A mistake's column is its place in the whole argument: the equation, or its own `--where`.
 
 ## Other rules
@@ -56,9 +56,9 @@ A solution is a pair that satisfies the equation as I typed it, so it makes no d
 - Remainders are tried for each modulus up to 100 before a search. That doesn't count as work.
 - An incomplete answer lists the pairs found so far, which needn't be the smallest. If only the
   listing was cut short, it gives the formulas or the recurrence, and no list.
-- A recurrence has one start for each chain: its pair nearest the hyperbola's center, smallest first.
-  If that makes a divisor zero, even one that the answer doesn't name, its place goes to the first
-  pair that doesn't, going forward by the printed step.
+- A recurrence has one start for each chain: its pair nearest the hyperbola's center. They're in
+  order of size. But if one makes a divisor zero, even a divisor that the answer doesn't name, its
+  place goes to the first pair that makes none zero, going forward by the printed step.
 - A condition may have no unknown, as in `1 < 2`, and a chain may change direction, as in
   `x < 5 > y`. A line break in a condition is printed as a space, to keep `Where:` on one line.
 - If a missing comma could be at several places in an expression, the first is pointed at. It's

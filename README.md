@@ -121,9 +121,9 @@ Some text can't settle what you meant, so it's refused, with exit code 2 and the
   brackets, as in `x > 0 y > 0`, or one condition on each line. Put a comma or `*` there.
   `0 < 2x < 9` and `x < 2 y` are fine. A missing comma isn't noticed without the space or before a
   sign: `x>0y>0` is still one chain, and so is `x > 0 -y > 0`.
-- **Bounds for both letters at once,** as in `0 < x, y < 8` or `8 > y, x > 0`. That's a comma between
-  the two letters, each alone and compared with an expression that has no unknown, where the signs
-  point the same way. Write `0 < x < 8, 0 < y < 8`. If you did mean one bound each, write
+- **Bounds for both letters at once,** as in `0 < x, y < 8` or `8 > y, x > 0`. That's a comma
+  between the two letters, each alone and compared with an expression that has no unknown, where the
+  signs point the same way. Write `0 < x < 8, 0 < y < 8`. If you did mean one bound each, write
   `y < 8, 0 < x`, or give each its own `--where`.
 
 Numbers have no thousands commas and no `1e+6` form, and those aren't always noticed.

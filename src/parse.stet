@@ -104,7 +104,8 @@ type Parser {
   divisor_start: Size = 0,      // Where the latest divisor with an unknown began.
   divisors: List<Linear> = [],  // Each of those once, even if a power of zero has since dropped it.
   open_brackets: Int = 0,
-  spaced_factor: Size? = none,  // The first that only white space joins on, outside brackets.
+  // Where a product without a sign first crossed white space in this expression, outside brackets.
+  spaced_factor: Size? = none,
 }
 
 pub fn parse(text: Str) -> Equation fails scan.ParseError {
