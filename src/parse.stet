@@ -1,12 +1,14 @@
 // Reads an equation such as "n(n + 1)/2 = m^2", or conditions such as "0 < m <= n/2", and
 // multiplies them out.
-import big { Integer, power }
+import big { Integer }
 import scan { Scanner }
 import ./algebra { Linear, Pair, Quadratic }
 import ./conditions { Conditions }
-import ./denominators { Split, product_at, split }
+import ./fraction {
+  Degree, Fraction, Refusal, add, equate, gap_between, max_digits, multiply, raise, reciprocal,
+}
 import ./notation { Names, on_one_line }
-import ./whole { exact_div, gcd, sign_of_product, whole, zero_product }
+import ./whole { whole }
 
 pub data Equation {
   names: Names,
@@ -14,49 +16,9 @@ pub data Equation {
   divisors: List<Linear> = [],  // Those with an unknown. A solution makes none of them zero.
 }
 
-// The spec's "modest coefficients". Without a limit, a short power could fill the memory.
-const max_digits = 100
-const too_large: Integer = whole(10).pow(max_digits)
 const too_large_message: Text = "a number here has more than {max_digits} digits"
-const too_deep_message = "the brackets are nested too deeply"
 const digits = ascii_set("0123456789")
 const comparison_starts = ascii_set("<>")
-
-// The value of a part of the equation. Its numbers are in lowest terms, but a factor with an
-// unknown is never canceled.
-type Fraction {
-  numerator: Quadratic,
-  denominator: Integer = whole(1),
-  factors: List<Linear> = [],  // The rest of the denominator.
-  highest: Term = Term {},     // In a sum, the term of the highest degree, even if it has canceled.
-}
-  claim @denominator.value() > 0
-
-// Where a term begins, and its numerator's degree minus its denominator's.
-type Term { start: Size = 0, degree: Int = 0 }
-
-// Whether its value at this pair is top/bottom, or else neither has a value.
-spec fn Fraction.equals(self, pair: Pair, top: Int, bottom: Int) -> Bool {
-  (@bottom(pair) == 0) == (bottom == 0) and @top(pair) * bottom == top * @bottom(pair)
-}
-
-spec fn Fraction.is_product_of(self, left: Fraction, right: Fraction) -> Bool {
-  every pair: Pair {
-    @equals(pair, left.top(pair) * right.top(pair), left.bottom(pair) * right.bottom(pair))
-  }
-}
-
-spec fn Fraction.is_power_of(self, base: Fraction, n: Int) -> Bool {
-  every pair: Pair {
-    @equals(pair, base.top(pair).power(n), base.bottom(pair).power(n))
-  }
-}
-
-spec fn Fraction.top(self, pair: Pair) -> Int { @numerator.value(pair) }
-
-spec fn Fraction.bottom(self, pair: Pair) -> Int {
-  @denominator.value() * product_at(@factors, pair)
-}
 
 // A sign comes before any other that it begins with.
 table Comparison | sign: Str | is_strict: Bool | is_left_larger: Bool {
@@ -73,6 +35,21 @@ spec fn Comparison.holds(self, left: Int, right: Int) -> Bool {
     :at_least => left >= right
     :above => left > right
   }
+}
+
+fn Comparison.margin(self, left: Fraction, right: Fraction) -> Linear {
+  // It's negative at just the pairs where the comparison of the two fractions is false.
+  claim if succeeds {
+    every pair: Pair {
+      (result.value(pair) >= 0)
+        == @holds(left.top(pair) * right.bottom(pair), right.top(pair) * left.bottom(pair))
+    }
+  }
+
+  // The gap is whole, so if it's above zero then it's at least one.
+  gap_between(left, right)
+    .scaled(whole(if @is_left_larger { 1 } else { -1 }))
+    .plus(Linear.of(0, 0, if @is_strict { -1 } else { 0 }))
 }
 
 // One comparison of a chain.
@@ -94,12 +71,16 @@ fn reads_as_one_range(before: Link, after: Link) -> Bool {
     and before.comparison.is_left_larger == after.comparison.is_left_larger
 }
 
-type Degree = one | two
+// What an expression is part of, and so what it may have in it.
+table Subject | max_degree: Degree | may_divide_by_unknown: Bool {
+  equation    | :two               | true
+  condition   | :one               | false
+}
 
 type Parser {
   input: Scanner,  // It's given one line, since its columns would start again after a line break.
   names: Names,
-  max_degree: Degree,
+  subject: Subject,
   operand_start: Size = 0,      // Where the latest operand began, for a mistake in the arithmetic.
   divisor_start: Size = 0,      // Where the latest divisor with an unknown began.
   divisors: List<Linear> = [],  // Each of those once, even if a power of zero has since dropped it.
@@ -110,8 +91,8 @@ type Parser {
 
 pub fn parse(text: Str) -> Equation fails scan.ParseError {
   line = on_one_line(text)
-  var parser = Parser { input: scan.new(line), names: unknowns_in(line), max_degree: :two }
-  quadratic = parser.equation() catch TooDeep(_) { fail parser.input.error(too_deep_message) }
+  var parser = Parser { input: scan.new(line), names: unknowns_in(line), subject: :equation }
+  quadratic = parser.equation()
   Equation { names: parser.names, quadratic, divisors: parser.divisors }
 }
 
@@ -120,8 +101,8 @@ pub fn parse_conditions(typed: [Text], names: Names) -> Conditions fails scan.Pa
   var margins = List<Linear>()
   for text in typed {
     line = on_one_line(text)
-    var parser = Parser { input: scan.new(line), names, max_degree: :one }
-    margins += parser.conditions() catch TooDeep(_) { fail parser.input.error(too_deep_message) }
+    var parser = Parser { input: scan.new(line), names, subject: :condition }
+    margins += parser.conditions()
   }
 
   Conditions { typed, margins }
@@ -141,11 +122,11 @@ fn unknowns_in(text: Str) -> Names {
 }
 
 fn Parser.equation(edit self) -> Quadratic {
-  left = @sum()
+  left = @expression()
   if not @input.eat_token("=") { fail @unexpected("an operator or =") }
-  right = @sum()
+  right = @expression()
   if @input.skip_to_token() is not none { fail @unexpected("an operator or the end") }
-  @equate(left, right)
+  equate(left, right) catch refusal { fail @mistake(refusal) }
 }
 
 fn Parser.conditions(edit self) -> List<Linear> {
@@ -167,12 +148,12 @@ fn Parser.conditions(edit self) -> List<Linear> {
 // Each expression is compared with the next, as in "-5 < x <= y".
 fn Parser.chain(edit self) -> List<Link> {
   var start = @input.offset()
-  var left = @sum(), left_shape = Shape.of(@input.text_since(start)), links = List<Link>()
+  var left = @expression(), left_shape = Shape.of(@input.text_since(start)), links = List<Link>()
   while @eat_comparison() is some(comparison) {
     start = @input.offset()
     right = @right_side()
     right_shape = Shape.of(@input.text_since(start))
-    margin = @margin(left, comparison, right)
+    margin = comparison.margin(left, right) catch refusal { fail @mistake(refusal) }
     links.push(Link { left: left_shape, comparison, right: right_shape, margin })
     left = right
     left_shape = right_shape
@@ -186,7 +167,7 @@ fn Parser.chain(edit self) -> List<Link> {
 // likely a missing comma, as in "x > 0 y > 0".
 fn Parser.right_side(edit self) -> Fraction {
   @spaced_factor = none
-  side = @sum() catch scan.ParseError(e) {
+  side = @expression() catch e {
     // The missing comma may be what stopped it, as in "0 < x y < 8", where xy has degree two.
     if @open_brackets == 0 and @input.rest.cut(',').0.find_in(comparison_starts) is not none {
       @refuse_spaced_factor()
@@ -214,15 +195,26 @@ fn Parser.eat_comparison(edit self) -> Comparison? {
   none
 }
 
+// Reads as far as the text makes an expression, and multiplies that out.
+fn Parser.expression(edit self) -> Fraction fails scan.ParseError {
+  @sum() catch e {
+    fail match e {
+      scan.ParseError(error) => error
+      Refusal(refusal) => @mistake(refusal)
+      TooDeep(_) => @input.error("the brackets are nested too deeply")
+    }
+  }
+}
+
 fn Parser.sum(edit self) -> Fraction {
   max_depth 1000
 
   var total = @term()
   loop {
     if @input.eat_token("+") {
-      total = @add(total, @term())
+      total = add(total, @term())
     } else if @eat_minus() {
-      total = @add(total, @term().negated())
+      total = add(total, @term().negated())
     } else {
       return total
     }
@@ -232,40 +224,50 @@ fn Parser.sum(edit self) -> Fraction {
 fn Parser.term(edit self) -> Fraction {
   _ = @input.skip_to_token()
   start = @input.offset()
-  term = @product()
-  Fraction { ..term, highest: Term { start, degree: term.numerator.degree() - term.factors.size } }
+  @product().as_term(start)
 }
 
 // The * may be left out before a letter or a bracket, but not before a number, since "x2" is more
 // likely a mistyped power than a product. Nor after a divisor with an unknown, since "1/xy" may
 // mean either y/x or one over xy.
 fn Parser.product(edit self) -> Fraction {
+  max_degree = @subject.max_degree
   var total = @signed_power()
   loop {
     if @input.eat_token("/") {
-      inverse = @reciprocal(@signed_power())
-      if inverse.factors is [divisor] {
-        @divisor_start = @operand_start
-        @divisors.push_unique(divisor)
-      }
-
-      total = @multiply(total, inverse)
+      inverse = @inverse_of_divisor()
+      total = multiply(total, inverse, max_degree)
       if not inverse.factors.is_empty() and @is_at_factor() {
         fail @input.error("write / or * here, as in 1/x/y or 1/x*y")
       }
     } else if @input.eat_token("*") {
-      total = @multiply(total, @signed_power())
+      total = multiply(total, @signed_power(), max_degree)
     } else if @is_at_factor() {
       start = @input.offset()
       if @open_brackets == 0 and @input.text[start - 1].is_space() {
         @spaced_factor = @spaced_factor else start
       }
 
-      total = @multiply(total, @signed_power())
+      total = multiply(total, @signed_power(), max_degree)
     } else {
       return total
     }
   }
+}
+
+// Reads what follows a slash.
+fn Parser.inverse_of_divisor(edit self) -> Fraction {
+  inverse = reciprocal(@signed_power())
+  if inverse.factors is [divisor] {
+    if not @subject.may_divide_by_unknown {
+      fail @input.error_at(@operand_start, "can't divide by an unknown")
+    }
+
+    @divisor_start = @operand_start
+    @divisors.push_unique(divisor)
+  }
+
+  inverse
 }
 
 // Skips white space, and says whether what's next would make a product without a sign.
@@ -284,11 +286,11 @@ fn Parser.power(edit self) -> Fraction {
   start = @input.offset()
   base = @operand()
   @operand_start = start
-  if @input.eat_token("²") { return @multiply(base, base) }
+  if @input.eat_token("²") { return multiply(base, base, @subject.max_degree) }
   if not @input.eat_token("^") and not @input.eat_token("**") { return base }
 
   exponent = @number("a whole exponent")
-  @raise(base, exponent.magnitude)
+  raise(base, exponent.magnitude, @subject.max_degree)
 }
 
 fn Parser.operand(edit self) -> Fraction {
@@ -300,19 +302,15 @@ fn Parser.operand(edit self) -> Fraction {
     return inside
   }
 
-  if @input.eat(@names.x) {
-    return Fraction { numerator: Quadratic.of(0, 0, 0, 1, 0, 0) }
-  }
+  if @input.eat(@names.x) { return Fraction.of(Quadratic.of(0, 0, 0, 1, 0, 0)) }
 
-  if @input.eat(@names.y) {
-    return Fraction { numerator: Quadratic.of(0, 0, 0, 0, 1, 0) }
-  }
+  if @input.eat(@names.y) { return Fraction.of(Quadratic.of(0, 0, 0, 0, 1, 0)) }
 
   if @input.peek_byte() is some(next) and is_unknown(next) {
     fail @input.error("{Char(next)} is a third unknown, after {@names.x} and {@names.y}")
   }
 
-  Fraction { numerator: Quadratic.constant(@number("a number, a lower-case letter or (")) }
+  Fraction.of(Quadratic.constant(@number("a number, a lower-case letter or (")))
 }
 
 fn Parser.number(edit self, expected: Str) -> Integer {
@@ -332,295 +330,20 @@ fn Parser.unexpected(self, expected: Str) -> scan.ParseError {
   @input.error("expected {expected}")
 }
 
-fn Parser.operand_error(self, message: Str) -> scan.ParseError {
-  @input.error_at(@operand_start, message)
-}
-
-fn Parser.degree_error(self) -> scan.ParseError {
-  @operand_error("a term here has a degree above {@max_degree.name}")
-}
-
-fn Parser.equate(self, left: Fraction, right: Fraction) -> Quadratic {
-  // Wherever both sides have a value, clearing the denominators neither adds nor loses a solution.
-  claim if succeeds {
-    every pair: Pair {
-      if left.bottom(pair) != 0 and right.bottom(pair) != 0 {
-        result.holds_at(pair) == left.equals(pair, right.top(pair), right.bottom(pair))
-      }
-    }
-  }
-
-  difference = @add(left, right.negated())
-  prove every pair: Pair {
-    if left.bottom(pair) != 0 and right.bottom(pair) != 0 {
-      difference.numerator.holds_at(pair) == left.equals(pair, right.top(pair), right.bottom(pair))
-    }
-  } by {
-    zero_product(left.bottom(pair) * right.bottom(pair), difference.top(pair))
-    zero_product(
-      difference.bottom(pair),
-      left.top(pair) * right.bottom(pair) - right.top(pair) * left.bottom(pair),
+// Words what the arithmetic has just refused, and points at the text that led to it.
+fn Parser.mistake(self, refusal: Refusal) -> scan.ParseError {
+  match refusal {
+    :too_many_digits => @input.error_at(@operand_start, too_large_message)
+    :product_degree =>
+      @input.error_at(@operand_start, "a term here has a degree above {@subject.max_degree.name}")
+    :denominator_degree =>
+      @input.error_at(@divisor_start, "the common denominator has a degree above two")
+    :term_degree(start) =>
+      @input.error_at(start, "this term has a degree above two once it's multiplied through")
+    :divisor_degree => @input.error_at(
+      @operand_start,
+      "can't divide by an unknown, except in an expression of degree one",
     )
+    :zero_divisor => @input.error_at(@operand_start, "can't divide by zero")
   }
-
-  difference.numerator
-}
-
-fn Parser.margin(self, left: Fraction, comparison: Comparison, right: Fraction) -> Linear {
-  require left.factors.is_empty() and right.factors.is_empty()
-
-  // It's negative at just the pairs where the comparison of the two fractions is false.
-  claim if succeeds {
-    every pair: Pair {
-      (result.value(pair) >= 0) == comparison.holds(
-        left.top(pair) * right.bottom(pair),
-        right.top(pair) * left.bottom(pair),
-      )
-    }
-  }
-
-  difference = @add(left, right.negated())
-  gap = difference.numerator.to_linear() else panic("no term has a degree above one")
-  prove difference.factors.is_empty()
-  prove every pair: Pair {
-    gap.value(pair).sign()
-      == (left.top(pair) * right.bottom(pair) - right.top(pair) * left.bottom(pair)).sign()
-  } by {
-    crossed = left.top(pair) * right.bottom(pair) - right.top(pair) * left.bottom(pair)
-    prove gap.value(pair) * (left.bottom(pair) * right.bottom(pair))
-      == crossed * difference.bottom(pair)
-    sign_of_product(left.bottom(pair), right.bottom(pair))
-    sign_of_product(gap.value(pair), left.bottom(pair) * right.bottom(pair))
-    sign_of_product(crossed, difference.bottom(pair))
-  }
-
-  // The numerator is whole, so if it's above zero then it's at least one.
-  gap.scaled(whole(if comparison.is_left_larger { 1 } else { -1 }))
-    .plus(Linear.of(0, 0, if comparison.is_strict { -1 } else { 0 }))
-}
-
-fn Fraction.negated(self) -> Fraction {
-  claim every pair: Pair { result.equals(pair, -@top(pair), @bottom(pair)) }
-
-  Fraction { ..self, numerator: @numerator.scaled(whole(-1)) }
-}
-
-fn Parser.add(self, left: Fraction, right: Fraction) -> Fraction {
-  claim if succeeds {
-    every pair: Pair {
-      result.equals(
-        pair,
-        left.top(pair) * right.bottom(pair) + right.top(pair) * left.bottom(pair),
-        left.bottom(pair) * right.bottom(pair),
-      )
-    }
-  }
-
-  claim if succeeds {
-    result.factors.size <= left.factors.size + right.factors.size
-  }
-
-  Split { shared, only_left, only_right } = split(left.factors, right.factors)
-  factors = @joined(left.factors, only_right)
-  highest = if right.highest.degree > left.highest.degree { right.highest } else { left.highest }
-  if highest.degree + factors.size > 2 {
-    fail @input.error_at(
-      highest.start,
-      "this term has a degree above two once it's multiplied through",
-    )
-  }
-
-  first = times_all(left.numerator, only_right).scaled(right.denominator)
-  second = times_all(right.numerator, only_left).scaled(left.denominator)
-  total = @lowest_terms(first.plus(second), left.denominator.mul(right.denominator), factors)
-  prove every pair: Pair {
-    total.equals(
-      pair,
-      left.top(pair) * right.bottom(pair) + right.top(pair) * left.bottom(pair),
-      left.bottom(pair) * right.bottom(pair),
-    )
-  } by {
-    common = product_at(shared, pair)
-    top = first.value(pair) + second.value(pair)
-    bottom = left.denominator.value() * right.denominator.value() * product_at(factors, pair)
-    prove total.equals(pair, top, bottom)
-    prove top * common == left.top(pair) * right.bottom(pair) + right.top(pair) * left.bottom(pair)
-    prove bottom * common == left.bottom(pair) * right.bottom(pair)
-    prove if common == 0 { bottom == 0 }
-    equals_scaled(total, pair, top, bottom, common)
-  }
-
-  Fraction { ..total, highest }
-}
-
-// Multiplying the top and the bottom by a factor that the bottom already has changes nothing.
-proof fn equals_scaled(fraction: Fraction, pair: Pair, top: Int, bottom: Int, factor: Int) {
-  require fraction.equals(pair, top, bottom), factor != 0 or bottom == 0
-  claim fraction.equals(pair, top * factor, bottom * factor)
-}
-
-// The factors of a product of two denominators.
-fn Parser.joined(self, left: [Linear], right: [Linear]) -> List<Linear> {
-  claim if succeeds {
-    every pair: Pair {
-      product_at(result, pair) == product_at(left, pair) * product_at(right, pair)
-    }
-  }
-
-  if left.size + right.size > 2 {
-    fail @input.error_at(@divisor_start, "the common denominator has a degree above two")
-  }
-
-  left + right
-}
-
-// The product's degree mustn't be above two.
-fn times_all(quadratic: Quadratic, factors: [Linear]) -> Quadratic {
-  claim every pair: Pair {
-    result.value(pair) == quadratic.value(pair) * product_at(factors, pair)
-  }
-
-  var total = copy quadratic
-  for factor in factors {
-    total = factor.times(total.to_linear() else panic("a term's degree is above two"))
-  }
-
-  total
-}
-
-fn Parser.multiply(self, left: Fraction, right: Fraction) -> Fraction {
-  claim if succeeds { result.is_product_of(left, right) }
-
-  numerator = quadratic_product(left.numerator, right.numerator) else fail @degree_error()
-  if @max_degree == :one and numerator.to_linear() is none { fail @degree_error() }
-  factors = @joined(left.factors, right.factors)
-  @lowest_terms(numerator, left.denominator.mul(right.denominator), factors)
-}
-
-fn Parser.raise(self, base: Fraction, exponent: big.Nat) -> Fraction {
-  claim if succeeds { result.is_power_of(base, exponent.value()) }
-
-  var total = Fraction { numerator: Quadratic.constant(whole(1)) }
-  for bit in reverse 0..exponent.bit_length() {
-    invariant total.is_power_of(base, exponent.value() / power(2, bit))
-
-    spec done = exponent.value() / power(2, bit + 1)
-    spec before = total
-    total = @multiply(total, total)
-    proof exponents_add(base, before, done, before, done, total)
-    if exponent.has_bit(bit) {
-      spec squared = total
-      total = @multiply(total, base)
-      proof exponents_add(base, squared, 2 * done, base, 1, total)
-    }
-
-    prove exponent.value() / power(2, bit) / 2 == done
-  }
-
-  total
-}
-
-proof fn exponents_add(
-  base: Fraction,
-  left: Fraction,
-  m: Int,
-  right: Fraction,
-  n: Int,
-  product: Fraction,
-) {
-  require m >= 0,
-    n >= 0,
-    left.is_power_of(base, m),
-    right.is_power_of(base, n),
-    product.is_product_of(left, right)
-  claim product.is_power_of(base, m + n)
-
-  prove every pair: Pair {
-    product.equals(pair, base.top(pair).power(m + n), base.bottom(pair).power(m + n))
-  } by {
-    (top, bottom) = (base.top(pair), base.bottom(pair))
-    power_of_sum(top, m, n)
-    power_of_sum(bottom, m, n)
-    prove product.equals(
-      pair,
-      left.top(pair) * right.top(pair),
-      left.bottom(pair) * right.bottom(pair),
-    )
-    zero_product(
-      left.bottom(pair) * right.bottom(pair),
-      product.top(pair) * bottom.power(m + n) - top.power(m + n) * product.bottom(pair),
-    )
-  }
-}
-
-// Returns none if the product's degree is above two.
-fn quadratic_product(left: Quadratic, right: Quadratic) -> Quadratic? {
-  claim if result is some(product) {
-    every pair: Pair { product.value(pair) == left.value(pair) * right.value(pair) }
-  }
-
-  if left.to_constant() is some(factor) { return right.scaled(factor) }
-  if right.to_constant() is some(factor) { return left.scaled(factor) }
-  (try left.to_linear()).times(try right.to_linear())
-}
-
-fn Parser.reciprocal(self, fraction: Fraction) -> Fraction {
-  claim if succeeds {
-    every pair: Pair {
-      result.equals(pair, fraction.bottom(pair), fraction.top(pair))
-    }
-  }
-
-  (number, factors) = @divisor_parts(fraction)
-  if number.is_zero() { fail @operand_error("can't divide by zero") }
-  Fraction {
-    numerator: Quadratic.constant(fraction.denominator.mul_int(number.sign())),
-    denominator: number.abs(),
-    factors,
-  }
-}
-
-// A divisor's numerator, as a number times at most one factor of degree one.
-fn Parser.divisor_parts(self, divisor: Fraction) -> (Integer, List<Linear>) {
-  claim if succeeds { divisor.factors.is_empty() }
-  claim if succeeds {
-    every pair: Pair {
-      divisor.top(pair) == result.0.value() * product_at(result.1, pair)
-    }
-  }
-
-  if divisor.factors.is_empty() and divisor.numerator.to_linear() is some(linear) {
-    if divisor.numerator.to_constant() is some(number) { return (number, []) }
-    if @max_degree == :two {
-      return (linear.content(), [linear.divided(linear.content())])
-    }
-  }
-
-  exception = if @max_degree == :two { ", except in an expression of degree one" } else { "" }
-  fail @operand_error("can't divide by an unknown{exception}")
-}
-
-fn Parser.lowest_terms(
-  self,
-  numerator: Quadratic,
-  denominator: Integer,
-  factors: [Linear],
-) -> Fraction {
-  proved require denominator.value() > 0
-  claim if succeeds {
-    every pair: Pair {
-      result.equals(pair, numerator.value(pair), denominator.value() * product_at(factors, pair))
-    }
-  }
-
-  common = gcd([numerator.content(), denominator])
-  reduced = Fraction {
-    numerator: numerator.divided(common),
-    denominator: exact_div(denominator, common),
-    factors,
-  }
-
-  numbers = reduced.numerator.coefficients() + [reduced.denominator]
-  if numbers.any(n => n.abs().compare(too_large) >= 0) { fail @operand_error(too_large_message) }
-  reduced
 }
