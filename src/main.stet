@@ -6,7 +6,8 @@ import io
 import scan
 import system
 import ./budget { Budget }
-import ./parse { parse, parse_conditions }
+import ./parse { parse }
+import ./parse_conditions { parse_conditions }
 import ./report { report, says_incomplete }
 import ./smallest { Count }
 import ./solve { solve }
