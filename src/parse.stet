@@ -30,9 +30,6 @@ pub type Parser {
   operand_start: Size = 0,      // Where the latest operand began, for a mistake in the arithmetic.
   divisor_start: Size = 0,      // Where the latest divisor with an unknown began.
   divisors: List<Linear> = [],  // Each of those once, even if a power of zero has since dropped it.
-  pub readonly open_brackets: Int = 0,
-  // Where a product without a sign first crossed white space in this expression, outside brackets.
-  pub spaced_factor: Size? = none,
 }
 
 // `line` mustn't have a line break, since the scanner's columns would start again after one.
@@ -48,6 +45,9 @@ pub fn parse(text: Str) -> Equation fails scan.ParseError {
 }
 
 pub fn is_unknown(byte: u8) -> Bool { byte is 'a'..='z' }
+
+// Whether this could follow an operand with no * between them.
+pub fn begins_factor(byte: u8) -> Bool { byte == '(' or is_unknown(byte) }
 
 // The first two letters, in alphabetical order. If there are fewer, x and y make up the pair.
 fn unknowns_in(text: Str) -> Names {
@@ -113,14 +113,7 @@ fn Parser.product(edit self) -> Fraction {
       if not inverse.factors.is_empty() and @is_at_factor() {
         fail @input.error("write / or * here, as in 1/x/y or 1/x*y")
       }
-    } else if @input.eat_token("*") {
-      total = multiply(total, @signed_power(), max_degree)
-    } else if @is_at_factor() {
-      start = @input.offset()
-      if @open_brackets == 0 and @input.text[start - 1].is_space() {
-        @spaced_factor = @spaced_factor else start
-      }
-
+    } else if @input.eat_token("*") or @is_at_factor() {
       total = multiply(total, @signed_power(), max_degree)
     } else {
       return total
@@ -145,7 +138,7 @@ fn Parser.inverse_of_divisor(edit self) -> Fraction {
 
 // Skips white space, and says whether what's next would make a product without a sign.
 fn Parser.is_at_factor(edit self) -> Bool {
-  @input.skip_to_token() is some(next) and (next == '(' or is_unknown(next))
+  @input.skip_to_token() is some(next) and begins_factor(next)
 }
 
 fn Parser.signed_power(edit self) -> Fraction {
@@ -168,22 +161,23 @@ fn Parser.power(edit self) -> Fraction {
 
 fn Parser.operand(edit self) -> Fraction {
   if @input.eat_token("(") {
-    @open_brackets += 1
     inside = @sum()
     if not @input.eat_token(")") { fail @unexpected("an operator or )") }
-    @open_brackets -= 1
     return inside
   }
 
-  if @input.eat(@names.x) { return Fraction.of(Quadratic.of(0, 0, 0, 1, 0, 0)) }
+  if @input.peek_byte() is some(next) and is_unknown(next) { return @unknown() }
+  Fraction.of(Quadratic.constant(@number("a number, a lower-case letter or (")))
+}
 
+fn Parser.unknown(edit self) -> Fraction {
+  if @input.eat(@names.x) { return Fraction.of(Quadratic.of(0, 0, 0, 1, 0, 0)) }
   if @input.eat(@names.y) { return Fraction.of(Quadratic.of(0, 0, 0, 0, 1, 0)) }
 
-  if @input.peek_byte() is some(next) and is_unknown(next) {
-    fail @input.error("{Char(next)} is a third unknown, after {@names.x} and {@names.y}")
-  }
-
-  Fraction.of(Quadratic.constant(@number("a number, a lower-case letter or (")))
+  // It's read all the same, so that a missing comma is noticed before it, as in "x > 0 z > 0".
+  start = @input.offset()
+  letter = @input.next() else panic("there's no letter here")
+  fail @input.error_at(start, "{letter} is a third unknown, after {@names.x} and {@names.y}")
 }
 
 fn Parser.number(edit self, expected: Str) -> Integer {

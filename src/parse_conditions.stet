@@ -1,10 +1,10 @@
 // Reads conditions such as "0 < m <= n/2, n < 99", and turns each comparison into a margin.
-import scan
+import scan { Scanner }
 import ./algebra { Linear, Pair }
 import ./conditions { Conditions }
 import ./fraction { Fraction, gap_between }
 import ./notation { Names, on_one_line }
-import ./parse { Parser, is_unknown }
+import ./parse { Parser, begins_factor, is_unknown }
 import ./whole { whole }
 
 const comparison_starts = ascii_set("<>")
@@ -115,37 +115,49 @@ fn chain(edit parser: Parser) -> List<Link> {
   links
 }
 
-// What follows a comparison. If another comes after it, then a product across white space is more
-// likely a missing comma, as in "x > 0 y > 0".
-fn right_side(edit parser: Parser) -> Fraction {
-  parser.spaced_factor = none
-  side = parser.expression() catch e {
-    // The missing comma may be what stopped it, as in "0 < x y < 8", where xy has degree two.
-    if parser.open_brackets == 0
-        and parser.input.rest.cut(',').0.find_in(comparison_starts) is not none {
-      refuse_spaced_factor(parser)
-    }
-
-    fail e
-  }
-
-  if parser.input.skip_to_token() is some(next) and comparison_starts.has(next) {
-    refuse_spaced_factor(parser)
-  }
-
-  side
-}
-
-fn refuse_spaced_factor(parser: Parser) {
-  if parser.spaced_factor is some(start) {
-    fail parser.input.error_at(start, "put a comma or * here")
-  }
-}
-
 fn eat_comparison(edit parser: Parser) -> Comparison? {
   for comparison in Comparison.all {
     if parser.input.eat_token(comparison.sign) { return comparison }
   }
 
   none
+}
+
+// Reads what follows a comparison. If another comparison comes after that, then a product across
+// white space is more likely a missing comma, as in "x > 0 y > 0".
+fn right_side(edit parser: Parser) -> Fraction {
+  start = parser.input.offset()
+  side = parser.expression() catch mistake {
+    // The missing comma may be what stopped it, as in "0 < x y < 8", where xy has degree two.
+    is_compared_later = parser.input.rest.cut(',').0.find_in(comparison_starts) is not none
+    if is_compared_later { refuse_spaced_product(parser.input, start) }
+    fail mistake
+  }
+
+  is_compared_next = parser.input.skip_to_token() is some(next) and comparison_starts.has(next)
+  if is_compared_next { refuse_spaced_product(parser.input, start) }
+  side
+}
+
+// Fails at the first product that crosses white space outside brackets, in what has been read since
+// `start`. If the reading stopped inside brackets, then no missing comma explains that.
+fn refuse_spaced_product(input: Scanner, start: Size) {
+  typed = input.text_since(start)
+  if typed.count("(") > typed.count(")") { return }
+
+  var open_brackets = 0
+  for at, byte in typed.bytes {
+    if open_brackets == 0 and begins_factor(byte) and ends_in_operand_and_space(typed[..at]) {
+      fail input.error_at(start + at, "put a comma or * here")
+    }
+
+    if byte == '(' { open_brackets += 1 } else if byte == ')' { open_brackets -= 1 }
+  }
+}
+
+fn ends_in_operand_and_space(typed: Str) -> Bool {
+  trimmed = typed.trim_end()
+  last = trimmed.bytes.last() else return false
+  trimmed.size < typed.size
+    and (last.is_digit() or is_unknown(last) or last == ')' or trimmed.ends_with("²"))
 }

@@ -52,6 +52,13 @@ test "a missing comma is only named between two comparisons, and at the first pl
   expect margins_of("x > 0 (y > 0)") == "10: expected an operator or )"
 }
 
+test "a missing comma is named before a mistake that follows it, but not one that comes first" {
+  expect margins_of("x > 0 z > 0") == "7: put a comma or * here"
+  expect margins_of("x > 0 y^(2) > 0") == "7: put a comma or * here"
+  expect margins_of("x > 1/0 y > 0") == "7: can't divide by zero"
+  expect margins_of("x > 2^ y > 0") == "8: expected a whole exponent"
+}
+
 test "a mistake's column is its place in the whole text, however that's laid out" (
   spaces: [Space; 5],
 ) {
