@@ -1,7 +1,7 @@
 // What the solver can conclude, and the check that every conclusion passes before it's shown.
 import big { Integer }
 import ./algebra { Linear, Pair, Point, Quadratic, lists }
-import ./conditions { Conditions, are_nonzero }
+import ./constraints { Constraints, are_nonzero }
 import ./formula { Formula, open_range_is_endless }
 import ./recurrence { Recurrence, carries_off }
 import ./substitution { repeats_keep_solutions }
@@ -11,33 +11,33 @@ pub data Answer {
   steps: List<Text>,
   outcome: Outcome,
   pairs: List<Point>,  // All the solutions, the smallest or those found so far, as `outcome` says.
-  divisors: List<Linear> = [],  // Those that may be zero at a pair that `outcome` gives.
+  named_divisors: List<Linear> = [],  // The reader has to leave out any pair that makes one zero.
 }
 
 pub type Outcome =
   | unsolvable(Reason)
   | finite
-  | counted(Rule, total: Integer)  // The conditions leave finitely many, but too many to list.
+  | counted(Rule, total: Integer)  // The constraints leave finitely many, but too many to list.
   | infinite(Rule)
-  | every_pair         // Except where one of the answer's divisors is zero.
+  | every_pair         // Except where one of the answer's named divisors is zero.
   | incomplete(Rule?)  // There's a rule if the limit was reached while listing its pairs.
 
 // The only grounds for saying that there's no solution.
 pub type Reason = obstruction(Text) | completed_search(Text)
 
 // What gives all the solutions, where a list would be too long. A recurrence also gives pairs that
-// don't meet the conditions, or that make a divisor zero.
+// don't meet the constraints.
 pub type Rule = formulas(List<Formula>) | recurrence(Recurrence, starts: List<Point>)
 
 // What every claim means by a solution.
-pub spec fn is_solution(equation: Quadratic, conditions: Conditions, pair: Pair) -> Bool {
-  equation.holds_at(pair) and conditions.hold_at(pair)
+pub spec fn is_solution(equation: Quadratic, constraints: Constraints, pair: Pair) -> Bool {
+  equation.holds_at(pair) and constraints.hold_at(pair)
 }
 
-pub spec fn has_infinitely_many_solutions(equation: Quadratic, conditions: Conditions) -> Bool {
+pub spec fn has_infinitely_many_solutions(equation: Quadratic, constraints: Constraints) -> Bool {
   every bound: AnyInt {
     any pair: Pair {
-      is_solution(equation, conditions, pair) and pair.size() > bound.n
+      is_solution(equation, constraints, pair) and pair.size() > bound.n
     }
   }
 }
@@ -60,10 +60,10 @@ pub spec fn Outcome.only_gives_solutions(self, equation: Quadratic) -> Bool {
   }
 }
 
-// Whether its formulas, within their ranges, give only pairs that meet the conditions.
-pub spec fn Rule.keeps_to(self, conditions: Conditions) -> Bool {
+// Whether its formulas, within their ranges, give only pairs that meet the constraints.
+pub spec fn Rule.keeps_to(self, constraints: Constraints) -> Bool {
   match self {
-    :formulas(formulas) => every formula in formulas { formula.keeps_to(conditions) }
+    :formulas(formulas) => every formula in formulas { formula.keeps_to(constraints) }
     :recurrence(_, _) => true
   }
 }
@@ -76,11 +76,11 @@ pub spec fn Rule.starts_avoid(self, divisors: [Linear]) -> Bool {
   }
 }
 
-// Whether the conditions leave it a range with no end, or a chain that meets them for ever.
-pub spec fn Rule.lasts(self, conditions: Conditions) -> Bool {
+// Whether the constraints leave it a range with no end, or a chain that meets them for ever.
+pub spec fn Rule.lasts(self, constraints: Constraints) -> Bool {
   match self {
     :formulas(formulas) => any formula in formulas { formula.has_open_range() }
-    :recurrence(recurrence, starts) => recurrence.lasts(starts, conditions)
+    :recurrence(recurrence, starts) => recurrence.lasts(starts, constraints)
   }
 }
 
@@ -102,7 +102,7 @@ pub spec fn Outcome.accounts_for(self, listed: [Point], pair: Pair) -> Bool {
   }
 }
 
-// Whether it has a formula or a start, and each would go on for ever but for the conditions.
+// Whether it has a formula or a start, and each would go on for ever but for the constraints.
 pub spec fn Rule.is_endless(self) -> Bool {
   match self {
     :formulas(formulas) => formulas.size > 0 and every formula in formulas { formula.is_endless() }
@@ -178,21 +178,21 @@ fn Rule.solves(self, equation: Quadratic) -> Bool {
 }
 
 // Whether everything that the answer offers as a solution is one.
-pub fn Answer.solves(self, equation: Quadratic, conditions: Conditions) -> Bool {
+pub fn Answer.solves(self, equation: Quadratic, constraints: Constraints) -> Bool {
   claim if result {
-    every pair in @pairs { is_solution(equation, conditions, pair.value()) }
+    every pair in @pairs { is_solution(equation, constraints, pair.value()) }
   }
 
   claim if result { @outcome.only_gives_solutions(equation) }
   claim if result and @outcome is :every_pair {
     every pair: Pair {
-      conditions.hold_at(pair) == are_nonzero(conditions.divisors, pair)
+      constraints.hold_at(pair) == are_nonzero(constraints.nonzero, pair)
     }
   }
 
-  @pairs.all(pair => equation.at(pair).is_zero() and conditions.admit(pair)) and match @outcome {
+  @pairs.all(pair => equation.at(pair).is_zero() and constraints.admit(pair)) and match @outcome {
     :counted(rule, _) | :infinite(rule) | :incomplete(some(rule)) => rule.solves(equation)
-    :every_pair => equation.is_identity() and not conditions.are_given()
+    :every_pair => equation.is_identity() and not constraints.conditions.are_given()
     :unsolvable(_) | :finite | :incomplete(none) => true
   }
 }
@@ -200,18 +200,18 @@ pub fn Answer.solves(self, equation: Quadratic, conditions: Conditions) -> Bool 
 pub proof fn endless_rule_has_infinitely_many(
   rule: Rule,
   equation: Quadratic,
-  conditions: Conditions,
+  constraints: Constraints,
 ) {
   require rule.is_endless(), rule.only_gives_solutions(equation)
-  require rule.lasts(conditions), rule.keeps_to(conditions)
-  claim has_infinitely_many_solutions(equation, conditions)
+  require rule.lasts(constraints), rule.keeps_to(constraints)
+  claim has_infinitely_many_solutions(equation, constraints)
 
   match rule {
     :formulas(formulas) => prove every bound: AnyInt {
       every formula in formulas {
         if formula.has_open_range() {
           any pair: Pair {
-            is_solution(equation, conditions, pair) and pair.size() > bound.n
+            is_solution(equation, constraints, pair) and pair.size() > bound.n
           }
         }
       }

@@ -1,3 +1,4 @@
+import ./conditions { Conditions }
 import ./polynomial { Polynomial }
 import ./recurrence { Center }
 import ./substitution { Substitution }
@@ -5,18 +6,23 @@ import ./substitution { Substitution }
 test "the check rejects a wrong pair, a wrong formula and a wrong claim to every pair" {
   line = Quadratic.of(0, 0, 0, 1, -1, 0)
   right = Answer { steps: [], outcome: :finite, pairs: [Point.of(2, 2)] }
-  expect right.solves(line, Conditions {})
-  expect not Answer { ..right, pairs: [Point.of(2, 2), Point.of(2, 3)] }.solves(line, Conditions {})
-  expect not Answer { ..right, outcome: :every_pair }.solves(line, Conditions {})
+  expect right.solves(line, Constraints {})
+  expect not Answer { ..right, pairs: [Point.of(2, 2), Point.of(2, 3)] }.solves(
+    line,
+    Constraints {},
+  )
+  expect not Answer { ..right, outcome: :every_pair }.solves(line, Constraints {})
 
   wrong = Rule.formulas([Formula { x: Polynomial.of(0, 1, 0), y: Polynomial.of(0, 2, 0) }])
-  expect not Answer { ..right, outcome: :infinite(wrong) }.solves(line, Conditions {})
-  expect not Answer { ..right, outcome: :incomplete(wrong) }.solves(line, Conditions {})
+  expect not Answer { ..right, outcome: :infinite(wrong) }.solves(line, Constraints {})
+  expect not Answer { ..right, outcome: :incomplete(wrong) }.solves(line, Constraints {})
 }
 
 test "the check rejects a pair that misses a condition, and a counted answer's wrong formula" {
-  (line, x_from_two) =
-    (Quadratic.of(0, 0, 0, 1, -1, 0), Conditions { margins: [Linear.of(1, 0, -2)] })
+  (line, x_from_two) = (
+    Quadratic.of(0, 0, 0, 1, -1, 0),
+    Constraints { conditions: Conditions { margins: [Linear.of(1, 0, -2)] } },
+  )
   right = Answer { steps: [], outcome: :finite, pairs: [Point.of(2, 2)] }
   expect right.solves(line, x_from_two)
   expect not Answer { ..right, pairs: [Point.of(1, 1), Point.of(2, 2)] }.solves(line, x_from_two)

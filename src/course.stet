@@ -1,4 +1,4 @@
-// Follows a chain in one direction until it's certain what the conditions say of all the rest.
+// Follows a chain in one direction until it's certain what the constraints say of all the rest.
 //
 // Along a chain, a condition's margin is C + Ar^k + Br^-k. So unless it's constant, it soon moves
 // away from zero faster and faster, and from then on it can never turn back. So does a divisor.
@@ -6,7 +6,7 @@ part proofs/course
 
 import ./algebra { Linear, Pair, Point, lists }
 import ./budget { Budget }
-import ./conditions { Conditions }
+import ./constraints { Constraints }
 import ./recurrence { carries_off, moved, stretches }
 import ./smallest { size_of }
 import ./substitution { Substitution }
@@ -27,7 +27,7 @@ pub spec fn Course.holds_at(self, pair: Pair) -> Bool {
     and every divisor in @divisors { divisor.margin.value(pair) != 0 }
 }
 
-// Whether it leads to pairs beyond every size that meet the conditions.
+// Whether it leads to pairs beyond every size that meet the constraints.
 pub spec fn Course.lasts_from(self, start: Pair) -> Bool {
   every bound: AnyInt {
     any times: AnyInt {
@@ -36,21 +36,21 @@ pub spec fn Course.lasts_from(self, start: Pair) -> Bool {
   }
 }
 
-// Whether a pair meets the conditions, and whether the same is certain of every later one.
+// Whether a pair meets the constraints, and whether the same is certain of every later one.
 pub type Standing = meets | meets_for_ever | misses | misses_for_ever
 
-pub fn Course.new(step: Substitution, conditions: Conditions, edit budget: Budget) -> Course {
+pub fn Course.new(step: Substitution, constraints: Constraints, edit budget: Budget) -> Course {
   claim fails == (Budget.spend failed)
   claim if succeeds {
-    result.step == step and every pair: Pair { result.holds_at(pair) == conditions.hold_at(pair) }
+    result.step == step and every pair: Pair { result.holds_at(pair) == constraints.hold_at(pair) }
   }
 
-  count = conditions.margins.size + conditions.divisors.size
+  count = constraints.conditions.margins.size + constraints.nonzero.size
   budget.spend_on_products(4 * steps_per_trend * count, step.x.b, step.x.b)
   Course {
     step,
-    trends: conditions.margins.map(margin => Trend.of(margin, step)),
-    divisors: conditions.divisors.map(divisor => Trend.of(divisor, step)),
+    trends: constraints.conditions.margins.map(margin => Trend.of(margin, step)),
+    divisors: constraints.nonzero.map(divisor => Trend.of(divisor, step)),
   }
 }
 
@@ -132,7 +132,7 @@ pub fn Course.standing(self, point: Point, edit budget: Budget) -> Standing {
   if is_settled { :meets_for_ever } else { :meets }
 }
 
-// The pairs from this one on that meet the conditions, or none if there's no end to them.
+// The pairs from this one on that meet the constraints, or none if there's no end to them.
 pub fn Course.pairs_from(self, start: Point, edit budget: Budget) -> List<Point>? {
   claim fails == (Budget.spend failed)
   claim if succeeds and result is none { @lasts_from(start.value()) }

@@ -2,7 +2,7 @@
 import big { Integer }
 import ./algebra { Linear, Pair, Point, Quadratic, lists }
 import ./budget { Budget }
-import ./conditions { Conditions }
+import ./constraints { Constraints }
 import ./polynomial { Polynomial }
 import ./ranges { Range, are_separate, intersection, is_within, where_not_negative, where_not_zero }
 import ./smallest { Shortlist, is_smaller, size_of }
@@ -29,10 +29,10 @@ pub spec fn Formula.gives(self, pair: Pair) -> Bool {
   any t: AnyInt { is_within(t.n, @ranges) and @value(t.n) == pair }
 }
 
-// Whether every pair that it gives within its ranges meets the conditions.
-pub spec fn Formula.keeps_to(self, conditions: Conditions) -> Bool {
+// Whether every pair that it gives within its ranges meets the constraints.
+pub spec fn Formula.keeps_to(self, constraints: Constraints) -> Bool {
   every t: AnyInt {
-    if is_within(t.n, @ranges) { conditions.hold_at(@value(t.n)) }
+    if is_within(t.n, @ranges) { constraints.hold_at(@value(t.n)) }
   }
 }
 
@@ -108,24 +108,25 @@ pub fn Formula.solves(self, equation: Quadratic) -> Bool {
   [left.a, left.b, left.c.add(left.d), left.e, left.f].all(coefficient => coefficient.is_zero())
 }
 
-// The same formula, for just the values of t whose pairs meet the conditions.
-pub fn Formula.narrowed(self, conditions: Conditions, edit budget: Budget) -> Formula {
+// The same formula, for just the values of t whose pairs meet the constraints.
+pub fn Formula.narrowed(self, constraints: Constraints, edit budget: Budget) -> Formula {
   claim fails == (Budget.spend failed)
   claim if succeeds { result.x == @x and result.y == @y }
   claim if succeeds {
     every t: AnyInt {
-      is_within(t.n, result.ranges) == (is_within(t.n, @ranges) and conditions.hold_at(@value(t.n)))
+      is_within(t.n, result.ranges)
+        == (is_within(t.n, @ranges) and constraints.hold_at(@value(t.n)))
     }
   }
 
   claim if succeeds and are_separate(@ranges) { are_separate(result.ranges) }
 
   var ranges = copy @ranges
-  for at, margin in conditions.margins {
+  for at, margin in constraints.conditions.margins {
     invariant every t: AnyInt {
       is_within(t.n, ranges)
         == (is_within(t.n, @ranges)
-          and every i in 0..at { conditions.margins[i].value(@value(t.n)) >= 0 })
+          and every i in 0..at { constraints.conditions.margins[i].value(@value(t.n)) >= 0 })
     }
 
     if ranges.is_empty() { break }
@@ -135,7 +136,7 @@ pub fn Formula.narrowed(self, conditions: Conditions, edit budget: Budget) -> Fo
     ranges = intersection(ranges, where_not_negative(in_t))
   }
 
-  for divisor in conditions.divisors {
+  for divisor in constraints.nonzero {
     in_t = @put_into(divisor)
     pay_to_narrow(ranges, in_t, edit budget)
     ranges = intersection(ranges, where_not_zero(in_t))

@@ -1,3 +1,4 @@
+import ./conditions { Conditions }
 import ./smallest { smallest_first }
 
 type Small = Int where -6 <= it <= 6
@@ -38,7 +39,7 @@ test "a formula that only meets the curve four times doesn't solve it" {
 
 fn narrowed_by(formula: Formula, margins: [Linear]) -> Formula {
   var budget = Budget.new(100_000)
-  formula.narrowed(Conditions { margins }, edit budget)
+  formula.narrowed(Constraints { conditions: Conditions { margins } }, edit budget)
 }
 
 test "a narrowed formula lists and counts what a wide scan finds" (
@@ -98,7 +99,7 @@ test "a formula skips just the pairs at which a divisor is zero" (
   })
 
   var budget = Budget.new(100_000)
-  ranges = formula.narrowed(Conditions { divisors }, edit budget).ranges
+  ranges = formula.narrowed(Constraints { nonzero: divisors }, edit budget).ranges
   for t in -80..=80 {
     is_defined = divisors.all(divisor => divisor.at(formula.at(whole(t))) != whole(0))
     expect ranges.count(range => range.contains(whole(t))) == if is_defined { 1 } else { 0 }

@@ -1,36 +1,36 @@
-// Narrows a rule for all of an equation's solutions to those that meet the conditions, and lists
+// Narrows a rule for all of an equation's solutions to those that meet the constraints, and lists
 // what's left.
 import big { Integer }
 import ./algebra { Pair, Point, lists }
 import ./answer { Rule }
 import ./budget { Budget }
-import ./conditions { Conditions }
+import ./constraints { Constraints }
 import ./formula { Formula, count_pairs }
 import ./smallest { Count, Shortlist, are_ascending, smallest_first }
 import ./whole { whole }
 
-// `total` is how many of the rule's pairs meet the conditions, or none if infinitely many do.
+// `total` is how many of the rule's pairs meet the constraints, or none if infinitely many do.
 pub data Narrowed { rule: Rule, total: Integer? }
 
-// With no conditions, this changes nothing and costs no work.
-pub fn narrow(rule: Rule, conditions: Conditions, edit budget: Budget) -> Narrowed {
+// With no constraints, this changes nothing and costs no work.
+pub fn narrow(rule: Rule, constraints: Constraints, edit budget: Budget) -> Narrowed {
   claim fails == (Budget.spend failed)
-  claim if succeeds { result.rule.keeps_to(conditions) }
-  claim if succeeds and result.total is none { result.rule.lasts(conditions) }
+  claim if succeeds { result.rule.keeps_to(constraints) }
+  claim if succeeds and result.total is none { result.rule.lasts(constraints) }
   claim if succeeds {
     every pair: Pair {
-      if rule.gives(pair) and conditions.hold_at(pair) { result.rule.gives(pair) }
+      if rule.gives(pair) and constraints.hold_at(pair) { result.rule.gives(pair) }
     }
   }
 
   match rule {
     :formulas(formulas) => {
-      kept = narrow_formulas(formulas, conditions, edit budget)
+      kept = narrow_formulas(formulas, constraints, edit budget)
       total = count_pairs(kept)
       Narrowed { rule: :formulas(kept), total }
     }
     :recurrence(recurrence, starts) => {
-      sifted = recurrence.sift(starts, conditions, edit budget)
+      sifted = recurrence.sift(starts, constraints, edit budget)
       total = sifted.pairs.map(pairs => whole(pairs.size))
       Narrowed { rule: :recurrence(recurrence, sifted.starts), total }
     }
@@ -39,17 +39,17 @@ pub fn narrow(rule: Rule, conditions: Conditions, edit budget: Budget) -> Narrow
 
 fn narrow_formulas(
   formulas: [Formula],
-  conditions: Conditions,
+  constraints: Constraints,
   edit budget: Budget,
 ) -> List<Formula> {
   claim fails == (Budget.spend failed)
   claim if succeeds {
-    every formula in result { formula.keeps_to(conditions) }
+    every formula in result { formula.keeps_to(constraints) }
   }
 
   claim if succeeds {
     every pair: Pair {
-      if conditions.hold_at(pair) and (any formula in formulas { formula.gives(pair) }) {
+      if constraints.hold_at(pair) and (any formula in formulas { formula.gives(pair) }) {
         any formula in result { formula.gives(pair) }
       }
     }
@@ -57,9 +57,9 @@ fn narrow_formulas(
 
   var kept = List<Formula>()
   for formula in formulas {
-    invariant every one in kept { one.keeps_to(conditions) }
+    invariant every one in kept { one.keeps_to(constraints) }
 
-    narrowed = formula.narrowed(conditions, edit budget)
+    narrowed = formula.narrowed(constraints, edit budget)
     if not narrowed.ranges.is_empty() { kept.push(narrowed) }
   }
 
@@ -67,12 +67,12 @@ fn narrow_formulas(
 }
 
 // For a narrowed rule that has a total.
-pub fn list_all(rule: Rule, conditions: Conditions, edit budget: Budget) -> List<Point> {
+pub fn list_all(rule: Rule, constraints: Constraints, edit budget: Budget) -> List<Point> {
   claim fails == (Budget.spend failed)
   claim if succeeds { are_ascending(result) }
   claim if succeeds {
     every pair: Pair {
-      if rule.gives(pair) and conditions.hold_at(pair) { lists(result, pair) }
+      if rule.gives(pair) and constraints.hold_at(pair) { lists(result, pair) }
     }
   }
 
@@ -92,14 +92,14 @@ pub fn list_all(rule: Rule, conditions: Conditions, edit budget: Budget) -> List
       smallest_first(pairs)
     }
     :recurrence(recurrence, starts) =>
-      recurrence.sift(starts, conditions, edit budget).pairs else panic("a chain has no end")
+      recurrence.sift(starts, constraints, edit budget).pairs else panic("a chain has no end")
   }
 }
 
 // For a narrowed rule.
 pub fn list_smallest(
   rule: Rule,
-  conditions: Conditions,
+  constraints: Constraints,
   count: Count,
   edit budget: Budget,
 ) -> List<Point> {
@@ -112,7 +112,7 @@ pub fn list_smallest(
       formula.offer_smallest(edit shortlist, edit budget)
     }
     :recurrence(recurrence, starts) =>
-      recurrence.offer_smallest(starts, conditions, edit shortlist, edit budget)
+      recurrence.offer_smallest(starts, constraints, edit shortlist, edit budget)
   }
 
   shortlist.into_list()

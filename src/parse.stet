@@ -10,8 +10,8 @@ import ./notation { Names, on_one_line }
 
 pub data Equation {
   names: Names,
-  quadratic: Quadratic,         // The left side minus the right, with any denominators cleared.
-  divisors: List<Linear> = [],  // Those with an unknown. A solution makes none of them zero.
+  quadratic: Quadratic,  // The left side minus the right, with any denominators cleared.
+  typed_divisors: List<Linear> = [],  // All those with an unknown. No solution makes one zero.
 }
 
 const too_large_message: Text = "a number here has more than {max_digits} digits"
@@ -41,7 +41,7 @@ pub fn parse(text: Str) -> Equation fails scan.ParseError {
   line = on_one_line(text)
   var parser = Parser.new(line, unknowns_in(line), :equation)
   quadratic = parser.equation()
-  Equation { names: parser.names, quadratic, divisors: parser.divisors }
+  Equation { names: parser.names, quadratic, typed_divisors: parser.divisors }
 }
 
 pub fn is_unknown(byte: u8) -> Bool { byte is 'a'..='z' }

@@ -39,8 +39,8 @@ test "each mistake is named, with its column" {
 
 // The multiplied-out equation, and then its divisors.
 fn multiplied_through(text: Str) -> Text {
-  Equation { names, quadratic, divisors } = parse(text)
-  "{names.quadratic(quadratic)}; {divisors.map(divisor => names.linear(divisor)).join(", ")}"
+  Equation { names, quadratic, typed_divisors } = parse(text)
+  "{names.quadratic(quadratic)}; {typed_divisors.map(divisor => names.linear(divisor)).join(", ")}"
 }
 
 test multiplied_through {
@@ -350,7 +350,7 @@ test "an equation of any shape is multiplied by its divisors, and has a value un
   divisor = Expression.sum(:unknown(is_first), :hyphen, :small(shift % 3))
   sides: [Expression; 2] = [:sum(:quotient(parts[0], divisor), none, parts[1]), parts[2]]
   typed = meant_at(sides, 1009, -10_007) else return
-  Equation { quadratic, divisors, .. } = parse(typed.text) catch e {
+  Equation { quadratic, typed_divisors, .. } = parse(typed.text) catch e {
     expect e.message.contains("degree") or (typed.digits > 100 and e.message.contains("100 digits"))
     return
   }
@@ -359,12 +359,12 @@ test "an equation of any shape is multiplied by its divisors, and has a value un
   for x in -2..=2 {
     for y in -2..=2 {
       (point, meant) = (Point.of(x, y), meant_at(sides, x, y))
-      expect (meant is none) == divisors.any(one => one.at(point).is_zero())
+      expect (meant is none) == typed_divisors.any(one => one.at(point).is_zero())
       if meant is some(value) { values.push((point, value)) }
     }
   }
 
-  factors = divisors + [Linear.of(0, 0, 1)]
+  factors = typed_divisors + [Linear.of(0, 0, 1)]
   expect factors.any(
     first => factors.any(second => are_proportional(values.map(((point, meant)) => {
       (meant.top.mul(first.times(second).at(point)), quadratic.at(point).mul(meant.bottom))

@@ -1,22 +1,39 @@
 // A pole is a whole pair that satisfies the multiplied-out equation, but makes a divisor zero. It's
 // no solution of the equation that was typed.
+//
+// A typed divisor that has no pole rules nothing out. From all of them, this module picks the two
+// shorter lists that an answer needs.
 import ./algebra { Linear, Pair, Quadratic }
-import ./conditions { Conditions, are_nonzero }
+import ./conditions { Conditions }
+import ./constraints { are_nonzero }
 import ./lines { formula_for }
+import ./parse { Equation }
 import ./polynomial { Polynomial }
 import ./substitution { Substitution }
 import ./whole { AnyInt, whole }
 
-// The divisors that an answer has to heed. The others rule out nothing that the equation and the
-// conditions allow.
-pub fn with_poles(divisors: [Linear], equation: Quadratic, conditions: Conditions) -> List<Linear> {
+// The divisors with a pole that meets the conditions. The solver narrows by these, and the answer
+// names them. Any other would only cost work, and give a needless warning.
+pub fn divisors_to_name(equation: Equation, conditions: Conditions) -> List<Linear> {
   claim every pair: Pair {
-    if equation.holds_at(pair) and conditions.hold_at(pair) {
-      are_nonzero(result, pair) == are_nonzero(divisors, pair)
+    if equation.quadratic.holds_at(pair) and conditions.hold_at(pair) {
+      are_nonzero(result, pair) == are_nonzero(equation.typed_divisors, pair)
     }
   }
 
-  divisors.filter(divisor => has_pole(divisor, equation, conditions))
+  equation.typed_divisors.filter(divisor => has_pole(divisor, equation.quadratic, conditions))
+}
+
+// The divisors with any pole at all. A recurrence's start needn't meet the conditions, so it has to
+// avoid even the poles that those rule out.
+pub fn divisors_for_starts(equation: Equation) -> List<Linear> {
+  claim every pair: Pair {
+    if equation.quadratic.holds_at(pair) {
+      are_nonzero(result, pair) == are_nonzero(equation.typed_divisors, pair)
+    }
+  }
+
+  divisors_to_name(equation, Conditions {})
 }
 
 // A divisor is zero along a line, which meets the curve at most twice unless it's part of it. In

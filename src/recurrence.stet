@@ -4,7 +4,7 @@ part proofs/chains, proofs/recurrence
 import big { Integer }
 import ./algebra { Linear, Pair, Point, Quadratic, lists }
 import ./budget { Budget }
-import ./conditions { Conditions, are_nonzero }
+import ./constraints { Constraints, are_nonzero }
 import ./course { Course }
 import ./smallest { Shortlist, is_smaller, size_of, smallest_first }
 import ./substitution { Substitution }
@@ -61,11 +61,11 @@ pub spec fn Recurrence.reaches_from(self, starts: [Point], pair: Pair) -> Bool {
   any start in starts { @reaches(start.value(), pair) }
 }
 
-// Whether a chain from one of the starts has pairs beyond every size that meet the conditions.
-pub spec fn Recurrence.lasts(self, starts: [Point], conditions: Conditions) -> Bool {
+// Whether a chain from one of the starts has pairs beyond every size that meet the constraints.
+pub spec fn Recurrence.lasts(self, starts: [Point], constraints: Constraints) -> Bool {
   every bound: AnyInt {
     any pair: Pair {
-      @reaches_from(starts, pair) and conditions.hold_at(pair) and pair.size() > bound.n
+      @reaches_from(starts, pair) and constraints.hold_at(pair) and pair.size() > bound.n
     }
   }
 }
@@ -183,30 +183,30 @@ pub fn Recurrence.past_poles(self, start: Point, divisors: [Linear]) -> Point {
   point
 }
 
-// What the conditions leave of some chains.
+// What the constraints leave of some chains.
 pub data Sifted {
-  starts: List<Point>,  // Those whose chain has a pair that meets the conditions.
+  starts: List<Point>,  // Those whose chain has a pair that meets the constraints.
   pairs: List<Point>?,  // Every such pair, smallest first, or none if there's no end to them.
 }
 
 pub fn Recurrence.sift(
   self,
   starts: [Point],
-  conditions: Conditions,
+  constraints: Constraints,
   edit budget: Budget,
 ) -> Sifted {
   claim fails == (Budget.spend failed)
-  claim if succeeds and result.pairs is none { @lasts(result.starts, conditions) }
+  claim if succeeds and result.pairs is none { @lasts(result.starts, constraints) }
   claim if succeeds {
     every pair: Pair {
-      if @reaches_from(starts, pair) and conditions.hold_at(pair) {
+      if @reaches_from(starts, pair) and constraints.hold_at(pair) {
         @reaches_from(result.starts, pair) and if result.pairs is some(all) { lists(all, pair) }
       }
     }
   }
 
-  ahead = Course.new(@forward, conditions, edit budget)
-  behind = Course.new(@backward, conditions, edit budget)
+  ahead = Course.new(@forward, constraints, edit budget)
+  behind = Course.new(@backward, constraints, edit budget)
   var kept = List<Point>(), pairs = List<Point>(), is_endless = false
   for at, start in starts {
     invariant if is_endless {
@@ -216,7 +216,7 @@ pub fn Recurrence.sift(
     }
 
     invariant every pair: Pair {
-      if @reaches_from(starts[..at], pair) and conditions.hold_at(pair) {
+      if @reaches_from(starts[..at], pair) and constraints.hold_at(pair) {
         @reaches_from(kept, pair) and (is_endless or lists(pairs, pair))
       }
     }
@@ -240,14 +240,14 @@ pub fn Recurrence.sift(
 pub fn Recurrence.offer_smallest(
   self,
   starts: [Point],
-  conditions: Conditions,
+  constraints: Constraints,
   edit shortlist: Shortlist,
   edit budget: Budget,
 ) {
   claim fails == (Budget.spend failed)
 
-  ahead = Course.new(@forward, conditions, edit budget)
-  behind = Course.new(@backward, conditions, edit budget)
+  ahead = Course.new(@forward, constraints, edit budget)
+  behind = Course.new(@backward, constraints, edit budget)
   var walks = Deque<Walk>()
   for start in starts {
     for is_forward in [true, false] { walks.push_back(Walk { pair: start, is_forward }) }

@@ -1,4 +1,5 @@
 import ./algebra { Linear }
+import ./conditions { Conditions }
 
 // Multiplies (x - h) + (y - k) sqrt(2) by 3 + 2 sqrt(2), or with a sign of -1, divides it.
 fn shifted_step(h: Int, k: Int, sign: Int) -> Substitution {
@@ -32,7 +33,7 @@ test "the smallest pairs and the start are found wherever the center is" (h: i16
   }
 
   var shortlist = Shortlist.new(3)
-  recurrence.offer_smallest([vertex], Conditions {}, edit shortlist, edit budget)
+  recurrence.offer_smallest([vertex], Constraints {}, edit shortlist, edit budget)
   expect shortlist.into_list() == smallest_first(scanned).first_items(3)
 }
 
@@ -56,25 +57,27 @@ fn chain_of(recurrence: Recurrence, start: Point) -> List<Point> {
   chain
 }
 
-fn expect_sifted_as_walked(h: Int, k: Int, conditions: Conditions) {
+fn expect_sifted_as_walked(h: Int, k: Int, constraints: Constraints) {
   (_, recurrence) = shifted_pell(h, k)
   starts = [Point.of(h + 1, k), Point.of(h - 1, k)]
   chains = starts.map(start => chain_of(recurrence, start))
-  kept = chains.filter(chain => chain.any(pair => conditions.admit(pair))).map(chain => chain[30])
-  goes_on = chains.any(chain => conditions.admit(chain[0]) or conditions.admit(chain[60]))
-  walked = smallest_first((chains[0] + chains[1]).filter(pair => conditions.admit(pair)))
+  kept = chains.filter(chain => chain.any(pair => constraints.admit(pair))).map(chain => chain[30])
+  goes_on = chains.any(chain => constraints.admit(chain[0]) or constraints.admit(chain[60]))
+  walked = smallest_first((chains[0] + chains[1]).filter(pair => constraints.admit(pair)))
 
   var budget = Budget.new(100_000), shortlist = Shortlist.new(4)
-  expect recurrence.sift(starts, conditions, edit budget)
+  expect recurrence.sift(starts, constraints, edit budget)
     == Sifted { starts: kept, pairs: if goes_on { none } else { walked } }
-  recurrence.offer_smallest(starts, conditions, edit shortlist, edit budget)
+  recurrence.offer_smallest(starts, constraints, edit shortlist, edit budget)
   expect shortlist.into_list() == walked.first_items(4)
 }
 
 test "sifting keeps what a long walk finds" (h: i8, k: i8, drawn: [(Small, Small, i16); 3]) {
   margins = drawn.map(((a, b, c)) => Linear.of(a, b, c))
   for size in 1..=3 {
-    expect_sifted_as_walked(h, k, Conditions { margins: margins[..size] })
+    expect_sifted_as_walked(h, k, Constraints {
+      conditions: Conditions { margins: margins[..size] },
+    })
   }
 }
 
@@ -92,15 +95,18 @@ test "sifting leaves out a pair at which a divisor is zero" (
   divisors = [Linear { ..Linear.of(a, b, 0), c: Linear.of(-a, -b, 0).at(pole) }]
   margins = drawn.map(((p, q, r)) => Linear.of(p, q, r))
   for size in 0..=2 {
-    expect_sifted_as_walked(h, k, Conditions { margins: margins[..size], divisors })
+    expect_sifted_as_walked(h, k, Constraints {
+      conditions: Conditions { margins: margins[..size] },
+      nonzero: divisors,
+    })
   }
 }
 
 test "a chain doesn't meet the conditions for ever until it's past the last zero of a divisor" {
   (_, recurrence) = shifted_pell(0, 0)
   var budget = Budget.new(100_000)
-  conditions = Conditions { divisors: [Linear.of(0, 1, -12)] }
-  course = Course.new(recurrence.forward, conditions, edit budget)
+  constraints = Constraints { nonzero: [Linear.of(0, 1, -12)] }
+  course = Course.new(recurrence.forward, constraints, edit budget)
   expect course.standing(Point.of(3, 2), edit budget) == :meets
   expect course.standing(Point.of(17, 12), edit budget) == :misses
   expect course.standing(Point.of(99, 70), edit budget) == :meets_for_ever
@@ -109,8 +115,11 @@ test "a chain doesn't meet the conditions for ever until it's past the last zero
 // 665857/470832 is a solution's ratio, and it's within a trillionth or two of the asymptote's.
 test "a condition that hugs an asymptote may hold for a while, and then never again" {
   (_, recurrence) = shifted_pell(0, 0)
-  conditions = Conditions { margins: [Linear.of(470_832, -665_857, 0), Linear.of(0, 1, 0)] }
+  constraints = Constraints {
+    conditions: Conditions { margins: [Linear.of(470_832, -665_857, 0), Linear.of(0, 1, 0)] },
+  }
+
   var budget = Budget.new(100_000)
-  pairs = recurrence.sift([Point.of(1, 0)], conditions, edit budget).pairs else panic("no end")
+  pairs = recurrence.sift([Point.of(1, 0)], constraints, edit budget).pairs else panic("no end")
   expect pairs.size == 9 and pairs.last() == Point.of(665_857, 470_832)
 }

@@ -44,21 +44,22 @@ fn conclusion(answer: Answer, names: Names, conditions: Conditions) -> Text {
   }
 
   pairs = answer.pairs
-  heeded = Conditions { ..conditions, divisors: answer.divisors }
+  divisors = answer.named_divisors
   match answer.outcome {
     :unsolvable(:obstruction(why)) => "No solutions. Obstruction: {why}."
     :unsolvable(:completed_search(what)) => "No solutions. Completed search: {what}."
-    :every_pair if answer.divisors.is_empty() => "Every pair of whole numbers is a solution."
-    :every_pair =>
-      "Every pair of whole numbers with {nonzero_text(answer.divisors, names)} is a solution."
+    :every_pair if divisors.is_empty() => "Every pair of whole numbers is a solution."
+    :every_pair => "Every pair of whole numbers with {nonzero_text(divisors, names)} is a solution."
     :finite => listing("Exactly {pairs.size.with_noun("solution", "solutions")}", pairs, names)
-    :counted(rule, total) =>
-      "Exactly {total} solutions.\n" + smallest_and_rule(pairs, rule, names, heeded)
-    :infinite(rule) =>
-      "Infinitely many solutions.\n" + smallest_and_rule(pairs, rule, names, heeded)
+    :counted(rule, total) => "Exactly {total} solutions.\n"
+      + smallest_listing(pairs, names)
+      + rule_text(rule, names, conditions, divisors)
+    :infinite(rule) => "Infinitely many solutions.\n"
+      + smallest_listing(pairs, names)
+      + rule_text(rule, names, conditions, divisors)
     :incomplete(some(rule)) => "Incomplete: the work limit was reached while listing the smallest "
       + "solutions. Raise --limit or lower --count.\n"
-      + rule_text(rule, names, heeded)
+      + rule_text(rule, names, conditions, divisors)
     :incomplete(none) => "Incomplete: the work limit was reached, so solutions may be missing. "
       + "Raise --limit to go further."
       + if pairs.is_empty() { "" } else { "\n" + listing("Found so far", pairs, names) }
@@ -71,11 +72,11 @@ fn listing(title: Str, pairs: [Point], names: Names) -> Text {
   text
 }
 
-fn smallest_and_rule(pairs: [Point], rule: Rule, names: Names, conditions: Conditions) -> Text {
-  listing("The smallest {pairs.size}", pairs, names) + "\n" + rule_text(rule, names, conditions)
+fn smallest_listing(pairs: [Point], names: Names) -> Text {
+  listing("The smallest {pairs.size}", pairs, names) + "\n"
 }
 
-fn rule_text(rule: Rule, names: Names, conditions: Conditions) -> Text {
+fn rule_text(rule: Rule, names: Names, conditions: Conditions, divisors: [Linear]) -> Text {
   match rule {
     :formulas(formulas) => formulas_text(
       formulas,
@@ -89,15 +90,15 @@ fn rule_text(rule: Rule, names: Names, conditions: Conditions) -> Text {
     )
       + "\nby repeating this step:\n{step_text(recurrence.forward, names)}"
       + "\nor its inverse:\n{step_text(recurrence.backward, names)}"
-      + what_to_keep(conditions, names)
+      + what_to_keep(conditions, divisors, names)
   }
 }
 
-fn what_to_keep(conditions: Conditions, names: Names) -> Text {
+fn what_to_keep(conditions: Conditions, divisors: [Linear], names: Names) -> Text {
   var text = ""
   if conditions.are_given() { text.add("\nKeep only the pairs that meet the conditions.") }
-  if not conditions.divisors.is_empty() {
-    text.add("\nKeep only the pairs with {nonzero_text(conditions.divisors, names)}.")
+  if not divisors.is_empty() {
+    text.add("\nKeep only the pairs with {nonzero_text(divisors, names)}.")
   }
 
   text

@@ -5,7 +5,7 @@ const x = Linear.of(1, 0, 0)
 const y = Linear.of(0, 1, 0)
 
 fn last_lines(count: Size, quadratic: Quadratic, divisors: [Linear]) -> Text {
-  equation = Equation { names: Names { x: "x", y: "y" }, quadratic, divisors }
+  equation = Equation { names: Names { x: "x", y: "y" }, quadratic, typed_divisors: divisors }
   page = report(equation, Conditions {}, solve(equation, Conditions {}, 1, 100_000))
   page.lines().last_items(count).join("\n")
 }

@@ -7,7 +7,8 @@ import ./answer {
   is_solution,
 }
 import ./budget { Budget, OutOfWork }
-import ./conditions { Conditions, are_nonzero }
+import ./conditions { Conditions }
+import ./constraints { Constraints, are_nonzero }
 import ./divisor_pairs { Product }
 import ./ellipse
 import ./hyperbola
@@ -17,7 +18,7 @@ import ./notation { Names, square_names }
 import ./obstruction { common_factor, obstructing_modulus, without_factor }
 import ./parabola
 import ./parse { Equation }
-import ./poles { with_poles }
+import ./poles { divisors_for_starts, divisors_to_name }
 import ./smallest { Count, are_ascending, smallest_first }
 import ./squares { Squares, complete_squares }
 import ./whole { exact_square_root, is_less, whole }
@@ -26,47 +27,45 @@ import ./worksheet { Worksheet }
 // If the conditions cut more than this many from infinitely many, they needn't all be listed.
 const longest_cut_list = 1000
 
-// `given` is what --where asks, `count` is how many solutions to list if there are too many, and
-// `limit` is in steps.
-pub fn solve(equation: Equation, given: Conditions, count: Count, limit: Size) -> Answer {
-  require given.divisors.is_empty()
-  require not (given.are_given() and equation.quadratic.is_identity())
+// `count` is how many solutions to list if there are too many, and `limit` is in steps.
+pub fn solve(equation: Equation, conditions: Conditions, count: Count, limit: Size) -> Answer {
+  require not (conditions.are_given() and equation.quadratic.is_identity())
   spec quadratic = equation.quadratic
-  spec conditions = Conditions { ..given, divisors: equation.divisors }
+  spec as_typed = Constraints { conditions, nonzero: equation.typed_divisors }
 
   // Every pair that's listed is a solution, and all that a formula or a recurrence gives satisfy
   // the equation.
-  claim every pair in result.pairs { is_solution(quadratic, conditions, pair.value()) }
+  claim every pair in result.pairs { is_solution(quadratic, as_typed, pair.value()) }
   claim result.outcome.only_gives_solutions(quadratic)
 
-  // Within its ranges, a formula's pairs meet the conditions too.
+  // Within its ranges, a formula's pairs meet the conditions and make no divisor zero.
   claim if result.outcome is :counted(rule, _) | :infinite(rule) | :incomplete(some(rule)) {
-    rule.keeps_to(conditions)
+    rule.keeps_to(as_typed)
   }
 
   // No pair that's listed divides by zero. Nor does one that's kept from a recurrence, or from
   // "Every pair", by someone who heeds just the divisors that the answer names.
-  claim every pair in result.pairs { are_nonzero(equation.divisors, pair.value()) }
+  claim every pair in result.pairs { are_nonzero(equation.typed_divisors, pair.value()) }
   claim every pair: Pair {
-    if quadratic.holds_at(pair) and given.hold_at(pair) {
-      are_nonzero(result.divisors, pair) == are_nonzero(equation.divisors, pair)
+    if quadratic.holds_at(pair) and conditions.hold_at(pair) {
+      are_nonzero(result.named_divisors, pair) == are_nonzero(equation.typed_divisors, pair)
     }
   }
 
   // Nor does a start, even by a divisor that the answer doesn't name.
   claim if result.outcome is :counted(rule, _) | :infinite(rule) | :incomplete(some(rule)) {
-    rule.starts_avoid(equation.divisors)
+    rule.starts_avoid(equation.typed_divisors)
   }
 
   // "No solutions" is only said if there's none.
   claim if result.outcome is :unsolvable(_) {
-    every pair: Pair { not is_solution(quadratic, conditions, pair) }
+    every pair: Pair { not is_solution(quadratic, as_typed, pair) }
   }
 
   // The list under "Exactly N solutions" has every solution. No list has a pair twice.
   claim if result.outcome is :finite {
     every pair: Pair {
-      is_solution(quadratic, conditions, pair) == lists(result.pairs, pair)
+      is_solution(quadratic, as_typed, pair) == lists(result.pairs, pair)
     }
   }
 
@@ -74,11 +73,11 @@ pub fn solve(equation: Equation, given: Conditions, count: Count, limit: Size) -
 
   // No answer misses a solution without saying so: the formulas or the recurrence give them all.
   claim every pair: Pair {
-    if is_solution(quadratic, conditions, pair) { result.outcome.accounts_for(result.pairs, pair) }
+    if is_solution(quadratic, as_typed, pair) { result.outcome.accounts_for(result.pairs, pair) }
   }
 
   // "Infinitely many solutions" is only said if there are.
-  claim if result.outcome is :infinite(_) { has_infinitely_many_solutions(quadratic, conditions) }
+  claim if result.outcome is :infinite(_) { has_infinitely_many_solutions(quadratic, as_typed) }
 
   // But for the conditions, each formula or start gives infinitely many pairs. A step's inverse
   // undoes it.
@@ -89,15 +88,15 @@ pub fn solve(equation: Equation, given: Conditions, count: Count, limit: Size) -
   // The answer is called incomplete exactly when some work was refused.
   claim (result.outcome is :incomplete(_)) == (Budget.spend failed)
 
-  divisors = with_poles(equation.divisors, equation.quadratic, given)
-  heeded = Conditions { ..given, divisors }
-  found = work_out(equation, heeded, count, limit)
+  // The code needs fewer divisors than the claims speak of. poles.stet says which, and why.
+  named_divisors = divisors_to_name(equation, conditions)
+  constraints = Constraints { conditions, nonzero: named_divisors }
+  found = work_out(equation, constraints, count, limit)
 
-  // The starts move last, since listing needs those that are nearest the center. They needn't meet
-  // the conditions, so they have to avoid even the poles that those rule out.
-  avoided = with_poles(equation.divisors, equation.quadratic, Conditions {})
-  answer = Answer { ..found, outcome: found.outcome.past_poles(avoided), divisors }
-  if not answer.solves(equation.quadratic, heeded) {
+  // The starts move last, since listing needs those that are nearest the center.
+  outcome = found.outcome.past_poles(divisors_for_starts(equation))
+  answer = Answer { ..found, outcome, named_divisors }
+  if not answer.solves(equation.quadratic, constraints) {
     panic("the answer doesn't satisfy the equation and the conditions")
   }
 
@@ -106,35 +105,35 @@ pub fn solve(equation: Equation, given: Conditions, count: Count, limit: Size) -
   }
 
   proof if answer.outcome is :infinite(rule) {
-    endless_rule_has_infinitely_many(rule, equation.quadratic, heeded)
+    endless_rule_has_infinitely_many(rule, equation.quadratic, constraints)
   }
 
   answer
 }
 
-fn work_out(equation: Equation, conditions: Conditions, count: Count, limit: Size) -> Answer {
+fn work_out(equation: Equation, constraints: Constraints, count: Count, limit: Size) -> Answer {
   claim (result.outcome is :incomplete(_)) == (Budget.spend failed)
   claim are_ascending(result.pairs)
   claim every pair: Pair {
-    if is_solution(equation.quadratic, conditions, pair) {
+    if is_solution(equation.quadratic, constraints, pair) {
       result.outcome.accounts_for(result.pairs, pair)
     }
   }
 
-  claim if result.outcome is :infinite(rule) { rule.lasts(conditions) }
+  claim if result.outcome is :infinite(rule) { rule.lasts(constraints) }
   claim if result.outcome is :counted(rule, _) | :infinite(rule) | :incomplete(some(rule)) {
-    rule.keeps_to(conditions)
+    rule.keeps_to(constraints)
   }
 
   var sheet = Worksheet { names: equation.names, budget: Budget.new(limit) }
   outcome = find_all(equation.quadratic, edit sheet) catch OutOfWork(_) { :incomplete(none) }
-  :infinite(whole_rule) = outcome else return answer_from_search(sheet, outcome, conditions)
+  :infinite(whole_rule) = outcome else return answer_from_search(sheet, outcome, constraints)
 
-  Narrowed { rule, total } = narrow(whole_rule, conditions, edit sheet.budget) catch OutOfWork(_) {
-    return answer_from_search(sheet, :incomplete(none), conditions)
+  Narrowed { rule, total } = narrow(whole_rule, constraints, edit sheet.budget) catch OutOfWork(_) {
+    return answer_from_search(sheet, :incomplete(none), constraints)
   }
 
-  (listed, pairs) = list(rule, total, conditions, count, edit sheet.budget) catch OutOfWork(_) {
+  (listed, pairs) = list(rule, total, constraints, count, edit sheet.budget) catch OutOfWork(_) {
     return Answer { steps: sheet.steps, outcome: :incomplete(rule), pairs: [] }
   }
 
@@ -144,13 +143,13 @@ fn work_out(equation: Equation, conditions: Conditions, count: Count, limit: Siz
 fn answer_from_search(
   take sheet: Worksheet,
   take outcome: Outcome,
-  conditions: Conditions,
+  constraints: Constraints,
 ) -> Answer {
-  sheet.found.retain(pair => conditions.admit(pair))
+  sheet.found.retain(pair => constraints.admit(pair))
   pairs = smallest_first(sheet.found)
   Answer {
     steps: sheet.steps,
-    outcome: if outcome is :finite { all_of(pairs, conditions) } else { outcome },
+    outcome: if outcome is :finite { all_of(pairs, constraints) } else { outcome },
     pairs,
   }
 }
@@ -158,7 +157,7 @@ fn answer_from_search(
 fn list(
   rule: Rule,
   total: Integer?,
-  conditions: Conditions,
+  constraints: Constraints,
   count: Count,
   edit budget: Budget,
 ) -> (Outcome, List<Point>) {
@@ -175,26 +174,26 @@ fn list(
 
   claim if succeeds {
     every pair: Pair {
-      if rule.gives(pair) and conditions.hold_at(pair) { result.0.accounts_for(result.1, pair) }
+      if rule.gives(pair) and constraints.hold_at(pair) { result.0.accounts_for(result.1, pair) }
     }
   }
 
   // There's nothing to list, so the limit can't leave an answer with an empty rule.
-  if rule.is_empty() { return (all_of([], conditions), []) }
+  if rule.is_empty() { return (all_of([], constraints), []) }
 
   if total is some(n) and not is_less(whole(max(longest_cut_list, count)), n) {
-    pairs = list_all(rule, conditions, edit budget)
-    return (all_of(pairs, conditions), pairs)
+    pairs = list_all(rule, constraints, edit budget)
+    return (all_of(pairs, constraints), pairs)
   }
 
-  smallest = list_smallest(rule, conditions, count, edit budget)
+  smallest = list_smallest(rule, constraints, count, edit budget)
   (if total is some(n) { :counted(rule, n) } else { :infinite(rule) }, smallest)
 }
 
-// The verdict on an equation that has solutions, of which just these meet the conditions.
-fn all_of(pairs: [Point], conditions: Conditions) -> Outcome {
+// The verdict on an equation that has solutions, of which just these meet the constraints.
+fn all_of(pairs: [Point], constraints: Constraints) -> Outcome {
   if not pairs.is_empty() { return :finite }
-  if not conditions.are_given() {
+  if not constraints.conditions.are_given() {
     return :unsolvable(:completed_search("a divisor is zero at every pair that's left"))
   }
 

@@ -16,7 +16,7 @@ fn answer_to(
 ) -> Answer {
   quadratic = Quadratic.of(n[0], n[1], n[2], n[3], n[4], n[5])
   solve(
-    Equation { names: Names { x: "x", y: "y" }, quadratic, divisors },
+    Equation { names: Names { x: "x", y: "y" }, quadratic, typed_divisors: divisors },
     Conditions { margins },
     count,
     limit,
