@@ -14,17 +14,17 @@ import ./whole { AnyInt, is_negative, sign_of_product, whole }
 
 const steps_per_trend = 5
 
-// A condition's margin or a divisor, what the next step adds to it, and how much more the step
-// after that adds.
-data Trend { margin: Linear, rise: Linear, gain: Linear }
+// `quantity` is a condition's margin or a divisor. `rise` is what the next step adds to it, and
+// `gain` is how much more the step after that adds.
+data Trend { quantity: Linear, rise: Linear, gain: Linear }
 
-pub type Course { pub readonly step: Substitution, trends: List<Trend>, divisors: List<Trend> }
-  claim every trend in @trends { trend.follows(@step) }
-  claim every divisor in @divisors { divisor.follows(@step) }
+pub type Course { pub readonly step: Substitution, margins: List<Trend>, nonzero: List<Trend> }
+  claim every margin in @margins { margin.follows(@step) }
+  claim every divisor in @nonzero { divisor.follows(@step) }
 
 pub spec fn Course.holds_at(self, pair: Pair) -> Bool {
-  (every trend in @trends { trend.margin.value(pair) >= 0 })
-    and every divisor in @divisors { divisor.margin.value(pair) != 0 }
+  (every margin in @margins { margin.quantity.value(pair) >= 0 })
+    and every divisor in @nonzero { divisor.quantity.value(pair) != 0 }
 }
 
 // Whether it leads to pairs beyond every size that meet the constraints.
@@ -49,16 +49,16 @@ pub fn Course.new(step: Substitution, constraints: Constraints, edit budget: Bud
   budget.spend_on_products(4 * steps_per_trend * count, step.x.b, step.x.b)
   Course {
     step,
-    trends: constraints.conditions.margins.map(margin => Trend.of(margin, step)),
-    divisors: constraints.nonzero.map(divisor => Trend.of(divisor, step)),
+    margins: constraints.conditions.margins.map(margin => Trend.of(margin, step)),
+    nonzero: constraints.nonzero.map(divisor => Trend.of(divisor, step)),
   }
 }
 
-fn Trend.of(margin: Linear, step: Substitution) -> Trend {
-  claim result.margin == margin and result.follows(step)
+fn Trend.of(quantity: Linear, step: Substitution) -> Trend {
+  claim result.quantity == quantity and result.follows(step)
 
-  rise = change_in(margin, step)
-  Trend { margin, rise, gain: change_in(rise, step) }
+  rise = change_in(quantity, step)
+  Trend { quantity, rise, gain: change_in(rise, step) }
 }
 
 fn change_in(linear: Linear, step: Substitution) -> Linear {
@@ -69,7 +69,7 @@ fn change_in(linear: Linear, step: Substitution) -> Linear {
   step.put_into_linear(linear).plus(linear.scaled(whole(-1)))
 }
 
-// Whether the margin never again moves in this direction, which is 1 for up and -1 for down.
+// Whether the quantity never again moves in this direction, which is 1 for up and -1 for down.
 fn Trend.never_goes(self, direction: Int, point: Point) -> Bool {
   claim result == @heads_away_from(direction, point.value())
 
@@ -89,46 +89,52 @@ pub fn Course.standing(self, point: Point, edit budget: Budget) -> Standing {
   }
 
   prove every times: AnyInt {
-    every trend in @trends {
+    every margin in @margins {
       every direction in [1, -1] {
-        if stretches(@step) and trend.heads_away_from(direction, point.value()) {
+        if stretches(@step) and margin.heads_away_from(direction, point.value()) {
           (
-            trend.margin.value(@step.repeated(point.value(), times.n))
-              - trend.margin.value(point.value())
+            margin.quantity.value(@step.repeated(point.value(), times.n))
+              - margin.quantity.value(point.value())
           ).sign() != direction
         }
       }
     }
   } by {
-    never_turns(trend, @step, direction, point.value(), times.n)
+    never_turns(margin, @step, direction, point.value(), times.n)
   }
 
   prove every times: AnyInt {
-    every divisor in @divisors {
-      value = divisor.margin.value(point.value())
+    every divisor in @nonzero {
+      value = divisor.quantity.value(point.value())
       if stretches(@step) and value != 0 and divisor.heads_away_from(-value.sign(), point.value()) {
-        divisor.margin.value(@step.repeated(point.value(), times.n)) != 0
+        divisor.quantity.value(@step.repeated(point.value(), times.n)) != 0
       }
     }
   } by {
-    never_turns(divisor, @step, -divisor.margin.value(point.value()).sign(), point.value(), times.n)
+    never_turns(
+      divisor,
+      @step,
+      -divisor.quantity.value(point.value()).sign(),
+      point.value(),
+      times.n,
+    )
   }
 
-  count = @trends.size + @divisors.size
+  count = @margins.size + @nonzero.size
   budget.spend_on_products(steps_per_trend * count, size_of(point), @step.x.b)
   var does_meet = true
-  for trend in @trends {
-    if not is_negative(trend.margin.at(point)) { continue }
-    if trend.never_goes(1, point) { return :misses_for_ever }
+  for margin in @margins {
+    if not is_negative(margin.quantity.at(point)) { continue }
+    if margin.never_goes(1, point) { return :misses_for_ever }
     does_meet = false
   }
 
-  if not does_meet or @divisors.any(divisor => divisor.margin.at(point).is_zero()) {
+  if not does_meet or @nonzero.any(divisor => divisor.quantity.at(point).is_zero()) {
     return :misses
   }
 
-  is_settled = @trends.all(trend => trend.never_goes(-1, point))
-    and @divisors.all(divisor => divisor.never_goes(-divisor.margin.at(point).sign(), point))
+  is_settled = @margins.all(margin => margin.never_goes(-1, point))
+    and @nonzero.all(divisor => divisor.never_goes(-divisor.quantity.at(point).sign(), point))
   if is_settled { :meets_for_ever } else { :meets }
 }
 

@@ -1,10 +1,10 @@
-// Why a margin that's moving faster and faster never turns back. The rises on either side of any
+// Why a quantity that's moving faster and faster never turns back. The rises on either side of any
 // rise add up to at least three times that one.
 part of course
 
 spec fn Trend.follows(self, step: Substitution) -> Bool {
   every pair: Pair {
-    @rise.value(pair) == @margin.value(step.image(pair)) - @margin.value(pair)
+    @rise.value(pair) == @quantity.value(step.image(pair)) - @quantity.value(pair)
       and @gain.value(pair) == @rise.value(step.image(pair)) - @rise.value(pair)
   }
 }
@@ -14,14 +14,17 @@ spec fn Trend.heads_away_from(self, direction: Int, pair: Pair) -> Bool {
 }
 
 // The Cayley-Hamilton theorem, for three moves in a row.
-proof fn rises_recur(margin: Linear, step: Substitution, pair: Pair) {
+proof fn rises_recur(quantity: Linear, step: Substitution, pair: Pair) {
   require stretches(step)
 
   spec second = step.image(pair)
   spec third = step.image(second)
   spec fourth = step.image(third)
-  claim margin.value(fourth) - margin.value(third) + margin.value(second) - margin.value(pair)
-    == (step.x.a.value() + step.y.b.value()) * (margin.value(third) - margin.value(second))
+  claim quantity.value(fourth)
+      - quantity.value(third)
+      + quantity.value(second)
+      - quantity.value(pair)
+    == (step.x.a.value() + step.y.b.value()) * (quantity.value(third) - quantity.value(second))
 
   (a, b, c, d) = (step.x.a.value(), step.x.b.value(), step.y.a.value(), step.y.b.value())
   (dx, dy) = (third.x - second.x, third.y - second.y)
@@ -36,7 +39,7 @@ proof fn keeps_heading(trend: Trend, step: Substitution, direction: Int, pair: P
 
   next = step.image(pair)
   trace = step.x.a.value() + step.y.b.value()
-  rises_recur(trend.margin, step, pair)
+  rises_recur(trend.quantity, step, pair)
 
   // The next gain is this one plus a multiple of the next rise, and neither is in that direction.
   prove trend.gain.value(next) == (trace - 2) * trend.rise.value(next) + trend.gain.value(pair)
@@ -47,7 +50,7 @@ proof fn never_turns(trend: Trend, step: Substitution, direction: Int, pair: Pai
   require stretches(step), trend.follows(step), direction == 1 or direction == -1
   require trend.heads_away_from(direction, pair)
   claim trend.heads_away_from(direction, step.repeated(pair, times))
-  claim (trend.margin.value(step.repeated(pair, times)) - trend.margin.value(pair)).sign()
+  claim (trend.quantity.value(step.repeated(pair, times)) - trend.quantity.value(pair)).sign()
     != direction
 
   if times > 0 {
