@@ -1,5 +1,5 @@
 // These compare the solver with a plain search of a square around the origin.
-import ./algebra { Linear }
+import ./algebra { Linear, Quadratic }
 import ./notation { Names }
 
 type Small = Int where -9 <= it <= 9
