@@ -1,12 +1,10 @@
-// Narrows a rule for all of an equation's solutions to those that meet the constraints, and lists
-// what's left.
+// Narrows a rule for all of an equation's solutions to those that meet the constraints.
 import big { Integer }
-import ./algebra { Pair, Point, lists }
+import ./algebra { Pair }
 import ./answer { Rule }
 import ./budget { Budget }
 import ./constraints { Constraints }
 import ./formula { Formula, count_pairs }
-import ./smallest { Count, Shortlist, are_ascending, smallest_first }
 import ./whole { whole }
 
 // `total` is how many of the rule's pairs meet the constraints, or none if infinitely many do.
@@ -64,56 +62,4 @@ fn narrow_formulas(
   }
 
   kept
-}
-
-// For a narrowed rule that has a total.
-pub fn list_all(rule: Rule, constraints: Constraints, edit budget: Budget) -> List<Point> {
-  claim fails == (Budget.spend failed)
-  claim if succeeds { are_ascending(result) }
-  claim if succeeds {
-    every pair: Pair {
-      if rule.gives(pair) and constraints.hold_at(pair) { lists(result, pair) }
-    }
-  }
-
-  match rule {
-    :formulas(formulas) => {
-      var pairs = List<Point>()
-      for at, formula in formulas {
-        invariant every pair: Pair {
-          every i in 0..at {
-            if formulas[i].gives(pair) { lists(pairs, pair) }
-          }
-        }
-
-        pairs += formula.all_pairs(edit budget)
-      }
-
-      smallest_first(pairs)
-    }
-    :recurrence(recurrence, starts) =>
-      recurrence.sift(starts, constraints, edit budget).pairs else panic("a chain has no end")
-  }
-}
-
-// For a narrowed rule.
-pub fn list_smallest(
-  rule: Rule,
-  constraints: Constraints,
-  count: Count,
-  edit budget: Budget,
-) -> List<Point> {
-  claim fails == (Budget.spend failed)
-  claim if succeeds { are_ascending(result) }
-
-  var shortlist = Shortlist.new(count)
-  match rule {
-    :formulas(formulas) => for formula in formulas {
-      formula.offer_smallest(edit shortlist, edit budget)
-    }
-    :recurrence(recurrence, starts) =>
-      recurrence.offer_smallest(starts, constraints, edit shortlist, edit budget)
-  }
-
-  shortlist.into_list()
 }

@@ -1,24 +1,19 @@
 // States the main claims. It finds an equation's solutions, narrows them by the constraints, lists
 // them, and checks the answer.
-import big { Integer }
-import ./algebra { Pair, Point, lists }
+import ./algebra { Pair, lists }
 import ./answer {
-  Answer, Outcome, Rule, endless_rule_has_infinitely_many, has_infinitely_many_solutions,
-  is_solution,
+  Answer, Outcome, endless_rule_has_infinitely_many, has_infinitely_many_solutions, is_solution,
 }
 import ./budget { Budget, OutOfWork }
 import ./classify { find_all }
 import ./conditions { Conditions }
 import ./constraints { Constraints, are_nonzero }
-import ./narrowing { Narrowed, list_all, list_smallest, narrow }
+import ./listing { list, verdict_on }
+import ./narrowing { Narrowed, narrow }
 import ./parse { Equation }
 import ./poles { divisors_for_starts, divisors_to_name }
 import ./smallest { Count, are_ascending, smallest_first }
-import ./whole { is_less, whole }
 import ./worksheet { Worksheet }
-
-// If the conditions cut more than this many from infinitely many, they needn't all be listed.
-const longest_cut_list = 1000
 
 // `count` is how many solutions to list if there are too many, and `limit` is in steps.
 pub fn solve(equation: Equation, conditions: Conditions, count: Count, limit: Size) -> Answer {
@@ -142,53 +137,7 @@ fn answer_from_search(
   pairs = smallest_first(sheet.found)
   Answer {
     steps: sheet.steps,
-    outcome: if outcome is :finite { all_of(pairs, constraints) } else { outcome },
+    outcome: if outcome is :finite { verdict_on(pairs, constraints) } else { outcome },
     pairs,
   }
-}
-
-fn list(
-  rule: Rule,
-  total: Integer?,
-  constraints: Constraints,
-  count: Count,
-  edit budget: Budget,
-) -> (Outcome, List<Point>) {
-  claim fails == (Budget.spend failed)
-  claim if succeeds { are_ascending(result.1) }
-  claim if succeeds {
-    match result.0 {
-      :unsolvable(_) | :finite => true
-      :counted(shown, _) => shown == rule
-      :infinite(shown) => shown == rule and total is none
-      :every_pair | :incomplete(_) => false
-    }
-  }
-
-  claim if succeeds {
-    every pair: Pair {
-      if rule.gives(pair) and constraints.hold_at(pair) { result.0.accounts_for(result.1, pair) }
-    }
-  }
-
-  // There's nothing to list, so the limit can't leave an answer with an empty rule.
-  if rule.is_empty() { return (all_of([], constraints), []) }
-
-  if total is some(n) and not is_less(whole(max(longest_cut_list, count)), n) {
-    pairs = list_all(rule, constraints, edit budget)
-    return (all_of(pairs, constraints), pairs)
-  }
-
-  smallest = list_smallest(rule, constraints, count, edit budget)
-  (if total is some(n) { :counted(rule, n) } else { :infinite(rule) }, smallest)
-}
-
-// The verdict on an equation that has solutions, of which just these meet the constraints.
-fn all_of(pairs: [Point], constraints: Constraints) -> Outcome {
-  if not pairs.is_empty() { return :finite }
-  if not constraints.conditions.are_given() {
-    return :unsolvable(:completed_search("a divisor is zero at every pair that's left"))
-  }
-
-  :unsolvable(:completed_search("no solution of the equation meets the conditions"))
 }

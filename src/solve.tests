@@ -1,6 +1,8 @@
 // These compare the solver with a plain search of a square around the origin.
-import ./algebra { Linear, Quadratic }
+import big { Integer }
+import ./algebra { Linear, Point, Quadratic }
 import ./notation { Names }
+import ./whole { is_less, whole }
 
 type Small = Int where -9 <= it <= 9
 type Coefficients = [Int; 6]
