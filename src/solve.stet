@@ -21,8 +21,8 @@ pub fn solve(equation: Equation, conditions: Conditions, count: Count, limit: Si
   spec quadratic = equation.quadratic
   spec as_typed = Constraints { conditions, nonzero: equation.typed_divisors }
 
-  // Every pair that's listed is a solution, and all that a formula or a recurrence gives satisfy
-  // the equation.
+  // Every pair that's listed is a solution, and so makes no divisor zero. All that a formula or a
+  // recurrence gives satisfy the equation.
   claim every pair in result.pairs { is_solution(quadratic, as_typed, pair.value()) }
   claim result.outcome.only_gives_solutions(quadratic)
 
@@ -31,9 +31,8 @@ pub fn solve(equation: Equation, conditions: Conditions, count: Count, limit: Si
     rule.keeps_to(as_typed)
   }
 
-  // No pair that's listed divides by zero. Nor does one that's kept from a recurrence, or from
-  // "Every pair", by someone who heeds just the divisors that the answer names.
-  claim every pair in result.pairs { are_nonzero(equation.typed_divisors, pair.value()) }
+  // No pair divides by zero if it's kept from a recurrence, or from "Every pair", by someone who
+  // heeds just the divisors that the answer names.
   claim every pair: Pair {
     if quadratic.holds_at(pair) and conditions.hold_at(pair) {
       are_nonzero(result.named_divisors, pair) == are_nonzero(equation.typed_divisors, pair)
