@@ -3,42 +3,21 @@
 
 Usage: printed_answers.py [SEED [ROUNDS]], with the program's path in PROGRAM.
 """
-import collections
 import math
-import os
 import random
 import re
 import string
-import subprocess
 import sys
-from fractions import Fraction
 
-getattr(sys, "set_int_max_str_digits", lambda _: None)(0)
+sys.dont_write_bytecode = True
+from support.drawing import shapes, through
+from support.program import COUNT, check_limits, run
+from support.reading import formulas_in, function, pairs_after, rank, rule_in, starts_in, steps_in
+from support.reading import typed_difference
+
 REACH = 1500  # The plain search tries every x up to this size.
-COUNT = 8
 ALPHABETS = ["xy", "jktxy", string.ascii_lowercase]  # A formula's own letter is t, k or j.
-DEFAULT_LIMIT = 20_000_000
-seen = collections.Counter()  # Each kind of incomplete answer has to turn up.
-
-
-def run(equation, *options):
-    command = [os.environ["PROGRAM"], equation, "--count", str(COUNT), *options]
-    result = subprocess.run(command, capture_output=True, text=True)
-    assert result.stderr == ""
-    return result.returncode, result.stdout
-
-
-def function(printed, letters="x, y"):
-    code = re.sub(r"(?<=[0-9A-Za-z])(?=[A-Za-z])", "*", printed).replace("^", "**")
-    return eval(f"lambda {letters}: ({code})")
-
-
-def typed_function(equation, letters):
-    """The left side minus the right, as Python's own grammar reads them, in exact fractions."""
-    code = equation.replace("²", "^2").replace("−", "-").replace("^", "**")
-    code = re.sub(r"(?<=[0-9a-z)]) ?(?=[a-z(])", "*", code)
-    left, right = re.sub(r"\d+", r"F(\g<0>)", code).split("=")
-    return eval(f"lambda {', '.join(letters)}: ({left}) - ({right})", {"F": Fraction})
+seen = set()  # Each kind of incomplete answer has to turn up.
 
 
 def disguised(coefficients, letters, rng):
@@ -79,11 +58,6 @@ def in_x_and_y(output, letters):
     return re.sub("|".join(places), renamed, output, flags=re.M)
 
 
-def rank(pair):
-    x, y = pair
-    return abs(x) + abs(y), abs(x), -x, -y
-
-
 def whole_roots(a, b, c):
     """Of at^2 + bt + c. If that's always zero, these are a sample."""
     if a == 0:
@@ -92,11 +66,6 @@ def whole_roots(a, b, c):
     root = math.isqrt(max(square, 0))
     tops = [-b - root, -b + root] if root * root == square else []
     return [top // (2 * a) for top in tops if top % (2 * a) == 0]
-
-
-def pairs_after(title, output):
-    block = re.search(rf"^{title}.*:\n((?:  \(.*\n)*)", output, re.M)
-    return [eval(line) for line in block[1].splitlines()] if block else []
 
 
 def is_multiple(old, new):
@@ -183,45 +152,14 @@ def formula_gives(formula, pair):
     return False
 
 
-def check_incomplete(value, output, full):
-    """It says so, concludes nothing, and shows only what the full answer bears out."""
-    (steps, conclusion), (all_steps, full_conclusion) = output.split("\n\n"), full.split("\n\n")
-    assert f"{all_steps}\n".startswith(f"{steps}\n")
-    headline, rest = conclusion.split("\n", 1)
-    if headline.startswith("Incomplete: the work limit was reached while listing the smallest"):
-        assert rest == full_conclusion[full_conclusion.index("All solutions") :]
-        seen["recurrence" if "inverse" in rest else "formulas"] += 1
-        return
-
-    assert headline.startswith("Incomplete: the work limit was reached, so solutions may be")
-    assert re.fullmatch(r"(Found so far, as .*:\n(  \(-?\d+, -?\d+\)\n)+)?", rest)
-    found = pairs_after("Found so far", rest)
-    assert len(set(found)) == len(found) and all(value(*pair) == 0 for pair in found)
-    seen["some pairs" if found else "nothing"] += 1
-
-
-def check_limits(equation, value, full):
-    """Closes in on the least limit that's enough, which stops the work in each of its stages."""
-    too_low, enough = -1, DEFAULT_LIMIT
-    while enough - too_low > 1:
-        limit = max(too_low + 1, math.isqrt(max(too_low, 0) * enough))
-        code, output = run(equation, "--limit", str(limit))
-        if code == 3:
-            check_incomplete(value, output, full)
-            too_low = limit
-        else:
-            assert (code, output) == (0, full)
-            enough = limit
-
-
 def check(equation, letters, coefficients, planted, with_limits):
     """The coefficients only guide the plain search. What counts is the equation as it's typed."""
     a, b, c, d, e, f = coefficients
-    value = typed_function(equation, letters)
+    value = typed_difference(*equation.split("="), letters)
     code, output = run(equation)
     assert code == 0 and "Incomplete" not in output
     if with_limits:
-        check_limits(equation, value, output)
+        seen.update(check_limits(equation, [], output, rule_in(output), lambda *p: value(*p) == 0))
 
     output = in_x_and_y(output, letters)
     assert all(names == "(x, y)" for names in re.findall(r", as (.*):", output))
@@ -253,13 +191,13 @@ def check(equation, letters, coefficients, planted, with_limits):
     assert all(pair in listed for pair in known if rank(pair) < rank(listed[-1]))
     known.update(listed)
 
-    formulas = [function(", ".join(m), "t") for m in re.findall(r"  x = (.*), y = (.*)", output)]
+    formulas = formulas_in(output)
     assert all(value(*formula(t)) == 0 for formula in formulas for t in range(-3, 4))
 
     reached = set()
-    steps = [function(", ".join(m)) for m in re.findall(r"x' = (.*), y' = (.*)", output)]
+    steps = steps_in(output)
     for step, inverse in zip(steps, reversed(steps)):
-        for pair in pairs_after("All solutions come from", output):
+        for pair in starts_in(output):
             far = 10**12 * max(rank(p)[0] for p in known | {pair})
             while rank(pair)[0] <= far:
                 assert value(*pair) == 0
@@ -270,32 +208,18 @@ def check(equation, letters, coefficients, planted, with_limits):
     assert all(p in reached or any(formula_gives(g, p) for g in formulas) for p in known)
 
 
-def shapes(draw):
-    """The terms with unknowns, for a general conic and for each kind that chance seldom gives."""
-    g, p, q, r, s, d, e = (draw() for _ in range(7))
-    yield p, q, r, d, e
-    yield p, 0, q, d, 0
-    yield g * p, g * q, g * r, d, e
-    yield p * r, p * s + q * r, q * s, d, e
-    yield p * r, p * s + q * r, q * s, d * p + e * r, d * q + e * s
-    yield g * p * p, 2 * g * p * q, g * q * q, d, e
-    yield g * p * p, 2 * g * p * q, g * q * q, d * p, d * q
-    yield 0, q, 0, d, e
-    yield 0, 0, 0, d, e
-
-
 def main(seed=1, rounds=40):
     rng, typing = random.Random(seed), random.Random(f"typing {seed}")
     for round_number in range(rounds):
         size = rng.choice([2, 5, 12, 30])
-        for a, b, c, d, e in shapes(lambda: rng.randint(-size, size)):
+        for shape in shapes(lambda: rng.randint(-size, size)):
             spread = rng.choice([3, 100, 5000])
-            x, y = rng.randint(-spread, spread), rng.randint(-spread, spread)
-            through = -(a * x * x + b * x * y + c * y * y + d * x + e * y)
-            for f, planted in (through, [(x, y)]), (rng.randint(-size * size, size * size), []):
+            pair = rng.randint(-spread, spread), rng.randint(-spread, spread)
+            constant = rng.randint(-size * size, size * size)
+            for curve, planted in (through(shape, pair), [pair]), ((*shape, constant), []):
                 letters = sorted(typing.sample(typing.choice(ALPHABETS), 2))
                 common = typing.choice([1, 1, 6, 60])  # Chance seldom gives all six a factor.
-                coefficients = [common * n for n in (a, b, c, d, e, f)]
+                coefficients = [common * n for n in curve]
                 equation = disguised(coefficients, letters, typing)
                 try:
                     check(equation, letters, coefficients, planted, round_number % 4 == 0)
@@ -303,7 +227,7 @@ def main(seed=1, rounds=40):
                     print(f"wrong answer for {equation}")
                     raise
 
-    assert set(seen) == {"nothing", "some pairs", "formulas", "recurrence"}, seen
+    assert seen == {"nothing", "some pairs", "formulas", "recurrence"}, seen
 
 
 if __name__ == "__main__":

@@ -7,17 +7,16 @@ Usage: printed_fractions.py [SEED [ROUNDS]], with the program's path in PROGRAM.
 """
 import collections
 import math
-import os
 import random
 import re
-import subprocess
 import sys
 from fractions import Fraction
 
 sys.dont_write_bytecode = True
-from printed_answers import function, pairs_after, run, shapes, typed_function
-from printed_conditions import NONE, Conditions, check_limits, drawn_chain, expected_conclusion
-from printed_conditions import listing
+from support.drawing import drawn_chain, shapes, through
+from support.model import NONE, Conditions, expected_conclusion, listing
+from support.program import check_limits, launch, run
+from support.reading import function, pairs_after, starts_in, steps_in, typed_difference
 
 # A polynomial maps the powers of x and y to their coefficient, which isn't zero.
 POWERS = [(2, 0), (1, 1), (0, 2), (1, 0), (0, 1), (0, 0)]
@@ -89,7 +88,7 @@ def typed(terms, rng):
 
 def has_value(equation, pair):
     try:
-        equation(*map(Fraction, pair))
+        equation(*pair)
     except ZeroDivisionError:
         return False
     return True
@@ -97,8 +96,8 @@ def has_value(equation, pair):
 
 def zero_on_chains(plain, divisors, is_allowed):
     """The divisors that are zero at an allowed pair of a recurrence. None is far along a chain."""
-    pairs = set(pairs_after("All solutions come from", plain))
-    for step in [function(", ".join(m)) for m in re.findall(r"x' = (.*), y' = (.*)", plain)]:
+    pairs = set(starts_in(plain))
+    for step in steps_in(plain):
         for _ in range(20):
             pairs |= {step(*pair) for pair in pairs if abs(pair[0]) < 10**30}
     return [d for d in divisors if any(function(d)(*p) == 0 and is_allowed(*p) for p in pairs)]
@@ -108,12 +107,12 @@ def with_defined_starts(text, value):
     """Each start goes forward by the printed step until the typed equation has a value there."""
     if not text or "inverse" not in text:
         return text
-    step = function(", ".join(re.search(r"x' = (.*), y' = (.*)", text).groups()))
-    starts = pairs_after("All solutions come from", text)
+    step = steps_in(text)[0]
+    starts = starts_in(text)
     moved = starts
     while not all(has_value(value, pair) for pair in moved):
         moved = [pair if has_value(value, pair) else step(*pair) for pair in moved]
-    assert all(value(*map(Fraction, pair)) == 0 for pair in moved)
+    assert all(value(*pair) == 0 for pair in moved)
     seen["moved start", "!= 0" in text] += moved != starts
     title = "All solutions come from these starts"
     return text.replace(listing(title, starts), listing(title, moved))
@@ -133,7 +132,7 @@ def reworded(text, where, named):
 def check(terms, where, rng, with_limits):
     equation, coefficients = typed(terms, rng), multiplied_through(terms)
     if coefficients is None:
-        result = subprocess.run([os.environ["PROGRAM"], equation], capture_output=True, text=True)
+        result = launch(equation)
         assert (result.returncode, result.stdout) == (2, ""), equation
         assert re.fullmatch(r"conic: column \d+: .* degree above two.*\n", result.stderr)
         seen["refused"] += 1
@@ -142,7 +141,7 @@ def check(terms, where, rng, with_limits):
         assert "\n\nEvery pair of whole numbers " in run(equation)[1], equation
         return
 
-    value, given = typed_function(equation, "xy"), Conditions(where or "0 < 1")
+    value, given = typed_difference(*equation.split("=")), Conditions(where or "0 < 1")
     divisors = [primitive(d) for _, below in terms for d in below]
     divisors = [written(polynomial(*d)) for d in dict.fromkeys(divisors)]
     conditions = Conditions(where or "0 < 1")
@@ -163,7 +162,7 @@ def check(terms, where, rng, with_limits):
         seen[kind, "as usual" if conclusion == plain else "poles"] += 1
 
     def is_solution(*pair):
-        return conditions.hold(*pair) and value(*map(Fraction, pair)) == 0
+        return conditions.hold(*pair) and value(*pair) == 0
 
     options = ["--where", where] if where else []
     try:
@@ -205,9 +204,9 @@ def main(seed=1, rounds=25):
     rng = random.Random(seed)
     for round_number in range(rounds):
         size = rng.choice([2, 5, 12])
-        for a, b, c, d, e in shapes(lambda: rng.randint(-size, size)):
-            x, y = planted = rng.randint(-9, 9), rng.randint(-9, 9)
-            curve = a, b, c, d, e, -(a * x * x + b * x * y + c * y * y + d * x + e * y)
+        for shape in shapes(lambda: rng.randint(-size, size)):
+            planted = rng.randint(-9, 9), rng.randint(-9, 9)
+            curve = through(shape, planted)
             for where in "", drawn_chain(curve, planted, rng):
                 divisors = [drawn_divisor(planted, rng) for _ in range(rng.randint(1, 2))]
                 terms = as_fractions(polynomial(*curve), divisors, rng)
@@ -215,6 +214,7 @@ def main(seed=1, rounds=25):
 
             # Terms that aren't made to fit. The first has a divisor that cancels.
             pool = [drawn_divisor(planted, rng) for _ in range(3)]
+            a, _, _, d, e = shape
             terms = [(times(polynomial(*pool[0]), polynomial(d, e, a)), pool[:1])]
             for _ in range(rng.randint(1, 2)):
                 top = polynomial(*(rng.randint(-2, 2) for _ in range(rng.choice([1, 1, 3]))))
@@ -226,4 +226,5 @@ def main(seed=1, rounds=25):
     assert all(seen["moved start", is_named] for is_named in (True, False)), seen
 
 
-main(*map(int, sys.argv[1:]))
+if __name__ == "__main__":
+    main(*map(int, sys.argv[1:]))
