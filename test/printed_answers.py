@@ -159,7 +159,7 @@ def check(equation, letters, coefficients, planted, with_limits):
     code, output = run(equation)
     assert code == 0 and "Incomplete" not in output
     if with_limits:
-        seen.update(check_limits(equation, [], output, rule_in(output), lambda *p: value(*p) == 0))
+        seen.update(check_limits(equation, [], output, rule_in(output), lambda p: value(*p) == 0))
 
     output = in_x_and_y(output, letters)
     assert all(names == "(x, y)" for names in re.findall(r", as (.*):", output))

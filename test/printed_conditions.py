@@ -8,31 +8,15 @@ import sys
 
 sys.dont_write_bytecode = True
 from support.drawing import drawn_chain, shapes, through
-from support.model import Conditions, expected_conclusion, seen
-from support.program import check_limits, run
-from support.reading import function
+from support.model import Puzzle, check_puzzle
+
+seen = set()  # Each method has to turn up with each verdict that it can have.
 
 
 def check(coefficients, chains, with_limits=False):
     equation = "{}x^2 + {}xy + {}y^2 + {}x + {}y + {} = 0".format(*coefficients)
-    typed = ", ".join(chains)
-    options = [word for chain in chains for word in ("--where", chain)]
-    conditions, value = Conditions(typed), function(equation[:-4])
-    code, plain = run(equation)
-    assert code == 0
-
-    working, conclusion = plain.split("\n\n")
-    conclusion, rule = expected_conclusion(coefficients, conclusion, conditions)
-    expected = f"{working}\n\n{conclusion}".replace("\n", f"\nWhere: {typed}\n", 1)
-    try:
-        assert run(equation, *options) == (0, expected)
-        if with_limits:
-            check_limits(
-                equation, options, expected, rule, lambda *p: value(*p) == 0 and conditions.hold(*p)
-            )
-    except AssertionError:
-        print(f"wrong answer for {equation} where {typed}. Expected:\n{expected[:3000]}")
-        raise
+    _, expected = check_puzzle(Puzzle(equation, coefficients, chains), equation, with_limits)
+    seen.add((expected.method, expected.verdict))
 
 
 def main(seed=1, rounds=40):
@@ -49,9 +33,9 @@ def main(seed=1, rounds=40):
     # Chance seldom gives these: over 1,000 pairs on chains, and a crossing among too many to list.
     check((1, -1, -1, 0, 0, -11 * 19), ["-10^60 < x < 10^60"], with_limits=True)
     check((1, 0, -1, -2, 4, -3), ["-10^60 < x < 10^60"])
-    kinds = ["search", "formulas", "recurrence"]
-    assert all(seen[kind, "none"] and seen[kind, "listed"] for kind in kinds), seen
-    assert all(seen[kind, "counted"] and seen[kind, "endless"] for kind in kinds[1:]), seen
+    for method in "search", "formulas", "recurrence":
+        verdicts = ["none", "listed"] + ([] if method == "search" else ["counted", "endless"])
+        assert all((method, verdict) in seen for verdict in verdicts), seen
 
 
 if __name__ == "__main__":

@@ -14,15 +14,13 @@ from fractions import Fraction
 
 sys.dont_write_bytecode = True
 from support.drawing import drawn_chain, shapes, through
-from support.model import NONE, Conditions, expected_conclusion, listing
-from support.program import check_limits, launch, run
-from support.reading import function, pairs_after, starts_in, steps_in, typed_difference
+from support.model import Puzzle, check_puzzle
+from support.program import launch, run
+from support.reading import starts_in
 
 # A polynomial maps the powers of x and y to their coefficient, which isn't zero.
 POWERS = [(2, 0), (1, 1), (0, 2), (1, 0), (0, 1), (0, 0)]
-KEEP = "Keep only the pairs that meet the conditions.\n"
-ALL_POLES = "No solutions. Completed search: a divisor is zero at every pair that's left.\n"
-seen = collections.Counter()
+seen = set()  # The cases that have turned up. `main` ends with those that have to.
 
 
 def polynomial(*coefficients):
@@ -86,93 +84,34 @@ def typed(terms, rng):
     return f"{side(terms[:at], 1)} = {side(terms[at:], -1)}"
 
 
-def has_value(equation, pair):
-    try:
-        equation(*pair)
-    except ZeroDivisionError:
-        return False
-    return True
+def check_refusal(equation):
+    result = launch(equation)
+    assert (result.returncode, result.stdout) == (2, ""), equation
+    assert re.fullmatch(r"conic: column \d+: .* degree above two.*\n", result.stderr)
+    seen.add("refused")
 
 
-def zero_on_chains(plain, divisors, is_allowed):
-    """The divisors that are zero at an allowed pair of a recurrence. None is far along a chain."""
-    pairs = set(starts_in(plain))
-    for step in steps_in(plain):
-        for _ in range(20):
-            pairs |= {step(*pair) for pair in pairs if abs(pair[0]) < 10**30}
-    return [d for d in divisors if any(function(d)(*p) == 0 and is_allowed(*p) for p in pairs)]
+def divisors_of(terms):
+    """Each one once, in the order that they're typed, and written as they're printed."""
+    divisors = [primitive(divisor) for _, below in terms for divisor in below]
+    return [written(polynomial(*divisor)) for divisor in dict.fromkeys(divisors)]
 
 
-def with_defined_starts(text, value):
-    """Each start goes forward by the printed step until the typed equation has a value there."""
-    if not text or "inverse" not in text:
-        return text
-    step = steps_in(text)[0]
-    starts = starts_in(text)
-    moved = starts
-    while not all(has_value(value, pair) for pair in moved):
-        moved = [pair if has_value(value, pair) else step(*pair) for pair in moved]
-    assert all(value(*pair) == 0 for pair in moved)
-    seen["moved start", "!= 0" in text] += moved != starts
-    title = "All solutions come from these starts"
-    return text.replace(listing(title, starts), listing(title, moved))
-
-
-def reworded(text, where, named):
-    """What's printed under --where, as it reads with divisors."""
-    if text and named:
-        text = text.replace(KEEP, f"{KEEP}Keep only the pairs with {' and '.join(named)}.\n")
-    if not text or where:
-        return text
-    if set(re.findall(", for (.*)", text)) == {"any t"}:
-        text = text.replace(", for any t", "").replace("t is a whole", "t is any whole")
-    return text.replace(KEEP, "").replace(NONE, ALL_POLES)
-
-
-def check(terms, where, rng, with_limits):
-    equation, coefficients = typed(terms, rng), multiplied_through(terms)
-    if coefficients is None:
-        result = launch(equation)
-        assert (result.returncode, result.stdout) == (2, ""), equation
-        assert re.fullmatch(r"conic: column \d+: .* degree above two.*\n", result.stderr)
-        seen["refused"] += 1
+def check(terms, chains, rng, with_limits):
+    equation, curve = typed(terms, rng), multiplied_through(terms)
+    if curve is None:
+        check_refusal(equation)
         return
-    if not any(coefficients):
+    if not any(curve):
         assert "\n\nEvery pair of whole numbers " in run(equation)[1], equation
         return
 
-    value, given = typed_difference(*equation.split("=")), Conditions(where or "0 < 1")
-    divisors = [primitive(d) for _, below in terms for d in below]
-    divisors = [written(polynomial(*d)) for d in dict.fromkeys(divisors)]
-    conditions = Conditions(where or "0 < 1")
-    conditions.gaps += map(function, divisors)
-    conditions.hold = lambda *pair: given.hold(*pair) and has_value(value, pair)
-
-    code, plain = run(f"{written(polynomial(*coefficients))} = 0")
-    assert code == 0
-    working, plain = plain.split("\n\n")
-    named = [f"{d} != 0" for d in zero_on_chains(plain, divisors, given.hold)]
-    both = expected_conclusion(coefficients, plain, conditions)
-    conclusion, rule = (with_defined_starts(reworded(text, where, named), value) for text in both)
-    expected = f"{working}\n\n{conclusion}"
-    if where:
-        expected = expected.replace("\n", f"\nWhere: {where}\n", 1)
-    else:
-        kind = "recurrence" if "inverse" in plain else "formulas" if "All" in plain else "search"
-        seen[kind, "as usual" if conclusion == plain else "poles"] += 1
-
-    def is_solution(*pair):
-        return conditions.hold(*pair) and value(*pair) == 0
-
-    options = ["--where", where] if where else []
-    try:
-        assert run(equation, *options) == (0, expected)
-        assert all(is_solution(*p) for p in pairs_after("(?:Exactly|The smallest)", expected))
-        if with_limits:
-            check_limits(equation, options, expected, rule, is_solution)
-    except AssertionError:
-        print(f"wrong answer for {equation} where {where}. Expected:\n{expected[:3000]}")
-        raise
+    puzzle = Puzzle(equation, curve, chains, divisors_of(terms))
+    plain, expected = check_puzzle(puzzle, f"{written(polynomial(*curve))} = 0", with_limits)
+    if not chains:
+        seen.add((expected.method, "as usual" if expected.conclusion == plain else "poles"))
+    if expected.method == "recurrence" and set(starts_in(expected.rule)) - set(starts_in(plain)):
+        seen.add(("moved start", "named" if "!= 0" in expected.rule else "not named"))
 
 
 def drawn_divisor(planted, rng):
@@ -207,10 +146,10 @@ def main(seed=1, rounds=25):
         for shape in shapes(lambda: rng.randint(-size, size)):
             planted = rng.randint(-9, 9), rng.randint(-9, 9)
             curve = through(shape, planted)
-            for where in "", drawn_chain(curve, planted, rng):
+            for chains in [], [drawn_chain(curve, planted, rng)]:
                 divisors = [drawn_divisor(planted, rng) for _ in range(rng.randint(1, 2))]
                 terms = as_fractions(polynomial(*curve), divisors, rng)
-                check(terms, where, rng, with_limits=round_number % 8 == 0)
+                check(terms, chains, rng, with_limits=round_number % 8 == 0)
 
             # Terms that aren't made to fit. The first has a divisor that cancels.
             pool = [drawn_divisor(planted, rng) for _ in range(3)]
@@ -219,11 +158,11 @@ def main(seed=1, rounds=25):
             for _ in range(rng.randint(1, 2)):
                 top = polynomial(*(rng.randint(-2, 2) for _ in range(rng.choice([1, 1, 3]))))
                 terms.append((top, rng.choices(pool, [6, 1, 1], k=rng.choice([0, 0, 1, 2]))))
-            check(terms, "", rng, with_limits=False)
+            check(terms, [], rng, with_limits=False)
 
-    kinds = ["search", "formulas", "recurrence"]
-    assert seen["refused"] and all(seen[k, "poles"] and seen[k, "as usual"] for k in kinds), seen
-    assert all(seen["moved start", is_named] for is_named in (True, False)), seen
+    assert {"refused", ("moved start", "named"), ("moved start", "not named")} <= seen, seen
+    for method in "search", "formulas", "recurrence":
+        assert {(method, "poles"), (method, "as usual")} <= seen, seen
 
 
 if __name__ == "__main__":

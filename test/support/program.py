@@ -51,5 +51,5 @@ def check_incomplete(output, full, rule, is_solution):
     assert headline.startswith("Incomplete: the work limit was reached, so solutions may be")
     assert re.fullmatch(r"(Found so far, as .*:\n(  \(-?\d+, -?\d+\)\n)+)?", rest)
     found = pairs_after("Found so far", rest)
-    assert len(set(found)) == len(found) and all(is_solution(*pair) for pair in found)
+    assert len(set(found)) == len(found) and all(map(is_solution, found))
     return "some pairs" if found else "nothing"
