@@ -1,64 +1,105 @@
 // These tests run the real main on a simulated machine. They're arranged by subject.
 import server/scenarios { CommandResult, run_command }
 
-fn with_tool(scene: fn()) { scenarios.run(main, autostart: false, scene) }
-
-fn expect_output(arguments: Str, expected: Str, exit_code: u8 = 0) {
-  with_tool(() => {
-    expect run_command(arguments) == CommandResult { exit_code, stdout: "{expected}\n" }
-  })
+fn conic(arguments: Str) -> CommandResult {
+  var outcome: CommandResult? = none
+  scenarios.run(main, autostart: false, () => { outcome = run_command(arguments) })
+  outcome else panic("the command didn't run")
 }
 
-// What's printed after the steps.
+fn expect_output(arguments: Str, expected: Str, exit_code: u8 = 0) {
+  expect conic(arguments) == CommandResult { exit_code, stdout: "{expected}\n" }
+}
+
+// What's printed after the working.
 fn expect_conclusion(arguments: Str, expected: Str, exit_code: u8 = 0) {
-  with_tool(() => {
-    run = run_command(arguments)
-    expect run.stdout.cut_text("\n\n").1 == "{expected}\n"
-    expect run.exit_code == exit_code
-  })
+  run = conic(arguments)
+  expect run.stdout.cut_text("\n\n").1 == "{expected}\n"
+  expect run.exit_code == exit_code
 }
 
 fn expect_refusal(arguments: Str, message: Str) {
-  with_tool(() => {
-    expect run_command(arguments) == CommandResult { exit_code: 2, stderr: "conic: {message}\n" }
-  })
+  expect conic(arguments) == CommandResult { exit_code: 2, stderr: "conic: {message}\n" }
 }
+
+// ---- Text that several answers have ----
+
+const search_cut_short = "Incomplete: the work limit was reached, so solutions may be missing. Raise --limit to go further."
+const list_cut_short = "Incomplete: the work limit was reached while listing the smallest solutions. Raise --limit or lower --count."
+
+const none_meets_conditions =
+  "No solutions. Completed search: no solution of the equation meets the conditions."
+
+const discriminant_one =
+  "The discriminant is 1, which is a square: the hyperbolic case that factors."
+
+const discriminant_eight =
+  "The discriminant is 8, which is positive and not a square: the hyperbolic case."
+
+const divisors_of_36: Text = """
+  {discriminant_one}
+  Factor, with U = x - 6 and V = y - 6: UV = 36.
+  Try each pair of divisors of 36.
+  """
+
+const unit_of_root_two = """
+  Written as X + Y sqrt(2), it has 1 basic solution.
+  A continued fraction gives the least unit of norm 1, 3 + 2 sqrt(2).
+  Every solution is plus or minus a basic one, times a power of that unit.
+  """
+
+// For side(side + 1)/2 = root^2.
+fn triangular_working(side: Str, root: Str) -> Text {
+  """
+    {discriminant_eight}
+    Complete the squares, with X = 2{side} + 1 and Y = {root}: X^2 - 8Y^2 = 1.
+    Written as X + Y sqrt(8), it has 1 basic solution.
+    A continued fraction gives the least unit of norm 1, 3 + sqrt(8).
+    Every solution is plus or minus a basic one, times a power of that unit.
+    """
+}
+
+const triangular_steps_in_m_n = """
+  by repeating this step:
+    m' = 3m + 2n + 1, n' = 4m + 3n + 1
+  or its inverse:
+    m' = 3m - 2n - 1, n' = -4m + 3n + 1
+  """
+
+const triangular_steps_in_x_y = """
+  by repeating this step:
+    x' = 3x + 4y + 1, y' = 2x + 3y + 1
+  or its inverse:
+    x' = 3x - 4y + 1, y' = -2x + 3y - 1
+  """
 
 // ---- The command line ----
 
 test "an equation may begin with a minus sign" with scenarios {
-  with_tool(() => {
-    expect run_command("-x^2=y").stdout.starts_with("Equation: -x^2 - y = 0\n")
-  })
+  expect conic("-x^2=y").stdout.starts_with("Equation: -x^2 - y = 0\n")
 }
 
 test "a mistake in the command line exits with 2" with scenarios {
-  with_tool(() => {
-    expect run_command("'x^3 = y'") == CommandResult {
-      exit_code: 2,
-      stderr: "conic: column 1: a term here has a degree above two\n",
-    }
+  expect conic("'x^3 = y'") == CommandResult {
+    exit_code: 2,
+    stderr: "conic: column 1: a term here has a degree above two\n",
+  }
 
-    expect run_command("").exit_code == 2
-    expect run_command("--help").stdout.contains("usage")
-  })
+  expect conic("").exit_code == 2
+  expect conic("--help").stdout.contains("usage")
 }
 
 test "ten solutions are listed unless --count says otherwise" with scenarios {
-  with_tool(() => {
-    for (option, count) in [("", 10), ("--count 1", 1), ("--count 25", 25)] {
-      printed = run_command("'x = y' {option}").stdout
-      expect printed.contains("The smallest {count}, as")
-      expect printed.count("\n  (") == count
-    }
-  })
+  for (option, count) in [("", 10), ("--count 1", 1), ("--count 25", 25)] {
+    printed = conic("'x = y' {option}").stdout
+    expect printed.contains("The smallest {count}, as")
+    expect printed.count("\n  (") == count
+  }
 }
 
 test "conditions are shown as typed, on one line" with scenarios {
-  with_tool(() => {
-    printed = run_command("'x = y' --where '-5<x ,y  >= 2²' --where='x >\n0'").stdout
-    expect printed.lines()[1] == "Where: -5<x ,y  >= 2², x > 0"
-  })
+  printed = conic("'x = y' --where '-5<x ,y  >= 2²' --where='x >\n0'").stdout
+  expect printed.lines()[1] == "Where: -5<x ,y  >= 2², x > 0"
 }
 
 // ---- Refusals ----
@@ -150,11 +191,9 @@ test "what only looks like a refused form is still answered" with scenarios {
         (4, 8)
       """,
   )
-  with_tool(() => {
-    for conditions in ["'y < 8, 0 < x'", "'x < y, x < 8'", "'0 < x' --where 'y < 8'"] {
-      expect run_command("'x + y = 10' --where {conditions}").stdout.contains("Infinitely many")
-    }
-  })
+  for conditions in ["'y < 8, 0 < x'", "'x < y, x < 8'", "'0 < x' --where 'y < 8'"] {
+    expect conic("'x + y = 10' --where {conditions}").stdout.contains("Infinitely many")
+  }
 }
 
 // ---- Lines and identities ----
@@ -364,9 +403,7 @@ test "a finite list is sifted by a chain of comparisons" with scenarios {
     """
       Equation: xy - 6x - 6y = 0
       Where: 0 < x <= y/2
-      The discriminant is 1, which is a square: the hyperbolic case that factors.
-      Factor, with U = x - 6 and V = y - 6: UV = 36.
-      Try each pair of divisors of 36.
+      {divisors_of_36}
 
       Exactly 3 solutions, as (x, y):
         (9, 18)
@@ -428,7 +465,7 @@ test "too many to list are counted, with a crossing once" with scenarios {
     """
       Equation: xy = 0
       Where: -10^12 <= x <= 10^12, 0 <= y < 5
-      The discriminant is 1, which is a square: the hyperbolic case that factors.
+      {discriminant_one}
       Factor, with U = x and V = y: UV = 0.
       So U = 0 or V = 0: two lines that cross.
       Solve x = 0 by Euclid's algorithm.
@@ -449,20 +486,18 @@ test "too many to list are counted, with a crossing once" with scenarios {
 
 test "a list that's cut from infinitely many is in full up to 1,000, or up to --count"
     with scenarios {
-  with_tool(() => {
-    for (arguments, verdict, listed) in [
-      ("'x = y' --where '0 < x <= 1000'", "Exactly 1,000 solutions, as", 1000),
-      ("'x = y' --where '0 < x <= 1001'", "Exactly 1001 solutions.\n", 10),
-      ("'x = y' --where '0 < x <= 1001' --count 1001", "Exactly 1,001 solutions, as", 1001),
-      ("'x = y' --where '0 < x <= 1002' --count 1001", "Exactly 1002 solutions.\n", 1001),
-      ("'xy = 0' --where '0 <= x <= 500, 0 <= y < 500'", "Exactly 1,000 solutions, as", 1000),
-      ("'xy = 10^40' --where 'x > 0'", "Exactly 1,681 solutions, as", 1681),
-    ] {
-      printed = run_command(arguments).stdout
-      expect printed.contains(verdict) and printed.count("\n  (") == listed
-      expect printed.contains("All solutions") == verdict.ends_with(".\n")
-    }
-  })
+  for (arguments, verdict, listed) in [
+    ("'x = y' --where '0 < x <= 1000'", "Exactly 1,000 solutions, as", 1000),
+    ("'x = y' --where '0 < x <= 1001'", "Exactly 1001 solutions.\n", 10),
+    ("'x = y' --where '0 < x <= 1001' --count 1001", "Exactly 1,001 solutions, as", 1001),
+    ("'x = y' --where '0 < x <= 1002' --count 1001", "Exactly 1002 solutions.\n", 1001),
+    ("'xy = 0' --where '0 <= x <= 500, 0 <= y < 500'", "Exactly 1,000 solutions, as", 1000),
+    ("'xy = 10^40' --where 'x > 0'", "Exactly 1,681 solutions, as", 1681),
+  ] {
+    printed = conic(arguments).stdout
+    expect printed.contains(verdict) and printed.count("\n  (") == listed
+    expect printed.contains("All solutions") == verdict.ends_with(".\n")
+  }
 }
 
 test "an unsolvable equation keeps its reason, and any other gets that of the conditions"
@@ -476,10 +511,7 @@ test "an unsolvable equation keeps its reason, and any other gets that of the co
     "No solutions. Completed search: every Y with |Y| <= 0.",
   )
   for equation in ["3x + 5y = 7", "x^2 + y^2 = 1", "y = -x^2", "xy = -6"] {
-    expect_conclusion(
-      "'{equation}' --where 'x > 0, y > 0'",
-      "No solutions. Completed search: no solution of the equation meets the conditions.",
-    )
+    expect_conclusion("'{equation}' --where 'x > 0, y > 0'", none_meets_conditions)
   }
 }
 
@@ -491,9 +523,7 @@ test "fractions are multiplied through, and then the conditions apply" with scen
     """
       Equation: -xy + 6x + 6y = 0
       Where: 0 < x <= y
-      The discriminant is 1, which is a square: the hyperbolic case that factors.
-      Factor, with U = x - 6 and V = y - 6: UV = 36.
-      Try each pair of divisors of 36.
+      {divisors_of_36}
 
       Exactly 5 solutions, as (x, y):
         (12, 12)
@@ -510,7 +540,7 @@ test "a numerator may have degree two" with scenarios {
     "'y = (x^2 + 1)/(x + 2)'",
     """
       Equation: -x^2 + xy + 2y - 1 = 0
-      The discriminant is 1, which is a square: the hyperbolic case that factors.
+      {discriminant_one}
       Complete the squares, with X = 2x - y and Y = y + 4: X^2 - Y^2 = -20.
       Factor, with U = x - y - 2 and V = x + 2: UV = -5.
       Try each pair of divisors of -5.
@@ -529,7 +559,7 @@ test "divisors that are multiples of each other count as one" with scenarios {
     "'3/(2 - 2x) + 1/(x - 1) = y/4'",
     """
       Equation: -xy + y - 2 = 0
-      The discriminant is 1, which is a square: the hyperbolic case that factors.
+      {discriminant_one}
       Factor, with U = x - 1 and V = y: UV = -2.
       Try each pair of divisors of -2.
 
@@ -563,15 +593,6 @@ test "a formula that makes no divisor zero is given as usual" with scenarios {
 
 test "a list leaves out a pair that divides by zero, and doesn't count it" with scenarios {
   expect_conclusion("'1/x + 1/y = 1'", "Exactly 1 solution, as (x, y):\n  (2, 2)")
-  expect_conclusion(
-    "'x^2/(y - 10^20) = (10^40 - y^2)/(y - 10^20)' --limit 100",
-    """
-      Incomplete: the work limit was reached, so solutions may be missing. Raise --limit to go further.
-      Found so far, as (x, y):
-        (0, -100000000000000000000)
-      """,
-    exit_code: 3,
-  )
   expect_conclusion(
     "'x/y = 1' --where '-1000 <= x <= 1000' --count 1",
     """
@@ -608,10 +629,7 @@ test "an equation may have no solution because each pair divides by zero" with s
     )
   }
 
-  expect_conclusion(
-    "'x/y = 2' --where '0 <= y < 1'",
-    "No solutions. Completed search: no solution of the equation meets the conditions.",
-  )
+  expect_conclusion("'x/y = 2' --where '0 <= y < 1'", none_meets_conditions)
 }
 
 // ---- Pell's equation and its recurrences ----
@@ -621,11 +639,7 @@ test "which triangular numbers are squares" with scenarios {
     "'n(n+1)/2 = m^2' --count 4",
     """
       Equation: -2m^2 + n^2 + n = 0
-      The discriminant is 8, which is positive and not a square: the hyperbolic case.
-      Complete the squares, with X = 2n + 1 and Y = m: X^2 - 8Y^2 = 1.
-      Written as X + Y sqrt(8), it has 1 basic solution.
-      A continued fraction gives the least unit of norm 1, 3 + sqrt(8).
-      Every solution is plus or minus a basic one, times a power of that unit.
+      {triangular_working("n", "m")}
 
       Infinitely many solutions.
       The smallest 4, as (m, n):
@@ -636,31 +650,24 @@ test "which triangular numbers are squares" with scenarios {
       All solutions come from these starts, as (m, n):
         (0, 0)
         (0, -1)
-      by repeating this step:
-        m' = 3m + 2n + 1, n' = 4m + 3n + 1
-      or its inverse:
-        m' = 3m - 2n - 1, n' = -4m + 3n + 1
+      {triangular_steps_in_m_n}
       """,
   )
 }
 
 test "the recurrence is the shortest that keeps pairs whole" with scenarios {
-  with_tool(() => {
-    expect run_command("'x^2 - xy - y^2 = 1'").stdout.contains("x' = 2x + y, y' = x + y\n")
-    expect run_command("'x^2 - 61y^2 = 1'").stdout.contains("x' = 1766319049x + 13795392780y,")
+  expect conic("'x^2 - xy - y^2 = 1'").stdout.contains("x' = 2x + y, y' = x + y\n")
+  expect conic("'x^2 - 61y^2 = 1'").stdout.contains("x' = 1766319049x + 13795392780y,")
 
-    pentagonal = run_command("'n(3n-1)/2 = m(m+1)/2'").stdout
-    expect pentagonal.contains("with U = 6n - 1 and V = 2m + 1: U^2 - 3V^2 = -2.\n")
-    expect pentagonal.contains("m' = 7m + 12n + 1, n' = 4m + 7n + 1\n")
-  })
+  pentagonal = conic("'n(3n-1)/2 = m(m+1)/2'").stdout
+  expect pentagonal.contains("with U = 6n - 1 and V = 2m + 1: U^2 - 3V^2 = -2.\n")
+  expect pentagonal.contains("m' = 7m + 12n + 1, n' = 4m + 7n + 1\n")
 }
 
 // 1 + sqrt(2) is a smaller unit, but its norm is -1.
 test "a unit is only called the least of those with its norm" with scenarios {
-  with_tool(() => {
-    printed = run_command("'x^2 - 2y^2 = -1'").stdout
-    expect printed.contains("gives the least unit of norm 1, 3 + 2 sqrt(2).\n")
-  })
+  printed = conic("'x^2 - 2y^2 = -1'").stdout
+  expect printed.contains("gives the least unit of norm 1, 3 + 2 sqrt(2).\n")
 }
 
 test "Pell's equation may have no solution, only fractions, or only its center" with scenarios {
@@ -683,11 +690,7 @@ test "a recurrence loses the starts whose chains never qualify" with scenarios {
     """
       Equation: -2m^2 + n^2 + n = 0
       Where: m > 0, n > 0
-      The discriminant is 8, which is positive and not a square: the hyperbolic case.
-      Complete the squares, with X = 2n + 1 and Y = m: X^2 - 8Y^2 = 1.
-      Written as X + Y sqrt(8), it has 1 basic solution.
-      A continued fraction gives the least unit of norm 1, 3 + sqrt(8).
-      Every solution is plus or minus a basic one, times a power of that unit.
+      {triangular_working("n", "m")}
 
       Infinitely many solutions.
       The smallest 4, as (m, n):
@@ -697,10 +700,7 @@ test "a recurrence loses the starts whose chains never qualify" with scenarios {
         (204, 288)
       All solutions come from these starts, as (m, n):
         (0, 0)
-      by repeating this step:
-        m' = 3m + 2n + 1, n' = 4m + 3n + 1
-      or its inverse:
-        m' = 3m - 2n - 1, n' = -4m + 3n + 1
+      {triangular_steps_in_m_n}
       Keep only the pairs that meet the conditions.
       """,
   )
@@ -712,12 +712,10 @@ test "the first solution past a far bound is found" with scenarios {
     """
       Equation: 2b^2 - n^2 - 2b + n = 0
       Where: n > 10^12, b > 0
-      The discriminant is 8, which is positive and not a square: the hyperbolic case.
+      {discriminant_eight}
       Complete the squares, with X = 2n - 1 and Y = 2b - 1: X^2 - 2Y^2 = -1.
       Expand (Z + sqrt(2))/M as a continued fraction, wherever M = 1/F^2 is whole and Z^2 = 2 mod M.
-      Written as X + Y sqrt(2), it has 1 basic solution.
-      A continued fraction gives the least unit of norm 1, 3 + 2 sqrt(2).
-      Every solution is plus or minus a basic one, times a power of that unit.
+      {unit_of_root_two}
 
       Infinitely many solutions.
       The smallest 1, as (b, n):
@@ -739,13 +737,11 @@ test "infinitely many solutions may all miss the conditions" with scenarios {
     """
       Equation: x^2 - 2y^2 - 1 = 0
       Where: y > 0, 0 < x < 7y/5
-      The discriminant is 8, which is positive and not a square: the hyperbolic case.
+      {discriminant_eight}
       Complete the squares, with X = x and Y = y: X^2 - 2Y^2 = 1.
-      Written as X + Y sqrt(2), it has 1 basic solution.
-      A continued fraction gives the least unit of norm 1, 3 + 2 sqrt(2).
-      Every solution is plus or minus a basic one, times a power of that unit.
+      {unit_of_root_two}
 
-      No solutions. Completed search: no solution of the equation meets the conditions.
+      {none_meets_conditions}
       """,
   )
 }
@@ -797,27 +793,18 @@ test "a recurrence warns of a pair that divides by zero, unless the conditions r
       Keep only the pairs with n != 0.
       """,
   )
-  with_tool(() => {
-    conditions = "Keep only the pairs that meet the conditions.\n"
-    expect run_command("'m^2/n = 2n + 1/n' --where 'n > 0'").stdout.ends_with(conditions)
-    expect run_command("'m^2/n = 2n + 1/n' --where 'm > 0'").stdout
-      .ends_with("{conditions}Keep only the pairs with n != 0.\n")
-  })
+  conditions = "Keep only the pairs that meet the conditions.\n"
+  expect conic("'m^2/n = 2n + 1/n' --where 'n > 0'").stdout.ends_with(conditions)
+  expect conic("'m^2/n = 2n + 1/n' --where 'm > 0'").stdout
+    .ends_with("{conditions}Keep only the pairs with n != 0.\n")
 }
 
 test "a start that divides by zero gives way to the next pair that doesn't" with scenarios {
-  working = """
-    Equation: x^2 - 2y^2 + x = 0
-    The discriminant is 8, which is positive and not a square: the hyperbolic case.
-    Complete the squares, with X = 2x + 1 and Y = y: X^2 - 8Y^2 = 1.
-    Written as X + Y sqrt(8), it has 1 basic solution.
-    A continued fraction gives the least unit of norm 1, 3 + sqrt(8).
-    Every solution is plus or minus a basic one, times a power of that unit.
-    """
   expect_output(
     "'x(x + 1)/y = 2y' --count 4",
     """
-      {working}
+      Equation: x^2 - 2y^2 + x = 0
+      {triangular_working("x", "y")}
 
       Infinitely many solutions.
       The smallest 4, as (x, y):
@@ -828,17 +815,15 @@ test "a start that divides by zero gives way to the next pair that doesn't" with
       All solutions come from these starts, as (x, y):
         (1, 1)
         (-2, -1)
-      by repeating this step:
-        x' = 3x + 4y + 1, y' = 2x + 3y + 1
-      or its inverse:
-        x' = 3x - 4y + 1, y' = -2x + 3y - 1
+      {triangular_steps_in_x_y}
       Keep only the pairs with y != 0.
       """,
   )
   expect_output(
     "'x(x + 1)/y/(y - 1) = 2y/(y - 1)' --count 3",
     """
-      {working}
+      Equation: x^2 - 2y^2 + x = 0
+      {triangular_working("x", "y")}
 
       Infinitely many solutions.
       The smallest 3, as (x, y):
@@ -848,10 +833,7 @@ test "a start that divides by zero gives way to the next pair that doesn't" with
       All solutions come from these starts, as (x, y):
         (8, 6)
         (-2, -1)
-      by repeating this step:
-        x' = 3x + 4y + 1, y' = 2x + 3y + 1
-      or its inverse:
-        x' = 3x - 4y + 1, y' = -2x + 3y - 1
+      {triangular_steps_in_x_y}
       Keep only the pairs with y != 0 and y - 1 != 0.
       """,
   )
@@ -859,12 +841,10 @@ test "a start that divides by zero gives way to the next pair that doesn't" with
 
 test "a start is moved even if the conditions rule it out, or the limit cuts the list short"
     with scenarios {
-  with_tool(() => {
-    starts = "starts, as (x, y):\n  (1, 1)\n  (-2, -1)\nby"
-    for options in ["--where 'y > 5'", "--count 1000 --limit 5000"] {
-      expect run_command("'x(x + 1)/y = 2y' {options}").stdout.contains(starts)
-    }
-  })
+  starts = "starts, as (x, y):\n  (1, 1)\n  (-2, -1)\nby"
+  for options in ["--where 'y > 5'", "--count 1000 --limit 5000"] {
+    expect conic("'x(x + 1)/y = 2y' {options}").stdout.contains(starts)
+  }
 }
 
 // ---- The work limit ----
@@ -873,7 +853,7 @@ test "a search that the limit cuts short shows what it has found" with scenarios
   expect_conclusion(
     "'x^2 + y^2 = 10^40' --limit 100",
     """
-      Incomplete: the work limit was reached, so solutions may be missing. Raise --limit to go further.
+      {search_cut_short}
       Found so far, as (x, y):
         (0, -100000000000000000000)
       """,
@@ -882,11 +862,7 @@ test "a search that the limit cuts short shows what it has found" with scenarios
 }
 
 test "a search that the limit cuts short before any find isn't called unsolvable" with scenarios {
-  expect_conclusion(
-    "'x^2 - 34y^2 = -1' --limit 20",
-    "Incomplete: the work limit was reached, so solutions may be missing. Raise --limit to go further.",
-    exit_code: 3,
-  )
+  expect_conclusion("'x^2 - 34y^2 = -1' --limit 20", search_cut_short, exit_code: 3)
 }
 
 test "a list that the limit cuts short exits with 3, and keeps its formula" with scenarios {
@@ -897,7 +873,7 @@ test "a list that the limit cuts short exits with 3, and keeps its formula" with
       This is a line.
       Solve x - y = 0 by Euclid's algorithm.
 
-      Incomplete: the work limit was reached while listing the smallest solutions. Raise --limit or lower --count.
+      {list_cut_short}
       All solutions, where t is any whole number:
         x = t, y = t
       """,
@@ -906,19 +882,34 @@ test "a list that the limit cuts short exits with 3, and keeps its formula" with
 }
 
 test "an answer that the limit cuts short shows only what qualifies" with scenarios {
-  cut_short = "Incomplete: the work limit was reached, so solutions may be missing. Raise --limit to go further."
-  expect_conclusion("'x^2 + y^2 = 10^40' --limit 100 --where 'y > 0'", cut_short, exit_code: 3)
+  expect_conclusion(
+    "'x^2 + y^2 = 10^40' --limit 100 --where 'y > 0'",
+    search_cut_short,
+    exit_code: 3,
+  )
   expect_conclusion(
     "'x^2 + y^2 = 10^40' --limit 100 --where 'y < 0'",
-    "{cut_short}\nFound so far, as (x, y):\n  (0, -100000000000000000000)",
+    "{search_cut_short}\nFound so far, as (x, y):\n  (0, -100000000000000000000)",
     exit_code: 3,
   )
   expect_conclusion(
     "'x = y' --limit 50 --where 'x > 3'",
     """
-      Incomplete: the work limit was reached while listing the smallest solutions. Raise --limit or lower --count.
+      {list_cut_short}
       All solutions, where t is a whole number:
         x = t, y = t, for t >= 4
+      """,
+    exit_code: 3,
+  )
+}
+
+test "a search that the limit cuts short leaves out a pair that divides by zero" with scenarios {
+  expect_conclusion(
+    "'x^2/(y - 10^20) = (10^40 - y^2)/(y - 10^20)' --limit 100",
+    """
+      {search_cut_short}
+      Found so far, as (x, y):
+        (0, -100000000000000000000)
       """,
     exit_code: 3,
   )
