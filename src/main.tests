@@ -164,6 +164,10 @@ test "a missing comma is refused, and doesn't join two conditions" with scenario
   }
 }
 
+test "a missing comma is named before the degree that it causes" with scenarios {
+  expect_refusal("'x + y = 10' --where '0 < x y < 8'", "--where: column 7: put a comma or * here")
+}
+
 test "bounds for both letters are refused, and not read as one each" with scenarios {
   expect_refusal(
     "'x + y = 10' --where '0 < x, y < 8'",
@@ -244,6 +248,26 @@ test "an ellipse is searched, and fractions are discarded" with scenarios {
       Exactly 2 solutions, as (x, y):
         (1, 1)
         (1, -1)
+      """,
+  )
+}
+
+test "a tilted ellipse is searched after its squares are completed" with scenarios {
+  expect_output(
+    "'x^2 + xy + y^2 = 3'",
+    """
+      Equation: x^2 + xy + y^2 - 3 = 0
+      The discriminant is -3, which is negative: the elliptic case.
+      Complete the squares, with X = 2x + y and Y = y: X^2 + 3Y^2 = 12.
+      No square is negative, so |Y| <= 2. Try each Y.
+
+      Exactly 6 solutions, as (x, y):
+        (1, 1)
+        (-1, -1)
+        (1, -2)
+        (-1, 2)
+        (2, -1)
+        (-2, 1)
       """,
   )
 }
@@ -346,6 +370,19 @@ test "a common factor is an obstruction" with scenarios {
       Equation: 6x + 10y - 7 = 0
 
       No solutions. Obstruction: 2 divides every term but the constant.
+      """,
+  )
+}
+
+test "remainders rule out a Pell's equation before any continued fraction" with scenarios {
+  expect_output(
+    "'x^2 - 3y^2 = -1'",
+    """
+      Equation: x^2 - 3y^2 + 1 = 0
+      The discriminant is 12, which is positive and not a square: the hyperbolic case.
+      Complete the squares, with X = x and Y = y: X^2 - 3Y^2 = -1.
+
+      No solutions. Obstruction: no remainders mod 3 satisfy x^2 - 3y^2 + 1 = 0.
       """,
   )
 }
@@ -591,6 +628,37 @@ test "a formula that makes no divisor zero is given as usual" with scenarios {
   )
 }
 
+test "a formula skips a pair that divides by zero, even without --where" with scenarios {
+  expect_output(
+    "'x/y = 2' --count 3",
+    """
+      Equation: x - 2y = 0
+      This is a line.
+      Solve x - 2y = 0 by Euclid's algorithm.
+
+      Infinitely many solutions.
+      The smallest 3, as (x, y):
+        (2, 1)
+        (-2, -1)
+        (4, 2)
+      All solutions, where t is a whole number:
+        x = 2t, y = t, for t <= -1 or t >= 1
+      """,
+  )
+}
+
+test "an identity names the divisor that mustn't be zero" with scenarios {
+  expect_output(
+    "'x/x = 1'",
+    """
+      Equation: 0 = 0
+      No unknown is left.
+
+      Every pair of whole numbers with x != 0 is a solution.
+      """,
+  )
+}
+
 test "a list leaves out a pair that divides by zero, and doesn't count it" with scenarios {
   expect_conclusion("'1/x + 1/y = 1'", "Exactly 1 solution, as (x, y):\n  (2, 2)")
   expect_conclusion(
@@ -671,9 +739,16 @@ test "a unit is only called the least of those with its norm" with scenarios {
 }
 
 test "Pell's equation may have no solution, only fractions, or only its center" with scenarios {
-  expect_conclusion(
+  expect_output(
     "'x^2 - 34y^2 = -1'",
-    "No solutions. Completed search: the full period of every such continued fraction.",
+    """
+      Equation: x^2 - 34y^2 + 1 = 0
+      The discriminant is 136, which is positive and not a square: the hyperbolic case.
+      Complete the squares, with X = x and Y = y: X^2 - 34Y^2 = -1.
+      Expand (Z + sqrt(34))/M as a continued fraction, wherever M = 1/F^2 is whole and Z^2 = 34 mod M.
+
+      No solutions. Completed search: the full period of every such continued fraction.
+      """,
   )
   expect_conclusion(
     "'x^2 - 2(101y + 1)^2 = 1'",
@@ -839,6 +914,27 @@ test "a start that divides by zero gives way to the next pair that doesn't" with
   )
 }
 
+test "a start is moved past a divisor that the conditions hide" with scenarios {
+  expect_output(
+    "'x(x + 1)/y = 2y' --where 'y > 5' --count 2",
+    """
+      Equation: x^2 - 2y^2 + x = 0
+      Where: y > 5
+      {triangular_working("x", "y")}
+
+      Infinitely many solutions.
+      The smallest 2, as (x, y):
+        (8, 6)
+        (-9, 6)
+      All solutions come from these starts, as (x, y):
+        (1, 1)
+        (-2, -1)
+      {triangular_steps_in_x_y}
+      Keep only the pairs that meet the conditions.
+      """,
+  )
+}
+
 test "a start is moved even if the conditions rule it out, or the limit cuts the list short"
     with scenarios {
   starts = "starts, as (x, y):\n  (1, 1)\n  (-2, -1)\nby"
@@ -850,9 +946,14 @@ test "a start is moved even if the conditions rule it out, or the limit cuts the
 // ---- The work limit ----
 
 test "a search that the limit cuts short shows what it has found" with scenarios {
-  expect_conclusion(
+  expect_output(
     "'x^2 + y^2 = 10^40' --limit 100",
     """
+      Equation: x^2 + y^2 - 10000000000000000000000000000000000000000 = 0
+      The discriminant is -4, which is negative: the elliptic case.
+      Complete the squares, with X = x and Y = y: X^2 + Y^2 = 10000000000000000000000000000000000000000.
+      No square is negative, so |Y| <= 100000000000000000000. Try each Y.
+
       {search_cut_short}
       Found so far, as (x, y):
         (0, -100000000000000000000)
