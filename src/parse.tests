@@ -1,4 +1,7 @@
 import ./algebra { Point }
+import ./drawn_expressions {
+  DividesByZero, Expression, Letter, Place, Times, Written, written, written_sum,
+}
 import ./layout { Space, laid_out }
 import ./whole { whole }
 
@@ -7,6 +10,14 @@ fn reading(text: Str) -> Text {
   equation = parse(text) catch e { return "{e.column}: {e.message}" }
   "{equation.names.pair()} {equation.names.quadratic(equation.quadratic)}"
 }
+
+// The multiplied-out equation, and then its divisors.
+fn multiplied_through(text: Str) -> Text {
+  Equation { names, quadratic, typed_divisors } = parse(text)
+  "{names.quadratic(quadratic)}; {typed_divisors.map(divisor => names.linear(divisor)).join(", ")}"
+}
+
+// ---- What's accepted ----
 
 test reading {
   "x^2 - 61y^2 = 1"            => "(x, y) x^2 - 61y^2 - 1"
@@ -20,27 +31,6 @@ test reading {
   "y = 1^99999999999999999999" => "(x, y) y - 1"
   "n^2 = 4"                    => "(n, x) n^2 - 4"
   "0 = 0"                      => "(x, y) 0"
-}
-
-test "each mistake is named, with its column" {
-  expect reading("") == "1: expected a number, a lower-case letter or ("
-  expect reading("X = 1") == "1: expected a number, a lower-case letter or ("
-  expect reading("x + y") == "6: expected an operator or ="
-  expect reading("x2 = 1") == "2: expected an operator or ="
-  expect reading("x = 1 = y") == "7: expected an operator or the end"
-  expect reading("(x = 1") == "4: expected an operator or )"
-  expect reading("x^y = 1") == "3: expected a whole exponent"
-  expect reading("x^2y = 1") == "4: a term here has a degree above two"
-  expect reading("x + y = z") == "9: z is a third unknown, after x and y"
-  expect reading("x/(1-1) = y") == "3: can't divide by zero"
-  expect reading("1.5x = y") == "2: write a decimal as a fraction, such as 3/2"
-  expect reading("(".repeat(2000)).ends_with("the brackets are nested too deeply")
-}
-
-// The multiplied-out equation, and then its divisors.
-fn multiplied_through(text: Str) -> Text {
-  Equation { names, quadratic, typed_divisors } = parse(text)
-  "{names.quadratic(quadratic)}; {typed_divisors.map(divisor => names.linear(divisor)).join(", ")}"
 }
 
 test multiplied_through {
@@ -64,6 +54,56 @@ test multiplied_through {
   "1/(x^2 - x^2 + y) = 1"     => "-y + 1; y"
   "(x^2 - x^2) + 1/y = 1"     => "-y + 1; y"
   "1/(x - x + 2) + 1/x^0 = y" => "-2y + 3; "
+}
+
+test "what's written reads back the same" (n: [i8; 6]) {
+  quadratic = Quadratic.of(n[0], n[1], n[2], n[3], n[4], n[5])
+  names = Names { x: "x", y: "y" }
+  expect parse("{names.quadratic(quadratic)} = 0") == Equation { names, quadratic }
+}
+
+test "brackets and fractions keep their values" (n: [i8; 6], divisor: u8) {
+  denominator = Int(divisor) + 1
+  point = Point.of(n[4], n[5])
+  typed = "{denominator}(({n[0]}x + {n[1]})(y - {n[2]})/{denominator}) = (x + {n[3]}y)^2"
+  left = (Int(n[0]) * n[4] + n[1]) * (Int(n[5]) - n[2])
+  right = (Int(n[3]) * n[5] + n[4]).pow(2)
+  expect parse(typed).quadratic.at(point) == whole(left - right)
+}
+
+// ---- What's refused, and where ----
+
+test "each mistake is named, with its column" {
+  expect reading("") == "1: expected a number, a lower-case letter or ("
+  expect reading("X = 1") == "1: expected a number, a lower-case letter or ("
+  expect reading("x + y") == "6: expected an operator or ="
+  expect reading("x2 = 1") == "2: expected an operator or ="
+  expect reading("x = 1 = y") == "7: expected an operator or the end"
+  expect reading("(x = 1") == "4: expected an operator or )"
+  expect reading("x^y = 1") == "3: expected a whole exponent"
+  expect reading("x^2y = 1") == "4: a term here has a degree above two"
+  expect reading("x + y = z") == "9: z is a third unknown, after x and y"
+  expect reading("x/(1-1) = y") == "3: can't divide by zero"
+  expect reading("1.5x = y") == "2: write a decimal as a fraction, such as 3/2"
+  expect reading("(".repeat(2000)).ends_with("the brackets are nested too deeply")
+}
+
+test "a mistake's column is its place in the whole text, however that's laid out" (
+  spaces: [Space; 5],
+) {
+  for pattern in [
+    "_x²_−_y_=_@z_",
+    "_x_+_y_@",
+    "_(_x_@=_1",
+    "_x_=_1@.5",
+    "_x_=_1_/_@(_y_-_y_)_+_1",
+    "_1_+_@x_y_=_1_/_x_",
+    "_1_/_x_/_y_/_@x_=_1",
+    "_x_=_@10_^_100_",
+  ] {
+    (text, column) = laid_out(pattern, spaces)
+    expect reading(text).starts_with("{column}: ")
+  }
 }
 
 test "any other divisor with an unknown is refused" {
@@ -123,169 +163,16 @@ test "a number may have 100 digits, and no more" {
   }
 }
 
-test "what's written reads back the same" (n: [i8; 6]) {
-  quadratic = Quadratic.of(n[0], n[1], n[2], n[3], n[4], n[5])
-  names = Names { x: "x", y: "y" }
-  expect parse("{names.quadratic(quadratic)} = 0") == Equation { names, quadratic }
-}
+// ---- Drawn equations of any shape ----
 
-test "brackets and fractions keep their values" (n: [i8; 6], divisor: u8) {
-  denominator = Int(divisor) + 1
-  point = Point.of(n[4], n[5])
-  typed = "{denominator}(({n[0]}x + {n[1]})(y - {n[2]})/{denominator}) = (x + {n[3]}y)^2"
-  left = (Int(n[0]) * n[4] + n[1]) * (Int(n[5]) - n[2])
-  right = (Int(n[3]) * n[5] + n[4]).pow(2)
-  expect parse(typed).quadratic.at(point) == whole(left - right)
-}
-
-// An expression of any shape. It's written out with as few brackets as school algebra allows, and
-// valued by plain fractions that share nothing with the parser.
-type Expression =
-  | small(u8)
-  | large(u64)
-  | unknown(is_first: Bool)
-  | signed(Minus?, Expression)
-  | sum(Expression, Minus?, Expression)
-  | product(Expression, Times, Expression, Share)
-  | quotient(Expression, Expression)
-  | raised(Expression, Raising)
-
-table Minus   | sign: Str {
-  hyphen      | "-"
-  spaced      | " - "
-  typographic | "−"
-}
-
-table Times | sign: Str {
-  star      | "*"
-  spaced    | " * "
-  adjacent  | ""
-  gap       | " "
-}
-
-table Raising | sign: Str | exponent: Int {
-  none_at_all | "^0"      | 0
-  once        | " ^ 1"    | 1
-  caret       | "^2"      | 2
-  stars       | "**2"     | 2
-  superscript | "²"       | 2
-  fifth       | " ** 5"   | 5
-  sixth       | "^6"      | 6
-}
-
-type Share = Int where 0 <= it <= 2  // How much of a product's degree its left side may have.
-type Letter = u8 where 'a' <= it <= 'z'
-type Binding = sum | product | signed | raised | operand  // From loosest to tightest.
-
-data Place { letters: (Letter, Letter), x: Int, y: Int, divisor_degree: Int = 0 }
-
-// Its value is top/bottom. No number that's met in multiplying it out has more than `digits`.
-data Written {
-  text: Text,
-  binding: Binding,
-  top: Integer,
-  bottom: Integer = whole(1),
-  digits: Int,
-  ends_in_unknown_divisor: Bool = false,
-}
-
-type DividesByZero {}
-
-fn Written.within(self, binding: Binding) -> Text {
-  if Int(@binding) < Int(binding) { "({@text})" } else { @text }
-}
-
-fn written_number(n: u64) -> Written {
-  Written {
-    text: "{n}",
-    binding: :operand,
-    top: big.Nat.from_u64(n).to_integer(),
-    digits: "{n}".size,
-  }
-}
-
-// An unknown that would go above `degree` is written as a number.
-fn written(expression: Expression, degree: Int, place: Place) -> Written {
-  match expression {
-    :small(n) => written_number(n)
-    :large(n) => written_number(n)
-    :unknown(_) if degree == 0 => written_number(7)
-    :unknown(is_first) => {
-      (letter, value) = if is_first {
-        (place.letters.0, place.x)
-      } else {
-        (place.letters.1, place.y)
-      }
-
-      Written { text: "{Char(letter)}", binding: :operand, top: whole(value), digits: 1 }
-    }
-    :signed(minus, inner) => {
-      part = written(inner, degree, place)
-      text = "{minus?.sign else "+"}{part.within(:raised)}"
-      Written { ..part, text, binding: :signed, top: with_sign(minus, part.top) }
-    }
-    :sum(left, minus, right) =>
-      written_sum(written(left, degree, place), minus, written(right, degree, place))
-    :product(left, times, right, share) => written_product(
-      written(left, min(share, degree), place),
-      times,
-      written(right, max(degree - share, 0), place),
-    )
-    :quotient(left, right) =>
-      written_quotient(written(left, degree, place), written(right, place.divisor_degree, place))
-    :raised(inner, raising) =>
-      written_power(written(inner, degree / max(raising.exponent, 1), place), raising)
-  }
-}
-
-fn with_sign(minus: Minus?, n: Integer) -> Integer {
-  if minus is none { n } else { n.neg() }
-}
-
-fn written_sum(left: Written, minus: Minus?, right: Written) -> Written {
-  Written {
-    text: "{left.text}{minus?.sign else " + "}{right.within(:product)}",
-    binding: :sum,
-    top: left.top.mul(right.bottom).add(with_sign(minus, right.top).mul(left.bottom)),
-    bottom: left.bottom.mul(right.bottom),
-    digits: left.digits + right.digits + 1,
-  }
-}
-
-fn written_product(left: Written, times: Times, right: Written) -> Written {
-  var factor = right.within(:signed)
-  needs_star = factor[0] is not '(' | 'a'..='z'
-  if needs_star and times is :adjacent | :gap { factor = "({factor})" }
-  needs_bracket = left.ends_in_unknown_divisor and times is :adjacent | :gap
-  Written {
-    text: "{left.within(if needs_bracket { :operand } else { :product })}{times.sign}{factor}",
-    binding: :product,
-    top: left.top.mul(right.top),
-    bottom: left.bottom.mul(right.bottom),
-    digits: left.digits + right.digits + 1,
-  }
-}
-
-fn written_quotient(left: Written, right: Written) -> Written {
-  if right.top.is_zero() { fail DividesByZero {} }
-  Written {
-    text: "{left.within(:product)}/{right.within(:signed)}",
-    binding: :product,
-    top: left.top.mul(right.bottom),
-    bottom: left.bottom.mul(right.top),
-    digits: left.digits + right.digits,
-    ends_in_unknown_divisor: right.text.bytes.any(byte => byte is 'a'..='z'),
-  }
-}
-
-fn written_power(base: Written, raising: Raising) -> Written {
-  Written {
-    text: "{base.within(:operand)}{raising.sign}",
-    binding: :raised,
-    top: base.top.pow(raising.exponent),
-    bottom: base.bottom.pow(raising.exponent),
-    digits: (base.digits + 1) * max(raising.exponent, 1),
-  }
+// Whether each second number is the first, times one fixed number that isn't zero.
+fn are_proportional(values: [(Integer, Integer)]) -> Bool {
+  values.all(((meant, found)) => {
+    meant.is_zero() == found.is_zero()
+      and values.all(
+        ((other_meant, other_found)) => meant.mul(other_found) == found.mul(other_meant)
+      )
+  })
 }
 
 test "an equation of any shape, in any letters, keeps its meaning" (
@@ -316,16 +203,6 @@ test "an equation of any shape, in any letters, keeps its meaning" (
   }
 
   expect are_proportional(values)
-}
-
-// Whether each second number is the first, times one fixed number that isn't zero.
-fn are_proportional(values: [(Integer, Integer)]) -> Bool {
-  values.all(((meant, found)) => {
-    meant.is_zero() == found.is_zero()
-      and values.all(
-        ((other_meant, other_found)) => meant.mul(other_found) == found.mul(other_meant)
-      )
-  })
 }
 
 // The left side minus the right, or none if it divides by zero here.
@@ -372,28 +249,7 @@ test "an equation of any shape is multiplied by its divisors, and has a value un
   )
 }
 
-// A letter that wasn't typed mustn't matter.
-fn Place.value_of(self, name: Str) -> Int {
-  if name[0] == @letters.0 { @x } else if name[0] == @letters.1 { @y } else { 1000 }
-}
-
-test "a mistake's column is its place in the whole text, however that's laid out" (
-  spaces: [Space; 5],
-) {
-  for pattern in [
-    "_x²_−_y_=_@z_",
-    "_x_+_y_@",
-    "_(_x_@=_1",
-    "_x_=_1@.5",
-    "_x_=_1_/_@(_y_-_y_)_+_1",
-    "_1_+_@x_y_=_1_/_x_",
-    "_1_/_x_/_y_/_@x_=_1",
-    "_x_=_@10_^_100_",
-  ] {
-    (text, column) = laid_out(pattern, spaces)
-    expect reading(text).starts_with("{column}: ")
-  }
-}
+// ---- Drawn terms, as a person reads them ----
 
 // Each value is at (5, 7).
 table Factor       | text: Str       | value: Int | is_of_degree_one: Bool {
@@ -409,15 +265,17 @@ table Factor       | text: Str       | value: Int | is_of_degree_one: Bool {
   zeroth_power     | "y^0"           | 1          | false
 }
 
+type LinkCount = Int where 2 <= it <= 4
+
 // Each link is a slash, or else a way to write a product, and then a factor.
 test "a term means what a person would read, or is refused where that isn't left to right" (
   links: [(Times?, Factor); 4],
-  size: Share,
+  count: LinkCount,
 ) {
   // A person reads a product without a sign as part of the divisor before it, unless that's a
   // number.
   var text = "6", top = 6, bottom = 1, is_in_divisor = false, doubts = List<Int>()
-  for (times, factor) in links[..2 + size] {
+  for (times, factor) in links[..count] {
     has_no_sign = times is some(:adjacent | :gap)
     text.add(times?.sign else "/")
     is_in_divisor = if times is none {

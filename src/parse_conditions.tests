@@ -9,6 +9,10 @@ fn margins_of(text: Str) -> Text {
   conditions.margins.map(margin => x_and_y.linear(margin)).join(", ")
 }
 
+fn accepted_margins(text: Str) -> List<Linear> { parse_conditions([text], x_and_y).margins }
+
+// ---- What's accepted ----
+
 test margins_of {
   "x > 0"              => "x - 1"
   "x>=0,y<=2"          => "x, -y + 2"
@@ -19,6 +23,23 @@ test margins_of {
   "2^3(x − y^1) > x^0" => "8x - 8y - 2"
   "1 < 2, 2 < 2"       => "0, -1"
 }
+
+type Small = Int where -4 <= it <= 4
+
+test "fractions are compared exactly" (n: [Small; 6]) {
+  [a, b, c, d, x, y] = n
+  if b == 0 or d == 0 { return }
+
+  // Both sides, times the square of both denominators, which is positive.
+  (left, right) = ((x + a) * b * d * d, c * y * b * b * d)
+  signs = [("<", left < right), ("<=", left <= right), (">", left > right), (">=", left >= right)]
+  for (sign, is_true) in signs {
+    conditions = parse_conditions(["(x + {a})/{b} {sign} {c}y/{d}"], x_and_y)
+    expect conditions.admit(Point.of(x, y)) == is_true
+  }
+}
+
+// ---- What's refused, and where ----
 
 test "each mistake in a condition is named, with its column" {
   for (text, column) in [("", 1), (" ", 2), (",x > 0", 1), ("x > 0,", 7), ("x > 0,,y > 0", 7)] {
@@ -42,6 +63,17 @@ test "each mistake in a condition is named, with its column" {
   expect margins_of("(".repeat(2000)).ends_with("the brackets are nested too deeply")
 }
 
+test "a mistake's column is its place in the whole text, however that's laid out" (
+  spaces: [Space; 5],
+) {
+  for pattern in ["_x_>_−2²_,_@z_>_0", "_x_>_0_,_@", "_0_<_x_*_@y_", "_0_<_1_/_@x_,_y_>_0"] {
+    (text, column) = laid_out(pattern, spaces)
+    expect margins_of(text).starts_with("{column}: ")
+  }
+}
+
+// ---- A missing comma ----
+
 test "a missing comma is only named between two comparisons, and at the first place it could go" {
   expect margins_of("0 < 2x < 9, x < 2 y") == "2x - 1, -2x + 8, -x + 2y - 1"
   expect margins_of("x>0y>0") == "x - 1, -1"
@@ -57,30 +89,6 @@ test "a missing comma is named before a mistake that follows it, but not one tha
   expect margins_of("x > 0 y^(2) > 0") == "7: put a comma or * here"
   expect margins_of("x > 1/0 y > 0") == "7: can't divide by zero"
   expect margins_of("x > 2^ y > 0") == "8: expected a whole exponent"
-}
-
-test "a mistake's column is its place in the whole text, however that's laid out" (
-  spaces: [Space; 5],
-) {
-  for pattern in ["_x_>_−2²_,_@z_>_0", "_x_>_0_,_@", "_0_<_x_*_@y_", "_0_<_1_/_@x_,_y_>_0"] {
-    (text, column) = laid_out(pattern, spaces)
-    expect margins_of(text).starts_with("{column}: ")
-  }
-}
-
-type Small = Int where -4 <= it <= 4
-
-test "fractions are compared exactly" (n: [Small; 6]) {
-  [a, b, c, d, x, y] = n
-  if b == 0 or d == 0 { return }
-
-  // Both sides, times the square of both denominators, which is positive.
-  (left, right) = ((x + a) * b * d * d, c * y * b * b * d)
-  signs = [("<", left < right), ("<=", left <= right), (">", left > right), (">=", left >= right)]
-  for (sign, is_true) in signs {
-    conditions = parse_conditions(["(x + {a})/{b} {sign} {c}y/{d}"], x_and_y)
-    expect conditions.admit(Point.of(x, y)) == is_true
-  }
 }
 
 table Sample | text: Str {
@@ -118,8 +126,6 @@ test "two conditions with white space for their comma are refused, where the sec
   expect margins_of(before + second.text()) == "{before.char_count() + 1}: {message}"
 }
 
-fn accepted_margins(text: Str) -> List<Linear> { parse_conditions([text], x_and_y).margins }
-
 test "white space is a product wherever a comma in its place wouldn't make two conditions" (
   other: DrawnChain,
   space: Space,
@@ -137,6 +143,8 @@ test "white space is a product wherever a comma in its place wouldn't make two c
       == "{"{before}{left}{space.text}".char_count() + 1}: put a comma or * here"
   }
 }
+
+// ---- Bounds for both letters at once ----
 
 // Every text of these parts that a person could take as a range for both letters.
 fn ranges_for_both(numbers: [Text]) -> Set<Text> {
