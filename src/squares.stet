@@ -103,10 +103,6 @@ fn Squares.mirrored(self) -> Squares {
   }
 }
 
-pub fn Squares.quadratic(self) -> Quadratic {
-  Quadratic { ..Quadratic.constant(@n.neg()), a: @p, c: @q }
-}
-
 test "the triangular squares become Pell's equation" {
   expect complete_squares(Quadratic.of(-2, 0, 1, 0, 1, 0)) == Squares {
     unknowns: Substitution { x: Linear.of(0, 2, 1), y: Linear.of(1, 0, 0) },
@@ -123,6 +119,7 @@ test "a solution is still one after the squares are completed" (n: [i8; 5], x: i
   if equation.discriminant().is_zero() or (n[0] == 0 and n[2] == 0) { return }
 
   squares = complete_squares(equation)
-  expect squares.quadratic().at(squares.unknowns.apply(point)).is_zero()
+  moved = squares.unknowns.apply(point)
+  expect squares.p.mul(square(moved.x)).add(squares.q.mul(square(moved.y))) == squares.n
   expect squares.p.sign() == 1
 }
