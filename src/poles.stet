@@ -6,6 +6,7 @@
 import ./algebra { Linear, Pair, Quadratic }
 import ./conditions { Conditions }
 import ./constraints { are_nonzero }
+import ./formula { Formula }
 import ./lines { formula_for }
 import ./parse { Equation }
 import ./polynomial { Polynomial }
@@ -44,18 +45,29 @@ fn has_pole(divisor: Linear, equation: Quadratic, conditions: Conditions) -> Boo
   }
 
   line = formula_for(divisor) else return false
-  along = Substitution {
+  in_t = along(line, equation)
+  in_t.is_zero() or in_t.whole_roots().any(t => conditions.admit(line.at(t)))
+}
+
+// The equation's polynomial at the line's pair for t.
+fn along(line: Formula, equation: Quadratic) -> Polynomial {
+  proved require line.x.a.value() == 0 and line.y.a.value() == 0
+  claim every t: AnyInt { result.value(t.n) == equation.value(line.value(t.n)) }
+
+  // `put_into` already multiplies out a change of two unknowns, so t stands in for the first, and
+  // nothing depends on the second. That leaves just the terms in t^2 and t, and the constant.
+  from_t = Substitution {
     x: Linear { a: line.x.b, b: whole(0), c: line.x.c },
     y: Linear { a: line.y.b, b: whole(0), c: line.y.c },
   }
 
-  Quadratic { a, d, f, .. } = along.put_into(equation)
+  Quadratic { a, d, f, .. } = from_t.put_into(equation)
   in_t = Polynomial { a, b: d, c: f }
   prove every t: AnyInt { in_t.value(t.n) == equation.value(line.value(t.n)) } by {
-    prove along.image(Pair { x: t.n, y: 0 }) == line.value(t.n)
+    prove from_t.image(Pair { x: t.n, y: 0 }) == line.value(t.n)
   }
 
-  in_t.is_zero() or in_t.whole_roots().any(t => conditions.admit(line.at(t)))
+  in_t
 }
 
 test "a divisor has a pole only where its line meets the curve at a whole pair" {
