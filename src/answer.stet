@@ -76,11 +76,12 @@ pub spec fn Rule.starts_avoid(self, divisors: [Linear]) -> Bool {
   }
 }
 
-// Whether the constraints leave it a range with no end, or a chain that meets them for ever.
-pub spec fn Rule.lasts(self, constraints: Constraints) -> Bool {
+// Whether the constraints leave it a tail: a range with no end, or a chain that has pairs beyond
+// every size that meet them.
+pub spec fn Rule.has_tail_within(self, constraints: Constraints) -> Bool {
   match self {
     :formulas(formulas) => any formula in formulas { formula.has_open_range() }
-    :recurrence(recurrence, starts) => recurrence.lasts(starts, constraints)
+    :recurrence(recurrence, starts) => recurrence.has_tail_within(starts, constraints)
   }
 }
 
@@ -102,8 +103,9 @@ pub spec fn Outcome.accounts_for(self, listed: [Point], pair: Pair) -> Bool {
   }
 }
 
-// Whether it has a formula or a start, and each would go on for ever but for the constraints.
-pub spec fn Rule.is_endless(self) -> Bool {
+// Whether it has a formula or a start, and each would go on for ever. This ignores ranges and
+// constraints, so it's true even of a rule that they cut down to a few pairs.
+pub spec fn Rule.each_part_is_endless(self) -> Bool {
   match self {
     :formulas(formulas) => formulas.size > 0 and every formula in formulas { formula.is_endless() }
     :recurrence(recurrence, starts) => starts.size > 0
@@ -156,9 +158,9 @@ pub fn Rule.is_empty(self) -> Bool {
   }
 }
 
-// Whether the rule gives infinitely many different pairs, and any step can be taken back.
-pub fn Rule.goes_on_for_ever(self) -> Bool {
-  claim if result { @is_endless() and @has_true_inverse() }
+// The check, at run time, that no formula or start is stuck, and that any step can be taken back.
+pub fn Rule.is_well_formed(self) -> Bool {
+  claim if result { @each_part_is_endless() and @has_true_inverse() }
 
   not @is_empty() and match self {
     :formulas(formulas) => formulas.all(formula => formula.varies())
@@ -202,8 +204,8 @@ pub proof fn endless_rule_has_infinitely_many(
   equation: Quadratic,
   constraints: Constraints,
 ) {
-  require rule.is_endless(), rule.only_gives_solutions(equation)
-  require rule.lasts(constraints), rule.keeps_to(constraints)
+  require rule.each_part_is_endless(), rule.only_gives_solutions(equation)
+  require rule.has_tail_within(constraints), rule.keeps_to(constraints)
   claim has_infinitely_many_solutions(equation, constraints)
 
   match rule {

@@ -48,9 +48,9 @@ test "the check rejects a recurrence with a wrong start" {
 test "the check rejects a constant formula, and a rule with no formulas" {
   moving = Formula { x: Polynomial.of(0, 0, 1), y: Polynomial.of(each(0, 1), each(-1, 2), 0) }
   constant = Formula { x: Polynomial.of(0, 0, 1), y: Polynomial.of(0, 0, 5) }
-  expect Rule.formulas([moving]).goes_on_for_ever()
-  expect not Rule.formulas([moving, constant]).goes_on_for_ever()
-  expect not Rule.formulas([]).goes_on_for_ever()
+  expect Rule.formulas([moving]).is_well_formed()
+  expect not Rule.formulas([moving, constant]).is_well_formed()
+  expect not Rule.formulas([]).is_well_formed()
 }
 
 // The step (x, y) -> (ax + by, cx + dy).
@@ -58,29 +58,29 @@ fn step_of(a: Int, b: Int, c: Int, d: Int) -> Substitution {
   Substitution { x: Linear.of(a, b, 0), y: Linear.of(c, d, 0) }
 }
 
-fn goes_on(forward: Substitution, backward: Substitution, starts: [Point]) -> Bool {
+fn is_well_formed(forward: Substitution, backward: Substitution, starts: [Point]) -> Bool {
   center = Center.of(Quadratic.of(1, 0, -2, 0, 0, -1))
-  Rule.recurrence(Recurrence { forward, backward, center }, starts).goes_on_for_ever()
+  Rule.recurrence(Recurrence { forward, backward, center }, starts).is_well_formed()
 }
 
 test "the check rejects a step that stays put or goes round in a circle" {
   starts = [Point.of(3, 2)]
   for step in [step_of(1, 0, 0, 1), step_of(-1, 0, 0, -1), step_of(3, -4, 2, -3)] {
-    expect not goes_on(step, step, starts)
+    expect not is_well_formed(step, step, starts)
   }
 
-  expect not goes_on(step_of(1, -1, 1, 0), step_of(0, 1, -1, 1), starts)
+  expect not is_well_formed(step_of(1, -1, 1, 0), step_of(0, 1, -1, 1), starts)
 }
 
 test "the check rejects no starts, a start at the center, and a wrong inverse" {
   (forward, backward) = (step_of(3, 4, 2, 3), step_of(3, -4, -2, 3))
   start = Point.of(1, 0)
-  expect goes_on(forward, backward, [start])
-  expect not goes_on(forward, backward, [])
-  expect not goes_on(forward, backward, [start, Point.of(0, 0)])
+  expect is_well_formed(forward, backward, [start])
+  expect not is_well_formed(forward, backward, [])
+  expect not is_well_formed(forward, backward, [start, Point.of(0, 0)])
 
   // Each of these takes solutions to solutions.
   for wrong in [forward, step_of(17, -24, -12, 17), step_of(-3, 4, 2, -3)] {
-    expect not goes_on(forward, wrong, [start])
+    expect not is_well_formed(forward, wrong, [start])
   }
 }

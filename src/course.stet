@@ -28,7 +28,7 @@ pub spec fn Course.holds_at(self, pair: Pair) -> Bool {
 }
 
 // Whether it leads to pairs beyond every size that meet the constraints.
-pub spec fn Course.lasts_from(self, start: Pair) -> Bool {
+pub spec fn Course.has_tail_from(self, start: Pair) -> Bool {
   every bound: AnyInt {
     any times: AnyInt {
       @holds_at(@step.repeated(start, times.n)) and @step.repeated(start, times.n).size() > bound.n
@@ -141,7 +141,7 @@ pub fn Course.standing(self, point: Point, edit budget: Budget) -> Standing {
 // The pairs from this one on that meet the constraints, or none if there's no end to them.
 pub fn Course.pairs_from(self, start: Point, edit budget: Budget) -> List<Point>? {
   claim fails == (Budget.spend failed)
-  claim if succeeds and result is none { @lasts_from(start.value()) }
+  claim if succeeds and result is none { @has_tail_from(start.value()) }
   claim if succeeds and result is some(found) {
     every times: AnyInt {
       if @holds_at(@step.repeated(start.value(), times.n)) {
@@ -164,7 +164,7 @@ pub fn Course.pairs_from(self, start: Point, edit budget: Budget) -> List<Point>
     if standing is :meets_for_ever | :misses_for_ever {
       if not carries_off(@step, point) { panic("the step doesn't stretch") }
       proof if standing is :meets_for_ever {
-        lasts_from_earlier(self, start.value(), done, point.value())
+        tail_from_earlier(self, start.value(), done, point.value())
       }
 
       prove every times: AnyInt {

@@ -14,7 +14,7 @@ pub data Narrowed { rule: Rule, total: Integer? }
 pub fn narrow(rule: Rule, constraints: Constraints, edit budget: Budget) -> Narrowed {
   claim fails == (Budget.spend failed)
   claim if succeeds { result.rule.keeps_to(constraints) }
-  claim if succeeds and result.total is none { result.rule.lasts(constraints) }
+  claim if succeeds and result.total is none { result.rule.has_tail_within(constraints) }
   claim if succeeds {
     every pair: Pair {
       if rule.gives(pair) and constraints.hold_at(pair) { result.rule.gives(pair) }

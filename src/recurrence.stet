@@ -62,7 +62,7 @@ pub spec fn Recurrence.reaches_from(self, starts: [Point], pair: Pair) -> Bool {
 }
 
 // Whether a chain from one of the starts has pairs beyond every size that meet the constraints.
-pub spec fn Recurrence.lasts(self, starts: [Point], constraints: Constraints) -> Bool {
+pub spec fn Recurrence.has_tail_within(self, starts: [Point], constraints: Constraints) -> Bool {
   every bound: AnyInt {
     any pair: Pair {
       @reaches_from(starts, pair) and constraints.hold_at(pair) and pair.size() > bound.n
@@ -196,7 +196,7 @@ pub fn Recurrence.sift(
   edit budget: Budget,
 ) -> Sifted {
   claim fails == (Budget.spend failed)
-  claim if succeeds and result.pairs is none { @lasts(result.starts, constraints) }
+  claim if succeeds and result.pairs is none { @has_tail_within(result.starts, constraints) }
   claim if succeeds {
     every pair: Pair {
       if @reaches_from(starts, pair) and constraints.hold_at(pair) {
@@ -211,7 +211,7 @@ pub fn Recurrence.sift(
   for at, start in starts {
     invariant if is_endless {
       any one in kept {
-        ahead.lasts_from(one.value()) or behind.lasts_from(one.value())
+        ahead.has_tail_from(one.value()) or behind.has_tail_from(one.value())
       }
     }
 

@@ -69,7 +69,7 @@ pub fn solve(equation: Equation, conditions: Conditions, count: Count, limit: Si
   // But for the conditions, each formula or start gives infinitely many pairs. A step's inverse
   // undoes it.
   claim if result.outcome is :counted(rule, _) | :infinite(rule) | :incomplete(some(rule)) {
-    rule.is_endless() and rule.has_true_inverse()
+    rule.each_part_is_endless() and rule.has_true_inverse()
   }
 
   // The answer is called incomplete exactly when some work was refused.
@@ -87,7 +87,7 @@ pub fn solve(equation: Equation, conditions: Conditions, count: Count, limit: Si
     panic("the answer doesn't satisfy the equation and the conditions")
   }
 
-  if answer.outcome.rule() is some(rule) and not rule.goes_on_for_ever() {
+  if answer.outcome.rule() is some(rule) and not rule.is_well_formed() {
     panic("the rule doesn't give infinitely many pairs")
   }
 
@@ -107,7 +107,7 @@ fn work_out(equation: Equation, constraints: Constraints, count: Count, limit: S
     }
   }
 
-  claim if result.outcome is :infinite(rule) { rule.lasts(constraints) }
+  claim if result.outcome is :infinite(rule) { rule.has_tail_within(constraints) }
   claim if result.outcome is :counted(rule, _) | :infinite(rule) | :incomplete(some(rule)) {
     rule.keeps_to(constraints)
   }

@@ -67,10 +67,10 @@ proof fn repeats_add(step: Substitution, start: Pair, first: Int, more: Int) {
   if more > 0 { repeats_add(step, start, first, more - 1) }
 }
 
-proof fn lasts_from_earlier(course: Course, start: Pair, done: Int, pair: Pair) {
+proof fn tail_from_earlier(course: Course, start: Pair, done: Int, pair: Pair) {
   require done >= 0, pair == course.step.repeated(start, done), course.step.is_endless_from(pair)
   require every times: AnyInt { course.holds_at(course.step.repeated(pair, times.n)) }
-  claim course.lasts_from(start)
+  claim course.has_tail_from(start)
 
   prove every bound: AnyInt, times: AnyInt {
     if course.step.repeated(pair, times.n).size() > bound.n {
