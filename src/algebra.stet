@@ -1,6 +1,6 @@
 // Polynomials in two unknowns, which the code calls x and y whatever letters the user chose.
 import big { Integer }
-import ./whole { exact_div, gcd, square, whole }
+import ./whole { exact_div, gcd, is_negative, square, whole }
 
 pub data Point { x: Integer, y: Integer }
 
@@ -45,7 +45,7 @@ pub fn Linear.at(self, point: Point) -> Integer {
 // The greatest common divisor of the coefficients, with the sign of the first that isn't zero.
 pub fn Linear.content(self) -> Integer {
   common = gcd([@a, @b, @c])
-  if @a.negative or (@a.is_zero() and @b.negative) { common.neg() } else { common }
+  if is_negative(@a) or (@a.is_zero() and is_negative(@b)) { common.neg() } else { common }
 }
 
 pub fn Linear.plus(self, other: Linear) -> Linear {

@@ -11,7 +11,7 @@ import ./notation { Names, square_names }
 import ./obstruction { common_factor, obstructing_modulus, without_factor }
 import ./parabola
 import ./squares { Squares, complete_squares }
-import ./whole { exact_square_root, whole }
+import ./whole { exact_square_root, is_negative, whole }
 import ./worksheet { Worksheet }
 
 // A finite list of solutions is left in `sheet.found`.
@@ -45,7 +45,7 @@ pub fn find_all(typed: Quadratic, edit sheet: Worksheet) -> Outcome {
 
   discriminant = equation.discriminant()
   kind = "The discriminant is {discriminant}"
-  if discriminant.negative {
+  if is_negative(discriminant) {
     sheet.note("{kind}, which is negative: the elliptic case.")
     solve_elliptic(equation, edit sheet)
   } else if discriminant.is_zero() {
@@ -76,7 +76,7 @@ fn solve_elliptic(equation: Quadratic, edit sheet: Worksheet) -> Outcome {
   }
 
   squares = noted_squares(equation, edit sheet)
-  if squares.n.negative {
+  if is_negative(squares.n) {
     prove every pair: Pair { squares.value(pair) > 0 } by {
       (x, y) = (squares.unknowns.x.value(pair), squares.unknowns.y.value(pair))
       mul_nonnegative(squares.p.value(), x * x)

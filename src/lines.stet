@@ -4,7 +4,9 @@ import ./answer { Outcome }
 import ./divisibility { divides, divides_combination }
 import ./formula { Formula }
 import ./polynomial { Polynomial }
-import ./whole { AnyInt, Combination, bezout, exact_div, floor_div, gcd, whole, whole_quotient }
+import ./whole {
+  AnyInt, Combination, bezout, exact_div, floor_div, gcd, is_negative, whole, whole_quotient,
+}
 import ./worksheet { Worksheet }
 
 // Finds the pairs at which any of these polynomials is zero. Each has to have an unknown in it.
@@ -60,7 +62,7 @@ pub fn formula_for(line: Linear) -> Formula? {
   (x, y) = (u.mul(scale), v.mul(scale))
 
   // The first unknown that changes grows with t, and t = 0 gives its least value from zero up.
-  is_forward = if line.b.is_zero() { line.a.negative } else { not line.b.negative }
+  is_forward = if line.b.is_zero() { is_negative(line.a) } else { not is_negative(line.b) }
   divisor = if is_forward { common } else { common.neg() }
   (x_step, y_step) = (exact_div(line.b, divisor), exact_div(line.a.neg(), divisor))
   shift = if x_step.is_zero() { floor_div(y, y_step) } else { floor_div(x, x_step) }

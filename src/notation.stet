@@ -1,7 +1,7 @@
 // Writes polynomials as the user would type them.
 import big { Integer }
 import ./algebra { Linear, Point, Quadratic }
-import ./whole { whole }
+import ./whole { is_negative, whole }
 
 // The letters that stand for the two unknowns.
 pub data Names { x: Text, y: Text }
@@ -19,8 +19,8 @@ pub fn sum_text(terms: [Term]) -> Text {
   for (coefficient, unknown) in terms {
     if coefficient.is_zero() { continue }
     if not text.is_empty() {
-      text.add(if coefficient.negative { " - " } else { " + " })
-    } else if coefficient.negative {
+      text.add(if is_negative(coefficient) { " - " } else { " + " })
+    } else if is_negative(coefficient) {
       text.add("-")
     }
 

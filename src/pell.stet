@@ -13,8 +13,8 @@ import ./factors { PrimePower, are_prime, divisors, factorize, factors_among, ha
 import ./polynomial { Polynomial }
 import ./units { SurdValue, least_unit_is_fundamental }
 import ./whole {
-  AnyInt, exact_div, floor_div, floor_mod, is_less, is_square, no_fractional_root, square,
-  square_root, squared_is_square, whole, zero_product,
+  AnyInt, exact_div, floor_div, floor_mod, is_less, is_negative, is_square, no_fractional_root,
+  square, square_root, squared_is_square, whole, zero_product,
 }
 
 const steps_per_term = 10
@@ -319,7 +319,7 @@ fn CompleteQuotient.whole_part(self, root: Integer) -> Integer {
   claim result.value()
     == (@p.value() + root.value() + if @q.value() < 0 { 1 } else { 0 }).floor_div(@q.value())
 
-  floor_div(@p.add(root).add_int(if @q.negative { 1 } else { 0 }), @q)
+  floor_div(@p.add(root).add_int(if is_negative(@q) { 1 } else { 0 }), @q)
 }
 
 // A continued fraction repeats from its first reduced quotient on.

@@ -2,7 +2,7 @@
 import big { Integer }
 import ./divisibility { divides, root_of_a_square }
 import ./notation { sum_text }
-import ./whole { AnyInt, floor_div, square, square_root, whole, whole_quotient }
+import ./whole { AnyInt, floor_div, is_negative, square, square_root, whole, whole_quotient }
 
 // The polynomial at^2 + bt + c.
 pub data Polynomial { a: Integer, b: Integer, c: Integer }
@@ -104,13 +104,11 @@ pub fn Polynomial.approximate_roots(self) -> List<Integer> {
   discriminant = @discriminant()
   prove every t: AnyInt {
     if @value(t.n) == 0 {
-      discriminant.value() == @slope_at(t.n) * @slope_at(t.n) and not discriminant.negative
+      discriminant.value() == @slope_at(t.n) * @slope_at(t.n) and not is_negative(discriminant)
     }
-  } by {
-    discriminant.equals_by_value(whole(0))
   }
 
-  if discriminant.negative { return [] }
+  if is_negative(discriminant) { return [] }
 
   root = square_root(discriminant)
   spec size = root.value()

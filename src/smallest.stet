@@ -2,7 +2,7 @@
 import big { Integer }
 import ./algebra { Pair, Point, lists }
 import ./budget { Budget }
-import ./whole { whole }
+import ./whole { is_negative, whole }
 
 pub type Count = Int where it >= 1
 
@@ -30,7 +30,7 @@ pub fn is_smaller(first: Point, second: Point) -> Bool {
   proof second.y.equals_by_value(whole(0))
   rank = (size_of(first).compare(size_of(second)), first.x.magnitude.compare(second.x.magnitude))
   if rank != (0, 0) { return rank < (0, 0) }
-  (first.x.negative, first.y.negative) < (second.x.negative, second.y.negative)
+  (is_negative(first.x), is_negative(first.y)) < (is_negative(second.x), is_negative(second.y))
 }
 
 fn is_larger(first: Point, second: Point) -> Bool { is_smaller(second, first) }

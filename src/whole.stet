@@ -13,6 +13,8 @@ pub fn whole(n: Int) -> Integer { Integer.from_int(n) }
 
 pub fn square(n: Integer) -> Integer { n.mul(n) }
 
+// Use this in place of the field `negative`. It runs the same, but the prover can't tell from the
+// field alone that the value is below zero, and not zero itself.
 pub fn is_negative(n: Integer) -> Bool {
   claim result == (n.value() < 0)
 
@@ -101,15 +103,15 @@ pub fn bezout(a: Integer, b: Integer) -> Combination {
   }
 
   spec common = AnyInt { n: larger.sum.value().abs() }
-  proof is_multiple(larger.sum.value(), if larger.sum.negative { -1 } else { 1 }, common.n)
+  proof is_multiple(larger.sum.value(), if is_negative(larger.sum) { -1 } else { 1 }, common.n)
   proof is_multiple(0, 0, common.n)
-  if not larger.sum.negative { return larger }
+  if not is_negative(larger.sum) { return larger }
   Combination { sum: larger.sum.neg(), u: larger.u.neg(), v: larger.v.neg() }
 }
 
 // Rounds down.
 pub fn square_root(n: Integer) -> Integer {
-  require not n.negative
+  require not is_negative(n)
   claim result.value() >= 0
   claim result.value() * result.value() <= n.value() < (result.value() + 1) * (result.value() + 1)
 
@@ -131,7 +133,7 @@ fn root_and_exactness(n: Integer) -> (Integer, Bool) {
   // The library doesn't prove its root, and a wrong one would cut a search short.
   root = n.magnitude.sqrt().to_integer()
   excess = n.sub(square(root))
-  if excess.negative or is_less(root.mul_int(2), excess) { panic("the square root is wrong") }
+  if is_negative(excess) or is_less(root.mul_int(2), excess) { panic("the square root is wrong") }
   (root, excess.is_zero())
 }
 
@@ -144,8 +146,7 @@ pub fn exact_square_root(n: Integer) -> Integer? {
   claim if result is none { not is_square(n.value()) }
 
   prove every other: AnyInt { other.n * other.n >= 0 }
-  proof n.equals_by_value(whole(0))
-  if n.negative { return none }
+  if is_negative(n) { return none }
   (root, is_exact) = root_and_exactness(n)
   if is_exact { root } else { none }
 }
