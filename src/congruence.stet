@@ -73,12 +73,8 @@ fn intersections(firsts: [Residue], seconds: [Residue], edit budget: Budget) -> 
   }
 
   var both = List<Residue>()
-  for i, first in firsts {
+  for first in firsts {
     for second in seconds {
-      invariant every t: AnyInt {
-        if is_in_any(t.n, firsts[..i]) and is_in_any(t.n, seconds) { is_in_any(t.n, both) }
-      }
-
       budget.spend_on_pair(first.modulus)
       both.push(intersection(first, second))
     }

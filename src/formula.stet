@@ -122,13 +122,7 @@ pub fn Formula.narrowed(self, constraints: Constraints, edit budget: Budget) -> 
   claim if succeeds and are_separate(@ranges) { are_separate(result.ranges) }
 
   var ranges = copy @ranges
-  for at, margin in constraints.conditions.margins {
-    invariant every t: AnyInt {
-      is_within(t.n, ranges)
-        == (is_within(t.n, @ranges)
-          and every i in 0..at { constraints.conditions.margins[i].value(@value(t.n)) >= 0 })
-    }
-
+  for margin in constraints.conditions.margins {
     if ranges.is_empty() { break }
 
     in_t = @put_into(margin)

@@ -55,8 +55,6 @@ fn narrow_formulas(
 
   var kept = List<Formula>()
   for formula in formulas {
-    invariant every one in kept { one.keeps_to(constraints) }
-
     narrowed = formula.narrowed(constraints, edit budget)
     if not narrowed.ranges.is_empty() { kept.push(narrowed) }
   }

@@ -160,6 +160,7 @@ fn between_roots(polynomial: Polynomial) -> (Integer, Integer)? {
     (polynomial.value(t.n) <= 0)
       == (polynomial.slope_at(t.n) * polynomial.slope_at(t.n) <= discriminant.value())
   } by {
+    // This completes the square.
     prove polynomial.slope_at(t.n) * polynomial.slope_at(t.n) - discriminant.value()
       == 4 * polynomial.a.value() * polynomial.value(t.n)
   }

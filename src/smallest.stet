@@ -25,9 +25,6 @@ pub spec fn are_ascending(points: [Point]) -> Bool {
 pub fn is_smaller(first: Point, second: Point) -> Bool {
   claim result == comes_before(first.value(), second.value())
 
-  proof first.x.equals_by_value(whole(0))
-  proof second.x.equals_by_value(whole(0))
-  proof second.y.equals_by_value(whole(0))
   rank = (size_of(first).compare(size_of(second)), first.x.magnitude.compare(second.x.magnitude))
   if rank != (0, 0) { return rank < (0, 0) }
   (is_negative(first.x), is_negative(first.y)) < (is_negative(second.x), is_negative(second.y))

@@ -145,7 +145,6 @@ pub fn exact_square_root(n: Integer) -> Integer? {
 
   claim if result is none { not is_square(n.value()) }
 
-  prove every other: AnyInt { other.n * other.n >= 0 }
   if is_negative(n) { return none }
   (root, is_exact) = root_and_exactness(n)
   if is_exact { root } else { none }

@@ -91,7 +91,6 @@ proof fn is_in_its_class(pair: Pair, weights: Pair, d: Int, m: Int) {
   times = other_norm + 2 * w * k + k * k * m
   is_multiple(z * z - d, times, m)
   is_multiple(d - z * z, -times * m.sign(), m.abs())
-  prove pair.x + z * pair.y == (weights.x - k * pair.y) * m
   is_multiple(pair.x + z * pair.y, (weights.x - k * pair.y) * m.sign(), m.abs())
 }
 

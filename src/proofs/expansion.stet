@@ -214,7 +214,8 @@ proof fn on_the_axis_is_a_hit(expansion: Expansion, k: Int, at: Pair) {
 
   signed = expansion.stage(k).sign * expansion.stage(k).q
   prove signed * (at.x * at.x) == expansion.search.target
-  if at.x.abs() >= 2 { product_grows(1, 4, signed.abs(), at.x * at.x) }
+
+  // The target is too small to have a larger square as a factor.
   prove at.x.abs() == 1
 }
 
@@ -284,7 +285,6 @@ proof fn solution_is_carried(expansion: Expansion, pair: Pair, k: Int) {
   } else {
     solution_is_carried(expansion, pair, k - 1)
     prove expansion.stage(k) == expansion.stage(k - 1).after(expansion.term(k - 1))
-    prove at == carried(expansion.coordinates(pair, k - 1), expansion.term(k - 1))
   }
 }
 

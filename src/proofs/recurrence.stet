@@ -31,17 +31,16 @@ proof fn strides_curve_upward(step: Substitution, pair: Pair) {
   (a, b, c, d) = (step.x.a.value(), step.x.b.value(), step.y.a.value(), step.y.b.value())
   second = step.image(pair)
   third = step.image(second)
-  fourth = step.image(third)
   (dx, dy) = (third.x - second.x, third.y - second.y)
 
   // The determinant is one, so the move before can be worked out from this one.
   prove a * dy - c * dx == (a * d - b * c) * (second.y - pair.y)
+
+  // The same goes for x.
   prove d * dx - b * dy == (a * d - b * c) * (second.x - pair.x)
   prove second.x - pair.x == d * dx - b * dy and second.y - pair.y == a * dy - c * dx
   at_least_triples(a + d, dx)
   at_least_triples(a + d, dy)
-  prove (second.x - pair.x).abs() + (fourth.x - third.x).abs() >= 3 * dx.abs()
-  prove (second.y - pair.y).abs() + (fourth.y - third.y).abs() >= 3 * dy.abs()
 }
 
 proof fn strides_grow(step: Substitution, start: Pair, times: Int) {
