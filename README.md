@@ -1,9 +1,12 @@
 # Whole Points on a Conic
 
-`conic` solves a quadratic equation in two whole-number unknowns. It shows its substitutions, and
-then gives a finite list, formulas, a recurrence, or the reason that there's no solution.
+Many puzzles come down to a quadratic equation in two whole-number unknowns, and `conic` is a
+command that solves one. It shows its substitutions, and then gives a finite list, formulas, a
+recurrence, or the reason that there's no solution. Zero and negative numbers count as whole, and
+the smallest solutions are those with the least |x| + |y|.
 
-Build it with `stet release -o out/conic`. Which triangular numbers are also squares?
+Build it with `stet release -o out/conic`, and give it the equation in quotes. For example, this
+asks which triangular numbers are also squares:
 
     $ out/conic 'n(n+1)/2 = m^2' --count 8
     Equation: -2m^2 + n^2 + n = 0
@@ -31,6 +34,8 @@ Build it with `stet release -o out/conic`. Which triangular numbers are also squ
     or its inverse:
       m' = 3m - 2n - 1, n' = -4m + 3n + 1
 
+It chooses its method by the kind of curve that the equation describes.
+
 | Try | Its kind | The method |
 |-|-|-|
 | `3x + 5y = 7` | line | Euclid's algorithm |
@@ -41,7 +46,7 @@ Build it with `stet release -o out/conic`. Which triangular numbers are also squ
 | `x^2 + y^2 = 10^90 + 3` | unsolvable | remainders mod 4 |
 
 An equation may use any two lower-case letters, whole numbers, brackets, `+ - * ^`, and `/` by a
-number or by an expression of degree one.
+number or by an expression of degree one. There are three options.
 
 - `--where CONDITIONS` keeps just the solutions that meet them, as below.
 - `--count N` sets how many solutions are listed if there are infinitely many (10 by default). A
@@ -73,8 +78,8 @@ repeat `--where`. An equation that every pair satisfies can't be given any.
 
 The verdict, the count and "the smallest" are then about the solutions that meet every condition.
 Each formula ends with the values of t that qualify, as in `for t <= -1 or t >= 11`. A recurrence
-keeps the starts whose chains have a pair that qualifies, but gives other pairs too. A bound may be
-as far out as `x > 10^50`.
+keeps just the starts whose chains have a pair that qualifies. It gives other pairs too, and a start
+itself may fail a condition. A bound may be as far out as `x > 10^50`.
 
 ## Fractions
 
@@ -133,69 +138,61 @@ plus 6. Write `1000` and `10^6`.
 ## How sure is an answer?
 
 A solution here is a pair that satisfies the equation, makes no divisor zero, and meets every
-condition of `--where`. A recurrence's starts satisfy the equation and make no divisor zero, but may
-fail a condition.
+condition. The proofs and checks cover working out the answer, in a run that reaches one. Reading
+what you typed and printing the result are only tested.
 
-The proofs and checks cover working out the answer. Reading what you typed, which includes finding
-its divisors, is only tested, and so is printing the answer.
+**These are proved,** for every equation and all conditions that are accepted, and for whole numbers
+of any size.
 
-**Proved,** for every equation and all conditions, and for whole numbers of any size:
-- "No solutions" is only concluded if there's none, whether by an obstruction or a completed search.
-- A full list under "Exactly N solutions" leaves none out.
-- Formulas within their ranges, or a recurrence and its starts, give every solution, however far
-  out. That's so even if the work limit then cuts the listing short.
-- Every pair that a formula gives within its ranges meets the conditions, and makes no divisor zero.
-- No start of a recurrence makes a divisor zero, whatever the conditions and the work limit.
-- If a recurrence or "Every pair" gives a pair that meets the conditions but makes a divisor zero,
-  the answer names a divisor that rules it out.
-- An answer is incomplete, and the exit code is 3, exactly when the work limit has refused some
-  work. The printed text then says "Incomplete".
-- Each sum, product, quotient and power keeps its value when it's multiplied out.
-- Clearing the denominators of an equation or a condition doesn't change which pairs satisfy it,
-  apart from those that make a divisor zero.
+- No solution is missed, unless the answer says that some may be. "No solutions" means that there's
+  none, a full list has them all, and formulas or a recurrence give them all, however far out.
+- Within its ranges, a formula only gives pairs that meet the conditions and make no divisor zero.
+- No start of a recurrence makes a divisor zero. If a recurrence or "Every pair" gives a pair that
+  meets the conditions but makes one zero, the answer names a divisor that rules it out.
+- The answer is marked "Incomplete", with exit code 3, exactly when the limit has refused some work.
+- Multiplying out is exact, and clearing denominators doesn't change which pairs satisfy an equation
+  or a condition, apart from those that make a divisor zero.
 
-**Checked on every run,** before anything is printed. It's proved that no answer that breaks one of
-these rules gets past the checks. A slip here would stop the program, with no answer.
-- Every pair that's listed as a solution is one, even if the answer is incomplete.
-- Every pair that a formula or a recurrence gives satisfies the `Equation:` line, for any value of
-  the parameter and any number of steps in either direction.
-- "Infinitely many solutions" is only said if there are, and "Every pair" only if every pair
-  satisfies the `Equation:` line.
-- A recurrence's inverse undoes its step.
-- The listed solutions are in order of size, with none twice.
+**These are checked on every run,** before anything is printed. It's proved that an answer that
+breaks one can't get past the checks, so a slip would stop the program with no answer.
 
-The proofs also lean on a few checks along the way, which would stop the program too: that a large
-or modular square root is right, that a division is exact, that a modular inverse exists, that an
-equation has the form that its method needs, and that what's listed in full has an end. They take
-the big-number library's claims as given.
+- Every pair that's listed as a solution is one, and the list is in order of size, with none twice.
+- Every pair that a formula, a recurrence or "Every pair" gives satisfies the `Equation:` line.
+- "Infinitely many solutions" is only said if there are, and a recurrence's inverse undoes its step.
 
-**Only tested.**
-- Reading the text: which operation applies to what, and which letter is which. Drawn expressions of
-  any shape, in any letters, are compared with plain fractions. That goes for splitting conditions
-  at their commas and signs too.
-- Which equations and conditions are refused, including those that could be read two ways, and the
-  column that's given. The proofs are about those that are accepted.
-- That the divisors which are found are just those that you typed, that the common denominator is
-  the lowest, and that no divisor is named needlessly.
-  test/printed_fractions.py multiplies random fractions through by itself, works out the whole
-  answer from that of the result, and compares the text.
-- The N of an "Exactly N solutions." that comes without the full list, and when that form is used.
-- That the printed ranges ascend and are as long as possible, and that a formula or a start is left
-  out if it gives no solution. test/printed_conditions.py works out the whole answer under random
-  conditions, near and far, from the answer without them, and compares the text.
-- That the solutions listed out of infinitely many are the smallest, and as many as were asked for,
-  that each chain of a recurrence has just one start, and which of its pairs that is.
-- The printed text, including the substitutions and the wording of an obstruction.
-  test/printed_answers.py types random equations of every kind in many shapes, and rechecks what's
-  printed with its own arithmetic and a plain search. It runs a quarter of them again under limits
-  that close in on the least that's enough.
-- That a run ends, that it doesn't stop at one of the checks above, and that the work limit bounds
-  its time. The proofs are about the runs that reach an answer.
-- That the work limit is the one you gave, and that the default is enough for ordinary equations and
-  far bounds. The proofs would allow a program that always ran out of work, as long as it said so.
+The proofs also rely on a few checks along the way, such as that a square root is right or that a
+division is exact, and they take the big-number library's claims as given.
 
-To read the code, start at src/solve.stet, which states the main claims and hands each kind of
-equation to its own module. src/poles.stet finds the divisors that matter, and src/narrowing.stet
-applies them and the conditions to a formula or a recurrence. `stet doc FILE --code` prints a module
-without its proofs. The lemmas in src/proofs/, src/divisibility.stet and src/units.stet aren't part
-of the built program.
+**The rest is only tested,** largely on random puzzles that are also worked out another way.
+
+- Tests cover how your text is read, which includes finding its divisors and their lowest common
+  denominator, and what's refused at which column. They also cover the printed text and working.
+- They check that "the smallest" are the smallest, and as many as you asked for, and that a count
+  which comes without its full list is right.
+- They check the form of the answer: when a list is in full, how ranges are written, which pair
+  starts each chain, and that no formula, start or divisor is given needlessly.
+- They check that a run ends without stopping at a check, that the limit is the one you gave and
+  bounds the time, and that the default is enough for ordinary puzzles and far bounds. The proofs
+  would allow a program that always ran out of work, as long as it said so.
+
+## A guide to the code
+
+Start at src/solve.stet, which states the main claims. `stet doc FILE --code` prints a module
+without its proofs. A command passes through these modules in src/, in this order.
+
+| Module | Its job |
+|-|-|
+| parse.stet, parse_conditions.stet | They read the equation and the conditions, and fraction.stet does their arithmetic. |
+| poles.stet | It finds the divisors that matter, which join the conditions to make the constraints. |
+| classify.stet | It hands each kind of curve to its own module. |
+| narrowing.stet | It applies the constraints to formulas or a recurrence. |
+| listing.stet | It decides which of their pairs are listed. |
+| answer.stet | It checks the answer. |
+| report.stet | It writes the answer out, for main.stet to print. |
+
+The lemmas in src/proofs/, src/divisibility.stet and src/units.stet aren't built into the program.
+
+To check a change, run `stet prove --thorough` and then `stet test --thorough --scripts`. The tests
+of the whole command are in src/main.tests. The scripts in test/ run the built program on the
+largest inputs and on random puzzles. The Python ones use the helpers in test/support/, and share no
+code with the program. NOTES.md has the rules that must always hold, and the finer points.
