@@ -1,8 +1,5 @@
 # Notes
 
-## Open questions about the spec
-None.
-
 ## Rules that must always hold
 A solution is a pair that satisfies the equation as I typed it, so it makes no divisor zero. With
 `--where`, it also meets every condition.
@@ -24,57 +21,56 @@ A solution is a pair that satisfies the equation as I typed it, so it makes no d
 8. I'm told that there are exactly N solutions only when there are. A pair that two formulas give
    counts once.
 9. Multiplying through is exact, and loses no solution of the equation that I typed.
-10. An equation with no unknown in a divisor gets the answer that it got before those were allowed,
-    unless README.md says that it could be read two ways. A mistake's column follows rule 11.
-11. A mistake's column is its place in the whole argument: the equation, or its own `--where`.
+10. A mistake's column is its place in the whole argument: the equation, or its own `--where`. It
+    counts characters, so a line break is one, like a space, and a Windows CR LF is two.
 
 ## Other rules
+### Reading an equation
 - A number may have up to 100 digits, as typed and as brackets and fractions are multiplied out.
-- The smallest solutions are those with the least |x| + |y|. Negative numbers and zero count as
-  whole numbers.
-- Pairs are given in the alphabetical order of the two letters. If an equation has fewer than two,
-  x and then y make up the pair, so `x^2 = 4` has a solution for every y.
-- Pairs of equal size are ordered by |x|, and then positive before negative.
+- `**`, `²` and the typographic minus sign are accepted. Decimals aren't, nor are brackets nested
+  1,000 deep. An exponent is written in plain digits, so `x^(2)`, `2^-1` and `2^3^2` are refused.
 - `*`, `/` and a product without a sign go from left to right, so `6/x/2y` is 3y/x. The `*` can't be
   left out before a number: `x2` is refused.
 - A bracket is multiplied out before its degree is judged, so `1/(x^2 - x^2 + y)` is accepted. A
-  term that would only cancel against another isn't excused: `x^2 - x^2 + 1/y = 1` is refused, and
-  so is `(x + 1)^2 - x^2 > 0` as a condition.
+  term of too high a degree isn't excused because it would cancel later: `x^3/x = y` and
+  `x^2 - x^2 + 1/y = 1` are refused, and so is `(x + 1)^2 - x^2 > 0` as a condition.
 - A divisor that's repeated within a term is repeated in the common denominator, so `1/x/x` and
   `(1/x)^2` are multiplied by x^2. `(1/x)^0` isn't multiplied by anything, but x still can't be 0.
-- The working never mentions a pair at which a divisor is zero. A formula skips it by its ranges,
-  even without `--where`, so `x/y = 2` has `for t <= -1 or t >= 1`.
-- `x/x = 1` gets `Every pair of whole numbers with x != 0 is a solution.`, and `x/x = 0` gets
-  `No solutions. Completed search: a divisor is zero at every pair that's left.`
-- A divisor is only named in an answer if it's zero at a whole pair that satisfies the `Equation:`
-  line and meets the conditions. If none is, the answer is that of the `Equation:` line.
-- `**`, `²` and the typographic minus sign are accepted. Decimals aren't, nor is a term of degree
-  three that would cancel later, nor are brackets nested 1,000 deep.
-- An exponent is written in plain digits, so `x^(2)`, `2^-1` and `2^3^2` are refused.
-- An equation that every pair satisfies is given no list, whatever `--count` is. With `--where` it's
-  refused, and so is one that multiplies through to `0 = 0`.
-- Remainders are tried for each modulus up to 100 before a search. That doesn't count as work.
-- An incomplete answer lists the pairs found so far, which needn't be the smallest. If only the
-  listing was cut short, it gives the formulas or the recurrence, and no list.
-- A recurrence has one start for each chain: its pair nearest the hyperbola's center. They're in
-  order of size. But if one makes a divisor zero, even a divisor that the answer doesn't name, its
-  place goes to the first pair that makes none zero, going forward by the printed step.
+
+### Reading conditions
 - A condition may have no unknown, as in `1 < 2`, and a chain may change direction, as in
   `x < 5 > y`. A line break in a condition is printed as a space, to keep `Where:` on one line.
 - If a missing comma could be at several places in an expression, the first is pointed at. It's
   named before the degree that it causes, so `0 < x y < 8` is told to put a comma or `*`.
 - Bounds for both letters are recognized as they're typed, so `0 < (x), y < 8` and `0y < x, y < 8`
   are accepted. In a longer chain, only the two comparisons next to the comma count.
-- A column counts characters, so a line break is one, like a space, and a Windows CR LF is two.
-- An equation with no solution keeps its own reason under any conditions, and one whose search is
-  cut short is incomplete, even if no pair could meet them. But if it only fails by making a divisor
-  zero, then with `--where` it's told that no solution meets the conditions.
-- A formula's ranges are exactly the values of t that qualify, in ascending order, and each as long
-  as possible. A formula with none is left out, and so is a start whose chain has no such pair. A
-  start needn't meet the conditions itself.
+
+### The answer
+- Pairs are given in the alphabetical order of the two letters. If an equation has fewer than two,
+  x and then y make up the pair, so `x^2 = 4` has a solution for every y.
+- Pairs of equal size are ordered by |x|, and then positive before negative.
 - A count that comes without the full list has no commas in it, as in `Exactly 1001 solutions.`
+- An equation that multiplies through to `0 = 0` is given no list, whatever `--count` is. With
+  `--where` it's refused, even if it has a divisor, as `x/x = 1` does.
+- A formula's ranges are exactly the values of t that qualify, in ascending order, and each as long
+  as possible. A formula with none is left out. A divisor gives it ranges even without `--where`.
+- A recurrence has one start for each chain: its pair nearest the hyperbola's center. They're in
+  order of size. But if one makes a divisor zero, even a divisor that the answer doesn't name, its
+  place goes to the first pair that makes none zero, going forward by the printed step.
+- A divisor is only named if it's zero at a whole pair that satisfies the `Equation:` line and meets
+  the conditions, as in `Every pair of whole numbers with x != 0 is a solution.` for `x/x = 1`. If
+  none is, the answer is that of the `Equation:` line. The working never mentions such a pair.
+- An equation with no solution keeps its own reason under any conditions. But if it only fails by
+  making a divisor zero, as `x/x = 0` does, it's told that `a divisor is zero at every pair that's
+  left`, or with `--where`, that no solution meets the conditions.
+
+### The work limit
+- An incomplete answer lists the pairs found so far, which needn't be the smallest. If only the
+  listing was cut short, it gives the formulas or the recurrence, and no list. A search that's cut
+  short is incomplete even if no pair could meet the conditions.
+- Finding ranges and following chains count as work. Trying remainders for each modulus up to 100,
+  which comes before a search, doesn't. Nor does trying the conditions on the pairs that a search
+  has found, or moving a start past a divisor's zero.
 - Far bounds are cheap: `x > 10^50` finishes at the default limit on a line, a parabola or Pell's
   equation, and so does counting the positive solutions of `x + y = 10^30`. A recurrence with many
   thousands of starts may need a higher `--limit`.
-- Finding ranges and following chains count as work. Trying the conditions on the pairs that a
-  search has found doesn't, and nor does moving a start past a divisor's zero.
